@@ -1,0 +1,9 @@
+// The numbers that both the server and the page work with. A form shows the message that follows
+// each `where`.
+
+pub type Percent = Decimal(1)
+
+// How far from the true weight an estimate may be, either way, and still count as close.
+pub type Margin = Percent where 0.5 <= it <= 25, "Enter a percentage from 0.5 to 25."
+
+pub const usual_margin: Margin = 5

@@ -1,0 +1,65 @@
+// The kinds of animal that the yard sells, and how close an estimate has to be for each.
+import calls { Edit, Seen }
+import unicode
+import server/backend { Staff, Tx }
+import ../share/measures { Margin, usual_margin }
+import ./state { KindName, State }
+
+pub data Details { name: KindName, margin: Margin }
+pub data Kind { key id: Text, details: Details }
+
+const usual_names: List<KindName> = ["Calves", "Heifers", "Steers", "Cows", "Lambs", "Ewes"]
+
+fn Details.new(saved: state.Kind) -> Details { Details { name: saved.name, margin: saved.margin } }
+
+pub fn find(db: State, id: Str) -> state.Kind {
+  db.kinds.get(id) else fail calls.not_found("That kind has been removed.")
+}
+
+// Gives them in the order that they were added.
+export query list(_: Staff, db: State) -> List<Kind> {
+  db.kinds.all().map(row => Kind { id: row.key(), details: Details(row.value()) })
+}
+
+export mutation add(_: Staff, edit db: State, edit tx: Tx, name: KindName, margin: Margin) {
+  save(edit db, tx.new_id(), Details { name, margin })
+}
+
+// Gives a new yard something to start from. It leaves alone any that the yard already has.
+export mutation add_usual(_: Staff, edit db: State, edit tx: Tx) {
+  for name in usual_names {
+    if id_named(db, name) is none {
+      db.kinds.insert(tx.new_id(), state.Kind { name, margin: usual_margin })
+    }
+  }
+}
+
+export mutation update(_: Staff, edit db: State, id: Text, change: Edit<Details>) -> Details {
+  details = change.over(Details(find(db, id)))
+  save(edit db, id, details)
+  details
+}
+
+export mutation remove(_: Staff, edit db: State, seen: Seen<Kind>) {
+  id = seen.value.id
+  seen.check_unchanged(Kind { id, details: Details(find(db, id)) })
+  db.kinds.remove(id)
+}
+
+fn save(edit db: State, id: Str, details: Details) {
+  if id_named(db, details.name) is some(other_id) and other_id != id {
+    fail calls.invalid("There's already a kind with that name.", field: "name")
+  }
+
+  db.kinds.put(id, state.Kind { name: details.name, margin: details.margin })
+}
+
+// Capitals and spaces don't make a name different.
+fn id_named(db: State, name: Str) -> Text? {
+  wanted = unicode.name_key(name)
+  for row in db.kinds.all() {
+    if unicode.name_key(row.value().name) == wanted { return row.key() }
+  }
+
+  none
+}

@@ -1,0 +1,59 @@
+import test_tabs { css }
+import server/scenarios
+import ./account { joined, signed_in }
+import ./main { play }
+
+with scenarios
+
+test "an auctioneer starts with the usual kinds, and adds, edits and removes some" with test_tabs {
+  play(() => {
+    tab = signed_in("admin").open_tab("/kinds")
+    tab.click("Start with cattle and sheep")
+    tab.type("New kind", "Bulls")
+    tab.type("Within (%)", "7.5")
+    tab.click("Add kind")
+    tab.click("Edit Calves")
+    tab.type("Close means within (%)", "8")
+    tab.click("Save")
+    tab.click("Remove Steers")
+    tab.click("Remove")
+
+    expect tab.texts(css("li strong")) == ["Calves", "Heifers", "Cows", "Lambs", "Ewes", "Bulls"]
+    expect tab.texts(css("li small")).map(text => text.replace("Close means within ", ""))
+      == ["8.0%", "5.0%", "5.0%", "5.0%", "5.0%", "7.5%"]
+  })
+}
+
+test "a kind needs a name of its own and a sensible percentage" with test_tabs {
+  play(() => {
+    ruth = signed_in("admin")
+    ruth.send(Server.kinds.add("Ewes", 3))
+    tab = ruth.open_tab("/kinds")
+    tab.type("New kind", " EWES ")
+    tab.click("Add kind")
+    expect tab.is_visible("There's already a kind with that name.")
+    tab.type("Within (%)", "50")
+    tab.click("Add kind")
+    expect tab.is_visible("Enter a percentage from 0.5 to 25.")
+  })
+}
+
+test "the usual kinds don't repeat or replace one that the yard has" {
+  play(() => {
+    ruth = signed_in("admin")
+    ruth.send(Server.kinds.add("ewes", 3))
+    for _ in 0..2 { ruth.send(Server.kinds.add_usual()) }
+    all = ruth.send(Server.kinds.list())
+    expect all.size == 6 and all[0].details == Details { name: "ewes", margin: 3 }
+  })
+}
+
+test "a trainee can't loosen a percentage, and is told why" {
+  play(() => {
+    ruth = signed_in("admin")
+    ruth.send(Server.kinds.add("Ewes", 3))
+    ewes = copy ruth.send(Server.kinds.list())[0]
+    change = Edit.of(ewes.details, Details { name: "Ewes", margin: 25 })
+    expect joined("ann").send(Server.kinds.update(ewes.id, change)) fails e and e.kind is :forbidden
+  })
+}
