@@ -1,6 +1,11 @@
 // The numbers that both the server and the page work with. A form shows the message that follows
 // each `where`.
 
+pub table Unit | label: Str {
+  kg           | "Kilograms"
+  lb           | "Pounds"
+}
+
 pub type Percent = Decimal(1)
 
 // How far from the true weight an estimate may be, either way, and still count as close.

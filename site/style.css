@@ -5,15 +5,21 @@
 
 :root {
   --font-heading: "Iowan Old Style", Charter, Georgia, "Liberation Serif", serif;
+  --font-size: 0.9375rem;
   --tag: #f6cf4a;
   --tag-ink: #2b2410;
 }
 
 h1 { font-size: 2rem }
-h2 { font-size: 1.3rem }
+h2 { font-family: var(--font-heading); font-size: 1.3rem }
 .brand { font-family: var(--font-heading); font-size: 1.15rem }
-.brand svg { color: var(--primary-text) }
 .short-form { max-width: 28rem }
+
+.cards { display: grid; grid-template-columns: repeat(auto-fill, minmax(min(19rem, 100%), 1fr)); gap: 1rem }
+.card:has(.covers-card) { position: relative }
+.card:has(.covers-card):hover { border-color: var(--primary-text) }
+.covers-card { color: inherit; text-decoration: none }
+.covers-card::after { content: ""; position: absolute; inset: 0 }
 
 .welcome { display: grid; grid-template-columns: 1fr 1fr; align-items: center; min-height: 100dvh }
 .pitch {
@@ -21,8 +27,8 @@ h2 { font-size: 1.3rem }
   padding: clamp(1.5rem, 6vw, 5rem); background: #1f4630; color: #f7f3e6;
 }
 .pitch svg { width: 3.5rem; height: 3.5rem; color: var(--tag) }
-.pitch h1 { font-size: clamp(2rem, 4.5vw, 3.5rem); line-height: 1.1 }
-.pitch p { max-width: 30rem; font-size: 1.15rem }
+.pitch h1 { margin: 0; font-size: clamp(2rem, 4.5vw, 3.5rem); line-height: 1.1 }
+.pitch p { margin: 0; max-width: 30rem; font-size: 1.15rem }
 
 @media (max-width: 45rem) {
   .welcome { grid-template-columns: 1fr; align-content: start; gap: 1.5rem }

@@ -1,9 +1,10 @@
 // What the server saves, and the rules that every change has to follow. access.stet says who may
 // see it. Rows are held in memory, and each change is synced to disk before the reply is sent.
+import time
 import server/members
 import server/saved_state
 import server/store
-import ../share/measures { Margin }
+import ../share/measures { Margin, Unit }
 import ./roles { Role }
 
 // A form shows the message that follows each `where`.
@@ -13,13 +14,20 @@ pub type UserName = Text
 pub type KindName = Text
   where not it.is_blank() and it.char_count() <= 40, "Enter a name of up to 40 characters."
 
+pub type SaleTitle = Text
+  where not it.is_blank() and it.char_count() <= 80, "Enter a name of up to 80 characters."
+
 // A kind of animal, such as calves or ewes. Trainees are signed off on each kind separately.
 pub data Kind { name: KindName, margin: Margin }
+
+// One day's auction. All of its estimates and readings are in `unit`.
+pub data Sale { title: SaleTitle, day: time.Date, unit: Unit }
 
 pub type State {
   // By user id. Show these to others, and not email addresses.
   pub names: store.Table<Text, UserName> = store.Table(),
   pub kinds: store.Table<Text, Kind> = store.Table(),  // by id
+  pub sales: store.Table<Text, Sale> = store.Table(),  // by id
 }
 
 pub State is store.Tables
@@ -44,15 +52,23 @@ pub State is saved_state.Stored {
   // nothing is saved. Each `proved require` has `stet prove` show that no mutation breaks its rule.
   fn rules(before: State, after: State, edit tx: saved_state.Tx) {
     // A new table won't compile until it's listed here.
-    State { names, kinds } = after
+    State { names, kinds, sales } = after
     is_auctioneer = roles.is_auctioneer(tx.role)
 
     only_own_name = names.all_changes(before.names, (member_id, _, _) => member_id == tx.user_id)
     tx.guard_rule("only an auctioneer can set someone else's name", only_own_name or is_auctioneer)
 
     leaves_the_yard = kinds.all_changes(before.kinds, (_, _, _) => false)
+      and sales.all_changes(before.sales, (_, _, _) => false)
     kept_yard =
       tx.keeps_rule("only an auctioneer can run the yard", is_auctioneer or leaves_the_yard)
     proved require kept_yard
+
+    same_units = sales.all_changes(before.sales, (_, was, now) => {
+      was is none or now is none or was?.unit == now?.unit
+    })
+
+    kept_units = tx.keeps_rule("a sale keeps its unit", same_units)
+    proved require kept_units
   }
 }

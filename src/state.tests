@@ -4,7 +4,12 @@
 fn sample_state() -> State {
   var sample = State {}
   sample.kinds.insert("ewes", Kind { name: "Ewes", margin: 5 })
+  sample.sales.insert("monday", sale_in(:kg))
   sample
+}
+
+fn sale_in(unit: Unit) -> Sale {
+  Sale { title: "Monday", day: time.date(Moment.epoch()), unit }
 }
 
 // Returns the name of the rule that stops this edit, if any does. Ruth is an auctioneer, and
@@ -29,4 +34,9 @@ test "only an auctioneer can run the yard" {
   loose = Kind { name: "Ewes", margin: 25 }
   expect broken_by("ruth", db => db.kinds.put("ewes", loose)) is none
   expect broken_by("ann", db => db.kinds.put("ewes", loose)) == rule
+  expect broken_by("ann", db => db.sales.put("tuesday", sale_in(:kg))) == rule
+}
+
+test "a sale keeps its unit" {
+  expect broken_by("ruth", db => db.sales.put("monday", sale_in(:lb))) == "a sale keeps its unit"
 }

@@ -7,6 +7,7 @@ import ./account_screen
 import ./kinds_screen
 import ./people_screen
 import ./reset_screens
+import ./sale_screen
 import ./sales_screen
 import ./sign_in { Welcome }
 

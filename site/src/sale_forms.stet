@@ -1,0 +1,82 @@
+// How an auctioneer starts a sale, changes it or removes it.
+import calls
+import editing { Draft }
+import icons { Icon }
+import locale
+import router
+import widgets/dialog
+import widgets/menus
+import ../../share/measures { Unit }
+import ../../src/sales { Sale }
+import ./layout { Field }
+
+pub view NewSaleDialog(usual_unit: Unit, on.close) {
+  var today = locale.local_date(Clock.now())
+
+  <dialog.Dialog aria-label="New sale" on.close={on.close()}>
+    <h2>"New sale"</h2>
+    <form
+      on.submit={
+        id = await Server.sales.add(form)
+        router.push("/sales/{id}")
+      }
+    >
+      <Field label="Name" name="title" placeholder="Such as Monday store sale" required autofocus/>
+      <Field label="Day" name="day" type="date" value={@today} required/>
+      <label>
+        "The scale reads in"
+        <select name="unit" value={usual_unit}>
+          for unit in Unit.all key unit { <option value={unit}>{unit.label}</option> }
+        </select>
+      </label>
+      <footer>
+        <button type="button" on.click={on.close()}>"Cancel"</button>
+        <button class="primary">"Start the sale"</button>
+      </footer>
+    </form>
+  </dialog.Dialog>
+}
+
+pub view SaleMenu(sale: Sale) {
+  live decision = calls.deciding_on(sale)
+  var is_editing = false
+
+  action remove() {
+    skip if running
+
+    if await dialog.confirm("Remove this sale?", accept: "Remove", is_destructive: true) {
+      await Server.sales.remove(@decision.seen)
+      router.replace("/")
+    }
+  }
+
+  <menus.Menu class="icon" aria-label="More for this sale">
+    view label() { <Icon name={icons.ellipsis}/> }
+    <menus.MenuItem on.click={@is_editing = true}>"Change name or day"</menus.MenuItem>
+    <menus.MenuItem on.click={remove()}>"Remove sale"</menus.MenuItem>
+  </menus.Menu>
+  if @is_editing { <SaleEditor sale={sale} on.close={@is_editing = false}/> }
+}
+
+view SaleEditor(sale: Sale, on.close) {
+  var draft = Draft.of(sale.details)
+
+  <dialog.Dialog aria-label="Edit this sale" on.close={on.close()}>
+    <h2>"Edit this sale"</h2>
+    <form
+      edits={edit @draft}
+      key={sale.id}
+      on.submit={
+        await Server.sales.update(sale.id, form)
+        on.close()
+      }
+    >
+      <Field label="Name" value={edit @draft.title} required/>
+      <Field label="Day" type="date" value={edit @draft.day} required/>
+      <footer>
+        <button type="button" on.click={on.close()}>"Cancel"</button>
+        <button class="primary">"Save"</button>
+      </footer>
+    </form>
+  </dialog.Dialog>
+}
