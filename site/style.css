@@ -21,6 +21,19 @@ h2 { font-family: var(--font-heading); font-size: 1.3rem }
 .covers-card { color: inherit; text-decoration: none }
 .covers-card::after { content: ""; position: absolute; inset: 0 }
 
+.pair { display: grid; grid-template-columns: 1fr 1fr; gap: 1rem; align-items: start }
+form > footer > [role=status] { margin-inline-end: auto; align-self: center }
+.segmented { max-width: 100%; overflow-x: auto }
+
+.ear-tag {
+  flex: none; display: grid; place-items: end center; width: 3rem; height: 3rem; padding-bottom: 0.3rem;
+  background: radial-gradient(circle at 50% 17%, var(--tag-ink) 2px, var(--tag) 2.5px);
+  clip-path: polygon(38% 0, 62% 0, 68% 24%, 100% 40%, 100% 100%, 0 100%, 0 40%, 32% 24%);
+  border-radius: 0.45rem; color: var(--tag-ink); font-size: 1.1rem; font-weight: 700; line-height: 1.2;
+}
+.lots > li { gap: 0.5rem 1rem; min-height: 4.5rem }
+.lot-name { flex: 1 1 6rem; display: grid; overflow-wrap: anywhere }
+
 .welcome { display: grid; grid-template-columns: 1fr 1fr; align-items: center; min-height: 100dvh }
 .pitch {
   display: grid; gap: 1rem; align-content: center; height: 100%;

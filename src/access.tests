@@ -13,6 +13,7 @@ test "each route keeps users apart" with scenarios {
   access_test.run(play, set_up_users, [
     :shared("/_calls/account/join"),
     :shared("/_calls/reset/*"),
+    :shared("/_calls/board/lines"),
     :shared("/_calls/sales/list"),
     :shared("/_calls/sales/one"),
   ])
@@ -50,8 +51,8 @@ fn set_up_users(name: Str) -> Customer {
     people: [user],
     staff: [copy admin, copy clerk],  // They may see every user's data.
     staff_only: [
-      "/_calls/people/*", "/_calls/kinds/*", "/_calls/sales/add", "/_calls/sales/update",
-      "/_calls/sales/remove",
+      "/_calls/people/*", "/_calls/kinds/*", "/_calls/lots/*", "/_calls/sales/add",
+      "/_calls/sales/update", "/_calls/sales/remove",
     ],
     refused: [(signed_out, "/_calls/account/my_name"), (clerk, only_for_admins)],
     leavers: [(leaver, admin.new_call(Server.people.set_disabled(leaver_id, true)))],

@@ -43,6 +43,10 @@ export mutation update(_: Staff, edit db: State, id: Text, change: Edit<Details>
 export mutation remove(_: Staff, edit db: State, seen: Seen<Kind>) {
   id = seen.value.id
   seen.check_unchanged(Kind { id, details: Details(find(db, id)) })
+  if db.lots.count_by(it => it.kind, id) > 0 {
+    fail calls.invalid("There are lots of that kind, so it can't be removed.")
+  }
+
   db.kinds.remove(id)
 }
 

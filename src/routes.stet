@@ -3,7 +3,9 @@ import server/backend
 import server/http
 import ./account
 import ./account_mail
+import ./board
 import ./kinds
+import ./lots
 import ./people
 import ./reset
 import ./sales
@@ -19,7 +21,9 @@ pub fn config() -> http.Config {
 // A file's add_routes serves its queries and mutations.
 pub fn add(edit router: backend.Router) {
   account.add_routes(edit router)
+  board.add_routes(edit router)
   kinds.add_routes(edit router)
+  lots.add_routes(edit router)
   people.add_routes(edit router)
   reset.add_routes(edit router)
   sales.add_routes(edit router)

@@ -44,5 +44,9 @@ export mutation update(_: Staff, edit db: State, id: Text, change: Edit<Details>
 export mutation remove(_: Staff, edit db: State, seen: Seen<Sale>) {
   id = seen.value.id
   seen.check_unchanged(find(db, id))
+  if db.lots.count_by(it => it.sale, id) > 0 {
+    fail calls.invalid("This sale has lots, so it can't be removed.")
+  }
+
   db.sales.remove(id)
 }

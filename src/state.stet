@@ -17,17 +17,39 @@ pub type KindName = Text
 pub type SaleTitle = Text
   where not it.is_blank() and it.char_count() <= 80, "Enter a name of up to 80 characters."
 
+pub type Note = Text where it.char_count() <= 120, "Keep the description to 120 characters."
+
+pub type LotNumber = Int where 1 <= it <= 9_999, "Enter a lot number from 1 to 9999."
+
 // A kind of animal, such as calves or ewes. Trainees are signed off on each kind separately.
 pub data Kind { name: KindName, margin: Margin }
 
 // One day's auction. All of its estimates and readings are in `unit`.
 pub data Sale { title: SaleTitle, day: time.Date, unit: Unit }
 
+// One animal, or one pen of them that goes over the scale together.
+pub data Lot { sale_id: Text, number: LotNumber, kind_id: Text, note: Note }
+
+pub data LotIndexes {
+  sale: store.Index<Text>,
+  kind: store.Index<Text>,
+  number: store.Index<(Text, Int)>,  // by sale and number
+}
+
+pub LotIndexes is store.Indexes<Text, Lot> {
+  fn add_keys(edit self, _id: Text, lot: Lot) {
+    @sale.add(lot.sale_id)
+    @kind.add(lot.kind_id)
+    @number.add_unique((lot.sale_id, lot.number))
+  }
+}
+
 pub type State {
   // By user id. Show these to others, and not email addresses.
   pub names: store.Table<Text, UserName> = store.Table(),
-  pub kinds: store.Table<Text, Kind> = store.Table(),  // by id
-  pub sales: store.Table<Text, Sale> = store.Table(),  // by id
+  pub kinds: store.Table<Text, Kind> = store.Table(),                            // by id
+  pub sales: store.Table<Text, Sale> = store.Table(),                            // by id
+  pub lots: store.Table<Text, Lot, store.InMemory, LotIndexes> = store.Table(),  // by id
 }
 
 pub State is store.Tables
@@ -52,7 +74,7 @@ pub State is saved_state.Stored {
   // nothing is saved. Each `proved require` has `stet prove` show that no mutation breaks its rule.
   fn rules(before: State, after: State, edit tx: saved_state.Tx) {
     // A new table won't compile until it's listed here.
-    State { names, kinds, sales } = after
+    State { names, kinds, sales, lots } = after
     is_auctioneer = roles.is_auctioneer(tx.role)
 
     only_own_name = names.all_changes(before.names, (member_id, _, _) => member_id == tx.user_id)
@@ -60,6 +82,7 @@ pub State is saved_state.Stored {
 
     leaves_the_yard = kinds.all_changes(before.kinds, (_, _, _) => false)
       and sales.all_changes(before.sales, (_, _, _) => false)
+      and lots.all_changes(before.lots, (_, _, _) => false)
     kept_yard =
       tx.keeps_rule("only an auctioneer can run the yard", is_auctioneer or leaves_the_yard)
     proved require kept_yard
@@ -70,5 +93,22 @@ pub State is saved_state.Stored {
 
     kept_units = tx.keeps_rule("a sale keeps its unit", same_units)
     proved require kept_units
+  }
+
+  // These are proved too, and a release tests them on the rows that it starts with.
+  fn invariants(before: State, after: State, edit checks: saved_state.Checks) {
+    State { kinds, sales, lots, .. } = after
+
+    have_homes = lots.all_new_values(before.lots, lot => lot.sale_id, id => sales.has(id))
+      and lots.all_new_values(before.lots, lot => lot.kind_id, id => kinds.has(id))
+      and sales.all_changes(before.sales, (id, _, _) => {
+        sales.has(id) or lots.count_by(it => it.sale, id) == 0
+      })
+      and kinds.all_changes(before.kinds, (id, _, _) => {
+        kinds.has(id) or lots.count_by(it => it.kind, id) == 0
+      })
+
+    kept_homes = checks.keeps_rule("a lot's sale and kind exist", have_homes)
+    proved require kept_homes
   }
 }

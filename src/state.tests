@@ -5,8 +5,11 @@ fn sample_state() -> State {
   var sample = State {}
   sample.kinds.insert("ewes", Kind { name: "Ewes", margin: 5 })
   sample.sales.insert("monday", sale_in(:kg))
+  sample.lots.insert("open", lot(1))
   sample
 }
+
+fn lot(number: LotNumber) -> Lot { Lot { sale_id: "monday", number, kind_id: "ewes", note: "" } }
 
 fn sale_in(unit: Unit) -> Sale {
   Sale { title: "Monday", day: time.date(Moment.epoch()), unit }
@@ -34,9 +37,19 @@ test "only an auctioneer can run the yard" {
   loose = Kind { name: "Ewes", margin: 25 }
   expect broken_by("ruth", db => db.kinds.put("ewes", loose)) is none
   expect broken_by("ann", db => db.kinds.put("ewes", loose)) == rule
+  expect broken_by("ann", db => db.lots.put("new", lot(9))) == rule
   expect broken_by("ann", db => db.sales.put("tuesday", sale_in(:kg))) == rule
 }
 
 test "a sale keeps its unit" {
   expect broken_by("ruth", db => db.sales.put("monday", sale_in(:lb))) == "a sale keeps its unit"
+}
+
+test "a lot's sale and kind exist" {
+  rule = "a lot's sale and kind exist"
+  expect broken_by("ruth", db => db.lots.put("new", lot(9))) is none
+  expect broken_by("ruth", db => db.lots.put("new", Lot { ..lot(9), sale_id: "friday" })) == rule
+  expect broken_by("ruth", db => db.lots.put("new", Lot { ..lot(9), kind_id: "yaks" })) == rule
+  expect broken_by("ruth", db => db.sales.remove("monday")) == rule
+  expect broken_by("ruth", db => db.kinds.remove("ewes")) == rule
 }

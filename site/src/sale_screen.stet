@@ -1,13 +1,20 @@
-// One sale day.
+// One sale day, with a line for each of its lots.
+import icons { Icon }
 import locale
 import ../../src/account
+import ../../src/board { Line }
 import ../../src/sales
+import ./add_lots { AddLotsDialog }
 import ./layout { Shell }
+import ./lot_parts { LotName }
 import ./sale_forms { SaleMenu }
 
-view SaleScreen(id: Text) at "/sales/{id}" in Shell {
+view SaleScreen(id: Text, edit kind: Text = "") at "/sales/{id}" in Shell {
   live sale = await Server.sales.one(id)
+  live lines = await Server.board.lines(id)
   live is_auctioneer = await Server.account.is_auctioneer()
+  live shown = @lines.filter(line => @kind == "" or line.listing.kind == @kind)
+  var is_adding = false
 
   <title>{@sale.details.title}</title>
   <header>
@@ -15,6 +22,35 @@ view SaleScreen(id: Text) at "/sales/{id}" in Shell {
       <h1>{@sale.details.title}</h1>
       <p>"{locale.date(@sale.details.day, :full)} · Weights in {@sale.unit.name}"</p>
     </hgroup>
-    if @is_auctioneer { <SaleMenu sale={@sale}/> }
+    if @is_auctioneer {
+      <button on.click={@is_adding = true}><Icon name={icons.plus}/>"Add lots"</button>
+      <SaleMenu sale={@sale}/>
+    }
   </header>
+  if @is_adding {
+    next_number = (@lines.last()?.listing.number else 0) + 1
+    <AddLotsDialog sale_id={id} next_number={next_number} on.close={@is_adding = false}/>
+  }
+
+  if @lines.is_empty() {
+    <p class="empty">"No lots have been listed yet."</p>
+  } else {
+    <KindFilter lines={@lines} chosen={edit @kind}/>
+    if @shown.is_empty() { <p class="empty">"There are no such lots in this sale."</p> }
+    <ul class="list lots">
+      for line in @shown key line.listing.id { <li><LotName listing={line.listing}/></li> }
+    </ul>
+  }
+}
+
+// `chosen` is a kind's name, or "" for all of them.
+view KindFilter(lines: [Line], edit chosen: Text) {
+  live names = Set.of(lines.map(line => line.listing.kind))
+
+  <div class="segmented" role="group" aria-label="Kinds to show">
+    <button aria-pressed={@chosen == ""} on.click={@chosen = ""}>"All"</button>
+    for name in @names key name {
+      <button aria-pressed={@chosen == name} on.click={@chosen = name}>{name}</button>
+    }
+  </div>
 }

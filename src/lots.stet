@@ -1,0 +1,32 @@
+// A sale's catalog: how an auctioneer lists its lots, and mends mistakes in them.
+import calls
+import server/backend { Staff, Tx }
+import ./kinds
+import ./sales
+import ./state { Lot, LotNumber, Note, State }
+
+// What tells a lot from the others in the pens.
+pub data Listing { key id: Text, number: LotNumber, kind: Text, note: Note }
+
+pub type RunLength = Int where 1 <= it <= 50, "Add from 1 to 50 lots at a time."
+
+// Lots of one kind, with numbers that follow on from `first`.
+pub data Run { kind_id: Text, first: LotNumber, count: RunLength, note: Note }
+
+pub fn listing(db: State, id: Str, lot: Lot) -> Listing {
+  Listing { id, number: lot.number, kind: kinds.find(db, lot.kind_id).name, note: lot.note }
+}
+
+export mutation add(_: Staff, edit db: State, edit tx: Tx, sale_id: Text, run: Run) {
+  _ = sales.find(db, sale_id)
+  _ = kinds.find(db, run.kind_id)
+  for offset in 0..run.count {
+    number = LotNumber.of(run.first + offset)
+      else fail calls.invalid("Lot numbers only go up to 9999.", field: "count")
+    if db.lots.find(it => it.number, (sale_id, number)) is not none {
+      fail calls.invalid("This sale already has a lot {number}.", field: "first")
+    }
+
+    db.lots.insert(tx.new_id(), Lot { sale_id, number, kind_id: run.kind_id, note: run.note })
+  }
+}
