@@ -6,6 +6,9 @@ pub table Unit | label: Str {
   lb           | "Pounds"
 }
 
+// In the unit of its sale. The limit leaves room for a pen of cattle in pounds.
+pub type Weight = Decimal(1) where 1 <= it <= 99_999, "Enter a weight from 1 to 99,999."
+
 pub type Percent = Decimal(1)
 
 // How far from the true weight an estimate may be, either way, and still count as close.

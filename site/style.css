@@ -33,6 +33,13 @@ form > footer > [role=status] { margin-inline-end: auto; align-self: center }
 }
 .lots > li { gap: 0.5rem 1rem; min-height: 4.5rem }
 .lot-name { flex: 1 1 6rem; display: grid; overflow-wrap: anywhere }
+.lots .stage { flex: 0 0 7rem }
+.lot-action { flex: 0 0 22rem; display: flex; flex-wrap: wrap; justify-content: end; align-items: center; gap: 0.5rem 1.5rem }
+.weight-form { display: flex; flex-flow: row wrap; justify-content: end; align-items: center; gap: 0.5rem }
+.weight-form .input { width: 9rem }
+.weight-form :is(.field-error, .form-error) { order: 1; flex-basis: 100%; text-align: end }
+.figure { display: grid; min-width: 5rem; margin: 0; text-align: end; font-variant-numeric: tabular-nums }
+.figure small { color: var(--muted-foreground) }
 
 .welcome { display: grid; grid-template-columns: 1fr 1fr; align-items: center; min-height: 100dvh }
 .pitch {

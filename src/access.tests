@@ -51,8 +51,8 @@ fn set_up_users(name: Str) -> Customer {
     people: [user],
     staff: [copy admin, copy clerk],  // They may see every user's data.
     staff_only: [
-      "/_calls/people/*", "/_calls/kinds/*", "/_calls/lots/*", "/_calls/sales/add",
-      "/_calls/sales/update", "/_calls/sales/remove",
+      "/_calls/people/*", "/_calls/kinds/*", "/_calls/lots/*", "/_calls/scale/*",
+      "/_calls/sales/add", "/_calls/sales/update", "/_calls/sales/remove",
     ],
     refused: [(signed_out, "/_calls/account/my_name"), (clerk, only_for_admins)],
     leavers: [(leaver, admin.new_call(Server.people.set_disabled(leaver_id, true)))],

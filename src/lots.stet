@@ -3,18 +3,29 @@ import calls
 import server/backend { Staff, Tx }
 import ./kinds
 import ./sales
-import ./state { Lot, LotNumber, Note, State }
+import ./state { Lot, LotNumber, Note, Stage, State }
 
 // What tells a lot from the others in the pens.
 pub data Listing { key id: Text, number: LotNumber, kind: Text, note: Note }
+
+// All that an auctioneer's decision about a lot depends on.
+pub data Entry { listing: Listing, stage: Stage }
 
 pub type RunLength = Int where 1 <= it <= 50, "Add from 1 to 50 lots at a time."
 
 // Lots of one kind, with numbers that follow on from `first`.
 pub data Run { kind_id: Text, first: LotNumber, count: RunLength, note: Note }
 
+pub fn find(db: State, id: Str) -> Lot {
+  db.lots.get(id) else fail calls.not_found("That lot has been removed.")
+}
+
 pub fn listing(db: State, id: Str, lot: Lot) -> Listing {
   Listing { id, number: lot.number, kind: kinds.find(db, lot.kind_id).name, note: lot.note }
+}
+
+pub fn entry(db: State, id: Str, lot: Lot) -> Entry {
+  Entry { listing: listing(db, id, lot), stage: lot.stage }
 }
 
 export mutation add(_: Staff, edit db: State, edit tx: Tx, sale_id: Text, run: Run) {

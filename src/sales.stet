@@ -9,8 +9,12 @@ import ./state { SaleTitle, State }
 pub data Details { title: SaleTitle, day: time.Date }
 pub data Sale { key id: Text, details: Details, unit: Unit }
 
+// A sale, and how many of its lots are at each stage.
+pub data Summary { sale: Sale, open: Int = 0, closed: Int = 0, weighed: Int = 0 }
+
 pub Details is fields.Fields
 pub Sale is fields.Fields
+pub Summary is fields.Fields
 
 fn Sale.new(id: Str, saved: state.Sale) -> Sale {
   Sale { id, details: Details { title: saved.title, day: saved.day }, unit: saved.unit }
@@ -21,9 +25,22 @@ pub fn find(db: State, id: Str) -> Sale {
 }
 
 // Gives the latest day first.
-export query list(_: User, db: State) -> List<Sale> {
-  all = db.sales.all().map(row => Sale(row.key(), row.value()))
-  all.sorted_by(sale => sale.details.day).reversed()
+export query list(_: User, db: State) -> List<Summary> {
+  all = db.sales.all().map(row => summary(db, Sale(row.key(), row.value())))
+  all.sorted_by(it => it.sale.details.day).reversed()
+}
+
+fn summary(db: State, sale: Sale) -> Summary {
+  var counted = Summary { sale }
+  for row in db.lots.all_with_key(it => it.sale, sale.id) {
+    match row.value().stage {
+      :open => counted.open += 1
+      :closed => counted.closed += 1
+      :weighed(_) => counted.weighed += 1
+    }
+  }
+
+  counted
 }
 
 export query one(_: User, db: State, id: Text) -> Sale { find(db, id) }

@@ -4,7 +4,7 @@ import time
 import server/members
 import server/saved_state
 import server/store
-import ../share/measures { Margin, Unit }
+import ../share/measures { Margin, Unit, Weight }
 import ./roles { Role }
 
 // A form shows the message that follows each `where`.
@@ -27,8 +27,20 @@ pub data Kind { name: KindName, margin: Margin }
 // One day's auction. All of its estimates and readings are in `unit`.
 pub data Sale { title: SaleTitle, day: time.Date, unit: Unit }
 
+pub data Reading { weight: Weight }
+
+// A lot takes estimates only while it's open. One that's closed is waiting for its reading.
+pub type Stage = open | closed | weighed(Reading)
+
 // One animal, or one pen of them that goes over the scale together.
-pub data Lot { sale_id: Text, number: LotNumber, kind_id: Text, note: Note }
+pub data Lot {
+  sale_id: Text,
+  number: LotNumber,
+  kind_id: Text,
+  note: Note,
+  stage: Stage = :open,
+  turn: Int = 0,  // Its place in the order that the yard's lots closed, or 0 if it hasn't.
+}
 
 pub data LotIndexes {
   sale: store.Index<Text>,
@@ -47,9 +59,10 @@ pub LotIndexes is store.Indexes<Text, Lot> {
 pub type State {
   // By user id. Show these to others, and not email addresses.
   pub names: store.Table<Text, UserName> = store.Table(),
-  pub kinds: store.Table<Text, Kind> = store.Table(),                            // by id
-  pub sales: store.Table<Text, Sale> = store.Table(),                            // by id
+  pub kinds: store.Table<Text, Kind> = store.Table(),  // by id
+  pub sales: store.Table<Text, Sale> = store.Table(),  // by id
   pub lots: store.Table<Text, Lot, store.InMemory, LotIndexes> = store.Table(),  // by id
+  pub closings: Int = 0,  // The turn of the last lot to close.
 }
 
 pub State is store.Tables
@@ -74,7 +87,7 @@ pub State is saved_state.Stored {
   // nothing is saved. Each `proved require` has `stet prove` show that no mutation breaks its rule.
   fn rules(before: State, after: State, edit tx: saved_state.Tx) {
     // A new table won't compile until it's listed here.
-    State { names, kinds, sales, lots } = after
+    State { names, kinds, sales, lots, closings } = after
     is_auctioneer = roles.is_auctioneer(tx.role)
 
     only_own_name = names.all_changes(before.names, (member_id, _, _) => member_id == tx.user_id)
@@ -83,6 +96,7 @@ pub State is saved_state.Stored {
     leaves_the_yard = kinds.all_changes(before.kinds, (_, _, _) => false)
       and sales.all_changes(before.sales, (_, _, _) => false)
       and lots.all_changes(before.lots, (_, _, _) => false)
+      and closings == before.closings
     kept_yard =
       tx.keeps_rule("only an auctioneer can run the yard", is_auctioneer or leaves_the_yard)
     proved require kept_yard
@@ -93,6 +107,11 @@ pub State is saved_state.Stored {
 
     kept_units = tx.keeps_rule("a sale keeps its unit", same_units)
     proved require kept_units
+
+    only_forward = lots.all_changes(before.lots, (_, was, now) => goes_forward(was, now))
+    kept_stages =
+      tx.keeps_rule("a lot closes before it's weighed, and never opens again", only_forward)
+    proved require kept_stages
   }
 
   // These are proved too, and a release tests them on the rows that it starts with.
@@ -111,4 +130,12 @@ pub State is saved_state.Stored {
     kept_homes = checks.keeps_rule("a lot's sale and kind exist", have_homes)
     proved require kept_homes
   }
+}
+
+// Whether a lot may go from `was` to `now`, where none means that there's no such lot.
+fn goes_forward(was: Lot?, now: Lot?) -> Bool {
+  earlier = was else return now?.stage == :open
+  later = now else return earlier.stage is :open
+  if earlier.stage is :open { return later.stage is not :weighed(_) }
+  later.stage is not :open and later.turn == earlier.turn
 }

@@ -2,10 +2,11 @@
 // rule were weakened or removed.
 
 fn sample_state() -> State {
-  var sample = State {}
+  var sample = State { closings: 1 }
   sample.kinds.insert("ewes", Kind { name: "Ewes", margin: 5 })
   sample.sales.insert("monday", sale_in(:kg))
   sample.lots.insert("open", lot(1))
+  sample.lots.insert("closed", Lot { ..lot(2), stage: :closed, turn: 1 })
   sample
 }
 
@@ -37,6 +38,7 @@ test "only an auctioneer can run the yard" {
   loose = Kind { name: "Ewes", margin: 25 }
   expect broken_by("ruth", db => db.kinds.put("ewes", loose)) is none
   expect broken_by("ann", db => db.kinds.put("ewes", loose)) == rule
+  expect broken_by("ann", db => db.closings = 0) == rule
   expect broken_by("ann", db => db.lots.put("new", lot(9))) == rule
   expect broken_by("ann", db => db.sales.put("tuesday", sale_in(:kg))) == rule
 }
@@ -52,4 +54,20 @@ test "a lot's sale and kind exist" {
   expect broken_by("ruth", db => db.lots.put("new", Lot { ..lot(9), kind_id: "yaks" })) == rule
   expect broken_by("ruth", db => db.sales.remove("monday")) == rule
   expect broken_by("ruth", db => db.kinds.remove("ewes")) == rule
+}
+
+fn set_stage(edit db: State, lot_id: Str, stage: Stage) {
+  _ = db.lots.update(lot_id, it => { it.stage = stage })
+}
+
+test "a lot closes before it's weighed, and never opens again" {
+  rule = "a lot closes before it's weighed, and never opens again"
+  weighed = Stage.weighed(Reading { weight: 70 })
+  expect broken_by("ruth", db => set_stage(edit db, "open", :closed)) is none
+  expect broken_by("ruth", db => set_stage(edit db, "closed", weighed)) is none
+  expect broken_by("ruth", db => set_stage(edit db, "open", weighed)) == rule
+  expect broken_by("ruth", db => set_stage(edit db, "closed", :open)) == rule
+  expect broken_by("ruth", db => db.lots.put("new", Lot { ..lot(9), stage: weighed })) == rule
+  expect broken_by("ruth", db => _ = db.lots.update("closed", it => { it.turn = 7 })) == rule
+  expect broken_by("ruth", db => db.lots.remove("closed")) == rule
 }

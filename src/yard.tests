@@ -1,9 +1,12 @@
 // What the scenes share: a yard with a sale under way.
+import calls { Seen }
 import server/scenarios { TestClient }
+import ../share/measures { Weight }
 import ./account { signed_in }
 import ./board { Line }
 import ./kinds
-import ./lots { Run }
+import ./lots { Entry, Listing, Run }
+import ./scale
 import ./sales { on_day }
 
 // Ruth is the yard's first admin, and so an auctioneer.
@@ -27,8 +30,20 @@ pub fn Yard.kind(self, name: Str) -> kinds.Kind {
 pub fn Yard.lines(self) -> List<Line> { @ruth.send(Server.board.lines(@sale_id)) }
 
 // Lists more lots after the last, and returns them.
-pub fn Yard.list(self, kind: Str, count: Int = 1, note: Str = "") -> List<lots.Listing> {
-  first = (@lines().last()?.listing.number else 0) + 1
+pub fn Yard.list(self, kind: Str, count: Int = 1, note: Str = "") -> List<Listing> {
+  first = (@lines().last()?.entry.listing.number else 0) + 1
   @ruth.send(Server.lots.add(@sale_id, Run { kind_id: @kind(kind).id, first, count, note }))
-  @lines().map(line => line.listing).filter(listing => listing.number >= first)
+  @lines().map(line => line.entry.listing).filter(listing => listing.number >= first)
+}
+
+// The lot as an auctioneer's screen would have it now.
+pub fn Yard.seen(self, lot: Listing) -> Seen<Entry> {
+  line = copy @lines().first_where(it => it.entry.listing.id == lot.id) else panic("it has gone")
+  Seen.of(line.entry)
+}
+
+pub fn Yard.close(self, lot: Listing) { @ruth.send(Server.scale.close(@seen(lot))) }
+
+pub fn Yard.weigh(self, lot: Listing, weight: Weight) {
+  @ruth.send(Server.scale.weigh(@seen(lot), weight))
 }

@@ -1,5 +1,8 @@
 // The pieces that show a lot in the same way on every screen.
+import ../../share/measures { Unit }
 import ../../src/lots { Listing }
+import ../../src/state { Reading, Stage }
+import ./wording
 
 // A lot's number, on an ear tag.
 pub view LotTag(number: Int) {
@@ -12,4 +15,24 @@ pub view LotName(listing: Listing) {
     <strong>{listing.kind}</strong>
     if not listing.note.is_blank() { <small>{listing.note}</small> }
   </div>
+}
+
+pub view StageBadge(stage: Stage) {
+  match stage {
+    :open => <span class="stage status success">"Open"</span>
+    :closed => <span class="stage status warning">"At the scale"</span>
+    :weighed(_) => <span class="stage status">"Weighed"</span>
+  }
+}
+
+pub view ReadingFigure(reading: Reading, unit: Unit) {
+  <p class="figure reading">
+    <small>"Scale"</small>
+    <strong>{wording.weight(reading.weight, unit)}</strong>
+  </p>
+}
+
+// Goes around a field for a weight, and shows its unit.
+pub view WeightBox(unit: Unit, children: view()) {
+  <label class="input">children()<span class="muted">{unit.name}</span></label>
 }

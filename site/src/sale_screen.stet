@@ -6,15 +6,23 @@ import ../../src/board { Line }
 import ../../src/sales
 import ./add_lots { AddLotsDialog }
 import ./layout { Shell }
-import ./lot_parts { LotName }
+import ./ringside { RingsideRow }
+import ./rostrum { RostrumRow }
 import ./sale_forms { SaleMenu }
 
-view SaleScreen(id: Text, edit kind: Text = "") at "/sales/{id}" in Shell {
+view SaleScreen(
+  id: Text,
+  edit kind: Text = "",
+  edit hide_finished: Bool = false,
+) at "/sales/{id}" in Shell {
   live sale = await Server.sales.one(id)
   live lines = await Server.board.lines(id)
   live is_auctioneer = await Server.account.is_auctioneer()
-  live shown = @lines.filter(line => @kind == "" or line.listing.kind == @kind)
   var is_adding = false
+
+  live shown = @lines
+    .filter(line => @kind == "" or line.entry.listing.kind == @kind)
+    .filter(line => not @hide_finished or line.entry.stage is :open | :closed)
 
   <title>{@sale.details.title}</title>
   <header>
@@ -28,24 +36,36 @@ view SaleScreen(id: Text, edit kind: Text = "") at "/sales/{id}" in Shell {
     }
   </header>
   if @is_adding {
-    next_number = (@lines.last()?.listing.number else 0) + 1
+    next_number = (@lines.last()?.entry.listing.number else 0) + 1
     <AddLotsDialog sale_id={id} next_number={next_number} on.close={@is_adding = false}/>
   }
 
   if @lines.is_empty() {
     <p class="empty">"No lots have been listed yet."</p>
   } else {
-    <KindFilter lines={@lines} chosen={edit @kind}/>
-    if @shown.is_empty() { <p class="empty">"There are no such lots in this sale."</p> }
+    <div class="row">
+      <KindFilter lines={@lines} chosen={edit @kind}/>
+      <label class="end">
+        <input type="checkbox" checked={edit @hide_finished}/>
+        "Hide finished lots"
+      </label>
+    </div>
+    if @shown.is_empty() { <p class="empty">"There are no more lots to show."</p> }
     <ul class="list lots">
-      for line in @shown key line.listing.id { <li><LotName listing={line.listing}/></li> }
+      for line in @shown key line.entry.listing.id {
+        if @is_auctioneer {
+          <RostrumRow line={line} unit={@sale.unit}/>
+        } else {
+          <RingsideRow line={line} unit={@sale.unit}/>
+        }
+      }
     </ul>
   }
 }
 
 // `chosen` is a kind's name, or "" for all of them.
 view KindFilter(lines: [Line], edit chosen: Text) {
-  live names = Set.of(lines.map(line => line.listing.kind))
+  live names = Set.of(lines.map(line => line.entry.listing.kind))
 
   <div class="segmented" role="group" aria-label="Kinds to show">
     <button aria-pressed={@chosen == ""} on.click={@chosen = ""}>"All"</button>

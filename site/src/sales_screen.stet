@@ -3,7 +3,7 @@ import icons { Icon }
 import locale
 import extra/data_table
 import ../../src/account
-import ../../src/sales { Sale }
+import ../../src/sales { Summary }
 import ./layout { Shell }
 import ./sale_forms { NewSaleDialog }
 
@@ -13,10 +13,13 @@ view SalesScreen() at "/" in Shell {
   var today = locale.local_date(Clock.now())
   var is_adding = false
 
-  fn is_current(sale: Sale) -> Bool { @today is some(day) and sale.details.day >= day }
+  // A sale whose day has passed stays in view until all of its lots have been dealt with.
+  fn is_current(summary: Summary) -> Bool {
+    summary.open + summary.closed > 0 or (@today is some(day) and summary.sale.details.day >= day)
+  }
 
-  live current = @all.filter(sale => is_current(sale)).reversed()
-  live earlier = @all.filter(sale => not is_current(sale))
+  live current = @all.filter(it => is_current(it)).reversed()
+  live earlier = @all.filter(it => not is_current(it))
 
   <header>
     <h1>"Sales"</h1>
@@ -28,7 +31,7 @@ view SalesScreen() at "/" in Shell {
     }
   </header>
   if @is_adding {
-    <NewSaleDialog usual_unit={@all.first()?.unit else :kg} on.close={@is_adding = false}/>
+    <NewSaleDialog usual_unit={@all.first()?.sale.unit else :kg} on.close={@is_adding = false}/>
   }
 
   if @current.is_empty() {
@@ -41,15 +44,17 @@ view SalesScreen() at "/" in Shell {
     </p>
   } else {
     <div class="cards">
-      for sale in @current {
-        <SaleCard sale={sale} is_today={sale.details.day == @today}/>
+      for summary in @current key summary.sale.id {
+        <SaleCard summary={summary} is_today={summary.sale.details.day == @today}/>
       }
     </div>
   }
   if not @earlier.is_empty() { <EarlierSales earlier={@earlier}/> }
 }
 
-view SaleCard(sale: Sale, is_today: Bool) {
+view SaleCard(summary: Summary, is_today: Bool) {
+  sale = summary.sale
+
   <article class="card stack sale-card">
     <hgroup>
       <h2><a class="covers-card" href="/sales/{sale.id}">{sale.details.title}</a></h2>
@@ -57,23 +62,35 @@ view SaleCard(sale: Sale, is_today: Bool) {
         if is_today { "Today" } else { {locale.date(sale.details.day, :full)} }
       </p>
     </hgroup>
+    <p class="row">
+      if summary.open > 0 { <span class="badge success">"{summary.open} open"</span> }
+      if summary.closed > 0 {
+        <span class="badge warning">"{summary.closed} at the scale"</span>
+      }
+      <span class="badge">"{summary.weighed} weighed"</span>
+    </p>
   </article>
 }
 
-view EarlierSales(earlier: List<Sale>) {
+view EarlierSales(earlier: List<Summary>) {
   live columns = [
-    data_table.column("details.title", "Sale"),
-    data_table.column("details.day", "Day"),
+    data_table.column("sale.details.title", "Sale"),
+    data_table.column("sale.details.day", "Day"),
+    data_table.column("weighed", "Lots weighed"),
   ]
-  live table = data_table.table(earlier, sale => sale.id, @columns)
+  live table = data_table.table(earlier, summary => summary.sale.id, @columns)
 
   <section>
     <h2>"Earlier sales"</h2>
     <data_table.Table table={@table} label="Earlier sales">
-      view cell(sale, field) {
+      view cell(summary, field) {
+        sale = summary.sale
         match field {
-          "details.title" => <a class="row-link" href="/sales/{sale.id}">{sale.details.title}</a>
-          else => "{@table.cell_text(sale, field)}"
+          "sale.details.title" => <a class="row-link" href="/sales/{sale.id}">
+            {sale.details.title}
+          </a>
+          "sale.details.day" => "{locale.date(sale.details.day)}"
+          else => "{summary.weighed}"
         }
       }
     </data_table.Table>

@@ -1,0 +1,54 @@
+// A lot as an auctioneer works it: one button to close it, and then one field for its reading.
+import calls
+import icons { Icon }
+import widgets/dialog
+import ../../share/measures { Unit }
+import ../../src/board { Line }
+import ../../src/scale
+import ./lot_parts { LotName, ReadingFigure, StageBadge, WeightBox }
+
+pub view RostrumRow(line: Line, unit: Unit) {
+  live entry = line.entry
+  live number = @entry.listing.number
+  live decision = calls.deciding_on(@entry)
+
+  fn close() {
+    detail = "No more estimates will be taken, and it can't be opened again."
+    if await dialog.confirm("Close lot {@number}?", detail: detail, accept: "Close the lot") {
+      await Server.scale.close(@decision.seen)
+      Window.focus("reading-{@number}")
+    }
+  }
+
+  <li tabindex="-1">
+    <LotName listing={@entry.listing}/>
+    <StageBadge stage={@entry.stage}/>
+    <div class="lot-action">
+      match @entry.stage {
+        :open => {
+          <button aria-label="Close lot {@number}" on.click={await close()}>
+            <Icon name={icons.gavel}/>
+            "Close lot"
+          </button>
+        }
+        :closed => {
+          <form class="weight-form" on.submit={await Server.scale.weigh(@decision.seen, form)}>
+            <WeightBox unit={unit}>
+              <input
+                id="reading-{@number}"
+                name="weight"
+                aria-label="Reading for lot {@number}"
+                placeholder="Reading"
+                inputmode="decimal"
+                autocomplete="off"
+                required
+              />
+            </WeightBox>
+            <button class="primary" aria-label="Record lot {@number}">"Record"</button>
+          </form>
+        }
+        :weighed(reading) => <ReadingFigure reading={reading} unit={unit}/>
+      }
+    </div>
+  </li>
+}
