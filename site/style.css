@@ -38,6 +38,9 @@ form > footer > [role=status] { margin-inline-end: auto; align-self: center }
 .weight-form { display: flex; flex-flow: row wrap; justify-content: end; align-items: center; gap: 0.5rem }
 .weight-form .input { width: 9rem }
 .weight-form :is(.field-error, .form-error) { order: 1; flex-basis: 100%; text-align: end }
+.weight-form > button { min-width: 5.75rem }
+.weight-form > .saved { color: var(--success) }
+.estimate-count { margin-inline-end: auto }
 .figure { display: grid; min-width: 5rem; margin: 0; text-align: end; font-variant-numeric: tabular-nums }
 .figure small { color: var(--muted-foreground) }
 

@@ -4,6 +4,7 @@ import server/two_worlds
 import ./account { joined, signed_in }
 import ./main { play }
 import ./people { invited }
+import ./yard { guess, open_yard }
 
 // This fails if a user can see or change what's another's, or use what's only for
 // auctioneers. It finds each export by itself, so anything that's meant to be shared is listed
@@ -16,6 +17,7 @@ test "each route keeps users apart" with scenarios {
     :shared("/_calls/board/lines"),
     :shared("/_calls/sales/list"),
     :shared("/_calls/sales/one"),
+    :shared_input("POST /_calls/estimates/save", "id"),  // Every trainee estimates the same lots.
   ])
 }
 
@@ -34,6 +36,44 @@ test "only an auctioneer can tell what a trainee's email address is" with scenar
   })
 }
 
+test "no other trainee can tell that there's an estimate, even once the lot is weighed"
+    with scenarios {
+  set_time_limit(5m)
+  two_worlds.run(play, worlds => {
+    (yard, ann, bo) = (open_yard(), joined("ann"), joined("bo"))
+    listed = yard.list("Ewes", 3)
+    _ = worlds.secretly(owner: ann, outsiders: [bo, anonymous()], () => {
+      for lot in listed[1..] { _ = ann.send(guess(lot, 71)) }
+      ann.post_call(guess(listed[0], 71))
+    })
+
+    for lot in listed { _ = bo.send(guess(lot, 65)) }
+    for lot in listed[1..] { yard.close(lot) }
+    yard.weigh(listed[2], 70)
+  })
+}
+
+test "an auctioneer can't tell what an estimate is until the lot is weighed" with scenarios {
+  set_time_limit(5m)
+  is_closed = each(false, true)
+  two_worlds.run(
+    play,
+    worlds => {
+      (yard, ann) = (open_yard(), joined("ann"))
+      lot = copy yard.list("Ewes")[0]
+      _ = worlds.secretly_either(
+        owner: ann,
+        outsiders: [yard.ruth],
+        () => ann.post_call(guess(lot, 71)),
+        () => ann.post_call(guess(lot, 95)),
+      )
+
+      if is_closed { yard.close(lot) }
+    },
+    except: ["POST /_calls/scale/weigh"],
+  )
+}
+
 // List what a lower role may use after `except`, so that a route that's added later is refused too.
 const only_for_admins = """
   /_calls/people/* except /_calls/people/list /_calls/people/invite /_calls/people/withdraw
@@ -47,6 +87,8 @@ fn set_up_users(name: Str) -> Customer {
   expect signed_out.post("/_calls/sign_out", "").status() == 204
   ((clerk, _), (leaver, leaver_id)) =
     (invited("clerk-{name}", :auctioneer), invited("left-{name}", :auctioneer))
+  yard = open_yard()
+  for lot in yard.list("Ewes", 2) { _ = user.send(guess(lot, 70)) }
   Customer {
     people: [user],
     staff: [copy admin, copy clerk],  // They may see every user's data.

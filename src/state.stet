@@ -2,6 +2,7 @@
 // see it. Rows are held in memory, and each change is synced to disk before the reply is sent.
 import time
 import server/members
+import server/private_rows { Private }
 import server/saved_state
 import server/store
 import ../share/measures { Margin, Unit, Weight }
@@ -56,6 +57,13 @@ pub LotIndexes is store.Indexes<Text, Lot> {
   }
 }
 
+pub data Estimate { weight: Weight }
+pub data EstimateIndexes { lot: store.Index<Text> }
+
+pub EstimateIndexes is store.Indexes<(Text, Text), Private<Estimate>> {
+  fn add_keys(edit self, key: (Text, Text), _estimate: Private<Estimate>) { @lot.add(key.1) }
+}
+
 pub type State {
   // By user id. Show these to others, and not email addresses.
   pub names: store.Table<Text, UserName> = store.Table(),
@@ -63,6 +71,10 @@ pub type State {
   pub sales: store.Table<Text, Sale> = store.Table(),  // by id
   pub lots: store.Table<Text, Lot, store.InMemory, LotIndexes> = store.Table(),  // by id
   pub closings: Int = 0,  // The turn of the last lot to close.
+
+  // By the ids of the trainee and the lot. Only access.estimate can look inside one.
+  pub estimates: store.Table<(Text, Text), Private<Estimate>, store.InMemory, EstimateIndexes> =
+    store.Table(),
 }
 
 pub State is store.Tables
@@ -87,7 +99,7 @@ pub State is saved_state.Stored {
   // nothing is saved. Each `proved require` has `stet prove` show that no mutation breaks its rule.
   fn rules(before: State, after: State, edit tx: saved_state.Tx) {
     // A new table won't compile until it's listed here.
-    State { names, kinds, sales, lots, closings } = after
+    State { names, kinds, sales, lots, closings, estimates } = after
     is_auctioneer = roles.is_auctioneer(tx.role)
 
     only_own_name = names.all_changes(before.names, (member_id, _, _) => member_id == tx.user_id)
@@ -112,6 +124,29 @@ pub State is saved_state.Stored {
     kept_stages =
       tx.keeps_rule("a lot closes before it's weighed, and never opens again", only_forward)
     proved require kept_stages
+
+    only_own = estimates.all_changes(before.estimates, ((trainee_id, _), _, now) => {
+      trainee_id == tx.user_id and (now is none or now?.owner == trainee_id)
+    })
+
+    kept_owners = tx.keeps_rule("nobody touches another's estimate", only_own)
+    proved require kept_owners
+
+    in_time = estimates.all_changes(before.estimates, ((_, lot_id), _, _) => {
+      before.lots.get(lot_id)?.stage == :open and lots.get(lot_id)?.stage == :open
+    })
+
+    kept_closing = tx.keeps_rule("a lot's estimates only change while it's open", in_time)
+    proved require kept_closing
+
+    not_own_work = lots.all_changes(before.lots, (lot_id, was, now) => {
+      now?.stage is not some(:weighed(_))
+        or now?.stage == was?.stage
+        or not estimates.has((tx.user_id, lot_id))
+    })
+
+    kept_readings = tx.keeps_rule("nobody weighs a lot that they estimated", not_own_work)
+    proved require kept_readings
   }
 
   // These are proved too, and a release tests them on the rows that it starts with.

@@ -7,7 +7,12 @@ fn sample_state() -> State {
   sample.sales.insert("monday", sale_in(:kg))
   sample.lots.insert("open", lot(1))
   sample.lots.insert("closed", Lot { ..lot(2), stage: :closed, turn: 1 })
+  for lot_id in ["open", "closed"] { put_estimate(edit sample, "ann", lot_id, 70) }
   sample
+}
+
+fn put_estimate(edit db: State, trainee_id: Str, lot_id: Str, weight: Weight) {
+  db.estimates.put((trainee_id, lot_id), Private(trainee_id, Estimate { weight }))
 }
 
 fn lot(number: LotNumber) -> Lot { Lot { sale_id: "monday", number, kind_id: "ewes", note: "" } }
@@ -16,12 +21,12 @@ fn sale_in(unit: Unit) -> Sale {
   Sale { title: "Monday", day: time.date(Moment.epoch()), unit }
 }
 
-// Returns the name of the rule that stops this edit, if any does. Ruth is an auctioneer, and
-// everyone else is a trainee.
-fn broken_by(user_id: Str, make_edit: fn(edit State)) -> Text? {
+// Returns the name of the rule that stops this edit, if any does. Unless `role` says otherwise,
+// Ruth is an auctioneer and everyone else is a trainee.
+fn broken_by(user_id: Str, role: Role? = none, make_edit: fn(edit State)) -> Text? {
   before = sample_state()
-  role = if user_id == "ruth" { Role.auctioneer } else { Role.trainee }
-  var after = copy before, tx = saved_state.fake_tx(user_id, Moment.epoch(), role.rank())
+  rank = (role else if user_id == "ruth" { Role.auctioneer } else { Role.trainee }).rank()
+  var after = copy before, tx = saved_state.fake_tx(user_id, Moment.epoch(), rank)
   make_edit(edit after)
   saved_state.run_rules(before, after, edit tx)
   tx.broken_rule.map(error => "{error.text()}")
@@ -70,4 +75,28 @@ test "a lot closes before it's weighed, and never opens again" {
   expect broken_by("ruth", db => db.lots.put("new", Lot { ..lot(9), stage: weighed })) == rule
   expect broken_by("ruth", db => _ = db.lots.update("closed", it => { it.turn = 7 })) == rule
   expect broken_by("ruth", db => db.lots.remove("closed")) == rule
+}
+
+test "nobody touches another's estimate" {
+  (rule, other) = ("nobody touches another's estimate", each("bo", "ruth"))
+  expect broken_by("ann", db => put_estimate(edit db, "ann", "open", 75)) is none
+  expect broken_by(other, db => put_estimate(edit db, each("ann", "cy"), "open", 75)) == rule
+  expect broken_by(other, db => db.estimates.remove(("ann", "open"))) == rule
+
+  as_anns = Private("ann", Estimate { weight: 75 })
+  expect broken_by("bo", db => db.estimates.put(("bo", "open"), as_anns)) == rule
+}
+
+test "a lot's estimates only change while it's open" {
+  rule = "a lot's estimates only change while it's open"
+  expect broken_by("ann", db => db.estimates.remove(("ann", "open"))) is none
+  expect broken_by("ann", db => db.estimates.remove(("ann", "closed"))) == rule
+  expect broken_by("ann", db => put_estimate(edit db, "ann", "closed", 75)) == rule
+  expect broken_by("bo", db => put_estimate(edit db, "bo", each("closed", "unknown"), 75)) == rule
+}
+
+test "nobody weighs a lot that they estimated" {
+  weighed = Stage.weighed(Reading { weight: 70 })
+  expect broken_by("ann", role: :auctioneer, db => set_stage(edit db, "closed", weighed))
+    == "nobody weighs a lot that they estimated"
 }

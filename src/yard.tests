@@ -1,9 +1,10 @@
 // What the scenes share: a yard with a sale under way.
-import calls { Seen }
+import calls { Edit, ExportCall, Seen }
 import server/scenarios { TestClient }
 import ../share/measures { Weight }
 import ./account { signed_in }
 import ./board { Line }
+import ./estimates
 import ./kinds
 import ./lots { Entry, Listing, Run }
 import ./scale
@@ -46,4 +47,14 @@ pub fn Yard.close(self, lot: Listing) { @ruth.send(Server.scale.close(@seen(lot)
 
 pub fn Yard.weigh(self, lot: Listing, weight: Weight) {
   @ruth.send(Server.scale.weigh(@seen(lot), weight))
+}
+
+// The call that a trainee's page makes, if it was showing the estimate `was`.
+pub fn guess(lot: Listing, weight: Weight?, was: Weight? = none) -> ExportCall<Weight?> {
+  Server.estimates.save(Seen.of(lot), Edit.of(was, weight))
+}
+
+// What a trainee is shown as their own estimate for each lot.
+pub fn Yard.estimates_of(self, trainee: TestClient) -> List<Weight?> {
+  trainee.send(Server.board.lines(@sale_id)).map(line => line.my_estimate)
 }

@@ -35,6 +35,7 @@ view RunForm(sale_id: Str, next_number: Int, choices: [kinds.Kind], on.close) {
     @added = if run.count == 1 { "Added lot {last}." } else { "Added lots {run.first} to {last}." }
   }
 
+  // allow(unchecked-edit): The form only adds lots, and suggests the next number.
   <form
     on.submit={
       await add(form)

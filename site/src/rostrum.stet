@@ -10,10 +10,11 @@ import ./lot_parts { LotName, ReadingFigure, StageBadge, WeightBox }
 pub view RostrumRow(line: Line, unit: Unit) {
   live entry = line.entry
   live number = @entry.listing.number
+  live estimates_in = line.estimate_count.with_noun("estimate", "estimates")
   live decision = calls.deciding_on(@entry)
 
   fn close() {
-    detail = "No more estimates will be taken, and it can't be opened again."
+    detail = "It has {@estimates_in}. No more will be taken, and it can't be opened again."
     if await dialog.confirm("Close lot {@number}?", detail: detail, accept: "Close the lot") {
       await Server.scale.close(@decision.seen)
       Window.focus("reading-{@number}")
@@ -24,6 +25,7 @@ pub view RostrumRow(line: Line, unit: Unit) {
     <LotName listing={@entry.listing}/>
     <StageBadge stage={@entry.stage}/>
     <div class="lot-action">
+      <span class="estimate-count muted">{@estimates_in}</span>
       match @entry.stage {
         :open => {
           <button aria-label="Close lot {@number}" on.click={await close()}>

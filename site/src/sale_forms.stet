@@ -15,6 +15,7 @@ pub view NewSaleDialog(usual_unit: Unit, on.close) {
 
   <dialog.Dialog aria-label="New sale" on.close={on.close()}>
     <h2>"New sale"</h2>
+    // allow(unchecked-edit): The form only adds a sale, and suggests today and the last unit used.
     <form
       on.submit={
         id = await Server.sales.add(form)

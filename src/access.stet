@@ -1,0 +1,38 @@
+// Who may see and do what. Exports that take `Staff` are for auctioneers, and the rest ask here.
+import calls
+import server/backend { User }
+import server/private_rows
+import ../share/measures { Weight }
+import ./roles
+import ./state { State }
+
+// Returns a trainee's estimate for a lot, or none if there isn't one that `user` may see. This is
+// the only code that can look inside a saved estimate, as main.stet claims.
+pub fn estimate(db: State, user: User, trainee_id: Str, lot_id: Str) -> Weight? {
+  // It's shown only to its owner, or else to an auctioneer once the lot has been weighed.
+  claim if result is not none {
+    db.estimates.row((trainee_id, lot_id))?.owner == user.id
+      or (user.role >= 1 and db.lots.row(lot_id) is some(lot) and lot.stage is :weighed(_))
+  }
+
+  stored = try db.estimates.get((trainee_id, lot_id))
+  may_coach = roles.is_auctioneer(user.role) and db.lots.get(lot_id)?.stage is some(:weighed(_))
+  stored.read(private_rows.read_as(if may_coach { trainee_id } else { user.id }))?.weight
+}
+
+// Returns the ids of those who have estimated a lot. Trainees aren't told even that much.
+pub fn estimators(db: State, user: User, lot_id: Str) -> List<Text> {
+  if not roles.is_auctioneer(user.role) { return [] }
+  db.estimates.all_with_key(it => it.lot, lot_id).keys().map(key => key.0)
+}
+
+pub fn check_may_estimate(user: User) {
+  if roles.is_auctioneer(user.role) { fail calls.forbidden("Only trainees enter estimates.") }
+}
+
+// A trainee who is promoted during a sale mustn't mark their own work.
+pub fn check_may_weigh(db: State, auctioneer_id: Str, lot_id: Str) {
+  if db.estimates.has((auctioneer_id, lot_id)) {
+    fail calls.forbidden("You estimated this lot, so another auctioneer has to weigh it.")
+  }
+}
