@@ -13,6 +13,8 @@
 h1 { font-size: 2rem }
 h2 { font-family: var(--font-heading); font-size: 1.3rem }
 .brand { font-family: var(--font-heading); font-size: 1.15rem }
+.back-link { display: inline-flex; align-items: center; gap: 0.4rem; justify-self: start; text-decoration: none }
+.back-link + * { margin-top: 0 }
 .short-form { max-width: 28rem }
 
 .cards { display: grid; grid-template-columns: repeat(auto-fill, minmax(min(19rem, 100%), 1fr)); gap: 1rem }
@@ -41,6 +43,7 @@ form > footer > [role=status] { margin-inline-end: auto; align-self: center }
 .weight-form > button { min-width: 5.75rem }
 .weight-form > .saved { color: var(--success) }
 .estimate-count { margin-inline-end: auto }
+.lot-action .mark { min-width: 7.5rem; justify-content: center }
 .figure { display: grid; min-width: 5rem; margin: 0; text-align: end; font-variant-numeric: tabular-nums }
 .figure small { color: var(--muted-foreground) }
 

@@ -88,13 +88,16 @@ fn set_up_users(name: Str) -> Customer {
   ((clerk, _), (leaver, leaver_id)) =
     (invited("clerk-{name}", :auctioneer), invited("left-{name}", :auctioneer))
   yard = open_yard()
-  for lot in yard.list("Ewes", 2) { _ = user.send(guess(lot, 70)) }
+  listed = yard.list("Ewes", 4)
+  for lot in listed[..3] { _ = user.send(guess(lot, 70)) }
+  for lot in listed[..2] { yard.close(lot) }
+  yard.weigh(listed[0], 72)
   Customer {
     people: [user],
     staff: [copy admin, copy clerk],  // They may see every user's data.
     staff_only: [
-      "/_calls/people/*", "/_calls/kinds/*", "/_calls/lots/*", "/_calls/scale/*",
-      "/_calls/sales/add", "/_calls/sales/update", "/_calls/sales/remove",
+      "/_calls/people/*", "/_calls/kinds/*", "/_calls/board/sheet", "/_calls/lots/*",
+      "/_calls/scale/*", "/_calls/sales/add", "/_calls/sales/update", "/_calls/sales/remove",
     ],
     refused: [(signed_out, "/_calls/account/my_name"), (clerk, only_for_admins)],
     leavers: [(leaver, admin.new_call(Server.people.set_disabled(leaver_id, true)))],

@@ -1,15 +1,29 @@
 // A sale's lots, as the person who is asking may see them.
-import server/backend { User }
-import ../share/measures { Weight }
+import fields
+import server/backend { Staff, User }
+import ../share/measures { Margin, Weight }
 import ./access
+import ./account
+import ./kinds
 import ./lots { Entry }
+import ./marking { Mark }
+import ./sales { Sale }
 import ./state { Lot, State }
 
 pub data Line {
   entry: Entry,
   my_estimate: Weight?,
+  my_mark: Mark?,
   estimate_count: Int,  // This is always 0 for a trainee.
 }
+
+// One trainee's go at a lot. It has no estimate or mark until the lot has been weighed.
+pub data Attempt { trainee_id: Text, name: Text, estimate: Weight?, mark: Mark? }
+
+pub Attempt is fields.Fields
+
+// All that an auctioneer may see of one lot.
+pub data Sheet { sale: Sale, entry: Entry, margin: Margin, attempts: List<Attempt> }
 
 // Gives them in the order of their numbers.
 export query lines(user: User, db: State, sale_id: Text) -> List<Line> {
@@ -18,9 +32,28 @@ export query lines(user: User, db: State, sale_id: Text) -> List<Line> {
 }
 
 fn line(db: State, user: User, id: Str, lot: Lot) -> Line {
+  my_estimate = access.estimate(db, user, user.id, id)
   Line {
     entry: lots.entry(db, id, lot),
-    my_estimate: access.estimate(db, user, user.id, id),
+    my_estimate,
+    my_mark: lots.mark(db, lot, my_estimate),
     estimate_count: access.estimators(db, user, id).size,
+  }
+}
+
+// Puts the nearest estimate first, or goes by name while they're sealed.
+export query sheet(staff: Staff, db: State, lot_id: Text) -> Sheet {
+  (user, lot) = (User.of_staff(staff), lots.find(db, lot_id))
+  attempts = access.estimators(db, user, lot_id).map(trainee_id => {
+    estimate = access.estimate(db, user, trainee_id, lot_id)
+    name = account.name_of(db, trainee_id)
+    Attempt { trainee_id, name, estimate, mark: lots.mark(db, lot, estimate) }
+  })
+
+  Sheet {
+    sale: sales.find(db, lot.sale_id),
+    entry: lots.entry(db, lot_id, lot),
+    margin: kinds.find(db, lot.kind_id).margin,
+    attempts: attempts.sorted_by(it => (it.mark?.error.units.abs() else 0, it.name[..])),
   }
 }

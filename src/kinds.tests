@@ -20,7 +20,7 @@ test "an auctioneer starts with the usual kinds, and adds, edits and removes som
 
     expect tab.texts(css("li strong")) == ["Calves", "Heifers", "Cows", "Lambs", "Ewes", "Bulls"]
     expect tab.texts(css("li small")).map(text => text.replace("Close means within ", ""))
-      == ["8.0%", "5.0%", "5.0%", "5.0%", "5.0%", "7.5%"]
+      == ["8%", "5%", "5%", "5%", "5%", "7.5%"]
   })
 }
 

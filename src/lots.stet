@@ -1,7 +1,9 @@
 // A sale's catalog: how an auctioneer lists its lots, and mends mistakes in them.
 import calls
 import server/backend { Staff, Tx }
+import ../share/measures { Weight }
 import ./kinds
+import ./marking { Mark }
 import ./sales
 import ./state { Lot, LotNumber, Note, Stage, State }
 
@@ -26,6 +28,12 @@ pub fn listing(db: State, id: Str, lot: Lot) -> Listing {
 
 pub fn entry(db: State, id: Str, lot: Lot) -> Entry {
   Entry { listing: listing(db, id, lot), stage: lot.stage }
+}
+
+// Marks an estimate for this lot by its kind's margin, or returns none if it has no reading.
+pub fn mark(db: State, lot: Lot, estimate: Weight?) -> Mark? {
+  :weighed(reading) = lot.stage else return none
+  marking.mark(try estimate, reading.weight, kinds.find(db, lot.kind_id).margin)
 }
 
 export mutation add(_: Staff, edit db: State, edit tx: Tx, sale_id: Text, run: Run) {

@@ -1,7 +1,7 @@
 // What the scenes share: a yard with a sale under way.
 import calls { Edit, ExportCall, Seen }
 import server/scenarios { TestClient }
-import ../share/measures { Weight }
+import ../share/measures { Margin, Weight }
 import ./account { signed_in }
 import ./board { Line }
 import ./estimates
@@ -26,6 +26,12 @@ pub fn Yard.sale_page(self) -> Text { "/sales/{@sale_id}" }
 pub fn Yard.kind(self, name: Str) -> kinds.Kind {
   all = @ruth.send(Server.kinds.list())
   copy all.first_where(kind => kind.details.name == name) else panic("there's no such kind")
+}
+
+pub fn Yard.set_margin(self, kind_name: Str, margin: Margin) {
+  kind = @kind(kind_name)
+  change = Edit.of(kind.details, kinds.Details { ..kind.details, margin })
+  _ = @ruth.send(Server.kinds.update(kind.id, change))
 }
 
 pub fn Yard.lines(self) -> List<Line> { @ruth.send(Server.board.lines(@sale_id)) }

@@ -5,6 +5,7 @@ import widgets/dialog
 import ../../share/measures { usual_margin }
 import ../../src/kinds { Kind }
 import ./layout { Field, Shell }
+import ./wording
 
 view KindsScreen() at "/kinds" in Shell {
   live all = await Server.kinds.list()
@@ -46,7 +47,7 @@ view KindRow(kind: Kind) {
   <li>
     <div>
       <strong>{@name}</strong>
-      <small>"Close means within {kind.details.margin}%"</small>
+      <small>"Close means within {wording.percent(kind.details.margin)}"</small>
     </div>
     <button aria-label="Edit {@name}" on.click={@is_editing = true}>"Edit"</button>
     <button

@@ -69,6 +69,10 @@ view AccountMenu(name: Str) {
   </menus.Menu>
 }
 
+pub view BackLink(label: Str, ...a) {
+  <a class="back-link" ...><Icon name={icons.arrow_left}/>{label}</a>
+}
+
 // An input and its label. If what's typed is refused, Stet puts the reason after the label, inside
 // the div.
 pub view Field(label: Str, ...input) {<div><label>{label} <input .../></label></div>}

@@ -1,6 +1,8 @@
 // The pieces that show a lot in the same way on every screen.
+import icons { Icon }
 import ../../share/measures { Unit }
 import ../../src/lots { Listing }
+import ../../src/marking { Mark }
 import ../../src/state { Reading, Stage }
 import ./wording
 
@@ -30,6 +32,16 @@ pub view ReadingFigure(reading: Reading, unit: Unit) {
     <small>"Scale"</small>
     <strong>{wording.weight(reading.weight, unit)}</strong>
   </p>
+}
+
+pub view MarkBadge(mark: Mark) {
+  <span class="mark badge" class.success={mark.is_close} class.danger={not mark.is_close}>
+    <Icon name={if mark.is_close { icons.check } else { icons.x }}/>
+    <span class="sr-only">
+      if mark.is_close { "Close: " } else { "Missed: " }
+    </span>
+    {wording.error(mark.error)}
+  </span>
 }
 
 // Goes around a field for a weight, and shows its unit.

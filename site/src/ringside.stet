@@ -5,8 +5,20 @@ import icons { Icon }
 import ../../share/measures { Unit }
 import ../../src/board { Line }
 import ../../src/estimates
-import ./lot_parts { LotName, ReadingFigure, StageBadge, WeightBox }
+import ./lot_parts { LotName, MarkBadge, ReadingFigure, StageBadge, WeightBox }
 import ./wording
+
+// How the trainee's day is going.
+pub view Tally(lines: [Line]) {
+  to_do = lines.count(line => line.entry.stage is :open and line.my_estimate is none)
+  marks = lines.filter_map(line => line.my_mark)
+
+  <dl class="stats tally">
+    <div><dt>"Still to estimate"</dt><dd>"{to_do}"</dd></div>
+    <div><dt>"Estimated"</dt><dd>"{lines.count(line => line.my_estimate is not none)}"</dd></div>
+    <div><dt>"Close so far"</dt><dd>"{marks.count(it => it.is_close)} of {marks.size}"</dd></div>
+  </dl>
+}
 
 pub view RingsideRow(line: Line, unit: Unit) {
   <li tabindex="-1">
@@ -71,4 +83,5 @@ view Outcome(line: Line, unit: Unit) {
     }
   </p>
   if line.entry.stage is :weighed(reading) { <ReadingFigure reading={reading} unit={unit}/> }
+  if line.my_mark is some(mark) { <MarkBadge mark={mark}/> }
 }

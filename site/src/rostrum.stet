@@ -25,7 +25,13 @@ pub view RostrumRow(line: Line, unit: Unit) {
     <LotName listing={@entry.listing}/>
     <StageBadge stage={@entry.stage}/>
     <div class="lot-action">
-      <span class="estimate-count muted">{@estimates_in}</span>
+      <a
+        class="estimate-count"
+        href="/lots/{@entry.listing.id}"
+        aria-label="Lot {@number}, {@estimates_in}"
+      >
+        {@estimates_in}
+      </a>
       match @entry.stage {
         :open => {
           <button aria-label="Close lot {@number}" on.click={await close()}>

@@ -6,7 +6,7 @@ import ../../src/board { Line }
 import ../../src/sales
 import ./add_lots { AddLotsDialog }
 import ./layout { Shell }
-import ./ringside { RingsideRow }
+import ./ringside { RingsideRow, Tally }
 import ./rostrum { RostrumRow }
 import ./sale_forms { SaleMenu }
 
@@ -43,6 +43,7 @@ view SaleScreen(
   if @lines.is_empty() {
     <p class="empty">"No lots have been listed yet."</p>
   } else {
+    if not @is_auctioneer { <Tally lines={@lines}/> }
     <div class="row">
       <KindFilter lines={@lines} chosen={edit @kind}/>
       <label class="end">
