@@ -92,6 +92,7 @@ fn set_up_users(name: Str) -> Customer {
   for lot in listed[..3] { _ = user.send(guess(lot, 70)) }
   for lot in listed[..2] { yard.close(lot) }
   yard.weigh(listed[0], 72)
+  yard.correct(listed[0], 72, 71)
   Customer {
     people: [user],
     staff: [copy admin, copy clerk],  // They may see every user's data.

@@ -23,7 +23,13 @@ pub data Attempt { trainee_id: Text, name: Text, estimate: Weight?, mark: Mark? 
 pub Attempt is fields.Fields
 
 // All that an auctioneer may see of one lot.
-pub data Sheet { sale: Sale, entry: Entry, margin: Margin, attempts: List<Attempt> }
+pub data Sheet {
+  sale: Sale,
+  entry: Entry,
+  details: lots.Details,
+  margin: Margin,
+  attempts: List<Attempt>,
+}
 
 // Gives them in the order of their numbers.
 export query lines(user: User, db: State, sale_id: Text) -> List<Line> {
@@ -53,6 +59,7 @@ export query sheet(staff: Staff, db: State, lot_id: Text) -> Sheet {
   Sheet {
     sale: sales.find(db, lot.sale_id),
     entry: lots.entry(db, lot_id, lot),
+    details: lots.details(lot),
     margin: kinds.find(db, lot.kind_id).margin,
     attempts: attempts.sorted_by(it => (it.mark?.error.units.abs() else 0, it.name[..])),
   }

@@ -18,6 +18,7 @@ export mutation save(
   access.check_may_estimate(user)
   lot_id = seen.value.id
   lot = lots.find(db, lot_id)
+  if lot.stage is :withdrawn { fail calls.invalid("Lot {lot.number} has been withdrawn.") }
   if lot.stage is not :open {
     fail calls.invalid("Lot {lot.number} has closed, so that estimate came too late.")
   }

@@ -1,5 +1,5 @@
 // A sale's catalog: how an auctioneer lists its lots, and mends mistakes in them.
-import calls
+import calls { Edit, Seen }
 import server/backend { Staff, Tx }
 import ../share/measures { Weight }
 import ./kinds
@@ -12,6 +12,9 @@ pub data Listing { key id: Text, number: LotNumber, kind: Text, note: Note }
 
 // All that an auctioneer's decision about a lot depends on.
 pub data Entry { listing: Listing, stage: Stage }
+
+// What can be changed once a lot is listed.
+pub data Details { kind_id: Text, note: Note }
 
 pub type RunLength = Int where 1 <= it <= 50, "Add from 1 to 50 lots at a time."
 
@@ -29,6 +32,8 @@ pub fn listing(db: State, id: Str, lot: Lot) -> Listing {
 pub fn entry(db: State, id: Str, lot: Lot) -> Entry {
   Entry { listing: listing(db, id, lot), stage: lot.stage }
 }
+
+pub fn details(lot: Lot) -> Details { Details { kind_id: lot.kind_id, note: lot.note } }
 
 // Marks an estimate for this lot by its kind's margin, or returns none if it has no reading.
 pub fn mark(db: State, lot: Lot, estimate: Weight?) -> Mark? {
@@ -48,4 +53,28 @@ export mutation add(_: Staff, edit db: State, edit tx: Tx, sale_id: Text, run: R
 
     db.lots.insert(tx.new_id(), Lot { sale_id, number, kind_id: run.kind_id, note: run.note })
   }
+}
+
+export mutation update(_: Staff, edit db: State, id: Text, change: Edit<Details>) -> Details {
+  lot = find(db, id)
+  wanted = change.over(details(lot))
+  _ = kinds.find(db, wanted.kind_id)
+  db.lots.put(id, Lot { ..lot, kind_id: wanted.kind_id, note: wanted.note })
+  wanted
+}
+
+// For a lot that was listed by mistake.
+export mutation remove(_: Staff, edit db: State, seen: Seen<Entry>) {
+  id = seen.value.listing.id
+  lot = find(db, id)
+  seen.check_unchanged(entry(db, id, lot))
+  if lot.stage is not :open {
+    fail calls.invalid("Lot {lot.number} has closed, so withdraw it instead.")
+  }
+
+  if db.estimates.count_by(it => it.lot, id) > 0 {
+    fail calls.invalid("Someone has estimated lot {lot.number}, so withdraw it instead.")
+  }
+
+  db.lots.remove(id)
 }

@@ -1,10 +1,10 @@
-import calls { Seen }
+import calls { Edit, Seen }
 import test_tabs { css }
 import server/scenarios { becomes_true }
 import ./account { joined }
 import ./main { play }
 import ./sales { on_day }
-import ./yard { open_yard }
+import ./yard { guess, open_yard }
 
 with scenarios
 
@@ -58,5 +58,45 @@ test "a sale or a kind can't be removed while it has lots" {
       and e.message == "This sale has lots, so it can't be removed."
     expect yard.ruth.send(Server.kinds.remove(Seen.of(yard.kind("Ewes")))) fails e
       and e.message == "There are lots of that kind, so it can't be removed."
+  })
+}
+
+test "a lot's kind is changed, and an estimate for what it used to be is stopped" with test_tabs {
+  play(() => {
+    (yard, ann) = (open_yard(), joined("ann"))
+    lot = copy yard.list("Ewes")[0]
+    tab = yard.ruth.open_tab("/lots/{lot.id}")
+    tab.click("Change kind or description")
+    tab.type(css("select"), "Lambs")
+    tab.type("Description", "Texel")
+    tab.click("Save")
+    expect tab.texts(css("hgroup")) == ["Lambs Texel"]
+    expect ann.send(guess(lot, 70)) fails e and e.code == "changed_elsewhere"
+
+    change = Edit.of(
+      Details { kind_id: yard.kind("Lambs").id, note: "Texel" },
+      Details { kind_id: "yaks", note: "" },
+    )
+    expect yard.ruth.send(Server.lots.update(lot.id, change)) fails e and e.kind is :not_found
+    expect ann.send(Server.lots.update(lot.id, change)) fails e and e.kind is :forbidden
+  })
+}
+
+test "a lot can be removed only while it's open and nobody has estimated it" with test_tabs {
+  play(() => {
+    (yard, ann) = (open_yard(), joined("ann"))
+    listed = yard.list("Ewes", 3)
+    _ = ann.send(guess(listed[0], 70))
+    yard.close(listed[1])
+    expect yard.ruth.send(Server.lots.remove(yard.seen(listed[0]))) fails e
+      and e.message == "Someone has estimated lot 1, so withdraw it instead."
+    expect yard.ruth.send(Server.lots.remove(yard.seen(listed[1]))) fails e
+      and e.message == "Lot 2 has closed, so withdraw it instead."
+
+    tab = yard.ruth.open_tab("/lots/{listed[2].id}")
+    tab.click("Remove lot")
+    tab.click("Remove")
+    expect tab.texts(css(".ear-tag")) == ["Lot 1", "Lot 2"]
+    expect ann.send(guess(listed[2], 70)) fails e and e.message == "That lot has been removed."
   })
 }

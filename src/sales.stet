@@ -37,6 +37,7 @@ fn summary(db: State, sale: Sale) -> Summary {
       :open => counted.open += 1
       :closed => counted.closed += 1
       :weighed(_) => counted.weighed += 1
+      :withdrawn => {}
     }
   }
 

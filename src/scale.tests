@@ -5,7 +5,7 @@ import ./account { joined }
 import ./main { play }
 import ./people { invited }
 import ./sales { on_day }
-import ./yard { open_yard }
+import ./yard { guess, open_yard }
 
 with scenarios
 
@@ -75,5 +75,44 @@ test "a past sale stays at the top until its lots are finished" with test_tabs {
     tab.reload()
     expect tab.count(css(".sale-card")) == 0
     expect tab.texts(css("td")) == ["Store sale", "Feb 22, 2027", "6"]
+  })
+}
+
+test "a corrected reading marks the estimates again, and says what was first typed" with test_tabs {
+  play(() => {
+    (yard, ann) = (open_yard(), joined("ann"))
+    lot = copy yard.list("Cows")[0]
+    _ = ann.send(guess(lot, 612))
+    yard.close(lot)
+    yard.weigh(lot, 60)
+    yard.correct(lot, 60, 6000)
+    tab = yard.ruth.open_tab("/lots/{lot.id}")
+    tab.click("Correct the reading")
+    tab.type("True weight (kg)", "600")
+    tab.click("Save")
+
+    anns = ann.open_tab(yard.sale_page())
+    expect anns.texts(css(".reading")) == ["Scale 600 kg corrected from 60 kg"]
+    expect anns.texts(css(".mark")) == ["Close: 2% heavy"]
+    expect yard.correct(lot, 60, 66) fails e and e.code == "changed_elsewhere"
+    expect ann.send(Server.scale.correct(lot.id, Edit.of(600, 612))) fails e
+      and e.kind is :forbidden
+  })
+}
+
+test "a withdrawn lot takes no estimate or reading, and its estimates stay sealed" with test_tabs {
+  play(() => {
+    (yard, ann) = (open_yard(), joined("ann"))
+    lot = copy yard.list("Cows")[0]
+    _ = ann.send(guess(lot, 612))
+    tab = yard.ruth.open_tab("/lots/{lot.id}")
+    tab.click("Withdraw lot")
+    tab.click("Withdraw")
+    expect tab.is_visible("Withdrawn") and tab.is_visible("Sealed")
+
+    withdrawn = "Lot 1 has been withdrawn."
+    expect ann.send(guess(lot, 600, was: 612)) fails e and e.message == withdrawn
+    expect yard.weigh(lot, 600) fails e and e.message == withdrawn
+    expect yard.correct(lot, 600, 601) fails e and e.message == "Lot 1 has no reading to correct."
   })
 }

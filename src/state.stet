@@ -28,10 +28,12 @@ pub data Kind { name: KindName, margin: Margin }
 // One day's auction. All of its estimates and readings are in `unit`.
 pub data Sale { title: SaleTitle, day: time.Date, unit: Unit }
 
-pub data Reading { weight: Weight }
+// If the weight has been corrected, `first_typed` is what it was to begin with.
+pub data Reading { weight: Weight, first_typed: Weight? = none }
 
-// A lot takes estimates only while it's open. One that's closed is waiting for its reading.
-pub type Stage = open | closed | weighed(Reading)
+// A lot takes estimates only while it's open. One that's closed is waiting for its reading, and
+// one that's withdrawn counts for nothing.
+pub type Stage = open | closed | weighed(Reading) | withdrawn
 
 // One animal, or one pen of them that goes over the scale together.
 pub data Lot {
@@ -125,6 +127,13 @@ pub State is saved_state.Stored {
       tx.keeps_rule("a lot closes before it's weighed, and never opens again", only_forward)
     proved require kept_stages
 
+    same_lots = lots.all_changes(before.lots, (_, was, now) => {
+      was is none or now is none or (was?.sale_id == now?.sale_id and was?.number == now?.number)
+    })
+
+    kept_numbers = tx.keeps_rule("a lot keeps its number and its sale", same_lots)
+    proved require kept_numbers
+
     only_own = estimates.all_changes(before.estimates, ((trainee_id, _), _, now) => {
       trainee_id == tx.user_id and (now is none or now?.owner == trainee_id)
     })
@@ -151,7 +160,7 @@ pub State is saved_state.Stored {
 
   // These are proved too, and a release tests them on the rows that it starts with.
   fn invariants(before: State, after: State, edit checks: saved_state.Checks) {
-    State { kinds, sales, lots, .. } = after
+    State { kinds, sales, lots, estimates, .. } = after
 
     have_homes = lots.all_new_values(before.lots, lot => lot.sale_id, id => sales.has(id))
       and lots.all_new_values(before.lots, lot => lot.kind_id, id => kinds.has(id))
@@ -164,6 +173,14 @@ pub State is saved_state.Stored {
 
     kept_homes = checks.keeps_rule("a lot's sale and kind exist", have_homes)
     proved require kept_homes
+
+    have_lots = estimates.all_changes(before.estimates, ((_, lot_id), _, _) => lots.has(lot_id))
+      and lots.all_changes(before.lots, (id, _, _) => {
+        lots.has(id) or estimates.count_by(it => it.lot, id) == 0
+      })
+
+    kept_lots = checks.keeps_rule("an estimate's lot exists", have_lots)
+    proved require kept_lots
   }
 }
 

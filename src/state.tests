@@ -100,3 +100,17 @@ test "nobody weighs a lot that they estimated" {
   expect broken_by("ann", role: :auctioneer, db => set_stage(edit db, "closed", weighed))
     == "nobody weighs a lot that they estimated"
 }
+
+test "a lot keeps its number and its sale" {
+  rule = "a lot keeps its number and its sale"
+  expect broken_by("ruth", db => db.lots.put("open", Lot { ..lot(1), note: "Suffolk" })) is none
+  expect broken_by("ruth", db => db.lots.put("open", lot(9))) == rule
+  expect broken_by("ruth", db => {
+    db.sales.put("friday", sale_in(:lb))
+    db.lots.put("open", Lot { ..lot(1), sale_id: "friday" })
+  }) == rule
+}
+
+test "an estimate's lot exists" {
+  expect broken_by("ruth", db => db.lots.remove("open")) == "an estimate's lot exists"
+}

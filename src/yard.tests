@@ -64,3 +64,9 @@ pub fn guess(lot: Listing, weight: Weight?, was: Weight? = none) -> ExportCall<W
 pub fn Yard.estimates_of(self, trainee: TestClient) -> List<Weight?> {
   trainee.send(Server.board.lines(@sale_id)).map(line => line.my_estimate)
 }
+
+pub fn Yard.withdraw(self, lot: Listing) { @ruth.send(Server.scale.withdraw(@seen(lot))) }
+
+pub fn Yard.correct(self, lot: Listing, was: Weight, weight: Weight) {
+  _ = @ruth.send(Server.scale.correct(lot.id, Edit.of(was, weight)))
+}

@@ -24,6 +24,7 @@ pub view StageBadge(stage: Stage) {
     :open => <span class="stage status success">"Open"</span>
     :closed => <span class="stage status warning">"At the scale"</span>
     :weighed(_) => <span class="stage status">"Weighed"</span>
+    :withdrawn => <span class="stage status danger">"Withdrawn"</span>
   }
 }
 
@@ -31,6 +32,9 @@ pub view ReadingFigure(reading: Reading, unit: Unit) {
   <p class="figure reading">
     <small>"Scale"</small>
     <strong>{wording.weight(reading.weight, unit)}</strong>
+    if reading.first_typed is some(first) {
+      <small>"corrected from {wording.weight(first, unit)}"</small>
+    }
   </p>
 }
 

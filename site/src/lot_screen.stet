@@ -3,6 +3,7 @@ import extra/data_table
 import ../../share/measures { Unit }
 import ../../src/board { Attempt }
 import ./layout { BackLink, Shell }
+import ./lot_forms { LotTools }
 import ./lot_parts { LotTag, MarkBadge, ReadingFigure, StageBadge }
 import ./wording
 
@@ -24,6 +25,7 @@ view LotScreen(id: Text) at "/lots/{id}" in Shell {
       <ReadingFigure reading={reading} unit={@sheet.sale.unit}/>
     }
   </header>
+  <LotTools sheet={@sheet}/>
   <section>
     <h2>"Estimates"</h2>
     <p class="muted">

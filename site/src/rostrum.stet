@@ -56,6 +56,7 @@ pub view RostrumRow(line: Line, unit: Unit) {
           </form>
         }
         :weighed(reading) => <ReadingFigure reading={reading} unit={unit}/>
+        :withdrawn => {}
       }
     </div>
   </li>

@@ -1,0 +1,122 @@
+// How an auctioneer mends a mistake in a lot.
+import calls
+import editing { Draft }
+import router
+import widgets/dialog
+import ../../share/measures { Unit }
+import ../../src/board { Sheet }
+import ../../src/kinds
+import ../../src/lots { Details }
+import ../../src/scale
+import ../../src/state { Reading }
+import ./layout { Field }
+
+type Mending = details | reading
+
+pub view LotTools(sheet: Sheet) {
+  live id = sheet.entry.listing.id
+  live number = sheet.entry.listing.number
+  live decision = calls.deciding_on(sheet.entry)
+  var mending: Mending? = none
+
+  fn withdraw() {
+    detail =
+      "Its estimates won't count, even toward a sign-off that's been made. This can't be undone."
+    if await dialog.confirm(
+      "Withdraw lot {@number}?",
+      detail: detail,
+      accept: "Withdraw",
+      is_destructive: true,
+    ) {
+      await Server.scale.withdraw(@decision.seen)
+    }
+  }
+
+  fn remove() {
+    if await dialog.confirm("Remove lot {@number}?", accept: "Remove", is_destructive: true) {
+      sale_id = copy sheet.sale.id
+      await Server.lots.remove(@decision.seen)
+      router.replace("/sales/{sale_id}")
+    }
+  }
+
+  <div class="row">
+    <button on.click={@mending = :details}>"Change kind or description"</button>
+    if sheet.entry.stage is :weighed(reading) {
+      <button on.click={@mending = :reading}>"Correct the reading"</button>
+      if @mending == :reading {
+        <ReadingEditor
+          id={@id}
+          reading={reading}
+          unit={sheet.sale.unit}
+          on.close={@mending = none}
+        />
+      }
+    }
+    if sheet.entry.stage is :open and sheet.attempts.is_empty() {
+      <button class="ghost" on.click={await remove()}>"Remove lot"</button>
+    } else if sheet.entry.stage is not :withdrawn {
+      <button class="ghost" on.click={await withdraw()}>"Withdraw lot"</button>
+    }
+  </div>
+  if @mending == :details {
+    <LotEditor id={@id} details={sheet.details} on.close={@mending = none}/>
+  }
+}
+
+view LotEditor(id: Str, details: Details, on.close) {
+  live all_kinds = Server.kinds.list()
+  var draft = Draft.of(details)
+
+  <dialog.Dialog aria-label="Edit this lot" on.close={on.close()}>
+    <h2>"Edit this lot"</h2>
+    <form
+      edits={edit @draft}
+      key={id}
+      on.submit={
+        await Server.lots.update(id, form)
+        on.close()
+      }
+    >
+      if @all_kinds is some(choices) {
+        <label>
+          "Kind"
+          <select value={edit @draft.kind_id}>
+            for kind in choices { <option value={kind.id}>{kind.details.name}</option> }
+          </select>
+          <small>"Any estimates that it has will count toward this kind."</small>
+        </label>
+      }
+      <Field label="Description" value={edit @draft.note}/>
+      <footer>
+        <button type="button" on.click={on.close()}>"Cancel"</button>
+        <button class="primary">"Save"</button>
+      </footer>
+    </form>
+  </dialog.Dialog>
+}
+
+view ReadingEditor(id: Str, reading: Reading, unit: Unit, on.close) {
+  var draft = Draft.of(reading.weight)
+
+  <dialog.Dialog aria-label="Correct the reading" on.close={on.close()}>
+    <h2>"Correct the reading"</h2>
+    <form
+      edits={edit @draft}
+      key={id}
+      on.submit={
+        await Server.scale.correct(id, form)
+        on.close()
+      }
+    >
+      <Field label="True weight ({unit.name})" inputmode="decimal" value={edit @draft} required/>
+      <p class="muted">
+        "Its estimates will be marked again, and everyone will see that it was corrected."
+      </p>
+      <footer>
+        <button type="button" on.click={on.close()}>"Cancel"</button>
+        <button class="primary">"Save"</button>
+      </footer>
+    </form>
+  </dialog.Dialog>
+}
