@@ -1,0 +1,62 @@
+// When a trainee is signed off on a kind.
+//
+// A sign-off isn't saved. It's worked out from the marks each time, so it can't disagree with them,
+// and mending a mistyped reading or percentage mends it too.
+//
+// Each function takes the marks for one trainee's estimates of one kind, in the order that their
+// lots closed. A lot that's still waiting for its reading has none.
+import ../share/standard { pass_mark, run_length }
+import ./marking { Mark }
+
+// Returns how many estimates the trainee had made when they first met the standard, if they have.
+pub fn earned_after(marks: [Mark?]) -> Size? {
+  claim if result is some(made) { met_standard(marks, made) }
+  claim every made in 0..=marks.size {
+    if met_standard(marks, made) { result is some(first) and first <= made }
+  }
+
+  // Nobody is signed off on a short record, or on ten that have three misses or unknowns in them.
+  claim if result is some(made) {
+    10 <= made <= marks.size and marks[made - 10..made].count(it => it?.is_close != true) < 3
+  }
+
+  for made in run_length..=marks.size {
+    latest = marks[made - run_length..made]
+    if latest.all(it => it is not none) and count_close(latest) >= pass_mark { return made }
+  }
+
+  none
+}
+
+// The brief's rule, as it stood when the trainee had `made` that many estimates: the latest ten all
+// have a true weight, and eight of them are close to it.
+spec fn met_standard(marks: [Mark?], made: Int) -> Bool {
+  10 <= made <= marks.size
+    and marks[made - 10..made].all(it => it is not none)
+    and marks[made - 10..made].count(it => it?.is_close == true) >= 8
+}
+
+// However a trainee's later estimates turn out, they keep a sign-off and its place in their record.
+pub proof fn later_marks_keep_a_sign_off(marks: [Mark?], made: Size) {
+  require made <= marks.size
+  claim if earned_after(marks[..made]) is some(earned) { earned_after(marks) == earned }
+}
+
+pub fn count_close(marks: [Mark?]) -> Size {
+  claim result == marks.count(it => it?.is_close == true)
+
+  marks.count(it => it is some(mark) and mark.is_close)
+}
+
+// Returns how many more close estimates in a row would meet the standard, even if every lot that's
+// waiting turns out to be a miss.
+pub fn close_ones_to_go(marks: [Mark?]) -> Int {
+  for more in 0..run_length {
+    kept = run_length - more
+    if kept <= marks.size and count_close(marks[marks.size - kept..]) + more >= pass_mark {
+      return more
+    }
+  }
+
+  run_length
+}
