@@ -47,6 +47,18 @@ form > footer > [role=status] { margin-inline-end: auto; align-self: center }
 .figure { display: grid; min-width: 5rem; margin: 0; text-align: end; font-variant-numeric: tabular-nums }
 .figure small { color: var(--muted-foreground) }
 
+.standing-title { display: flex; justify-content: space-between; align-items: start; gap: 0.5rem }
+.standing h3 { font-family: var(--font-heading); font-size: 1.2rem }
+.standing.is-signed-off { border-color: var(--success-mark) }
+.pips { display: grid; grid-template-columns: repeat(10, 1fr); gap: 0.25rem; max-width: 24rem; margin: 0; padding: 0; list-style: none }
+.pips li { display: grid; place-items: center; aspect-ratio: 1; margin: 0; border: 1px dashed var(--input); border-radius: 0.3rem }
+.pips li[data-tip] { position: relative; z-index: 1; border: 0 }
+.pips .close { background: var(--primary); color: var(--primary-foreground) }
+.pips .missed { background: var(--destructive-soft); color: var(--destructive) }
+.pips .waiting { background: var(--warning-soft); color: var(--warning) }
+.score { color: var(--muted-foreground) }
+.score strong { color: var(--foreground) }
+
 .welcome { display: grid; grid-template-columns: 1fr 1fr; align-items: center; min-height: 100dvh }
 .pitch {
   display: grid; gap: 1rem; align-content: center; height: 100%;

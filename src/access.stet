@@ -26,6 +26,17 @@ pub fn estimators(db: State, user: User, lot_id: Str) -> List<Text> {
   db.estimates.all_with_key(it => it.lot, lot_id).keys().map(key => key.0)
 }
 
+// Returns the ids of the lots that a trainee has estimated, if `user` may follow their progress.
+pub fn estimated_lots(db: State, user: User, trainee_id: Str) -> List<Text> {
+  claim succeeds == (trainee_id == user.id or user.role >= 1)
+
+  if trainee_id != user.id and not roles.is_auctioneer(user.role) {
+    fail calls.forbidden("You can only see your own progress.")
+  }
+
+  db.estimates.all().under(trainee_id).keys().map(key => key.1)
+}
+
 pub fn check_may_estimate(user: User) {
   if roles.is_auctioneer(user.role) { fail calls.forbidden("Only trainees enter estimates.") }
 }

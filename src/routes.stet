@@ -8,6 +8,7 @@ import ./estimates
 import ./kinds
 import ./lots
 import ./people
+import ./progress
 import ./reset
 import ./sales
 import ./scale
@@ -28,6 +29,7 @@ pub fn add(edit router: backend.Router) {
   kinds.add_routes(edit router)
   lots.add_routes(edit router)
   people.add_routes(edit router)
+  progress.add_routes(edit router)
   reset.add_routes(edit router)
   sales.add_routes(edit router)
   scale.add_routes(edit router)

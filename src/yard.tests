@@ -70,3 +70,16 @@ pub fn Yard.withdraw(self, lot: Listing) { @ruth.send(Server.scale.withdraw(@see
 pub fn Yard.correct(self, lot: Listing, was: Weight, weight: Weight) {
   _ = @ruth.send(Server.scale.correct(lot.id, Edit.of(was, weight)))
 }
+
+// Takes a lot through the ring for each of a trainee's estimates. Every one weighs 100 kg, so an
+// estimate of 104 is 4% heavy.
+pub fn Yard.run(self, trainee: TestClient, kind: Str, estimates: [Int]) -> List<Listing> {
+  listed = @list(kind, estimates.size)
+  for i, lot in listed {
+    _ = trainee.send(guess(lot, Weight.units(estimates[i] * 10)))
+    @ruth.send(Server.scale.close(Seen.of(Entry { listing: lot, stage: :open })))
+    @ruth.send(Server.scale.weigh(Seen.of(Entry { listing: lot, stage: :closed }), 100))
+  }
+
+  listed
+}

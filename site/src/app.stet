@@ -7,6 +7,7 @@ import ./account_screen
 import ./kinds_screen
 import ./lot_screen
 import ./people_screen
+import ./progress_screen
 import ./reset_screens
 import ./sale_screen
 import ./sales_screen

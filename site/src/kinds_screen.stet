@@ -98,6 +98,9 @@ view KindEditor(kind: Kind, on.close) {
         value={edit @draft.margin}
         required
       />
+      <p class="muted">
+        "Past estimates are judged by this percentage too, so changing it can give or take away sign-offs."
+      </p>
       <footer>
         <button type="button" on.click={on.close()}>"Cancel"</button>
         <button class="primary">"Save"</button>

@@ -5,6 +5,7 @@ import router
 import widgets/dialog
 import widgets/menus
 import widgets/toasts
+import widgets/tooltips
 import ../../src/account
 import ./sign_in { SignInAgain }
 
@@ -17,6 +18,7 @@ pub view Layout(children: view()) {
   <div class.signed-out={Server.session_ended}>children()</div>
   <dialog.ConfirmDialog/>
   <toasts.ToastList/>
+  <tooltips.Tooltips/>
 
   // The last title wins, and the screen's may be private.
   if Server.session_ended { <title>"Sign in again"</title> }
@@ -27,6 +29,7 @@ pub view Narrow(children: view()) in Layout { <main class="flow narrow">children
 
 // Goes around the screens that need an account.
 pub view Shell(children: view()) in Layout {
+  live id = await Server.account.my_id()
   live name = await Server.account.my_name()
   live is_auctioneer = await Server.account.is_auctioneer()
 
@@ -41,6 +44,13 @@ pub view Shell(children: view()) in Layout {
         if @is_auctioneer {
           <NavLink href="/kinds" label="Kinds" icon={icons.tags} sections={["kinds"]}/>
           <NavLink href="/people" label="People" icon={icons.users} sections={["people"]}/>
+        } else {
+          <NavLink
+            href="/trainees/{@id}"
+            label="Your progress"
+            icon={icons.target}
+            sections={["trainees"]}
+          />
         }
       </nav>
       <AccountMenu name={@name}/>

@@ -1,0 +1,72 @@
+// The pieces that show where a trainee stands on a kind.
+import icons { Icon }
+import locale
+import ../../share/standard { pass_mark, run_length }
+import ../../src/history { Trial }
+import ../../src/progress { Standing }
+import ./wording
+
+// A box for each of the latest ten estimates, with the oldest first.
+pub view Pips(latest: [Trial]) {
+  <ol class="pips" aria-label="The latest estimates, oldest first">
+    for trial in latest { <Pip trial={trial}/> }
+    for slot in latest.size..run_length key slot { <li aria-hidden="true"></li> }
+  </ol>
+}
+
+view Pip(trial: Trial) {
+  lot = "Lot {trial.number}, {locale.date(trial.day, :month_and_day)}"
+
+  if trial.mark is some(mark) {
+    <li
+      class={if mark.is_close { "close" } else { "missed" }}
+      data-tip="{lot}: {wording.error(mark.error)}"
+    >
+      <Icon name={if mark.is_close { icons.check } else { icons.x }}/>
+      <span class="sr-only">
+        if mark.is_close { "Close" } else { "Missed" }
+      </span>
+    </li>
+  } else {
+    <li class="waiting" data-tip="{lot}: waiting for the scale">
+      <Icon name={icons.hourglass}/>
+      <span class="sr-only">"Waiting"</span>
+    </li>
+  }
+}
+
+pub view SignOffBadge(standing: Standing) {
+  if standing.sign_off is some(sign_off) {
+    <span class="sign-off badge success">
+      <Icon name={icons.award}/>
+      "Signed off {locale.date(sign_off.day)}"
+    </span>
+  }
+}
+
+// The score, and what it would take from here.
+pub view Score(standing: Standing) {
+  <p class="score">
+    if standing.latest.is_empty() {
+      "No estimates yet."
+    } else {
+      <strong>"{standing.close_count} of {standing.latest.size} close. "</strong>
+      {outlook(standing)}
+    }
+  </p>
+}
+
+pub fn has_slipped(standing: Standing) -> Bool {
+  misses = standing.latest.count(trial => trial.mark?.is_close == false)
+  standing.sign_off is not none and misses > run_length - pass_mark
+}
+
+fn outlook(standing: Standing) -> Text {
+  if has_slipped(standing) { return "Form has slipped since the sign-off." }
+  if standing.sign_off is not none { return "Still up to the standard." }
+  match standing.to_go {
+    0 => "The sign-off is only waiting for the scale."
+    1 => "One more close estimate will do it."
+    else => "{standing.to_go} more close in a row will do it."
+  }
+}

@@ -1,0 +1,52 @@
+// Where a trainee stands on each kind. They may see their own, and an auctioneer may see anyone's.
+import calls
+import time
+import server/backend { User }
+import ../share/measures { Margin }
+import ../share/standard { run_length }
+import ./history { Trial }
+import ./sign_off
+import ./state { Kind, State }
+
+// `made` is how many estimates it took, and the rest is about the last of those.
+pub data SignOff { made: Size, sale_id: Text, day: time.Date }
+
+pub data Standing {
+  key kind_id: Text,
+  kind: Text,
+  margin: Margin,
+  latest: List<Trial>,  // Up to ten, with the oldest first.
+  close_count: Size,    // How many of `latest` are close.
+  to_go: Int,
+  sign_off: SignOff?,
+}
+
+pub data Report { name: Text, is_mine: Bool, standings: List<Standing> }
+
+export query report(user: User, db: State, trainee_id: Text) -> Report {
+  all = standings(db, user, trainee_id)
+  name = db.names.get(trainee_id) else fail calls.not_found("There's no such trainee.")
+  Report { name, is_mine: trainee_id == user.id, standings: all }
+}
+
+// Gives one for every kind, even if the trainee hasn't tried it.
+pub fn standings(db: State, user: User, trainee_id: Str) -> List<Standing> {
+  trials = history.by_kind(db, user, trainee_id)
+  db.kinds.all().map(row => standing(row.key(), row.value(), trials.get(row.key()) else []))
+}
+
+fn standing(kind_id: Str, kind: Kind, trials: [Trial]) -> Standing {
+  marks = trials.map(trial => trial.mark)
+  first_of_latest = max(0, trials.size - run_length)
+  Standing {
+    kind_id,
+    kind: kind.name,
+    margin: kind.margin,
+    latest: trials[first_of_latest..],
+    close_count: sign_off.count_close(marks[first_of_latest..]),
+    to_go: sign_off.close_ones_to_go(marks),
+    sign_off: sign_off.earned_after(marks).map(made => {
+      SignOff { made, sale_id: trials[made - 1].sale_id, day: trials[made - 1].day }
+    }),
+  }
+}

@@ -1,0 +1,117 @@
+import test_tabs { css }
+import server/scenarios { TestClient, becomes_true }
+import ./account { joined }
+import ./main { play }
+import ./people { invited }
+import ./yard { guess, open_yard }
+
+with scenarios
+
+fn standing_of(trainee: TestClient, kind: Str) -> Standing {
+  all = trainee.send(Server.progress.report(trainee.send(Server.account.my_id()))).standings
+  copy all.first_where(it => it.kind == kind) else panic("there's no such kind")
+}
+
+test "a trainee is signed off on a kind as its tenth lot is weighed, and on no other"
+    with test_tabs {
+  play(() => {
+    (yard, ann, bo) = (open_yard(), joined("ann"), joined("bo"))
+    _ = yard.run(ann, "Ewes", [100, 105, 95, 106, 102, 94, 99, 101, 103])
+    _ = yard.run(ann, "Calves", [100, 120])
+    tab = ann.open_tab("/")
+    tab.click("Your progress")
+    expect tab.is_visible("Signed off on 0 of 6 kinds")
+    expect tab.texts(css(".score")).filter(it => it != "No estimates yet.") == [
+      "1 of 2 close. 8 more close in a row will do it.",
+      "7 of 9 close. One more close estimate will do it.",
+    ]
+    expect tab.texts(css(".pips .sr-only")).join(" ")
+      == "Close Missed Close Close Close Missed Close Missed Close Close Close"
+
+    last = copy yard.list("Ewes")[0]
+    _ = ann.send(guess(last, 98))
+    yard.close(last)
+    expect becomes_true(5s, () => tab.count(css(".pips .waiting")) == 1)
+    expect tab.count(css(".sign-off")) == 0
+
+    yard.weigh(last, 100)
+    expect becomes_true(5s, () => tab.is_visible("Signed off on 1 of 6 kinds"))
+    expect tab.texts(css(".is-signed-off h3")) == ["Ewes"]
+    expect tab.texts(css(".sign-off")) == ["Signed off Mar 1, 2027"]
+    expect tab.is_visible("8 of 10 close. Still up to the standard.")
+    expect standing_of(bo, "Ewes").latest.is_empty()
+  })
+}
+
+test "a sign-off stays through later misses, and the page says that form has slipped"
+    with test_tabs {
+  play(() => {
+    (yard, (ann, ann_id)) = (open_yard(), invited("ann"))
+    _ = yard.run(ann, "Ewes", List.filled(10, 100) + [120, 120])
+    tab = yard.ruth.open_tab("/trainees/{ann_id}")
+    expect tab.is_visible("8 of 10 close. Still up to the standard.")
+    _ = yard.run(ann, "Ewes", [120])
+    tab.reload()
+    expect tab.is_visible("7 of 10 close. Form has slipped since the sign-off.")
+    expect tab.texts(css("h1")) == ["ann"] and tab.count(css(".sign-off")) == 1
+  })
+}
+
+test "estimates count in the order that their lots closed, however they were listed or weighed" {
+  play(() => {
+    (yard, ann) = (open_yard(), joined("ann"))
+    listed = yard.list("Ewes", 11)
+
+    // Lots 1 to 3 are misses. Lot 1 closes in the middle, so every ten in a row has all three.
+    for lot in listed {
+      _ = ann.send(guess(lot, if lot.number <= 3 { 120 } else { 100 }))
+    }
+
+    for number in [4, 2, 3, 5, 6, 1, 7, 8, 9, 10, 11] { yard.close(listed[number - 1]) }
+    for lot in listed.reversed() {
+      yard.weigh(lot, 100)
+      expect standing_of(ann, "Ewes").sign_off is none
+    }
+
+    expect standing_of(ann, "Ewes").latest.map(it => it.number) == [2, 3, 5, 6, 1, 7, 8, 9, 10, 11]
+  })
+}
+
+test "a lot that's open, withdrawn or wasn't estimated isn't one of the ten" {
+  play(() => {
+    (yard, ann, bo) = (open_yard(), joined("ann"), joined("bo"))
+    listed = yard.run(ann, "Ewes", [120, 120, 100, 100, 120, 100, 100, 100, 100, 100])
+    _ = yard.run(bo, "Ewes", [100])
+    _ = ann.send(guess(yard.list("Ewes")[0], 100))
+    yard.withdraw(listed[4])
+    expect standing_of(ann, "Ewes").latest.map(it => it.number) == [1, 2, 3, 4, 6, 7, 8, 9, 10]
+    expect standing_of(ann, "Ewes").sign_off is none
+    _ = yard.run(ann, "Ewes", [100])
+    expect standing_of(ann, "Ewes").sign_off?.made == 10
+  })
+}
+
+test "a sign-off follows a corrected reading or percentage, in both directions" {
+  play(() => {
+    (yard, ann) = (open_yard(), joined("ann"))
+    listed = yard.run(ann, "Ewes", [120, 120, 104] + List.filled(7, 100))
+    expect standing_of(ann, "Ewes").sign_off is not none
+    yard.correct(listed[2], 100, 90)
+    expect standing_of(ann, "Ewes").sign_off is none
+    yard.correct(listed[2], 90, 100)
+    yard.set_margin("Cows", 3)
+    expect standing_of(ann, "Ewes").sign_off is not none
+    yard.set_margin("Ewes", 3)
+    expect standing_of(ann, "Ewes").sign_off is none
+    yard.set_margin("Ewes", 4)
+    expect standing_of(ann, "Ewes").sign_off is not none
+  })
+}
+
+test "a trainee can't see another's progress" {
+  play(() => {
+    ((_, ann_id), bo) = (invited("ann"), joined("bo"))
+    expect bo.send(Server.progress.report(each(ann_id, "nobody"))) fails e
+      and e.message == "You can only see your own progress."
+  })
+}
