@@ -1,4 +1,5 @@
 @import "stet/look";
+@import "./charts.css";
 
 /* The green of a stock trailer, with the yellow of an ear tag for lot numbers. */
 @palette { color: #2f6b45; gray: warm }

@@ -5,6 +5,7 @@ import server/backend { User }
 import ../share/measures { Margin }
 import ../share/standard { run_length }
 import ./history { Trial }
+import ./lean { Lean }
 import ./sign_off
 import ./state { Kind, State }
 
@@ -18,6 +19,7 @@ pub data Standing {
   latest: List<Trial>,  // Up to ten, with the oldest first.
   close_count: Size,    // How many of `latest` are close.
   to_go: Int,
+  lean: Lean?,  // Of `latest`.
   sign_off: SignOff?,
 }
 
@@ -45,6 +47,7 @@ fn standing(kind_id: Str, kind: Kind, trials: [Trial]) -> Standing {
     latest: trials[first_of_latest..],
     close_count: sign_off.count_close(marks[first_of_latest..]),
     to_go: sign_off.close_ones_to_go(marks),
+    lean: lean.of(marks[first_of_latest..].filter_map(mark => mark?.error)),
     sign_off: sign_off.earned_after(marks).map(made => {
       SignOff { made, sale_id: trials[made - 1].sale_id, day: trials[made - 1].day }
     }),

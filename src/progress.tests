@@ -1,4 +1,4 @@
-import test_tabs { css }
+import test_tabs { BrowserTab, css, role }
 import server/scenarios { TestClient, becomes_true }
 import ./account { joined }
 import ./main { play }
@@ -113,5 +113,39 @@ test "a trainee can't see another's progress" {
     ((_, ann_id), bo) = (invited("ann"), joined("bo"))
     expect bo.send(Server.progress.report(each(ann_id, "nobody"))) fails e
       and e.message == "You can only see your own progress."
+  })
+}
+
+// Where an element is drawn, as in "left: 75%; top: 16%".
+fn place_of(tab: BrowserTab, target: Str) -> Text { tab.attribute(target, "style") else "" }
+
+test "the chart puts heavy guesses to the right and light ones to the left, kind by kind"
+    with test_tabs {
+  play(() => {
+    (yard, (ann, ann_id)) = (open_yard(), invited("ann"))
+    tab = ann.open_tab("/trainees/{ann_id}")
+    expect tab.has_text(css("main"), "Errors will be charted here")
+
+    // The first calf is too long ago to be charted, or to stretch the axis.
+    yard.set_margin("Ewes", 8)
+    _ = yard.run(ann, "Calves", [65, 110, 104, 108, 98, 106, 112, 107, 109, 103, 105])
+    _ = yard.run(ann, "Ewes", [85, 93, 96, 101, 90])
+    _ = yard.run(ann, "Cows", [100])
+    tab.reload()
+    expect tab.texts(css(".lean-kind")) == ["Calves", "Cows", "Ewes"]
+    expect tab.texts(css(".lean-verdict")) == [
+      "Guesses heavy Typically 6.5% heavy 9 heavy, 1 light",
+      "Too soon to say Typically spot on 0 heavy, 0 light",
+      "Guesses light Typically 7% light 1 heavy, 4 light",
+    ]
+    expect tab.texts(css(".leans")) == ["Steadily heavy on Calves", "Steadily light on Ewes"]
+
+    expect tab.texts(css(".lean-ticks span")) == ["−20%", "−10%", "0", "+10%", "+20%"]
+    expect tab.count(css(".dot")) == 16 and tab.count(css(".dot.close")) == 8
+    expect place_of(tab, role(:img, "Lot 2, Mar 1: 10% heavy")).contains("left: 75%")
+    expect place_of(tab, role(:img, "Lot 12, Mar 1: 15% light")).contains("left: 12.5%")
+    ewes = `[aria-label="Latest errors for Ewes"]`
+    expect place_of(tab, css("{ewes} .band")) == "left: 30%; right: 30%;"
+    expect place_of(tab, css("{ewes} .typical")) == "left: 32.5%;"
   })
 }

@@ -1,13 +1,17 @@
 // One trainee's progress on every kind.
+import locale
 import ../../share/standard { pass_mark, run_length }
+import ../../src/lean { Side }
 import ../../src/progress { Standing }
 import ./layout { Shell }
+import ./lean_chart { LeanChart }
 import ./standing_parts { Pips, Score, SignOffBadge }
 import ./wording
 
 view ProgressScreen(id: Text) at "/trainees/{id}" in Shell {
   live report = await Server.progress.report(id)
   live signed_off = @report.standings.count(standing => standing.sign_off is not none)
+  live charted = @report.standings.filter(standing => standing.lean is not none)
   live title = if @report.is_mine { "Your progress" } else { @report.name }
 
   <title>{@title}</title>
@@ -15,6 +19,21 @@ view ProgressScreen(id: Text) at "/trainees/{id}" in Shell {
     <h1>{@title}</h1>
     <p>"Signed off on {@signed_off} of {@report.standings.size.with_noun("kind", "kinds")}"</p>
   </hgroup>
+  <section>
+    <hgroup>
+      <h2>"Heavy or light?"</h2>
+      <p>"Each dot is one of the latest {run_length} estimates for its kind."</p>
+    </hgroup>
+    if @charted.is_empty() {
+      <p class="empty">"Errors will be charted here once an estimated lot has been weighed."</p>
+    } else {
+      <div class="row">
+        <Leans standings={@charted} side={:heavy}/>
+        <Leans standings={@charted} side={:light}/>
+      </div>
+      <LeanChart standings={@charted}/>
+    }
+  </section>
   <section>
     <hgroup>
       <h2>"Sign-offs"</h2>
@@ -25,6 +44,15 @@ view ProgressScreen(id: Text) at "/trainees/{id}" in Shell {
       for standing in @report.standings { <StandingCard standing={standing}/> }
     </div>
   </section>
+}
+
+// Names the kinds that are steadily misjudged to one side.
+view Leans(standings: [Standing], side: Side) {
+  kinds = standings.filter(it => it.lean?.side == side).map(it => it.kind)
+
+  if not kinds.is_empty() {
+    <p class="leans too-{side.name}">"Steadily " <b>{side.name}</b> " on {locale.list(kinds)}"</p>
+  }
 }
 
 view StandingCard(standing: Standing) {

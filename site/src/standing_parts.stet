@@ -15,20 +15,15 @@ pub view Pips(latest: [Trial]) {
 }
 
 view Pip(trial: Trial) {
-  lot = "Lot {trial.number}, {locale.date(trial.day, :month_and_day)}"
-
   if trial.mark is some(mark) {
-    <li
-      class={if mark.is_close { "close" } else { "missed" }}
-      data-tip="{lot}: {wording.error(mark.error)}"
-    >
+    <li class={if mark.is_close { "close" } else { "missed" }} data-tip={wording.trial(trial)}>
       <Icon name={if mark.is_close { icons.check } else { icons.x }}/>
       <span class="sr-only">
         if mark.is_close { "Close" } else { "Missed" }
       </span>
     </li>
   } else {
-    <li class="waiting" data-tip="{lot}: waiting for the scale">
+    <li class="waiting" data-tip={wording.trial(trial)}>
       <Icon name={icons.hourglass}/>
       <span class="sr-only">"Waiting"</span>
     </li>

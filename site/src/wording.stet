@@ -1,5 +1,8 @@
 // How figures are put into words.
+import locale
 import ../../share/measures { Percent, Unit, Weight }
+import ../../src/history { Trial }
+import ../../src/lean { Side }
 
 pub fn weight(amount: Weight, unit: Unit) -> Text { "{from_tenths(amount.units)} {unit.name}" }
 
@@ -8,12 +11,30 @@ expect weight(1240, :lb) == "1,240 lb" and weight(71.5, :kg) == "71.5 kg"
 // This leaves out the sign.
 pub fn percent(amount: Percent) -> Text { "{from_tenths(amount.units.abs())}%" }
 
+pub fn signed_percent(amount: Percent) -> Text {
+  if amount == 0 { return "0" }
+  "{if amount > 0 { "+" } else { "−" }}{percent(amount)}"
+}
+
 pub fn error(amount: Percent) -> Text {
   if amount == 0 { return "Spot on" }
   "{percent(amount)} {if amount > 0 { "heavy" } else { "light" }}"
 }
 
 expect error(5) == "5% heavy" and error(-0.4) == "0.4% light"
+
+pub table side(side: Side) -> Str {
+  :too_soon => "Too soon to say"
+  :heavy    => "Guesses heavy"
+  :light    => "Guesses light"
+  :neither  => "No steady lean"
+}
+
+// As in "Lot 12, Mar 1: 4% heavy".
+pub fn trial(shown: Trial) -> Text {
+  outcome = if shown.mark is some(mark) { error(mark.error) } else { "Waiting for the scale" }
+  "Lot {shown.number}, {locale.date(shown.day, :month_and_day)}: {outcome}"
+}
 
 fn from_tenths(tenths: Int) -> Text {
   whole = (tenths / 10).with_commas()

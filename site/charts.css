@@ -1,0 +1,46 @@
+/* The charts are plain elements placed by percentages, so their text stays readable on a phone. */
+:root {
+  --too-light: light-dark(#2563a8, #7db4f0);
+  --too-heavy: light-dark(#b8480f, #f39a5e);
+  --band: color-mix(in srgb, var(--success-mark) 17%, transparent);
+}
+
+.dot, .key-dot { width: 0.8rem; height: 0.8rem; border: 2.5px solid var(--too-light); border-radius: 50%; background: var(--card) }
+.dot { position: absolute; translate: -50% -50% }
+:is(.dot, .key-dot).heavy { border-color: var(--too-heavy) }
+:is(.dot, .key-dot).close { border-color: var(--primary-text); background: var(--primary-text) }
+.dot.past-end { border-radius: 0; rotate: 45deg }
+.band { position: absolute; inset: 0; background: var(--band) }
+
+.legend { display: flex; flex-wrap: wrap; justify-content: center; gap: 0.25rem 1.25rem; margin-top: 0.75rem; color: var(--muted-foreground); font-size: 0.85rem }
+.legend span { display: inline-flex; align-items: center; gap: 0.4rem }
+.key-band { width: 1.3rem; height: 0.8rem; background: var(--band) }
+.key-typical { width: 3px; height: 1rem; background: var(--foreground) }
+
+.leans { margin: 0; padding: 0.4rem 0.9rem; border-radius: var(--radius); background: color-mix(in srgb, var(--side) 10%, transparent); font-size: 1.05rem }
+.leans b { color: var(--side) }
+.leans.too-light { --side: var(--too-light) }
+.leans.too-heavy { --side: var(--too-heavy) }
+
+.lean-chart { display: grid; gap: 0.35rem; margin: 0 }
+.lean-row { display: grid; grid-template: "kind track verdict" / 7rem 1fr 11rem; align-items: center; gap: 0.25rem 1.5rem }
+.lean-kind { grid-area: kind; overflow-wrap: anywhere }
+.lean-verdict { grid-area: verdict; display: grid; margin: 0; line-height: 1.3 }
+.lean-verdict small, .lean-ends, .lean-ticks { color: var(--muted-foreground); font-size: 0.85rem }
+.lean-track, .lean-ends, .lean-ticks { grid-area: track; position: relative }
+.lean-track {
+  height: 4.25rem; border: 1px solid var(--border); border-radius: var(--radius);
+  background: linear-gradient(var(--input), var(--input)) center / 1px 100% no-repeat var(--card);
+}
+.lean-track .typical { position: absolute; inset-block: 0; width: 3px; translate: -50%; background: var(--foreground) }
+.lean-ends { display: flex; justify-content: space-between }
+.lean-ticks { height: 1.25rem }
+.lean-ticks span { position: absolute; translate: -50% }
+
+@media (max-width: 45rem) {
+  .lean-row { grid-template: "kind verdict" "track track" / 1fr auto; align-items: end }
+  .lean-verdict { grid-auto-flow: column; align-items: baseline; gap: 0.5rem; margin-top: 0.5rem }
+  .lean-verdict small:last-child { display: none }
+  .lean-ticks span:first-child { translate: 0 }
+  .lean-ticks span:last-child { translate: -100% }
+}
