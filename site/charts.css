@@ -37,6 +37,23 @@
 .lean-ticks { height: 1.25rem }
 .lean-ticks span { position: absolute; translate: -50% }
 
+.trend-chart { display: grid; grid-template-columns: 3rem 1fr; column-gap: 0.5rem; margin: 0.5rem 0 0 }
+.trend-chart > :is(.trend-days, .legend) { grid-column: 2 }
+.trend-ticks, .trend-plot { position: relative; height: 17rem }
+.trend-ticks, .trend-days, .trend-plot small { color: var(--muted-foreground); font-size: 0.85rem }
+.trend-ticks span { position: absolute; right: 0; translate: 0 -50% }
+.trend-days { display: flex; justify-content: space-between; margin-top: 0.25rem }
+.trend-plot {
+  border: 1px solid var(--border); border-radius: var(--radius);
+  background: linear-gradient(var(--input), var(--input)) center / 100% 1px no-repeat var(--card);
+}
+.trend-plot .stem { position: absolute; width: 1px; translate: -50%; background: var(--input) }
+.heavy-end, .light-end { position: absolute; left: 0.5rem }
+.heavy-end { top: 0.25rem }
+.light-end { bottom: 0.25rem }
+.earning-run { position: absolute; inset-block: 0; border-inline: 1px dashed var(--success-mark); background: color-mix(in srgb, var(--tag) 12%, transparent) }
+.trend-plot .earning-run small { position: absolute; top: 0.25rem; right: 0.5rem; color: var(--success); font-weight: 600; white-space: nowrap }
+
 @media (max-width: 45rem) {
   .lean-row { grid-template: "kind verdict" "track track" / 1fr auto; align-items: end }
   .lean-verdict { grid-auto-flow: column; align-items: baseline; gap: 0.5rem; margin-top: 0.5rem }

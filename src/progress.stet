@@ -5,6 +5,7 @@ import server/backend { User }
 import ../share/measures { Margin }
 import ../share/standard { run_length }
 import ./history { Trial }
+import ./kinds
 import ./lean { Lean }
 import ./sign_off
 import ./state { Kind, State }
@@ -25,10 +26,22 @@ pub data Standing {
 
 pub data Report { name: Text, is_mine: Bool, standings: List<Standing> }
 
+// All of a trainee's trials for one kind, with the oldest first.
+pub data Record { name: Text, standing: Standing, trials: List<Trial> }
+
 export query report(user: User, db: State, trainee_id: Text) -> Report {
   all = standings(db, user, trainee_id)
-  name = db.names.get(trainee_id) else fail calls.not_found("There's no such trainee.")
-  Report { name, is_mine: trainee_id == user.id, standings: all }
+  Report { name: name_of(db, trainee_id), is_mine: trainee_id == user.id, standings: all }
+}
+
+export query record(user: User, db: State, trainee_id: Text, kind_id: Text) -> Record {
+  trials = history.by_kind(db, user, trainee_id).get(kind_id) else []
+  kind = kinds.find(db, kind_id)
+  Record { name: name_of(db, trainee_id), standing: standing(kind_id, kind, trials), trials }
+}
+
+fn name_of(db: State, trainee_id: Str) -> Text {
+  db.names.get(trainee_id) else fail calls.not_found("There's no such trainee.")
 }
 
 // Gives one for every kind, even if the trainee hasn't tried it.

@@ -113,6 +113,8 @@ test "a trainee can't see another's progress" {
     ((_, ann_id), bo) = (invited("ann"), joined("bo"))
     expect bo.send(Server.progress.report(each(ann_id, "nobody"))) fails e
       and e.message == "You can only see your own progress."
+    expect bo.send(Server.progress.record(ann_id, open_yard().kind("Ewes").id)) fails e
+      and e.kind is :forbidden
   })
 }
 
@@ -147,5 +149,41 @@ test "the chart puts heavy guesses to the right and light ones to the left, kind
     ewes = `[aria-label="Latest errors for Ewes"]`
     expect place_of(tab, css("{ewes} .band")) == "left: 30%; right: 30%;"
     expect place_of(tab, css("{ewes} .typical")) == "left: 32.5%;"
+  })
+}
+
+test "a kind's record lists every estimate, and charts which ten earned the sign-off"
+    with test_tabs {
+  play(() => {
+    (yard, (ann, ann_id)) = (open_yard(), invited("ann"))
+    _ = yard.run(ann, "Ewes", [110, 91, 108] + List.filled(15, 101) + [96])
+    last = copy yard.list("Ewes")[0]
+    _ = ann.send(guess(last, 77))
+    yard.close(last)
+
+    tab = ann.open_tab("/trainees/{ann_id}")
+    tab.click("Ewes")
+    cells = tab.texts(css("td"))
+    expect cells.size == 100
+    expect cells[..5] == ["Lot 20", "Mar 1, 2027", "77 kg", "Waiting", ""]
+    expect cells[5..10] == ["Lot 19", "Mar 1, 2027", "96 kg", "100 kg", "Close: 4% light"]
+    expect place_of(tab, role(:img, "Lot 1, Mar 1: 10% heavy")) == "left: 2.5%; top: 0%;"
+    expect place_of(tab, role(:img, "Lot 19, Mar 1: 4% light")) == "left: 92.5%; top: 70%;"
+    expect place_of(tab, css(".band")) == "top: 25%; bottom: 25%;"
+    expect place_of(tab, css(".earning-run")) == "left: 5%; width: 50%;"  // Lots 2 to 11.
+
+    ruths = yard.ruth.open_tab(tab.address())
+    expect ruths.texts(css("td"))[..4] == ["Lot 20", "Mar 1, 2027", "Sealed", "Waiting"]
+  })
+}
+
+test "a long record charts only its latest forty" with test_tabs {
+  play(() => {
+    (yard, (ann, ann_id)) = (open_yard(), invited("ann"))
+    _ = yard.run(ann, "Ewes", List.filled(44, 101))
+    tab = ann.open_tab("/trainees/{ann_id}/{yard.kind("Ewes").id}")
+    expect tab.is_visible("The latest 40 errors") and tab.count(css(".dot")) == 40
+    expect place_of(tab, role(:img, "Lot 5, Mar 1: 1% heavy")) == "left: 1.25%; top: 45%;"
+    expect place_of(tab, css(".earning-run")) == "left: 0%; width: 15%;"  // Lots 5 to 10.
   })
 }

@@ -8,6 +8,7 @@ import ./kinds_screen
 import ./lot_screen
 import ./people_screen
 import ./progress_screen
+import ./record_screen
 import ./reset_screens
 import ./sale_screen
 import ./sales_screen

@@ -50,8 +50,8 @@ view AttemptTable(attempts: List<Attempt>, unit: Unit) {
   <data_table.Table table={@table} label="Estimates" empty="Nobody has estimated this lot.">
     view cell(attempt, field) {
       match field {
-        "name" => "{attempt.name}"
-        "estimate" => "{attempt.estimate.map(it => wording.weight(it, unit)) else "Sealed"}"
+        "name" => <a href="/trainees/{attempt.trainee_id}">{attempt.name}</a>
+        "estimate" => "{wording.weight_or(attempt.estimate, unit, "Sealed")}"
         else => if attempt.mark is some(mark) { <MarkBadge mark={mark}/> }
       }
     }

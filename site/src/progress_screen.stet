@@ -41,7 +41,7 @@ view ProgressScreen(id: Text) at "/trainees/{id}" in Shell {
     </hgroup>
     if @report.standings.is_empty() { <p class="empty">"The yard has no kinds of animal yet."</p> }
     <div class="cards">
-      for standing in @report.standings { <StandingCard standing={standing}/> }
+      for standing in @report.standings { <StandingCard trainee_id={id} standing={standing}/> }
     </div>
   </section>
 }
@@ -55,11 +55,15 @@ view Leans(standings: [Standing], side: Side) {
   }
 }
 
-view StandingCard(standing: Standing) {
+view StandingCard(trainee_id: Str, standing: Standing) {
   <article class="card stack standing" class.is-signed-off={standing.sign_off is not none}>
     <div class="standing-title">
       <hgroup>
-        <h3>{standing.kind}</h3>
+        <h3>
+          <a class="covers-card" href="/trainees/{trainee_id}/{standing.kind_id}">
+            {standing.kind}
+          </a>
+        </h3>
         <p>"Within {wording.percent(standing.margin)}"</p>
       </hgroup>
       <SignOffBadge standing={standing}/>

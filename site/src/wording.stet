@@ -8,6 +8,10 @@ pub fn weight(amount: Weight, unit: Unit) -> Text { "{from_tenths(amount.units)}
 
 expect weight(1240, :lb) == "1,240 lb" and weight(71.5, :kg) == "71.5 kg"
 
+pub fn weight_or(amount: Weight?, unit: Unit, otherwise: Str) -> Text {
+  weight(amount else return otherwise, unit)
+}
+
 // This leaves out the sign.
 pub fn percent(amount: Percent) -> Text { "{from_tenths(amount.units.abs())}%" }
 

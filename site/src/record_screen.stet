@@ -1,0 +1,71 @@
+// Every estimate that one trainee has made for one kind.
+import locale
+import extra/data_table
+import ../../src/history { Trial }
+import ../../src/progress
+import ./layout { BackLink, Shell }
+import ./lot_parts { MarkBadge }
+import ./standing_parts { Pips, Score, SignOffBadge }
+import ./trend_chart { TrendChart, most_charted }
+import ./wording
+
+view RecordScreen(id: Text, kind_id: Text) at "/trainees/{id}/{kind_id}" in Shell {
+  live record = await Server.progress.record(id, kind_id)
+  live standing = @record.standing
+
+  <title>"{@record.name}: {@standing.kind}"</title>
+  <BackLink href="/trainees/{id}" label="All kinds"/>
+  <header>
+    <hgroup>
+      <h1>{@standing.kind}</h1>
+      <p>"{@record.name} · Close means within {wording.percent(@standing.margin)}"</p>
+    </hgroup>
+    <SignOffBadge standing={@standing}/>
+  </header>
+  <Pips latest={@standing.latest}/>
+  <Score standing={@standing}/>
+  if not @record.trials.is_empty() {
+    <section>
+      <h2>
+        if @record.trials.size > most_charted {
+          "The latest {most_charted} errors"
+        } else {
+          "Errors over time"
+        }
+      </h2>
+      <TrendChart
+        trials={@record.trials}
+        margin={@standing.margin}
+        earned_after={@standing.sign_off?.made}
+      />
+    </section>
+    <section>
+      <h2>"Every estimate"</h2>
+      <TrialTable newest_first={@record.trials.reversed()}/>
+    </section>
+  }
+}
+
+view TrialTable(newest_first: List<Trial>) {
+  live columns = [
+    data_table.column("number", "Lot"),
+    data_table.column("day", "Day"),
+    data_table.column("estimate", "Estimate"),
+    data_table.column("mark.reading", "Scale"),
+    data_table.column("mark.error", "Error"),
+  ]
+  live table = data_table.table(newest_first, trial => trial.lot_id, @columns)
+
+  <data_table.Table table={@table} label="Every estimate">
+    view cell(trial, field) {
+      match field {
+        "number" => <a href="/sales/{trial.sale_id}">"Lot {trial.number}"</a>
+        "day" => "{locale.date(trial.day)}"
+        "estimate" => "{wording.weight_or(trial.estimate, trial.unit, "Sealed")}"
+        "mark.reading" => "{wording.weight_or(trial.mark?.reading, trial.unit, "Waiting")}"
+        else => if trial.mark is some(mark) { <MarkBadge mark={mark}/> }
+      }
+    }
+  </data_table.Table>
+  if @table.page_count > 1 { <data_table.Footer table={@table}/> }
+}

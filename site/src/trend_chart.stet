@@ -1,0 +1,62 @@
+// A trainee's errors on one kind, from the oldest on the left to the newest on the right. Dots
+// above the middle were heavy, and dots below it were light.
+import locale
+import ../../share/measures { Margin }
+import ../../share/standard { run_length }
+import ../../src/history { Trial }
+import ./axis
+import ./chart_parts { Dot, Legend }
+import ./wording
+
+// Any more than this would run together on a phone. The table has them all.
+pub const most_charted = 40
+
+// `earned_after` is how many of `trials` it took to be signed off.
+pub view TrendChart(trials: [Trial], margin: Margin, earned_after: Size?) {
+  live skipped = max(0, trials.size - most_charted)
+  live shown = trials[@skipped..]
+  live scale = axis.fitting(@shown.filter_map(trial => trial.mark?.error) + [margin])
+
+  // Each trial has a slot of this width.
+  live slot = 100.0 / F64(max(run_length, @shown.size))
+
+  <figure class="trend-chart">
+    <div class="trend-ticks" aria-hidden="true">
+      for i, tick in @scale.ticks() key i {
+        <span style.top="{100.0 - @scale.place(tick)}%">{wording.signed_percent(tick)}</span>
+      }
+    </div>
+    <div class="trend-plot" role="group" aria-label="Errors in order">
+      band_start = @scale.place(-margin)
+      <div class="band" style.top="{band_start}%" style.bottom="{band_start}%"></div>
+      if earned_after is some(made) and made > @skipped {
+        first = max(0, made - run_length - @skipped)
+        <div
+          class="earning-run"
+          style.left="{F64(first) * @slot}%"
+          style.width="{F64(made - @skipped - first) * @slot}%"
+        >
+          <small>"Signed off"</small>
+        </div>
+      }
+      <small class="heavy-end">"↑ Too heavy"</small>
+      <small class="light-end">"↓ Too light"</small>
+      for i, trial in @shown {
+        mark = trial.mark else continue
+        (x, y) = ((F64(i) + 0.5) * @slot, 100.0 - @scale.place(mark.error))
+        <span
+          class="stem"
+          style.left="{x}%"
+          style.top="{min(y, 50.0)}%"
+          style.height="{(y - 50.0).abs()}%"
+        ></span>
+        <Dot trial={trial} mark={mark} scale={@scale} x={x} y={y}/>
+      }
+    </div>
+    <div class="trend-days">
+      if @shown.first() is some(trial) { <span>"From {locale.date(trial.day)}"</span> }
+      if @shown.last() is some(trial) { <span>"to {locale.date(trial.day)}"</span> }
+    </div>
+    <Legend/>
+  </figure>
+}
