@@ -19,8 +19,8 @@
 
 .leans { margin: 0; padding: 0.4rem 0.9rem; border-radius: var(--radius); background: color-mix(in srgb, var(--side) 10%, transparent); font-size: 1.05rem }
 .leans b { color: var(--side) }
-.leans.too-light { --side: var(--too-light) }
-.leans.too-heavy { --side: var(--too-heavy) }
+.too-light { --side: var(--too-light) }
+.too-heavy { --side: var(--too-heavy) }
 
 .lean-chart { display: grid; gap: 0.35rem; margin: 0 }
 .lean-row { display: grid; grid-template: "kind track verdict" / 7rem 1fr 11rem; align-items: center; gap: 0.25rem 1.5rem }

@@ -60,6 +60,11 @@ form > footer > [role=status] { margin-inline-end: auto; align-self: center }
 .score { color: var(--muted-foreground) }
 .score strong { color: var(--foreground) }
 
+.roster td { height: 3.75rem }
+.standing-cell { display: inline-grid; justify-items: start; gap: 0.1rem; color: inherit; text-decoration: none }
+.standing-cell:hover { text-decoration: underline }
+.standing-cell small { color: var(--side); font-weight: 600 }
+
 .welcome { display: grid; grid-template-columns: 1fr 1fr; align-items: center; min-height: 100dvh }
 .pitch {
   display: grid; gap: 1rem; align-content: center; height: 100%;

@@ -1,7 +1,10 @@
+import calls { Edit }
 import server/access_test { Customer }
 import server/scenarios { anonymous }
 import server/two_worlds
 import ./account { joined, signed_in }
+import ./board
+import ./lots
 import ./main { play }
 import ./people { invited }
 import ./yard { guess, open_yard }
@@ -93,12 +96,16 @@ fn set_up_users(name: Str) -> Customer {
   for lot in listed[..2] { yard.close(lot) }
   yard.weigh(listed[0], 72)
   yard.correct(listed[0], 72, 71)
+  details = admin.send(Server.board.sheet(listed[3].id)).details
+  noted = lots.Details { ..details, note: "Suffolk" }
+  _ = admin.send(Server.lots.update(listed[3].id, Edit.of(details, noted)))
   Customer {
     people: [user],
     staff: [copy admin, copy clerk],  // They may see every user's data.
     staff_only: [
       "/_calls/people/*", "/_calls/kinds/*", "/_calls/board/sheet", "/_calls/lots/*",
-      "/_calls/scale/*", "/_calls/sales/add", "/_calls/sales/update", "/_calls/sales/remove",
+      "/_calls/roster/*", "/_calls/scale/*", "/_calls/sales/add", "/_calls/sales/update",
+      "/_calls/sales/remove",
     ],
     refused: [(signed_out, "/_calls/account/my_name"), (clerk, only_for_admins)],
     leavers: [(leaver, admin.new_call(Server.people.set_disabled(leaver_id, true)))],

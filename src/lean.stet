@@ -1,4 +1,5 @@
 // Whether a trainee's errors lean heavy or light.
+import fields
 import ../share/measures { Percent }
 
 // `neither` covers errors that are tiny, and ones that fall on both sides.
@@ -6,6 +7,9 @@ pub type Side = too_soon | heavy | light | neither
 
 // `typical` is the median error, which one wild guess or slip of the thumb can't drag far.
 pub data Lean { side: Side, typical: Percent, heavy_count: Size, light_count: Size }
+
+pub Side is fields.Fields
+pub Lean is fields.Fields
 
 const fewest_errors = 5
 const least_lean: Percent = 2

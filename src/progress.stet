@@ -1,5 +1,6 @@
 // Where a trainee stands on each kind. They may see their own, and an auctioneer may see anyone's.
 import calls
+import fields
 import time
 import server/backend { User }
 import ../share/measures { Margin }
@@ -23,6 +24,9 @@ pub data Standing {
   lean: Lean?,  // Of `latest`.
   sign_off: SignOff?,
 }
+
+pub SignOff is fields.Fields
+pub Standing is fields.Fields
 
 pub data Report { name: Text, is_mine: Bool, standings: List<Standing> }
 

@@ -32,7 +32,8 @@ test "a trainee is signed off on a kind as its tenth lot is weighed, and on no o
     _ = ann.send(guess(last, 98))
     yard.close(last)
     expect becomes_true(5s, () => tab.count(css(".pips .waiting")) == 1)
-    expect tab.count(css(".sign-off")) == 0
+    expect tab.has_text(css("main"), "7 of 9 close, 1 waiting.")
+      and tab.count(css(".sign-off")) == 0
 
     yard.weigh(last, 100)
     expect becomes_true(5s, () => tab.is_visible("Signed off on 1 of 6 kinds"))

@@ -10,6 +10,7 @@ import ./lots
 import ./people
 import ./progress
 import ./reset
+import ./roster
 import ./sales
 import ./scale
 import ./state { database }
@@ -31,6 +32,7 @@ pub fn add(edit router: backend.Router) {
   people.add_routes(edit router)
   progress.add_routes(edit router)
   reset.add_routes(edit router)
+  roster.add_routes(edit router)
   sales.add_routes(edit router)
   scale.add_routes(edit router)
   backend.add_sign_out(edit router, database)

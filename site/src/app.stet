@@ -10,6 +10,7 @@ import ./people_screen
 import ./progress_screen
 import ./record_screen
 import ./reset_screens
+import ./roster_screen
 import ./sale_screen
 import ./sales_screen
 import ./sign_in { Welcome }

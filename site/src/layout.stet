@@ -42,6 +42,7 @@ pub view Shell(children: view()) in Layout {
       <nav>
         <NavLink href="/" label="Sales" icon={icons.gavel} sections={["", "sales", "lots"]}/>
         if @is_auctioneer {
+          <NavLink href="/trainees" label="Trainees" icon={icons.target} sections={["trainees"]}/>
           <NavLink href="/kinds" label="Kinds" icon={icons.tags} sections={["kinds"]}/>
           <NavLink href="/people" label="People" icon={icons.users} sections={["people"]}/>
         } else {

@@ -45,7 +45,7 @@ pub view Score(standing: Standing) {
     if standing.latest.is_empty() {
       "No estimates yet."
     } else {
-      <strong>"{standing.close_count} of {standing.latest.size} close. "</strong>
+      <strong>"{wording.score(standing)}. "</strong>
       {outlook(standing)}
     }
   </p>

@@ -3,6 +3,7 @@ import locale
 import ../../share/measures { Percent, Unit, Weight }
 import ../../src/history { Trial }
 import ../../src/lean { Side }
+import ../../src/progress { Standing }
 
 pub fn weight(amount: Weight, unit: Unit) -> Text { "{from_tenths(amount.units)} {unit.name}" }
 
@@ -32,6 +33,13 @@ pub table side(side: Side) -> Str {
   :heavy    => "Guesses heavy"
   :light    => "Guesses light"
   :neither  => "No steady lean"
+}
+
+// As in "6 of 9 close, 1 waiting". An estimate that's waiting for the scale isn't a miss yet.
+pub fn score(standing: Standing) -> Text {
+  waiting = standing.latest.count(it => it.mark is none)
+  marked = "{standing.close_count} of {standing.latest.size - waiting} close"
+  if waiting == 0 { marked } else { "{marked}, {waiting} waiting" }
 }
 
 // As in "Lot 12, Mar 1: 4% heavy".

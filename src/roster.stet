@@ -1,0 +1,26 @@
+// Every trainee's standing on every kind, for an auctioneer.
+import fields
+import server/backend { Staff, User }
+import server/http
+import ./account
+import ./progress { Standing }
+import ./roles
+import ./state { database, State }
+
+// `standings` has one for each of the yard's kinds, in the same order for everyone.
+pub data Trainee { key id: Text, name: Text, sign_off_count: Int, standings: List<Standing> }
+
+pub Trainee is fields.Fields
+
+// Leaves out anyone who has been promoted or disabled, or has yet to accept an invitation.
+export query list(staff: Staff, request: http.Request) -> List<Trainee> {
+  members = database.members().list().items
+  current = members.filter(it => not (roles.is_auctioneer(it.role) or it.disabled or it.invited))
+  database.read(request, db => current.map(member => trainee(db, User.of_staff(staff), member.id)))
+}
+
+fn trainee(db: State, user: User, id: Str) -> Trainee {
+  standings = progress.standings(db, user, id)
+  sign_off_count = standings.count(standing => standing.sign_off is not none)
+  Trainee { id, name: account.name_of(db, id), sign_off_count, standings }
+}

@@ -1,0 +1,43 @@
+import test_tabs { css }
+import server/scenarios { becomes_true }
+import ./account { joined }
+import ./main { play }
+import ./people { invited }
+import ./yard { open_yard }
+
+with scenarios
+
+test "an auctioneer sees each trainee's standing under the right kind" with test_tabs {
+  play(() => {
+    (yard, bo, ann) = (open_yard(), joined("bo"), joined("ann"))
+    _ = yard.run(ann, "Ewes", List.filled(10, 97))
+    _ = yard.run(ann, "Calves", [104, 108, 109, 110, 112])
+    _ = yard.run(bo, "Cows", List.filled(10, 100) + [120, 80, 120])
+    tab = yard.ruth.open_tab("/")
+    tab.click("Trainees")
+    expect tab.texts(css("thead th"))
+      == ["Trainee", "Sign-offs", "Calves", "Heifers", "Steers", "Cows", "Lambs", "Ewes"]
+    expect tab.texts(css("td")) == [
+      "ann", "1 of 6", "1 of 5 close 9% heavy", "–", "–", "–", "–", "Signed off 3% light",
+      "bo", "1 of 6", "–", "–", "–", "Signed off, slipping", "–", "–",
+    ]
+
+    tab.click("Signed off, slipping")
+    expect tab.texts(css("header hgroup")) == ["Cows bo · Close means within 5%"]
+    expect ann.send(Server.roster.list()) fails e and e.kind is :forbidden
+  })
+}
+
+test "the roster has just the current trainees, and follows as they come and go" with test_tabs {
+  play(() => {
+    yard = open_yard()
+    tab = yard.ruth.open_tab("/trainees")
+    expect tab.has_text(css("main"), "There are no trainees yet.")
+
+    (_, _, (_, cy_id)) = (joined("ann"), invited("sam", :auctioneer), invited("cy"))
+    yard.ruth.send(Server.people.invite("di", "di@example.com", :trainee))
+    expect becomes_true(5s, () => tab.texts(css("td a")) == ["ann", "cy"])
+    yard.ruth.send(Server.people.set_disabled(cy_id, true))
+    expect becomes_true(5s, () => tab.texts(css("td a")) == ["ann"])
+  })
+}
