@@ -12,6 +12,7 @@ import ./state { Lot, State }
 
 pub data Line {
   entry: Entry,
+  turn: Int,  // Lots that closed later have higher turns.
   my_estimate: Weight?,
   my_mark: Mark?,
   estimate_count: Int,  // This is always 0 for a trainee.
@@ -41,6 +42,7 @@ fn line(db: State, user: User, id: Str, lot: Lot) -> Line {
   my_estimate = access.estimate(db, user, user.id, id)
   Line {
     entry: lots.entry(db, id, lot),
+    turn: lot.turn,
     my_estimate,
     my_mark: lots.mark(db, lot, my_estimate),
     estimate_count: access.estimators(db, user, id).size,

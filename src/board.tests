@@ -2,7 +2,8 @@ import test_tabs { css }
 import server/scenarios { becomes_true }
 import ./account { joined }
 import ./main { play }
-import ./yard { guess, open_yard }
+import ./sales { on_day }
+import ./yard { Yard, guess, open_yard }
 
 with scenarios
 
@@ -26,7 +27,7 @@ test "a trainee sees how far off each estimate was, by its own kind's percentage
     expect becomes_true(5s, () => tab.count(css(".reading")) == 5)
     expect tab.texts(css(".mark"))
       == ["Close: 5% heavy", "Missed: 7% light", "Close: Spot on", "Close: 7% light"]
-    expect tab.texts(css(".tally dd")) == ["0", "4", "3 of 4"]
+    expect tab.texts(css(".tally dd")) == ["0", "3 of 4", "7% light"]
   })
 }
 
@@ -55,5 +56,36 @@ test "an auctioneer sees who has estimated, and what they said only after the we
       "ann", "70 kg", "Missed: 12.5% light",
     ]
     expect ann.send(Server.board.sheet(listed[0].id)) fails e and e.kind is :forbidden
+  })
+}
+
+test "a trainee's tally counts what's left to do, and shows the lot that closed last"
+    with test_tabs {
+  play(() => {
+    (yard, ann) = (open_yard(), joined("ann"))
+    listed = yard.list("Ewes", 6)
+    for i, weight in [103, 90, 100] { _ = ann.send(guess(listed[i], Weight.units(weight * 10))) }
+    for i in [3, 1, 0] { yard.close(listed[i]) }
+    for lot in listed[..2] { yard.weigh(lot, 100) }
+    expect ann.open_tab(yard.sale_page()).texts(css(".tally div"))
+      == ["To estimate 2", "Close so far 1 of 2", "Latest: lot 1 3% heavy"]
+  })
+}
+
+test "a sign-off is announced at the sale where it's earned, and dated by that" with test_tabs {
+  play(() => {
+    (first, ann) = (open_yard(), joined("ann"))
+    _ = first.run(ann, "Ewes", List.filled(9, 100))
+    sale_id = first.ruth.send(Server.sales.add(on_day("Next week", "2027-03-08"), :kg))
+    second = Yard { ..first, sale_id }
+    tab = ann.open_tab(second.sale_page())
+    _ = second.run(ann, "Ewes", [100])
+    expect becomes_true(5s, () => tab.is_visible("Well judged! This sale signed you off on Ewes."))
+
+    _ = first.run(ann, "Ewes", [100])
+    tab.visit(first.sale_page())
+    expect not tab.has_text(css("main"), "signed you off")
+    tab.click("Your progress")
+    expect tab.texts(css(".sign-off")) == ["Signed off Mar 8, 2027"]
   })
 }

@@ -44,6 +44,11 @@ export query record(user: User, db: State, trainee_id: Text, kind_id: Text) -> R
   Record { name: name_of(db, trainee_id), standing: standing(kind_id, kind, trials), trials }
 }
 
+// Names the kinds that the caller was signed off on at this sale.
+export query earned_at(user: User, db: State, sale_id: Text) -> List<Text> {
+  standings(db, user, user.id).filter(it => it.sign_off?.sale_id == sale_id).map(it => it.kind)
+}
+
 fn name_of(db: State, trainee_id: Str) -> Text {
   db.names.get(trainee_id) else fail calls.not_found("There's no such trainee.")
 }

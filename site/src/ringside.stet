@@ -2,21 +2,35 @@
 import calls
 import editing { Draft }
 import icons { Icon }
+import locale
 import ../../share/measures { Unit }
 import ../../src/board { Line }
 import ../../src/estimates
 import ./lot_parts { LotName, MarkBadge, ReadingFigure, StageBadge, WeightBox }
 import ./wording
 
-// How the trainee's day is going.
-pub view Tally(lines: [Line]) {
+// How the trainee's day is going. The latest result is here as well as in its row, which may be
+// hidden or far down the list.
+pub view Tally(lines: [Line], signed_off_on: [Text]) {
   to_do = lines.count(line => line.entry.stage is :open and line.my_estimate is none)
-  marks = lines.filter_map(line => line.my_mark)
+  marked = lines.filter(line => line.my_mark is not none)
+  close_count = marked.count(line => line.my_mark?.is_close == true)
 
+  if not signed_off_on.is_empty() {
+    <p class="alert success" role="status">
+      <Icon name={icons.award}/>
+      <span>"Well judged! This sale signed you off on {locale.list(signed_off_on)}."</span>
+    </p>
+  }
   <dl class="stats tally">
-    <div><dt>"Still to estimate"</dt><dd>"{to_do}"</dd></div>
-    <div><dt>"Estimated"</dt><dd>"{lines.count(line => line.my_estimate is not none)}"</dd></div>
-    <div><dt>"Close so far"</dt><dd>"{marks.count(it => it.is_close)} of {marks.size}"</dd></div>
+    <div><dt>"To estimate"</dt><dd>"{to_do}"</dd></div>
+    <div><dt>"Close so far"</dt><dd>"{close_count} of {marked.size}"</dd></div>
+    if marked.max_by(line => line.turn) is some(latest) and latest.my_mark is some(mark) {
+      <div>
+        <dt>"Latest: lot {latest.entry.listing.number}"</dt>
+        <dd class={if mark.is_close { "success" } else { "danger" }}>{wording.error(mark.error)}</dd>
+      </div>
+    }
   </dl>
 }
 

@@ -3,6 +3,7 @@ import icons { Icon }
 import locale
 import ../../src/account
 import ../../src/board { Line }
+import ../../src/progress
 import ../../src/sales
 import ./add_lots { AddLotsDialog }
 import ./layout { Shell }
@@ -17,6 +18,7 @@ view SaleScreen(
 ) at "/sales/{id}" in Shell {
   live sale = await Server.sales.one(id)
   live lines = await Server.board.lines(id)
+  live signed_off_on = await Server.progress.earned_at(id)
   live is_auctioneer = await Server.account.is_auctioneer()
   var is_adding = false
 
@@ -43,7 +45,7 @@ view SaleScreen(
   if @lines.is_empty() {
     <p class="empty">"No lots have been listed yet."</p>
   } else {
-    if not @is_auctioneer { <Tally lines={@lines}/> }
+    if not @is_auctioneer { <Tally lines={@lines} signed_off_on={@signed_off_on}/> }
     <div class="row">
       <KindFilter lines={@lines} chosen={edit @kind}/>
       <label class="end">
