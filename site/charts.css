@@ -9,11 +9,12 @@
 .dot { position: absolute; translate: -50% -50% }
 :is(.dot, .key-dot).heavy { border-color: var(--too-heavy) }
 :is(.dot, .key-dot).close { border-color: var(--primary-text); background: var(--primary-text) }
-.dot.past-end { border-radius: 0; rotate: 45deg }
+.dot.past-end, .key-past-end { border-radius: 0; rotate: 45deg }
 .band { position: absolute; inset: 0; background: var(--band) }
 
 .legend { display: flex; flex-wrap: wrap; justify-content: center; gap: 0.25rem 1.25rem; margin-top: 0.75rem; color: var(--muted-foreground); font-size: 0.85rem }
 .legend span { display: inline-flex; align-items: center; gap: 0.4rem }
+.key-dot.key-past-end { border-color: var(--muted-foreground) }
 .key-band { width: 1.3rem; height: 0.8rem; background: var(--band) }
 .key-typical { width: 3px; height: 1rem; background: var(--foreground) }
 
@@ -37,7 +38,7 @@
 .lean-ticks { height: 1.25rem }
 .lean-ticks span { position: absolute; translate: -50% }
 
-.trend-chart { display: grid; grid-template-columns: 3rem 1fr; column-gap: 0.5rem; margin: 0.5rem 0 0 }
+.trend-chart { display: grid; grid-template-columns: 3rem 1fr; column-gap: 0.5rem; margin: 1.25rem 0 0 }
 .trend-chart > :is(.trend-days, .legend) { grid-column: 2 }
 .trend-ticks, .trend-plot { position: relative; height: 17rem }
 .trend-ticks, .trend-days, .trend-plot small { color: var(--muted-foreground); font-size: 0.85rem }

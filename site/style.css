@@ -1,5 +1,6 @@
 @import "stet/look";
 @import "./charts.css";
+@import "./lots.css";
 
 /* The green of a stock trailer, with the yellow of an ear tag for lot numbers. */
 @palette { color: #2f6b45; gray: warm }
@@ -20,34 +21,21 @@ h2 { font-family: var(--font-heading); font-size: 1.3rem }
 
 .cards { display: grid; grid-template-columns: repeat(auto-fill, minmax(min(19rem, 100%), 1fr)); gap: 1rem }
 .card:has(.covers-card) { position: relative }
-.card:has(.covers-card):hover { border-color: var(--primary-text) }
+.card:has(.covers-card):hover { outline: 1px solid var(--primary-text) }
 .covers-card { color: inherit; text-decoration: none }
 .covers-card::after { content: ""; position: absolute; inset: 0 }
+
+.sale-card { display: flex; flex-wrap: wrap; align-items: center; gap: 1rem 2rem; border-inline-start: 6px solid var(--tag) }
+.sale-card > * { margin: 0 }
+.sale-card hgroup { flex: 1 1 16rem }
+.sale-card h2 { font-size: 1.6rem }
+.sale-card .go { display: inline-flex; align-items: center; gap: 0.4rem; color: var(--primary-text); font-weight: 600 }
 
 .pair { display: grid; grid-template-columns: 1fr 1fr; gap: 1rem; align-items: start }
 form > footer > [role=status] { margin-inline-end: auto; align-self: center }
 .segmented { max-width: 100%; overflow-x: auto }
 
-.ear-tag {
-  flex: none; display: grid; place-items: end center; width: 3rem; height: 3rem; padding-bottom: 0.3rem;
-  background: radial-gradient(circle at 50% 17%, var(--tag-ink) 2px, var(--tag) 2.5px);
-  clip-path: polygon(38% 0, 62% 0, 68% 24%, 100% 40%, 100% 100%, 0 100%, 0 40%, 32% 24%);
-  border-radius: 0.45rem; color: var(--tag-ink); font-size: 1.1rem; font-weight: 700; line-height: 1.2;
-}
-.lots > li { gap: 0.5rem 1rem; min-height: 4.5rem }
-.lot-name { flex: 1 1 6rem; display: grid; overflow-wrap: anywhere }
-.lots .stage { flex: 0 0 7rem }
-.lot-action { flex: 0 0 22rem; display: flex; flex-wrap: wrap; justify-content: end; align-items: center; gap: 0.5rem 1.5rem }
-.weight-form { display: flex; flex-flow: row wrap; justify-content: end; align-items: center; gap: 0.5rem }
-.weight-form .input { width: 9rem }
-.weight-form :is(.field-error, .form-error) { order: 1; flex-basis: 100%; text-align: end }
-.weight-form > button { min-width: 5.75rem }
-.weight-form > .saved { color: var(--success) }
-.estimate-count { margin-inline-end: auto }
-.lot-action .mark { min-width: 7.5rem; justify-content: center }
-.figure { display: grid; min-width: 5rem; margin: 0; text-align: end; font-variant-numeric: tabular-nums }
-.figure small { color: var(--muted-foreground) }
-
+/* Where a trainee stands on a kind. */
 .standing-title { display: flex; justify-content: space-between; align-items: start; gap: 0.5rem }
 .standing h3 { font-family: var(--font-heading); font-size: 1.2rem }
 .standing.is-signed-off { border-color: var(--success-mark) }
@@ -57,14 +45,14 @@ form > footer > [role=status] { margin-inline-end: auto; align-self: center }
 .pips .close { background: var(--primary); color: var(--primary-foreground) }
 .pips .missed { background: var(--destructive-soft); color: var(--destructive) }
 .pips .waiting { background: var(--warning-soft); color: var(--warning) }
-.score { color: var(--muted-foreground) }
+.score { margin: 0; color: var(--muted-foreground) }
 .score strong { color: var(--foreground) }
 
-.roster td { height: 3.75rem }
-.standing-cell { display: inline-grid; justify-items: start; gap: 0.1rem; color: inherit; text-decoration: none }
+.standing-cell { display: inline-grid; justify-items: start; gap: 0.1rem; padding-block: 0.25rem; color: inherit; text-decoration: none }
 .standing-cell:hover { text-decoration: underline }
 .standing-cell small { color: var(--side); font-weight: 600 }
 
+/* Signing in. */
 .welcome { display: grid; grid-template-columns: 1fr 1fr; align-items: center; min-height: 100dvh }
 .pitch {
   display: grid; gap: 1rem; align-content: center; height: 100%;

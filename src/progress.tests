@@ -166,15 +166,15 @@ test "a kind's record lists every estimate, and charts which ten earned the sign
     tab.click("Ewes")
     cells = tab.texts(css("td"))
     expect cells.size == 100
-    expect cells[..5] == ["Lot 20", "Mar 1, 2027", "77 kg", "Waiting", ""]
-    expect cells[5..10] == ["Lot 19", "Mar 1, 2027", "96 kg", "100 kg", "Close: 4% light"]
+    expect cells[..5] == ["Mar 1, 2027", "Lot 20", "77 kg", "Waiting", ""]
+    expect cells[5..10] == ["Mar 1, 2027", "Lot 19", "96 kg", "100 kg", "Close: 4% light"]
     expect place_of(tab, role(:img, "Lot 1, Mar 1: 10% heavy")) == "left: 2.5%; top: 0%;"
     expect place_of(tab, role(:img, "Lot 19, Mar 1: 4% light")) == "left: 92.5%; top: 70%;"
     expect place_of(tab, css(".band")) == "top: 25%; bottom: 25%;"
     expect place_of(tab, css(".earning-run")) == "left: 5%; width: 50%;"  // Lots 2 to 11.
 
     ruths = yard.ruth.open_tab(tab.address())
-    expect ruths.texts(css("td"))[..4] == ["Lot 20", "Mar 1, 2027", "Sealed", "Waiting"]
+    expect ruths.texts(css("td"))[..4] == ["Mar 1, 2027", "Lot 20", "Sealed", "Waiting"]
   })
 }
 
@@ -186,5 +186,23 @@ test "a long record charts only its latest forty" with test_tabs {
     expect tab.is_visible("The latest 40 errors") and tab.count(css(".dot")) == 40
     expect place_of(tab, role(:img, "Lot 5, Mar 1: 1% heavy")) == "left: 1.25%; top: 45%;"
     expect place_of(tab, css(".earning-run")) == "left: 0%; width: 15%;"  // Lots 5 to 10.
+  })
+}
+
+test "eight out of eight isn't a sign-off, and the page says what's missing" with test_tabs {
+  play(() => {
+    (yard, (ann, ann_id)) = (open_yard(), invited("ann"))
+    _ = yard.run(ann, "Ewes", List.filled(8, 100))
+    tab = ann.open_tab("/trainees/{ann_id}")
+    expect tab.is_visible("8 of 8 close. 2 more to make up the ten.")
+
+    for lot in yard.list("Ewes", 2) {
+      _ = ann.send(guess(lot, 100))
+      yard.close(lot)
+    }
+
+    tab.reload()
+    expect tab.is_visible("8 of 8 close, 2 waiting. The sign-off is only waiting for the scale.")
+    expect tab.count(css(".sign-off")) == 0
   })
 }

@@ -70,6 +70,7 @@ test "a past sale stays at the top until its lots are finished" with test_tabs {
 
     tab = yard.ruth.open_tab("/")
     expect tab.texts(css(".sale-card .badge")) == ["3 open", "2 at the scale", "1 weighed"]
+    expect tab.is_visible("The day has passed, but some lots aren't finished.")
     for lot in listed[3..] { yard.close(lot) }
     for lot in listed[1..] { yard.weigh(lot, 70) }
     tab.reload()
@@ -92,7 +93,7 @@ test "a corrected reading marks the estimates again, and says what was first typ
     tab.click("Save")
 
     anns = ann.open_tab(yard.sale_page())
-    expect anns.texts(css(".reading")) == ["Scale 600 kg corrected from 60 kg"]
+    expect anns.texts(css(".reading")) == ["Scale 600 kg was 60 kg"]
     expect anns.texts(css(".mark")) == ["Close: 2% heavy"]
     expect yard.correct(lot, 60, 66) fails e and e.code == "changed_elsewhere"
     expect ann.send(Server.scale.correct(lot.id, Edit.of(600, 612))) fails e

@@ -22,12 +22,15 @@ pub view Dot(trial: Trial, mark: Mark, scale: Axis, x: F64, y: F64) {
 }
 
 // `children` is any more keys that the chart needs.
-pub view Legend(children: view()) {
+pub view Legend(has_past_end: Bool, children: view()) {
   <figcaption class="legend">
     <span><i class="key-dot"></i>"Too light"</span>
     <span><i class="key-dot close"></i>"Close"</span>
     <span><i class="key-dot heavy"></i>"Too heavy"</span>
     <span><i class="key-band"></i>"Counts as close"</span>
+    if has_past_end {
+      <span><i class="key-dot key-past-end"></i>"Off the chart"</span>
+    }
     children()
   </figcaption>
 }

@@ -21,7 +21,9 @@ pub view LeanChart(standings: [Standing]) {
         }
       </div>
     </div>
-    <Legend><span><i class="key-typical"></i>"Typical error"</span></Legend>
+    <Legend has_past_end={@errors.any(error => @scale.is_past_end(error))}>
+      <span><i class="key-typical"></i>"Typical error"</span>
+    </Legend>
   </figure>
 }
 

@@ -12,10 +12,12 @@ pub view LotTag(number: Int) {
 }
 
 pub view LotName(listing: Listing) {
-  <LotTag number={listing.number}/>
-  <div class="lot-name">
-    <strong>{listing.kind}</strong>
-    if not listing.note.is_blank() { <small>{listing.note}</small> }
+  <div class="lot-title">
+    <LotTag number={listing.number}/>
+    <div class="lot-name">
+      <strong>{listing.kind}</strong>
+      if not listing.note.is_blank() { <small>{listing.note}</small> }
+    </div>
   </div>
 }
 
@@ -33,7 +35,7 @@ pub view ReadingFigure(reading: Reading, unit: Unit) {
     <small>"Scale"</small>
     <strong>{wording.weight(reading.weight, unit)}</strong>
     if reading.first_typed is some(first) {
-      <small>"corrected from {wording.weight(first, unit)}"</small>
+      <small>"was " <del>{wording.weight(first, unit)}</del></small>
     }
   </p>
 }

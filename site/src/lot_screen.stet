@@ -47,7 +47,12 @@ view AttemptTable(attempts: List<Attempt>, unit: Unit) {
   ]
   live table = data_table.table(attempts, attempt => attempt.trainee_id, @columns)
 
-  <data_table.Table table={@table} label="Estimates" empty="Nobody has estimated this lot.">
+  <data_table.Table
+    table={@table}
+    label="Estimates"
+    cards={false}
+    empty="Nobody has estimated this lot."
+  >
     view cell(attempt, field) {
       match field {
         "name" => <a href="/trainees/{attempt.trainee_id}">{attempt.name}</a>

@@ -12,6 +12,7 @@ view ProgressScreen(id: Text) at "/trainees/{id}" in Shell {
   live report = await Server.progress.report(id)
   live signed_off = @report.standings.count(standing => standing.sign_off is not none)
   live charted = @report.standings.filter(standing => standing.lean is not none)
+  live tried_first = @report.standings.sorted_by(standing => standing.latest.is_empty())
   live title = if @report.is_mine { "Your progress" } else { @report.name }
 
   <title>{@title}</title>
@@ -41,7 +42,7 @@ view ProgressScreen(id: Text) at "/trainees/{id}" in Shell {
     </hgroup>
     if @report.standings.is_empty() { <p class="empty">"The yard has no kinds of animal yet."</p> }
     <div class="cards">
-      for standing in @report.standings { <StandingCard trainee_id={id} standing={standing}/> }
+      for standing in @tried_first { <StandingCard trainee_id={id} standing={standing}/> }
     </div>
   </section>
 }

@@ -22,8 +22,10 @@ view RecordScreen(id: Text, kind_id: Text) at "/trainees/{id}/{kind_id}" in Shel
     </hgroup>
     <SignOffBadge standing={@standing}/>
   </header>
-  <Pips latest={@standing.latest}/>
-  <Score standing={@standing}/>
+  <div class="stack">
+    <Pips latest={@standing.latest}/>
+    <Score standing={@standing}/>
+  </div>
   if not @record.trials.is_empty() {
     <section>
       <h2>
@@ -48,8 +50,8 @@ view RecordScreen(id: Text, kind_id: Text) at "/trainees/{id}/{kind_id}" in Shel
 
 view TrialTable(newest_first: List<Trial>) {
   live columns = [
-    data_table.column("number", "Lot"),
     data_table.column("day", "Day"),
+    data_table.column("number", "Lot"),
     data_table.column("estimate", "Estimate"),
     data_table.column("mark.reading", "Scale"),
     data_table.column("mark.error", "Error"),

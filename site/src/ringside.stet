@@ -28,7 +28,9 @@ pub view Tally(lines: [Line], signed_off_on: [Text]) {
     if marked.max_by(line => line.turn) is some(latest) and latest.my_mark is some(mark) {
       <div>
         <dt>"Latest: lot {latest.entry.listing.number}"</dt>
-        <dd class={if mark.is_close { "success" } else { "danger" }}>{wording.error(mark.error)}</dd>
+        <dd class={if mark.is_close { "success" } else { "danger" }}>
+          {wording.error(mark.error)}
+        </dd>
       </div>
     }
   </dl>
@@ -38,7 +40,7 @@ pub view RingsideRow(line: Line, unit: Unit) {
   <li tabindex="-1">
     <LotName listing={line.entry.listing}/>
     <StageBadge stage={line.entry.stage}/>
-    <div class="lot-action">
+    <div class="lot-action" class.outcome={line.entry.stage is not :open}>
       if line.entry.stage is :open {
         <EstimateForm line={line} unit={unit}/>
       } else {

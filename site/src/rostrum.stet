@@ -22,7 +22,7 @@ pub view RostrumRow(line: Line, unit: Unit) {
   }
 
   <li tabindex="-1">
-    <LotName listing={@entry.listing}/>
+    <a class="lot-link" href="/lots/{@entry.listing.id}"><LotName listing={@entry.listing}/></a>
     <StageBadge stage={@entry.stage}/>
     <div class="lot-action">
       <a

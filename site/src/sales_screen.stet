@@ -1,6 +1,7 @@
 // The first screen, which lists the sale days.
 import icons { Icon }
 import locale
+import time
 import extra/data_table
 import ../../src/account
 import ../../src/sales { Summary }
@@ -43,32 +44,36 @@ view SalesScreen() at "/" in Shell {
       }
     </p>
   } else {
-    <div class="cards">
+    <div class="stack">
       for summary in @current key summary.sale.id {
-        <SaleCard summary={summary} is_today={summary.sale.details.day == @today}/>
+        <SaleCard summary={summary} today={@today}/>
       }
     </div>
   }
   if not @earlier.is_empty() { <EarlierSales earlier={@earlier}/> }
 }
 
-view SaleCard(summary: Summary, is_today: Bool) {
-  sale = summary.sale
+view SaleCard(summary: Summary, today: time.Date?) {
+  details = summary.sale.details
 
-  <article class="card stack sale-card">
+  <article class="card sale-card">
     <hgroup>
-      <h2><a class="covers-card" href="/sales/{sale.id}">{sale.details.title}</a></h2>
+      <h2><a class="covers-card" href="/sales/{summary.sale.id}">{details.title}</a></h2>
       <p>
-        if is_today { "Today" } else { {locale.date(sale.details.day, :full)} }
+        if details.day == today { "Today" } else { "{locale.date(details.day, :full)}" }
       </p>
+      if today is some(day) and details.day < day {
+        <p class="warning">"The day has passed, but some lots aren't finished."</p>
+      }
     </hgroup>
-    <p class="row">
+    <div class="row">
       if summary.open > 0 { <span class="badge success">"{summary.open} open"</span> }
       if summary.closed > 0 {
         <span class="badge warning">"{summary.closed} at the scale"</span>
       }
-      <span class="badge">"{summary.weighed} weighed"</span>
-    </p>
+      if summary.weighed > 0 { <span class="badge">"{summary.weighed} weighed"</span> }
+    </div>
+    <span class="go" aria-hidden="true">"Go to the lots" <Icon name={icons.arrow_right}/></span>
   </article>
 }
 

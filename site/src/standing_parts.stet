@@ -59,6 +59,10 @@ pub fn has_slipped(standing: Standing) -> Bool {
 fn outlook(standing: Standing) -> Text {
   if has_slipped(standing) { return "Form has slipped since the sign-off." }
   if standing.sign_off is not none { return "Still up to the standard." }
+  if standing.close_count >= pass_mark and standing.latest.size < run_length {
+    return "{run_length - standing.latest.size} more to make up the ten."
+  }
+
   match standing.to_go {
     0 => "The sign-off is only waiting for the scale."
     1 => "One more close estimate will do it."

@@ -15,7 +15,8 @@ pub const most_charted = 40
 pub view TrendChart(trials: [Trial], margin: Margin, earned_after: Size?) {
   live skipped = max(0, trials.size - most_charted)
   live shown = trials[@skipped..]
-  live scale = axis.fitting(@shown.filter_map(trial => trial.mark?.error) + [margin])
+  live errors = @shown.filter_map(trial => trial.mark?.error)
+  live scale = axis.fitting(@errors + [margin])
 
   // Each trial has a slot of this width.
   live slot = 100.0 / F64(max(run_length, @shown.size))
@@ -57,6 +58,6 @@ pub view TrendChart(trials: [Trial], margin: Margin, earned_after: Size?) {
       if @shown.first() is some(trial) { <span>"From {locale.date(trial.day)}"</span> }
       if @shown.last() is some(trial) { <span>"to {locale.date(trial.day)}"</span> }
     </div>
-    <Legend/>
+    <Legend has_past_end={@errors.any(error => @scale.is_past_end(error))}/>
   </figure>
 }

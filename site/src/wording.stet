@@ -32,7 +32,7 @@ pub table side(side: Side) -> Str {
   :too_soon => "Too soon to say"
   :heavy    => "Guesses heavy"
   :light    => "Guesses light"
-  :neither  => "No steady lean"
+  :neither  => "No clear lean"
 }
 
 // As in "6 of 9 close, 1 waiting". An estimate that's waiting for the scale isn't a miss yet.
