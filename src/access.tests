@@ -1,5 +1,6 @@
 import calls { Edit }
 import server/access_test { Customer }
+import server/request_search
 import server/scenarios { anonymous }
 import server/two_worlds
 import ./account { joined, signed_in }
@@ -75,6 +76,12 @@ test "an auctioneer can't tell what an estimate is until the lot is weighed" wit
     },
     except: ["POST /_calls/scale/weigh"],
   )
+}
+
+// This sends generated requests as everyone, and fails if one panics or gets as far as a rule.
+test "no request gets past a mutation's own checks" (seed: request_search.Seed) with scenarios {
+  set_time_limit(10m)
+  request_search.run(play, seed, set_up_users)
 }
 
 // List what a lower role may use after `except`, so that a route that's added later is refused too.
