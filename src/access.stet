@@ -37,8 +37,8 @@ pub fn estimated_lots(db: State, user: User, trainee_id: Str) -> List<Text> {
   db.estimates.all().under(trainee_id).keys().map(key => key.1)
 }
 
-pub fn check_may_estimate(user: User) {
-  if roles.is_auctioneer(user.role) { fail calls.forbidden("Only trainees enter estimates.") }
+pub fn check_may_estimate(role: Int) {
+  if roles.is_auctioneer(role) { fail calls.forbidden("Only trainees enter estimates.") }
 }
 
 // A trainee who is promoted during a sale mustn't mark their own work.

@@ -15,7 +15,7 @@ export mutation save(
   seen: Seen<Listing>,
   change: Edit<Weight?>,
 ) -> Weight? {
-  access.check_may_estimate(user)
+  access.check_may_estimate(tx.role)
   lot_id = seen.value.id
   lot = lots.find(db, lot_id)
   if lot.stage is :withdrawn { fail calls.invalid("Lot {lot.number} has been withdrawn.") }

@@ -68,20 +68,22 @@ fn set_stage(edit db: State, lot_id: Str, stage: Stage) {
 test "a lot closes before it's weighed, and never opens again" {
   rule = "a lot closes before it's weighed, and never opens again"
   weighed = Stage.weighed(Reading { weight: 70 })
-  expect broken_by("ruth", db => set_stage(edit db, "open", :closed)) is none
+  expect broken_by("ruth", db => set_stage(edit db, "open", :withdrawn)) is none
   expect broken_by("ruth", db => set_stage(edit db, "closed", weighed)) is none
   expect broken_by("ruth", db => set_stage(edit db, "open", weighed)) == rule
   expect broken_by("ruth", db => set_stage(edit db, "closed", :open)) == rule
   expect broken_by("ruth", db => db.lots.put("new", Lot { ..lot(9), stage: weighed })) == rule
-  expect broken_by("ruth", db => _ = db.lots.update("closed", it => { it.turn = 7 })) == rule
   expect broken_by("ruth", db => db.lots.remove("closed")) == rule
 }
 
-test "nobody touches another's estimate" {
-  (rule, other) = ("nobody touches another's estimate", each("bo", "ruth"))
+test "only a trainee has estimates, and only they can change them" {
+  (rule, other) =
+    ("only a trainee has estimates, and only they can change them", each("bo", "ruth"))
   expect broken_by("ann", db => put_estimate(edit db, "ann", "open", 75)) is none
   expect broken_by(other, db => put_estimate(edit db, each("ann", "cy"), "open", 75)) == rule
   expect broken_by(other, db => db.estimates.remove(("ann", "open"))) == rule
+
+  expect broken_by("ruth", db => put_estimate(edit db, "ruth", "open", 75)) == rule
 
   as_anns = Private("ann", Estimate { weight: 75 })
   expect broken_by("bo", db => db.estimates.put(("bo", "open"), as_anns)) == rule
@@ -99,6 +101,19 @@ test "nobody weighs a lot that they estimated" {
   weighed = Stage.weighed(Reading { weight: 70 })
   expect broken_by("ann", role: :auctioneer, db => set_stage(edit db, "closed", weighed))
     == "nobody weighs a lot that they estimated"
+}
+
+fn close_with_turn(edit db: State, turn: Int) {
+  db.closings = 2
+  db.lots.put("open", Lot { ..lot(1), stage: :closed, turn })
+}
+
+test "lots keep the order that they closed in" {
+  rule = "lots keep the order that they closed in"
+  expect broken_by("ruth", db => close_with_turn(edit db, 2)) is none
+  expect broken_by("ruth", db => close_with_turn(edit db, each(1, 3))) == rule
+  expect broken_by("ruth", db => _ = db.lots.update("closed", it => { it.turn = 7 })) == rule
+  expect broken_by("ruth", db => db.closings = 0) == rule
 }
 
 test "a lot keeps its number and its sale" {
