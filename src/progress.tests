@@ -3,7 +3,8 @@ import server/scenarios { TestClient, becomes_true }
 import ./account { joined }
 import ./main { play }
 import ./people { invited }
-import ./yard { guess, open_yard }
+import ./sales { on_day }
+import ./yard { Yard, guess, open_yard }
 
 with scenarios
 
@@ -27,6 +28,7 @@ test "a trainee is signed off on a kind as its tenth lot is weighed, and on no o
     ]
     expect tab.texts(css(".pips .sr-only")).join(" ")
       == "Close Missed Close Close Close Missed Close Missed Close Close Close"
+    expect tab.count(css(".pips .close")) == 8 and tab.count(css(".pips .missed")) == 3
 
     last = copy yard.list("Ewes")[0]
     _ = ann.send(guess(last, 98))
@@ -147,6 +149,9 @@ test "the chart puts heavy guesses to the right and light ones to the left, kind
     expect tab.count(css(".dot")) == 16 and tab.count(css(".dot.close")) == 8
     expect place_of(tab, role(:img, "Lot 2, Mar 1: 10% heavy")).contains("left: 75%")
     expect place_of(tab, role(:img, "Lot 12, Mar 1: 15% light")).contains("left: 12.5%")
+    expect tab.count(css(".dot.heavy:not(.close)")) == 6
+    expect tab.texts(css(".standing hgroup"))[..4]
+      == ["Calves Within 5%", "Cows Within 5%", "Ewes Within 8%", "Heifers Within 5%"]
     ewes = `[aria-label="Latest errors for Ewes"]`
     expect place_of(tab, css("{ewes} .band")) == "left: 30%; right: 30%;"
     expect place_of(tab, css("{ewes} .typical")) == "left: 32.5%;"
@@ -204,5 +209,37 @@ test "eight out of eight isn't a sign-off, and the page says what's missing" wit
     tab.reload()
     expect tab.is_visible("8 of 8 close, 2 waiting. The sign-off is only waiting for the scale.")
     expect tab.count(css(".sign-off")) == 0
+  })
+}
+
+test "each weight is shown in its own sale's unit, and both count toward one record"
+    with test_tabs {
+  play(() => {
+    (metric, (ann, ann_id)) = (open_yard(), invited("ann"))
+    imperial = Yard { ..metric, sale_id: metric.ruth.send(Server.sales.add(on_day("Away"), :lb)) }
+    _ = metric.run(ann, "Calves", [102])
+    lot = copy imperial.run(ann, "Calves", [97])[0]
+
+    tab = ann.open_tab(imperial.sale_page())
+    expect tab.texts(css(".figure")) == ["You said 97 lb", "Scale 100 lb"]
+    tab.visit("/trainees/{ann_id}/{metric.kind("Calves").id}")
+    cells = tab.texts(css("td"))
+    expect cells[2..4] == ["97 lb", "100 lb"] and cells[7..9] == ["102 kg", "100 kg"]
+
+    ruths = metric.ruth.open_tab(imperial.sale_page())
+    expect ruths.texts(css(".figure")) == ["Scale 100 lb"]
+    ruths.visit("/lots/{lot.id}")
+    expect ruths.is_visible("97 lb") and ruths.is_visible("100 lb")
+  })
+}
+
+test "a wild guess is drawn at the end of the chart, and said to be off it" with test_tabs {
+  play(() => {
+    (yard, (ann, ann_id)) = (open_yard(), invited("ann"))
+    _ = yard.run(ann, "Ewes", [1_000, 110])
+    tab = ann.open_tab("/trainees/{ann_id}")
+    expect place_of(tab, css(".dot.past-end")).starts_with("left: 100%")
+    expect place_of(tab, role(:img, "Lot 2, Mar 1: 10% heavy")).starts_with("left: 62.5%")
+    expect tab.is_visible("Off the chart")
   })
 }
