@@ -37,3 +37,22 @@ Sign-offs:
   of the true weight, and never otherwise.
 - Exactly on the percentage counts as within it.
 - A later miss doesn't take a sign-off away.
+
+## Other rules
+- A lot stays open until an auctioneer closes it, even after its sale's day. That sale stays at the
+  top of the list, with a warning, until every lot is weighed or withdrawn.
+- A trainee can change an estimate while its lot is open, or take it back by saving a blank. A lot
+  that they skip doesn't count against them.
+- A sale is in kilograms or pounds, and that can't be changed. Weights run from 1 to 99,999, in tenths.
+- A kind's percentage is from 0.5 to 25, and the usual kinds start at 5. No two kinds share a name.
+- A lot's number is from 1 to 9999, and is used once in its sale, even if the lot is withdrawn.
+- A lot can be removed only while it's open and has no estimates. Any other can be withdrawn, which
+  is final, seals its estimates from auctioneers, and can take away a sign-off that rested on them.
+- If a lot's kind is changed, its estimates count toward the new kind.
+- A corrected reading shows everyone what was first typed.
+- A sign-off is dated by the sale of the last of its ten lots.
+- Errors are rounded to the nearest tenth of a percent, except that a miss is never rounded onto the
+  set percentage: 5.04% against 5% shows as 5.1%.
+- A trainee "guesses heavy" on a kind if at least five of their latest ten are weighed, at least 70%
+  of those are heavy, and their median error is 2% or more. The same goes for light.
+- The table of trainees leaves out anyone who is disabled, promoted or yet to accept an invitation.
