@@ -32,7 +32,7 @@ h2 { font-family: var(--font-heading); font-size: 1.3rem }
 .sale-card .go { display: inline-flex; align-items: center; gap: 0.4rem; color: var(--primary-text); font-weight: 600 }
 
 .pair { display: grid; grid-template-columns: 1fr 1fr; gap: 1rem; align-items: start }
-form > footer > [role=status] { margin-inline-end: auto; align-self: center }
+.added { min-height: 1.5em; margin: 0 }
 .segmented { max-width: 100%; overflow-x: auto }
 
 /* Where a trainee stands on a kind. */

@@ -60,8 +60,8 @@ view RunForm(sale_id: Str, next_number: Int, choices: [kinds.Kind], on.close) {
       <Field label="How many lots" name="count" inputmode="numeric" value="1" required/>
     </div>
     <Field label="Description (optional)" name="note" placeholder="Such as Angus cross, pen 4"/>
+    <p role="status" class="added success">{@added}</p>
     <footer>
-      <p role="status" class="success">{@added}</p>
       <button type="button" on.click={on.close()}>"Done"</button>
       <button class="primary">"Add to the sale"</button>
     </footer>

@@ -32,7 +32,9 @@ view KindsScreen() at "/kinds" in Shell {
 
 pub view NoKinds() {
   <div class="empty">
-    <p>"There are no kinds of animal yet. You can change the usual ones, or add your own."</p>
+    <p>
+      "There are no kinds of animal yet. Start with the usual ones, and change them as you like."
+    </p>
     <button class="primary" on.click={await Server.kinds.add_usual()}>
       "Start with cattle and sheep"
     </button>
