@@ -28,7 +28,8 @@ Estimates:
 - Nobody but me can enter, change or take back my estimate.
 - Once a lot closes, its estimates can't be added to, changed or removed, even from an old screen.
 - A lot that has closed never opens again, and keeps its place in the order of closing.
-- A lot has no reading until it has closed.
+- A lot has no reading until it has closed, and once it's weighed it never goes back to waiting.
+- Withdrawing a lot is final.
 - Nobody types in the reading for a lot that they estimated, even after a promotion.
 - A lot that has an estimate is never deleted, and a lot never changes its number or its sale.
 

@@ -35,8 +35,13 @@ pub State is saved_state.Stored {
     proved require kept_numbers
 
     in_order = lots.all_changes(before.lots, (_, was, now) => may_become(was?.stage, now?.stage))
-    kept_stages = tx.keeps_rule("a lot closes before it's weighed, and never opens again", in_order)
+    kept_stages = tx.keeps_rule("a lot closes before it's weighed, and never goes back", in_order)
     proved require kept_stages
+
+    same_firsts =
+      lots.all_changes(before.lots, (_, was, now) => keeps_first_typed(was?.stage, now?.stage))
+    kept_firsts = tx.keeps_rule("a reading keeps what was first typed", same_firsts)
+    proved require kept_firsts
 
     in_turn = closings >= before.closings
       and lots.all_changes(
@@ -103,13 +108,23 @@ fn keeps_number(was: Lot?, now: Lot?) -> Bool {
   was is none or now is none or (was?.sale_id == now?.sale_id and was?.number == now?.number)
 }
 
-// A lot starts open, and only an open one can be removed.
+// A lot starts open, and only an open one can be removed. Withdrawing is final, since weighing a
+// withdrawn lot would unseal its estimates.
 fn may_become(was: Stage?, now: Stage?) -> Bool {
   match was {
     none => now == :open
     some(:open) => now is not some(:weighed(_))
-    some(_) => now is not none and now != :open
+    some(:closed) => now is some(:closed | :weighed(_) | :withdrawn)
+    some(:weighed(_)) => now is some(:weighed(_) | :withdrawn)
+    some(:withdrawn) => now == :withdrawn
   }
+}
+
+// However often a reading is corrected, everyone can tell what it was to begin with.
+fn keeps_first_typed(was: Stage?, now: Stage?) -> Bool {
+  some(:weighed(later)) = now else return true
+  some(:weighed(earlier)) = was else return later.first_typed is none
+  (later.first_typed else later.weight) == (earlier.first_typed else earlier.weight)
 }
 
 // A lot that closes takes one of the turns that this change hands out, and no other lot's changes.

@@ -115,5 +115,6 @@ test "a withdrawn lot takes no estimate or reading, and its estimates stay seale
     expect ann.send(guess(lot, 600, was: 612)) fails e and e.message == withdrawn
     expect yard.weigh(lot, 600) fails e and e.message == withdrawn
     expect yard.correct(lot, 600, 601) fails e and e.message == "Lot 1 has no reading to correct."
+    expect yard.close(lot) fails e and e.message == "Lot 1 has already closed."
   })
 }

@@ -2,14 +2,18 @@
 // rule were weakened or removed.
 
 fn sample_state() -> State {
-  var sample = State { closings: 1 }
+  var sample = State { closings: 3 }
   sample.kinds.insert("ewes", Kind { name: "Ewes", margin: 5 })
   sample.sales.insert("monday", sale_in(:kg))
   sample.lots.insert("open", lot(1))
   sample.lots.insert("closed", Lot { ..lot(2), stage: :closed, turn: 1 })
-  for lot_id in ["open", "closed"] { put_estimate(edit sample, "ann", lot_id, 70) }
+  sample.lots.insert("weighed", Lot { ..lot(3), stage: weighed, turn: 2 })
+  sample.lots.insert("withdrawn", Lot { ..lot(4), stage: :withdrawn, turn: 3 })
+  for lot_id in sample.lots.all().keys() { put_estimate(edit sample, "ann", lot_id, 70) }
   sample
 }
+
+const weighed = Stage.weighed(Reading { weight: 70 })
 
 fn put_estimate(edit db: State, trainee_id: Str, lot_id: Str, weight: Weight) {
   db.estimates.put((trainee_id, lot_id), Private(trainee_id, Estimate { weight }))
@@ -65,15 +69,39 @@ fn set_stage(edit db: State, lot_id: Str, stage: Stage) {
   _ = db.lots.update(lot_id, it => { it.stage = stage })
 }
 
-test "a lot closes before it's weighed, and never opens again" {
-  rule = "a lot closes before it's weighed, and never opens again"
-  weighed = Stage.weighed(Reading { weight: 70 })
-  expect broken_by("ruth", db => set_stage(edit db, "open", :withdrawn)) is none
+const stage_rule = "a lot closes before it's weighed, and never goes back"
+
+test "a lot starts open, and only an open one is removed" {
+  closed = Lot { ..lot(9), stage: each(:closed, weighed, :withdrawn) }
+  expect broken_by("ruth", db => db.lots.put("new", closed)) == stage_rule
+  expect broken_by("ruth", db => db.lots.remove(each("closed", "weighed", "withdrawn")))
+    == stage_rule
+}
+
+test "a lot closes before it's weighed, and never goes back" {
   expect broken_by("ruth", db => set_stage(edit db, "closed", weighed)) is none
-  expect broken_by("ruth", db => set_stage(edit db, "open", weighed)) == rule
-  expect broken_by("ruth", db => set_stage(edit db, "closed", :open)) == rule
-  expect broken_by("ruth", db => db.lots.put("new", Lot { ..lot(9), stage: weighed })) == rule
-  expect broken_by("ruth", db => db.lots.remove("closed")) == rule
+  expect broken_by("ruth", db => set_stage(edit db, "open", weighed)) == stage_rule
+  expect broken_by("ruth", db => set_stage(edit db, "closed", :open)) == stage_rule
+  expect broken_by("ruth", db => set_stage(edit db, "weighed", each(:open, :closed))) == stage_rule
+}
+
+test "any lot can be withdrawn, and that's final" {
+  lot_id = each("open", "closed", "weighed", "withdrawn")
+  expect broken_by("ruth", db => set_stage(edit db, lot_id, :withdrawn)) is none
+  expect broken_by("ruth", db => set_stage(edit db, "withdrawn", each(:open, :closed, weighed)))
+    == stage_rule
+}
+
+fn set_reading(edit db: State, lot_id: Str, weight: Weight, first_typed: Weight?) {
+  set_stage(edit db, lot_id, :weighed(Reading { weight, first_typed }))
+}
+
+test "a reading keeps what was first typed" {
+  rule = "a reading keeps what was first typed"
+  expect broken_by("ruth", db => set_reading(edit db, "weighed", 75, 70)) is none
+  expect broken_by("ruth", db => set_reading(edit db, "weighed", 75, none)) == rule
+  expect broken_by("ruth", db => set_reading(edit db, "weighed", 75, 74)) == rule
+  expect broken_by("ruth", db => set_reading(edit db, "closed", 75, 70)) == rule
 }
 
 test "only a trainee has estimates, and only they can change them" {
@@ -92,26 +120,28 @@ test "only a trainee has estimates, and only they can change them" {
 test "a lot's estimates only change while it's open" {
   rule = "a lot's estimates only change while it's open"
   expect broken_by("ann", db => db.estimates.remove(("ann", "open"))) is none
-  expect broken_by("ann", db => db.estimates.remove(("ann", "closed"))) == rule
-  expect broken_by("ann", db => put_estimate(edit db, "ann", "closed", 75)) == rule
-  expect broken_by("bo", db => put_estimate(edit db, "bo", each("closed", "unknown"), 75)) == rule
+
+  lot_id = each("closed", "weighed", "withdrawn")
+  expect broken_by("ann", db => db.estimates.remove(("ann", lot_id))) == rule
+  expect broken_by("ann", db => put_estimate(edit db, "ann", lot_id, 75)) == rule
+  expect broken_by("bo", db => put_estimate(edit db, "bo", each(lot_id, "unknown"), 75)) == rule
 }
 
 test "nobody weighs a lot that they estimated" {
-  weighed = Stage.weighed(Reading { weight: 70 })
-  expect broken_by("ann", role: :auctioneer, db => set_stage(edit db, "closed", weighed))
-    == "nobody weighs a lot that they estimated"
+  rule = "nobody weighs a lot that they estimated"
+  expect broken_by("ann", role: :auctioneer, db => set_stage(edit db, "closed", weighed)) == rule
+  expect broken_by("ann", role: :auctioneer, db => set_reading(edit db, "weighed", 75, 70)) == rule
 }
 
 fn close_with_turn(edit db: State, turn: Int) {
-  db.closings = 2
+  db.closings = 4
   db.lots.put("open", Lot { ..lot(1), stage: :closed, turn })
 }
 
 test "lots keep the order that they closed in" {
   rule = "lots keep the order that they closed in"
-  expect broken_by("ruth", db => close_with_turn(edit db, 2)) is none
-  expect broken_by("ruth", db => close_with_turn(edit db, each(1, 3))) == rule
+  expect broken_by("ruth", db => close_with_turn(edit db, 4)) is none
+  expect broken_by("ruth", db => close_with_turn(edit db, each(1, 3, 5))) == rule
   expect broken_by("ruth", db => _ = db.lots.update("closed", it => { it.turn = 7 })) == rule
   expect broken_by("ruth", db => db.closings = 0) == rule
 }
