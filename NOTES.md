@@ -55,5 +55,6 @@ Sign-offs:
 - Errors are rounded to the nearest tenth of a percent, except that a miss is never rounded onto the
   set percentage: 5.04% against 5% shows as 5.1%.
 - A trainee "guesses heavy" on a kind if at least five of their latest ten are weighed, at least 70%
-  of those are heavy, and their median error is 2% or more. The same goes for light.
+  of those are heavy, and their median error is 2% or more. The same goes for light. A median
+  that falls between two tenths is shown rounded toward zero, so 1.95% is 1.9% and isn't a lean.
 - The table of trainees leaves out anyone who is disabled, promoted or yet to accept an invitation.

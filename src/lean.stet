@@ -17,6 +17,20 @@ const least_lean: Percent = 2
 // Returns none if there are no errors to go by.
 pub fn of(errors: [Percent]) -> Lean? {
   claim (result is none) == errors.is_empty()
+  claim if result is some(lean) { lean.side == side_by_the_rule(errors) }
+  claim if result is some(lean) {
+    lean.heavy_count == errors.count(it => it > 0)
+      and lean.light_count == errors.count(it => it < 0)
+      and (lean.typical.units * 2 - twice_the_median(errors)).abs() <= 1
+  }
+
+  // Someone who is 2% over or under every time is told so.
+  claim if errors.size >= 5 and errors.all(it => it >= 2) { result?.side == :heavy }
+  claim if errors.size >= 5 and errors.all(it => it <= -2) { result?.side == :light }
+
+  // A verdict never stands beside a typical error that's too small for it, or points the other way.
+  claim if result is some(lean) and lean.side is :heavy { lean.typical >= 2 }
+  claim if result is some(lean) and lean.side is :light { lean.typical <= -2 }
 
   // Nobody is told that they lean one way unless at least 70% of their errors went that way.
   claim if result?.side == :heavy { errors.count(it => it > 0) * 10 >= errors.size * 7 }
@@ -37,12 +51,30 @@ pub fn of(errors: [Percent]) -> Lean? {
   Lean { side, typical, heavy_count, light_count }
 }
 
+// The rule in NOTES.md: five errors or more, 70% of them on one side, and a median of 2% or more.
+spec fn side_by_the_rule(errors: [Percent]) -> Side {
+  if errors.size < 5 { return :too_soon }
+  (heavy, light) = (errors.count(it => it > 0), errors.count(it => it < 0))
+  if heavy * 100 >= errors.size * 70 and twice_the_median(errors) >= 40 { return :heavy }
+  if light * 100 >= errors.size * 70 and twice_the_median(errors) <= -40 { return :light }
+  :neither
+}
+
+// In tenths of a percent. Doubling keeps it exact when it falls between two errors.
+spec fn twice_the_median(errors: [Percent]) -> Int {
+  (in_order, middle) = (errors.sorted(), errors.size / 2)
+  if errors.size == 0 { return 0 }
+  if errors.size % 2 == 1 { return in_order[middle].units * 2 }
+  in_order[middle - 1].units + in_order[middle].units
+}
+
 fn is_most(count: Size, total: Size) -> Bool { count * 10 >= total * 7 }
 
+// Rounds toward zero, so that a median of 1.95% isn't taken for 2%.
 fn median(errors: [Percent]) -> Percent? {
   if errors.is_empty() { return none }
   sorted = errors.sorted()
-  (sorted[(sorted.size - 1) / 2] + sorted[sorted.size / 2]).div(2, :half_even)
+  (sorted[(sorted.size - 1) / 2] + sorted[sorted.size / 2]).div(2, :down)
 }
 
 expect of([]) is none and of([9, 9, 9, 9])?.side == :too_soon
@@ -54,3 +86,10 @@ expect of([-2, -3, 0, -8, -9, -4])
 expect of([2, 2, 2, 2, 2, 2, 2, -9, -9, -9])?.side == :heavy
 expect of([9, 9, 9, 9, 9, 9, -9, -9, -9, -9])?.side == :neither
 expect of([1.9, 1.9, 1.9, 1.9, 1.9])?.side == :neither and of([-2, -2, -2, -2, -2])?.side == :light
+
+// These medians are 1.95% and 2.05%.
+expect of([1.9, 1.9, 1.9, 2, 2, 2])
+  == Lean { side: :neither, typical: 1.9, heavy_count: 6, light_count: 0 }
+
+expect of([-1.9, -1.9, -1.9, -2, -2, -2])?.side == :neither
+expect of([2, 2, 2, 2.1, 2.1, 2.1])?.side == :heavy
