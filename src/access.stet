@@ -15,13 +15,36 @@ pub fn estimate(db: State, user: User, trainee_id: Str, lot_id: Str) -> Weight? 
       or (user.role >= 1 and db.lots.row(lot_id) is some(lot) and lot.stage is :weighed(_))
   }
 
+  // They do get it, and it's the weight that was saved.
+  claim if trainee_id == user.id
+      or (user.role >= 1 and db.lots.row(lot_id)?.stage is some(:weighed(_))) {
+    result == saved_estimate(db, trainee_id, lot_id)
+  }
+
   stored = try db.estimates.get((trainee_id, lot_id))
   may_coach = roles.is_auctioneer(user.role) and db.lots.get(lot_id)?.stage is some(:weighed(_))
   stored.read(private_rows.read_as(if may_coach { trainee_id } else { user.id }))?.weight
 }
 
+// The weight that a trainee has saved for a lot. Only a claim can ask this.
+pub spec fn saved_estimate(db: State, trainee_id: Str, lot_id: Str) -> Weight? {
+  stored = try db.estimates.row((trainee_id, lot_id))
+  stored.read(private_rows.read_as(trainee_id))?.weight
+}
+
 // Returns the ids of those who have estimated a lot. Trainees aren't told even that much.
 pub fn estimators(db: State, user: User, lot_id: Str) -> List<Text> {
+  claim if user.role < 1 { result.is_empty() }
+  claim if user.role >= 1 {
+    every trainee_id: Text {
+      result.has(trainee_id) == (db.estimates.row((trainee_id, lot_id)) is not none)
+    }
+  }
+
+  claim every i in 0..result.size {
+    every j in 0..i { result[j] != result[i] }
+  }
+
   if not roles.is_auctioneer(user.role) { return [] }
   db.estimates.all_with_key(it => it.lot, lot_id).keys().map(key => key.0)
 }
@@ -29,6 +52,17 @@ pub fn estimators(db: State, user: User, lot_id: Str) -> List<Text> {
 // Returns the ids of the lots that a trainee has estimated, if `user` may follow their progress.
 pub fn estimated_lots(db: State, user: User, trainee_id: Str) -> List<Text> {
   claim succeeds == (trainee_id == user.id or user.role >= 1)
+  claim if succeeds {
+    every lot_id: Text {
+      result.has(lot_id) == (db.estimates.row((trainee_id, lot_id)) is not none)
+    }
+  }
+
+  claim if succeeds {
+    every i in 0..result.size {
+      every j in 0..i { result[j] != result[i] }
+    }
+  }
 
   if trainee_id != user.id and not roles.is_auctioneer(user.role) {
     fail calls.forbidden("You can only see your own progress.")
@@ -38,6 +72,8 @@ pub fn estimated_lots(db: State, user: User, trainee_id: Str) -> List<Text> {
 }
 
 pub fn check_may_estimate(role: Int) {
+  claim succeeds == (role < 1)
+
   if roles.is_auctioneer(role) { fail calls.forbidden("Only trainees enter estimates.") }
 }
 

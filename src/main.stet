@@ -17,8 +17,9 @@ import ./people
 import ./routes
 import ./state { database }
 
-// Only access.estimate can look inside a saved estimate.
+// Only access.estimate can look inside a saved estimate. No index can, as any code may search one.
 claim never uses private_rows.read_as except [access.estimate]
+claim never uses private_rows.Private.read_for_index
 
 fn main() {
   system.private_file_modes()  // so that this machine's other users can't read what it saves
