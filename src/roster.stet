@@ -20,6 +20,12 @@ export query list(staff: Staff, request: http.Request) -> List<Trainee> {
 }
 
 fn trainee(db: State, user: User, id: Str) -> Trainee {
+  claim if succeeds {
+    result.id == id
+      and progress.are_true_standings(db, id, result.standings)
+      and result.sign_off_count == result.standings.count(it => it.sign_off is not none)
+  }
+
   standings = progress.standings(db, user, id)
   sign_off_count = standings.count(standing => standing.sign_off is not none)
   Trainee { id, name: account.name_of(db, id), sign_off_count, standings }

@@ -30,7 +30,7 @@ pub fn earned_after(marks: [Mark?]) -> Size? {
 
 // The brief's rule, as it stood when the trainee had `made` that many estimates: the latest ten all
 // have a true weight, and eight of them are close to it.
-spec fn met_standard(marks: [Mark?], made: Int) -> Bool {
+pub spec fn met_standard(marks: [Mark?], made: Int) -> Bool {
   10 <= made <= marks.size
     and marks[made - 10..made].all(it => it is not none)
     and marks[made - 10..made].count(it => it?.is_close == true) >= 8
