@@ -15,6 +15,24 @@ export mutation save(
   seen: Seen<Listing>,
   change: Edit<Weight?>,
 ) -> Weight? {
+  spec key = ((old tx).user_id, seen.value.id)
+  spec was = access.saved_estimate(old db, user.id, key.1)
+
+  // What the trainee typed is what's saved and sent back, and no other estimate changes.
+  claim if succeeds { result == change.over(was) }
+  claim if succeeds {
+    access.saved_estimate(db, key.0, key.1) == result
+      and (db.estimates.row(key) is none) == (result is none)
+      and db.estimates.differs_only_at(old db.estimates, key)
+  }
+
+  // It's accepted from any trainee whose screen is up to date, for as long as the lot is open.
+  claim succeeds
+    == ((old tx).role < 1
+      and (old db).lots.row(key.1)?.stage == :open
+      and lots.is_current(old db, seen.value)
+      and change.over(was) succeeds)
+
   access.check_may_estimate(tx.role)
   lot_id = seen.value.id
   lot = lots.find(db, lot_id)

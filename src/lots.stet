@@ -29,6 +29,13 @@ pub fn listing(db: State, id: Str, lot: Lot) -> Listing {
   Listing { id, number: lot.number, kind: kinds.find(db, lot.kind_id).name, note: lot.note }
 }
 
+// Whether a screen that shows this listing is up to date.
+pub spec fn is_current(db: State, shown: Listing) -> Bool {
+  lot = db.lots.row(shown.id) else return false
+  (shown.number, shown.note) == (lot.number, lot.note)
+    and db.kinds.row(lot.kind_id)?.name == shown.kind
+}
+
 pub fn entry(db: State, id: Str, lot: Lot) -> Entry {
   Entry { listing: listing(db, id, lot), stage: lot.stage }
 }

@@ -4,9 +4,12 @@ import server/backend { Staff, Tx }
 import ../share/measures { Weight }
 import ./access
 import ./lots { Entry }
-import ./state { Lot, Reading, State }
+import ./state { Lot, Reading, Stage, State }
 
 export mutation close(_: Staff, edit db: State, seen: Seen<Entry>) {
+  claim succeeds == (is_current(old db, seen) and seen.value.stage is :open)
+  claim if succeeds { has_moved(old db, db, seen.value.listing.id, :closed) }
+
   id = seen.value.listing.id
   lot = lots.find(db, id)
   if lot.stage is not :open { fail calls.invalid("Lot {lot.number} has already closed.") }
@@ -17,6 +20,14 @@ export mutation close(_: Staff, edit db: State, seen: Seen<Entry>) {
 }
 
 export mutation weigh(_: Staff, edit db: State, edit tx: Tx, seen: Seen<Entry>, weight: Weight) {
+  claim succeeds
+    == (is_current(old db, seen)
+      and seen.value.stage is :closed
+      and (old db).estimates.row(((old tx).user_id, seen.value.listing.id)) is none)
+  claim if succeeds {
+    has_moved(old db, db, seen.value.listing.id, :weighed(Reading { weight }))
+  }
+
   id = seen.value.listing.id
   lot = lots.find(db, id)
   access.check_may_weigh(db, tx.user_id, id)
@@ -37,6 +48,18 @@ export mutation correct(
   id: Text,
   change: Edit<Weight>,
 ) -> Weight {
+  claim succeeds
+    == ((old db).lots.row(id)?.stage is some(:weighed(earlier))
+      and change.over(earlier.weight) succeeds
+      and (old db).estimates.row(((old tx).user_id, id)) is none)
+  claim if succeeds {
+    (old db).lots.row(id)?.stage is some(:weighed(earlier))
+      and db.lots.row(id)?.stage is some(:weighed(later))
+      and later.weight == result
+      and result == change.over(earlier.weight)
+      and has_moved(old db, db, id, :weighed(later))
+  }
+
   lot = lots.find(db, id)
   access.check_may_weigh(db, tx.user_id, id)
   :weighed(was) = lot.stage else fail calls.invalid("Lot {lot.number} has no reading to correct.")
@@ -49,8 +72,24 @@ export mutation correct(
 
 // For a lot that never reached the scale, or whose true weight can't be known.
 export mutation withdraw(_: Staff, edit db: State, seen: Seen<Entry>) {
+  claim succeeds == is_current(old db, seen)
+  claim if succeeds { has_moved(old db, db, seen.value.listing.id, :withdrawn) }
+
   id = seen.value.listing.id
   lot = lots.find(db, id)
   seen.check_unchanged(lots.entry(db, id, lot))
   db.lots.put(id, Lot { ..lot, stage: :withdrawn })
+}
+
+// Whether the auctioneer's screen shows the lot as it is now.
+spec fn is_current(db: State, seen: Seen<Entry>) -> Bool {
+  Entry { listing, stage } = seen.value
+  lots.is_current(db, listing) and db.lots.row(listing.id)?.stage == stage
+}
+
+// Whether this lot is now at `stage`, with its kind and every other lot left as they were.
+spec fn has_moved(before: State, after: State, id: Str, stage: Stage) -> Bool {
+  after.lots.row(id)?.stage == stage
+    and after.lots.row(id)?.kind_id == before.lots.row(id)?.kind_id
+    and after.lots.differs_only_at(before.lots, id)
 }
