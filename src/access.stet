@@ -16,14 +16,14 @@ pub fn estimate(db: State, user: User, trainee_id: Str, lot_id: Str) -> Weight? 
   }
 
   // They do get it, and it's the weight that was saved.
-  claim if trainee_id == user.id
-      or (user.role >= 1 and db.lots.row(lot_id)?.stage is some(:weighed(_))) {
-    result == saved_estimate(db, trainee_id, lot_id)
-  }
+  spec may_see =
+    trainee_id == user.id or (user.role >= 1 and db.lots.row(lot_id)?.stage is some(:weighed(_)))
+  claim result == if may_see { saved_estimate(db, trainee_id, lot_id) } else { none }
 
   stored = try db.estimates.get((trainee_id, lot_id))
   may_coach = roles.is_auctioneer(user.role) and db.lots.get(lot_id)?.stage is some(:weighed(_))
-  stored.read(private_rows.read_as(if may_coach { trainee_id } else { user.id }))?.weight
+  if trainee_id != user.id and not may_coach { return none }
+  stored.read(private_rows.read_as(trainee_id))?.weight
 }
 
 // The weight that a trainee has saved for a lot. Only a claim can ask this.
@@ -41,9 +41,7 @@ pub fn estimators(db: State, user: User, lot_id: Str) -> List<Text> {
     }
   }
 
-  claim every i in 0..result.size {
-    every j in 0..i { result[j] != result[i] }
-  }
+  claim result.strictly_sorted((a, b) => a < b)
 
   if not roles.is_auctioneer(user.role) { return [] }
   db.estimates.all_with_key(it => it.lot, lot_id).keys().map(key => key.0)
@@ -52,17 +50,17 @@ pub fn estimators(db: State, user: User, lot_id: Str) -> List<Text> {
 // Returns the ids of the lots that a trainee has estimated, if `user` may follow their progress.
 pub fn estimated_lots(db: State, user: User, trainee_id: Str) -> List<Text> {
   claim succeeds == (trainee_id == user.id or user.role >= 1)
+  claim if fails refusal {
+    identical(refusal, calls.forbidden("You can only see your own progress."))
+  }
+
   claim if succeeds {
     every lot_id: Text {
       result.has(lot_id) == (db.estimates.row((trainee_id, lot_id)) is not none)
     }
   }
 
-  claim if succeeds {
-    every i in 0..result.size {
-      every j in 0..i { result[j] != result[i] }
-    }
-  }
+  claim if succeeds { result.strictly_sorted((a, b) => a < b) }
 
   if trainee_id != user.id and not roles.is_auctioneer(user.role) {
     fail calls.forbidden("You can only see your own progress.")

@@ -1,6 +1,7 @@
 // A sale's lots, as the person who is asking may see them.
 import fields
 import server/backend { Staff, User }
+import server/store
 import ../share/measures { Margin, Weight }
 import ./access
 import ./account
@@ -34,11 +35,22 @@ pub data Sheet {
 
 // Gives them in the order of their numbers.
 export query lines(user: User, db: State, sale_id: Text) -> List<Line> {
-  found = db.lots.all_with_key(it => it.sale, sale_id).to_list()
-  found.map(((id, lot)) => line(db, user, id, lot)).sorted_by(it => it.entry.listing.number)
+  in_sale(db.lots, sale_id).map(((id, lot)) => line(db, user, id, lot))
 }
 
-fn line(db: State, user: User, id: Str, lot: Lot) -> Line {
+pub fn in_sale(
+  all: store.Table<Text, Lot, store.InMemory, state.LotIndexes>,
+  sale_id: Str,
+) -> List<(Text, Lot)> {
+  claim every i in 1..result.size { result[i - 1].1.number <= result[i].1.number }
+
+  all.all_with_key(it => it.sale, sale_id).to_list().sorted_by(((_, lot)) => lot.number)
+}
+
+pub fn line(db: State, user: User, id: Str, lot: Lot) -> Line {
+  claim if succeeds { result.my_estimate == access.saved_estimate(db, user.id, id) }
+  claim if succeeds and user.role < 1 { result.estimate_count == 0 }
+
   my_estimate = access.estimate(db, user, user.id, id)
   Line {
     entry: lots.entry(db, id, lot),

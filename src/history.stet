@@ -2,6 +2,7 @@
 import fields
 import time
 import server/backend { User }
+import server/store
 import ../share/measures { Unit, Weight }
 import ./access
 import ./lots
@@ -33,61 +34,75 @@ pub fn by_kind(db: State, user: User, trainee_id: Str) -> Map<Text, List<Trial>>
 
   claim if has_homes(db) { succeeds == (trainee_id == user.id or user.role >= 1) }
 
-  counted = counted_lots(db, user, trainee_id)
-  var trials = Map<Text, List<Trial>>()
-  for done, (lot_id, lot) in counted {
-    invariant every kind_id, gathered in trials {
-      every it in gathered {
-        is_true_to_lot(db, trainee_id, it) and any i in 0..done {
-          counted[i].0 == it.lot_id and counted[i].1.kind_id == kind_id
-        }
-      }
-    }
-
-    invariant every i in 0..done {
-      trials.get(counted[i].1.kind_id) is some(gathered)
-        and any it in gathered { it.lot_id == counted[i].0 }
-    }
-
-    invariant every _, gathered in trials { is_in_order(db, gathered) }
-
-    estimate = access.estimate(db, user, trainee_id, lot_id)
-    trials.get_or_insert(lot.kind_id, []).push(trial(db, lot_id, lot, estimate))
-  }
-
-  trials
+  grouped(with_kinds(db, user, trainee_id))
 }
 
-// Gives the lots whose estimates count, of every kind, in the order that they closed.
-fn counted_lots(db: State, user: User, trainee_id: Str) -> List<(Text, Lot)> {
-  claim succeeds == (trainee_id == user.id or user.role >= 1)
+// Gives each trial beside its kind's id.
+fn with_kinds(db: State, user: User, trainee_id: Str) -> List<(Text, Trial)> {
+  claim if has_homes(db) { succeeds == (trainee_id == user.id or user.role >= 1) }
   claim if succeeds {
-    every (id, lot) in result {
-      db.lots.row(id) == lot and counts(db, trainee_id, lot.kind_id, id)
+    every (kind_id, it) in result {
+      counts(db, trainee_id, kind_id, it.lot_id) and is_true_to_lot(db, trainee_id, it)
     }
   }
 
   claim if succeeds {
     every id: Text {
       if db.lots.row(id) is some(lot) and counts(db, trainee_id, lot.kind_id, id) {
-        any it in result { it.0 == id }
+        any it in result { it.1.lot_id == id }
       }
     }
   }
 
   claim if succeeds {
     every i in 0..result.size {
-      every j in 0..i { result[j].0 != result[i].0 }
+      every j in 0..i { may_precede(db, result[j].1.lot_id, result[i].1.lot_id) }
     }
   }
 
-  claim if succeeds {
-    every i in 0..result.size {
-      every j in 0..i { result[j].1.turn <= result[i].1.turn }
+  counted_lots(db.lots, access.estimated_lots(db, user, trainee_id)).map(((id, lot)) => {
+    (lot.kind_id, trial(db, id, lot, access.estimate(db, user, trainee_id, id)))
+  })
+}
+
+fn grouped(all: [(Text, Trial)]) -> Map<Text, List<Trial>> {
+  claim every kind_id: Text {
+    (result.get(kind_id) else []) == all.filter(it => it.0 == kind_id).map(it => it.1)
+  }
+
+  var trials = Map<Text, List<Trial>>()
+  for done, (kind_id, it) in all {
+    invariant every id: Text {
+      (trials.get(id) else []) == all[..done].filter(x => x.0 == id).map(x => x.1)
+    }
+
+    trials.get_or_insert(kind_id, []).push(it)
+  }
+
+  trials
+}
+
+// Gives those of the lots that are closed or weighed, in the order that they closed.
+fn counted_lots(
+  all: store.Table<Text, Lot, store.InMemory, state.LotIndexes>,
+  ids: [Text],
+) -> List<(Text, Lot)> {
+  claim every (id, lot) in result {
+    all.row(id) == lot and ids.has(id) and lot.stage is :closed | :weighed(_)
+  }
+
+  claim every id in ids {
+    if all.row(id)?.stage is some(:closed | :weighed(_)) {
+      any it in result { it.0 == id }
     }
   }
 
-  var counted = db.lots.get_all(access.estimated_lots(db, user, trainee_id))
+  claim if ids.all_distinct(it => it) { result.all_distinct(it => it.0) }
+  claim every i in 0..result.size {
+    every j in 0..i { result[j].1.turn <= result[i].1.turn }
+  }
+
+  var counted = all.get_all(ids)
   counted.retain(((_, lot)) => lot.stage is :closed | :weighed(_))
   counted.sort_by(((_, lot)) => lot.turn)
   counted

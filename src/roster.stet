@@ -19,7 +19,7 @@ export query list(staff: Staff, request: http.Request) -> List<Trainee> {
   database.read(request, db => current.map(member => trainee(db, User.of_staff(staff), member.id)))
 }
 
-fn trainee(db: State, user: User, id: Str) -> Trainee {
+pub fn trainee(db: State, user: User, id: Str) -> Trainee {
   claim if succeeds {
     result.id == id
       and progress.are_true_standings(db, id, result.standings)

@@ -1,0 +1,189 @@
+// Proves that these queries give no estimate away, whether by a count, an order or a refusal. Each
+// proof asks the same thing of two yards that differ only in what the caller mustn't know. Nothing
+// calls this code, so a new query isn't covered until it has a proof here.
+import server/backend { Staff, User }
+import ./access
+import ./board
+import ./history
+import ./kinds
+import ./progress
+import ./roster
+import ./sales
+import ./state { Lot, State }
+
+// The yards may differ in any estimates, apart from what `user` is meant to know. That's their own,
+// and for an auctioneer, who has estimated each lot, and what they said if it has been weighed.
+spec fn look_alike(a: State, b: State, user: User) -> Bool {
+  identical(b, State { ..a, estimates: b.estimates }) and every trainee_id: Text {
+    every lot_id: Text { agree_on(a, b, user, trainee_id, lot_id) }
+  }
+}
+
+spec fn agree_on(a: State, b: State, user: User, trainee_id: Str, lot_id: Str) -> Bool {
+  (in_a, in_b) = (a.estimates.row((trainee_id, lot_id)), b.estimates.row((trainee_id, lot_id)))
+  if trainee_id == user.id { return identical(in_a, in_b) }
+  if user.role < 1 { return true }
+  if a.lots.row(lot_id)?.stage is some(:weighed(_)) { return identical(in_a, in_b) }
+  (in_a is none) == (in_b is none)
+}
+
+pub fn check_lines(a: State, b: State, user: User, sale_id: Text) -> ProofOnly<Bool> fails nothing {
+  proved require look_alike(a, b, user)
+  claim result
+
+  proof same_lines(a, b, user)
+  prove identical(board.in_sale(a.lots, sale_id), board.in_sale(b.lots, sale_id))
+  answer_alike(a, b, db => board.lines(user, db, sale_id))
+}
+
+pub fn check_sheet(a: State, b: State, staff: Staff, lot_id: Text) -> ProofOnly<Bool>
+    fails nothing {
+  proved require look_alike(a, b, User.of_staff(staff))
+  claim result
+
+  proof same_estimates(a, b, User.of_staff(staff))
+  answer_alike(a, b, db => board.sheet(staff, db, lot_id))
+}
+
+pub fn check_report(a: State, b: State, user: User, trainee_id: Text) -> ProofOnly<Bool>
+    fails nothing {
+  proved require look_alike(a, b, user)
+  claim result
+
+  proof same_history(a, b, user, trainee_id)
+  answer_alike(a, b, db => progress.report(user, db, trainee_id))
+}
+
+pub fn check_record(
+  a: State,
+  b: State,
+  user: User,
+  trainee_id: Text,
+  kind_id: Text,
+) -> ProofOnly<Bool> fails nothing {
+  proved require look_alike(a, b, user)
+  claim result
+
+  proof same_history(a, b, user, trainee_id)
+  answer_alike(a, b, db => progress.record(user, db, trainee_id, kind_id))
+}
+
+pub fn check_earned_at(a: State, b: State, user: User, sale_id: Text) -> ProofOnly<Bool>
+    fails nothing {
+  proved require look_alike(a, b, user)
+  claim result
+
+  proof same_history(a, b, user, user.id)
+  answer_alike(a, b, db => progress.earned_at(user, db, sale_id))
+}
+
+pub fn check_roster_row(a: State, b: State, staff: Staff, trainee_id: Text) -> ProofOnly<Bool>
+    fails nothing {
+  proved require look_alike(a, b, User.of_staff(staff))
+  claim result
+
+  proof same_history(a, b, User.of_staff(staff), trainee_id)
+  answer_alike(a, b, db => roster.trainee(db, User.of_staff(staff), trainee_id))
+}
+
+pub fn check_sale(a: State, b: State, user: User, sale_id: Text) -> ProofOnly<Bool> fails nothing {
+  proved require look_alike(a, b, user)
+  claim result
+
+  answer_alike(a, b, db => sales.one(user, db, sale_id))
+}
+
+// These two never refuse.
+pub proof fn check_lists(a: State, b: State, user: User, staff: Staff) {
+  require look_alike(a, b, user)
+  claim identical(sales.list(user, a), sales.list(user, b))
+  claim identical(kinds.list(staff, a), kinds.list(staff, b))
+}
+
+type Outcome<T, E> = replied(T) | refused(E)
+
+// Whether both yards give the same reply, or the same refusal.
+fn answer_alike<T: Owned, E: Owned>(
+  a: State,
+  b: State,
+  ask: fn(State) -> T fails E,
+) -> ProofOnly<Bool> {
+  (from_a, from_b) = (outcome(() => ask(a)), outcome(() => ask(b)))
+  proof_only(identical(from_a, from_b))
+}
+
+fn outcome<T, E>(ask: fn() -> T fails E) -> Outcome<T, E> {
+  :replied(ask() catch refusal { return :refused(refusal) })
+}
+
+proof fn same_lines(a: State, b: State, user: User) {
+  require look_alike(a, b, user)
+  claim every id: Text {
+    every lot: Lot {
+      identical(
+        board.line(a, user, id, lot) catch _ { none },
+        board.line(b, user, id, lot) catch _ { none },
+      )
+    }
+  }
+
+  claim every id: Text {
+    every lot: Lot {
+      if board.line(a, user, id, lot) fails first {
+        board.line(b, user, id, lot) fails second and identical(first, second)
+      }
+    }
+  }
+
+  same_estimates(a, b, user)
+}
+
+proof fn same_history(a: State, b: State, user: User, id: Str) {
+  require look_alike(a, b, user)
+  claim identical(
+    history.by_kind(a, user, id) catch _ { none },
+    history.by_kind(b, user, id) catch _ { none },
+  )
+  claim if history.by_kind(a, user, id) fails first {
+    history.by_kind(b, user, id) fails second and identical(first, second)
+  }
+
+  same_estimates(a, b, user)
+  same_lots(a, b, user, id)
+}
+
+proof fn same_estimates(a: State, b: State, user: User) {
+  require look_alike(a, b, user)
+  claim every trainee_id: Text {
+    every lot_id: Text {
+      identical(
+        access.estimate(a, user, trainee_id, lot_id),
+        access.estimate(b, user, trainee_id, lot_id),
+      )
+    }
+  }
+
+  claim every lot_id: Text {
+    identical(access.estimators(a, user, lot_id), access.estimators(b, user, lot_id))
+  } by {
+    same_members_sorted(
+      access.estimators(a, user, lot_id),
+      access.estimators(b, user, lot_id),
+      (x, y) => x < y,
+    )
+  }
+}
+
+proof fn same_lots(a: State, b: State, user: User, id: Str) {
+  require look_alike(a, b, user)
+  claim identical(
+    access.estimated_lots(a, user, id) catch _ { [] },
+    access.estimated_lots(b, user, id) catch _ { [] },
+  )
+
+  same_members_sorted(
+    access.estimated_lots(a, user, id) catch _ { [] },
+    access.estimated_lots(b, user, id) catch _ { [] },
+    (x, y) => x < y,
+  )
+}
