@@ -1,28 +1,53 @@
-import calls { Edit }
-import server/access_test { Customer }
+import calls { Edit, Seen }
+import server/access_test { Customer, Exception }
 import server/request_search
-import server/scenarios { anonymous }
+import server/scenarios { TestClient, anonymous, checkpoint }
 import server/two_worlds
-import ./account { joined, signed_in }
+import ./account { joined, mailed_code, signed_in }
 import ./board
-import ./lots
+import ./lots { Listing }
 import ./main { play }
-import ./people { invited }
-import ./yard { guess, open_yard }
+import ./people { id_of, invited }
+import ./sales { on_day }
+import ./yard { Yard, guess, open_yard }
+import ./scale
+import ./reset
+import ./kinds
+import ./progress
+
+// What's meant for every user.
+const for_everyone: List<Exception> = [
+  :shared("/_calls/account/join"),
+  :shared("/_calls/reset/*"),
+  :shared("/_calls/board/lines"),
+  :shared("/_calls/sales/list"),
+  :shared("/_calls/sales/one"),
+  :shared_input("POST /_calls/estimates/save", "id"),  // Every trainee estimates the same lots.
+]
 
 // This fails if a user can see or change what's another's, or use what's only for
-// auctioneers. It finds each export by itself, so anything that's meant to be shared is listed
-// here.
+// auctioneers. It finds each export by itself, so anything that's meant to be shared is listed.
 test "each route keeps users apart" with scenarios {
   set_time_limit(5m)
-  access_test.run(play, set_up_users, [
-    :shared("/_calls/account/join"),
-    :shared("/_calls/reset/*"),
-    :shared("/_calls/board/lines"),
-    :shared("/_calls/sales/list"),
-    :shared("/_calls/sales/one"),
-    :shared_input("POST /_calls/estimates/save", "id"),  // Every trainee estimates the same lots.
-  ])
+  left_to_next_test = Exception.shared_reply("/_calls/progress/earned_at")
+  access_test.run(play, set_up_users, for_everyone + [left_to_next_test])
+}
+
+// A leak is known by the user's name, and earned_at only gives the names of kinds. So here each
+// user is signed off on a kind that's named after them, which everyone's progress rightly lists.
+test "a trainee isn't told of another's sign-off at a sale" with scenarios {
+  set_time_limit(5m)
+  left_to_last_test = Exception.shared_reply("/_calls/progress/report /_calls/progress/record")
+  access_test.run(play, set_up_signed_off_users, for_everyone + [left_to_last_test])
+}
+
+fn set_up_signed_off_users(name: Str) -> Customer {
+  customer = set_up_users(name)
+  (yard, kind) = (open_yard(), "Ewes of {name}")
+  yard.ruth.send(Server.kinds.add(kind, 5))
+  _ = yard.run(customer.people[0], kind, List.filled(10, 100))
+  expect customer.people[0].send(Server.progress.earned_at(yard.sale_id)) == [kind]
+  customer
 }
 
 // The test above lets a `:shared` route send anything. This one plays a scene twice, changing only
@@ -30,7 +55,7 @@ test "each route keeps users apart" with scenarios {
 test "only an auctioneer can tell what a trainee's email address is" with scenarios {
   set_time_limit(5m)
   two_worlds.run(play, worlds => {
-    (admin, (bo, _)) = (signed_in("admin"), invited("bo"))
+    (admin, (bo, _)) = (open_yard().ruth, invited("bo"))
     _ = worlds.secretly_either(
       owner: admin,
       outsiders: [bo, anonymous()],
@@ -45,7 +70,7 @@ test "no other trainee can tell that there's an estimate, even once the lot is w
   set_time_limit(5m)
   two_worlds.run(play, worlds => {
     (yard, ann, bo) = (open_yard(), joined("ann"), joined("bo"))
-    listed = yard.list("Ewes", 3)
+    listed = yard.list("Ewes", 4)
     _ = worlds.secretly(owner: ann, outsiders: [bo, anonymous()], () => {
       for lot in listed[1..] { _ = ann.send(guess(lot, 71)) }
       ann.post_call(guess(listed[0], 71))
@@ -54,12 +79,16 @@ test "no other trainee can tell that there's an estimate, even once the lot is w
     for lot in listed { _ = bo.send(guess(lot, 65)) }
     for lot in listed[1..] { yard.close(lot) }
     yard.weigh(listed[2], 70)
+    yard.withdraw(listed[3])
+    show_how_to_write(yard, anonymous())
   })
 }
 
-test "an auctioneer can't tell what an estimate is until the lot is weighed" with scenarios {
+type Fate = open | closed | withdrawn_while_open | withdrawn_once_closed | withdrawn_once_weighed
+
+test "an auctioneer can't tell what an estimate is unless the lot is weighed" with scenarios {
   set_time_limit(5m)
-  is_closed = each(false, true)
+  fate = each(Fate.all)
   two_worlds.run(
     play,
     worlds => {
@@ -72,16 +101,66 @@ test "an auctioneer can't tell what an estimate is until the lot is weighed" wit
         () => ann.post_call(guess(lot, 95)),
       )
 
-      if is_closed { yard.close(lot) }
+      if fate is not :open | :withdrawn_while_open { yard.close(lot) }
+      if fate is :withdrawn_once_weighed { yard.weigh(lot, 70) }
+      if fate is not :open | :closed { yard.withdraw(lot) }
+      pry(yard, lot)
+      show_how_to_write(yard, yard.ruth)
     },
-    except: ["POST /_calls/scale/weigh"],
+    // Weighing a closed lot is meant to show its estimates. Weighing any other mustn't.
+    except: if fate is :closed { ["POST /_calls/scale/weigh"] } else { [] },
   )
+}
+
+// two_worlds can only try a write that it has seen work, or that has something to work on. So this
+// sends the ones that it can't make up, and leaves a spare lot at each stage.
+fn show_how_to_write(yard: Yard, visitor: TestClient) {
+  spare = yard.list("Cows", 4)
+  for lot in spare[2..] { yard.close(lot) }
+  yard.weigh(spare[3], 600)
+  yard.correct(spare[3], 600, 610)
+  yard.ruth.send(Server.lots.remove(yard.seen(spare[0])))
+
+  since = checkpoint()
+  for guest in ["cy", "di"] {
+    yard.ruth.send(Server.people.invite(guest, "{guest}@example.com", :trainee))
+  }
+
+  visitor.send(Server.reset.set_password(mailed_code("cy", since), "a-password"))
+  yard.ruth.send(Server.people.withdraw(id_of(yard.ruth, "di")))
+}
+
+// Aims an auctioneer's other writes at the lot that has the secret. They're refused, and the
+// refusals are compared.
+fn pry(yard: Yard, lot: Listing) {
+  expect yard.ruth.send(Server.scale.correct(lot.id, Edit.of(70, 71))) fails _
+  expect yard.ruth.send(Server.lots.remove(yard.seen(lot))) fails _
 }
 
 // This sends generated requests as everyone, and fails if one panics or gets as far as a rule.
 test "no request gets past a mutation's own checks" (seed: request_search.Seed) with scenarios {
   set_time_limit(10m)
-  request_search.run(play, seed, set_up_users)
+
+  // The search can't read mail, so it never has a code to set a password with. reset.tests does.
+  request_search.run(play, seed, set_up_for_search, except: ["POST /_calls/reset/set_password"])
+}
+
+// Shows the search how to remove an invitation, a sale and a lot, and leaves it one more of each.
+// It also leaves a withdrawn lot to try to bring back.
+fn set_up_for_search(name: Str) -> Customer {
+  (customer, yard) = (set_up_users(name), open_yard())
+  ruth = copy yard.ruth
+  for guest in ["gone-{name}", "slow-{name}"] {
+    ruth.send(Server.people.invite(guest, "{guest}@example.com", :trainee))
+  }
+
+  ruth.send(Server.people.withdraw(id_of(ruth, "gone-{name}")))
+  sale_ids = ["Called off", "Empty"].map(title => ruth.send(Server.sales.add(on_day(title), :kg)))
+  ruth.send(Server.sales.remove(Seen.of(ruth.send(Server.sales.one(sale_ids[0])))))
+  spare = yard.list("Cows", 3)
+  ruth.send(Server.lots.remove(yard.seen(spare[0])))
+  yard.withdraw(spare[1])
+  customer
 }
 
 // List what a lower role may use after `except`, so that a route that's added later is refused too.
