@@ -65,15 +65,16 @@ fn with_kinds(db: State, user: User, trainee_id: Str) -> List<(Text, Trial)> {
   })
 }
 
-fn grouped(all: [(Text, Trial)]) -> Map<Text, List<Trial>> {
+fn grouped(take all: List<(Text, Trial)>) -> Map<Text, List<Trial>> {
+  spec given = old all
   claim every kind_id: Text {
-    (result.get(kind_id) else []) == all.filter(it => it.0 == kind_id).map(it => it.1)
+    (result.get(kind_id) else []) == given.filter(it => it.0 == kind_id).map(it => it.1)
   }
 
   var trials = Map<Text, List<Trial>>()
-  for done, (kind_id, it) in all {
+  for done, (kind_id, it) in take all {
     invariant every id: Text {
-      (trials.get(id) else []) == all[..done].filter(x => x.0 == id).map(x => x.1)
+      (trials.get(id) else []) == given[..done].filter(x => x.0 == id).map(x => x.1)
     }
 
     trials.get_or_insert(kind_id, []).push(it)
