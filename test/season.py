@@ -1,20 +1,29 @@
 #!/usr/bin/env python3
-"""Runs a season of sales through the built server, and checks its sign-offs against a plain model.
+"""Runs a season of sales through the built server, and checks its standings against a plain model.
+
+The season is untidy: estimates are skipped, changed and taken back, lots are left open or waiting,
+and old lots are corrected, withdrawn and moved to other kinds. The model is written from NOTES.md.
 
 It also checks that the server starts with no settings and no data, and prints how long the heaviest
 query takes. Pass a number of sales to try a longer history.
 """
+import datetime
 import http.client
 import json
+import math
 import os
 import random
 import re
+import statistics
 import subprocess
 import sys
 import time
 import uuid
+from collections import Counter
 from concurrent.futures import ThreadPoolExecutor
 from contextlib import contextmanager
+from dataclasses import dataclass, field
+from fractions import Fraction
 from pathlib import Path
 
 PORT = int(os.environ["PORT"])
@@ -37,12 +46,12 @@ class Client:
             "Cookie": self.cookie,
             "Idempotency-Key": str(uuid.uuid4()),
         }
-        self.connection.request("POST", f"/_calls/{path}", json.dumps(arguments), headers)
+        self.connection.request("POST", f"/_calls/{path}", json.dumps(arguments, default=float), headers)
         reply = self.connection.getresponse()
         body = reply.read()
         assert reply.status == 200, (path, reply.status, body)
         self.cookie = reply.getheader("Set-Cookie", self.cookie).split(";")[0]
-        return json.loads(body)
+        return json.loads(body, parse_float=Fraction)
 
 
 def wait_for(find):
@@ -89,62 +98,264 @@ def invite(admin, name):
     return signed_in(f"{name}@example.com")
 
 
-def list_sale(admin, kinds):
-    sale_id = admin.call("sales/add", details={"title": "Store sale", "day": "2027-03-01"}, unit="kg")
-    for i, kind in enumerate(kinds):
-        run = {"kind_id": kind["id"], "first": 1 + i * LOTS_OF_EACH_KIND, "count": LOTS_OF_EACH_KIND, "note": ""}
-        admin.call("lots/add", sale_id=sale_id, run=run)
-    return [line["entry"]["listing"] for line in admin.call("board/lines", sale_id=sale_id)]
+# The model. Weights and percentages are exact fractions.
 
 
-def run_season(admin, trainees):
-    """Returns whether each estimate was close, in order, by trainee and kind."""
-    chance, outcomes = random.Random(1), {}
-    admin.call("kinds/add_usual")
-    with ThreadPoolExecutor(TRAINEES) as pool:
-        for _ in range(SALES):
-            lots = list_sale(admin, admin.call("kinds/list"))
-            for lot in chance.sample(lots, len(lots)):
-                weight = chance.randint(40, 700)
-                guesses = {
-                    name: round(weight * chance.gauss(1, 0.04 + i / 100)) for i, name in enumerate(trainees)
-                }
-                list(pool.map(
-                    lambda name: trainees[name].call("estimates/save", seen=lot, change={"now": guesses[name]}),
-                    trainees,
-                ))
-                admin.call("scale/close", seen={"listing": lot, "stage": "open"})
-                admin.call("scale/weigh", seen={"listing": lot, "stage": "closed"}, weight=weight)
-                for name, guess in guesses.items():
-                    outcomes.setdefault((name, lot["kind"]), []).append(abs(guess - weight) * 20 <= weight)
-    return outcomes
+@dataclass
+class Lot:
+    id: str
+    sale_id: str
+    kind_id: str
+    true_weight: Fraction
+    stage: str = "open"
+    reading: Fraction | None = None
+    estimates: dict = field(default_factory=dict)  # by trainee's name
 
 
-def check_roster(admin, outcomes):
+def shown_error(estimate, reading, margin):
+    exact = (estimate - reading) / reading * 100
+    size = Fraction(math.floor(abs(exact) * 10 + Fraction(1, 2)), 10)
+    if abs(exact) > margin:
+        size = max(size, margin + Fraction(1, 10))
+    return size if exact > 0 else -size
+
+
+def passes(outcomes):
+    """Each outcome is True if it's close, False if it's a miss, and None if it's waiting."""
+    return len(outcomes) == 10 and None not in outcomes and outcomes.count(True) >= 8
+
+
+def side_of(errors):
+    if not errors:
+        return None
+    if len(errors) < 5:
+        return "too_soon"
+    for side, sign in ("heavy", 1), ("light", -1):
+        share = Fraction(sum(error * sign > 0 for error in errors), len(errors))
+        if share >= Fraction(7, 10) and statistics.median(errors) * sign >= 2:
+            return side
+    return "neither"
+
+
+def expected_standing(season, name, kind_id):
+    margin = season.margins[kind_id]
+    lots = [
+        lot for lot in season.closed_in_order
+        if lot.kind_id == kind_id and lot.stage != "withdrawn" and name in lot.estimates
+    ]
+    outcomes = [
+        lot.reading and abs(lot.estimates[name] - lot.reading) * 100 <= margin * lot.reading for lot in lots
+    ]
+    errors = [lot.reading and shown_error(lot.estimates[name], lot.reading, margin) for lot in lots[-10:]]
+    made = next((n for n in range(10, len(lots) + 1) if passes(outcomes[n - 10:n])), None)
+    earned_at = made and lots[made - 1].sale_id
+    at_worst = [outcome is True for outcome in outcomes]
+    return {
+        "margin": margin,
+        "latest": [(lot.id, error) for lot, error in zip(lots[-10:], errors)],
+        "close_count": outcomes[-10:].count(True),
+        "to_go": next(more for more in range(11) if passes((at_worst + [True] * more)[-10:])),
+        "side": side_of([error for error in errors if error is not None]),
+        "sign_off": made and {"made": made, "sale_id": earned_at, "day": season.days[earned_at]},
+    }
+
+
+def shown_standing(standing):
+    """The same parts of what the server sent."""
+    return {
+        "margin": standing["margin"],
+        "latest": [(trial["lot_id"], trial.get("mark", {}).get("error")) for trial in standing["latest"]],
+        "close_count": standing["close_count"],
+        "to_go": standing["to_go"],
+        "side": standing.get("lean", {}).get("side"),
+        "sign_off": standing.get("sign_off"),
+    }
+
+
+class Season:
+    """Does each thing both on the server and in the model."""
+
+    def __init__(self, admin, trainees):
+        self.admin, self.trainees = admin, trainees
+        self.chance = random.Random(1)
+        admin.call("kinds/add_usual")
+        self.kind_names = {kind["id"]: kind["details"]["name"] for kind in admin.call("kinds/list")}
+        self.margins = dict.fromkeys(self.kind_names, Fraction(5))
+        self.days = {}  # by sale's id
+        self.lots = []
+        self.closed_in_order = []
+        self.signed_off = set()  # as of the last check
+        self.happened = Counter()
+
+    def sometimes(self, event, odds):
+        does_happen = self.chance.random() < odds
+        self.happened[event] += does_happen
+        return does_happen
+
+    def seen(self, lot):
+        return self.admin.call("board/sheet", lot_id=lot.id)["entry"]
+
+    def list_sale(self):
+        # The days are in no order, since it's the order of closing that counts.
+        day = str(datetime.date(2027, 3, 1) + datetime.timedelta(self.chance.randrange(300)))
+        unit = self.chance.choice(["kg", "lb"])
+        sale_id = self.admin.call("sales/add", details={"title": "Store sale", "day": day}, unit=unit)
+        self.days[sale_id] = day
+        kind_ids = list(self.kind_names)
+        for i, kind_id in enumerate(kind_ids):
+            run = {"kind_id": kind_id, "first": 1 + i * LOTS_OF_EACH_KIND, "count": LOTS_OF_EACH_KIND, "note": ""}
+            self.admin.call("lots/add", sale_id=sale_id, run=run)
+        for i, line in enumerate(self.admin.call("board/lines", sale_id=sale_id)):
+            weight = Fraction(self.chance.randint(400, 7000), 10)
+            self.lots.append(Lot(line["entry"]["listing"]["id"], sale_id, kind_ids[i // LOTS_OF_EACH_KIND], weight))
+
+    def guess(self, lot, skill):
+        """Trainees lean light, lean neither way or lean heavy, and the later ones are wilder."""
+        ratio = self.chance.gauss(1 + (skill % 3 - 1) * 0.025, 0.03 + skill / 150)
+        return Fraction(round(lot.true_weight * ratio * 10), 10)
+
+    def take_estimates(self, lot, pool):
+        listing, saves = self.seen(lot)["listing"], {}
+        for skill, name in enumerate(self.trainees):
+            if self.sometimes("an estimate is skipped", 0.1):
+                continue
+            saves[name] = [self.guess(lot, skill)]
+            if self.sometimes("an estimate is changed", 0.05):
+                saves[name].append(self.guess(lot, skill))
+            if self.sometimes("an estimate is taken back", 0.03):
+                saves[name].append(None)
+
+        def send(name):
+            for weight in saves[name]:
+                change = {"was": lot.estimates.pop(name, None), "now": weight}
+                self.trainees[name].call("estimates/save", seen=listing, change=change)
+                if weight:
+                    lot.estimates[name] = weight
+
+        list(pool.map(send, saves))
+
+    def close(self, lot):
+        self.admin.call("scale/close", seen=self.seen(lot))
+        lot.stage = "closed"
+        self.closed_in_order.append(lot)
+
+    def weigh(self, lot):
+        is_mistyped = self.sometimes("a reading is mistyped", 0.05)
+        lot.stage, lot.reading = "weighed", lot.true_weight + (100 if is_mistyped else 0)
+        self.admin.call("scale/weigh", seen=self.seen(lot), weight=lot.reading)
+
+    def correct(self, lot):
+        self.admin.call("scale/correct", id=lot.id, change={"was": lot.reading, "now": lot.true_weight})
+        lot.reading = lot.true_weight
+
+    def withdraw(self, lot):
+        self.admin.call("scale/withdraw", seen=self.seen(lot))
+        lot.stage = "withdrawn"
+
+    def change_kind(self, lot):
+        was = {"kind_id": lot.kind_id, "note": ""}
+        lot.kind_id = self.chance.choice([other for other in self.kind_names if other != lot.kind_id])
+        self.admin.call("lots/update", id=lot.id, change={"was": was, "now": was | {"kind_id": lot.kind_id}})
+
+    def change_margin(self, kind_id):
+        was = {"name": self.kind_names[kind_id], "margin": self.margins[kind_id]}
+        self.margins[kind_id] = Fraction(self.chance.randint(30, 80), 10)
+        self.admin.call("kinds/update", id=kind_id, change={"was": was, "now": was | {"margin": self.margins[kind_id]}})
+
+    def run_sale(self, pool):
+        """Sells the day's lots, and any that an earlier sale left open, in no order."""
+        self.list_sale()
+        open_lots = [lot for lot in self.lots if lot.stage == "open"]
+        for lot in self.chance.sample(open_lots, len(open_lots)):
+            self.take_estimates(lot, pool)
+            if self.sometimes("a lot is left open", 0.06):
+                continue
+            self.close(lot)
+            if not self.sometimes("a lot is left waiting", 0.1):
+                self.weigh(lot)
+
+    def mend_mistakes(self):
+        """Goes back over the latest two sales' lots, in no order."""
+        recent = self.lots[-2 * LOTS_OF_EACH_KIND * len(self.kind_names):]
+        for lot in self.chance.sample(recent, len(recent)):
+            if self.sometimes("a lot changes kind", 0.04):
+                self.change_kind(lot)
+            if lot.stage == "withdrawn":
+                continue
+            if self.sometimes(f"a lot that's {lot.stage} is withdrawn", 0.03 if lot.reading else 0.2):
+                self.withdraw(lot)
+            elif lot.stage == "closed" and self.sometimes("a lot is weighed late", 0.6):
+                self.weigh(lot)
+            elif lot.reading not in (None, lot.true_weight) and self.sometimes("a reading is corrected", 0.7):
+                self.correct(lot)
+        for kind_id in self.kind_names:
+            if self.sometimes("a percentage changes", 0.3):
+                self.change_margin(kind_id)
+
+    def check(self):
+        """Compares the roster with the model, and then with what each trainee is shown."""
+        roster = self.admin.call("roster/list")
+        assert sorted(row["name"] for row in roster) == sorted(self.trainees)
+        signed_off = set()
+        for row in roster:
+            name, earned = row["name"], []
+            assert [standing["kind_id"] for standing in row["standings"]] == list(self.kind_names)
+            for standing in row["standings"]:
+                shown, expected = shown_standing(standing), expected_standing(self, name, standing["kind_id"])
+                assert shown == expected, (name, standing["kind"], shown, expected)
+                self.happened[f"the lean is {expected['side']}"] += 1
+                if expected["sign_off"]:
+                    signed_off.add((name, standing["kind_id"]))
+                    earned.append((expected["sign_off"]["sale_id"], standing["kind"]))
+            assert row["sign_off_count"] == len(earned), name
+            self.check_own_screens(row, earned)
+        self.happened["a sign-off is earned"] += len(signed_off - self.signed_off)
+        self.happened["a sign-off is lost"] += len(self.signed_off - signed_off)
+        self.signed_off = signed_off
+
+    def check_own_screens(self, row, earned):
+        trainee = self.trainees[row["name"]]
+        own = trainee.call("progress/report", trainee_id=row["id"])["standings"]
+        assert list(map(shown_standing, own)) == list(map(shown_standing, row["standings"])), row["name"]
+        for sale_id in list(self.days)[-6:]:
+            kinds = [kind for earned_at, kind in earned if earned_at == sale_id]
+            assert trainee.call("progress/earned_at", sale_id=sale_id) == kinds, row["name"]
+
+
+def check_variety(season):
+    """The comparison would show little if something never came up."""
+    leans = [f"the lean is {side}" for side in ("heavy", "light", "neither")]
+    withdrawals = [f"a lot that's {stage} is withdrawn" for stage in ("open", "closed", "weighed")]
+    repairs = ["a lot is weighed late", "a reading is corrected"]
+    for event in [*season.happened, *leans, *withdrawals, *repairs]:
+        assert season.happened[event] > 0, f"It never happened that {event}."
+    assert 0 < len(season.signed_off) < TRAINEES * len(season.kind_names), "some should be signed off, and some not"
+
+
+def time_roster(season):
     started = time.monotonic()
-    roster = admin.call("roster/list")
+    season.admin.call("roster/list")
     elapsed_ms = (time.monotonic() - started) * 1000
-    assert len(roster) == TRAINEES
-    verdicts = set()
-    for trainee in roster:
-        for standing in trainee["standings"]:
-            close = outcomes[trainee["name"], standing["kind"]]
-            earned = next((n for n in range(10, len(close) + 1) if sum(close[n - 10:n]) >= 8), None)
-            assert (standing.get("sign_off") or {}).get("made") == earned, standing
-            assert standing["close_count"] == sum(close[-10:]), standing
-            verdicts.add(earned is None)
-    assert verdicts == {True, False}, "some should be signed off, and some not"
-    print(f"The roster took {elapsed_ms:.0f} ms for {sum(map(len, outcomes.values()))} estimates.")
+    print(f"The roster took {elapsed_ms:.0f} ms for {sum(len(lot.estimates) for lot in season.lots)} estimates.")
 
 
 with server():
     pass
 
-with server(ADMIN_EMAIL="admin@example.com", ADMIN_PASSWORD=PASSWORD, SMTP="log"):
+with server(ADMIN_EMAIL="admin@example.com", ADMIN_PASSWORD=PASSWORD, SMTP="log"), ThreadPoolExecutor(TRAINEES) as pool:
     admin = signed_in("admin@example.com")
-    trainees = {f"trainee{i}": invite(admin, f"trainee{i}") for i in range(TRAINEES)}
-    outcomes = run_season(admin, trainees)
+    season = Season(admin, {f"trainee{i}": invite(admin, f"trainee{i}") for i in range(TRAINEES)})
+    for _ in range(SALES):
+        season.run_sale(pool)
+        season.check()
+        season.mend_mistakes()
+        season.check()
 
 # That server was killed, so this one reads everything back from the disk.
 with server():
-    check_roster(signed_in("admin@example.com"), outcomes)
+    season.admin = signed_in("admin@example.com")
+    season.trainees = {name: signed_in(f"{name}@example.com") for name in season.trainees}
+    season.check()
+    time_roster(season)
+
+check_variety(season)
