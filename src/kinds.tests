@@ -57,3 +57,21 @@ test "a trainee can't loosen a percentage, and is told why" {
     expect joined("ann").send(Server.kinds.update(ewes.id, change)) fails e and e.kind is :forbidden
   })
 }
+
+test "a kind can't be renamed to another's name, but can respell its own" {
+  play(() => {
+    ruth = signed_in("admin")
+    for name in ["Ewes", "Rams"] { ruth.send(Server.kinds.add(name, 5)) }
+    rams = copy ruth.send(Server.kinds.list())[1]
+    taken = Edit.of(rams.details, Details { name: "ewes", margin: 5 })
+    expect ruth.send(Server.kinds.update(rams.id, taken)) fails e
+      and e.message == "There's already a kind with that name."
+
+    _ = ruth.send(Server.kinds.update(rams.id, Edit.of(rams.details, Details {
+      name: "RAMS",
+      margin: 5,
+    })))
+
+    expect ruth.send(Server.kinds.list()).map(kind => kind.details.name) == ["Ewes", "RAMS"]
+  })
+}

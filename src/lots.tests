@@ -100,3 +100,16 @@ test "a lot can be removed only while it's open and nobody has estimated it" wit
     expect ann.send(guess(listed[2], 70)) fails e and e.message == "That lot has been removed."
   })
 }
+
+test "a withdrawn lot keeps its number, and leaves its sale with nothing to finish" {
+  play(() => {
+    yard = open_yard()
+    yard.withdraw(yard.list("Ewes")[0])
+    run = Run { kind_id: yard.kind("Ewes").id, first: 1, count: 1, note: "" }
+    expect yard.ruth.send(Server.lots.add(yard.sale_id, run)) fails e
+      and e.message == "This sale already has a lot 1."
+
+    summary = copy yard.ruth.send(Server.sales.list())[0]
+    expect (summary.open, summary.closed, summary.weighed) == (0, 0, 0)
+  })
+}

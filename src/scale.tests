@@ -118,3 +118,13 @@ test "a withdrawn lot takes no estimate or reading, and its estimates stay seale
     expect yard.close(lot) fails e and e.message == "Lot 1 has already closed."
   })
 }
+
+test "a reading that's put back as it was first typed no longer shows as corrected" {
+  play(() => {
+    yard = open_yard()
+    lot = copy yard.run(joined("ann"), "Cows", [100])[0]
+    yard.correct(lot, 100, 110)
+    yard.correct(lot, 110, 100)
+    expect yard.lines()[0].entry.stage == :weighed(Reading { weight: 100 })
+  })
+}
