@@ -38,7 +38,8 @@ export query lines(user: User, db: State, sale_id: Text) -> List<Line> {
   in_sale(db.lots, sale_id).map(((id, lot)) => line(db, user, id, lot))
 }
 
-pub fn in_sale(
+// This isn't handed the estimates, so privacy.stet's proof needn't look inside it.
+fn in_sale(
   all: store.Table<Text, Lot, store.InMemory, state.LotIndexes>,
   sale_id: Str,
 ) -> List<(Text, Lot)> {

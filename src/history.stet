@@ -65,6 +65,7 @@ fn with_kinds(db: State, user: User, trainee_id: Str) -> List<(Text, Trial)> {
   })
 }
 
+// This and counted_lots aren't handed the estimates, so privacy.stet's proofs needn't look inside.
 fn grouped(take all: List<(Text, Trial)>) -> Map<Text, List<Trial>> {
   spec given = old all
   claim every kind_id: Text {

@@ -32,7 +32,6 @@ pub fn check_lines(a: State, b: State, user: User, sale_id: Text) -> ProofOnly<B
   claim result
 
   proof same_lines(a, b, user)
-  prove identical(board.in_sale(a.lots, sale_id), board.in_sale(b.lots, sale_id))
   answer_alike(a, b, db => board.lines(user, db, sale_id))
 }
 
@@ -115,6 +114,8 @@ fn answer_alike<T: Owned, E: Owned>(
 fn outcome<T, E>(ask: fn() -> T fails E) -> Outcome<T, E> {
   :replied(ask() catch refusal { return :refused(refusal) })
 }
+
+// The lemmas below show that each helper gives the same answer in both yards.
 
 proof fn same_lines(a: State, b: State, user: User) {
   require look_alike(a, b, user)

@@ -89,6 +89,8 @@ fn standing(kind_id: Str, kind: Kind, trials: [Trial]) -> Standing {
 
   marks = trials.map(trial => trial.mark)
   first_of_latest = max(0, trials.size - run_length)
+
+  // `passes` says of trials what sign_off's claims say of their marks.
   prove every made in 10..=trials.size {
     passes(trials[made - 10..made]) == sign_off.met_standard(marks, made)
   }
