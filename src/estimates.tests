@@ -1,9 +1,12 @@
+import calls { Edit }
 import test_tabs { css }
 import server/scenarios { becomes_true, wait }
 import ./account { joined }
+import ./board
 import ./main { play }
 import ./people { invited }
 import ./yard { guess, open_yard }
+import ./progress
 import ./scale
 
 with scenarios
@@ -113,5 +116,25 @@ test "an auctioneer can't estimate, or weigh a lot that they estimated as a trai
     yard.close(lot)
     expect ann.send(Server.scale.weigh(yard.seen(lot), 70)) fails e
       and e.message == "You estimated this lot, so another auctioneer has to weigh it."
+  })
+}
+
+test "a trainee who is promoted can't sign themselves off by getting rid of a miss" {
+  play(() => {
+    (yard, (ann, ann_id)) = (open_yard(), invited("ann"))
+    miss = copy yard.run(ann, "Ewes", [100, 100, 100, 120, 120, 120] + List.filled(5, 100))[3]
+    yard.ruth.send(Server.people.set_role(ann_id, :auctioneer))
+    as_ewes = yard.ruth.send(Server.board.sheet(miss.id)).details
+    as_lambs = lots.Details { ..as_ewes, kind_id: yard.kind("Lambs").id }
+
+    if each(false, true) {
+      expect ann.send(Server.scale.withdraw(yard.seen(miss))) fails e
+        and e.message == "You estimated this lot, so another auctioneer has to withdraw it."
+    } else {
+      expect ann.send(Server.lots.update(miss.id, Edit.of(as_ewes, as_lambs))) fails e
+        and e.message == "You estimated this lot, so another auctioneer has to change its kind."
+    }
+
+    expect ann.send(Server.progress.report(ann_id)).standings.all(it => it.sign_off is none)
   })
 }
