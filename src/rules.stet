@@ -67,11 +67,11 @@ pub State is saved_state.Stored {
     proved require kept_closing
 
     not_own_work = lots.all_changes(before.lots, (lot_id, was, now) => {
-      not (has_new_reading(was, now) and estimates.has((tx.user_id, lot_id)))
+      keeps_marks(was, now) or not estimates.has((tx.user_id, lot_id))
     })
 
-    kept_readings = tx.keeps_rule("nobody weighs a lot that they estimated", not_own_work)
-    proved require kept_readings
+    kept_marks = tx.keeps_rule("nobody decides how their own estimate counts", not_own_work)
+    proved require kept_marks
   }
 
   // A release also tests these on the rows that it starts with.
@@ -135,6 +135,10 @@ fn keeps_turn(was: Lot?, now: Lot?, turns_before: Int, turns_after: Int) -> Bool
   if is_closing { turns_before < later.turn <= turns_after } else { later.turn == earlier.turn }
 }
 
-fn has_new_reading(was: Lot?, now: Lot?) -> Bool {
-  now?.stage is some(:weighed(_)) and now?.stage != was?.stage
+// Only closing a lot or rewording its description has no say in how its estimates count.
+fn keeps_marks(was: Lot?, now: Lot?) -> Bool {
+  earlier = was else return true
+  later = now else return true
+  is_closing = earlier.stage is :open and later.stage is :closed
+  later.kind_id == earlier.kind_id and (is_closing or later.stage == earlier.stage)
 }

@@ -127,10 +127,33 @@ test "a lot's estimates only change while it's open" {
   expect broken_by("bo", db => put_estimate(edit db, "bo", each(lot_id, "unknown"), 75)) == rule
 }
 
+const own_work_rule = "nobody decides how their own estimate counts"
+
 test "nobody weighs a lot that they estimated" {
-  rule = "nobody weighs a lot that they estimated"
-  expect broken_by("ann", role: :auctioneer, db => set_stage(edit db, "closed", weighed)) == rule
-  expect broken_by("ann", role: :auctioneer, db => set_reading(edit db, "weighed", 75, 70)) == rule
+  expect broken_by("ann", role: :auctioneer, db => set_stage(edit db, "closed", weighed))
+    == own_work_rule
+  expect broken_by("ann", role: :auctioneer, db => set_reading(edit db, "weighed", 75, 70))
+    == own_work_rule
+}
+
+fn move_to_lambs(edit db: State, lot_id: Str) {
+  db.kinds.put("lambs", Kind { name: "Lambs", margin: 5 })
+  _ = db.lots.update(lot_id, it => { it.kind_id = "lambs" })
+}
+
+test "nobody withdraws a lot that they estimated, or changes its kind" {
+  lot_id = each("open", "closed", "weighed")
+  expect broken_by("ann", role: :auctioneer, db => set_stage(edit db, lot_id, :withdrawn))
+    == own_work_rule
+  expect broken_by("ann", role: :auctioneer, db => move_to_lambs(edit db, lot_id)) == own_work_rule
+  expect broken_by("ruth", db => move_to_lambs(edit db, lot_id)) is none
+}
+
+test "someone who estimated a lot may still close it, or reword its description" {
+  expect broken_by("ann", role: :auctioneer, db => close_with_turn(edit db, 4)) is none
+  expect broken_by("ann", role: :auctioneer, db => {
+    _ = db.lots.update("weighed", it => { it.note = "Suffolk" })
+  }) is none
 }
 
 fn close_with_turn(edit db: State, turn: Int) {
