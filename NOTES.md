@@ -30,7 +30,7 @@ Estimates:
 - A lot that has closed never opens again, and keeps its place in the order of closing.
 - A lot has no reading until it has closed, and once it's weighed it never goes back to waiting.
 - Withdrawing a lot is final.
-- Nobody types in the reading for a lot that they estimated, even after a promotion.
+- Nobody weighs, withdraws or changes the kind of a lot that they estimated, even after a promotion.
 - A lot that has an estimate is never deleted, and a lot never changes its number or its sale.
 
 Sign-offs:

@@ -136,5 +136,7 @@ test "a trainee who is promoted can't sign themselves off by getting rid of a mi
     }
 
     expect ann.send(Server.progress.report(ann_id)).standings.all(it => it.sign_off is none)
+    reworded = lots.Details { ..as_ewes, note: "Suffolk" }
+    expect ann.send(Server.lots.update(miss.id, Edit.of(as_ewes, reworded))) == reworded
   })
 }

@@ -2,6 +2,7 @@
 import calls { Edit, Seen }
 import server/backend { Staff, Tx }
 import ../share/measures { Weight }
+import ./access
 import ./kinds
 import ./marking { Mark }
 import ./sales
@@ -62,10 +63,20 @@ export mutation add(_: Staff, edit db: State, edit tx: Tx, sale_id: Text, run: R
   }
 }
 
-export mutation update(_: Staff, edit db: State, id: Text, change: Edit<Details>) -> Details {
+export mutation update(
+  _: Staff,
+  edit db: State,
+  edit tx: Tx,
+  id: Text,
+  change: Edit<Details>,
+) -> Details {
   lot = find(db, id)
   wanted = change.over(details(lot))
   _ = kinds.find(db, wanted.kind_id)
+  if wanted.kind_id != lot.kind_id {
+    access.check_not_own_work(db, tx.user_id, id, "change its kind")
+  }
+
   db.lots.put(id, Lot { ..lot, kind_id: wanted.kind_id, note: wanted.note })
   wanted
 }

@@ -30,7 +30,7 @@ export mutation weigh(_: Staff, edit db: State, edit tx: Tx, seen: Seen<Entry>, 
 
   id = seen.value.listing.id
   lot = lots.find(db, id)
-  access.check_may_weigh(db, tx.user_id, id)
+  access.check_not_own_work(db, tx.user_id, id, "weigh it")
   match lot.stage {
     :open => fail calls.invalid("Close lot {lot.number} before you weigh it.")
     :weighed(_) => fail calls.invalid("Someone has just weighed lot {lot.number}.")
@@ -61,7 +61,7 @@ export mutation correct(
   }
 
   lot = lots.find(db, id)
-  access.check_may_weigh(db, tx.user_id, id)
+  access.check_not_own_work(db, tx.user_id, id, "weigh it")
   :weighed(was) = lot.stage else fail calls.invalid("Lot {lot.number} has no reading to correct.")
   weight = change.over(was.weight)
   first = was.first_typed else was.weight
@@ -71,12 +71,15 @@ export mutation correct(
 }
 
 // For a lot that never reached the scale, or whose true weight can't be known.
-export mutation withdraw(_: Staff, edit db: State, seen: Seen<Entry>) {
-  claim succeeds == is_current(old db, seen)
+export mutation withdraw(_: Staff, edit db: State, edit tx: Tx, seen: Seen<Entry>) {
+  claim succeeds
+    == (is_current(old db, seen)
+      and (old db).estimates.row(((old tx).user_id, seen.value.listing.id)) is none)
   claim if succeeds { has_moved(old db, db, seen.value.listing.id, :withdrawn) }
 
   id = seen.value.listing.id
   lot = lots.find(db, id)
+  access.check_not_own_work(db, tx.user_id, id, "withdraw it")
   seen.check_unchanged(lots.entry(db, id, lot))
   db.lots.put(id, Lot { ..lot, stage: :withdrawn })
 }
