@@ -89,3 +89,14 @@ test "a sign-off is announced at the sale where it's earned, and dated by that" 
     expect tab.texts(css(".sign-off")) == ["Signed off Mar 8, 2027"]
   })
 }
+
+test "the nearest estimate is first, even if another's error rounds to the same figure" {
+  play(() => {
+    (yard, ann, bo) = (open_yard(), joined("ann"), joined("bo"))
+    lot = copy yard.list("Cows")[0]
+    _ = (ann.send(guess(lot, 1_243)), bo.send(guess(lot, 1_238)))
+    yard.close(lot)
+    yard.weigh(lot, 1_240)
+    expect yard.ruth.send(Server.board.sheet(lot.id)).attempts.map(it => it.name) == ["bo", "ann"]
+  })
+}
