@@ -64,6 +64,18 @@ pub fn line(db: State, user: User, id: Str, lot: Lot) -> Line {
 
 // Puts the nearest estimate first, or goes by name while they're sealed.
 export query sheet(staff: Staff, db: State, lot_id: Text) -> Sheet {
+  // Nobody is listed above someone whose estimate was nearer to the reading.
+  claim if succeeds and db.lots.row(lot_id)?.stage is some(:weighed(reading)) {
+    every i in 0..result.attempts.size {
+      every j in 0..i {
+        if result.attempts[j].estimate is some(above)
+            and result.attempts[i].estimate is some(below) {
+          (above.units - reading.weight.units).abs() <= (below.units - reading.weight.units).abs()
+        }
+      }
+    }
+  }
+
   (user, lot) = (User.of_staff(staff), lots.find(db, lot_id))
   attempts = access.estimators(db, user, lot_id).map(trainee_id => {
     estimate = access.estimate(db, user, trainee_id, lot_id)
