@@ -75,7 +75,7 @@ pub fn check_may_estimate(role: Int) {
   if roles.is_auctioneer(role) { fail calls.forbidden("Only trainees enter estimates.") }
 }
 
-// A trainee who is promoted mustn't mark their own work. `job` is what they tried, as in "weigh it".
+// A trainee who is promoted mustn't mark their own work. `job` is a phrase such as "weigh it".
 pub fn check_not_own_work(db: State, auctioneer_id: Str, lot_id: Str, job: Str) {
   if db.estimates.has((auctioneer_id, lot_id)) {
     fail calls.forbidden("You estimated this lot, so another auctioneer has to {job}.")

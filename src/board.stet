@@ -88,6 +88,13 @@ export query sheet(staff: Staff, db: State, lot_id: Text) -> Sheet {
     entry: lots.entry(db, lot_id, lot),
     details: lots.details(lot),
     margin: kinds.find(db, lot.kind_id).margin,
-    attempts: attempts.sorted_by(it => (it.mark?.error.units.abs() else 0, it.name[..])),
+    attempts: attempts.sorted_by(it => (distance(it), it.name[..])),
   }
+}
+
+// In tenths of a unit, or 0 while it's sealed. A mark's error is too rounded to rank by.
+fn distance(attempt: Attempt) -> Int {
+  mark = attempt.mark else return 0
+  estimate = attempt.estimate else return 0
+  (estimate.units - mark.reading.units).abs()
 }
