@@ -75,3 +75,12 @@ test "a kind can't be renamed to another's name, but can respell its own" {
     expect ruth.send(Server.kinds.list()).map(kind => kind.details.name) == ["Ewes", "RAMS"]
   })
 }
+
+test "a doubled space doesn't make a second kind with the same name" {
+  play(() => {
+    ruth = signed_in("admin")
+    ruth.send(Server.kinds.add("Store cattle", 5))
+    expect ruth.send(Server.kinds.add("Store  cattle", 25)) fails e
+      and e.message == "There's already a kind with that name."
+  })
+}
