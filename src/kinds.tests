@@ -84,3 +84,29 @@ test "a doubled space doesn't make a second kind with the same name" {
       and e.message == "There's already a kind with that name."
   })
 }
+
+table Gap    | text: Str {
+  space      | " "
+  tab        | "\t"
+  no_break   | "\u{a0}"
+  zero_width | "\u{200b}"
+  direction  | "\u{200e}"
+}
+
+// What a slip of the thumb, or a paste from a catalog, can do to a name.
+data Spelling { is_upper: Bool, before: [Gap; 2]?, between: [Gap; 2]?, after: [Gap; 2]? }
+
+fn Spelling.of(self, first: Str, second: Str) -> Details {
+  name = "{padding(@before)}{first} {padding(@between)}{second}{padding(@after)}"
+  Details { name: if @is_upper { unicode.upper(name) } else { name }, margin: 5 }
+}
+
+fn padding(gaps: [Gap; 2]?) -> Text { (gaps else return "").map(it => it.text).join("") }
+
+test "two kinds clash exactly when their names read the same" (one: Spelling, other: Spelling) {
+  var db = State {}
+  save(edit db, "first", one.of("Store", "cattle"))
+  expect save(edit db, "second", other.of("Store", "cattle")) fails _
+  save(edit db, "second", other.of("Store", "lambs"))
+  expect db.kinds.size() == 2
+}
