@@ -58,12 +58,21 @@ fn save(edit db: State, id: Str, details: Details) {
   db.kinds.put(id, state.Kind { name: details.name, margin: details.margin })
 }
 
-// Capitals and spaces don't make a name different.
 fn id_named(db: State, name: Str) -> Text? {
-  wanted = unicode.name_key(name)
+  wanted = as_read(name)
   for row in db.kinds.all() {
-    if unicode.name_key(row.value().name) == wanted { return row.key() }
+    if as_read(row.value().name) == wanted { return row.key() }
   }
 
   none
+}
+
+// Capitals, extra spaces and invisible characters don't make a name different.
+fn as_read(name: Str) -> Text {
+  var visible = ""
+  for character in name.chars {
+    if not unicode.is_default_ignorable(character) { visible.push_char(character) }
+  }
+
+  unicode.name_key(unicode.words(visible).join(" "))
 }
