@@ -60,6 +60,20 @@ test "a sign-off stays through later misses, and the page says that form has sli
   })
 }
 
+test "lots that are waiting for the scale don't keep a trainee up to the standard" with test_tabs {
+  play(() => {
+    (yard, (ann, ann_id)) = (open_yard(), invited("ann"))
+    _ = yard.run(ann, "Ewes", List.filled(10, 100) + [120, 120])
+    for lot in yard.list("Ewes", 8) {
+      _ = ann.send(guess(lot, 200))
+      yard.close(lot)
+    }
+
+    expect yard.ruth.open_tab("/trainees/{ann_id}").texts(css(".is-signed-off .score"))
+      == ["0 of 2 close, 8 waiting. It's too soon to say whether form has held."]
+  })
+}
+
 test "estimates count in the order that their lots closed, however they were listed or weighed" {
   play(() => {
     (yard, ann) = (open_yard(), joined("ann"))
