@@ -56,9 +56,14 @@ pub fn has_slipped(standing: Standing) -> Bool {
   standing.sign_off is not none and misses > run_length - pass_mark
 }
 
+const still_up = "Still up to the standard."
+
 fn outlook(standing: Standing) -> Text {
+  // Nobody is called up to the standard without a sign-off, and eight of their latest ten close.
+  claim if result == still_up { standing.sign_off is not none and standing.close_count >= 8 }
+
   if has_slipped(standing) { return "Form has slipped since the sign-off." }
-  if standing.sign_off is not none { return "Still up to the standard." }
+  if standing.sign_off is not none { return still_up }
   if standing.close_count >= pass_mark and standing.latest.size < run_length {
     return "{run_length - standing.latest.size} more to make up the ten."
   }
