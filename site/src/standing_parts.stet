@@ -63,7 +63,11 @@ fn outlook(standing: Standing) -> Text {
   claim if result == still_up { standing.sign_off is not none and standing.close_count >= 8 }
 
   if has_slipped(standing) { return "Form has slipped since the sign-off." }
-  if standing.sign_off is not none { return still_up }
+  if standing.sign_off is not none {
+    if standing.close_count >= pass_mark { return still_up }
+    return "It's too soon to say whether form has held."
+  }
+
   if standing.close_count >= pass_mark and standing.latest.size < run_length {
     return "{run_length - standing.latest.size} more to make up the ten."
   }
