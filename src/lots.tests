@@ -4,7 +4,7 @@ import server/scenarios { becomes_true }
 import ./account { joined }
 import ./main { play }
 import ./sales { on_day }
-import ./yard { guess, open_yard }
+import ./yard { Yard, guess, open_yard }
 
 with scenarios
 
@@ -30,6 +30,24 @@ test "an auctioneer lists runs of lots, and a trainee sees them arrive in order"
     ann.click(css("button", text: "Ewes"))
     expect ann.texts(css(".ear-tag")) == ["Lot 9", "Lot 10"]
   })
+}
+
+test "a trainee who is watching one kind still sees its lots after it's renamed" with test_tabs {
+  play(() => {
+    yard = open_yard()
+    _ = (yard.list("Ewes"), yard.list("Cows"))
+    tab = joined("ann").open_tab(yard.sale_page())
+    tab.click(css("button", text: "Cows"))
+    rename(yard, "Cows", "Cull cows")
+    expect becomes_true(5s, () => tab.is_visible(css("button", text: "Cull cows")))
+    expect tab.is_visible("Estimate for lot 2")
+  })
+}
+
+fn rename(yard: Yard, was: Str, name: Str) {
+  kind = yard.kind(was)
+  change = Edit.of(kind.details, kinds.Details { ..kind.details, name })
+  _ = yard.ruth.send(Server.kinds.update(kind.id, change))
 }
 
 test "a run that reaches a number in use is refused whole, but another sale may use it" {
