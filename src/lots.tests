@@ -1,10 +1,11 @@
 import calls { Edit, Seen }
 import test_tabs { css }
-import server/scenarios { becomes_true }
+import server/scenarios { becomes_true, wait }
 import ./account { joined }
 import ./main { play }
 import ./sales { on_day }
 import ./yard { Yard, guess, open_yard }
+import ./board
 
 with scenarios
 
@@ -41,6 +42,35 @@ test "a trainee who is watching one kind still sees its lots after it's renamed"
     rename(yard, "Cows", "Cull cows")
     expect becomes_true(5s, () => tab.is_visible(css("button", text: "Cull cows")))
     expect tab.is_visible("Estimate for lot 2")
+  })
+}
+
+type Upset = nothing_changes | kind_renamed | lot_moved | lot_removed | link_mistyped
+
+test "one filter is always marked as chosen, and the lots shown are just the ones that it names"
+    with test_tabs {
+  play(() => {
+    yard = open_yard()
+    (_, cow) = (yard.list("Ewes"), copy yard.list("Cows")[0])
+    tab = joined("ann").open_tab("{yard.sale_page()}?kind=Cows")
+    match each(Upset.all) {
+      :nothing_changes => {}
+      :kind_renamed => rename(yard, "Cows", "Cull cows")
+      :lot_moved => {
+        was = yard.ruth.send(Server.board.sheet(cow.id)).details
+        moved = Details { ..was, kind_id: yard.kind("Heifers").id }
+        _ = yard.ruth.send(Server.lots.update(cow.id, Edit.of(was, moved)))
+      }
+      :lot_removed => yard.ruth.send(Server.lots.remove(yard.seen(cow)))
+      :link_mistyped => tab.visit("{yard.sale_page()}?kind=Cow")
+    }
+
+    wait(5s)
+    chosen = tab.texts(css(".segmented [aria-pressed=true]"))
+    expect chosen.size == 1
+    expect tab.texts(css(".lot-name")) == yard.lines()
+      .map(it => it.entry.listing.kind)
+      .filter(it => chosen[0] == "All" or it == chosen[0])
   })
 }
 
