@@ -22,8 +22,10 @@ view SaleScreen(
   live is_auctioneer = await Server.account.is_auctioneer()
   var is_adding = false
 
+  // The address may name a kind that has since been renamed, or has no lots here any more.
+  live chosen_kind = if @lines.any(line => line.entry.listing.kind == @kind) { @kind } else { "" }
   live shown = @lines
-    .filter(line => @kind == "" or line.entry.listing.kind == @kind)
+    .filter(line => @chosen_kind == "" or line.entry.listing.kind == @chosen_kind)
     .filter(line => not @hide_finished or line.entry.stage is :open | :closed)
 
   <title>{@sale.details.title}</title>
@@ -47,7 +49,7 @@ view SaleScreen(
   } else {
     if not @is_auctioneer { <Tally lines={@lines} signed_off_on={@signed_off_on}/> }
     <div class="row">
-      <KindFilter lines={@lines} chosen={edit @kind}/>
+      <KindFilter lines={@lines} chosen={@chosen_kind} on.choose={@kind = value}/>
       <label class="end">
         <input type="checkbox" checked={edit @hide_finished}/>
         "Hide finished lots"
@@ -67,13 +69,13 @@ view SaleScreen(
 }
 
 // `chosen` is a kind's name, or "" for all of them.
-view KindFilter(lines: [Line], edit chosen: Text) {
+view KindFilter(lines: [Line], chosen: Str, on.choose: Text) {
   live names = Set.of(lines.map(line => line.entry.listing.kind))
 
   <div class="segmented" role="group" aria-label="Kinds to show">
-    <button aria-pressed={@chosen == ""} on.click={@chosen = ""}>"All"</button>
+    <button aria-pressed={chosen == ""} on.click={on.choose("")}>"All"</button>
     for name in @names key name {
-      <button aria-pressed={@chosen == name} on.click={@chosen = name}>{name}</button>
+      <button aria-pressed={chosen == name} on.click={on.choose(name)}>{name}</button>
     }
   </div>
 }
