@@ -1,5 +1,5 @@
 import test_tabs { css }
-import server/scenarios
+import server/scenarios { wait }
 import ./account { joined, signed_in }
 import ./main { play }
 
@@ -49,6 +49,22 @@ test "sales to come are listed soonest first, and earlier ones latest first" wit
     expect tab.texts(css(".sale-card hgroup p")) == ["Today", "Monday, March 8, 2027"]
     expect tab.texts(css("td a")) == ["Last week", "Last year"]
     expect not tab.is_visible("New sale")
+  })
+}
+
+test "a list that's left open overnight stops calling yesterday's sale today's" with test_tabs {
+  play(() => {
+    ruth = signed_in("admin")
+    for details in [on_day("Monday"), on_day("Tuesday", "2027-03-02")] {
+      _ = ruth.send(Server.sales.add(details, :kg))
+    }
+
+    tab = joined("ann").open_tab("/")
+    tab.hide()
+    wait(24h)
+    tab.show()
+    expect tab.texts(css(".sale-card hgroup")) == ["Tuesday Today"]
+    expect tab.texts(css("td a")) == ["Monday"]
   })
 }
 
