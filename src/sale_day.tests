@@ -104,6 +104,21 @@ test "an estimate that's sent with no signal is never shown as saved" with test_
   })
 }
 
+test "a screen that's open past midnight shows what a fresh one would" with test_tabs {
+  play(() => {
+    (yard, (ann, ann_id)) = (open_yard(), invited("ann"))
+    _ = yard.run(ann, "Ewes", [100])
+    record = "/trainees/{ann_id}/{yard.kind("Ewes").id}"
+    addresses: List<Text> = ["/", yard.sale_page(), "/trainees/{ann_id}", record]
+    wait(15h - 5m)  // A scene starts at 09:00.
+    tab = ann.open_tab(each(addresses))
+    wait(10m)
+    left_open = tab.screen()
+    tab.reload()
+    expect left_open == tab.screen()
+  })
+}
+
 test "a run of lots is listed once, whatever the network does" with test_tabs {
   play(() => {
     yard = open_yard()
