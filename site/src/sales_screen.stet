@@ -1,6 +1,7 @@
 // The first screen, which lists the sale days.
 import icons { Icon }
 import locale
+import tab
 import time
 import extra/data_table
 import ../../src/account
@@ -13,6 +14,16 @@ view SalesScreen() at "/" in Shell {
   live is_auctioneer = await Server.account.is_auctioneer()
   var today = locale.local_date(Clock.now())
   var is_adding = false
+
+  // A phone or a screen at the ringside may be left on this list overnight.
+  task follow_the_date {
+    run while tab.visible
+
+    loop {
+      @today = locale.local_date(Clock.now())
+      await sleep(1m)
+    }
+  }
 
   // A sale whose day has passed stays in view until all of its lots have been dealt with.
   fn is_current(summary: Summary) -> Bool {
