@@ -1,6 +1,6 @@
 // What happens between people on a busy day, and when the network or the server lets them down.
 import tasks
-import test_tabs { css }
+import test_tabs { browser_only, css }
 import server/scenarios { anonymous, becomes_true, kill, start, wait }
 import ./account { joined }
 import ./board
@@ -169,5 +169,30 @@ test "a visitor gets nothing from the server" {
     expect visitor.send(Server.progress.report(ann_id)) fails e and e.kind is :signed_out
     expect visitor.send(guess(lot, 70)) fails e and e.kind is :signed_out
     expect visitor.send(Server.scale.close(yard.seen(lot))) fails e and e.kind is :signed_out
+  })
+}
+
+// These measure the layout, so they only run with `stet test --browser`.
+
+test "on a phone, a trainee can read all of a lot's description" with test_tabs {
+  browser_only()
+  play(() => {
+    yard = open_yard()
+    _ = yard.list("Cows", note: "Hereford cross in pen 4, the taller one with horns")
+    tab = joined("ann").open_tab(yard.sale_page())
+    tab.resize(360, 800)
+    expect not tab.overflows_horizontally(css(".lot-name small"))
+  })
+}
+
+test "on a phone, the chart doesn't break a kind's name in the middle" with test_tabs {
+  browser_only()
+  play(() => {
+    (yard, (ann, ann_id)) = (open_yard(), invited("ann"))
+    _ = yard.run(ann, "Heifers", [113])
+    tab = ann.open_tab("/trainees/{ann_id}")
+    one_line = tab.bounding_box(css(".lean-kind")).height
+    tab.resize(320, 800)
+    expect tab.bounding_box(css(".lean-kind")).height == one_line
   })
 }
