@@ -1,7 +1,7 @@
 // What happens between people on a busy day, and when the network or the server lets them down.
 import tasks
 import test_tabs { browser_only, css }
-import server/scenarios { anonymous, becomes_true, kill, start, wait }
+import server/scenarios { TestClient, anonymous, becomes_true, kill, start, wait }
 import ./account { joined }
 import ./board
 import ./main { play }
@@ -9,6 +9,7 @@ import ./people { invited }
 import ./progress
 import ./scale
 import ./yard { guess, open_yard }
+import ./kinds
 
 with scenarios
 
@@ -194,5 +195,33 @@ test "on a phone, the chart doesn't break a kind's name in the middle" with test
     one_line = tab.bounding_box(css(".lean-kind")).height
     tab.resize(320, 800)
     expect tab.bounding_box(css(".lean-kind")).height == one_line
+  })
+}
+
+test "on a phone, no screen cuts off the longest text that's allowed" with test_tabs {
+  browser_only()
+  play(() => {
+    (yard, (ann, ann_id)) = (open_yard(), invited("ann"))
+    (kind, note) = ("Suckler ".repeat(5), "Hereford ox ".repeat(10))
+    yard.ruth.send(Server.kinds.add(kind, 5))
+    _ = yard.run(ann, kind, List.filled(10, 104))
+    lot = copy yard.list(kind, note: note)[0]
+    progress_page = "/trainees/{ann_id}"
+    visits: List<(TestClient, Text)> = [
+      (ann, yard.sale_page()),
+      (ann, progress_page),
+      (ann, "{progress_page}/{yard.kind(kind).id}"),
+      (yard.ruth, yard.sale_page()),
+      (yard.ruth, "/lots/{lot.id}"),
+      (yard.ruth, "/kinds"),
+      (yard.ruth, "/trainees"),
+    ]
+
+    for (person, address) in visits {
+      tab = person.open_tab(address)
+      tab.resize(320, 800)
+      expect not tab.overflows_horizontally(css("html, main :is(h1, h3, p, small, strong)"))
+      tab.close()
+    }
   })
 }
