@@ -57,7 +57,7 @@
 
 @media (max-width: 45rem) {
   .lean-row { grid-template: "kind verdict" "track track" / 1fr auto; align-items: end }
-  .lean-verdict { grid-auto-flow: column; align-items: baseline; gap: 0.5rem; margin-top: 0.5rem }
+  .lean-verdict { justify-items: end; margin-top: 0.5rem }
   .lean-verdict small:last-child { display: none }
   .lean-ticks span:first-child { translate: 0 }
   .lean-ticks span:last-child { translate: -100% }

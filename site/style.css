@@ -19,6 +19,9 @@ h2 { font-family: var(--font-heading); font-size: 1.3rem }
 .back-link + * { margin-top: 0 }
 .short-form { max-width: 28rem }
 
+/* The look would cut these to one line, and no other screen shows the rest. */
+:where(.list) :is(small, strong) { white-space: normal }
+
 .cards { display: grid; grid-template-columns: repeat(auto-fill, minmax(min(19rem, 100%), 1fr)); gap: 1rem }
 .card:has(.covers-card) { position: relative }
 .card:has(.covers-card):hover { outline: 1px solid var(--primary-text) }
