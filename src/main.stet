@@ -13,6 +13,7 @@ import server/http
 import server/private_rows
 import server/saved_state
 import ./access
+import ./estimates
 import ./people
 import ./privacy
 import ./routes
@@ -21,6 +22,9 @@ import ./state { database }
 // Only access.estimate can look inside a saved estimate. No index can, as any code may search one.
 claim never uses private_rows.read_as except [access.estimate]
 claim never uses private_rows.Private.read_for_index
+
+// Any code can compare two saved estimates, so one that could make its own could try every weight.
+claim never uses private_rows.Private.new except [estimates.save]
 
 fn main() {
   system.private_file_modes()  // so that this machine's other users can't read what it saves
