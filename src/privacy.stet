@@ -1,11 +1,15 @@
-// Proves that these queries give no estimate away, whether by a count, an order or a refusal. Each
+// Proves that these calls give no estimate away, whether by a count, an order or a refusal. Each
 // proof asks the same thing of two yards that differ only in what the caller mustn't know. Nothing
 // calls this code, so a new query isn't covered until it has a proof here.
-import server/backend { Staff, User }
+import calls { Edit, Seen }
+import server/backend { Staff, Tx, User }
+import ../share/measures { Weight }
 import ./access
 import ./board
+import ./estimates
 import ./history
 import ./kinds
+import ./lots { Listing }
 import ./progress
 import ./roster
 import ./sales
@@ -90,6 +94,26 @@ pub fn check_sale(a: State, b: State, user: User, sale_id: Text) -> ProofOnly<Bo
   claim result
 
   answer_alike(a, b, db => sales.one(user, db, sale_id))
+}
+
+// This is the only mutation of a trainee's that goes near an estimate.
+pub fn check_save(
+  a: State,
+  b: State,
+  user: User,
+  tx: Tx,
+  seen: Seen<Listing>,
+  change: Edit<Weight?>,
+) -> ProofOnly<Bool> fails nothing {
+  proved require look_alike(a, b, user)
+  claim result
+
+  proof same_estimates(a, b, user)
+  answer_alike(a, b, db => {
+    // allow(lost-edit): Only the reply is compared.
+    var draft = copy db, own_tx = copy tx
+    estimates.save(user, edit draft, edit own_tx, seen, change)
+  })
 }
 
 // These two never refuse.
