@@ -35,6 +35,14 @@ export mutation add_usual(_: Staff, edit db: State, edit tx: Tx) {
 }
 
 export mutation update(_: Staff, edit db: State, id: Text, change: Edit<Details>) -> Details {
+  // Sign-offs go by the percentage, so the one that was sent is saved, and for this kind alone.
+  claim if succeeds {
+    (old db).kinds.row(id) is some(was)
+      and result == change.over(Details { name: was.name, margin: was.margin })
+      and db.kinds.row(id) == state.Kind { name: result.name, margin: result.margin }
+      and db.kinds.differs_only_at(old db.kinds, id)
+  }
+
   details = change.over(Details(find(db, id)))
   save(edit db, id, details)
   details

@@ -70,6 +70,14 @@ export mutation update(
   id: Text,
   change: Edit<Details>,
 ) -> Details {
+  // The kind and the description that were sent are saved, and nothing else about any lot changes.
+  claim if succeeds {
+    (old db).lots.row(id) is some(was)
+      and result == change.over(Details { kind_id: was.kind_id, note: was.note })
+      and db.lots.row(id) == Lot { ..was, kind_id: result.kind_id, note: result.note }
+      and db.lots.differs_only_at(old db.lots, id)
+  }
+
   lot = find(db, id)
   wanted = change.over(details(lot))
   _ = kinds.find(db, wanted.kind_id)
