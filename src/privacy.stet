@@ -110,8 +110,9 @@ pub fn check_save(
 
   proof same_estimates(a, b, user)
   answer_alike(a, b, db => {
-    // allow(lost-edit): Only the reply is compared.
     var draft = copy db, own_tx = copy tx
+
+    // allow(lost-edit): Only the reply is compared.
     estimates.save(user, edit draft, edit own_tx, seen, change)
   })
 }
