@@ -7,8 +7,8 @@ The brief leaves these open. Each says what the app does today. Settle the first
   will do. Loosening a percentage, or weighing, correcting, withdrawing or moving an old lot, can
   sign off someone who has missed all of their latest ten. It's dated by the old sale, and the app
   says that form has slipped. The alternatives are to go only by the latest ten, so that sign-offs
-  lapse, or to save a sign-off at the moment that the latest ten pass, so that it outlasts a mistyped
-  reading or percentage unless an auctioneer can revoke it.
+  lapse, or to save a sign-off at the moment that the latest ten pass, so that it outlasts a
+  mistyped reading or percentage unless an auctioneer can revoke it.
 - **Private from whom?** Other trainees never see an estimate. Auctioneers see it only once the lot
   has been weighed, so that it can't sway the first reading and they can still coach from it. They
   can correct the reading after that, and the only check is that everyone sees what was first typed.

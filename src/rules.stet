@@ -135,7 +135,7 @@ fn keeps_turn(was: Lot?, now: Lot?, turns_before: Int, turns_after: Int) -> Bool
   if is_closing { turns_before < later.turn <= turns_after } else { later.turn == earlier.turn }
 }
 
-// Only closing a lot or rewording its description has no say in how its estimates count.
+// Someone who estimated a lot may close it or reword its description, and nothing more.
 fn keeps_marks(was: Lot?, now: Lot?) -> Bool {
   earlier = was else return true
   later = now else return true
