@@ -1,5 +1,6 @@
 import test_tabs { BrowserTab, css, role }
 import server/scenarios { TestClient, becomes_true }
+import ../share/measures { Unit, Weight }
 import ./account { joined }
 import ./main { play }
 import ./people { invited }
@@ -244,6 +245,34 @@ test "each weight is shown in its own sale's unit, and both count toward one rec
     expect ruths.texts(css(".figure")) == ["Scale 100 lb"]
     ruths.visit("/lots/{lot.id}")
     expect ruths.is_visible("97 lb") and ruths.is_visible("100 lb")
+  })
+}
+
+// Opens the record of a trainee who got each of these calves exactly right.
+fn record_of(weights: [(Weight, Unit)]) -> BrowserTab {
+  (first, (ann, ann_id)) = (open_yard(), invited("ann"))
+  for (weight, unit) in weights {
+    yard = Yard { ..first, sale_id: first.ruth.send(Server.sales.add(on_day("Calf sale"), unit)) }
+    lot = copy yard.list("Calves")[0]
+    _ = ann.send(guess(lot, weight))
+    yard.close(lot)
+    yard.weigh(lot, weight)
+  }
+
+  ann.open_tab("/trainees/{ann_id}/{first.kind("Calves").id}")
+}
+
+fn column_of(tab: BrowserTab, heading: Str) -> List<Text> {
+  at = tab.texts(css("th")).find_where(it => it.starts_with(heading)) else panic("no such column")
+  tab.texts(css("td")).chunks(5).map(row => row[at])
+}
+
+test "a record sorts kilograms and pounds together, by real weight" with test_tabs {
+  heading = each("Estimate", "Scale")
+  play(() => {
+    tab = record_of([(400, :kg), (600, :kg), (500, :lb), (1_100, :lb)])
+    tab.click(heading)
+    expect column_of(tab, heading) == ["500 lb", "400 kg", "1,100 lb", "600 kg"]
   })
 }
 
