@@ -276,6 +276,30 @@ test "a record sorts kilograms and pounds together, by real weight" with test_ta
   })
 }
 
+// Reads a cell such as "1,100 lb".
+fn kilograms(cell: Str) -> F64 {
+  (number, unit) = cell.cut(' ')
+  amount = number.replace(",", "").to_float() else panic("that isn't a weight")
+  if unit == "lb" { amount * 0.45359237 } else { amount }
+}
+
+test "a column of weights sorts by real weight, up or down" (drawn: [(Weight, Unit); 3])
+    with test_tabs {
+  set_time_limit(5m)
+  play(() => {
+    // Each of these pairs is less than ten grams apart, and the pounds are heavier in just one.
+    near_ties: List<(Weight, Unit)> = [(1_000, :lb), (453.6, :kg), (45_358.6, :kg), (99_998.6, :lb)]
+    tab = record_of(near_ties + drawn)
+    for heading in ["Estimate", "Scale"] {
+      for direction in [1.0, -1.0] {
+        tab.click(heading)
+        shown = column_of(tab, heading).map(cell => direction * kilograms(cell))
+        expect shown.size == 7 and every i in 1..7 { shown[i - 1] <= shown[i] }
+      }
+    }
+  })
+}
+
 test "a wild guess is drawn at the end of the chart, and said to be off it" with test_tabs {
   play(() => {
     (yard, (ann, ann_id)) = (open_yard(), invited("ann"))
