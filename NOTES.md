@@ -55,6 +55,7 @@ Sign-offs:
 - A trainee can change an estimate while its lot is open, or take it back by saving a blank. A lot
   that they skip doesn't count against them.
 - A sale is in kilograms or pounds, and that can't be changed. Weights run from 1 to 99,999, in tenths.
+- A record's Estimate and Scale columns sort by real weight, so 500 lb comes before 400 kg.
 - A kind's percentage is from 0.5 to 25, and the usual kinds start at 5. No two kinds share a name,
   whatever its capitals, extra spaces or invisible characters.
 - A lot's number is from 1 to 9999, and is used once in its sale, even if the lot is withdrawn.

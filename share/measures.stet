@@ -9,6 +9,14 @@ pub table Unit | label: Str {
 // In the unit of its sale. The limit leaves room for a pen of cattle in pounds.
 pub type Weight = Decimal(1) where 1 <= it <= 99_999, "Enter a weight from 1 to 99,999."
 
+// A weight in a form that compares across units. It's exact, since a pound is 0.45359237 kg.
+pub fn micrograms(weight: Weight, unit: Unit) -> Int {
+  weight.units * match unit {
+    :kg => 100_000_000
+    :lb => 45_359_237
+  }
+}
+
 pub type Percent = Decimal(1)
 
 // How far from the true weight an estimate may be, either way, and still count as close.

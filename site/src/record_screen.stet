@@ -1,6 +1,8 @@
 // Every estimate that one trainee has made for one kind.
+import fields
 import locale
 import extra/data_table
+import ../../share/measures { micrograms }
 import ../../src/history { Trial }
 import ../../src/progress
 import ./layout { BackLink, Shell }
@@ -48,23 +50,38 @@ view RecordScreen(id: Text, kind_id: Text) at "/trainees/{id}/{kind_id}" in Shel
   }
 }
 
+// A column sorts by its field, and a record may mix units, so these weights are in micrograms.
+data Row { trial: Trial, estimate: Int?, reading: Int? }
+
+Row is fields.Fields
+
+fn Row.new(trial: Trial) -> Row {
+  Row {
+    trial,
+    estimate: trial.estimate.map(weight => micrograms(weight, trial.unit)),
+    reading: trial.mark.map(mark => micrograms(mark.reading, trial.unit)),
+  }
+}
+
 view TrialTable(newest_first: List<Trial>) {
   live columns = [
-    data_table.column("day", "Day"),
-    data_table.column("number", "Lot"),
+    data_table.column("trial.day", "Day"),
+    data_table.column("trial.number", "Lot"),
     data_table.column("estimate", "Estimate"),
-    data_table.column("mark.reading", "Scale"),
-    data_table.column("mark.error", "Error"),
+    data_table.column("reading", "Scale"),
+    data_table.column("trial.mark.error", "Error"),
   ]
-  live table = data_table.table(newest_first, trial => trial.lot_id, @columns)
+  live rows = newest_first.map(trial => Row(trial))
+  live table = data_table.table(@rows, row => row.trial.lot_id, @columns)
 
   <data_table.Table table={@table} label="Every estimate">
-    view cell(trial, field) {
+    view cell(row, field) {
+      trial = row.trial
       match field {
-        "number" => <a href="/sales/{trial.sale_id}">"Lot {trial.number}"</a>
-        "day" => "{locale.date(trial.day)}"
+        "trial.number" => <a href="/sales/{trial.sale_id}">"Lot {trial.number}"</a>
+        "trial.day" => "{locale.date(trial.day)}"
         "estimate" => "{wording.weight_or(trial.estimate, trial.unit, "Sealed")}"
-        "mark.reading" => "{wording.weight_or(trial.mark?.reading, trial.unit, "Waiting")}"
+        "reading" => "{wording.weight_or(trial.mark?.reading, trial.unit, "Waiting")}"
         else => if trial.mark is some(mark) { <MarkBadge mark={mark}/> }
       }
     }
