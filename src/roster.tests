@@ -1,6 +1,6 @@
 import test_tabs { css }
-import server/scenarios { becomes_true }
-import ./account { joined }
+import server/scenarios { TestClient, anonymous, as_user, becomes_true, checkpoint }
+import ./account { joined, mailed_code }
 import ./main { play }
 import ./people { invited }
 import ./yard { open_yard }
@@ -39,5 +39,25 @@ test "the roster has just the current trainees, and follows as they come and go"
     expect becomes_true(5s, () => tab.texts(css("td a")) == ["ann", "cy"])
     yard.ruth.send(Server.people.set_disabled(cy_id, true))
     expect becomes_true(5s, () => tab.texts(css("td a")) == ["ann"])
+  })
+}
+
+// Their address is `mailbox` at example.com.
+fn joined_as(name: Str, mailbox: Str) -> TestClient {
+  (email, since) = ("{mailbox}@example.com", checkpoint())
+  anonymous().send(Server.account.join(name, email, "a-password", none)) catch _ {}
+  joining = Server.account.join(name, email, "a-password", mailed_code(mailbox, since))
+  as_user(mailbox).with_login(anonymous().post_call(joining))
+}
+
+test "two trainees with one name are told apart by their addresses" with test_tabs {
+  play(() => {
+    (yard, _) = (open_yard(), joined_as("Ann", "ann"))
+    (tom, _) = (joined_as("Tom Hill", "tom"), joined_as("tom  hill", "hill"))
+    _ = yard.run(tom, "Calves", List.filled(10, 100))
+    rows =
+      yard.ruth.open_tab("/trainees").texts(css("td")).chunks(8).map(row => row[..2].join(": "))
+    expect rows
+      == ["Ann: 0 of 6", "tom hill hill@example.com: 0 of 6", "Tom Hill tom@example.com: 1 of 6"]
   })
 }
