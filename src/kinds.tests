@@ -85,7 +85,7 @@ test "a doubled space doesn't make a second kind with the same name" {
   })
 }
 
-table Gap    | text: Str {
+pub table Gap | text: Str {
   space      | " "
   tab        | "\t"
   no_break   | "\u{a0}"
@@ -94,11 +94,15 @@ table Gap    | text: Str {
 }
 
 // What a slip of the thumb, or a paste from a catalog, can do to a name.
-data Spelling { is_upper: Bool, before: [Gap; 2]?, between: [Gap; 2]?, after: [Gap; 2]? }
+pub data Spelling { is_upper: Bool, before: [Gap; 2]?, between: [Gap; 2]?, after: [Gap; 2]? }
+
+pub fn Spelling.name(self, first: Str, second: Str) -> Text {
+  name = "{padding(@before)}{first} {padding(@between)}{second}{padding(@after)}"
+  if @is_upper { unicode.upper(name) } else { name }
+}
 
 fn Spelling.of(self, first: Str, second: Str) -> Details {
-  name = "{padding(@before)}{first} {padding(@between)}{second}{padding(@after)}"
-  Details { name: if @is_upper { unicode.upper(name) } else { name }, margin: 5 }
+  Details { name: @name(first, second), margin: 5 }
 }
 
 fn padding(gaps: [Gap; 2]?) -> Text { (gaps else return "").map(it => it.text).join("") }

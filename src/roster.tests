@@ -1,8 +1,9 @@
 import test_tabs { css }
 import server/scenarios { TestClient, anonymous, as_user, becomes_true, checkpoint }
 import ./account { joined, mailed_code }
+import ./kinds { Spelling }
 import ./main { play }
-import ./people { invited }
+import ./people { id_of, invited }
 import ./yard { open_yard }
 
 with scenarios
@@ -59,5 +60,27 @@ test "two trainees with one name are told apart by their addresses" with test_ta
       yard.ruth.open_tab("/trainees").texts(css("td")).chunks(8).map(row => row[..2].join(": "))
     expect rows
       == ["Ann: 0 of 6", "tom hill hill@example.com: 0 of 6", "Tom Hill tom@example.com: 1 of 6"]
+  })
+}
+
+type Surname = hill | dale | moor
+
+test "a row has an address exactly when another row's name reads the same" (
+  people: [(Surname, Spelling); 4],
+) with test_tabs {
+  set_time_limit(5m)
+  play(() => {
+    ruth = open_yard().ruth
+    for i, (surname, spelling) in people {
+      _ = joined_as(spelling.name("Tom", surname.name), "tom{i}")
+    }
+
+    // The last of them has left, so their name clashes with nobody's.
+    ruth.send(Server.people.set_disabled(id_of(ruth, "tom3"), true))
+    table = ruth.open_tab("/trainees").texts(css("td")).join(" ")
+    for i, (surname, _) in people {
+      has_namesake = i < 3 and people[..3].count(it => it.0 == surname) > 1
+      expect table.contains("tom{i}@example.com") == has_namesake
+    }
   })
 }
