@@ -21,14 +21,13 @@ The brief leaves these open. Each says what the app does today. Settle the first
   Every estimate is judged by today's percentage and the lot's corrected reading, so changing either
   can give or take away a sign-off, and changing it back undoes that. A trainee who has been
   promoted can change it too, even where that gives them a sign-off.
-- **Who may join, and under what name?** Anyone who has an email address, under any name. Two people
-  can share one, and only the People screen tells them apart. Joining could be by invitation only.
 
 ## Rules that always hold
 Who may do what:
-- A **visitor** can only sign in or join. Whoever joins is a trainee.
+- A **visitor** can only sign in or join. Anyone who has an email address may join, under any name,
+  and is then a trainee.
 - A **trainee** sees the sales, their lots and the scale readings, and enters their own estimates.
-  They see their own errors and sign-offs, and nobody else's.
+  They see their own errors and sign-offs, and nobody else's. They're never sent another's address.
 - An **auctioneer** sets up kinds and sales, lists lots, closes them and types in readings. They see
   who has estimated a lot, and every trainee's errors and sign-offs. They don't estimate.
 - An **admin** is an auctioneer who can also give out roles.
@@ -73,3 +72,5 @@ Sign-offs:
 - With a sign-off, a trainee is "still up to the standard" if eight of their latest ten are close,
   and has "slipped" if three are misses. Otherwise it's too soon to say, until more are weighed.
 - The table of trainees leaves out anyone who is disabled, promoted or yet to accept an invitation.
+  Where names in it read the same, whatever their capitals, extra spaces or invisible characters,
+  each has its email address too.

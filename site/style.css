@@ -51,6 +51,7 @@ h2 { font-family: var(--font-heading); font-size: 1.3rem }
 .score { margin: 0; color: var(--muted-foreground) }
 .score strong { color: var(--foreground) }
 
+.roster .email { display: block; font-weight: normal; white-space: normal; overflow-wrap: anywhere }
 .standing-cell { display: inline-grid; justify-items: start; gap: 0.1rem; padding-block: 0.25rem; color: inherit; text-decoration: none }
 .standing-cell:hover { text-decoration: underline }
 .standing-cell small { color: var(--side); font-weight: 600 }

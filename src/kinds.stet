@@ -1,8 +1,8 @@
 // The kinds of animal that the yard sells, and how close an estimate has to be for each.
 import calls { Edit, Seen }
-import unicode
 import server/backend { Staff, Tx }
 import ../share/measures { Margin, usual_margin }
+import ./names { as_read }
 import ./state { KindName, State }
 
 pub data Details { name: KindName, margin: Margin }
@@ -73,14 +73,4 @@ fn id_named(db: State, name: Str) -> Text? {
   }
 
   none
-}
-
-// Capitals, extra spaces and invisible characters don't make a name different.
-fn as_read(name: Str) -> Text {
-  var visible = ""
-  for character in name.chars {
-    if not unicode.is_default_ignorable(character) { visible.push_char(character) }
-  }
-
-  unicode.name_key(unicode.words(visible).join(" "))
 }

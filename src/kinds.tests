@@ -1,4 +1,5 @@
 import test_tabs { css }
+import unicode
 import server/scenarios
 import ./account { joined, signed_in }
 import ./main { play }
@@ -86,11 +87,11 @@ test "a doubled space doesn't make a second kind with the same name" {
 }
 
 pub table Gap | text: Str {
-  space      | " "
-  tab        | "\t"
-  no_break   | "\u{a0}"
-  zero_width | "\u{200b}"
-  direction  | "\u{200e}"
+  space       | " "
+  tab         | "\t"
+  no_break    | "\u{a0}"
+  zero_width  | "\u{200b}"
+  direction   | "\u{200e}"
 }
 
 // What a slip of the thumb, or a paste from a catalog, can do to a name.

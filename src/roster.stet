@@ -3,12 +3,19 @@ import fields
 import server/backend { Staff, User }
 import server/http
 import ./account
+import ./names
 import ./progress { Standing }
 import ./roles
 import ./state { database, State }
 
 // `standings` has one for each of the yard's kinds, in the same order for everyone.
-pub data Trainee { key id: Text, name: Text, sign_off_count: Int, standings: List<Standing> }
+pub data Trainee {
+  key id: Text,
+  name: Text,
+  email: Text? = none,  // Only if another trainee's name reads the same.
+  sign_off_count: Int,
+  standings: List<Standing>,
+}
 
 pub Trainee is fields.Fields
 
@@ -16,7 +23,18 @@ pub Trainee is fields.Fields
 export query list(staff: Staff, request: http.Request) -> List<Trainee> {
   members = database.members().list().items
   current = members.filter(it => not (roles.is_auctioneer(it.role) or it.disabled or it.invited))
-  database.read(request, db => current.map(member => trainee(db, User.of_staff(staff), member.id)))
+  database.read(request, db => {
+    var name_counts = Map<Text, Int>()
+    for member in current {
+      name_counts.get_or_insert(names.as_read(account.name_of(db, member.id)), 0) += 1
+    }
+
+    current.map(member => {
+      var row = trainee(db, User.of_staff(staff), member.id)
+      if name_counts.get(names.as_read(row.name)) != 1 { row.email = member.name }
+      row
+    })
+  })
 }
 
 pub fn trainee(db: State, user: User, id: Str) -> Trainee {

@@ -53,13 +53,20 @@ fn joined_as(name: Str, mailbox: Str) -> TestClient {
 
 test "two trainees with one name are told apart by their addresses" with test_tabs {
   play(() => {
-    (yard, _) = (open_yard(), joined_as("Ann", "ann"))
+    (yard, ann) = (open_yard(), joined_as("Ann", "ann"))
     (tom, _) = (joined_as("Tom Hill", "tom"), joined_as("tom  hill", "hill"))
     _ = yard.run(tom, "Calves", List.filled(10, 100))
     rows =
       yard.ruth.open_tab("/trainees").texts(css("td")).chunks(8).map(row => row[..2].join(": "))
     expect rows
       == ["Ann: 0 of 6", "tom hill hill@example.com: 0 of 6", "Tom Hill tom@example.com: 1 of 6"]
+
+    for trainee in [ann, tom] {
+      expect trainee.send(Server.roster.list()) fails e and e.kind is :forbidden
+      id = trainee.send(Server.account.my_id())
+      expect not trainee.post_call(Server.progress.report(id)).contains("@")
+      expect not trainee.post_call(Server.progress.record(id, yard.kind("Calves").id)).contains("@")
+    }
   })
 }
 

@@ -26,7 +26,7 @@ view RosterScreen() at "/trainees" in Shell {
     <data_table.Table table={@table} label="Trainees" class="roster">
       view cell(trainee, field) {
         match field {
-          "name" => <a href="/trainees/{trainee.id}">{trainee.name}</a>
+          "name" => <TraineeName trainee={trainee}/>
           "sign_off_count" => "{trainee.sign_off_count} of {trainee.standings.size}"
           else => if trainee.standings.first_where(it => it.kind_id == field) is some(standing) {
             <StandingCell trainee_id={trainee.id} standing={standing}/>
@@ -50,6 +50,11 @@ fn columns_for(trainees: [Trainee]) -> List<Column> {
   }
 
   columns
+}
+
+view TraineeName(trainee: Trainee) {
+  <a href="/trainees/{trainee.id}">{trainee.name}</a>
+  if trainee.email is some(email) { <small class="email muted">{email}</small> }
 }
 
 view StandingCell(trainee_id: Str, standing: Standing) {
