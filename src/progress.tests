@@ -9,7 +9,7 @@ import ./yard { Yard, guess, open_yard }
 
 with scenarios
 
-fn standing_of(trainee: TestClient, kind: Str) -> Standing {
+pub fn standing_of(trainee: TestClient, kind: Str) -> Standing {
   all = trainee.send(Server.progress.report(trainee.send(Server.account.my_id()))).standings
   copy all.first_where(it => it.kind == kind) else panic("there's no such kind")
 }
