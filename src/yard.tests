@@ -71,6 +71,12 @@ pub fn Yard.correct(self, lot: Listing, was: Weight, weight: Weight) {
   _ = @ruth.send(Server.scale.correct(lot.id, Edit.of(was, weight)))
 }
 
+pub fn Yard.move(self, lot: Listing, kind: Str) {
+  was = @ruth.send(Server.board.sheet(lot.id)).details
+  change = Edit.of(was, lots.Details { ..was, kind_id: @kind(kind).id })
+  _ = @ruth.send(Server.lots.update(lot.id, change))
+}
+
 // Takes a lot through the ring for each of a trainee's estimates. Every one weighs 100 kg, so an
 // estimate of 104 is 4% heavy.
 pub fn Yard.run(self, trainee: TestClient, kind: Str, estimates: [Int]) -> List<Listing> {
