@@ -1,26 +1,7 @@
 # Notes
 
 ## Open questions
-The brief leaves these open. Each says what the app does today. Settle the first before a release.
-
-- **May a sign-off first appear when the latest ten are poor?** Today it can, since any ten in a row
-  will do. Loosening a percentage, or weighing, correcting, withdrawing or moving an old lot, can
-  sign off someone who has missed all of their latest ten. It's dated by the old sale, and the app
-  says that form has slipped. The alternatives are to go only by the latest ten, so that sign-offs
-  lapse, or to save a sign-off at the moment that the latest ten pass, so that it outlasts a
-  mistyped reading or percentage unless an auctioneer can revoke it.
-- **Private from whom?** Other trainees never see an estimate. Auctioneers see it only once the lot
-  has been weighed, so that it can't sway the first reading and they can still coach from it. They
-  can correct the reading after that, and the only check is that everyone sees what was first typed.
-- **Can someone be signed off with fewer than ten estimates?** No. Eight out of eight isn't enough.
-- **Which are the latest ten?** They go in the order that their lots closed, whatever order the
-  readings were typed in. A withdrawn lot is left out. A closed lot that has no reading yet keeps its
-  place, and holds up any sign-off that would include it.
-- **Does a sign-off lapse?** Not through later misses. The app says when recent form has slipped.
-- **Who sets the percentage, and does a change reach back?** An auctioneer sets it for each kind.
-  Every estimate is judged by today's percentage and the lot's corrected reading, so changing either
-  can give or take away a sign-off, and changing it back undoes that. A trainee who has been
-  promoted can change it too, even where that gives them a sign-off.
+None. The owner has settled them, and the answers are among the rules below.
 
 ## Rules that always hold
 Who may do what:
@@ -43,12 +24,30 @@ Estimates:
 - A lot that has an estimate is never deleted, and a lot never changes its number or its sale.
 
 Sign-offs:
-- I'm signed off on a kind when some ten of my estimates for it in a row have all been weighed, and
-  eight are within today's percentage of the true weight, and never otherwise.
+- I'm only ever given a sign-off at a moment when eight of my deciding ten are within the set
+  percentage.
+- I lose it only if fewer than eight of its own ten still stand.
+- Nothing about a sign-off lets anyone learn an estimate that they couldn't see before.
 - Exactly on the percentage counts as within it.
-- A later miss doesn't take a sign-off away.
 
 ## Other rules
+Sign-offs:
+- **The deciding ten** are a trainee's latest ten for the kind, in the order that their lots closed,
+  ending at their newest weighed lot. Withdrawn lots are left out. They pass if there are ten, and
+  eight are weighed and within today's percentage. A waiting lot among them isn't close.
+- **Earning it.** Whenever a closed lot that they estimated is weighed, corrected, withdrawn, or moved
+  into or out of the kind, a trainee who then isn't signed off on it becomes so if the deciding ten
+  pass. Nothing else gives one: not a new percentage, a new description, a reading that's saved
+  unchanged, or anything that's done to an open or withdrawn lot.
+- **Keeping it.** It remembers its ten lots and the percentage that it was earned at, and is dated by
+  the sale of the last of them. Later misses and changes of percentage don't take it away.
+- **Mistaken evidence.** While fewer than eight of its ten are weighed lots of that kind, within its
+  own percentage, the trainee isn't signed off. It returns if that's put right, unless a new one has
+  been earned, which replaces it.
+- An auctioneer sets each kind's percentage, even one who was a trainee. Scores, charts and leans go
+  by today's percentage and each lot's corrected reading.
+
+The rest:
 - A lot stays open until an auctioneer closes it, even after its sale's day. That sale stays at the
   top of the list, with a warning, until every lot is weighed or withdrawn.
 - A trainee can change an estimate while its lot is open, or take it back by saving a blank. A lot
@@ -61,8 +60,7 @@ Sign-offs:
 - A lot can be removed only while it's open and has no estimates. Any other can be withdrawn, which
   is final, seals its estimates from auctioneers, and can give or take away a sign-off.
 - If a lot's kind is changed, its estimates count toward the new kind.
-- A corrected reading shows everyone what was first typed.
-- A sign-off is dated by the sale of the last of its ten lots.
+- An auctioneer may correct a reading after seeing its estimates. Everyone sees what was first typed.
 - Errors are rounded to the nearest tenth of a percent, except that a miss is never rounded onto the
   set percentage: 5.04% against 5% shows as 5.1%.
 - A trainee "guesses heavy" on a kind if at least five of their latest ten are weighed, at least 70%

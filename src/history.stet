@@ -84,6 +84,14 @@ fn grouped(take all: List<(Text, Trial)>) -> Map<Text, List<Trial>> {
   trials
 }
 
+// Gives a kind's lots that are closed or weighed, in the order that they closed.
+pub fn sold_of_kind(
+  all: store.Table<Text, Lot, store.InMemory, state.LotIndexes>,
+  kind_id: Str,
+) -> List<(Text, Lot)> {
+  counted_lots(all, all.all_with_key(it => it.kind, kind_id).keys())
+}
+
 // Gives those of the lots that are closed or weighed, in the order that they closed.
 fn counted_lots(
   all: store.Table<Text, Lot, store.InMemory, state.LotIndexes>,

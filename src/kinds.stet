@@ -35,7 +35,8 @@ export mutation add_usual(_: Staff, edit db: State, edit tx: Tx) {
 }
 
 export mutation update(_: Staff, edit db: State, id: Text, change: Edit<Details>) -> Details {
-  // Sign-offs go by the percentage, so the one that was sent is saved, and for this kind alone.
+  // Scores and new sign-offs go by the percentage, so the one that was sent is saved, and for this
+  // kind alone.
   claim if succeeds {
     (old db).kinds.row(id) is some(was)
       and result == change.over(Details { name: was.name, margin: was.margin })

@@ -6,6 +6,7 @@ import ./access
 import ./kinds
 import ./marking { Mark }
 import ./sales
+import ./sign_off
 import ./state { Lot, LotNumber, Note, Stage, State }
 
 // What tells a lot from the others in the pens.
@@ -64,7 +65,7 @@ export mutation add(_: Staff, edit db: State, edit tx: Tx, sale_id: Text, run: R
 }
 
 export mutation update(
-  _: Staff,
+  staff: Staff,
   edit db: State,
   edit tx: Tx,
   id: Text,
@@ -86,6 +87,7 @@ export mutation update(
   }
 
   db.lots.put(id, Lot { ..lot, kind_id: wanted.kind_id, note: wanted.note })
+  sign_off.review(edit db, staff, id, lot)
   wanted
 }
 

@@ -1,19 +1,16 @@
 // Where a trainee stands on each kind. They may see their own, and an auctioneer may see anyone's.
 import calls
 import fields
-import time
 import server/backend { User }
 import ../share/measures { Margin }
-import ../share/standard { run_length }
-import ./access
+import ../share/standard { pass_mark, run_length }
 import ./history { Trial }
 import ./kinds
 import ./lean { Lean }
-import ./sign_off
+import ./marking { Mark }
+import ./sign_off { SignOff }
+import ./sign_off_rules
 import ./state { Kind, State }
-
-// `made` is how many estimates it took, and the rest is about the last of those.
-pub data SignOff { made: Size, sale_id: Text, day: time.Date }
 
 pub data Standing {
   key kind_id: Text,
@@ -26,7 +23,6 @@ pub data Standing {
   sign_off: SignOff?,
 }
 
-pub SignOff is fields.Fields
 pub Standing is fields.Fields
 
 pub data Report { name: Text, is_mine: Bool, standings: List<Standing> }
@@ -51,7 +47,8 @@ export query record(user: User, db: State, trainee_id: Text, kind_id: Text) -> R
 
   trials = history.by_kind(db, user, trainee_id).get(kind_id) else []
   kind = kinds.find(db, kind_id)
-  Record { name: name_of(db, trainee_id), standing: standing(kind_id, kind, trials), trials }
+  held = sign_off.held(db, user, trainee_id, kind_id)
+  Record { name: name_of(db, trainee_id), standing: standing(kind_id, kind, trials, held), trials }
 }
 
 // Names the kinds that the caller was signed off on at this sale.
@@ -78,35 +75,49 @@ pub fn standings(db: State, user: User, trainee_id: Str) -> List<Standing> {
   claim if succeeds { are_true_standings(db, trainee_id, result) }
 
   trials = history.by_kind(db, user, trainee_id)
-  all = db.kinds.all().to_list().map(((id, kind)) => standing(id, kind, trials.get(id) else []))
+  all = db.kinds.all().to_list().map(((id, kind)) => {
+    standing(id, kind, trials.get(id) else [], sign_off.held(db, user, trainee_id, id))
+  })
+
   prove every it in all { rests_on(db, trainee_id, it, trials.get(it.kind_id) else []) }
   all
 }
 
-fn standing(kind_id: Str, kind: Kind, trials: [Trial]) -> Standing {
+fn standing(kind_id: Str, kind: Kind, trials: [Trial], held: SignOff?) -> Standing {
   claim (result.kind_id, result.kind, result.margin) == (kind_id, kind.name, kind.margin)
-  claim sums_up(result, trials)
+  claim sums_up(result, trials) and result.sign_off == held
 
   marks = trials.map(trial => trial.mark)
   first_of_latest = max(0, trials.size - run_length)
-
-  // `passes` says of trials what sign_off's claims say of their marks.
-  prove every made in 10..=trials.size {
-    passes(trials[made - 10..made]) == sign_off.met_standard(marks, made)
-  }
-
   Standing {
     kind_id,
     kind: kind.name,
     margin: kind.margin,
     latest: trials[first_of_latest..],
-    close_count: sign_off.count_close(marks[first_of_latest..]),
-    to_go: sign_off.close_ones_to_go(marks),
+    close_count: count_close(marks[first_of_latest..]),
+    to_go: close_ones_to_go(marks),
     lean: lean.of(trials[first_of_latest..].filter_map(it => it.mark?.error)),
-    sign_off: sign_off.earned_after(marks).map(made => {
-      SignOff { made, sale_id: trials[made - 1].sale_id, day: trials[made - 1].day }
-    }),
+    sign_off: held,
   }
+}
+
+fn count_close(marks: [Mark?]) -> Size {
+  claim result == marks.count(it => it?.is_close == true)
+
+  marks.count(it => it is some(mark) and mark.is_close)
+}
+
+// Returns how many more close estimates in a row would meet the standard, even if every lot that's
+// waiting turns out to be a miss.
+fn close_ones_to_go(marks: [Mark?]) -> Int {
+  for more in 0..run_length {
+    kept = run_length - more
+    if kept <= marks.size and count_close(marks[marks.size - kept..]) + more >= pass_mark {
+      return more
+    }
+  }
+
+  run_length
 }
 
 // There's one for each kind, and each rests on the trainee's whole record on that kind.
@@ -121,52 +132,24 @@ spec fn rests_on(db: State, trainee_id: Str, shown: Standing, trials: [Trial]) -
   (shown.kind, shown.margin) == (kind.name, kind.margin)
     and history.is_record(db, trainee_id, shown.kind_id, trials)
     and sums_up(shown, trials)
+    and sign_off.is_true(db, trainee_id, shown.kind_id, shown.sign_off)
 }
 
-// The score and the lean go by the latest ten trials, and the sign-off by all of them.
+// The score and the lean go by the latest ten trials.
 spec fn sums_up(shown: Standing, trials: [Trial]) -> Bool {
   latest = if trials.size > 10 { trials[trials.size - 10..] } else { trials }
   shown.latest == latest
     and shown.close_count == latest.count(it => it.mark?.is_close == true)
     and shown.lean == lean.of(latest.filter_map(it => it.mark?.error))
-    and is_earned(shown.sign_off, trials)
 }
 
-// A sign-off is given for the first ten in a row that pass, and is dated by the last of those.
-spec fn is_earned(shown: SignOff?, trials: [Trial]) -> Bool {
-  earned = shown else return every made in 10..=trials.size { not passes(trials[made - 10..made]) }
-  10 <= earned.made <= trials.size
-    and passes(trials[earned.made - 10..earned.made])
-    and (earned.sale_id, earned.day)
-      == (trials[earned.made - 1].sale_id, trials[earned.made - 1].day)
-    and every made in 10..earned.made { not passes(trials[made - 10..made]) }
-}
-
-spec fn passes(ten: [Trial]) -> Bool {
-  ten.all(it => it.mark is not none) and ten.count(it => it.mark?.is_close == true) >= 8
-}
-
-// No yard is told to trust someone who hasn't judged eight of that kind well.
+// No yard is told to trust someone who hasn't judged eight different lots of that kind well.
 pub proof fn sign_offs_are_deserved(db: State, trainee_id: Str, shown: Standing, trials: [Trial]) {
   require rests_on(db, trainee_id, shown, trials)
-  claim if shown.sign_off is not none {
-    trials.count(it => judged_well(db, trainee_id, shown.kind_id, it.lot_id)) >= 8
+  claim if shown.sign_off is some(held) {
+    held.lot_ids.all_distinct(id => id)
+      and held.lot_ids.count(id => {
+        sign_off_rules.judged_well(db, trainee_id, shown.kind_id, held.margin, id)
+      }) >= 8
   }
-
-  prove every it in trials {
-    if it.mark?.is_close == true { judged_well(db, trainee_id, shown.kind_id, it.lot_id) }
-  }
-
-  prove if shown.sign_off is not none { trials.count(it => it.mark?.is_close == true) >= 8 }
-}
-
-// This goes straight to the saved rows, and not by way of a mark.
-spec fn judged_well(db: State, trainee_id: Str, kind_id: Str, lot_id: Str) -> Bool {
-  lot = db.lots.row(lot_id) else return false
-  kind = db.kinds.row(kind_id) else return false
-  estimate = access.saved_estimate(db, trainee_id, lot_id) else return false
-  :weighed(reading) = lot.stage else return false
-  lot.kind_id == kind_id
-    and (estimate.units - reading.weight.units).abs() * 1000
-      <= kind.margin.units * reading.weight.units
 }

@@ -2,6 +2,7 @@ import test_tabs { BrowserTab, css, role }
 import server/scenarios { TestClient, becomes_true }
 import ../share/measures { Unit, Weight }
 import ./account { joined }
+import ./carry_over { Outcome, mark_for, marks_of }
 import ./main { play }
 import ./people { invited }
 import ./sales { on_day }
@@ -105,11 +106,12 @@ test "a lot that's open, withdrawn or wasn't estimated isn't one of the ten" {
     expect standing_of(ann, "Ewes").latest.map(it => it.number) == [1, 2, 3, 4, 6, 7, 8, 9, 10]
     expect standing_of(ann, "Ewes").sign_off is none
     _ = yard.run(ann, "Ewes", [100])
-    expect standing_of(ann, "Ewes").sign_off?.made == 10
+    earned_by = standing_of(ann, "Ewes").sign_off?.lot_ids
+    expect earned_by == standing_of(ann, "Ewes").latest.map(it => it.lot_id)
   })
 }
 
-test "a sign-off follows a corrected reading or percentage, in both directions" {
+test "a sign-off follows a corrected reading in both directions, but not a percentage" {
   play(() => {
     (yard, ann) = (open_yard(), joined("ann"))
     listed = yard.run(ann, "Ewes", [120, 120, 104] + List.filled(7, 100))
@@ -120,9 +122,9 @@ test "a sign-off follows a corrected reading or percentage, in both directions" 
     yard.set_margin("Cows", 3)
     expect standing_of(ann, "Ewes").sign_off is not none
     yard.set_margin("Ewes", 3)
-    expect standing_of(ann, "Ewes").sign_off is none
+    expect standing_of(ann, "Ewes").sign_off?.margin == 5
     yard.set_margin("Ewes", 4)
-    expect standing_of(ann, "Ewes").sign_off is not none
+    expect standing_of(ann, "Ewes").sign_off?.margin == 5
   })
 }
 
@@ -309,4 +311,21 @@ test "a wild guess is drawn at the end of the chart, and said to be off it" with
     expect place_of(tab, role(:img, "Lot 2, Mar 1: 10% heavy")).starts_with("left: 62.5%")
     expect tab.is_visible("Off the chart")
   })
+}
+
+test "the count to go is the fewest close estimates that would do it" (outcomes: List<Outcome>) {
+  at_worst = outcomes.map(it => mark_for(if it is :waiting { :missed } else { it }))
+  to_go = close_ones_to_go(outcomes.map(mark_for))
+  for more in 0..=to_go {
+    marks = at_worst + marks_of("+".repeat(more))
+    expect (carry_over.earned_after(marks[max(0, marks.size - 10)..]) is not none)
+      == (more == to_go)
+  }
+}
+
+test "the count to go allows for old estimates dropping out" {
+  expect close_ones_to_go(marks_of("")) == 10 and close_ones_to_go(marks_of("---")) == 8
+  expect close_ones_to_go(marks_of("---+++++++")) == 1
+  expect close_ones_to_go(marks_of("+++++++---")) == 8
+  expect close_ones_to_go(marks_of("+++++++++?")) == 0
 }

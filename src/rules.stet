@@ -12,7 +12,7 @@ pub State is saved_state.Stored {
 
   fn rules(before: State, after: State, edit tx: saved_state.Tx) {
     // A new table won't compile until it's listed here.
-    State { names, kinds, sales, lots, closings, estimates } = after
+    State { names, kinds, sales, lots, closings, estimates, sign_offs } = after
     is_auctioneer = roles.is_auctioneer(tx.role)
 
     only_own_name = names.all_changes(before.names, (member_id, _, _) => member_id == tx.user_id)
@@ -25,6 +25,11 @@ pub State is saved_state.Stored {
     kept_yard =
       tx.keeps_rule("only an auctioneer can run the yard", is_auctioneer or leaves_the_yard)
     proved require kept_yard
+
+    leaves_sign_offs = sign_offs.all_changes(before.sign_offs, (_, _, _) => false)
+    kept_signers =
+      tx.keeps_rule("only an auctioneer changes a sign-off", is_auctioneer or leaves_sign_offs)
+    proved require kept_signers
 
     same_units = sales.all_changes(before.sales, (_, was, now) => keeps_unit(was, now))
     kept_units = tx.keeps_rule("a sale keeps its unit", same_units)

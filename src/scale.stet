@@ -4,6 +4,7 @@ import server/backend { Staff, Tx }
 import ../share/measures { Weight }
 import ./access
 import ./lots { Entry }
+import ./sign_off
 import ./state { Lot, Reading, Stage, State }
 
 export mutation close(_: Staff, edit db: State, seen: Seen<Entry>) {
@@ -19,7 +20,13 @@ export mutation close(_: Staff, edit db: State, seen: Seen<Entry>) {
   db.lots.put(id, Lot { ..lot, stage: :closed, turn: db.closings })
 }
 
-export mutation weigh(_: Staff, edit db: State, edit tx: Tx, seen: Seen<Entry>, weight: Weight) {
+export mutation weigh(
+  staff: Staff,
+  edit db: State,
+  edit tx: Tx,
+  seen: Seen<Entry>,
+  weight: Weight,
+) {
   claim succeeds
     == (is_current(old db, seen)
       and seen.value.stage is :closed
@@ -39,10 +46,11 @@ export mutation weigh(_: Staff, edit db: State, edit tx: Tx, seen: Seen<Entry>, 
   }
 
   db.lots.put(id, Lot { ..lot, stage: :weighed(Reading { weight }) })
+  sign_off.review(edit db, staff, id, lot)
 }
 
 export mutation correct(
-  _: Staff,
+  staff: Staff,
   edit db: State,
   edit tx: Tx,
   id: Text,
@@ -67,11 +75,12 @@ export mutation correct(
   first = was.first_typed else was.weight
   reading = Reading { weight, first_typed: if first == weight { none } else { first } }
   db.lots.put(id, Lot { ..lot, stage: :weighed(reading) })
+  sign_off.review(edit db, staff, id, lot)
   weight
 }
 
 // For a lot that never reached the scale, or whose true weight can't be known.
-export mutation withdraw(_: Staff, edit db: State, edit tx: Tx, seen: Seen<Entry>) {
+export mutation withdraw(staff: Staff, edit db: State, edit tx: Tx, seen: Seen<Entry>) {
   claim succeeds
     == (is_current(old db, seen)
       and (old db).estimates.row(((old tx).user_id, seen.value.listing.id)) is none)
@@ -82,6 +91,7 @@ export mutation withdraw(_: Staff, edit db: State, edit tx: Tx, seen: Seen<Entry
   access.check_not_own_work(db, tx.user_id, id, "withdraw it")
   seen.check_unchanged(lots.entry(db, id, lot))
   db.lots.put(id, Lot { ..lot, stage: :withdrawn })
+  sign_off.review(edit db, staff, id, lot)
 }
 
 // Whether the auctioneer's screen shows the lot as it is now.

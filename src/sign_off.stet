@@ -1,62 +1,102 @@
-// When a trainee is signed off on a kind.
-//
-// A sign-off isn't saved. It's worked out from the marks each time, so it can't disagree with them,
-// and mending a mistyped reading or percentage mends it too.
-//
-// Each function takes the marks for one trainee's estimates of one kind, in the order that their
-// lots closed. A lot that's still waiting for its reading has none.
+// How a trainee earns a sign-off on a kind, and keeps it. sign_off_rules.stet says what must hold.
+import fields
+import time
+import server/backend { Staff, User }
+import ../share/measures { Margin }
 import ../share/standard { pass_mark, run_length }
-import ./marking { Mark }
+import ./access
+import ./history
+import ./marking
+import ./sign_off_rules as rules
+import ./state { Lot, State }
 
-// Returns how many estimates the trainee had made when they first met the standard, if they have.
-pub fn earned_after(marks: [Mark?]) -> Size? {
-  claim if result is some(made) { met_standard(marks, made) }
-  claim every made in 0..=marks.size {
-    if met_standard(marks, made) { result is some(first) and first <= made }
-  }
+// It's dated by the sale of the last of its lots.
+pub data SignOff { lot_ids: List<Text>, margin: Margin, sale_id: Text, day: time.Date }
 
-  // Nobody is signed off on a short record, or on ten that have three misses or unknowns in them.
-  claim if result is some(made) {
-    10 <= made <= marks.size and marks[made - 10..made].count(it => it?.is_close != true) < 3
-  }
+pub SignOff is fields.Fields
 
-  for made in run_length..=marks.size {
-    latest = marks[made - run_length..made]
-    if latest.all(it => it is not none) and count_close(latest) >= pass_mark { return made }
-  }
+// Returns the trainee's sign-off on a kind, for as long as eight of its ten still stand.
+pub fn held(db: State, user: User, trainee_id: Str, kind_id: Str) -> SignOff? {
+  claim if trainee_id == user.id or user.role >= 1 { is_true(db, trainee_id, kind_id, result) }
 
-  none
+  saved = try db.sign_offs.get((trainee_id, kind_id))
+  if not stands(db, user, trainee_id, kind_id, saved) { return none }
+  last = db.lots.get(saved.lot_ids[run_length - 1]) else panic("a lot that has closed is kept")
+  sale = db.sales.get(last.sale_id) else panic("a lot's sale exists")
+  SignOff { lot_ids: saved.lot_ids, margin: saved.margin, sale_id: last.sale_id, day: sale.day }
 }
 
-// The brief's rule, as it stood when the trainee had `made` that many estimates: the latest ten all
-// have a true weight, and eight of them are close to it.
-pub spec fn met_standard(marks: [Mark?], made: Int) -> Bool {
-  10 <= made <= marks.size
-    and marks[made - 10..made].all(it => it is not none)
-    and marks[made - 10..made].count(it => it?.is_close == true) >= 8
+// Whether this is what to show: the saved sign-off if it stands, and otherwise nothing.
+pub spec fn is_true(db: State, trainee_id: Str, kind_id: Str, shown: SignOff?) -> Bool {
+  given = shown else return not rules.is_signed_off(db, trainee_id, kind_id)
+  saved = db.sign_offs.row((trainee_id, kind_id)) else return false
+  rules.is_signed_off(db, trainee_id, kind_id)
+    and (given.lot_ids, given.margin) == (saved.lot_ids, saved.margin)
+    and db.lots.row(saved.lot_ids[9])?.sale_id == given.sale_id
+    and db.sales.row(given.sale_id)?.day == given.day
 }
 
-// However a trainee's later estimates turn out, they keep a sign-off and its place in their record.
-pub proof fn later_marks_keep_a_sign_off(marks: [Mark?], made: Size) {
-  require made <= marks.size
-  claim if earned_after(marks[..made]) is some(earned) { earned_after(marks) == earned }
+fn stands(db: State, user: User, trainee_id: Str, kind_id: Str, it: state.SignOff) -> Bool {
+  it.lot_ids.count(lot_id => is_close(db, user, trainee_id, kind_id, it.margin, lot_id))
+    >= pass_mark
 }
 
-pub fn count_close(marks: [Mark?]) -> Size {
-  claim result == marks.count(it => it?.is_close == true)
-
-  marks.count(it => it is some(mark) and mark.is_close)
+// Only a weighed lot can be close, so no sign-off depends on an estimate that's sealed.
+fn is_close(
+  db: State,
+  user: User,
+  trainee_id: Str,
+  kind_id: Str,
+  margin: Margin,
+  lot_id: Str,
+) -> Bool {
+  lot = db.lots.get(lot_id) else return false
+  :weighed(reading) = lot.stage else return false
+  estimate = access.estimate(db, user, trainee_id, lot_id) else return false
+  lot.kind_id == kind_id and marking.mark(estimate, reading.weight, margin).is_close
 }
 
-// Returns how many more close estimates in a row would meet the standard, even if every lot that's
-// waiting turns out to be a miss.
-pub fn close_ones_to_go(marks: [Mark?]) -> Int {
-  for more in 0..run_length {
-    kept = run_length - more
-    if kept <= marks.size and count_close(marks[marks.size - kept..]) + more >= pass_mark {
-      return more
+// Gives the sign-offs that a change to a lot has earned. Call it once the lot has been saved.
+pub fn review(edit db: State, staff: Staff, lot_id: Str, was: Lot) {
+  now = db.lots.get(lot_id) else panic("the lot has just been saved")
+  if was.stage is :open | :withdrawn { return }
+  if now.stage == was.stage and now.kind_id == was.kind_id { return }
+
+  user = User.of_staff(staff)
+  trainee_ids = access.estimators(db, user, lot_id)
+  review_kind(edit db, user, trainee_ids, was.kind_id)
+  if now.kind_id != was.kind_id { review_kind(edit db, user, trainee_ids, now.kind_id) }
+}
+
+fn review_kind(edit db: State, user: User, trainee_ids: [Text], kind_id: Str) {
+  sold = history.sold_of_kind(db.lots, kind_id)
+  for trainee_id in trainee_ids {
+    if earned(db, user, trainee_id, kind_id, sold) is some(it) {
+      db.sign_offs.put((trainee_id, kind_id), it)
     }
   }
+}
 
-  run_length
+// Returns a new sign-off if the trainee has none that stands, and their deciding ten pass.
+fn earned(
+  db: State,
+  user: User,
+  trainee_id: Str,
+  kind_id: Str,
+  sold: [(Text, Lot)],
+) -> state.SignOff? {
+  saved = db.sign_offs.get((trainee_id, kind_id))
+  if saved is some(it) and stands(db, user, trainee_id, kind_id, it) { return none }
+
+  lot_ids = deciding_ten(sold.filter(((id, _)) => db.estimates.has((trainee_id, id))))
+  if lot_ids.size < run_length { return none }
+  kind = db.kinds.get(kind_id) else panic("a lot's kind exists")
+  proposed = state.SignOff { lot_ids, margin: kind.margin }
+  if stands(db, user, trainee_id, kind_id, proposed) { proposed } else { none }
+}
+
+// They end at the newest lot that has been weighed. A short record has fewer than ten.
+fn deciding_ten(record: [(Text, Lot)]) -> List<Text> {
+  newest = record.find_last_where(((_, lot)) => lot.stage is :weighed(_)) else return []
+  record[max(0, newest + 1 - run_length)..newest + 1].map(((id, _)) => id)
 }

@@ -121,7 +121,9 @@ test "a sign-off comes and goes just when the rules say" (seed: u16) {
       }
 
       for i, name in kind_names {
-        expect (standing_of(ann, name).sign_off is none) == (model.sign_off(i) is none)
+        (shown, expected) = (standing_of(ann, name).sign_off, model.sign_off(i))
+        expect shown?.lot_ids == expected.map(it => it.ten.map(at => model.lots[at].listing.id))
+        expect shown?.margin.units == expected.map(it => it.margin * 10)
       }
     }
   })

@@ -68,6 +68,16 @@ pub EstimateIndexes is store.Indexes<(Text, Text), Private<Estimate>> {
   fn add_keys(edit self, key: (Text, Text), _estimate: Private<Estimate>) { @lot.add(key.1) }
 }
 
+// In the order that they closed.
+pub type TenLots = List<Text>
+  where it.size == 10 and every i in 0..10 {
+    every j in 0..i { it[j] != it[i] }
+  }
+
+// The lots that earned a sign-off, and the kind's percentage at the time. It counts only while
+// eight of them still stand, which sign_off.held works out.
+pub data SignOff { lot_ids: TenLots, margin: Margin }
+
 pub type State {
   // By user id. Show these to others, and not email addresses.
   pub names: store.Table<Text, UserName> = store.Table(),
@@ -79,6 +89,9 @@ pub type State {
   // By the ids of the trainee and the lot. Only access.estimate can look inside one.
   pub estimates: store.Table<(Text, Text), Private<Estimate>, store.InMemory, EstimateIndexes> =
     store.Table(),
+
+  // By the ids of the trainee and the kind.
+  pub sign_offs: store.Table<(Text, Text), SignOff> = store.Table(),
 }
 
 pub State is store.Tables

@@ -182,3 +182,13 @@ test "a lot keeps its number and its sale" {
 test "an estimate's lot exists" {
   expect broken_by("ruth", db => db.lots.remove("open")) == "an estimate's lot exists"
 }
+
+fn sign_off_at(margin: Margin) -> SignOff {
+  SignOff { lot_ids: List.filled_by(10, i => "lot {i}"), margin }
+}
+
+test "only an auctioneer changes a sign-off" {
+  expect broken_by("ruth", db => db.sign_offs.put(("ann", "ewes"), sign_off_at(5))) is none
+  expect broken_by("ann", db => db.sign_offs.put((each("ann", "bo"), "ewes"), sign_off_at(5)))
+    == "only an auctioneer changes a sign-off"
+}

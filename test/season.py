@@ -122,7 +122,30 @@ def shown_error(estimate, reading, margin):
 
 def passes(outcomes):
     """Each outcome is True if it's close, False if it's a miss, and None if it's waiting."""
-    return len(outcomes) == 10 and None not in outcomes and outcomes.count(True) >= 8
+    return len(outcomes) == 10 and outcomes.count(True) >= 8
+
+
+def record_of(season, name, kind_id):
+    return [
+        lot for lot in season.closed_in_order
+        if lot.kind_id == kind_id and lot.stage != "withdrawn" and name in lot.estimates
+    ]
+
+
+def outcome(lot, name, margin):
+    return lot.reading and abs(lot.estimates[name] - lot.reading) * 100 <= margin * lot.reading
+
+
+def stands(name, kind_id, ten, margin):
+    return passes([lot.kind_id == kind_id and lot.stage == "weighed" and outcome(lot, name, margin) for lot in ten])
+
+
+def expected_sign_off(season, name, kind_id):
+    ten, margin = season.earned.get((name, kind_id), ([], None))
+    if not stands(name, kind_id, ten, margin):
+        return None
+    sale_id = ten[-1].sale_id
+    return {"lot_ids": [lot.id for lot in ten], "margin": margin, "sale_id": sale_id, "day": season.days[sale_id]}
 
 
 def side_of(errors):
@@ -139,24 +162,16 @@ def side_of(errors):
 
 def expected_standing(season, name, kind_id):
     margin = season.margins[kind_id]
-    lots = [
-        lot for lot in season.closed_in_order
-        if lot.kind_id == kind_id and lot.stage != "withdrawn" and name in lot.estimates
-    ]
-    outcomes = [
-        lot.reading and abs(lot.estimates[name] - lot.reading) * 100 <= margin * lot.reading for lot in lots
-    ]
+    lots = record_of(season, name, kind_id)
+    outcomes = [outcome(lot, name, margin) for lot in lots]
     errors = [lot.reading and shown_error(lot.estimates[name], lot.reading, margin) for lot in lots[-10:]]
-    made = next((n for n in range(10, len(lots) + 1) if passes(outcomes[n - 10:n])), None)
-    earned_at = made and lots[made - 1].sale_id
-    at_worst = [outcome is True for outcome in outcomes]
     return {
         "margin": margin,
         "latest": [(lot.id, error) for lot, error in zip(lots[-10:], errors)],
         "close_count": outcomes[-10:].count(True),
-        "to_go": next(more for more in range(11) if passes((at_worst + [True] * more)[-10:])),
+        "to_go": next(more for more in range(11) if passes((outcomes + [True] * more)[-10:])),
         "side": side_of([error for error in errors if error is not None]),
-        "sign_off": made and {"made": made, "sale_id": earned_at, "day": season.days[earned_at]},
+        "sign_off": expected_sign_off(season, name, kind_id),
     }
 
 
@@ -184,6 +199,7 @@ class Season:
         self.days = {}  # by sale's id
         self.lots = []
         self.closed_in_order = []
+        self.earned = {}  # the ten lots and the percentage, by trainee's name and kind's id
         self.signed_off = set()  # as of the last check
         self.happened = Counter()
 
@@ -239,23 +255,39 @@ class Season:
         lot.stage = "closed"
         self.closed_in_order.append(lot)
 
+    def give_sign_offs(self, lot, kind_id):
+        for name in lot.estimates:
+            lots = record_of(self, name, kind_id)
+            while lots and lots[-1].stage != "weighed":
+                lots.pop()
+            deciding = lots[-10:], self.margins[kind_id]
+            if not expected_sign_off(self, name, kind_id) and stands(name, kind_id, *deciding):
+                self.earned[name, kind_id] = deciding
+
     def weigh(self, lot):
         is_mistyped = self.sometimes("a reading is mistyped", 0.05)
         lot.stage, lot.reading = "weighed", lot.true_weight + (100 if is_mistyped else 0)
         self.admin.call("scale/weigh", seen=self.seen(lot), weight=lot.reading)
+        self.give_sign_offs(lot, lot.kind_id)
 
     def correct(self, lot):
         self.admin.call("scale/correct", id=lot.id, change={"was": lot.reading, "now": lot.true_weight})
         lot.reading = lot.true_weight
+        self.give_sign_offs(lot, lot.kind_id)
 
     def withdraw(self, lot):
         self.admin.call("scale/withdraw", seen=self.seen(lot))
-        lot.stage = "withdrawn"
+        had_closed, lot.stage = lot.stage != "open", "withdrawn"
+        if had_closed:
+            self.give_sign_offs(lot, lot.kind_id)
 
     def change_kind(self, lot):
         was = {"kind_id": lot.kind_id, "note": ""}
         lot.kind_id = self.chance.choice([other for other in self.kind_names if other != lot.kind_id])
         self.admin.call("lots/update", id=lot.id, change={"was": was, "now": was | {"kind_id": lot.kind_id}})
+        if lot.stage in ("closed", "weighed"):
+            self.give_sign_offs(lot, was["kind_id"])
+            self.give_sign_offs(lot, lot.kind_id)
 
     def change_margin(self, kind_id):
         was = {"name": self.kind_names[kind_id], "margin": self.margins[kind_id]}

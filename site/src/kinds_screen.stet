@@ -101,7 +101,7 @@ view KindEditor(kind: Kind, on.close) {
         required
       />
       <p class="muted">
-        "Past estimates are judged by this percentage too, so changing it can give or take away sign-offs."
+        "Past estimates are scored by this percentage too, but changing it doesn't give or take away a sign-off."
       </p>
       <footer>
         <button type="button" on.click={on.close()}>"Cancel"</button>

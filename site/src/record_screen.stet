@@ -40,7 +40,7 @@ view RecordScreen(id: Text, kind_id: Text) at "/trainees/{id}/{kind_id}" in Shel
       <TrendChart
         trials={@record.trials}
         margin={@standing.margin}
-        earned_after={@standing.sign_off?.made}
+        earning_lot_ids={@standing.sign_off?.lot_ids else []}
       />
     </section>
     <section>

@@ -11,8 +11,8 @@ import ./wording
 // Any more than this would run together on a phone. The table has them all.
 pub const most_charted = 40
 
-// `earned_after` is how many of `trials` it took to be signed off.
-pub view TrendChart(trials: [Trial], margin: Margin, earned_after: Size?) {
+// `earning_lot_ids` are the lots of the trainee's sign-off, if they have one.
+pub view TrendChart(trials: [Trial], margin: Margin, earning_lot_ids: [Text]) {
   live skipped = max(0, trials.size - most_charted)
   live shown = trials[@skipped..]
   live errors = @shown.filter_map(trial => trial.mark?.error)
@@ -30,12 +30,12 @@ pub view TrendChart(trials: [Trial], margin: Margin, earned_after: Size?) {
     <div class="trend-plot" role="group" aria-label="Errors in order">
       band_start = @scale.place(-margin)
       <div class="band" style.top="{band_start}%" style.bottom="{band_start}%"></div>
-      if earned_after is some(made) and made > @skipped {
-        first = max(0, made - run_length - @skipped)
+      if @shown.find_where(trial => earning_lot_ids.has(trial.lot_id)) is some(first)
+          and @shown.find_last_where(trial => earning_lot_ids.has(trial.lot_id)) is some(last) {
         <div
           class="earning-run"
           style.left="{F64(first) * @slot}%"
-          style.width="{F64(made - @skipped - first) * @slot}%"
+          style.width="{F64(last + 1 - first) * @slot}%"
         >
           <small>"Signed off"</small>
         </div>

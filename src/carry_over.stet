@@ -1,0 +1,41 @@
+// The rule that gave sign-offs before they were saved, which old data still needs.
+//
+// Each function takes the marks for one trainee's estimates of one kind, in the order that their
+// lots closed. A lot that's still waiting for its reading has none.
+import ../share/standard { pass_mark, run_length }
+import ./marking { Mark }
+
+// Returns how many estimates the trainee had made when they first met the standard, if they have.
+pub fn earned_after(marks: [Mark?]) -> Size? {
+  claim if result is some(made) { met_standard(marks, made) }
+  claim every made in 0..=marks.size {
+    if met_standard(marks, made) { result is some(first) and first <= made }
+  }
+
+  // Nobody is signed off on a short record, or on ten that have three misses or unknowns in them.
+  claim if result is some(made) {
+    10 <= made <= marks.size and marks[made - 10..made].count(it => it?.is_close != true) < 3
+  }
+
+  for made in run_length..=marks.size {
+    latest = marks[made - run_length..made]
+    close_count = latest.count(it => it?.is_close == true)
+    if latest.all(it => it is not none) and close_count >= pass_mark { return made }
+  }
+
+  none
+}
+
+// That rule, as it stood when the trainee had `made` that many estimates: the latest ten all
+// have a true weight, and eight of them are close to it.
+pub spec fn met_standard(marks: [Mark?], made: Int) -> Bool {
+  10 <= made <= marks.size
+    and marks[made - 10..made].all(it => it is not none)
+    and marks[made - 10..made].count(it => it?.is_close == true) >= 8
+}
+
+// However a trainee's later estimates turn out, they keep a sign-off and its place in their record.
+pub proof fn later_marks_keep_a_sign_off(marks: [Mark?], made: Size) {
+  require made <= marks.size
+  claim if earned_after(marks[..made]) is some(earned) { earned_after(marks) == earned }
+}
