@@ -25,7 +25,7 @@ Estimates:
 
 Sign-offs:
 - I'm only ever given a sign-off at a moment when eight of my deciding ten are within the set
-  percentage.
+  percentage, apart from one carried over.
 - I lose it only if fewer than eight of its own ten still stand.
 - Nothing about a sign-off lets anyone learn an estimate that they couldn't see before.
 - Exactly on the percentage counts as within it.
@@ -44,6 +44,9 @@ Sign-offs:
 - **Mistaken evidence.** While fewer than eight of its ten are weighed lots of that kind, within its
   own percentage, the trainee isn't signed off. It returns if that's put right, unless a new one has
   been earned, which replaces it.
+- **Old data.** The first start on data from before sign-offs were saved carries over each one that
+  the old program showed, at the kind's percentage at that time. Its lots are the first ten in a row
+  that had all been weighed, with eight close.
 - An auctioneer sets each kind's percentage, even one who was a trainee. Scores, charts and leans go
   by today's percentage and each lot's corrected reading.
 

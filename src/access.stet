@@ -6,8 +6,8 @@ import ../share/measures { Weight }
 import ./roles
 import ./state { State }
 
-// Returns a trainee's estimate for a lot, or none if there isn't one that `user` may see. This is
-// the only code that can look inside a saved estimate, as main.stet claims.
+// Returns a trainee's estimate for a lot, or none if there isn't one that `user` may see. Once
+// the server has started, this is the only code that can look inside one, as main.stet claims.
 pub fn estimate(db: State, user: User, trainee_id: Str, lot_id: Str) -> Weight? {
   // It's shown only to its owner, or else to an auctioneer once the lot has been weighed.
   claim if result is not none {
@@ -23,6 +23,16 @@ pub fn estimate(db: State, user: User, trainee_id: Str, lot_id: Str) -> Weight? 
   stored = try db.estimates.get((trainee_id, lot_id))
   may_coach = roles.is_auctioneer(user.role) and db.lots.get(lot_id)?.stage is some(:weighed(_))
   if trainee_id != user.id and not may_coach { return none }
+  stored.read(private_rows.read_as(trainee_id))?.weight
+}
+
+// For carrying over old sign-offs, which is done for nobody. It gives what any auctioneer may see.
+pub fn weighed_estimate(db: State, trainee_id: Str, lot_id: Str) -> Weight? {
+  spec is_weighed = db.lots.row(lot_id)?.stage is some(:weighed(_))
+  claim result == if is_weighed { saved_estimate(db, trainee_id, lot_id) } else { none }
+
+  if db.lots.get(lot_id)?.stage is not some(:weighed(_)) { return none }
+  stored = try db.estimates.get((trainee_id, lot_id))
   stored.read(private_rows.read_as(trainee_id))?.weight
 }
 

@@ -1,10 +1,37 @@
-// The rule that gave sign-offs before they were saved, which old data still needs.
-//
-// Each function takes the marks for one trainee's estimates of one kind, in the order that their
-// lots closed. A lot that's still waiting for its reading has none.
+// Sign-offs used to be worked out afresh, from any ten in a row. The first start on such data saves
+// each one that the old program would have shown.
+import server/rules
 import ../share/standard { pass_mark, run_length }
+import ./access
+import ./history
+import ./lots
 import ./marking { Mark }
+import ./state { database, SignOff, State }
 
+pub fn run_once() {
+  if database.state().has_carried_over { return }
+  database.change(rules.no_caller(), (db, _) => save_all(edit db))
+}
+
+fn save_all(edit db: State) {
+  if db.has_carried_over { return }
+  db.has_carried_over = true
+  for (kind_id, kind) in db.kinds.all().to_list() {
+    sold = history.sold_of_kind(db.lots, kind_id)
+    for trainee_id in db.names.all().keys() {
+      record = sold.filter(((id, _)) => db.estimates.has((trainee_id, id)))
+      marks =
+        record.map(((id, lot)) => lots.mark(db, lot, access.weighed_estimate(db, trainee_id, id)))
+      made = earned_after(marks) else continue
+      lot_ids = record[made - run_length..made].map(((id, _)) => id)
+      db.sign_offs.put((trainee_id, kind_id), SignOff { lot_ids, margin: kind.margin })
+    }
+  }
+}
+
+// The old rule. It takes the marks for one trainee's estimates of one kind, in the order that their
+// lots closed. A lot that's still waiting for its reading has none.
+//
 // Returns how many estimates the trainee had made when they first met the standard, if they have.
 pub fn earned_after(marks: [Mark?]) -> Size? {
   claim if result is some(made) { met_standard(marks, made) }

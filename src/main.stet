@@ -13,14 +13,17 @@ import server/http
 import server/private_rows
 import server/saved_state
 import ./access
+import ./carry_over
 import ./estimates
 import ./people
 import ./privacy
 import ./routes
 import ./state { database }
 
-// Only access.estimate can look inside a saved estimate. No index can, as any code may search one.
-claim never uses private_rows.read_as except [access.estimate]
+// Only access.estimate can look inside a saved estimate, apart from carrying over old sign-offs. No
+// index can, as any code may search one.
+claim never uses private_rows.read_as except [access.estimate, access.weighed_estimate]
+claim never uses access.weighed_estimate except [carry_over.run_once]
 claim never uses private_rows.Private.read_for_index
 
 // Any code can compare two saved estimates, so one that could make its own could try every weight.
@@ -36,6 +39,7 @@ fn main() {
     // After a deploy, a returning visitor then downloads only what has changed in the scripts.
     earlier_pages.remember(edit page, database.upload_folder().path)
     people.add_first_admin()
+    carry_over.run_once()
 
     // Up to four cores serve requests. They share what's provided above, and each has its own
     // copy of anything that's created inside this call (stet doc SERVICE.cores).

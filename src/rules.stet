@@ -12,7 +12,7 @@ pub State is saved_state.Stored {
 
   fn rules(before: State, after: State, edit tx: saved_state.Tx) {
     // A new table won't compile until it's listed here.
-    State { names, kinds, sales, lots, closings, estimates, sign_offs } = after
+    State { names, kinds, sales, lots, closings, estimates, sign_offs, has_carried_over } = after
     is_auctioneer = roles.is_auctioneer(tx.role)
 
     only_own_name = names.all_changes(before.names, (member_id, _, _) => member_id == tx.user_id)
@@ -26,9 +26,16 @@ pub State is saved_state.Stored {
       tx.keeps_rule("only an auctioneer can run the yard", is_auctioneer or leaves_the_yard)
     proved require kept_yard
 
+    just_once = has_carried_over or not before.has_carried_over
+    kept_once = tx.keeps_rule("old sign-offs are only carried over once", just_once)
+    proved require kept_once
+
+    is_carrying_over = has_carried_over and not before.has_carried_over
     leaves_sign_offs = sign_offs.all_changes(before.sign_offs, (_, _, _) => false)
-    kept_signers =
-      tx.keeps_rule("only an auctioneer changes a sign-off", is_auctioneer or leaves_sign_offs)
+    kept_signers = tx.keeps_rule(
+      "only an auctioneer changes a sign-off",
+      is_auctioneer or is_carrying_over or leaves_sign_offs,
+    )
     proved require kept_signers
 
     same_units = sales.all_changes(before.sales, (_, was, now) => keeps_unit(was, now))

@@ -86,12 +86,13 @@ pub type State {
   pub lots: store.Table<Text, Lot, store.InMemory, LotIndexes> = store.Table(),  // by id
   pub closings: Int = 0,  // The turn of the last lot to close.
 
-  // By the ids of the trainee and the lot. Only access.estimate can look inside one.
+  // By the ids of the trainee and the lot. Only access.stet can look inside one.
   pub estimates: store.Table<(Text, Text), Private<Estimate>, store.InMemory, EstimateIndexes> =
     store.Table(),
 
   // By the ids of the trainee and the kind.
   pub sign_offs: store.Table<(Text, Text), SignOff> = store.Table(),
+  pub has_carried_over: Bool = false,  // Whether carry_over.stet has done its job.
 }
 
 pub State is store.Tables

@@ -2,7 +2,7 @@
 // rule were weakened or removed.
 
 fn sample_state() -> State {
-  var sample = State { closings: 3 }
+  var sample = State { closings: 3, has_carried_over: true }
   sample.kinds.insert("ewes", Kind { name: "Ewes", margin: 5 })
   sample.sales.insert("monday", sale_in(:kg))
   sample.lots.insert("open", lot(1))
@@ -191,4 +191,9 @@ test "only an auctioneer changes a sign-off" {
   expect broken_by("ruth", db => db.sign_offs.put(("ann", "ewes"), sign_off_at(5))) is none
   expect broken_by("ann", db => db.sign_offs.put((each("ann", "bo"), "ewes"), sign_off_at(5)))
     == "only an auctioneer changes a sign-off"
+}
+
+test "old sign-offs are only carried over once" {
+  expect broken_by("ruth", db => db.has_carried_over = false)
+    == "old sign-offs are only carried over once"
 }
