@@ -26,7 +26,7 @@ Estimates:
 Sign-offs:
 - I'm only ever given a sign-off at a moment when eight of my deciding ten are within the set
   percentage, apart from one carried over.
-- I lose it only if fewer than eight of its own ten still stand.
+- I lose it only if an auctioneer revokes it, or fewer than eight of its own ten still stand.
 - Nothing about a sign-off lets anyone learn an estimate that they couldn't see before.
 - Exactly on the percentage counts as within it.
 
@@ -44,6 +44,9 @@ Sign-offs:
 - **Mistaken evidence.** While fewer than eight of its ten are weighed lots of that kind, within its
   own percentage, the trainee isn't signed off. It returns if that's put right, unless a new one has
   been earned, which replaces it.
+- **Revoking it.** An auctioneer can revoke one from the trainee's record on that kind, after
+  confirming. It's then gone for good, though another can be earned, even from the same ten lots. An
+  old screen can't revoke a newer one. One that doesn't stand isn't shown, so it has no button.
 - **Old data.** The first start on data from before sign-offs were saved carries over each one that
   the old program showed, at the kind's percentage at that time. Its lots are the first ten in a row
   that had all been weighed, with eight close.

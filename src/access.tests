@@ -13,7 +13,7 @@ import ./yard { Yard, guess, open_yard }
 import ./scale
 import ./reset
 import ./kinds
-import ./progress
+import ./progress { standing_of }
 
 // What's meant for every user.
 const for_everyone: List<Exception> = [
@@ -29,13 +29,16 @@ const for_everyone: List<Exception> = [
 // auctioneers. It finds each export by itself, so anything that's meant to be shared is listed.
 test "each route keeps users apart" with scenarios {
   set_time_limit(5m)
-  left_to_next_test = Exception.shared_reply("/_calls/progress/earned_at")
-  access_test.run(play, set_up_users, for_everyone + [left_to_next_test])
+  left_to_next_test: List<Exception> = [
+    :shared_reply("/_calls/progress/earned_at"),
+    :untested("POST /_calls/sign_off/revoke"),
+  ]
+  access_test.run(play, set_up_users, for_everyone + left_to_next_test)
 }
 
 // A leak is known by the user's name, and earned_at only gives the names of kinds. So here each
 // user is signed off on a kind that's named after them, which everyone's progress rightly lists.
-test "a trainee isn't told of another's sign-off at a sale" with scenarios {
+test "a trainee isn't told of another's sign-off at a sale, and can't revoke one" with scenarios {
   set_time_limit(5m)
   left_to_last_test = Exception.shared_reply("/_calls/progress/report /_calls/progress/record")
   access_test.run(play, set_up_signed_off_users, for_everyone + [left_to_last_test])
@@ -45,9 +48,16 @@ fn set_up_signed_off_users(name: Str) -> Customer {
   customer = set_up_users(name)
   (yard, kind) = (open_yard(), "Ewes of {name}")
   yard.ruth.send(Server.kinds.add(kind, 5))
-  _ = yard.run(customer.people[0], kind, List.filled(10, 100))
+  earn_twice(yard, customer.people[0], kind)
   expect customer.people[0].send(Server.progress.earned_at(yard.sale_id)) == [kind]
   customer
+}
+
+// Shows how to revoke a sign-off, and leaves another to try it on.
+fn earn_twice(yard: Yard, trainee: TestClient, kind: Str) {
+  _ = yard.run(trainee, kind, List.filled(10, 100))
+  yard.revoke(standing_of(trainee, kind).sign_off)
+  _ = yard.run(trainee, kind, [100])
 }
 
 // The test above lets a `:shared` route send anything. This one plays a scene twice, changing only
@@ -160,6 +170,7 @@ fn set_up_for_search(name: Str) -> Customer {
   spare = yard.list("Cows", 3)
   ruth.send(Server.lots.remove(yard.seen(spare[0])))
   yard.withdraw(spare[1])
+  earn_twice(open_yard(), customer.people[0], "Lambs")
   customer
 }
 
@@ -191,7 +202,7 @@ fn set_up_users(name: Str) -> Customer {
     staff_only: [
       "/_calls/people/*", "/_calls/kinds/*", "/_calls/board/sheet", "/_calls/lots/*",
       "/_calls/roster/*", "/_calls/scale/*", "/_calls/sales/add", "/_calls/sales/update",
-      "/_calls/sales/remove",
+      "/_calls/sales/remove", "/_calls/sign_off/*",
     ],
     refused: [(signed_out, "/_calls/account/my_name"), (clerk, only_for_admins)],
     leavers: [(leaver, admin.new_call(Server.people.set_disabled(leaver_id, true)))],

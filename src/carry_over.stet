@@ -24,7 +24,7 @@ fn save_all(edit db: State) {
         record.map(((id, lot)) => lots.mark(db, lot, access.weighed_estimate(db, trainee_id, id)))
       made = earned_after(marks) else continue
       lot_ids = record[made - run_length..made].map(((id, _)) => id)
-      db.sign_offs.put((trainee_id, kind_id), SignOff { lot_ids, margin: kind.margin })
+      db.sign_offs.put((trainee_id, kind_id), SignOff { serial: 1, lot_ids, margin: kind.margin })
     }
   }
 }

@@ -70,7 +70,7 @@ test "just what the old rule showed is carried over, and only once" (
   var db = old_yard(outcomes)
   save_all(edit db)
   expect db.sign_offs.get(("ann", "calves")) == earned_after(outcomes.map(mark_for)).map(made => {
-    SignOff { lot_ids: List.filled_by(10, i => "lot {made - 10 + i}"), margin: 5 }
+    SignOff { serial: 1, lot_ids: List.filled_by(10, i => "lot {made - 10 + i}"), margin: 5 }
   })
 
   db.sign_offs.clear()

@@ -13,6 +13,7 @@ import ./reset
 import ./roster
 import ./sales
 import ./scale
+import ./sign_off
 import ./state { database }
 
 pub fn config() -> http.Config {
@@ -34,6 +35,7 @@ pub fn add(edit router: backend.Router) {
   roster.add_routes(edit router)
   sales.add_routes(edit router)
   scale.add_routes(edit router)
+  sign_off.add_routes(edit router)
   backend.add_sign_out(edit router, database)
   router.background(() => account_mail.send_codes(database))
   router.background(() => account_mail.send_links(database))

@@ -38,6 +38,15 @@ pub State is saved_state.Stored {
     )
     proved require kept_signers
 
+    on_record = is_carrying_over
+      or sign_offs.all_changes(before.sign_offs, (_, was, now) => keeps_record(was, now))
+    kept_records = tx.keeps_rule("a sign-off is only ever revoked or replaced", on_record)
+    proved require kept_records
+
+    none_revoked = sign_offs.all_changes(before.sign_offs, (_, _, now) => now?.is_revoked != true)
+    kept_apart = tx.keeps_rule("running the yard revokes nothing", leaves_the_yard or none_revoked)
+    proved require kept_apart
+
     same_units = sales.all_changes(before.sales, (_, was, now) => keeps_unit(was, now))
     kept_units = tx.keeps_rule("a sale keeps its unit", same_units)
     proved require kept_units
@@ -110,6 +119,13 @@ pub State is saved_state.Stored {
     kept_lots = checks.keeps_rule("an estimate's lot exists", have_lots)
     proved require kept_lots
   }
+}
+
+// Its lots and percentage are fixed, revoking it is final, and a new one has a later serial.
+fn keeps_record(was: SignOff?, now: SignOff?) -> Bool {
+  earlier = was else return true
+  later = now else return false
+  later.serial > earlier.serial or later == SignOff { ..earlier, is_revoked: true }
 }
 
 fn keeps_unit(was: Sale?, now: Sale?) -> Bool {

@@ -1,4 +1,5 @@
 // How a trainee earns a sign-off on a kind, and keeps it. sign_off_rules.stet says what must hold.
+import calls { Seen }
 import fields
 import time
 import server/backend { Staff, User }
@@ -10,9 +11,13 @@ import ./marking
 import ./sign_off_rules as rules
 import ./state { Lot, State }
 
-// It's dated by the sale of the last of its lots.
-pub data SignOff { lot_ids: List<Text>, margin: Margin, sale_id: Text, day: time.Date }
+// No two sign-offs ever have the same one.
+pub data Id { trainee_id: Text, kind_id: Text, serial: Int }
 
+// It's dated by the sale of the last of its lots.
+pub data SignOff { id: Id, lot_ids: List<Text>, margin: Margin, sale_id: Text, day: time.Date }
+
+pub Id is fields.Fields
 pub SignOff is fields.Fields
 
 // Returns the trainee's sign-off on a kind, for as long as eight of its ten still stand.
@@ -21,24 +26,51 @@ pub fn held(db: State, user: User, trainee_id: Str, kind_id: Str) -> SignOff? {
 
   saved = try db.sign_offs.get((trainee_id, kind_id))
   if not stands(db, user, trainee_id, kind_id, saved) { return none }
-  last = db.lots.get(saved.lot_ids[run_length - 1]) else panic("a lot that has closed is kept")
+  state.SignOff { serial, lot_ids, margin, .. } = saved
+  last = db.lots.get(lot_ids[run_length - 1]) else panic("a lot that has closed is kept")
   sale = db.sales.get(last.sale_id) else panic("a lot's sale exists")
-  SignOff { lot_ids: saved.lot_ids, margin: saved.margin, sale_id: last.sale_id, day: sale.day }
+  id = Id { trainee_id, kind_id, serial }
+  SignOff { id, lot_ids, margin, sale_id: last.sale_id, day: sale.day }
 }
 
 // Whether this is what to show: the saved sign-off if it stands, and otherwise nothing.
 pub spec fn is_true(db: State, trainee_id: Str, kind_id: Str, shown: SignOff?) -> Bool {
-  given = shown else return not rules.is_signed_off(db, trainee_id, kind_id)
+  it = shown else return not rules.is_signed_off(db, trainee_id, kind_id)
   saved = db.sign_offs.row((trainee_id, kind_id)) else return false
   rules.is_signed_off(db, trainee_id, kind_id)
-    and (given.lot_ids, given.margin) == (saved.lot_ids, saved.margin)
-    and db.lots.row(saved.lot_ids[9])?.sale_id == given.sale_id
-    and db.sales.row(given.sale_id)?.day == given.day
+    and (it.id.trainee_id, it.id.kind_id, it.id.serial) == (trainee_id, kind_id, saved.serial)
+    and (it.lot_ids, it.margin) == (saved.lot_ids, saved.margin)
+    and db.lots.row(saved.lot_ids[9])?.sale_id == it.sale_id
+    and db.sales.row(it.sale_id)?.day == it.day
+}
+
+// It's then gone for good, even if it had stopped standing since the screen was drawn.
+export mutation revoke(_: Staff, edit db: State, seen: Seen<Id>) {
+  spec key = (seen.value.trainee_id, seen.value.kind_id)
+  claim succeeds
+    == ((old db).sign_offs.row(key) is some(was)
+      and was.serial == seen.value.serial
+      and not was.is_revoked)
+  claim if succeeds {
+    db.sign_offs.row(key)?.is_revoked == true
+      and db.sign_offs.differs_only_at(old db.sign_offs, key)
+  }
+
+  Id { trainee_id, kind_id, .. } = seen.value
+  saved =
+    db.sign_offs.get((trainee_id, kind_id)) else fail calls.not_found("There's no such sign-off.")
+  seen.check_unchanged(Id { trainee_id, kind_id, serial: saved.serial })
+  if saved.is_revoked {
+    fail calls.invalid("That sign-off has already been revoked.")
+  }
+
+  db.sign_offs.put((trainee_id, kind_id), state.SignOff { ..saved, is_revoked: true })
 }
 
 fn stands(db: State, user: User, trainee_id: Str, kind_id: Str, it: state.SignOff) -> Bool {
-  it.lot_ids.count(lot_id => is_close(db, user, trainee_id, kind_id, it.margin, lot_id))
-    >= pass_mark
+  not it.is_revoked
+    and it.lot_ids.count(lot_id => is_close(db, user, trainee_id, kind_id, it.margin, lot_id))
+      >= pass_mark
 }
 
 // Only a weighed lot can be close, so no sign-off depends on an estimate that's sealed.
@@ -91,7 +123,7 @@ fn earned(
   lot_ids = deciding_ten(sold.filter(((id, _)) => db.estimates.has((trainee_id, id))))
   if lot_ids.size < run_length { return none }
   kind = db.kinds.get(kind_id) else panic("a lot's kind exists")
-  proposed = state.SignOff { lot_ids, margin: kind.margin }
+  proposed = state.SignOff { serial: (saved?.serial else 0) + 1, lot_ids, margin: kind.margin }
   if stands(db, user, trainee_id, kind_id, proposed) { proposed } else { none }
 }
 

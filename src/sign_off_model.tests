@@ -109,11 +109,15 @@ test "a sign-off comes and goes just when the rules say" (seed: u16) {
     for _ in 0..12 { sell(edit model, yard, ann, edit chance) }
     for _ in 0..80 {
       (lot, kind) = (chance.below(model.lots.size), chance.below(2))
-      match chance.below(10) {
+      match chance.below(11) {
         0..=2 => sell(edit model, yard, ann, edit chance)
         3..=5 => weigh(edit model, yard, lot, one_of(edit chance, [100, 100, 120]))
         6 => withdraw(edit model, yard, lot)
         7 => move(edit model, yard, lot, kind)
+        8 => if model.sign_off(kind) is not none {
+          yard.revoke(standing_of(ann, kind_names[kind]).sign_off)
+          model.earned[kind] = none
+        }
         else => {
           model.margins[kind] = one_of(edit chance, [3, 5, 7])
           yard.set_margin(kind_names[kind], Percent.units(model.margins[kind] * 10))

@@ -6,7 +6,7 @@ import ./state { State }
 
 pub spec fn is_signed_off(db: State, trainee_id: Str, kind_id: Str) -> Bool {
   saved = db.sign_offs.row((trainee_id, kind_id)) else return false
-  pass(db, trainee_id, kind_id, saved.lot_ids, saved.margin)
+  not saved.is_revoked and pass(db, trainee_id, kind_id, saved.lot_ids, saved.margin)
 }
 
 pub spec fn pass(db: State, trainee_id: Str, kind_id: Str, ten: [Text], margin: Margin) -> Bool {

@@ -76,7 +76,13 @@ pub type TenLots = List<Text>
 
 // The lots that earned a sign-off, and the kind's percentage at the time. It counts only while
 // eight of them still stand, which sign_off.held works out.
-pub data SignOff { lot_ids: TenLots, margin: Margin }
+pub data SignOff {
+  // It's 1 for a trainee's first on a kind. A count for the whole yard would tell them of others'.
+  serial: Int,
+  lot_ids: TenLots,
+  margin: Margin,
+  is_revoked: Bool = false,  // The row stays, so that its serial is never used again.
+}
 
 pub type State {
   // By user id. Show these to others, and not email addresses.

@@ -10,6 +10,8 @@ fn sample_state() -> State {
   sample.lots.insert("weighed", Lot { ..lot(3), stage: weighed, turn: 2 })
   sample.lots.insert("withdrawn", Lot { ..lot(4), stage: :withdrawn, turn: 3 })
   for lot_id in sample.lots.all().keys() { put_estimate(edit sample, "ann", lot_id, 70) }
+  sign(edit sample, "bo", sign_off_at(5))
+  sign(edit sample, "cy", sign_off_at(5, is_revoked: true))
   sample
 }
 
@@ -183,14 +185,35 @@ test "an estimate's lot exists" {
   expect broken_by("ruth", db => db.lots.remove("open")) == "an estimate's lot exists"
 }
 
-fn sign_off_at(margin: Margin) -> SignOff {
-  SignOff { lot_ids: List.filled_by(10, i => "lot {i}"), margin }
+fn sign_off_at(margin: Margin, serial: Int = 1, is_revoked: Bool = false) -> SignOff {
+  SignOff { serial, lot_ids: List.filled_by(10, i => "lot {i}"), margin, is_revoked }
+}
+
+fn sign(edit db: State, trainee_id: Str, take it: SignOff) {
+  db.sign_offs.put((trainee_id, "ewes"), it)
 }
 
 test "only an auctioneer changes a sign-off" {
-  expect broken_by("ruth", db => db.sign_offs.put(("ann", "ewes"), sign_off_at(5))) is none
-  expect broken_by("ann", db => db.sign_offs.put((each("ann", "bo"), "ewes"), sign_off_at(5)))
-    == "only an auctioneer changes a sign-off"
+  rule = "only an auctioneer changes a sign-off"
+  expect broken_by("ruth", db => sign(edit db, "ann", sign_off_at(5))) is none
+  expect broken_by("ann", db => sign(edit db, "ann", sign_off_at(5))) == rule
+  expect broken_by("ann", db => sign(edit db, "bo", sign_off_at(5, is_revoked: true))) == rule
+}
+
+test "a sign-off is only ever revoked or replaced" {
+  rule = "a sign-off is only ever revoked or replaced"
+  expect broken_by("ruth", db => sign(edit db, "bo", sign_off_at(5, is_revoked: true))) is none
+  expect broken_by("ruth", db => sign(edit db, each("bo", "cy"), sign_off_at(7, serial: 2))) is none
+  expect broken_by("ruth", db => sign(edit db, "bo", sign_off_at(7))) == rule
+  expect broken_by("ruth", db => sign(edit db, "cy", sign_off_at(5))) == rule
+  expect broken_by("ruth", db => db.sign_offs.remove((each("bo", "cy"), "ewes"))) == rule
+}
+
+test "running the yard revokes nothing" {
+  expect broken_by("ruth", db => {
+    db.kinds.put("ewes", Kind { name: "Ewes", margin: 3 })
+    sign(edit db, "bo", sign_off_at(5, is_revoked: true))
+  }) == "running the yard revokes nothing"
 }
 
 test "old sign-offs are only carried over once" {

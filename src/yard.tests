@@ -9,6 +9,7 @@ import ./kinds
 import ./lots { Entry, Listing, Run }
 import ./scale
 import ./sales { on_day }
+import ./sign_off { SignOff }
 
 // Ruth is the yard's first admin, and so an auctioneer.
 pub data Yard { ruth: TestClient, sale_id: Text }
@@ -75,6 +76,10 @@ pub fn Yard.move(self, lot: Listing, kind: Str) {
   was = @ruth.send(Server.board.sheet(lot.id)).details
   change = Edit.of(was, lots.Details { ..was, kind_id: @kind(kind).id })
   _ = @ruth.send(Server.lots.update(lot.id, change))
+}
+
+pub fn Yard.revoke(self, held: SignOff?) {
+  @ruth.send(Server.sign_off.revoke(Seen.of(held?.id else panic("there's no sign-off"))))
 }
 
 // Takes a lot through the ring for each of a trainee's estimates. Every one weighs 100 kg, so an

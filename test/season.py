@@ -2,7 +2,8 @@
 """Runs a season of sales through the built server, and checks its standings against a plain model.
 
 The season is untidy: estimates are skipped, changed and taken back, lots are left open or waiting,
-and old lots are corrected, withdrawn and moved to other kinds. The model is written from NOTES.md.
+and old lots are corrected, withdrawn and moved to other kinds. Some sign-offs are revoked. The
+model is written from NOTES.md.
 
 It also checks that the server starts with no settings and no data, and prints how long the heaviest
 query takes. Pass a number of sales to try a longer history.
@@ -104,13 +105,14 @@ def expected_standing(season, name, kind_id):
 
 def shown_standing(standing):
     """The same parts of what the server sent."""
+    sign_off = standing.get("sign_off")
     return {
         "margin": standing["margin"],
         "latest": [(trial["lot_id"], trial.get("mark", {}).get("error")) for trial in standing["latest"]],
         "close_count": standing["close_count"],
         "to_go": standing["to_go"],
         "side": standing.get("lean", {}).get("side"),
-        "sign_off": standing.get("sign_off"),
+        "sign_off": sign_off and {part: sign_off[part] for part in ("lot_ids", "margin", "sale_id", "day")},
     }
 
 
@@ -250,6 +252,11 @@ class Season:
         for kind_id in self.kind_names:
             if self.sometimes("a percentage changes", 0.3):
                 self.change_margin(kind_id)
+        for row in self.admin.call("roster/list"):
+            for standing in row["standings"]:
+                if "sign_off" in standing and self.sometimes("a sign-off is revoked", 0.05):
+                    self.admin.call("sign_off/revoke", seen=standing["sign_off"]["id"])
+                    del self.earned[row["name"], standing["kind_id"]]
 
     def check(self):
         """Compares the roster with the model, and then with what each trainee is shown."""

@@ -49,3 +49,8 @@ with server():
 with server():
     admin = signed_in("admin@example.com")
     assert summary(admin) == ANNS | BOS, summary(admin)
+    admin.call("sign_off/revoke", seen=sign_offs(admin)["ann", "Calves"]["id"])
+
+with server():
+    admin = signed_in("admin@example.com")
+    assert summary(admin) == BOS, summary(admin)

@@ -1,10 +1,14 @@
 // Every estimate that one trainee has made for one kind.
+import calls
 import fields
 import locale
 import extra/data_table
+import widgets/dialog
 import ../../share/measures { micrograms }
+import ../../src/account
 import ../../src/history { Trial }
 import ../../src/progress
+import ../../src/sign_off
 import ./layout { BackLink, Shell }
 import ./lot_parts { MarkBadge }
 import ./standing_parts { Pips, Score, SignOffBadge }
@@ -13,6 +17,7 @@ import ./wording
 
 view RecordScreen(id: Text, kind_id: Text) at "/trainees/{id}/{kind_id}" in Shell {
   live record = await Server.progress.record(id, kind_id)
+  live is_auctioneer = await Server.account.is_auctioneer()
   live standing = @record.standing
 
   <title>"{@record.name}: {@standing.kind}"</title>
@@ -23,6 +28,9 @@ view RecordScreen(id: Text, kind_id: Text) at "/trainees/{id}/{kind_id}" in Shel
       <p>"{@record.name} · Close means within {wording.percent(@standing.margin)}"</p>
     </hgroup>
     <SignOffBadge standing={@standing}/>
+    if @is_auctioneer and @standing.sign_off is some(held) {
+      <RevokeButton id={held.id} name={@record.name} kind={@standing.kind}/>
+    }
   </header>
   <div class="stack">
     <Pips latest={@standing.latest}/>
@@ -48,6 +56,23 @@ view RecordScreen(id: Text, kind_id: Text) at "/trainees/{id}/{kind_id}" in Shel
       <TrialTable newest_first={@record.trials.reversed()}/>
     </section>
   }
+}
+
+view RevokeButton(id: sign_off.Id, name: Str, kind: Str) {
+  live decision = calls.deciding_on(id)
+
+  fn revoke() {
+    if await dialog.confirm(
+      "Revoke {name}'s sign-off on {kind}?",
+      detail: "This can't be undone, though they can earn another.",
+      accept: "Revoke",
+      is_destructive: true,
+    ) {
+      await Server.sign_off.revoke(@decision.seen)
+    }
+  }
+
+  <button class="ghost" on.click={await revoke()}>"Revoke sign-off"</button>
 }
 
 // A column sorts by its field, and a record may mix units, so these weights are in micrograms.
