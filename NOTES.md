@@ -40,7 +40,8 @@ Sign-offs:
   pass. Nothing else gives one: not a new percentage, a new description, a reading that's saved
   unchanged, or anything that's done to an open or withdrawn lot.
 - **Keeping it.** It remembers its ten lots and the percentage that it was earned at, and is dated by
-  the sale of the last of them. Later misses and changes of percentage don't take it away.
+  the sale of the last of them. That percentage is shown wherever its date is. Later misses and
+  changes of percentage don't take it away.
 - **Mistaken evidence.** While fewer than eight of its ten are weighed lots of that kind, within its
   own percentage, the trainee isn't signed off. It returns if that's put right, unless a new one has
   been earned, which replaces it.
@@ -74,7 +75,10 @@ The rest:
   the errors as they're shown, so five of 1.95% each count as 2%. A median that falls between two
   tenths is rounded toward zero, so halfway from 1.9% to 2% isn't a lean.
 - With a sign-off, a trainee is "still up to the standard" if eight of their latest ten are close,
-  and has "slipped" if three are misses. Otherwise it's too soon to say, until more are weighed.
+  and has "slipped" if three are misses. Otherwise it's too soon to say, until more are weighed. If
+  the percentage is now tighter than their sign-off's, their card blames that and not their form.
+- Without one, they're told how many close estimates in a row are sure to earn it, even if every
+  waiting lot is a miss. That's at least one, unless one of their lots is waiting for the scale.
 - The table of trainees leaves out anyone who is disabled, promoted or yet to accept an invitation.
   Where names in it read the same, whatever their capitals, extra spaces or invisible characters,
   each has its email address too.

@@ -86,7 +86,7 @@ test "a sign-off is announced at the sale where it's earned, and dated by that" 
     tab.visit(first.sale_page())
     expect not tab.has_text(css("main"), "signed you off")
     tab.click("Your progress")
-    expect tab.texts(css(".sign-off")) == ["Signed off Mar 8, 2027"]
+    expect tab.texts(css(".sign-off")) == ["Signed off Mar 8, 2027 at 5%"]
   })
 }
 

@@ -2,13 +2,15 @@
 import calls { Seen }
 import tasks
 import test_tabs { css, role }
-import server/scenarios { TestClient, becomes_true, kill, start, wait }
+import server/scenarios { TestClient, kill, start, wait }
 import ./main { play }
 import ./people { invited }
 import ./progress { Standing, standing_of }
+import ./sales { on_day }
 import ./scale
 import ./sign_off
-import ./yard { guess, open_yard }
+import ./yard { Yard, guess, open_yard }
+import ./account
 
 with scenarios
 
@@ -28,14 +30,172 @@ test "loosening the percentage doesn't sign off someone who has missed their lat
   })
 }
 
+// What her progress screen says about calves: the badge, if there is one, and then the score.
+fn card(ann: TestClient) -> List<Text> {
+  tab = ann.open_tab("/trainees/{ann.send(Server.account.my_id())}")
+  said = tab.texts(css(".sign-off")) + tab.texts(css(".score"))[..1]
+  tab.close()
+  said
+}
+
+test "a looser percentage gives no sign-off by itself, and the page says that it takes one more"
+    with test_tabs {
+  play(() => {
+    (yard, (ann, _)) = (open_yard(), invited("ann"))
+    _ = yard.run(ann, "Calves", times(10, 107))
+    yard.set_margin("Calves", 7)
+    expect card(ann) == ["10 of 10 close. One more close estimate will do it."]
+
+    last = copy yard.queue(ann, "Calves", [107])[0]
+    expect card(ann) == ["9 of 9 close, 1 waiting. The sign-off is only waiting for the scale."]
+    yard.weigh(last, 100)
+    expect card(ann)
+      == ["Signed off Mar 1, 2027 at 7%", "10 of 10 close. Still up to the standard."]
+  })
+}
+
+test "nothing but a real change to a closed lot of hers, of that kind, gives a sign-off" {
+  play(() => {
+    (yard, (ann, _), (bo, _)) = (open_yard(), invited("ann"), invited("bo"))
+    listed = yard.run(ann, "Calves", times(11, 107))
+    yard.withdraw(listed[0])
+    yard.set_margin("Calves", 7)
+
+    yard.withdraw(listed[0])
+    for kind in ["Cows", "Calves"] { yard.move(listed[0], kind) }
+    yard.move(listed[1], "Calves")
+    yard.correct(listed[1], 100, 100)
+    _ = (yard.run(bo, "Calves", [100]), yard.run(ann, "Cows", [100]))
+    open = copy yard.list("Calves")[0]
+    _ = ann.send(guess(open, 100))
+    for kind in ["Cows", "Calves"] { yard.move(open, kind) }
+    yard.withdraw(open)
+    _ = yard.queue(ann, "Calves", [100])
+    kill()
+    start([])
+    expect calves(ann).sign_off is none
+
+    yard.correct(listed[1], 100, 101)
+    expect calves(ann).sign_off?.margin == 7
+  })
+}
+
 const one_miss_too_many = times(4, 100) + times(3, 130) + times(4, 100)
 
-test "nor does withdrawing an old miss" {
+test "withdrawing an old miss doesn't sign off someone who has missed their latest ten" {
   play(() => {
     (yard, (ann, _)) = (open_yard(), invited("ann"))
     listed = yard.run(ann, "Calves", one_miss_too_many + times(10, 130))
     yard.withdraw(listed[4])
     expect calves(ann).sign_off is none
+  })
+}
+
+test "withdrawing a miss, or moving it to another kind, signs her off if the latest ten then pass" {
+  play(() => {
+    (yard, (ann, _)) = (open_yard(), invited("ann"))
+    listed = yard.run(ann, "Calves", one_miss_too_many)
+    expect calves(ann).sign_off is none
+    if each(true, false) { yard.withdraw(listed[4]) } else { yard.move(listed[4], "Cows") }
+    expect calves(ann).sign_off?.margin == 5
+  })
+}
+
+test "a lot that's moved into the kind can make up the ten" {
+  play(() => {
+    (yard, (ann, _)) = (open_yard(), invited("ann"))
+    mislisted = copy yard.run(ann, "Cows", [100])[0]
+    _ = yard.run(ann, "Calves", times(9, 100))
+    yard.move(mislisted, "Calves")
+    expect calves(ann).sign_off?.lot_ids.first() == mislisted.id
+  })
+}
+
+test "a sign-off keeps its percentage through a tighter one, later misses and a restart"
+    with test_tabs {
+  play(() => {
+    (yard, (ann, _)) = (open_yard(), invited("ann"))
+    _ = yard.run(ann, "Calves", times(10, 104))
+    yard.set_margin("Calves", 3)
+    expected: List<Text> = [
+      "Signed off Mar 1, 2027 at 5%",
+      "0 of 10 close. That's below today's tighter standard.",
+    ]
+    expect card(ann) == expected
+    _ = yard.run(ann, "Calves", times(10, 130))
+    kill()
+    start([])
+    expect card(ann) == expected
+  })
+}
+
+fn next_week(yard: Yard) -> Yard {
+  Yard { ..yard, sale_id: yard.ruth.send(Server.sales.add(on_day("Next week", "2027-03-08"), :kg)) }
+}
+
+test "a sign-off counts only while eight of its own ten stand" with test_tabs {
+  play(() => {
+    (yard, (ann, _)) = (open_yard(), invited("ann"))
+    listed = yard.run(ann, "Calves", times(8, 100) + times(2, 130))
+    _ = next_week(yard).run(ann, "Calves", times(10, 130))
+    signed_off: List<Text> = [
+      "Signed off Mar 1, 2027 at 5%",
+      "0 of 10 close. Form has slipped since the sign-off.",
+    ]
+    not_signed_off: List<Text> = ["0 of 10 close. 8 more close in a row will do it."]
+
+    yard.correct(listed[0], 100, 120)
+    expect card(ann) == not_signed_off
+    expect ann.send(Server.progress.earned_at(yard.sale_id)).is_empty()
+    yard.correct(listed[0], 120, 100)
+    expect card(ann) == signed_off
+    yard.withdraw(listed[8])
+    expect card(ann) == signed_off
+    yard.move(listed[1], "Cows")
+    expect card(ann) == not_signed_off
+  })
+}
+
+test "a new sign-off replaces one that has stopped standing, which then doesn't return" {
+  play(() => {
+    (yard, (ann, _)) = (open_yard(), invited("ann"))
+    listed = yard.run(ann, "Calves", times(8, 100) + times(2, 130))
+    later = next_week(yard)
+    _ = later.run(ann, "Calves", times(10, 100))
+    expect calves(ann).sign_off?.sale_id == yard.sale_id
+
+    yard.correct(listed[0], 100, 120)
+    expect calves(ann).sign_off?.sale_id == later.sale_id
+    yard.correct(listed[0], 120, 100)
+    expect calves(ann).sign_off?.sale_id == later.sale_id
+  })
+}
+
+test "a queue at the scale costs her nothing, and the deciding ten end at the newest reading" {
+  is_upward = each(true, false)
+  play(() => {
+    (yard, (ann, _)) = (open_yard(), invited("ann"))
+    listed = yard.queue(ann, "Calves", times(8, 100) + times(5, 130))
+    for lot in if is_upward { listed } else { listed.reversed() } {
+      yard.weigh(lot, 100)
+      expect (calves(ann).sign_off is not none) == (is_upward and lot.number >= 10)
+    }
+  })
+}
+
+test "a lot that's left waiting doesn't hold up eight that are close, and counts once it's weighed" {
+  play(() => {
+    (yard, (ann, _)) = (open_yard(), invited("ann"))
+    listed = yard.queue(ann, "Calves", times(10, 100))
+    for lot in listed.filter(it => it.number != 5) {
+      yard.weigh(lot, 100)
+      expect (calves(ann).sign_off is not none) == (lot.number == 10)
+    }
+
+    for lot in listed[..2] { yard.withdraw(lot) }
+    expect calves(ann).sign_off is none
+    yard.weigh(listed[4], 100)
+    expect calves(ann).sign_off?.id.serial == 1
   })
 }
 

@@ -107,10 +107,17 @@ fn count_close(marks: [Mark?]) -> Size {
   marks.count(it => it is some(mark) and mark.is_close)
 }
 
-// Returns how many more close estimates in a row would meet the standard, even if every lot that's
-// waiting turns out to be a miss.
+// Returns how many more close estimates in a row are sure to earn a sign-off, even if every lot
+// that's waiting turns out to be a miss, and whatever order they're weighed in.
 fn close_ones_to_go(marks: [Mark?]) -> Int {
-  for more in 0..run_length {
+  // That many is enough, and nobody is told just to wait when there's nothing left to weigh.
+  claim marks.size + result >= 10
+    and marks[marks.size + result - 10..].count(it => it?.is_close == true) + result >= 8
+  claim if result == 0 { marks.any(it => it is none) }
+
+  // It takes a reading to earn one, so a record that passes already may still need another lot.
+  fewest = if marks.any(it => it is none) { 0 } else { 1 }
+  for more in fewest..run_length {
     kept = run_length - more
     if kept <= marks.size and count_close(marks[marks.size - kept..]) + more >= pass_mark {
       return more

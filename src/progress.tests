@@ -42,7 +42,7 @@ test "a trainee is signed off on a kind as its tenth lot is weighed, and on no o
     yard.weigh(last, 100)
     expect becomes_true(5s, () => tab.is_visible("Signed off on 1 of 6 kinds"))
     expect tab.texts(css(".is-signed-off h3")) == ["Ewes"]
-    expect tab.texts(css(".sign-off")) == ["Signed off Mar 1, 2027"]
+    expect tab.texts(css(".sign-off")) == ["Signed off Mar 1, 2027 at 5%"]
     expect tab.is_visible("8 of 10 close. Still up to the standard.")
     expect standing_of(bo, "Ewes").latest.is_empty()
   })
@@ -314,12 +314,12 @@ test "a wild guess is drawn at the end of the chart, and said to be off it" with
 }
 
 test "the count to go is the fewest close estimates that would do it" (outcomes: List<Outcome>) {
-  at_worst = outcomes.map(it => mark_for(if it is :waiting { :missed } else { it }))
   to_go = close_ones_to_go(outcomes.map(mark_for))
   for more in 0..=to_go {
-    marks = at_worst + marks_of("+".repeat(more))
-    expect (carry_over.earned_after(marks[max(0, marks.size - 10)..]) is not none)
-      == (more == to_go)
+    all = outcomes + List.filled(more, Outcome.close)
+    is_reading_to_come = more > 0 or outcomes.has(:waiting)
+    will_pass = all.size >= 10 and all[all.size - 10..].count(it => it is :close) >= 8
+    expect (is_reading_to_come and will_pass) == (more == to_go)
   }
 }
 
@@ -328,4 +328,5 @@ test "the count to go allows for old estimates dropping out" {
   expect close_ones_to_go(marks_of("---+++++++")) == 1
   expect close_ones_to_go(marks_of("+++++++---")) == 8
   expect close_ones_to_go(marks_of("+++++++++?")) == 0
+  expect close_ones_to_go(marks_of("++++++++++")) == 1
 }

@@ -82,6 +82,17 @@ pub fn Yard.revoke(self, held: SignOff?) {
   @ruth.send(Server.sign_off.revoke(Seen.of(held?.id else panic("there's no sign-off"))))
 }
 
+// Closes a lot for each of a trainee's estimates, and leaves them all waiting for the scale.
+pub fn Yard.queue(self, trainee: TestClient, kind: Str, estimates: [Int]) -> List<Listing> {
+  listed = @list(kind, estimates.size)
+  for i, lot in listed {
+    _ = trainee.send(guess(lot, Weight.units(estimates[i] * 10)))
+    @close(lot)
+  }
+
+  listed
+}
+
 // Takes a lot through the ring for each of a trainee's estimates. Every one weighs 100 kg, so an
 // estimate of 104 is 4% heavy.
 pub fn Yard.run(self, trainee: TestClient, kind: Str, estimates: [Int]) -> List<Listing> {

@@ -93,11 +93,12 @@ def expected_standing(season, name, kind_id):
     lots = record_of(season, name, kind_id)
     outcomes = [outcome(lot, name, margin) for lot in lots]
     errors = [lot.reading and shown_error(lot.estimates[name], lot.reading, margin) for lot in lots[-10:]]
+    fewest = 0 if None in outcomes else 1  # It takes a reading to earn a sign-off.
     return {
         "margin": margin,
         "latest": [(lot.id, error) for lot, error in zip(lots[-10:], errors)],
         "close_count": outcomes[-10:].count(True),
-        "to_go": next(more for more in range(11) if passes((outcomes + [True] * more)[-10:])),
+        "to_go": next(more for more in range(fewest, 11) if passes((outcomes + [True] * more)[-10:])),
         "side": side_of([error for error in errors if error is not None]),
         "sign_off": expected_sign_off(season, name, kind_id),
     }

@@ -34,7 +34,7 @@ pub view SignOffBadge(standing: Standing) {
   if standing.sign_off is some(sign_off) {
     <span class="sign-off badge success">
       <Icon name={icons.award}/>
-      "Signed off {locale.date(sign_off.day)}"
+      "Signed off {locale.date(sign_off.day)} at {wording.percent(sign_off.margin)}"
     </span>
   }
 }
@@ -62,7 +62,13 @@ fn outlook(standing: Standing) -> Text {
   // Nobody is called up to the standard without a sign-off, and eight of their latest ten close.
   claim if result == still_up { standing.sign_off is not none and standing.close_count >= 8 }
 
-  if has_slipped(standing) { return "Form has slipped since the sign-off." }
+  if has_slipped(standing) {
+    // They may be guessing just as well as they did.
+    is_tighter = standing.sign_off is some(held) and standing.margin < held.margin
+    if is_tighter { return "That's below today's tighter standard." }
+    return "Form has slipped since the sign-off."
+  }
+
   if standing.sign_off is not none {
     if standing.close_count >= pass_mark { return still_up }
     return "It's too soon to say whether form has held."
