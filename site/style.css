@@ -39,7 +39,7 @@ h2 { font-family: var(--font-heading); font-size: 1.3rem }
 .segmented { max-width: 100%; overflow-x: auto }
 
 /* Where a trainee stands on a kind. */
-.standing-title { display: flex; justify-content: space-between; align-items: start; gap: 0.5rem }
+.standing-title { display: flex; flex-wrap: wrap; justify-content: space-between; align-items: start; gap: 0.5rem }
 .standing h3 { font-family: var(--font-heading); font-size: 1.2rem }
 .standing.is-signed-off { border-color: var(--success-mark) }
 .pips { display: grid; grid-template-columns: repeat(10, 1fr); gap: 0.25rem; max-width: 24rem; margin: 0; padding: 0; list-style: none }
