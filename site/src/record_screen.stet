@@ -72,7 +72,7 @@ view RevokeButton(id: sign_off.Id, name: Str, kind: Str) {
     }
   }
 
-  <button class="ghost" on.click={await revoke()}>"Revoke sign-off"</button>
+  <button on.click={await revoke()}>"Revoke sign-off"</button>
 }
 
 // A column sorts by its field, and a record may mix units, so these weights are in micrograms.
