@@ -122,6 +122,55 @@ test "an auctioneer can't tell what an estimate is unless the lot is weighed" wi
   )
 }
 
+test "a sign-off doesn't tell an auctioneer whether a sealed estimate would be close"
+    with scenarios {
+  set_time_limit(5m)
+  is_withdrawn = each(false, true)
+  two_worlds.run(
+    play,
+    worlds => {
+      // The secret would be the eighth that's close.
+      (yard, ann) = (open_yard(), joined("ann"))
+      _ = yard.run(ann, "Ewes", [130, 130] + List.filled(6, 100))
+      lot = copy yard.list("Ewes")[0]
+      _ = worlds.secretly_either(
+        owner: ann,
+        outsiders: [yard.ruth],
+        () => ann.post_call(guess(lot, 100)),
+        () => ann.post_call(guess(lot, 130)),
+      )
+
+      yard.close(lot)
+      _ = yard.run(ann, "Ewes", [100])
+      if is_withdrawn { yard.withdraw(lot) }
+      show_how_to_write(yard, yard.ruth)
+    },
+    except: if is_withdrawn { [] } else { ["POST /_calls/scale/weigh"] },
+  )
+}
+
+test "a trainee's sign-off doesn't tell them whether another earned one at the same time"
+    with scenarios {
+  set_time_limit(5m)
+  two_worlds.run(play, worlds => {
+    (yard, ann, bo) = (open_yard(), joined("ann"), joined("bo"))
+    listed = yard.list("Ewes", 10)
+    _ = worlds.secretly(owner: ann, outsiders: [bo], () => {
+      for lot in listed[1..] { _ = ann.send(guess(lot, 100)) }
+      ann.post_call(guess(listed[0], 100))
+    })
+
+    for lot in listed {
+      _ = bo.send(guess(lot, 100))
+      yard.close(lot)
+      yard.weigh(lot, 100)
+    }
+
+    expect standing_of(bo, "Ewes").sign_off is not none
+    show_how_to_write(yard, anonymous())
+  })
+}
+
 // two_worlds can only try a write that it has seen work, or that has something to work on. So this
 // sends the ones that it can't make up, and leaves a spare lot at each stage.
 fn show_how_to_write(yard: Yard, visitor: TestClient) {

@@ -13,14 +13,22 @@ import ./lots { Listing }
 import ./progress
 import ./roster
 import ./sales
+import ./sign_off
 import ./state { Lot, State }
 
 // The yards may differ in any estimates, apart from what `user` is meant to know. That's their own,
-// and for an auctioneer, who has estimated each lot, and what they said if it has been weighed.
+// and for an auctioneer, who has estimated each lot, and what they said if it has been weighed. For
+// a trainee, they may differ in other people's sign-offs too.
 spec fn look_alike(a: State, b: State, user: User) -> Bool {
-  identical(b, State { ..a, estimates: b.estimates }) and every trainee_id: Text {
-    every lot_id: Text { agree_on(a, b, user, trainee_id, lot_id) }
-  }
+  identical(b, State { ..a, estimates: b.estimates, sign_offs: b.sign_offs })
+    and every trainee_id: Text {
+      every lot_id: Text { agree_on(a, b, user, trainee_id, lot_id) }
+    }
+    and every key: (Text, Text) {
+      if key.0 == user.id or user.role >= 1 {
+        identical(a.sign_offs.row(key), b.sign_offs.row(key))
+      }
+    }
 }
 
 spec fn agree_on(a: State, b: State, user: User, trainee_id: Str, lot_id: Str) -> Bool {
@@ -54,6 +62,7 @@ pub fn check_report(a: State, b: State, user: User, trainee_id: Text) -> ProofOn
   claim result
 
   proof same_history(a, b, user, trainee_id)
+  proof same_sign_offs(a, b, user, trainee_id)
   answer_alike(a, b, db => progress.report(user, db, trainee_id))
 }
 
@@ -68,6 +77,7 @@ pub fn check_record(
   claim result
 
   proof same_history(a, b, user, trainee_id)
+  proof same_sign_offs(a, b, user, trainee_id)
   answer_alike(a, b, db => progress.record(user, db, trainee_id, kind_id))
 }
 
@@ -77,6 +87,7 @@ pub fn check_earned_at(a: State, b: State, user: User, sale_id: Text) -> ProofOn
   claim result
 
   proof same_history(a, b, user, user.id)
+  proof same_sign_offs(a, b, user, user.id)
   answer_alike(a, b, db => progress.earned_at(user, db, sale_id))
 }
 
@@ -86,6 +97,7 @@ pub fn check_roster_row(a: State, b: State, staff: Staff, trainee_id: Text) -> P
   claim result
 
   proof same_history(a, b, User.of_staff(staff), trainee_id)
+  proof same_sign_offs(a, b, User.of_staff(staff), trainee_id)
   answer_alike(a, b, db => roster.trainee(db, User.of_staff(staff), trainee_id))
 }
 
@@ -115,6 +127,43 @@ pub fn check_save(
     // allow(lost-edit): Only the reply is compared.
     estimates.save(user, edit draft, edit own_tx, seen, change)
   })
+}
+
+// Whether a trainee earns a sign-off, and what it holds, depends on nobody else's estimates or
+// sign-offs, and on none of their own estimates that's sealed.
+pub proof fn check_earning(
+  a: State,
+  b: State,
+  user: User,
+  trainee_id: Str,
+  kind_id: Str,
+  sold: [(Text, Lot)],
+) {
+  require user.role >= 1
+    and identical(b, State { ..a, estimates: b.estimates, sign_offs: b.sign_offs })
+  require identical(a.sign_offs.row((trainee_id, kind_id)), b.sign_offs.row((trainee_id, kind_id)))
+  require every lot_id: Text { agree_on(a, b, user, trainee_id, lot_id) }
+  claim identical(
+    sign_off.earned(a, user, trainee_id, kind_id, sold),
+    sign_off.earned(b, user, trainee_id, kind_id, sold),
+  )
+
+  prove every lot_id: Text {
+    identical(
+      access.estimate(a, user, trainee_id, lot_id),
+      access.estimate(b, user, trainee_id, lot_id),
+    )
+  }
+
+  prove identical(
+    sold.filter(((id, _)) => a.estimates.has((trainee_id, id))),
+    sold.filter(((id, _)) => b.estimates.has((trainee_id, id))),
+  )
+
+  prove every it: state.SignOff {
+    sign_off.stands(a, user, trainee_id, kind_id, it)
+      == sign_off.stands(b, user, trainee_id, kind_id, it)
+  }
 }
 
 // These two never refuse.
@@ -176,6 +225,15 @@ proof fn same_history(a: State, b: State, user: User, id: Str) {
 
   same_estimates(a, b, user)
   same_lots(a, b, user, id)
+}
+
+proof fn same_sign_offs(a: State, b: State, user: User, id: Str) {
+  require look_alike(a, b, user)
+  claim every kind_id: Text {
+    identical(sign_off.held(a, user, id, kind_id), sign_off.held(b, user, id, kind_id))
+  }
+
+  same_estimates(a, b, user)
 }
 
 proof fn same_estimates(a: State, b: State, user: User) {

@@ -67,7 +67,7 @@ export mutation revoke(_: Staff, edit db: State, seen: Seen<Id>) {
   db.sign_offs.put((trainee_id, kind_id), state.SignOff { ..saved, is_revoked: true })
 }
 
-fn stands(db: State, user: User, trainee_id: Str, kind_id: Str, it: state.SignOff) -> Bool {
+pub fn stands(db: State, user: User, trainee_id: Str, kind_id: Str, it: state.SignOff) -> Bool {
   not it.is_revoked
     and it.lot_ids.count(lot_id => is_close(db, user, trainee_id, kind_id, it.margin, lot_id))
       >= pass_mark
@@ -110,7 +110,7 @@ fn review_kind(edit db: State, user: User, trainee_ids: [Text], kind_id: Str) {
 }
 
 // Returns a new sign-off if the trainee has none that stands, and their deciding ten pass.
-fn earned(
+pub fn earned(
   db: State,
   user: User,
   trainee_id: Str,
