@@ -89,7 +89,29 @@ pub fn sold_of_kind(
   all: store.Table<Text, Lot, store.InMemory, state.LotIndexes>,
   kind_id: Str,
 ) -> List<(Text, Lot)> {
+  claim are_sold_of_kind(all, kind_id, result)
+
   counted_lots(all, all.all_with_key(it => it.kind, kind_id).keys())
+}
+
+pub spec fn are_sold_of_kind(
+  all: store.Table<Text, Lot, store.InMemory, state.LotIndexes>,
+  kind_id: Str,
+  sold: [(Text, Lot)],
+) -> Bool {
+  has_only_those = every (id, lot) in sold {
+    all.row(id) == lot and lot.kind_id == kind_id and lot.stage is :closed | :weighed(_)
+  }
+
+  has_them_all = every id: Text {
+    if all.row(id) is some(lot) and lot.kind_id == kind_id and lot.stage is :closed | :weighed(_) {
+      any it in sold { it.0 == id }
+    }
+  }
+
+  has_only_those and has_them_all and every i in 0..sold.size {
+    every j in 0..i { sold[j].0 != sold[i].0 and sold[j].1.turn <= sold[i].1.turn }
+  }
 }
 
 // Gives those of the lots that are closed or weighed, in the order that they closed.
@@ -150,14 +172,14 @@ spec fn is_in_order(db: State, trials: [Trial]) -> Bool {
 }
 
 // A lot counts toward the kind that it has now, unless it's open, withdrawn or was skipped.
-spec fn counts(db: State, trainee_id: Str, kind_id: Str, lot_id: Str) -> Bool {
+pub spec fn counts(db: State, trainee_id: Str, kind_id: Str, lot_id: Str) -> Bool {
   lot = db.lots.row(lot_id) else return false
   db.estimates.row((trainee_id, lot_id)) is not none
     and lot.kind_id == kind_id
     and lot.stage is not :open | :withdrawn
 }
 
-spec fn may_precede(db: State, first_id: Str, second_id: Str) -> Bool {
+pub spec fn may_precede(db: State, first_id: Str, second_id: Str) -> Bool {
   first = db.lots.row(first_id) else return false
   second = db.lots.row(second_id) else return false
   first_id != second_id and first.turn <= second.turn

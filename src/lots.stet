@@ -54,6 +54,11 @@ export mutation add(_: Staff, edit db: State, edit tx: Tx, sale_id: Text, run: R
   _ = sales.find(db, sale_id)
   _ = kinds.find(db, run.kind_id)
   for offset in 0..run.count {
+    // No older lot changes, so nobody can be owed a sign-off.
+    invariant every id: Text {
+      if (old db).lots.row(id) is some(was) { db.lots.row(id) == was }
+    }
+
     number = LotNumber.of(run.first + offset)
       else fail calls.invalid("Lot numbers only go up to 9999.", field: "count")
     if db.lots.find(it => it.number, (sale_id, number)) is not none {

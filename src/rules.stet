@@ -93,6 +93,12 @@ pub State is saved_state.Stored {
 
     kept_marks = tx.keeps_rule("nobody decides how their own estimate counts", not_own_work)
     proved require kept_marks
+
+    // These two are proved but never run, since they would have to look inside estimates.
+    if not tx.skips_proof {
+      proved require is_carrying_over or sign_off_rules.gives_only_what_is_earned(before, after)
+      proved require sign_off_rules.gives_all_that_is_earned(before, after)
+    }
   }
 
   // A release also tests these on the rows that it starts with.

@@ -68,6 +68,10 @@ export mutation revoke(_: Staff, edit db: State, seen: Seen<Id>) {
 }
 
 pub fn stands(db: State, user: User, trainee_id: Str, kind_id: Str, it: state.SignOff) -> Bool {
+  claim if trainee_id == user.id or user.role >= 1 {
+    result == rules.stands(db, trainee_id, kind_id, it)
+  }
+
   not it.is_revoked
     and it.lot_ids.count(lot_id => is_close(db, user, trainee_id, kind_id, it.margin, lot_id))
       >= pass_mark
@@ -94,19 +98,53 @@ pub fn review(edit db: State, staff: Staff, lot_id: Str, was: Lot) {
   if was.stage is :open | :withdrawn { return }
   if now.stage == was.stage and now.kind_id == was.kind_id { return }
 
-  user = User.of_staff(staff)
-  trainee_ids = access.estimators(db, user, lot_id)
-  review_kind(edit db, user, trainee_ids, was.kind_id)
-  if now.kind_id != was.kind_id { review_kind(edit db, user, trainee_ids, now.kind_id) }
+  review_kind(edit db, User.of_staff(staff), lot_id, was.kind_id)
+  if now.kind_id != was.kind_id {
+    review_kind(edit db, User.of_staff(staff), lot_id, now.kind_id)
+  }
 }
 
-fn review_kind(edit db: State, user: User, trainee_ids: [Text], kind_id: Str) {
+fn review_kind(edit db: State, user: User, lot_id: Str, kind_id: Str) {
+  require user.role >= 1
+  claim identical(db, State { ..old db, sign_offs: db.sign_offs })
+  claim every key: (Text, Text) {
+    if key.1 == kind_id and db.estimates.row((key.0, lot_id)) is not none {
+      is_outcome(db, key.0, kind_id, (old db).sign_offs.row(key), db.sign_offs.row(key))
+    } else {
+      db.sign_offs.row(key) == (old db).sign_offs.row(key)
+    }
+  }
+
   sold = history.sold_of_kind(db.lots, kind_id)
-  for trainee_id in trainee_ids {
+  trainee_ids = access.estimators(db, user, lot_id)
+  for done, trainee_id in trainee_ids {
+    invariant identical(db, State { ..old db, sign_offs: db.sign_offs })
+    invariant every key: (Text, Text) {
+      if key.1 == kind_id and trainee_ids[..done].has(key.0) {
+        is_outcome(db, key.0, kind_id, (old db).sign_offs.row(key), db.sign_offs.row(key))
+      } else {
+        db.sign_offs.row(key) == (old db).sign_offs.row(key)
+      }
+    }
+
     if earned(db, user, trainee_id, kind_id, sold) is some(it) {
       db.sign_offs.put((trainee_id, kind_id), it)
     }
   }
+}
+
+spec fn is_outcome(
+  db: State,
+  trainee_id: Str,
+  kind_id: Str,
+  was: state.SignOff?,
+  now: state.SignOff?,
+) -> Bool {
+  if now == was {
+    return rules.stands(db, trainee_id, kind_id, was) or rules.falls_short(db, trainee_id, kind_id)
+  }
+
+  now is some(it) and rules.is_earned(db, trainee_id, kind_id, was, it)
 }
 
 // Returns a new sign-off if the trainee has none that stands, and their deciding ten pass.
@@ -117,10 +155,19 @@ pub fn earned(
   kind_id: Str,
   sold: [(Text, Lot)],
 ) -> state.SignOff? {
+  spec was = db.sign_offs.row((trainee_id, kind_id))
+  claim if user.role >= 1 and history.are_sold_of_kind(db.lots, kind_id, sold) {
+    match result {
+      some(it) => rules.is_earned(db, trainee_id, kind_id, was, it)
+      none =>
+        rules.stands(db, trainee_id, kind_id, was) or rules.falls_short(db, trainee_id, kind_id)
+    }
+  }
+
   saved = db.sign_offs.get((trainee_id, kind_id))
   if saved is some(it) and stands(db, user, trainee_id, kind_id, it) { return none }
 
-  lot_ids = deciding_ten(sold.filter(((id, _)) => db.estimates.has((trainee_id, id))))
+  lot_ids = deciding_ten(db, trainee_id, kind_id, sold)
   if lot_ids.size < run_length { return none }
   kind = db.kinds.get(kind_id) else panic("a lot's kind exists")
   proposed = state.SignOff { serial: (saved?.serial else 0) + 1, lot_ids, margin: kind.margin }
@@ -128,7 +175,12 @@ pub fn earned(
 }
 
 // They end at the newest lot that has been weighed. A short record has fewer than ten.
-fn deciding_ten(record: [(Text, Lot)]) -> List<Text> {
+pub fn deciding_ten(db: State, trainee_id: Str, kind_id: Str, sold: [(Text, Lot)]) -> List<Text> {
+  claim if history.are_sold_of_kind(db.lots, kind_id, sold) {
+    rules.are_deciding(db, trainee_id, kind_id, result)
+  }
+
+  record = sold.filter(((id, _)) => db.estimates.has((trainee_id, id)))
   newest = record.find_last_where(((_, lot)) => lot.stage is :weighed(_)) else return []
   record[max(0, newest + 1 - run_length)..newest + 1].map(((id, _)) => id)
 }

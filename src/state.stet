@@ -9,6 +9,7 @@ import server/saved_state
 import server/store
 import ../share/measures { Margin, Unit, Weight }
 import ./roles { Role }
+import ./sign_off_rules
 
 // A form shows the message that follows each `where`.
 pub type UserName = Text
