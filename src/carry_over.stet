@@ -29,10 +29,8 @@ fn save_all(edit db: State) {
   }
 }
 
-// The old rule. It takes the marks for one trainee's estimates of one kind, in the order that their
-// lots closed. A lot that's still waiting for its reading has none.
-//
-// Returns how many estimates the trainee had made when they first met the standard, if they have.
+// Returns how many estimates the trainee had made when they first met the old rule, if they have.
+// `marks` is their record on one kind, with none for a lot that's still waiting for its reading.
 pub fn earned_after(marks: [Mark?]) -> Size? {
   claim if result is some(made) { met_standard(marks, made) }
   claim every made in 0..=marks.size {
@@ -53,16 +51,10 @@ pub fn earned_after(marks: [Mark?]) -> Size? {
   none
 }
 
-// That rule, as it stood when the trainee had `made` that many estimates: the latest ten all
+// The old rule, as it stood when the trainee had `made` that many estimates: the latest ten all
 // have a true weight, and eight of them are close to it.
 pub spec fn met_standard(marks: [Mark?], made: Int) -> Bool {
   10 <= made <= marks.size
     and marks[made - 10..made].all(it => it is not none)
     and marks[made - 10..made].count(it => it?.is_close == true) >= 8
-}
-
-// However a trainee's later estimates turn out, they keep a sign-off and its place in their record.
-pub proof fn later_marks_keep_a_sign_off(marks: [Mark?], made: Size) {
-  require made <= marks.size
-  claim if earned_after(marks[..made]) is some(earned) { earned_after(marks) == earned }
 }

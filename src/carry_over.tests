@@ -1,3 +1,4 @@
+// These go by the old rule, which now only decides what's carried over.
 import time
 import server/private_rows { Private }
 import ./state { Estimate, Kind, Lot, Reading, Sale }

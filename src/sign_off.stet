@@ -67,6 +67,7 @@ export mutation revoke(_: Staff, edit db: State, seen: Seen<Id>) {
   db.sign_offs.put((trainee_id, kind_id), state.SignOff { ..saved, is_revoked: true })
 }
 
+// Whether it counts: it hasn't been revoked, and eight of its lots are close by its own percentage.
 pub fn stands(db: State, user: User, trainee_id: Str, kind_id: Str, it: state.SignOff) -> Bool {
   claim if trainee_id == user.id or user.role >= 1 {
     result == rules.stands(db, trainee_id, kind_id, it)
@@ -104,6 +105,7 @@ pub fn review(edit db: State, staff: Staff, lot_id: Str, was: Lot) {
   }
 }
 
+// Gives a sign-off on this kind to each trainee who estimated the lot, and has now earned one.
 fn review_kind(edit db: State, user: User, lot_id: Str, kind_id: Str) {
   require user.role >= 1
   claim identical(db, State { ..old db, sign_offs: db.sign_offs })
@@ -133,6 +135,7 @@ fn review_kind(edit db: State, user: User, lot_id: Str, kind_id: Str) {
   }
 }
 
+// Either the row has rightly been left alone, or it has a sign-off that was just earned.
 spec fn is_outcome(
   db: State,
   trainee_id: Str,
@@ -175,7 +178,7 @@ pub fn earned(
 }
 
 // They end at the newest lot that has been weighed. A short record has fewer than ten.
-pub fn deciding_ten(db: State, trainee_id: Str, kind_id: Str, sold: [(Text, Lot)]) -> List<Text> {
+fn deciding_ten(db: State, trainee_id: Str, kind_id: Str, sold: [(Text, Lot)]) -> List<Text> {
   claim if history.are_sold_of_kind(db.lots, kind_id, sold) {
     rules.are_deciding(db, trainee_id, kind_id, result)
   }
