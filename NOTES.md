@@ -1,7 +1,9 @@
 # Notes
 
 ## Open questions
-None. The owner has settled them, and the answers are among the rules below.
+None. The owner has settled that a sign-off is earned at a moment and then kept, that auctioneers see
+an estimate once it's weighed and may correct the reading afterward, that anyone may join, and that
+leans go by the errors as shown. The rules below say so.
 
 ## Rules that always hold
 Who may do what:
