@@ -205,7 +205,7 @@ test "no request gets past a mutation's own checks" (seed: request_search.Seed) 
 }
 
 // Shows the search how to remove an invitation, a sale and a lot, and leaves it one more of each.
-// It also leaves a withdrawn lot to try to bring back.
+// It also gives a role, revokes a sign-off, and leaves a withdrawn lot to try to bring back.
 fn set_up_for_search(name: Str) -> Customer {
   (customer, yard) = (set_up_users(name), open_yard())
   ruth = copy yard.ruth
@@ -214,6 +214,7 @@ fn set_up_for_search(name: Str) -> Customer {
   }
 
   ruth.send(Server.people.withdraw(id_of(ruth, "gone-{name}")))
+  ruth.send(Server.people.set_role(id_of(ruth, "slow-{name}"), :auctioneer))
   sale_ids = ["Called off", "Empty"].map(title => ruth.send(Server.sales.add(on_day(title), :kg)))
   ruth.send(Server.sales.remove(Seen.of(ruth.send(Server.sales.one(sale_ids[0])))))
   spare = yard.list("Cows", 3)
