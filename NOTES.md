@@ -1,7 +1,10 @@
 # Notes
 
 ## Open questions
-None. The owner has settled that a sign-off is earned at a moment and then kept, that auctioneers see
+- Should a pen's total be allowed past 99,999? That's still the limit on any reading, so 500 head
+  can't average 200, and 100 steers of 1,000 lb can't be weighed as one lot.
+
+The owner has settled that a sign-off is earned at a moment and then kept, that auctioneers see
 an estimate once it's weighed and may correct the reading afterward, that anyone may join, and that
 leans go by the errors as shown. The rules below say so.
 
@@ -25,6 +28,14 @@ Estimates:
 - Nobody weighs, withdraws or changes the kind of a lot that they estimated, even after a promotion.
 - A lot that has an estimate is never deleted, and a lot never changes its number or its sale.
 
+Pens and the catalog:
+- My estimate for a pen is close exactly when it's within the percentage of the total divided by the
+  head count.
+- No reading or count makes a lot's average less than 1.
+- Nobody changes the head count of a lot that they estimated, and no recount changes or reveals an
+  estimate.
+- A paste adds exactly the lots that its preview showed, or none.
+
 Sign-offs:
 - I'm only ever given a sign-off at a moment when eight of my deciding ten are within the set
   percentage, apart from one carried over.
@@ -39,8 +50,9 @@ Sign-offs:
   eight are weighed and within today's percentage. A waiting lot among them isn't close.
 - **Earning it.** Whenever a closed lot that they estimated is weighed, corrected, withdrawn, or moved
   into or out of the kind, a trainee who then isn't signed off on it becomes so if the deciding ten
-  pass. Nothing else gives one: not a new percentage, a new description, a reading that's saved
-  unchanged, or anything that's done to an open or withdrawn lot.
+  pass. Recounting a weighed lot is a correction. Nothing else gives one: not a new percentage, a new
+  description, a reading or a count that's saved unchanged, a recount of a lot that's waiting, or
+  anything that's done to an open or withdrawn lot.
 - **Keeping it.** It remembers its ten lots and the percentage that it was earned at, and is dated by
   the sale of the last of them. That percentage is shown wherever its date is. Later misses and
   changes of percentage don't take it away.
@@ -54,7 +66,36 @@ Sign-offs:
   the old program showed, at the kind's percentage at that time. Its lots are the first ten in a row
   that had all been weighed, with eight close.
 - An auctioneer sets each kind's percentage, even one who was a trainee. Scores, charts and leans go
-  by today's percentage and each lot's corrected reading.
+  by today's percentage and each lot's corrected reading and count.
+
+Pens:
+- A lot has from 1 to 500 head, and 1 unless it's given, as every old lot has. One with more is a pen,
+  and shows its count wherever it's listed. It's one estimate among the ten.
+- Trainees estimate a pen's average per head. Auctioneers type the scale's total, and see its average
+  as they type.
+- Errors, closeness and who was nearest go by the unrounded average. Screens show the total, and the
+  average to the nearest tenth with halves up.
+- An auctioneer can recount a lot at any stage, and its estimates stay as they were entered.
+- Estimating, closing or weighing from a screen with the old count is refused. So is correcting the
+  reading, withdrawing the lot or removing it.
+- While a weighed lot's count differs from the one that it was first weighed with, everyone sees both.
+  Withdrawing it drops that first count along with its reading.
+
+Pasting a catalog:
+- An auctioneer can paste from 1 to 1,000 lots, counting any that are skipped. Each line has a number,
+  a kind, a head count and a description, and the last two may be blank or missing.
+- A line with a tab splits at tabs, and any other at commas. Fields are trimmed. The description is the
+  rest of the line, with tabs as spaces. Quotation marks are ordinary text. Numbers are plain digits.
+- Blank lines are skipped, and so is the first other line if its first field is "Lot" in any capitals.
+  Both count toward line numbers. A line of only commas isn't blank.
+- Kinds match whatever their capitals, extra spaces or invisible characters. An unknown kind is a
+  mistake. So is each later line that repeats a number, even if the first was a mistake or is skipped.
+- A lot that the sale already has, even a withdrawn one, is skipped if its kind, its count today and
+  its description are the same, and is otherwise a mistake. The saved description is compared as if it
+  had been pasted, so a space at its end makes no difference.
+- With any mistake, nothing is added, the text stays, and each bad line is listed with its first fault.
+- Otherwise a preview shows the lots and head to be added, and how many lots are skipped. Confirming is
+  refused unless the same text would still give that preview, with the very same kinds.
 
 The rest:
 - A lot stays open until an auctioneer closes it, even after its sale's day. That sale stays at the
@@ -62,7 +103,11 @@ The rest:
 - A trainee can change an estimate while its lot is open, or take it back by saving a blank. A lot
   that they skip doesn't count against them.
 - A sale is in kilograms or pounds, and that can't be changed. Weights run from 1 to 99,999, in tenths.
-- A record's Estimate and Scale columns sort by real weight, so 500 lb comes before 400 kg.
+- A record's Estimate and Scale columns sort by real weight per head, so 500 lb comes before 400 kg.
+- A whole weight or percentage is shown without ".0", in a field too.
+- A score with nothing weighed yet reads like "1 waiting for the scale".
+- A chart runs to 10, 20, 30 or 40% each way: the least that fits its percentages and its errors of up
+  to 40%. A larger error is drawn at the end as off the chart. A typical error's line stops there too.
 - A kind's percentage is from 0.5 to 25, and the usual kinds start at 5. No two kinds share a name,
   whatever its capitals, extra spaces or invisible characters.
 - A lot's number is from 1 to 9999, and is used once in its sale, even if the lot is withdrawn.
