@@ -302,6 +302,17 @@ test "a column of weights sorts by real weight, up or down" (drawn: [(Weight, Un
   })
 }
 
+test "a score with nothing weighed only says what's waiting" with test_tabs {
+  play(() => {
+    (yard, (ann, ann_id)) = (open_yard(), invited("ann"))
+    _ = yard.queue(ann, "Calves", [100])
+    expect ann.open_tab("/trainees/{ann_id}").texts(css(".score strong"))
+      == ["1 waiting for the scale."]
+    expect yard.ruth.open_tab("/trainees").texts(css(".standing-cell"))
+      == ["1 waiting for the scale"]
+  })
+}
+
 test "a wild guess is drawn at the end of the chart, and said to be off it" with test_tabs {
   play(() => {
     (yard, (ann, ann_id)) = (open_yard(), invited("ann"))

@@ -38,6 +38,7 @@ pub table side(side: Side) -> Str {
 // As in "6 of 9 close, 1 waiting". An estimate that's waiting for the scale isn't a miss yet.
 pub fn score(standing: Standing) -> Text {
   waiting = standing.latest.count(it => it.mark is none)
+  if waiting > 0 and waiting == standing.latest.size { return "{waiting} waiting for the scale" }
   marked = "{standing.close_count} of {standing.latest.size - waiting} close"
   if waiting == 0 { marked } else { "{marked}, {waiting} waiting" }
 }
