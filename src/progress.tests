@@ -319,8 +319,21 @@ test "a wild guess is drawn at the end of the chart, and said to be off it" with
     _ = yard.run(ann, "Ewes", [1_000, 110])
     tab = ann.open_tab("/trainees/{ann_id}")
     expect place_of(tab, css(".dot.past-end")).starts_with("left: 100%")
-    expect place_of(tab, role(:img, "Lot 2, Mar 1: 10% heavy")).starts_with("left: 62.5%")
+    expect place_of(tab, role(:img, "Lot 2, Mar 1: 10% heavy")).starts_with("left: 100%")
     expect tab.is_visible("Off the chart")
+  })
+}
+
+test "a wild guess doesn't widen either chart" with test_tabs {
+  play(() => {
+    (yard, (ann, ann_id)) = (open_yard(), invited("ann"))
+    _ = yard.run(ann, "Lambs", [93, 97, 1_000])
+    for address in ["/trainees/{ann_id}", "/trainees/{ann_id}/{yard.kind("Lambs").id}"] {
+      tab = ann.open_tab(address)
+      expect tab.texts(css(".lean-ticks span, .trend-ticks span"))
+        == ["−10%", "−5%", "0", "+5%", "+10%"]
+      expect tab.attribute(css(".dot.past-end"), "aria-label") == "Lot 3, Mar 1: 900% heavy"
+    }
   })
 }
 
