@@ -36,6 +36,37 @@ test "a trainee enters an estimate, changes it and takes it back" with test_tabs
   })
 }
 
+test "a saved 385 comes back as 385" with test_tabs {
+  play(() => {
+    (yard, ann) = (open_yard(), joined("ann"))
+    lot = copy yard.list("Cows")[0]
+    (tab, field) = (ann.open_tab(yard.sale_page()), "Estimate for lot 1")
+    for typed in ["380.5", "1200", "385"] {
+      tab.type(field, typed)
+      for _ in 0..2 {
+        tab.click("Save lot 1")
+        expect tab.value(field) == typed and tab.is_visible("Saved")
+      }
+    }
+
+    tab.reload()
+    expect tab.value(field) == "385" and tab.is_visible("Saved")
+    _ = ann.send(guess(lot, 390, was: 385))
+    wait(5s)
+    expect tab.value(field) == "390" and tab.is_visible("Saved")
+
+    yard.close(lot)
+    yard.weigh(lot, 385)
+    ruths = yard.ruth.open_tab("/lots/{lot.id}")
+    ruths.click("Correct the reading")
+    expect ruths.value("True weight (kg)") == "385"
+    ruths.visit("/kinds")
+    expect ruths.value("Within (%)") == "5"
+    ruths.click("Edit Cows")
+    expect ruths.value("Close means within (%)") == "5"
+  })
+}
+
 test "an auctioneer sees how many estimates are in, and nobody sees another's" with test_tabs {
   play(() => {
     (yard, ann, bo) = (open_yard(), joined("ann"), joined("bo"))

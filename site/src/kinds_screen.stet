@@ -68,6 +68,8 @@ view KindRow(kind: Kind) {
 }
 
 view NewKindForm() {
+  usual = wording.whole(usual_margin.units) else "{usual_margin}"
+
   <form
     on.submit={
       await Server.kinds.add(form)
@@ -75,13 +77,17 @@ view NewKindForm() {
     }
   >
     <Field label="New kind" name="name" placeholder="Such as Bulls" required autocomplete="off"/>
-    <Field label="Within (%)" name="margin" inputmode="decimal" value="{usual_margin}" required/>
+    <Field label="Within (%)" name="margin" inputmode="decimal" value={usual} required/>
     <footer><button>"Add kind"</button></footer>
   </form>
 }
 
 view KindEditor(kind: Kind, on.close) {
-  var draft = Draft.of(kind.details)
+  var draft = Draft.of(kind.details).preset((edit it) => {
+    if wording.whole(kind.details.margin.units) is some(text) {
+      editing.enter(edit it.margin, text)
+    }
+  })
 
   <dialog.Dialog aria-label="Edit a kind" on.close={on.close()}>
     <h2>"Edit {kind.details.name}"</h2>

@@ -10,6 +10,7 @@ import ../../src/lots { Details }
 import ../../src/scale
 import ../../src/state { Reading }
 import ./layout { Field }
+import ./wording
 
 type Mending = details | reading
 
@@ -97,7 +98,9 @@ view LotEditor(id: Str, details: Details, on.close) {
 }
 
 view ReadingEditor(id: Str, reading: Reading, unit: Unit, on.close) {
-  var draft = Draft.of(reading.weight)
+  var draft = Draft.of(reading.weight).preset((edit it) => {
+    if wording.whole(reading.weight.units) is some(text) { editing.enter(edit it, text) }
+  })
 
   <dialog.Dialog aria-label="Correct the reading" on.close={on.close()}>
     <h2>"Correct the reading"</h2>

@@ -53,7 +53,9 @@ pub view RingsideRow(line: Line, unit: Unit) {
 view EstimateForm(line: Line, unit: Unit) {
   live listing = line.entry.listing
   live decision = calls.deciding_on(@listing)
-  var draft = Draft.of(line.my_estimate)
+  var draft = Draft.of(line.my_estimate).preset((edit it) => {
+    if wording.whole(line.my_estimate?.units) is some(text) { editing.enter(edit it, text) }
+  })
 
   live is_saved = line.my_estimate is not none and @draft.value() == line.my_estimate
 
@@ -61,7 +63,10 @@ view EstimateForm(line: Line, unit: Unit) {
     class="weight-form"
     edits={edit @draft}
     key={@listing.id}
-    on.submit={await Server.estimates.save(@decision.seen, form)}
+    on.submit={
+      await Server.estimates.save(@decision.seen, form)
+      form.reset()  // so that the preset applies to what was just saved
+    }
   >
     <WeightBox unit={unit}>
       <input
