@@ -9,6 +9,9 @@ pub table Unit | label: Str {
 // In the unit of its sale. The limit leaves room for a pen of cattle in pounds.
 pub type Weight = Decimal(1) where 1 <= it <= 99_999, "Enter a weight from 1 to 99,999."
 
+// How many animals a lot has. A lot with more than one is a pen.
+pub type Head = Int where 1 <= it <= 500, "Enter a head count from 1 to 500."
+
 // A weight in a form that compares across units. It's exact, since a pound is 0.45359237 kg.
 pub fn micrograms(weight: Weight, unit: Unit) -> Int {
   weight.units * match unit {

@@ -2,7 +2,7 @@
 import fields
 import server/backend { Staff, User }
 import server/store
-import ../share/measures { Margin, Weight }
+import ../share/measures { Head, Margin, Weight }
 import ./access
 import ./account
 import ./kinds
@@ -64,13 +64,14 @@ pub fn line(db: State, user: User, id: Str, lot: Lot) -> Line {
 
 // Puts the nearest estimate first, or goes by name while they're sealed.
 export query sheet(staff: Staff, db: State, lot_id: Text) -> Sheet {
-  // Nobody is listed above someone whose estimate was nearer to the reading.
-  claim if succeeds and db.lots.row(lot_id)?.stage is some(:weighed(reading)) {
+  // Nobody is listed above someone whose estimate was nearer to the unrounded weight per head.
+  claim if succeeds and db.lots.row(lot_id) is some(sold) and sold.stage is :weighed(reading) {
     every i in 0..result.attempts.size {
       every j in 0..i {
         if result.attempts[j].estimate is some(above)
             and result.attempts[i].estimate is some(below) {
-          (above.units - reading.weight.units).abs() <= (below.units - reading.weight.units).abs()
+          (above.units * sold.head - reading.weight.units).abs()
+            <= (below.units * sold.head - reading.weight.units).abs()
         }
       }
     }
@@ -88,13 +89,13 @@ export query sheet(staff: Staff, db: State, lot_id: Text) -> Sheet {
     entry: lots.entry(db, lot_id, lot),
     details: lots.details(lot),
     margin: kinds.find(db, lot.kind_id).margin,
-    attempts: attempts.sorted_by(it => (distance(it), it.name[..])),
+    attempts: attempts.sorted_by(it => (distance(it, lot.head), it.name[..])),
   }
 }
 
-// In tenths of a unit, or 0 while it's sealed. A mark's error is too rounded to rank by.
-fn distance(attempt: Attempt) -> Int {
+// In tenths over the whole lot, or 0 while it's sealed. A mark's error is too rounded to rank by.
+fn distance(attempt: Attempt, head: Head) -> Int {
   mark = attempt.mark else return 0
   estimate = attempt.estimate else return 0
-  (estimate.units - mark.reading.units).abs()
+  (estimate.units * head - mark.reading.units).abs()
 }

@@ -7,8 +7,8 @@ pub type Outcome = close | missed | waiting
 
 pub fn mark_for(outcome: Outcome) -> Mark? {
   match outcome {
-    :close => marking.mark(101, 100, 5)
-    :missed => marking.mark(120, 100, 5)
+    :close => marking.mark(101, 100, 1, 5)
+    :missed => marking.mark(120, 100, 1, 5)
     :waiting => none
   }
 }

@@ -3,7 +3,7 @@ import fields
 import time
 import server/backend { User }
 import server/store
-import ../share/measures { Unit, Weight }
+import ../share/measures { Head, Unit, Weight }
 import ./access
 import ./lots
 import ./marking { Mark }
@@ -17,6 +17,7 @@ pub data Trial {
   sale_id: Text,
   day: time.Date,
   number: Int,
+  head: Head,
   unit: Unit,
   estimate: Weight?,
   mark: Mark?,
@@ -189,7 +190,7 @@ spec fn is_true_to_lot(db: State, trainee_id: Str, shown: Trial) -> Bool {
   lot = db.lots.row(shown.lot_id) else return false
   sale = db.sales.row(lot.sale_id) else return false
   estimate = access.saved_estimate(db, trainee_id, shown.lot_id)
-  (shown.sale_id, shown.number) == (lot.sale_id, lot.number)
+  (shown.sale_id, shown.number, shown.head) == (lot.sale_id, lot.number, lot.head)
     and (shown.day, shown.unit) == (sale.day, sale.unit)
     and shown.mark == true_mark(db, lot, estimate)
     and (shown.mark is none or shown.estimate == estimate)
@@ -198,7 +199,7 @@ spec fn is_true_to_lot(db: State, trainee_id: Str, shown: Trial) -> Bool {
 // It goes by the reading as corrected, and by the kind's percentage as it is today.
 spec fn true_mark(db: State, lot: Lot, estimate: Weight?) -> Mark? {
   :weighed(reading) = lot.stage else return none
-  marking.mark(try estimate, reading.weight, try db.kinds.row(lot.kind_id)?.margin)
+  marking.mark(try estimate, reading.weight, lot.head, try db.kinds.row(lot.kind_id)?.margin)
 }
 
 fn trial(db: State, lot_id: Str, lot: Lot, estimate: Weight?) -> Trial {
@@ -208,6 +209,7 @@ fn trial(db: State, lot_id: Str, lot: Lot, estimate: Weight?) -> Trial {
     sale_id: sale.id,
     day: sale.details.day,
     number: lot.number,
+    head: lot.head,
     unit: sale.unit,
     estimate,
     mark: lots.mark(db, lot, estimate),

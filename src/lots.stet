@@ -1,7 +1,7 @@
 // A sale's catalog: how an auctioneer lists its lots, and mends mistakes in them.
 import calls { Edit, Seen }
 import server/backend { Staff, Tx }
-import ../share/measures { Weight }
+import ../share/measures { Head, Weight }
 import ./access
 import ./kinds
 import ./marking { Mark }
@@ -10,7 +10,7 @@ import ./sign_off
 import ./state { Lot, LotNumber, Note, Stage, State }
 
 // What tells a lot from the others in the pens.
-pub data Listing { key id: Text, number: LotNumber, kind: Text, note: Note }
+pub data Listing { key id: Text, number: LotNumber, kind: Text, head: Head, note: Note }
 
 // All that an auctioneer's decision about a lot depends on.
 pub data Entry { listing: Listing, stage: Stage }
@@ -20,21 +20,22 @@ pub data Details { kind_id: Text, note: Note }
 
 pub type RunLength = Int where 1 <= it <= 50, "Add from 1 to 50 lots at a time."
 
-// Lots of one kind, with numbers that follow on from `first`.
-pub data Run { kind_id: Text, first: LotNumber, count: RunLength, note: Note }
+// Lots of one kind, with numbers that follow on from `first`. Each has one head unless that's given.
+pub data Run { kind_id: Text, first: LotNumber, count: RunLength, head: Head? = none, note: Note }
 
 pub fn find(db: State, id: Str) -> Lot {
   db.lots.get(id) else fail calls.not_found("That lot has been removed.")
 }
 
 pub fn listing(db: State, id: Str, lot: Lot) -> Listing {
-  Listing { id, number: lot.number, kind: kinds.find(db, lot.kind_id).name, note: lot.note }
+  kind = kinds.find(db, lot.kind_id).name
+  Listing { id, number: lot.number, kind, head: lot.head, note: lot.note }
 }
 
 // Whether a screen that shows this listing is up to date.
 pub spec fn is_current(db: State, shown: Listing) -> Bool {
   lot = db.lots.row(shown.id) else return false
-  (shown.number, shown.note) == (lot.number, lot.note)
+  (shown.number, shown.head, shown.note) == (lot.number, lot.head, lot.note)
     and db.kinds.row(lot.kind_id)?.name == shown.kind
 }
 
@@ -47,12 +48,19 @@ pub fn details(lot: Lot) -> Details { Details { kind_id: lot.kind_id, note: lot.
 // Marks an estimate for this lot by its kind's margin, or returns none if it has no reading.
 pub fn mark(db: State, lot: Lot, estimate: Weight?) -> Mark? {
   :weighed(reading) = lot.stage else return none
-  marking.mark(try estimate, reading.weight, kinds.find(db, lot.kind_id).margin)
+  marking.mark(try estimate, reading.weight, lot.head, kinds.find(db, lot.kind_id).margin)
+}
+
+pub fn check_average(total: Weight, head: Head) {
+  if total.units < head * 10 {
+    fail calls.invalid("With {head} head, the average weight would be less than 1.")
+  }
 }
 
 export mutation add(_: Staff, edit db: State, edit tx: Tx, sale_id: Text, run: Run) {
   _ = sales.find(db, sale_id)
   _ = kinds.find(db, run.kind_id)
+  head = run.head else 1
   for offset in 0..run.count {
     // No older lot changes, so nobody can be owed a sign-off.
     invariant every id: Text {
@@ -65,7 +73,7 @@ export mutation add(_: Staff, edit db: State, edit tx: Tx, sale_id: Text, run: R
       fail calls.invalid("This sale already has a lot {number}.", field: "first")
     }
 
-    db.lots.insert(tx.new_id(), Lot { sale_id, number, kind_id: run.kind_id, note: run.note })
+    db.lots.insert(tx.new_id(), Lot { sale_id, number, kind_id: run.kind_id, head, note: run.note })
   }
 }
 

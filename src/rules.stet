@@ -124,7 +124,17 @@ pub State is saved_state.Stored {
 
     kept_lots = checks.keeps_rule("an estimate's lot exists", have_lots)
     proved require kept_lots
+
+    weigh_enough = lots.all_changes(before.lots, (_, _, now) => averages_one_or_more(now))
+    kept_averages = checks.keeps_rule("a lot's average weight is at least 1", weigh_enough)
+    proved require kept_averages
   }
+}
+
+fn averages_one_or_more(now: Lot?) -> Bool {
+  saved = now else return true
+  :weighed(reading) = saved.stage else return true
+  reading.weight.units >= saved.head * 10
 }
 
 // Its lots and percentage are fixed, revoking it is final, and a new one has a later serial.

@@ -30,6 +30,7 @@ export mutation weigh(
   claim succeeds
     == (is_current(old db, seen)
       and seen.value.stage is :closed
+      and weight.units >= seen.value.listing.head * 10
       and (old db).estimates.row(((old tx).user_id, seen.value.listing.id)) is none)
   claim if succeeds {
     has_moved(old db, db, seen.value.listing.id, :weighed(Reading { weight }))
@@ -45,6 +46,7 @@ export mutation weigh(
     :closed => seen.check_unchanged(lots.entry(db, id, lot))
   }
 
+  lots.check_average(weight, lot.head)
   db.lots.put(id, Lot { ..lot, stage: :weighed(Reading { weight }) })
   sign_off.review(edit db, staff, id, lot)
 }
@@ -57,8 +59,10 @@ export mutation correct(
   change: Edit<Weight>,
 ) -> Weight {
   claim succeeds
-    == ((old db).lots.row(id)?.stage is some(:weighed(earlier))
+    == ((old db).lots.row(id) is some(saved)
+      and saved.stage is :weighed(earlier)
       and change.over(earlier.weight) succeeds
+      and change.over(earlier.weight).units >= saved.head * 10
       and (old db).estimates.row(((old tx).user_id, id)) is none)
   claim if succeeds {
     (old db).lots.row(id)?.stage is some(:weighed(earlier))
@@ -72,6 +76,7 @@ export mutation correct(
   access.check_not_own_work(db, tx.user_id, id, "weigh it")
   :weighed(was) = lot.stage else fail calls.invalid("Lot {lot.number} has no reading to correct.")
   weight = change.over(was.weight)
+  lots.check_average(weight, lot.head)
   first = was.first_typed else was.weight
   reading = Reading { weight, first_typed: if first == weight { none } else { first } }
   db.lots.put(id, Lot { ..lot, stage: :weighed(reading) })

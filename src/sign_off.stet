@@ -90,7 +90,7 @@ fn is_close(
   lot = db.lots.get(lot_id) else return false
   :weighed(reading) = lot.stage else return false
   estimate = access.estimate(db, user, trainee_id, lot_id) else return false
-  lot.kind_id == kind_id and marking.mark(estimate, reading.weight, margin).is_close
+  lot.kind_id == kind_id and marking.mark(estimate, reading.weight, lot.head, margin).is_close
 }
 
 // Gives the sign-offs that a change to a lot has earned. Call it once the lot has been saved.

@@ -120,6 +120,6 @@ pub spec fn judged_well(
   lot = db.lots.row(lot_id) else return false
   estimate = access.saved_estimate(db, trainee_id, lot_id) else return false
   :weighed(reading) = lot.stage else return false
-  lot.kind_id == kind_id
-    and (estimate.units - reading.weight.units).abs() * 1000 <= margin.units * reading.weight.units
+  total = reading.weight.units
+  lot.kind_id == kind_id and (estimate.units * lot.head - total).abs() * 1000 <= margin.units * total
 }

@@ -7,7 +7,7 @@ import server/members
 import server/private_rows { Private }
 import server/saved_state
 import server/store
-import ../share/measures { Margin, Unit, Weight }
+import ../share/measures { Head, Margin, Unit, Weight }
 import ./roles { Role }
 import ./sign_off_rules
 
@@ -31,7 +31,7 @@ pub data Kind { name: KindName, margin: Margin }
 // One day's auction. All of its estimates and readings are in `unit`.
 pub data Sale { title: SaleTitle, day: time.Date, unit: Unit }
 
-// If the weight has been corrected, `first_typed` is what it was to begin with.
+// The weight of a whole lot. If it has been corrected, `first_typed` is what it was to begin with.
 pub data Reading { weight: Weight, first_typed: Weight? = none }
 
 // A lot takes estimates only while it's open. One that's closed is waiting for its reading, and
@@ -46,6 +46,7 @@ pub data Lot {
   note: Note,
   stage: Stage = :open,
   turn: Int = 0,  // Its place in the order that the yard's lots closed, or 0 if it hasn't.
+  head: Head = 1,
 }
 
 pub data LotIndexes {
@@ -62,7 +63,7 @@ pub LotIndexes is store.Indexes<Text, Lot> {
   }
 }
 
-pub data Estimate { weight: Weight }
+pub data Estimate { weight: Weight }  // per head
 pub data EstimateIndexes { lot: store.Index<Text> }
 
 pub EstimateIndexes is store.Indexes<(Text, Text), Private<Estimate>> {

@@ -106,6 +106,13 @@ test "a reading keeps what was first typed" {
   expect broken_by("ruth", db => set_reading(edit db, "closed", 75, 70)) == rule
 }
 
+test "a lot's average weight is at least 1" {
+  pen = Lot { ..lot(2), stage: weighed, turn: 1, head: 70 }
+  expect broken_by("ruth", db => db.lots.put("closed", pen)) is none
+  expect broken_by("ruth", db => db.lots.put("closed", Lot { ..pen, head: 71 }))
+    == "a lot's average weight is at least 1"
+}
+
 test "only a trainee has estimates, and only they can change them" {
   (rule, other) =
     ("only a trainee has estimates, and only they can change them", each("bo", "ruth"))

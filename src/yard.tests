@@ -1,7 +1,7 @@
 // What the scenes share: a yard with a sale under way.
 import calls { Edit, ExportCall, Seen }
 import server/scenarios { TestClient }
-import ../share/measures { Margin, Weight }
+import ../share/measures { Head, Margin, Weight }
 import ./account { signed_in }
 import ./board { Line }
 import ./estimates
@@ -38,9 +38,9 @@ pub fn Yard.set_margin(self, kind_name: Str, margin: Margin) {
 pub fn Yard.lines(self) -> List<Line> { @ruth.send(Server.board.lines(@sale_id)) }
 
 // Lists more lots after the last, and returns them.
-pub fn Yard.list(self, kind: Str, count: Int = 1, note: Str = "") -> List<Listing> {
+pub fn Yard.list(self, kind: Str, count: Int = 1, note: Str = "", head: Head = 1) -> List<Listing> {
   first = (@lines().last()?.entry.listing.number else 0) + 1
-  @ruth.send(Server.lots.add(@sale_id, Run { kind_id: @kind(kind).id, first, count, note }))
+  @ruth.send(Server.lots.add(@sale_id, Run { kind_id: @kind(kind).id, first, count, head, note }))
   @lines().map(line => line.entry.listing).filter(listing => listing.number >= first)
 }
 
@@ -91,6 +91,15 @@ pub fn Yard.queue(self, trainee: TestClient, kind: Str, estimates: [Int]) -> Lis
   }
 
   listed
+}
+
+// Takes a pen of lambs through the ring, with each of these estimates.
+pub fn Yard.sell_pen(self, head: Head, total: Weight, said: [(TestClient, Weight)]) -> Listing {
+  pen = copy @list("Lambs", head: head)[0]
+  for (trainee, estimate) in said { _ = trainee.send(guess(pen, estimate)) }
+  @close(pen)
+  @weigh(pen, total)
+  pen
 }
 
 // Takes a lot through the ring for each of a trainee's estimates. Every one weighs 100 kg, so an
