@@ -23,11 +23,14 @@ header > .ear-tag { margin-inline-end: 0.5rem }
 .figure strong { font-size: 1.1rem }
 .figure small { color: var(--muted-foreground); white-space: nowrap }
 :is(.estimate-count, .stage) + .figure { min-width: 6rem; text-align: end }
+.scale-cell small { display: block; color: var(--muted-foreground) }
 
 .weight-form { flex: 1; display: flex; flex-flow: row wrap; justify-content: end; align-items: center; gap: 0.5rem }
 .weight-form .input { flex: 1 1 6rem; min-width: 0 }
+.weight-form .input > span { white-space: nowrap }
 .weight-form input { width: 100%; height: 2.5rem; font-size: 1.1rem }
 .weight-form :is(.field-error, .form-error) { order: 1; flex-basis: 100%; margin: 0 }
+.weight-form .average { flex-basis: 100% }
 .weight-form > button { align-self: stretch; min-width: 6rem; height: auto }
 .weight-form > .saved { color: var(--success) }
 

@@ -20,7 +20,8 @@ pub data Details { kind_id: Text, note: Note }
 
 pub type RunLength = Int where 1 <= it <= 50, "Add from 1 to 50 lots at a time."
 
-// Lots of one kind, with numbers that follow on from `first`. Each has one head unless that's given.
+// Lots of one kind, with numbers that follow on from `first`. Each has one head unless that's
+// given.
 pub data Run { kind_id: Text, first: LotNumber, count: RunLength, head: Head? = none, note: Note }
 
 pub fn find(db: State, id: Str) -> Lot {

@@ -264,7 +264,7 @@ fn record_of(weights: [(Weight, Unit)]) -> BrowserTab {
   ann.open_tab("/trainees/{ann_id}/{first.kind("Calves").id}")
 }
 
-fn column_of(tab: BrowserTab, heading: Str) -> List<Text> {
+pub fn column_of(tab: BrowserTab, heading: Str) -> List<Text> {
   at = tab.texts(css("th")).find_where(it => it.starts_with(heading)) else panic("no such column")
   tab.texts(css("td")).chunks(5).map(row => row[at])
 }

@@ -121,5 +121,6 @@ pub spec fn judged_well(
   estimate = access.saved_estimate(db, trainee_id, lot_id) else return false
   :weighed(reading) = lot.stage else return false
   total = reading.weight.units
-  lot.kind_id == kind_id and (estimate.units * lot.head - total).abs() * 1000 <= margin.units * total
+  lot.kind_id == kind_id
+    and (estimate.units * lot.head - total).abs() * 1000 <= margin.units * total
 }

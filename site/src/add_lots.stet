@@ -59,6 +59,7 @@ view RunForm(sale_id: Str, next_number: Int, choices: [kinds.Kind], on.close) {
       />
       <Field label="How many lots" name="count" inputmode="numeric" value="1" required/>
     </div>
+    <Field label="Head in each lot" name="head" inputmode="numeric" value="1"/>
     <Field label="Description (optional)" name="note" placeholder="Such as Angus cross, pen 4"/>
     <p role="status" class="added success">{@added}</p>
     <footer>

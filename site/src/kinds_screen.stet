@@ -67,9 +67,9 @@ view KindRow(kind: Kind) {
   </li>
 }
 
-view NewKindForm() {
-  usual = wording.whole(usual_margin.units) else "{usual_margin}"
+const suggested_margin = wording.whole(usual_margin.units) else "{usual_margin}"
 
+view NewKindForm() {
   <form
     on.submit={
       await Server.kinds.add(form)
@@ -77,7 +77,7 @@ view NewKindForm() {
     }
   >
     <Field label="New kind" name="name" placeholder="Such as Bulls" required autocomplete="off"/>
-    <Field label="Within (%)" name="margin" inputmode="decimal" value={usual} required/>
+    <Field label="Within (%)" name="margin" inputmode="decimal" value={suggested_margin} required/>
     <footer><button>"Add kind"</button></footer>
   </form>
 }

@@ -3,13 +3,14 @@ import calls
 import editing { Draft }
 import router
 import widgets/dialog
-import ../../share/measures { Unit }
+import ../../share/measures { Head, Unit }
 import ../../src/board { Sheet }
 import ../../src/kinds
 import ../../src/lots { Details }
 import ../../src/scale
 import ../../src/state { Reading }
 import ./layout { Field }
+import ./lot_parts { AverageSoFar }
 import ./wording
 
 type Mending = details | reading
@@ -49,6 +50,7 @@ pub view LotTools(sheet: Sheet) {
         <ReadingEditor
           id={@id}
           reading={reading}
+          head={sheet.entry.listing.head}
           unit={sheet.sale.unit}
           on.close={@mending = none}
         />
@@ -97,7 +99,7 @@ view LotEditor(id: Str, details: Details, on.close) {
   </dialog.Dialog>
 }
 
-view ReadingEditor(id: Str, reading: Reading, unit: Unit, on.close) {
+view ReadingEditor(id: Str, reading: Reading, head: Head, unit: Unit, on.close) {
   var draft = Draft.of(reading.weight).preset((edit it) => {
     if wording.whole(reading.weight.units) is some(text) { editing.enter(edit it, text) }
   })
@@ -112,7 +114,9 @@ view ReadingEditor(id: Str, reading: Reading, unit: Unit, on.close) {
         on.close()
       }
     >
-      <Field label="True weight ({unit.name})" inputmode="decimal" value={edit @draft} required/>
+      wanted = if head > 1 { "Total for all {head} head" } else { "True weight" }
+      <Field label="{wanted} ({unit.name})" inputmode="decimal" value={edit @draft} required/>
+      <AverageSoFar total={@draft.value()} head={head} unit={unit}/>
       <p class="muted">
         "Its estimates will be marked again, and everyone will see that it was corrected."
       </p>

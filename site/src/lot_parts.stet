@@ -1,6 +1,6 @@
 // The pieces that show a lot in the same way on every screen.
 import icons { Icon }
-import ../../share/measures { Unit }
+import ../../share/measures { Head, Unit, Weight }
 import ../../src/lots { Listing }
 import ../../src/marking { Mark }
 import ../../src/state { Reading, Stage }
@@ -15,7 +15,7 @@ pub view LotName(listing: Listing) {
   <div class="lot-title">
     <LotTag number={listing.number}/>
     <div class="lot-name">
-      <strong>{listing.kind}</strong>
+      <strong>{wording.with_head(listing.kind, listing.head)}</strong>
       if not listing.note.is_blank() { <small>{listing.note}</small> }
     </div>
   </div>
@@ -30,10 +30,11 @@ pub view StageBadge(stage: Stage) {
   }
 }
 
-pub view ReadingFigure(reading: Reading, unit: Unit) {
+pub view ReadingFigure(reading: Reading, head: Head, unit: Unit) {
   <p class="figure reading">
     <small>"Scale"</small>
-    <strong>{wording.weight(reading.weight, unit)}</strong>
+    <strong>{wording.average(reading.weight, head, unit)}</strong>
+    if head > 1 { <small>{wording.total(reading.weight, head, unit)}</small> }
     if reading.first_typed is some(first) {
       <small>"was " <del>{wording.weight(first, unit)}</del></small>
     }
@@ -51,6 +52,18 @@ pub view MarkBadge(mark: Mark) {
 }
 
 // Goes around a field for a weight, and shows its unit.
-pub view WeightBox(unit: Unit, children: view()) {
-  <label class="input">children()<span class="muted">{unit.name}</span></label>
+pub view WeightBox(unit: Str, children: view()) {
+  <label class="input">children()<span class="muted">{unit}</span></label>
+}
+
+// Goes after the field for a pen's total, so that a slip shows before it's saved.
+pub view AverageSoFar(total: Weight?, head: Head, unit: Unit) {
+  if head == 1 { return }
+  <output class="average muted">
+    if total is some(typed) {
+      "Average of {head}: {wording.average(typed, head, unit)}"
+    } else {
+      "Type the total for all {head} head."
+    }
+  </output>
 }

@@ -1,6 +1,6 @@
 // One lot as an auctioneer sees it, with everyone's estimates once it has been weighed.
 import extra/data_table
-import ../../share/measures { Unit }
+import ../../share/measures { Head, Unit }
 import ../../src/board { Attempt }
 import ./layout { BackLink, Shell }
 import ./lot_forms { LotTools }
@@ -17,12 +17,12 @@ view LotScreen(id: Text) at "/lots/{id}" in Shell {
   <header>
     <LotTag number={@listing.number}/>
     <hgroup>
-      <h1>{@listing.kind}</h1>
+      <h1>{wording.with_head(@listing.kind, @listing.head)}</h1>
       <p>{@listing.note}</p>
     </hgroup>
     <StageBadge stage={@stage}/>
     if @stage is :weighed(reading) {
-      <ReadingFigure reading={reading} unit={@sheet.sale.unit}/>
+      <ReadingFigure reading={reading} head={@listing.head} unit={@sheet.sale.unit}/>
     }
   </header>
   <LotTools sheet={@sheet}/>
@@ -35,11 +35,11 @@ view LotScreen(id: Text) at "/lots/{id}" in Shell {
         "Estimates stay sealed unless the lot has been weighed."
       }
     </p>
-    <AttemptTable attempts={@sheet.attempts} unit={@sheet.sale.unit}/>
+    <AttemptTable attempts={@sheet.attempts} head={@listing.head} unit={@sheet.sale.unit}/>
   </section>
 }
 
-view AttemptTable(attempts: List<Attempt>, unit: Unit) {
+view AttemptTable(attempts: List<Attempt>, head: Head, unit: Unit) {
   live columns = [
     data_table.column("name", "Trainee"),
     data_table.column("estimate", "Estimate"),
@@ -56,7 +56,7 @@ view AttemptTable(attempts: List<Attempt>, unit: Unit) {
     view cell(attempt, field) {
       match field {
         "name" => <a href="/trainees/{attempt.trainee_id}">{attempt.name}</a>
-        "estimate" => "{wording.weight_or(attempt.estimate, unit, "Sealed")}"
+        "estimate" => "{wording.estimate(attempt.estimate, head, unit)}"
         else => if attempt.mark is some(mark) { <MarkBadge mark={mark}/> }
       }
     }

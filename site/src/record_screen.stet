@@ -75,7 +75,8 @@ view RevokeButton(id: sign_off.Id, name: Str, kind: Str) {
   <button on.click={await revoke()}>"Revoke sign-off"</button>
 }
 
-// A column sorts by its field, and a record may mix units, so these weights are in micrograms.
+// A column sorts by its field, and a record may mix units, so these weights are in micrograms
+// per head.
 data Row { trial: Trial, estimate: Int?, reading: Int? }
 
 Row is fields.Fields
@@ -84,7 +85,7 @@ fn Row.new(trial: Trial) -> Row {
   Row {
     trial,
     estimate: trial.estimate.map(weight => micrograms(weight, trial.unit)),
-    reading: trial.mark.map(mark => micrograms(mark.reading, trial.unit)),
+    reading: trial.mark.map(mark => micrograms(mark.reading, trial.unit) / trial.head),
   }
 }
 
@@ -103,13 +104,28 @@ view TrialTable(newest_first: List<Trial>) {
     view cell(row, field) {
       trial = row.trial
       match field {
-        "trial.number" => <a href="/sales/{trial.sale_id}">"Lot {trial.number}"</a>
+        "trial.number" => {
+          <a href="/sales/{trial.sale_id}">{wording.with_head("Lot {trial.number}", trial.head)}</a>
+        }
         "trial.day" => "{locale.date(trial.day)}"
-        "estimate" => "{wording.weight_or(trial.estimate, trial.unit, "Sealed")}"
-        "reading" => "{wording.weight_or(trial.mark?.reading, trial.unit, "Waiting")}"
+        "estimate" => "{wording.estimate(trial.estimate, trial.head, trial.unit)}"
+        "reading" => <ScaleCell trial={trial}/>
         else => if trial.mark is some(mark) { <MarkBadge mark={mark}/> }
       }
     }
   </data_table.Table>
   if @table.page_count > 1 { <data_table.Footer table={@table}/> }
+}
+
+view ScaleCell(trial: Trial) {
+  <span class="scale-cell">
+    if trial.mark is some(mark) {
+      {wording.average(mark.reading, trial.head, trial.unit)}
+      if trial.head > 1 {
+        <small>{wording.total(mark.reading, trial.head, trial.unit)}</small>
+      }
+    } else {
+      "Waiting"
+    }
+  </span>
 }

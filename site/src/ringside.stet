@@ -52,6 +52,7 @@ pub view RingsideRow(line: Line, unit: Unit) {
 
 view EstimateForm(line: Line, unit: Unit) {
   live listing = line.entry.listing
+  live is_pen = @listing.head > 1
   live decision = calls.deciding_on(@listing)
   var draft = Draft.of(line.my_estimate).preset((edit it) => {
     if wording.whole(line.my_estimate?.units) is some(text) { editing.enter(edit it, text) }
@@ -68,10 +69,10 @@ view EstimateForm(line: Line, unit: Unit) {
       form.reset()  // so that the preset applies to what was just saved
     }
   >
-    <WeightBox unit={unit}>
+    <WeightBox unit={wording.unit_per_head(unit, @listing.head)}>
       <input
-        aria-label="Estimate for lot {@listing.number}"
-        placeholder="Estimate"
+        aria-label="{if @is_pen { "Average per head" } else { "Estimate" }} for lot {@listing.number}"
+        placeholder={if @is_pen { "Average" } else { "Estimate" }}
         inputmode="decimal"
         autocomplete="off"
         value={edit @draft}
@@ -95,14 +96,18 @@ view EstimateForm(line: Line, unit: Unit) {
 }
 
 view Outcome(line: Line, unit: Unit) {
+  head = line.entry.listing.head
+
   <p class="figure estimate">
     <small>"You said"</small>
     if line.my_estimate is some(weight) {
-      <strong>{wording.weight(weight, unit)}</strong>
+      <strong>{wording.estimate(weight, head, unit)}</strong>
     } else {
       <span class="muted">"nothing"</span>
     }
   </p>
-  if line.entry.stage is :weighed(reading) { <ReadingFigure reading={reading} unit={unit}/> }
+  if line.entry.stage is :weighed(reading) {
+    <ReadingFigure reading={reading} head={head} unit={unit}/>
+  }
   if line.my_mark is some(mark) { <MarkBadge mark={mark}/> }
 }

@@ -2,16 +2,19 @@
 import calls
 import icons { Icon }
 import widgets/dialog
-import ../../share/measures { Unit }
+import ../../share/measures { Unit, Weight }
 import ../../src/board { Line }
 import ../../src/scale
-import ./lot_parts { LotName, ReadingFigure, StageBadge, WeightBox }
+import ./lot_parts { AverageSoFar, LotName, ReadingFigure, StageBadge, WeightBox }
+import ./wording
 
 pub view RostrumRow(line: Line, unit: Unit) {
   live entry = line.entry
   live number = @entry.listing.number
+  live head = @entry.listing.head
   live estimates_in = line.estimate_count.with_noun("estimate", "estimates")
   live decision = calls.deciding_on(@entry)
+  var typed: Weight? = none
 
   fn close() {
     detail = "It has {@estimates_in}. No more will be taken, and it can't be opened again."
@@ -40,22 +43,25 @@ pub view RostrumRow(line: Line, unit: Unit) {
           </button>
         }
         :closed => {
+          wanted = if @head > 1 { "Total" } else { "Reading" }
           <form class="weight-form" on.submit={await Server.scale.weigh(@decision.seen, form)}>
-            <WeightBox unit={unit}>
+            <WeightBox unit={wording.unit_in_all(unit, @head)}>
               <input
                 id="reading-{@number}"
                 name="weight"
-                aria-label="Reading for lot {@number}"
-                placeholder="Reading"
+                aria-label="{wanted} for lot {@number}"
+                placeholder={wanted}
                 inputmode="decimal"
                 autocomplete="off"
+                value={edit @typed}
                 required
               />
             </WeightBox>
             <button class="primary" aria-label="Record lot {@number}">"Record"</button>
+            <AverageSoFar total={@typed} head={@head} unit={unit}/>
           </form>
         }
-        :weighed(reading) => <ReadingFigure reading={reading} unit={unit}/>
+        :weighed(reading) => <ReadingFigure reading={reading} head={@head} unit={unit}/>
         :withdrawn => {}
       }
     </div>

@@ -1,6 +1,6 @@
 // How figures are put into words.
 import locale
-import ../../share/measures { Percent, Unit, Weight }
+import ../../share/measures { Head, Percent, Unit, Weight }
 import ../../src/history { Trial }
 import ../../src/lean { Side }
 import ../../src/progress { Standing }
@@ -9,8 +9,36 @@ pub fn weight(amount: Weight, unit: Unit) -> Text { "{from_tenths(amount.units)}
 
 expect weight(1240, :lb) == "1,240 lb" and weight(71.5, :kg) == "71.5 kg"
 
-pub fn weight_or(amount: Weight?, unit: Unit, otherwise: Str) -> Text {
-  weight(amount else return otherwise, unit)
+// What follows an estimate. For a single animal, that's just the unit.
+pub fn unit_per_head(unit: Unit, head: Head) -> Text {
+  if head == 1 { unit.name } else { "{unit.name} a head" }
+}
+
+// What follows a reading.
+pub fn unit_in_all(unit: Unit, head: Head) -> Text {
+  if head == 1 { unit.name } else { "{unit.name} in all" }
+}
+
+pub fn estimate(amount: Weight?, head: Head, unit: Unit) -> Text {
+  given = amount else return "Sealed"
+  "{from_tenths(given.units)} {unit_per_head(unit, head)}"
+}
+
+pub fn total(reading: Weight, head: Head, unit: Unit) -> Text {
+  "{from_tenths(reading.units)} {unit_in_all(unit, head)}"
+}
+
+// To the nearest tenth, with halves up.
+pub fn average(reading: Weight, head: Head, unit: Unit) -> Text {
+  "{from_tenths((reading.units + head / 2) / head)} {unit_per_head(unit, head)}"
+}
+
+expect average(100, 3, :kg) == "33.3 kg a head" and average(200, 3, :lb) == "66.7 lb a head"
+expect average(169, 4, :kg) == "42.3 kg a head" and average(45, 1, :kg) == "45 kg"
+
+// As in "Lambs, 12 head". A single animal isn't counted.
+pub fn with_head(name: Str, head: Head) -> Text {
+  if head == 1 { name } else { "{name}, {head} head" }
 }
 
 // This leaves out the sign.
@@ -46,7 +74,8 @@ pub fn score(standing: Standing) -> Text {
 // As in "Lot 12, Mar 1: 4% heavy".
 pub fn trial(shown: Trial) -> Text {
   outcome = if shown.mark is some(mark) { error(mark.error) } else { "Waiting for the scale" }
-  "Lot {shown.number}, {locale.date(shown.day, :month_and_day)}: {outcome}"
+  lot = with_head("Lot {shown.number}", shown.head)
+  "{lot}, {locale.date(shown.day, :month_and_day)}: {outcome}"
 }
 
 // What to put in a field for a whole number, since it would show a saved 385 as 385.0.
