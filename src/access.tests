@@ -115,6 +115,7 @@ test "an auctioneer can't tell what an estimate is unless the lot is weighed" wi
       if fate is :withdrawn_once_weighed { yard.weigh(lot, 70) }
       if fate is not :open | :closed { yard.withdraw(lot) }
       pry(yard, lot)
+      _ = yard.recount(lot, 80)
       show_how_to_write(yard, yard.ruth)
     },
     // Weighing a closed lot is meant to show its estimates. Weighing any other mustn't.
@@ -192,7 +193,7 @@ fn show_how_to_write(yard: Yard, visitor: TestClient) {
 // Aims an auctioneer's other writes at the lot that has the secret. They're refused, and the
 // refusals are compared.
 fn pry(yard: Yard, lot: Listing) {
-  expect yard.ruth.send(Server.scale.correct(lot.id, Edit.of(70, 71))) fails _
+  expect yard.ruth.send(Server.scale.correct(lot.id, Seen.of(lot.head), Edit.of(70, 71))) fails _
   expect yard.ruth.send(Server.lots.remove(yard.seen(lot))) fails _
 }
 

@@ -18,6 +18,7 @@ pub data Trial {
   day: time.Date,
   number: Int,
   head: Head,
+  first_head: Head?,  // What it was weighed as, if it has been recounted since.
   unit: Unit,
   estimate: Weight?,
   mark: Mark?,
@@ -192,6 +193,7 @@ spec fn is_true_to_lot(db: State, trainee_id: Str, shown: Trial) -> Bool {
   estimate = access.saved_estimate(db, trainee_id, shown.lot_id)
   (shown.sale_id, shown.number, shown.head) == (lot.sale_id, lot.number, lot.head)
     and (shown.day, shown.unit) == (sale.day, sale.unit)
+    and shown.first_head == (if lot.stage is :weighed(reading) { reading.first_head } else { none })
     and shown.mark == true_mark(db, lot, estimate)
     and (shown.mark is none or shown.estimate == estimate)
 }
@@ -210,6 +212,7 @@ fn trial(db: State, lot_id: Str, lot: Lot, estimate: Weight?) -> Trial {
     day: sale.details.day,
     number: lot.number,
     head: lot.head,
+    first_head: if lot.stage is :weighed(reading) { reading.first_head } else { none },
     unit: sale.unit,
     estimate,
     mark: lots.mark(db, lot, estimate),

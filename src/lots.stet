@@ -7,7 +7,7 @@ import ./kinds
 import ./marking { Mark }
 import ./sales
 import ./sign_off
-import ./state { Lot, LotNumber, Note, Stage, State }
+import ./state { Lot, LotNumber, Note, Reading, Stage, State }
 
 // What tells a lot from the others in the pens.
 pub data Listing { key id: Text, number: LotNumber, kind: Text, head: Head, note: Note }
@@ -16,7 +16,7 @@ pub data Listing { key id: Text, number: LotNumber, kind: Text, head: Head, note
 pub data Entry { listing: Listing, stage: Stage }
 
 // What can be changed once a lot is listed.
-pub data Details { kind_id: Text, note: Note }
+pub data Details { kind_id: Text, head: Head, note: Note }
 
 pub type RunLength = Int where 1 <= it <= 50, "Add from 1 to 50 lots at a time."
 
@@ -44,7 +44,9 @@ pub fn entry(db: State, id: Str, lot: Lot) -> Entry {
   Entry { listing: listing(db, id, lot), stage: lot.stage }
 }
 
-pub fn details(lot: Lot) -> Details { Details { kind_id: lot.kind_id, note: lot.note } }
+pub fn details(lot: Lot) -> Details {
+  Details { kind_id: lot.kind_id, head: lot.head, note: lot.note }
+}
 
 // Marks an estimate for this lot by its kind's margin, or returns none if it has no reading.
 pub fn mark(db: State, lot: Lot, estimate: Weight?) -> Mark? {
@@ -85,11 +87,15 @@ export mutation update(
   id: Text,
   change: Edit<Details>,
 ) -> Details {
-  // The kind and the description that were sent are saved, and nothing else about any lot changes.
+  // The details that were sent are saved. Nothing else about any lot changes, except that a reading
+  // may note its first count.
   claim if succeeds {
     (old db).lots.row(id) is some(was)
-      and result == change.over(Details { kind_id: was.kind_id, note: was.note })
-      and db.lots.row(id) == Lot { ..was, kind_id: result.kind_id, note: result.note }
+      and result == change.over(Details { kind_id: was.kind_id, head: was.head, note: was.note })
+      and db.lots.row(id) is some(now)
+      and (now.kind_id, now.head, now.note) == (result.kind_id, result.head, result.note)
+      and (now.sale_id, now.number, now.turn) == (was.sale_id, was.number, was.turn)
+      and without_first_head(now.stage) == without_first_head(was.stage)
       and db.lots.differs_only_at(old db.lots, id)
   }
 
@@ -100,9 +106,32 @@ export mutation update(
     access.check_not_own_work(db, tx.user_id, id, "change its kind")
   }
 
-  db.lots.put(id, Lot { ..lot, kind_id: wanted.kind_id, note: wanted.note })
+  if wanted.head != lot.head { access.check_not_own_work(db, tx.user_id, id, "recount it") }
+
+  stage = stage_after_recount(lot, wanted.head)
+  db.lots.put(id, Lot {
+    ..lot,
+    kind_id: wanted.kind_id,
+    head: wanted.head,
+    note: wanted.note,
+    stage,
+  })
+
   sign_off.review(edit db, staff, id, lot)
   wanted
+}
+
+fn stage_after_recount(lot: Lot, head: Head) -> Stage {
+  :weighed(reading) = lot.stage else return lot.stage
+  check_average(reading.weight, head)
+  if head == lot.head { return lot.stage }
+  first = reading.first_head else lot.head
+  :weighed(Reading { ..reading, first_head: if first == head { none } else { first } })
+}
+
+spec fn without_first_head(stage: Stage) -> Stage {
+  :weighed(reading) = stage else return stage
+  :weighed(Reading { ..reading, first_head: none })
 }
 
 // For a lot that was listed by mistake.

@@ -114,7 +114,7 @@ test "a lot's kind is changed, and an estimate for what it used to be is stopped
     (yard, ann) = (open_yard(), joined("ann"))
     lot = copy yard.list("Ewes")[0]
     tab = yard.ruth.open_tab("/lots/{lot.id}")
-    tab.click("Change kind or description")
+    tab.click("Change kind, count or description")
     tab.type(css("select"), "Lambs")
     tab.type("Description", "Texel")
     tab.click("Save")
@@ -122,8 +122,8 @@ test "a lot's kind is changed, and an estimate for what it used to be is stopped
     expect ann.send(guess(lot, 70)) fails e and e.code == "changed_elsewhere"
 
     change = Edit.of(
-      Details { kind_id: yard.kind("Lambs").id, note: "Texel" },
-      Details { kind_id: "yaks", note: "" },
+      Details { kind_id: yard.kind("Lambs").id, head: 1, note: "Texel" },
+      Details { kind_id: "yaks", head: 1, note: "" },
     )
     expect yard.ruth.send(Server.lots.update(lot.id, change)) fails e and e.kind is :not_found
     expect ann.send(Server.lots.update(lot.id, change)) fails e and e.kind is :forbidden

@@ -64,6 +64,10 @@ pub State is saved_state.Stored {
     kept_firsts = tx.keeps_rule("a reading keeps what was first typed", same_firsts)
     proved require kept_firsts
 
+    same_counts = lots.all_changes(before.lots, (_, was, now) => keeps_first_head(was, now))
+    kept_counts = tx.keeps_rule("a reading keeps the count that it was taken with", same_counts)
+    proved require kept_counts
+
     in_turn = closings >= before.closings
       and lots.all_changes(
         before.lots,
@@ -171,6 +175,17 @@ fn keeps_first_typed(was: Stage?, now: Stage?) -> Bool {
   (later.first_typed else later.weight) == (earlier.first_typed else earlier.weight)
 }
 
+// A reading has the count that it was taken with just while the lot has another.
+fn keeps_first_head(was: Lot?, now: Lot?) -> Bool {
+  earlier = was else return true
+  later = now else return true
+  :weighed(reading) = later.stage else return true
+  noted = if earlier.stage is :weighed(it) { it.first_head } else { none }
+  if later.head == earlier.head { return reading.first_head == noted }
+  first = noted else earlier.head
+  reading.first_head == if later.head == first { none } else { some(first) }
+}
+
 // A lot that closes takes one of the turns that this change hands out, and no other lot's changes.
 fn keeps_turn(was: Lot?, now: Lot?, turns_before: Int, turns_after: Int) -> Bool {
   earlier = was else return true
@@ -184,5 +199,7 @@ fn keeps_marks(was: Lot?, now: Lot?) -> Bool {
   earlier = was else return true
   later = now else return true
   is_closing = earlier.stage is :open and later.stage is :closed
-  later.kind_id == earlier.kind_id and (is_closing or later.stage == earlier.stage)
+  later.kind_id == earlier.kind_id
+    and later.head == earlier.head
+    and (is_closing or later.stage == earlier.stage)
 }

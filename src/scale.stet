@@ -1,7 +1,7 @@
 // What an auctioneer does as a lot goes through the ring: closes it, and types in its reading.
 import calls { Edit, Seen }
 import server/backend { Staff, Tx }
-import ../share/measures { Weight }
+import ../share/measures { Head, Weight }
 import ./access
 import ./lots { Entry }
 import ./sign_off
@@ -56,10 +56,12 @@ export mutation correct(
   edit db: State,
   edit tx: Tx,
   id: Text,
+  seen_head: Seen<Head>,
   change: Edit<Weight>,
 ) -> Weight {
   claim succeeds
     == ((old db).lots.row(id) is some(saved)
+      and saved.head == seen_head.value
       and saved.stage is :weighed(earlier)
       and change.over(earlier.weight) succeeds
       and change.over(earlier.weight).units >= saved.head * 10
@@ -75,10 +77,11 @@ export mutation correct(
   lot = lots.find(db, id)
   access.check_not_own_work(db, tx.user_id, id, "weigh it")
   :weighed(was) = lot.stage else fail calls.invalid("Lot {lot.number} has no reading to correct.")
+  seen_head.check_unchanged(lot.head)
   weight = change.over(was.weight)
   lots.check_average(weight, lot.head)
   first = was.first_typed else was.weight
-  reading = Reading { weight, first_typed: if first == weight { none } else { first } }
+  reading = Reading { ..was, weight, first_typed: if first == weight { none } else { first } }
   db.lots.put(id, Lot { ..lot, stage: :weighed(reading) })
   sign_off.review(edit db, staff, id, lot)
   weight

@@ -1,4 +1,4 @@
-import calls { Edit }
+import calls { Edit, Seen }
 import test_tabs { css }
 import server/scenarios { becomes_true }
 import ./account { joined }
@@ -96,7 +96,7 @@ test "a corrected reading marks the estimates again, and says what was first typ
     expect anns.texts(css(".reading")) == ["Scale 600 kg was 60 kg"]
     expect anns.texts(css(".mark")) == ["Close: 2% heavy"]
     expect yard.correct(lot, 60, 66) fails e and e.code == "changed_elsewhere"
-    expect ann.send(Server.scale.correct(lot.id, Edit.of(600, 612))) fails e
+    expect ann.send(Server.scale.correct(lot.id, Seen.of(lot.head), Edit.of(600, 612))) fails e
       and e.kind is :forbidden
   })
 }

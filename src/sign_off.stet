@@ -97,7 +97,8 @@ fn is_close(
 pub fn review(edit db: State, staff: Staff, lot_id: Str, was: Lot) {
   now = db.lots.get(lot_id) else panic("the lot has just been saved")
   if was.stage is :open | :withdrawn { return }
-  if now.stage == was.stage and now.kind_id == was.kind_id { return }
+  is_marked_afresh = was.stage is :weighed(_) and now.head != was.head
+  if now.stage == was.stage and now.kind_id == was.kind_id and not is_marked_afresh { return }
 
   review_kind(edit db, User.of_staff(staff), lot_id, was.kind_id)
   if now.kind_id != was.kind_id {

@@ -34,7 +34,7 @@ pub spec fn gives_all_that_is_earned(before: State, after: State) -> Bool {
 }
 
 // A closed lot that they estimated was weighed, corrected, withdrawn, or moved into or out of the
-// kind.
+// kind. Recounting a weighed lot is a correction.
 spec fn is_occasion(
   before: State,
   after: State,
@@ -46,7 +46,9 @@ spec fn is_occasion(
   now = after.lots.row(lot_id) else return false
   after.estimates.row((trainee_id, lot_id)) is not none
     and was.stage is :closed | :weighed(_)
-    and (now.stage != was.stage or now.kind_id != was.kind_id)
+    and (now.stage != was.stage
+      or now.kind_id != was.kind_id
+      or (was.stage is :weighed(_) and now.head != was.head))
     and (kind_id == was.kind_id or kind_id == now.kind_id)
 }
 

@@ -32,7 +32,8 @@ pub data Kind { name: KindName, margin: Margin }
 pub data Sale { title: SaleTitle, day: time.Date, unit: Unit }
 
 // The weight of a whole lot. If it has been corrected, `first_typed` is what it was to begin with.
-pub data Reading { weight: Weight, first_typed: Weight? = none }
+// If the lot has been recounted since it was weighed, `first_head` is the count that it had then.
+pub data Reading { weight: Weight, first_typed: Weight? = none, first_head: Head? = none }
 
 // A lot takes estimates only while it's open. One that's closed is waiting for its reading, and
 // one that's withdrawn counts for nothing.

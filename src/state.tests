@@ -106,10 +106,26 @@ test "a reading keeps what was first typed" {
   expect broken_by("ruth", db => set_reading(edit db, "closed", 75, 70)) == rule
 }
 
+fn set_head(edit db: State, lot_id: Str, head: Head) {
+  _ = db.lots.update(lot_id, it => { it.head = head })
+}
+
+fn recount_weighed(edit db: State, head: Head, first_head: Head?) {
+  set_head(edit db, "weighed", head)
+  set_stage(edit db, "weighed", :weighed(Reading { weight: 70, first_head }))
+}
+
+test "a reading keeps the count that it was taken with" {
+  rule = "a reading keeps the count that it was taken with"
+  expect broken_by("ruth", db => recount_weighed(edit db, 2, 1)) is none
+  expect broken_by("ruth", db => recount_weighed(edit db, 2, none)) == rule
+  expect broken_by("ruth", db => recount_weighed(edit db, 2, 3)) == rule
+  expect broken_by("ruth", db => recount_weighed(edit db, 1, 1)) == rule
+}
+
 test "a lot's average weight is at least 1" {
-  pen = Lot { ..lot(2), stage: weighed, turn: 1, head: 70 }
-  expect broken_by("ruth", db => db.lots.put("closed", pen)) is none
-  expect broken_by("ruth", db => db.lots.put("closed", Lot { ..pen, head: 71 }))
+  expect broken_by("ruth", db => recount_weighed(edit db, 70, 1)) is none
+  expect broken_by("ruth", db => recount_weighed(edit db, 71, 1))
     == "a lot's average weight is at least 1"
 }
 
@@ -143,6 +159,13 @@ test "nobody weighs a lot that they estimated" {
     == own_work_rule
   expect broken_by("ann", role: :auctioneer, db => set_reading(edit db, "weighed", 75, 70))
     == own_work_rule
+}
+
+test "nobody recounts a lot that they estimated" {
+  lot_id = each("open", "closed", "withdrawn")
+  expect broken_by("ruth", db => set_head(edit db, lot_id, 2)) is none
+  expect broken_by("ann", role: :auctioneer, db => set_head(edit db, lot_id, 2)) == own_work_rule
+  expect broken_by("ann", role: :auctioneer, db => recount_weighed(edit db, 2, 1)) == own_work_rule
 }
 
 fn move_to_lambs(edit db: State, lot_id: Str) {

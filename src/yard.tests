@@ -69,7 +69,14 @@ pub fn Yard.estimates_of(self, trainee: TestClient) -> List<Weight?> {
 pub fn Yard.withdraw(self, lot: Listing) { @ruth.send(Server.scale.withdraw(@seen(lot))) }
 
 pub fn Yard.correct(self, lot: Listing, was: Weight, weight: Weight) {
-  _ = @ruth.send(Server.scale.correct(lot.id, Edit.of(was, weight)))
+  _ = @ruth.send(Server.scale.correct(lot.id, Seen.of(lot.head), Edit.of(was, weight)))
+}
+
+// Returns the lot as it's then listed.
+pub fn Yard.recount(self, lot: Listing, head: Head) -> Listing {
+  was = @ruth.send(Server.board.sheet(lot.id)).details
+  _ = @ruth.send(Server.lots.update(lot.id, Edit.of(was, lots.Details { ..was, head })))
+  Listing { ..lot, head }
 }
 
 pub fn Yard.move(self, lot: Listing, kind: Str) {

@@ -201,7 +201,7 @@ class Season:
         self.give_sign_offs(lot, lot.kind_id)
 
     def correct(self, lot):
-        self.admin.call("scale/correct", id=lot.id, change={"was": lot.reading, "now": lot.true_weight})
+        self.admin.call("scale/correct", id=lot.id, seen_head=1, change={"was": lot.reading, "now": lot.true_weight})
         lot.reading = lot.true_weight
         self.give_sign_offs(lot, lot.kind_id)
 
@@ -212,7 +212,7 @@ class Season:
             self.give_sign_offs(lot, lot.kind_id)
 
     def change_kind(self, lot):
-        was = {"kind_id": lot.kind_id, "note": ""}
+        was = {"kind_id": lot.kind_id, "head": 1, "note": ""}
         lot.kind_id = self.chance.choice([other for other in self.kind_names if other != lot.kind_id])
         self.admin.call("lots/update", id=lot.id, change={"was": was, "now": was | {"kind_id": lot.kind_id}})
         if lot.stage in ("closed", "weighed"):

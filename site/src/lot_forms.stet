@@ -43,7 +43,7 @@ pub view LotTools(sheet: Sheet) {
   }
 
   <div class="row">
-    <button on.click={@mending = :details}>"Change kind or description"</button>
+    <button on.click={@mending = :details}>"Change kind, count or description"</button>
     if sheet.entry.stage is :weighed(reading) {
       <button on.click={@mending = :reading}>"Correct the reading"</button>
       if @mending == :reading {
@@ -90,6 +90,7 @@ view LotEditor(id: Str, details: Details, on.close) {
           <small>"Any estimates that it has will count toward this kind."</small>
         </label>
       }
+      <Field label="Head count" inputmode="numeric" value={edit @draft.head} required/>
       <Field label="Description" value={edit @draft.note}/>
       <footer>
         <button type="button" on.click={on.close()}>"Cancel"</button>
@@ -100,6 +101,7 @@ view LotEditor(id: Str, details: Details, on.close) {
 }
 
 view ReadingEditor(id: Str, reading: Reading, head: Head, unit: Unit, on.close) {
+  live decision = calls.deciding_on(head)
   var draft = Draft.of(reading.weight).preset((edit it) => {
     if wording.whole(reading.weight.units) is some(text) { editing.enter(edit it, text) }
   })
@@ -110,7 +112,7 @@ view ReadingEditor(id: Str, reading: Reading, head: Head, unit: Unit, on.close) 
       edits={edit @draft}
       key={id}
       on.submit={
-        await Server.scale.correct(id, form)
+        await Server.scale.correct(id, @decision.seen, form)
         on.close()
       }
     >

@@ -38,6 +38,9 @@ pub view ReadingFigure(reading: Reading, head: Head, unit: Unit) {
     if reading.first_typed is some(first) {
       <small>"was " <del>{wording.weight(first, unit)}</del></small>
     }
+    if reading.first_head is some(first) {
+      <small class="recount">{wording.recount(first, head)}</small>
+    }
   </p>
 }
 

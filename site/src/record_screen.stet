@@ -124,6 +124,9 @@ view ScaleCell(trial: Trial) {
       if trial.head > 1 {
         <small>{wording.total(mark.reading, trial.head, trial.unit)}</small>
       }
+      if trial.first_head is some(first) {
+        <small class="recount">{wording.recount(first, trial.head)}</small>
+      }
     } else {
       "Waiting"
     }

@@ -41,6 +41,9 @@ pub fn with_head(name: Str, head: Head) -> Text {
   if head == 1 { name } else { "{name}, {head} head" }
 }
 
+// This gives both counts, since a lot that's now a single animal shows none beside its name.
+pub fn recount(first: Head, head: Head) -> Text { "Weighed as {first} head, now {head}" }
+
 // This leaves out the sign.
 pub fn percent(amount: Percent) -> Text { "{from_tenths(amount.units.abs())}%" }
 
