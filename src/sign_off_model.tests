@@ -12,8 +12,9 @@ import ./yard { Yard, guess, open_yard }
 with scenarios
 
 const kind_names: List<Text> = ["Calves", "Cows"]
+const heads = [1, 24, 25, 30]
 
-// A lot that has closed. A kind is its place in `kind_names`.
+// A lot that has closed. A kind is its place in `kind_names`, and a reading is the lot's total.
 data Sold { listing: Listing, kind: Int, estimate: Int, reading: Int?, is_withdrawn: Bool = false }
 
 // `ten` has places in the model's `lots`.
@@ -30,7 +31,7 @@ fn Model.count_close(self, kind: Int, ten: [Int], margin: Int) -> Int {
     lot.kind == kind
       and not lot.is_withdrawn
       and lot.reading is some(reading)
-      and (lot.estimate - reading).abs() * 100 <= margin * reading
+      and (lot.estimate * lot.listing.head - reading).abs() * 100 <= margin * reading
   })
 }
 
@@ -65,7 +66,7 @@ fn one_of(edit chance: Rng, choices: [Int]) -> Int { choices[chance.below(choice
 fn sell(edit model: Model, yard: Yard, ann: TestClient, edit chance: Rng) {
   kind = one_of(edit chance, [0, 0, 0, 0, 0, 1])
   estimate = one_of(edit chance, [100, 100, 100, 100, 100, 100, 95, 104, 107, 130])
-  listing = copy yard.list(kind_names[kind])[0]
+  listing = copy yard.list(kind_names[kind], head: one_of(edit chance, heads))[0]
   _ = ann.send(guess(listing, kg(estimate)))
   yard.close(listing)
   model.lots.push(Sold { listing, kind, estimate, reading: none })
@@ -73,8 +74,9 @@ fn sell(edit model: Model, yard: Yard, ann: TestClient, edit chance: Rng) {
 }
 
 // Corrects the reading if there is one.
-fn weigh(edit model: Model, yard: Yard, i: Int, reading: Int) {
+fn weigh(edit model: Model, yard: Yard, i: Int, average: Int) {
   lot = copy model.lots[i]
+  reading = average * lot.listing.head
   if lot.is_withdrawn { return }
   match lot.reading {
     none => yard.weigh(lot.listing, kg(reading))
@@ -101,15 +103,23 @@ fn move(edit model: Model, yard: Yard, i: Int, kind: Int) {
   }
 }
 
+fn recount(edit model: Model, yard: Yard, i: Int, head: Int) {
+  lot = copy model.lots[i]
+  model.lots[i].listing = yard.recount(lot.listing, head)
+  if head != lot.listing.head and lot.reading is not none and not lot.is_withdrawn {
+    model.consider(lot.kind)
+  }
+}
+
 test "a sign-off comes and goes just when the rules say" (seed: u16) {
   set_time_limit(5m)
   play(() => {
     (yard, ann) = (open_yard(), joined("ann"))
     var model = Model {}, chance = random.new(seed)
     for _ in 0..12 { sell(edit model, yard, ann, edit chance) }
-    for _ in 0..80 {
+    for _ in 0..95 {
       (lot, kind) = (chance.below(model.lots.size), chance.below(2))
-      match chance.below(11) {
+      match chance.below(13) {
         0..=2 => sell(edit model, yard, ann, edit chance)
         3..=5 => weigh(edit model, yard, lot, one_of(edit chance, [100, 100, 120]))
         6 => withdraw(edit model, yard, lot)
@@ -118,6 +128,7 @@ test "a sign-off comes and goes just when the rules say" (seed: u16) {
           yard.revoke(standing_of(ann, kind_names[kind]).sign_off)
           model.earned[kind] = none
         }
+        9 | 10 => recount(edit model, yard, lot, one_of(edit chance, heads))
         else => {
           model.margins[kind] = one_of(edit chance, [3, 5, 7])
           yard.set_margin(kind_names[kind], Percent.units(model.margins[kind] * 10))

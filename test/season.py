@@ -2,8 +2,8 @@
 """Runs a season of sales through the built server, and checks its standings against a plain model.
 
 The season is untidy: estimates are skipped, changed and taken back, lots are left open or waiting,
-and old lots are corrected, withdrawn and moved to other kinds. Some sign-offs are revoked. The
-model is written from NOTES.md.
+and old lots are corrected, recounted, withdrawn and moved to other kinds. Some sign-offs are revoked.
+The model is written from NOTES.md.
 
 It also checks that the server starts with no settings and no data, and prints how long the heaviest
 query takes. Pass a number of sales to try a longer history.
@@ -34,10 +34,14 @@ class Lot:
     id: str
     sale_id: str
     kind_id: str
-    true_weight: Fraction
+    head: int
+    true_weight: Fraction  # in all, as is the reading
     stage: str = "open"
     reading: Fraction | None = None
     estimates: dict = field(default_factory=dict)  # by trainee's name
+
+    def average(self):
+        return self.reading / self.head
 
 
 def shown_error(estimate, reading, margin):
@@ -61,7 +65,7 @@ def record_of(season, name, kind_id):
 
 
 def outcome(lot, name, margin):
-    return lot.reading and abs(lot.estimates[name] - lot.reading) * 100 <= margin * lot.reading
+    return lot.reading and abs(lot.estimates[name] - lot.average()) * 100 <= margin * lot.average()
 
 
 def stands(name, kind_id, ten, margin):
@@ -92,7 +96,7 @@ def expected_standing(season, name, kind_id):
     margin = season.margins[kind_id]
     lots = record_of(season, name, kind_id)
     outcomes = [outcome(lot, name, margin) for lot in lots]
-    errors = [lot.reading and shown_error(lot.estimates[name], lot.reading, margin) for lot in lots[-10:]]
+    errors = [lot.reading and shown_error(lot.estimates[name], lot.average(), margin) for lot in lots[-10:]]
     fewest = 0 if None in outcomes else 1  # It takes a reading to earn a sign-off.
     return {
         "margin": margin,
@@ -148,17 +152,19 @@ class Season:
         sale_id = self.admin.call("sales/add", details={"title": "Store sale", "day": day}, unit=unit)
         self.days[sale_id] = day
         kind_ids = list(self.kind_names)
+        heads = [self.chance.choice([1, 7, 30]) for _ in kind_ids]
         for i, kind_id in enumerate(kind_ids):
             run = {"kind_id": kind_id, "first": 1 + i * LOTS_OF_EACH_KIND, "count": LOTS_OF_EACH_KIND, "note": ""}
-            self.admin.call("lots/add", sale_id=sale_id, run=run)
+            self.admin.call("lots/add", sale_id=sale_id, run=run | {"head": heads[i]})
         for i, line in enumerate(self.admin.call("board/lines", sale_id=sale_id)):
-            weight = Fraction(self.chance.randint(400, 7000), 10)
-            self.lots.append(Lot(line["entry"]["listing"]["id"], sale_id, kind_ids[i // LOTS_OF_EACH_KIND], weight))
+            kind_id, head = kind_ids[i // LOTS_OF_EACH_KIND], heads[i // LOTS_OF_EACH_KIND]
+            weight = Fraction(self.chance.randint(400 * head, 7000 * head), 10)
+            self.lots.append(Lot(line["entry"]["listing"]["id"], sale_id, kind_id, head, weight))
 
     def guess(self, lot, skill):
         """Trainees lean light, lean neither way or lean heavy, and the later ones are wilder."""
         ratio = self.chance.gauss(1 + (skill % 3 - 1) * 0.025, 0.03 + skill / 150)
-        return Fraction(round(lot.true_weight * ratio * 10), 10)
+        return Fraction(round(lot.true_weight / lot.head * ratio * 10), 10)
 
     def take_estimates(self, lot, pool):
         listing, saves = self.seen(lot)["listing"], {}
@@ -201,7 +207,7 @@ class Season:
         self.give_sign_offs(lot, lot.kind_id)
 
     def correct(self, lot):
-        self.admin.call("scale/correct", id=lot.id, seen_head=1, change={"was": lot.reading, "now": lot.true_weight})
+        self.admin.call("scale/correct", id=lot.id, seen_head=lot.head, change={"was": lot.reading, "now": lot.true_weight})
         lot.reading = lot.true_weight
         self.give_sign_offs(lot, lot.kind_id)
 
@@ -212,11 +218,18 @@ class Season:
             self.give_sign_offs(lot, lot.kind_id)
 
     def change_kind(self, lot):
-        was = {"kind_id": lot.kind_id, "head": 1, "note": ""}
+        was = {"kind_id": lot.kind_id, "head": lot.head, "note": ""}
         lot.kind_id = self.chance.choice([other for other in self.kind_names if other != lot.kind_id])
         self.admin.call("lots/update", id=lot.id, change={"was": was, "now": was | {"kind_id": lot.kind_id}})
         if lot.stage in ("closed", "weighed"):
             self.give_sign_offs(lot, was["kind_id"])
+            self.give_sign_offs(lot, lot.kind_id)
+
+    def recount(self, lot):
+        was = {"kind_id": lot.kind_id, "head": lot.head, "note": ""}
+        lot.head += self.chance.choice([-1, 1]) if lot.head > 1 else 1
+        self.admin.call("lots/update", id=lot.id, change={"was": was, "now": was | {"head": lot.head}})
+        if lot.stage == "weighed":
             self.give_sign_offs(lot, lot.kind_id)
 
     def change_margin(self, kind_id):
@@ -242,6 +255,8 @@ class Season:
         for lot in self.chance.sample(recent, len(recent)):
             if self.sometimes("a lot changes kind", 0.04):
                 self.change_kind(lot)
+            if self.sometimes("a lot is recounted", 0.06):
+                self.recount(lot)
             if lot.stage == "withdrawn":
                 continue
             if self.sometimes(f"a lot that's {lot.stage} is withdrawn", 0.03 if lot.reading else 0.2):
