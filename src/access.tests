@@ -179,6 +179,7 @@ fn show_how_to_write(yard: Yard, visitor: TestClient) {
   for lot in spare[2..] { yard.close(lot) }
   yard.weigh(spare[3], 600)
   yard.correct(spare[3], 600, 610)
+  paste_twice(yard)
   yard.ruth.send(Server.lots.remove(yard.seen(spare[0])))
 
   since = checkpoint()
@@ -188,6 +189,11 @@ fn show_how_to_write(yard: Yard, visitor: TestClient) {
 
   visitor.send(Server.reset.set_password(mailed_code("cy", since), "a-password"))
   yard.ruth.send(Server.people.withdraw(id_of(yard.ruth, "di")))
+}
+
+// The second paste adds nothing, so it still works when it's sent again.
+fn paste_twice(yard: Yard) {
+  for _ in 0..2 { yard.paste("100, Lambs, 12") }
 }
 
 // Aims an auctioneer's other writes at the lot that has the secret. They're refused, and the
@@ -247,13 +253,14 @@ fn set_up_users(name: Str) -> Customer {
   details = admin.send(Server.board.sheet(listed[3].id)).details
   noted = lots.Details { ..details, note: "Suffolk" }
   _ = admin.send(Server.lots.update(listed[3].id, Edit.of(details, noted)))
+  paste_twice(yard)
   Customer {
     people: [user],
     staff: [copy admin, copy clerk],  // They may see every user's data.
     staff_only: [
       "/_calls/people/*", "/_calls/kinds/*", "/_calls/board/sheet", "/_calls/lots/*",
       "/_calls/roster/*", "/_calls/scale/*", "/_calls/sales/add", "/_calls/sales/update",
-      "/_calls/sales/remove", "/_calls/sign_off/*",
+      "/_calls/sales/remove", "/_calls/sign_off/*", "/_calls/catalog/*",
     ],
     refused: [(signed_out, "/_calls/account/my_name"), (clerk, only_for_admins)],
     leavers: [(leaver, admin.new_call(Server.people.set_disabled(leaver_id, true)))],

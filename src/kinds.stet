@@ -67,7 +67,7 @@ fn save(edit db: State, id: Str, details: Details) {
   db.kinds.put(id, state.Kind { name: details.name, margin: details.margin })
 }
 
-fn id_named(db: State, name: Str) -> Text? {
+pub fn id_named(db: State, name: Str) -> Text? {
   wanted = as_read(name)
   for row in db.kinds.all() {
     if as_read(row.value().name) == wanted { return row.key() }

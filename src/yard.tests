@@ -4,6 +4,7 @@ import server/scenarios { TestClient }
 import ../share/measures { Head, Margin, Weight }
 import ./account { signed_in }
 import ./board { Line }
+import ./catalog { Plan }
 import ./estimates
 import ./kinds
 import ./lots { Entry, Listing, Run }
@@ -43,6 +44,17 @@ pub fn Yard.list(self, kind: Str, count: Int = 1, note: Str = "", head: Head = 1
   @ruth.send(Server.lots.add(@sale_id, Run { kind_id: @kind(kind).id, first, count, head, note }))
   @lines().map(line => line.entry.listing).filter(listing => listing.number >= first)
 }
+
+pub fn Yard.preview(self, text: Str) -> Plan {
+  :ready(plan) = @ruth.send(Server.catalog.preview(@sale_id, text)) else panic("it has mistakes")
+  plan
+}
+
+pub fn Yard.confirm(self, text: Str, shown: Plan) {
+  @ruth.send(Server.catalog.confirm(@sale_id, text, Seen.of(shown)))
+}
+
+pub fn Yard.paste(self, text: Str) { @confirm(text, @preview(text)) }
 
 // The lot as an auctioneer's screen would have it now.
 pub fn Yard.seen(self, lot: Listing) -> Seen<Entry> {
