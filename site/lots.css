@@ -37,6 +37,13 @@ header > .ear-tag { margin-inline-end: 0.5rem }
 
 .tally { grid-template-columns: repeat(3, 1fr) }
 
+/* Pasting a catalog. The box scrolls, so that a thousand lines don't push Preview out of reach. */
+.catalog { align-items: start }
+.catalog textarea { min-height: 14rem; max-height: 50vh }
+.catalog ul { overflow-wrap: anywhere }
+#preview { outline: none }
+#preview :is(.mistakes, .description) { white-space: normal; overflow-wrap: anywhere }
+
 @media (max-width: 50rem) {
   .lots > li { grid-template-columns: 1fr auto }
   .lot-action { grid-column: 1 / -1 }

@@ -1,6 +1,7 @@
 import calls { Edit, Seen }
 import tasks
-import server/scenarios
+import test_tabs { BrowserTab, css }
+import server/scenarios { wait }
 import ./account { joined }
 import ./lots
 import ./main { play }
@@ -184,5 +185,79 @@ test "when two pastes that share a number race, one is added whole and the other
         expect listed(yard) == ["2|Cows|1|", "4|Cows|1|"]
       }
     })
+  })
+}
+
+fn previewing(yard: Yard, text: Str) -> BrowserTab {
+  tab = yard.ruth.open_tab(yard.sale_page())
+  tab.click("Paste catalog")
+  tab.type("Lots to add", text)
+  tab.click("Preview")
+  tab
+}
+
+test "the preview counts the lots and head, and they're added once whatever the network does"
+    with test_tabs {
+  play(() => {
+    yard = open_yard()
+    (tab, anns) = (previewing(yard, office_copy), joined("ann").open_tab(yard.sale_page()))
+    expect tab.is_visible("3 lots and 14 head will be added")
+    expect tab.texts(css("td")) == [
+      "7", "Lambs", "12", "Texel cross, off grass",
+      "3", "Cows", "1", "",
+      "9", "Ewes", "1", `"Broken" mouth`,
+    ]
+    expect anns.is_visible("No lots have been listed yet.") and not anns.is_visible("Paste catalog")
+
+    tab.set_network(each(:ok, :lost_request(1), :lost_reply(1), :repeat(5s)))
+    tab.click("Add 3 lots")
+    wait(45s)
+    for either in [tab, anns] {
+      expect either.texts(css(".lot-name"))
+        == ["Cows", "Lambs, 12 head Texel cross, off grass", `Ewes "Broken" mouth`]
+    }
+
+    tab.set_network(:ok)
+    tab.click("Paste catalog")
+    tab.type("Lots to add", "{office_copy}\n10, Calves, 4")
+    tab.click("Preview")
+    expect tab.texts(css("#preview hgroup"))
+      == ["1 lot and 4 head will be added 3 lots skipped as already in the sale"]
+
+    tab.type("Lots to add", office_copy)
+    expect not tab.is_visible("Add 1 lot")
+    tab.click("Preview")
+    expect tab.is_visible("There's nothing new to add.") and not tab.is_visible("Add 0 lots")
+  })
+}
+
+test "every bad line is listed with its reason, and the text is kept" with test_tabs {
+  text = "1, Lambs, 10\n\n2, Goats, 3\n1, Ewes, 5\n12A, Lambs, 6\n4, Lambs, 0\n7, Lambs, 11"
+  play(() => {
+    yard = open_yard()
+    yard.paste("7, Lambs, 12")
+    tab = previewing(yard, text)
+    expect tab.texts(css(".mistakes li")) == [
+      "Line 3: There's no kind called “Goats”.",
+      "Line 4: Lot 1 is already on line 1.",
+      "Line 5: The lot number has to be a whole number from 1 to 9999.",
+      "Line 6: The head count has to be a whole number from 1 to 500.",
+      "Line 7: This sale already has a lot 7, with a different head count.",
+    ]
+    expect tab.value("Lots to add") == text and tab.count(css("#preview button")) == 0
+    expect yard.confirm(text, yard.preview("1, Lambs, 10")) fails _
+    expect listed(yard) == ["7|Lambs|12|"]
+  })
+}
+
+test "a confirmation that comes too late says so, and the text is kept" with test_tabs {
+  play(() => {
+    (yard, (sam, _)) = (open_yard(), invited("sam", :auctioneer))
+    tab = previewing(yard, three_lambs)
+    Yard { ..yard, ruth: sam }.paste("2, Cows")
+    wait(5s)
+    tab.click("Add 3 lots")
+    expect tab.has_text(css("body"), out_of_date) and listed(yard) == ["2|Cows|1|"]
+    expect tab.value("Lots to add") == three_lambs
   })
 }

@@ -206,6 +206,9 @@ test "on a phone, no screen cuts off the longest text that's allowed" with test_
     yard.ruth.send(Server.kinds.add(kind, 5))
     _ = yard.run(ann, kind, List.filled(10, 104))
     lot = copy yard.list(kind, note: note)[0]
+    pen = yard.sell_pen(12, 99_998.5, [(ann, 8_333.5)])
+    yard.correct(pen, 99_998.5, 99_997.5)
+    _ = yard.recount(pen, 11)
     progress_page = "/trainees/{ann_id}"
     visits: List<(TestClient, Text)> = [
       (ann, yard.sale_page()),
@@ -213,6 +216,9 @@ test "on a phone, no screen cuts off the longest text that's allowed" with test_
       (ann, "{progress_page}/{yard.kind(kind).id}"),
       (yard.ruth, yard.sale_page()),
       (yard.ruth, "/lots/{lot.id}"),
+      (ann, "{progress_page}/{yard.kind("Lambs").id}"),
+      (yard.ruth, "/lots/{pen.id}"),
+      (yard.ruth, "{yard.sale_page()}/paste"),
       (yard.ruth, "/kinds"),
       (yard.ruth, "/trainees"),
     ]

@@ -4,6 +4,7 @@ import calls { CallError }
 import site
 import ./layout { Layout }
 import ./account_screen
+import ./catalog_screen
 import ./kinds_screen
 import ./lot_screen
 import ./people_screen

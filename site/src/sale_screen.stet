@@ -36,6 +36,9 @@ view SaleScreen(
     </hgroup>
     if @is_auctioneer {
       <button on.click={@is_adding = true}><Icon name={icons.plus}/>"Add lots"</button>
+      <a class="button" href="/sales/{id}/paste">
+        <Icon name={icons.clipboard_paste}/>"Paste catalog"
+      </a>
       <SaleMenu sale={@sale}/>
     }
   </header>
