@@ -30,10 +30,17 @@ pub view StageBadge(stage: Stage) {
   }
 }
 
+pub view PerHead(weight: Str, head: Head) {
+  <strong>
+    {weight}
+    if head > 1 { " " <small>"a head"</small> }
+  </strong>
+}
+
 pub view ReadingFigure(reading: Reading, head: Head, unit: Unit) {
   <p class="figure reading">
     <small>"Scale"</small>
-    <strong>{wording.average(reading.weight, head, unit)}</strong>
+    <PerHead weight={wording.average(reading.weight, head, unit)} head={head}/>
     if head > 1 { <small>{wording.total(reading.weight, head, unit)}</small> }
     if reading.first_typed is some(first) {
       <small>"was " <del>{wording.weight(first, unit)}</del></small>
@@ -64,7 +71,7 @@ pub view AverageSoFar(total: Weight?, head: Head, unit: Unit) {
   if head == 1 { return }
   <output class="average muted">
     if total is some(typed) {
-      "Average of {head}: {wording.average(typed, head, unit)}"
+      "Average of {head}: {wording.average(typed, head, unit)} a head"
     } else {
       "Type the total for all {head} head."
     }

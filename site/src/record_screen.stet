@@ -120,7 +120,7 @@ view TrialTable(newest_first: List<Trial>) {
 view ScaleCell(trial: Trial) {
   <span class="scale-cell">
     if trial.mark is some(mark) {
-      {wording.average(mark.reading, trial.head, trial.unit)}
+      {wording.per_head(wording.average(mark.reading, trial.head, trial.unit), trial.head)}
       if trial.head > 1 {
         <small>{wording.total(mark.reading, trial.head, trial.unit)}</small>
       }

@@ -6,7 +6,7 @@ import locale
 import ../../share/measures { Unit }
 import ../../src/board { Line }
 import ../../src/estimates
-import ./lot_parts { LotName, MarkBadge, ReadingFigure, StageBadge, WeightBox }
+import ./lot_parts { LotName, MarkBadge, PerHead, ReadingFigure, StageBadge, WeightBox }
 import ./wording
 
 // How the trainee's day is going. The latest result is here as well as in its row, which may be
@@ -69,7 +69,7 @@ view EstimateForm(line: Line, unit: Unit) {
       form.reset()  // so that the preset applies to what was just saved
     }
   >
-    <WeightBox unit={wording.unit_per_head(unit, @listing.head)}>
+    <WeightBox unit={wording.per_head(unit.name, @listing.head)}>
       <input
         aria-label="{if @is_pen { "Average per head" } else { "Estimate" }} for lot {@listing.number}"
         placeholder={if @is_pen { "Average" } else { "Estimate" }}
@@ -101,7 +101,7 @@ view Outcome(line: Line, unit: Unit) {
   <p class="figure estimate">
     <small>"You said"</small>
     if line.my_estimate is some(weight) {
-      <strong>{wording.estimate(weight, head, unit)}</strong>
+      <PerHead weight={wording.weight(weight, unit)} head={head}/>
     } else {
       <span class="muted">"nothing"</span>
     }

@@ -45,7 +45,7 @@ pub view RostrumRow(line: Line, unit: Unit) {
         :closed => {
           wanted = if @head > 1 { "Total" } else { "Reading" }
           <form class="weight-form" on.submit={await Server.scale.weigh(@decision.seen, form)}>
-            <WeightBox unit={wording.unit_in_all(unit, @head)}>
+            <WeightBox unit={wording.in_all(unit.name, @head)}>
               <input
                 id="reading-{@number}"
                 name="weight"

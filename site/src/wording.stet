@@ -9,32 +9,30 @@ pub fn weight(amount: Weight, unit: Unit) -> Text { "{from_tenths(amount.units)}
 
 expect weight(1240, :lb) == "1,240 lb" and weight(71.5, :kg) == "71.5 kg"
 
-// What follows an estimate. For a single animal, that's just the unit.
-pub fn unit_per_head(unit: Unit, head: Head) -> Text {
-  if head == 1 { unit.name } else { "{unit.name} a head" }
+// These two say what a pen's weight is of. A single animal's needs no such words.
+pub fn per_head(figure: Str, head: Head) -> Text {
+  if head == 1 { figure } else { "{figure} a head" }
 }
 
-// What follows a reading.
-pub fn unit_in_all(unit: Unit, head: Head) -> Text {
-  if head == 1 { unit.name } else { "{unit.name} in all" }
+pub fn in_all(figure: Str, head: Head) -> Text {
+  if head == 1 { figure } else { "{figure} in all" }
 }
 
 pub fn estimate(amount: Weight?, head: Head, unit: Unit) -> Text {
-  given = amount else return "Sealed"
-  "{from_tenths(given.units)} {unit_per_head(unit, head)}"
+  per_head(weight(amount else return "Sealed", unit), head)
 }
 
 pub fn total(reading: Weight, head: Head, unit: Unit) -> Text {
-  "{from_tenths(reading.units)} {unit_in_all(unit, head)}"
+  in_all(weight(reading, unit), head)
 }
 
 // To the nearest tenth, with halves up.
 pub fn average(reading: Weight, head: Head, unit: Unit) -> Text {
-  "{from_tenths((reading.units + head / 2) / head)} {unit_per_head(unit, head)}"
+  "{from_tenths((reading.units + head / 2) / head)} {unit.name}"
 }
 
-expect average(100, 3, :kg) == "33.3 kg a head" and average(200, 3, :lb) == "66.7 lb a head"
-expect average(169, 4, :kg) == "42.3 kg a head" and average(45, 1, :kg) == "45 kg"
+expect average(100, 3, :kg) == "33.3 kg" and average(200, 3, :lb) == "66.7 lb"
+expect average(169, 4, :kg) == "42.3 kg" and average(45, 1, :kg) == "45 kg"
 
 // As in "Lambs, 12 head". A single animal isn't counted.
 pub fn with_head(name: Str, head: Head) -> Text {
