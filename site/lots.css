@@ -22,7 +22,7 @@ header > .ear-tag { margin-inline-end: 0.5rem }
 .figure { display: grid; margin: 0; font-variant-numeric: tabular-nums; line-height: 1.35 }
 .figure strong { font-size: 1.1rem }
 .figure small { color: var(--muted-foreground); font-weight: normal; white-space: nowrap }
-.figure .recount { white-space: normal }
+.figure .recount, .figure.pen > small { white-space: normal }
 :is(.estimate-count, .stage) + .figure { min-width: 6rem; text-align: end }
 .scale-cell small { display: block; color: var(--muted-foreground) }
 

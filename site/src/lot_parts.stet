@@ -38,7 +38,7 @@ pub view PerHead(weight: Str, head: Head) {
 }
 
 pub view ReadingFigure(reading: Reading, head: Head, unit: Unit) {
-  <p class="figure reading">
+  <p class="figure reading" class.pen={head > 1}>
     <small>"Scale"</small>
     <PerHead weight={wording.average(reading.weight, head, unit)} head={head}/>
     if head > 1 { <small>{wording.total(reading.weight, head, unit)}</small> }
