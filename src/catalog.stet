@@ -23,6 +23,12 @@ pub type Preview = ready(Plan) | mistaken(List<Mistake>)
 type BadLine { reason: Text }
 
 export query preview(_: Staff, db: State, sale_id: Text, text: Text) -> Preview {
+  // Every lot in the text is added or skipped, and each kind is shown by its own name.
+  claim if succeeds and result is :ready(shown) {
+    shown.adding.size + shown.skipped == catalog_text.rows(text).size
+      and every it in shown.adding { db.kinds.row(it.kind_id)?.name == it.kind }
+  }
+
   _ = sales.find(db, sale_id)
   rows = catalog_text.rows(text)
   if rows.is_empty() {
@@ -34,7 +40,10 @@ export query preview(_: Staff, db: State, sale_id: Text, text: Text) -> Preview 
   }
 
   var plan = Plan {}, mistakes = List<Mistake>(), first_lines = Map<Int, Int>()
-  for row in rows {
+  for done, row in rows {
+    invariant plan.adding.size + plan.skipped + mistakes.size == done
+    invariant every it in plan.adding { db.kinds.row(it.kind_id)?.name == it.kind }
+
     found = read_row(db, sale_id, row, edit first_lines) catch bad {
       mistakes.push(Mistake { line_number: row.line_number, reason: bad.reason })
       continue
@@ -59,11 +68,58 @@ export mutation confirm(
   text: Text,
   seen: Seen<Plan>,
 ) {
+  // The lots that were shown are added, and no others. No lot that was there before changes.
+  claim if succeeds { has_added(old db, db, sale_id, seen.value.adding) }
+
+  // Their sale exists, and each has the kind that it was shown with by name.
+  claim if succeeds {
+    db.sales.row(sale_id) is not none
+      and every it in seen.value.adding { db.kinds.row(it.kind_id)?.name == it.kind }
+  }
+
+  // It's accepted just when the text would still give the preview that was shown.
+  claim succeeds
+    == (preview(staff, old db, sale_id, text) succeeds
+      and preview(staff, old db, sale_id, text) == :ready(seen.value))
+
   :ready(plan) = preview(staff, db, sale_id, text) else fail calls.invalid(out_of_date)
   seen.check_unchanged(plan, message: out_of_date)
-  for NewLot { number, kind_id, head, note, .. } in plan.adding {
+  for done, NewLot { number, kind_id, head, note, .. } in plan.adding {
+    invariant has_added(old db, db, sale_id, plan.adding[..done])
+
     db.lots.insert(tx.new_id(), Lot { sale_id, number, kind_id, head, note })
   }
+}
+
+spec fn has_added(before: State, after: State, sale_id: Str, shown: [NewLot]) -> Bool {
+  keeps_the_old = every id: Text {
+    if before.lots.row(id) is some(was) { after.lots.row(id) == was }
+  }
+
+  has_them_all = every it in shown {
+    any id: Text {
+      before.lots.row(id) is none and is_as_shown(after.lots.row(id), sale_id, it)
+    }
+  }
+
+  has_no_others = every id: Text {
+    if before.lots.row(id) is none and after.lots.row(id) is not none {
+      any it in shown { is_as_shown(after.lots.row(id), sale_id, it) }
+    }
+  }
+
+  keeps_the_old
+    and has_them_all
+    and has_no_others
+    and after.lots.size() == before.lots.size() + shown.size
+}
+
+spec fn is_as_shown(saved: Lot?, sale_id: Str, shown: NewLot) -> Bool {
+  lot = saved else return false
+  (lot.number, lot.kind_id, lot.head, lot.note)
+      == (shown.number, shown.kind_id, shown.head, shown.note)
+    and lot.sale_id == sale_id
+    and lot.stage is :open
 }
 
 // Returns none if the sale already has this lot. `first_lines` says where each number was given.

@@ -99,6 +99,9 @@ export mutation update(
       and db.lots.differs_only_at(old db.lots, id)
   }
 
+  // A recount leaves every estimate as it was entered.
+  claim identical(db.estimates, old db.estimates)
+
   lot = find(db, id)
   wanted = change.over(details(lot))
   _ = kinds.find(db, wanted.kind_id)

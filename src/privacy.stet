@@ -6,6 +6,7 @@ import server/backend { Staff, Tx, User }
 import ../share/measures { Weight }
 import ./access
 import ./board
+import ./catalog
 import ./estimates
 import ./history
 import ./kinds
@@ -108,6 +109,14 @@ pub fn check_sale(a: State, b: State, user: User, sale_id: Text) -> ProofOnly<Bo
   answer_alike(a, b, db => sales.one(user, db, sale_id))
 }
 
+pub fn check_preview(a: State, b: State, staff: Staff, sale_id: Text, text: Text) -> ProofOnly<Bool>
+    fails nothing {
+  proved require look_alike(a, b, User.of_staff(staff))
+  claim result
+
+  answer_alike(a, b, db => catalog.preview(staff, db, sale_id, text))
+}
+
 // This is the only mutation of a trainee's that goes near an estimate.
 pub fn check_save(
   a: State,
@@ -126,6 +135,26 @@ pub fn check_save(
 
     // allow(lost-edit): Only the reply is compared.
     estimates.save(user, edit draft, edit own_tx, seen, change)
+  })
+}
+
+// This is the mutation that recounts a lot.
+pub fn check_update(
+  a: State,
+  b: State,
+  staff: Staff,
+  tx: Tx,
+  id: Text,
+  change: Edit<lots.Details>,
+) -> ProofOnly<Bool> fails nothing {
+  proved require look_alike(a, b, User.of_staff(staff)) and tx.user_id == User.of_staff(staff).id
+  claim result
+
+  answer_alike(a, b, db => {
+    var draft = copy db, own_tx = copy tx
+
+    // allow(lost-edit): Only the reply is compared.
+    lots.update(staff, edit draft, edit own_tx, id, change)
   })
 }
 

@@ -95,6 +95,12 @@ fn is_close(
 
 // Gives the sign-offs that a change to a lot has earned. Call it once the lot has been saved.
 pub fn review(edit db: State, staff: Staff, lot_id: Str, was: Lot) {
+  claim every key: (Text, Text) {
+    if db.sign_offs.row(key) is some(it) and (old db).sign_offs.row(key) != it {
+      rules.is_earned(db, key.0, key.1, (old db).sign_offs.row(key), it)
+    }
+  }
+
   now = db.lots.get(lot_id) else panic("the lot has just been saved")
   if was.stage is :open | :withdrawn { return }
   is_marked_afresh = was.stage is :weighed(_) and now.head != was.head
