@@ -20,6 +20,7 @@ import ./state { database }
 pub fn config() -> http.Config {
   http.Config {
     logged_params: ["id"],  // The log shows each mutation's id, so it mustn't be a secret.
+    max_body: 4_000_000,    // Confirming the largest catalog sends more than the usual 2 MB.
   }
 }
 
