@@ -115,11 +115,34 @@ test "an auctioneer can't tell what an estimate is unless the lot is weighed" wi
       if fate is :withdrawn_once_weighed { yard.weigh(lot, 70) }
       if fate is not :open | :closed { yard.withdraw(lot) }
       pry(yard, lot)
-      _ = yard.recount(lot, 80)
       show_how_to_write(yard, yard.ruth)
     },
     // Weighing a closed lot is meant to show its estimates. Weighing any other mustn't.
     except: if fate is :closed { ["POST /_calls/scale/weigh"] } else { [] },
+  )
+}
+
+test "a recount doesn't tell an auctioneer what an estimate is" with scenarios {
+  set_time_limit(5m)
+  is_closed = each(false, true)
+  two_worlds.run(
+    play,
+    worlds => {
+      (yard, ann) = (open_yard(), joined("ann"))
+      pen = copy yard.list("Ewes", head: 12)[0]
+      _ = worlds.secretly_either(
+        owner: ann,
+        outsiders: [yard.ruth],
+        () => ann.post_call(guess(pen, 71)),
+        () => ann.post_call(guess(pen, 95)),
+      )
+
+      if is_closed { yard.close(pen) }
+      pry(yard, yard.recount(pen, 80))
+      show_how_to_write(yard, yard.ruth)
+    },
+    // Weighing is meant to show it, and two_worlds closes this pen itself to have one to weigh.
+    except: ["POST /_calls/scale/weigh"],
   )
 }
 
