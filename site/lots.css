@@ -41,7 +41,7 @@ header > .ear-tag { margin-inline-end: 0.5rem }
 .catalog { align-items: start }
 .catalog textarea { min-height: 14rem; max-height: 50vh }
 .catalog ul { overflow-wrap: anywhere }
-#preview { outline: none }
+#verdict { outline: none; scroll-margin-block: 6rem }
 #preview :is(.mistakes, .description) { white-space: normal; overflow-wrap: anywhere }
 
 @media (max-width: 50rem) {

@@ -1,6 +1,6 @@
 import calls { Edit, Seen }
 import tasks
-import test_tabs { BrowserTab, css }
+import test_tabs { BrowserTab, browser_only, css }
 import server/scenarios { wait }
 import ./account { joined }
 import ./lots
@@ -259,5 +259,19 @@ test "a confirmation that comes too late says so, and the text is kept" with tes
     tab.click("Add 3 lots")
     expect tab.has_text(css("body"), out_of_date) and listed(yard) == ["2|Cows|1|"]
     expect tab.value("Lots to add") == three_lambs
+  })
+}
+
+test "on a phone, a long preview's totals aren't scrolled under the top bar" with test_tabs {
+  browser_only()
+  play(() => {
+    yard = open_yard()
+    tab = yard.ruth.open_tab("{yard.sale_page()}/paste")
+    tab.resize(360, 800)
+    tab.paste("Lots to add", long_catalog(30))
+    tab.click("Preview")
+    bar = tab.bounding_box(css(".shell > header"))
+    expect bar.height <= tab.bounding_box(css("#preview h2")).y < 700.0
+    expect not tab.overflows_horizontally(css("html"))
   })
 }

@@ -19,7 +19,7 @@ view CatalogScreen(id: Text) at "/sales/{id}/paste" in Shell {
     @preview = none
     @preview = await Server.catalog.preview(id, text)
     @previewed_text = text
-    Window.focus("preview")
+    Window.focus("verdict")
   }
 
   // A plan is only for the text that it came from. Mistakes stay in view while they're put right.
@@ -59,7 +59,7 @@ view CatalogScreen(id: Text) at "/sales/{id}/paste" in Shell {
     <HowToPaste kind_names={@all_kinds.map(kind => kind.details.name)}/>
   </div>
   if @preview is some(outcome) {
-    <section id="preview" tabindex="-1">
+    <section id="preview">
       match outcome {
         :ready(plan) => <PlanSummary plan={plan} on.confirm={await confirm(plan)}/>
         :mistaken(mistakes) => <Mistakes mistakes={mistakes}/>
@@ -89,7 +89,7 @@ view HowToPaste(kind_names: [Text]) {
 }
 
 view Mistakes(mistakes: [Mistake]) {
-  <h2>"{mistakes.size.with_noun("line", "lines")} to put right"</h2>
+  <h2 id="verdict" tabindex="-1">"{mistakes.size.with_noun("line", "lines")} to put right"</h2>
   <p>"Nothing has been added."</p>
   <ul class="mistakes">
     for it in mistakes {
@@ -104,7 +104,7 @@ view PlanSummary(plan: Plan, on.confirm) {
 
   <header>
     <hgroup>
-      <h2>"{added} and {head} head will be added"</h2>
+      <h2 id="verdict" tabindex="-1">"{added} and {head} head will be added"</h2>
       <p>"{plan.skipped.with_noun("lot", "lots")} skipped as already in the sale"</p>
     </hgroup>
     if not plan.adding.is_empty() {
