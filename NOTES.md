@@ -1,12 +1,11 @@
 # Notes
 
 ## Open questions
-- Should a pen's total be allowed past 99,999? That's still the limit on any reading, so 500 head
-  can't average 200, and 100 steers of 1,000 lb can't be weighed as one lot.
+None.
 
 The owner has settled that a sign-off is earned at a moment and then kept, that auctioneers see
-an estimate once it's weighed and may correct the reading afterward, that anyone may join, and that
-leans go by the errors as shown. The rules below say so.
+an estimate once it's weighed and may correct the reading afterward, that anyone may join, that
+leans go by the errors as shown, and that a pen's total stays limited to 99,999.
 
 ## Rules that always hold
 Who may do what:
@@ -35,6 +34,10 @@ Pens and the catalog:
 - Nobody changes the head count of a lot that they estimated, and no recount changes or reveals an
   estimate.
 - A paste adds exactly the lots that its preview showed, or none.
+
+Finishing a sale:
+- It withdraws exactly the lots that the auctioneer confirmed, or none.
+- It never changes a weighed lot, or a lot in another sale.
 
 Sign-offs:
 - I'm only ever given a sign-off at a moment when eight of my deciding ten are within the set
@@ -97,6 +100,19 @@ Pasting a catalog:
 - Otherwise a preview shows the lots and head to be added, and how many lots are skipped. Confirming is
   refused unless the same text would still give that preview, with the very same kinds.
 
+Finishing a sale:
+- A sale's **leftovers** are its lots that are open or waiting for the scale. While it has any, its
+  screen offers auctioneers Finish sale, whatever its day. That withdraws them all, whatever the filter.
+- It asks first, saying how many are open and how many are waiting, and that it can't be undone.
+- Confirming is refused if a leftover has since been listed, removed, closed, weighed or withdrawn, or
+  has another kind, count or description. The refusal names one such lot, and what happened to it.
+- Nothing else stops it: not an estimate, a change to another lot or to the sale, a kind's new name or
+  percentage, or a change that has been undone, such as a lot that was listed and then removed.
+- An auctioneer who estimated any of the leftovers can't finish the sale, since they can't withdraw it.
+- The leftovers go at one moment, so sign-offs are decided once they've all gone. As with a single
+  lot, only one that was waiting can give a sign-off, and only to those who estimated it.
+- A finished sale isn't locked. Lots can still be added, and readings corrected.
+
 The rest:
 - A lot stays open until an auctioneer closes it, even after its sale's day. That sale stays at the
   top of the list, with a warning, until every lot is weighed or withdrawn.
@@ -108,6 +124,7 @@ The rest:
 - A score with nothing weighed yet reads like "1 waiting for the scale".
 - A chart runs to 10, 20, 30 or 40% each way: the least that fits its percentages and its errors of up
   to 40%. A larger error is drawn at the end as off the chart. A typical error's line stops there too.
+- A record's chart gives the days of its first and last lots together, under its left end.
 - A kind's percentage is from 0.5 to 25, and the usual kinds start at 5. No two kinds share a name,
   whatever its capitals, extra spaces or invisible characters.
 - A lot's number is from 1 to 9999, and is used once in its sale, even if the lot is withdrawn.
