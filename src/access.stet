@@ -4,7 +4,7 @@ import server/backend { User }
 import server/private_rows
 import ../share/measures { Weight }
 import ./roles
-import ./state { State }
+import ./state { Lot, State }
 
 // Returns a trainee's estimate for a lot, or none if there isn't one that `user` may see. Once
 // the server has started, this is the only code that can look inside one, as main.stet claims.
@@ -90,4 +90,12 @@ pub fn check_not_own_work(db: State, auctioneer_id: Str, lot_id: Str, job: Str) 
   if db.estimates.has((auctioneer_id, lot_id)) {
     fail calls.forbidden("You estimated this lot, so another auctioneer has to {job}.")
   }
+}
+
+// Nor may they withdraw it along with the rest of a sale's leftovers.
+pub fn check_may_finish(db: State, auctioneer_id: Str, leftovers: [(Text, Lot)]) {
+  (_, own) = leftovers.first_where(((id, _)) => db.estimates.has((auctioneer_id, id))) else return
+  fail calls.forbidden(
+    "You estimated lot {own.number}, so another auctioneer has to finish this sale."
+  )
 }

@@ -283,7 +283,7 @@ fn set_up_users(name: Str) -> Customer {
     staff_only: [
       "/_calls/people/*", "/_calls/kinds/*", "/_calls/board/sheet", "/_calls/lots/*",
       "/_calls/roster/*", "/_calls/scale/*", "/_calls/sales/add", "/_calls/sales/update",
-      "/_calls/sales/remove", "/_calls/sign_off/*", "/_calls/catalog/*",
+      "/_calls/sales/remove", "/_calls/sign_off/*", "/_calls/catalog/*", "/_calls/leftovers/*",
     ],
     refused: [(signed_out, "/_calls/account/my_name"), (clerk, only_for_admins)],
     leavers: [(leaver, admin.new_call(Server.people.set_disabled(leaver_id, true)))],

@@ -7,6 +7,7 @@ import ./board
 import ./catalog
 import ./estimates
 import ./kinds
+import ./leftovers
 import ./lots
 import ./people
 import ./progress
@@ -31,6 +32,7 @@ pub fn add(edit router: backend.Router) {
   catalog.add_routes(edit router)
   estimates.add_routes(edit router)
   kinds.add_routes(edit router)
+  leftovers.add_routes(edit router)
   lots.add_routes(edit router)
   people.add_routes(edit router)
   progress.add_routes(edit router)

@@ -106,18 +106,28 @@ pub fn review(edit db: State, staff: Staff, lot_id: Str, was: Lot) {
   is_marked_afresh = was.stage is :weighed(_) and now.head != was.head
   if now.stage == was.stage and now.kind_id == was.kind_id and not is_marked_afresh { return }
 
-  review_kind(edit db, User.of_staff(staff), lot_id, was.kind_id)
+  review_kind(edit db, User.of_staff(staff), [lot_id], was.kind_id)
   if now.kind_id != was.kind_id {
-    review_kind(edit db, User.of_staff(staff), lot_id, now.kind_id)
+    review_kind(edit db, User.of_staff(staff), [lot_id], now.kind_id)
   }
 }
 
-// Gives a sign-off on this kind to each trainee who estimated the lot, and has now earned one.
-fn review_kind(edit db: State, user: User, lot_id: Str, kind_id: Str) {
+// The same for waiting lots that are withdrawn together. Call it once they've all been saved, or a
+// sign-off could remember one that's about to go.
+pub fn review_withdrawn(edit db: State, staff: Staff, withdrawn: [(Text, Lot)]) {
+  for kind_id, of_kind in withdrawn.group_by(((_, lot)) => lot.kind_id) {
+    review_kind(edit db, User.of_staff(staff), of_kind.map(((id, _)) => id), kind_id)
+  }
+}
+
+// Gives a sign-off on this kind to each trainee who estimated any of the lots, and has now earned
+// one.
+fn review_kind(edit db: State, user: User, lot_ids: [Text], kind_id: Str) {
   require user.role >= 1
   claim identical(db, State { ..old db, sign_offs: db.sign_offs })
   claim every key: (Text, Text) {
-    if key.1 == kind_id and db.estimates.row((key.0, lot_id)) is not none {
+    if key.1 == kind_id
+        and any lot_id in lot_ids { db.estimates.row((key.0, lot_id)) is not none } {
       is_outcome(db, key.0, kind_id, (old db).sign_offs.row(key), db.sign_offs.row(key))
     } else {
       db.sign_offs.row(key) == (old db).sign_offs.row(key)
@@ -125,7 +135,8 @@ fn review_kind(edit db: State, user: User, lot_id: Str, kind_id: Str) {
   }
 
   sold = history.sold_of_kind(db.lots, kind_id)
-  trainee_ids = access.estimators(db, user, lot_id)
+  var trainee_ids = lot_ids.flat_map(lot_id => access.estimators(db, user, lot_id)).sorted()
+  trainee_ids.dedup()
   for done, trainee_id in trainee_ids {
     invariant identical(db, State { ..old db, sign_offs: db.sign_offs })
     invariant every key: (Text, Text) {

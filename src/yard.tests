@@ -7,6 +7,7 @@ import ./board { Line }
 import ./catalog { Plan }
 import ./estimates
 import ./kinds
+import ./leftovers { Leftover }
 import ./lots { Entry, Listing, Run }
 import ./scale
 import ./sales { on_day }
@@ -79,6 +80,15 @@ pub fn Yard.estimates_of(self, trainee: TestClient) -> List<Weight?> {
 }
 
 pub fn Yard.withdraw(self, lot: Listing) { @ruth.send(Server.scale.withdraw(@seen(lot))) }
+
+pub fn Yard.leftovers(self) -> List<Leftover> { @ruth.send(Server.leftovers.list(@sale_id)) }
+
+// The call that an auctioneer's page makes, if it asked them about these lots.
+pub fn Yard.finishing(self, shown: List<Leftover>) -> ExportCall<()> {
+  Server.leftovers.withdraw(@sale_id, Seen.of(shown))
+}
+
+pub fn Yard.finish(self) { @ruth.send(@finishing(@leftovers())) }
 
 pub fn Yard.correct(self, lot: Listing, was: Weight, weight: Weight) {
   _ = @ruth.send(Server.scale.correct(lot.id, Seen.of(lot.head), Edit.of(was, weight)))

@@ -1,0 +1,287 @@
+// Finishing a sale. Each scene begins with yesterday's sale, and its lots are ewes.
+import calls { Edit }
+import tasks
+import server/scenarios { TestClient }
+import ./account { joined }
+import ./board
+import ./kinds
+import ./lots { Listing }
+import ./main { play }
+import ./people { invited }
+import ./progress { standing_of }
+import ./sales { on_day }
+import ./state { Reading, Stage }
+import ./yard { Yard, guess, open_yard }
+import ./scale
+
+with scenarios
+
+fn yesterdays_sale() -> Yard {
+  yard = open_yard()
+  yesterday = Edit.of(on_day("Store sale"), on_day("Store sale", "2027-02-28"))
+  _ = yard.ruth.send(Server.sales.update(yard.sale_id, yesterday))
+  yard
+}
+
+// Lot 1 read 100, lot 2 is waiting, lots 3 and 4 are open, and lot 5 is withdrawn. Ann estimated
+// 104 for each of the first three.
+fn day_ends(yard: Yard, ann: TestClient) -> List<Listing> {
+  listed = yard.list("Ewes", 5)
+  for lot in listed[..3] { _ = ann.send(guess(lot, 104)) }
+  for lot in listed[..2] { yard.close(lot) }
+  yard.weigh(listed[0], 100)
+  yard.withdraw(listed[4])
+  listed
+}
+
+fn stages(yard: Yard) -> List<Stage> { yard.lines().map(line => line.entry.stage) }
+
+fn all_gone_but_lot_one(count: Int = 5) -> List<Stage> {
+  [Stage.weighed(Reading { weight: 100 })] + List.filled(count - 1, Stage.withdrawn)
+}
+
+// The same sale, as a second auctioneer works it.
+fn as_sam(yard: Yard) -> Yard { Yard { ..yard, ruth: invited("sam", :auctioneer).0 } }
+
+fn other_sale(yard: Yard) -> Yard {
+  Yard { ..yard, sale_id: yard.ruth.send(Server.sales.add(on_day("Other sale"), :kg)) }
+}
+
+test "the leftovers are withdrawn, and are then like any other withdrawn lots" {
+  play(() => {
+    (yard, ann) = (yesterdays_sale(), joined("ann"))
+    listed = day_ends(yard, ann)
+    while_waiting = yard.seen(listed[1])
+    expect yard.leftovers().map(it => (it.number, it.is_waiting))
+      == [(2, true), (3, false), (4, false)]
+    yard.finish()
+    expect stages(yard) == all_gone_but_lot_one()
+
+    ewes = standing_of(ann, "Ewes")
+    expect ewes.close_count == 1 and ewes.latest.map(it => it.number) == [1]
+    for lot in listed[1..3] {
+      expect yard.ruth.send(Server.board.sheet(lot.id)).attempts.map(it => it.estimate) == [none]
+    }
+
+    expect ann.send(guess(listed[3], 104)) fails e and e.message == "Lot 4 has been withdrawn."
+    expect yard.ruth.send(Server.scale.weigh(while_waiting, 100)) fails e
+      and e.message == "Lot 2 has been withdrawn."
+    expect yard.leftovers() fails e and e.message == "This sale has no lots left to withdraw."
+
+    yard.correct(listed[0], 100, 104)
+    expect stages(yard)[0] == :weighed(Reading { weight: 104, first_typed: 100 })
+  })
+}
+
+table Meddling | reason: Str {
+  weigh        | "Lot 2 has been weighed"
+  list         | "Lot 6 has been listed"
+  close        | "Lot 3 has been closed"
+  recount      | "Lot 4 has been edited"
+  move         | "Lot 2 has been edited"
+  describe     | "Lot 3 has been edited"
+  withdraw     | "Lot 3 has been withdrawn"
+  remove       | "Lot 4 has been removed"
+  swap         | "Lot 4 has been removed"
+  relist       | "Lot 4 has been removed"
+}
+
+fn meddle(yard: Yard, listed: [Listing], how: Meddling) {
+  if how is :remove | :swap | :relist { yard.ruth.send(Server.lots.remove(yard.seen(listed[3]))) }
+  match how {
+    :weigh => yard.weigh(listed[1], 100)
+    :list | :swap => _ = yard.list("Ewes")
+    :close => yard.close(listed[2])
+    :recount => _ = yard.recount(listed[3], 2)
+    :move => yard.move(listed[1], "Cows")
+    :describe => describe(yard, listed[2], "Suffolk")
+    :withdraw => yard.withdraw(listed[2])
+    :remove => {}
+    :relist => yard.paste("4, Ewes")
+  }
+}
+
+fn describe(yard: Yard, lot: Listing, note: Str) {
+  was = yard.ruth.send(Server.board.sheet(lot.id)).details
+  _ = yard.ruth.send(Server.lots.update(lot.id, Edit.of(was, lots.Details { ..was, note })))
+}
+
+test "a confirmation is refused, with the reason, once a leftover has changed" {
+  how = each(Meddling.all)
+  play(() => {
+    yard = yesterdays_sale()
+    listed = day_ends(yard, joined("ann"))
+    shown = yard.leftovers()
+    meddle(as_sam(yard), listed, how)
+    before = yard.lines()
+    expect yard.ruth.send(yard.finishing(shown)) fails e
+      and e.message == "{how.reason} since you were asked, so nothing was withdrawn."
+    expect yard.lines() == before
+  })
+}
+
+test "estimates, kinds and other lots may change without stopping a confirmation" {
+  play(() => {
+    (yard, ann) = (yesterdays_sale(), joined("ann"))
+    listed = day_ends(yard, ann)
+    shown = yard.leftovers()
+
+    _ = ann.send(guess(listed[3], 104))
+    _ = ann.send(guess(listed[2], none, was: 104))
+    for lot in [listed[0], listed[4]] { describe(yard, lot, "Suffolk") }
+    _ = other_sale(yard).list("Ewes")
+    ewes = yard.kind("Ewes")
+    renamed = kinds.Details { name: "Gimmers", margin: 7 }
+    _ = yard.ruth.send(Server.kinds.update(ewes.id, Edit.of(ewes.details, renamed)))
+
+    yard.ruth.send(yard.finishing(shown))
+    expect stages(yard) == all_gone_but_lot_one()
+  })
+}
+
+test "a confirmation can't be bent to reach another sale, a weighed lot or just some leftovers" {
+  play(() => {
+    yard = yesterdays_sale()
+    (listed, other) = (day_ends(yard, joined("ann")), other_sale(yard))
+    _ = other.list("Ewes")
+    (ours, theirs, before) = (yard.leftovers(), other.leftovers(), yard.lines())
+    weighed = Leftover { ..ours[0], id: listed[0].id, number: 1 }
+    bent: List<List<Leftover>> = [
+      theirs,
+      ours + theirs,
+      [weighed] + ours,
+      ours[1..],
+      ours + ours,
+      [],
+    ]
+    for shown in bent {
+      expect yard.ruth.send(yard.finishing(shown)) fails e and e.code == "changed_elsewhere"
+    }
+
+    expect yard.lines() == before and stages(other) == [:open]
+  })
+}
+
+test "someone who estimated a leftover can't finish the sale after a promotion" {
+  play(() => {
+    (yard, (ann, ann_id)) = (yesterdays_sale(), invited("ann"))
+    listed = day_ends(yard, ann)
+    yard.ruth.send(Server.people.set_role(ann_id, :auctioneer))
+    as_ann = Yard { ..yard, ruth: account.signed_in("ann") }
+    for lot in listed[1..3] {
+      before = yard.lines()
+      expect as_ann.finish() fails e
+        and e.message
+          == "You estimated lot {lot.number}, so another auctioneer has to finish this sale."
+      expect yard.lines() == before
+      yard.withdraw(lot)
+    }
+
+    as_ann.finish()
+    expect stages(yard) == all_gone_but_lot_one()
+  })
+}
+
+test "when a reading races a confirmation, just one of them is saved" {
+  play(() => {
+    yard = yesterdays_sale()
+    (listed, sam) = (day_ends(yard, joined("ann")), as_sam(yard).ruth)
+    (finishing, weighing) =
+      (yard.finishing(yard.leftovers()), Server.scale.weigh(yard.seen(listed[1]), 90))
+    simulate(only: [], () => {
+      replies = tasks.map_index(2, i => {
+        if i == 0 { yard.ruth.post_call(finishing) } else { sam.post_call(weighing) }
+      })
+
+      expect replies.count(reply => reply.status() == 200) == 1
+      if replies[0].status() == 200 {
+        expect stages(yard) == all_gone_but_lot_one()
+      } else {
+        expect stages(yard)[1..] == [:weighed(Reading { weight: 90 }), :open, :open, :withdrawn]
+      }
+    })
+  })
+}
+
+test "a crash or a failing disk leaves a sale finished or untouched" {
+  play(() => {
+    yard = yesterdays_sale()
+    _ = day_ends(yard, joined("ann"))
+    (before, finishing) = (stages(yard), yard.finishing(yard.leftovers()))
+    reply = simulate(() => yard.ruth.post_call(finishing))
+    expect stages(yard) == all_gone_but_lot_one()
+      or (reply.end != :status(200) and stages(yard) == before)
+  })
+}
+
+// Closes a lot for each estimate in turn. Those with these numbers wait, and the rest read 100.
+fn sell(
+  yard: Yard,
+  trainee: TestClient,
+  kind: Str,
+  estimates: [Int],
+  waiting: [Int],
+) -> List<Listing> {
+  listed = yard.queue(trainee, kind, estimates)
+  for lot in listed {
+    if not waiting.has(lot.number) { yard.weigh(lot, 100) }
+  }
+
+  listed
+}
+
+fn signed_off_lots(yard: Yard, trainee: TestClient, kind: Str) -> List<Int> {
+  held = standing_of(trainee, kind).sign_off else return []
+  listed = yard.lines().map(line => line.entry.listing)
+  listed.filter(lot => held.lot_ids.has(lot.id)).map(lot => lot.number)
+}
+
+const two_misses: List<Int> = [100, 100, 120, 120, 100, 100, 100, 100, 100, 100, 100]
+
+test "finishing gives the sign-off that a waiting lot was holding up" {
+  play(() => {
+    (yard, ann) = (yesterdays_sale(), joined("ann"))
+    _ = sell(yard, ann, "Ewes", two_misses, [2])
+    expect standing_of(ann, "Ewes").sign_off is none
+    yard.finish()
+    expect signed_off_lots(yard, ann, "Ewes") == [1, 3, 4, 5, 6, 7, 8, 9, 10, 11]
+    expect standing_of(ann, "Ewes").sign_off?.margin == 5
+  })
+}
+
+test "finishing can sign off several trainees, and on several kinds" {
+  play(() => {
+    (yard, ann, bo) = (yesterdays_sale(), joined("ann"), joined("bo"))
+    _ = sell(yard, ann, "Ewes", two_misses, [2])
+    _ = sell(yard, ann, "Cows", two_misses, [13])
+    _ = sell(yard, bo, "Ewes", two_misses, [24])
+    yard.finish()
+    signed_off = [(ann, "Ewes"), (ann, "Cows"), (bo, "Ewes")].map(
+      ((who, kind)) => signed_off_lots(yard, who, kind)
+    )
+    expect signed_off.map(ten => ten.first()) == [some(1), some(12), some(23)]
+  })
+}
+
+test "a sign-off is decided once all the leftovers have gone, so it remembers none of them" {
+  play(() => {
+    // With just one of lots 4 and 5 gone, the ten from lot 2 would pass, and have the other.
+    (yard, ann) = (yesterdays_sale(), joined("ann"))
+    _ = sell(yard, ann, "Ewes", [120, 100, 100, 100, 100, 120] + List.filled(6, 100), [4, 5])
+    yard.finish()
+    expect signed_off_lots(yard, ann, "Ewes") == [1, 2, 3, 6, 7, 8, 9, 10, 11, 12]
+  })
+}
+
+test "an open leftover gives no sign-off, and nor does a waiting one that she skipped" {
+  play(() => {
+    (yard, ann, bo) = (yesterdays_sale(), joined("ann"), joined("bo"))
+    _ = yard.run(ann, "Ewes", List.filled(10, 107))
+    yard.set_margin("Ewes", 7)
+    _ = ann.send(guess(yard.list("Ewes")[0], 100))
+    _ = yard.queue(bo, "Ewes", [100])
+    _ = yard.queue(ann, "Cows", [100])
+    yard.finish()
+    expect standing_of(ann, "Ewes").sign_off is none
+  })
+}
