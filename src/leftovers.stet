@@ -32,7 +32,7 @@ export mutation withdraw(
   left = in_sale(db, sale_id)
   current = left.map(((id, lot)) => leftover(id, lot))
   why = what_changed(db, seen.value, current)
-  seen.check_unchanged(current, message: "{why} since you were asked, so nothing was withdrawn.")
+  seen.check_unchanged(current, message: "{why} since you were asked, so nothing was changed.")
   access.check_may_finish(db, tx.user_id, left)
 
   for (id, lot) in left { db.lots.put(id, Lot { ..lot, stage: :withdrawn }) }

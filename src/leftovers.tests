@@ -1,7 +1,8 @@
 // Finishing a sale. Each scene begins with yesterday's sale, and its lots are ewes.
 import calls { Edit }
 import tasks
-import server/scenarios { TestClient }
+import test_tabs { BrowserTab, css, role }
+import server/scenarios { TestClient, becomes_true, wait }
 import ./account { joined }
 import ./board
 import ./kinds
@@ -115,7 +116,7 @@ test "a confirmation is refused, with the reason, once a leftover has changed" {
     meddle(as_sam(yard), listed, how)
     before = yard.lines()
     expect yard.ruth.send(yard.finishing(shown)) fails e
-      and e.message == "{how.reason} since you were asked, so nothing was withdrawn."
+      and e.message == "{how.reason} since you were asked, so nothing was changed."
     expect yard.lines() == before
   })
 }
@@ -283,5 +284,114 @@ test "an open leftover gives no sign-off, and nor does a waiting one that she sk
     _ = yard.queue(ann, "Cows", [100])
     yard.finish()
     expect standing_of(ann, "Ewes").sign_off is none
+  })
+}
+
+fn asked(yard: Yard) -> BrowserTab {
+  tab = yard.ruth.open_tab(yard.sale_page())
+  tab.click("Finish sale")
+  tab
+}
+
+fn says(tab: BrowserTab, counts: Str) -> Bool {
+  tab.is_visible(
+    "{counts} waiting for the scale. Finishing withdraws every leftover lot. This can't be undone."
+  )
+}
+
+test "an auctioneer is asked first, and a finished sale moves to the earlier ones" with test_tabs {
+  play(() => {
+    (yard, ann) = (yesterdays_sale(), invited("ann"))
+    _ = day_ends(yard, ann.0)
+    (before, tab) = (yard.lines(), asked(yard))
+    expect says(tab, "2 lots are open and 1 is")
+    tab.click("Cancel")
+    expect yard.lines() == before
+
+    tab.click("Finish sale")
+    tab.set_network(each(:ok, :lost_request(1), :lost_reply(1), :repeat(5s)))
+    tab.click("Withdraw and finish")
+    wait(45s)
+    tab.set_network(:ok)
+    expect tab.texts(css(".stage")) == ["Weighed"] + List.filled(4, Text("Withdrawn"))
+    expect tab.texts(css(".reading")) == ["Scale 100 kg"]
+    expect not tab.is_visible("Finish sale")
+      and not tab.has_text(css("body"), "nothing was changed")
+
+    tab.click("Sales")
+    expect tab.count(css(".sale-card")) == 0
+    expect tab.texts(css("td")) == ["Store sale", "Feb 28, 2027", "1"]
+    expect ann.0.open_tab("/trainees/{ann.1}").texts(css(".score strong")).has("1 of 1 close.")
+  })
+}
+
+test "a question that's out of date is refused with the reason, and can be asked again"
+    with test_tabs {
+  play(() => {
+    yard = yesterdays_sale()
+    listed = day_ends(yard, joined("ann"))
+    tab = asked(yard)
+    as_sam(yard).weigh(listed[1], 100)
+    wait(each(0s, 5s))  // Her screen may or may not have heard of it.
+    expect says(tab, "2 lots are open and 1 is")
+    tab.click("Withdraw and finish")
+    expect tab.is_visible("Lot 2 has been weighed since you were asked, so nothing was changed.")
+    expect stages(yard)[2..4] == [:open, :open]
+
+    tab.click("Finish sale")
+    expect says(tab, "2 lots are open and none are")
+    tab.click("Withdraw and finish")
+    expect tab.texts(css(".stage")) == ["Weighed", "Weighed", "Withdrawn", "Withdrawn", "Withdrawn"]
+  })
+}
+
+test "she's told why even if another auctioneer has finished the sale meanwhile" with test_tabs {
+  play(() => {
+    yard = yesterdays_sale()
+    _ = day_ends(yard, joined("ann"))
+    tab = asked(yard)
+    as_sam(yard).finish()
+    wait(5s)
+    tab.click("Withdraw and finish")
+    expect tab.is_visible("Lot 2 has been withdrawn since you were asked, so nothing was changed.")
+  })
+}
+
+test "a new estimate and a corrected reading don't stop the question that's showing"
+    with test_tabs {
+  play(() => {
+    (yard, ann) = (yesterdays_sale(), joined("ann"))
+    listed = day_ends(yard, ann)
+    tab = asked(yard)
+    _ = ann.send(guess(listed[3], 104))
+    as_sam(yard).correct(listed[0], 100, 104)
+    wait(5s)
+    tab.click("Withdraw and finish")
+    expect stages(yard)[1..] == List.filled(4, Stage.withdrawn)
+    expect ann.open_tab(yard.sale_page()).texts(css(".mark")) == ["Close: Spot on"]
+  })
+}
+
+test "finishing is for auctioneers, takes no notice of the filter, and doesn't lock the sale"
+    with test_tabs {
+  play(() => {
+    (yard, ann) = (yesterdays_sale(), joined("ann"))
+    (_, other) = (day_ends(yard, ann), other_sale(yard))
+    _ = (yard.list("Cows"), other.list("Ewes"))
+    expect not ann.open_tab(yard.sale_page()).is_visible("Finish sale")
+    expect ann.send(Server.leftovers.list(yard.sale_id)) fails e and e.kind is :forbidden
+    expect ann.send(yard.finishing(yard.leftovers())) fails e and e.kind is :forbidden
+
+    tab = yard.ruth.open_tab(yard.sale_page())
+    tab.click("Cows")
+    expect tab.texts(css(".ear-tag")) == ["Lot 6"]
+    tab.click("Finish sale")
+    expect says(tab, "3 lots are open and 1 is")
+    tab.click("Withdraw and finish")
+    expect stages(yard) == all_gone_but_lot_one(count: 6) and stages(other) == [:open]
+    expect not tab.is_visible("Finish sale")
+
+    _ = yard.list("Ewes")
+    expect becomes_true(5s, () => tab.is_visible("Finish sale"))
   })
 }

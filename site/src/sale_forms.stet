@@ -1,5 +1,5 @@
-// How an auctioneer starts a sale, changes it or removes it.
-import calls
+// How an auctioneer starts a sale, changes it, finishes it or removes it.
+import calls { Seen }
 import editing { Draft }
 import icons { Icon }
 import locale
@@ -7,8 +7,10 @@ import router
 import widgets/dialog
 import widgets/menus
 import ../../share/measures { Unit }
+import ../../src/leftovers
 import ../../src/sales { Sale }
 import ./layout { Field }
+import ./wording
 
 pub view NewSaleDialog(usual_unit: Unit, on.close) {
   var today = locale.local_date(Clock.now())
@@ -36,6 +38,30 @@ pub view NewSaleDialog(usual_unit: Unit, on.close) {
       </footer>
     </form>
   </dialog.Dialog>
+}
+
+pub view FinishButton(sale_id: Str, has_leftovers: Bool) {
+  action finish() {
+    skip if running
+
+    left = await Server.leftovers.list(sale_id)
+    waiting = left.count(it => it.is_waiting)
+    counts = wording.leftovers(left.size - waiting, waiting)
+    if await dialog.confirm(
+      "Finish this sale?",
+      detail: "{counts} Finishing withdraws every leftover lot. This can't be undone.",
+      accept: "Withdraw and finish",
+      is_destructive: true,
+    ) {
+      // allow(unchecked-edit): These are the lots that the question counted, which no refresh changes.
+      await Server.leftovers.withdraw(sale_id, Seen.of(left))
+    }
+  }
+
+  // If it went while its question was showing, so would the question, with no word of why.
+  if has_leftovers or finish.running {
+    <button on.click={finish()}><Icon name={icons.flag}/>"Finish sale"</button>
+  }
 }
 
 pub view SaleMenu(sale: Sale) {

@@ -9,7 +9,7 @@ import ./add_lots { AddLotsDialog }
 import ./layout { Shell }
 import ./ringside { RingsideRow, Tally }
 import ./rostrum { RostrumRow }
-import ./sale_forms { SaleMenu }
+import ./sale_forms { FinishButton, SaleMenu }
 
 view SaleScreen(
   id: Text,
@@ -20,6 +20,7 @@ view SaleScreen(
   live lines = await Server.board.lines(id)
   live signed_off_on = await Server.progress.earned_at(id)
   live is_auctioneer = await Server.account.is_auctioneer()
+  live has_leftovers = @lines.any(line => line.entry.stage is :open | :closed)
   var is_adding = false
 
   // The address may name a kind that has since been renamed, or has no lots here any more.
@@ -39,6 +40,7 @@ view SaleScreen(
       <a class="button" href="/sales/{id}/paste">
         <Icon name={icons.clipboard_paste}/>"Paste catalog"
       </a>
+      <FinishButton sale_id={id} has_leftovers={@has_leftovers}/>
       <SaleMenu sale={@sale}/>
     }
   </header>

@@ -42,6 +42,15 @@ pub fn with_head(name: Str, head: Head) -> Text {
 // This gives both counts, since a lot that's now a single animal shows none beside its name.
 pub fn recount(first: Head, head: Head) -> Text { "Weighed as {first} head, now {head}" }
 
+pub fn leftovers(open: Int, waiting: Int) -> Text {
+  are_open = if open == 0 { "No lots are" } else { open.with_noun("lot is", "lots are") }
+  are_waiting = if waiting == 0 { "none are" } else { waiting.with_noun("is", "are") }
+  "{are_open} open and {are_waiting} waiting for the scale."
+}
+
+expect leftovers(1, 0) == "1 lot is open and none are waiting for the scale."
+expect leftovers(0, 1_200) == "No lots are open and 1,200 are waiting for the scale."
+
 // This leaves out the sign.
 pub fn percent(amount: Percent) -> Text { "{from_tenths(amount.units.abs())}%" }
 
