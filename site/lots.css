@@ -7,7 +7,7 @@
 }
 header > .ear-tag { margin-inline-end: 0.5rem }
 
-.lots > li { display: grid; grid-template-columns: 1fr 7.5rem 24rem; align-items: center; gap: 0.5rem 1rem; padding-block: 0.7rem }
+.lots > li { display: grid; grid-template-columns: 1fr 7.5rem clamp(24rem, 46vw, 29rem); align-items: center; gap: 0.5rem 1rem; padding-block: 0.7rem }
 .lot-title { display: flex; align-items: center; gap: 0.9rem }
 .lot-name { display: grid; overflow-wrap: anywhere }
 .lot-name small { color: var(--muted-foreground) }
@@ -22,6 +22,7 @@ header > .ear-tag { margin-inline-end: 0.5rem }
 .figure { display: grid; margin: 0; font-variant-numeric: tabular-nums; line-height: 1.35 }
 .figure strong { font-size: 1.1rem }
 .figure small { color: var(--muted-foreground); font-weight: normal; white-space: nowrap }
+.figure strong small { display: inline }  /* The look gives a list's small text a line of its own. */
 .figure .recount, .figure.pen > small { white-space: normal }
 :is(.estimate-count, .stage) + .figure { min-width: 6rem; text-align: end }
 .scale-cell small { display: block; color: var(--muted-foreground) }

@@ -175,6 +175,23 @@ test "a visitor gets nothing from the server" {
 
 // These measure the layout, so they only run with `stet test --browser`.
 
+test "on a wide screen, a pen's weight a head takes one line in a sale's list" with test_tabs {
+  browser_only()
+  play(() => {
+    (yard, ann) = (open_yard(), joined("ann"))
+    _ = yard.sell_pen(12, 504, [(ann, 42)])
+    _ = yard.sell_pen(2, 99_998.5, [(ann, 99_998.5)])
+    for person in [ann, yard.ruth] {
+      tab = person.open_tab(yard.sale_page())
+      tab.resize(1024, 800)
+      expect tab.texts(css(".reading strong")) == ["42 kg a head", "49,999.3 kg a head"]
+      expect tab.bounding_boxes(css(".figure strong")).all(box => box.height < 30.0)
+      expect not tab.overflows_horizontally(css(".figure strong"))
+      tab.close()
+    }
+  })
+}
+
 test "on a phone, a trainee can read all of a lot's description" with test_tabs {
   browser_only()
   play(() => {
