@@ -43,7 +43,7 @@
 .trend-ticks, .trend-plot { position: relative; height: 17rem }
 .trend-ticks, .trend-days, .trend-plot small { color: var(--muted-foreground); font-size: 0.85rem }
 .trend-ticks span { position: absolute; right: 0; translate: 0 -50% }
-.trend-days { display: flex; justify-content: space-between; margin-top: 0.25rem }
+.trend-days { margin-top: 0.25rem }
 .trend-plot {
   border: 1px solid var(--border); border-radius: var(--radius);
   background: linear-gradient(var(--input), var(--input)) center / 100% 1px no-repeat var(--card);

@@ -354,3 +354,14 @@ test "the count to go allows for old estimates dropping out" {
   expect close_ones_to_go(marks_of("+++++++++?")) == 0
   expect close_ones_to_go(marks_of("++++++++++")) == 1
 }
+
+test "a record's chart gives its first and last days together" with test_tabs {
+  play(() => {
+    (yard, (ann, ann_id)) = (open_yard(), invited("ann"))
+    next_week = yard.ruth.send(Server.sales.add(on_day("Next week", "2027-03-08"), :kg))
+    for sale in [yard, Yard { ..yard, sale_id: next_week }] { _ = sale.run(ann, "Ewes", [104]) }
+    tab = ann.open_tab("/trainees/{ann_id}/{yard.kind("Ewes").id}")
+    expect tab.is_visible("From Mar 1, 2027 to Mar 8, 2027")
+      and tab.count(css(".trend-days *")) == 0
+  })
+}

@@ -54,10 +54,9 @@ pub view TrendChart(trials: [Trial], margin: Margin, earning_lot_ids: [Text]) {
         <Dot trial={trial} mark={mark} scale={@scale} x={x} y={y}/>
       }
     </div>
-    <div class="trend-days">
-      if @shown.first() is some(trial) { <span>"From {locale.date(trial.day)}"</span> }
-      if @shown.last() is some(trial) { <span>"to {locale.date(trial.day)}"</span> }
-    </div>
+    if @shown.first() is some(first) and @shown.last() is some(last) {
+      <div class="trend-days">"From {locale.date(first.day)} to {locale.date(last.day)}"</div>
+    }
     <Legend has_past_end={@errors.any(error => @scale.is_past_end(error))}/>
   </figure>
 }
