@@ -94,6 +94,20 @@ fn withdraw(edit model: Model, yard: Yard, i: Int) {
   if not lot.is_withdrawn { model.consider(lot.kind) }
 }
 
+// Every waiting lot goes at once, and only then is either kind considered.
+fn finish(edit model: Model, yard: Yard) {
+  var kinds = List<Int>()
+  for edit lot in model.lots {
+    if lot.reading is none and not lot.is_withdrawn {
+      lot.is_withdrawn = true
+      kinds.push(lot.kind)
+    }
+  }
+
+  if not kinds.is_empty() { yard.finish() }
+  for kind in kinds { model.consider(kind) }
+}
+
 fn move(edit model: Model, yard: Yard, i: Int, kind: Int) {
   lot = copy model.lots[i]
   yard.move(lot.listing, kind_names[kind])
@@ -117,9 +131,9 @@ test "a sign-off comes and goes just when the rules say" (seed: u16) {
     (yard, ann) = (open_yard(), joined("ann"))
     var model = Model {}, chance = random.new(seed)
     for _ in 0..12 { sell(edit model, yard, ann, edit chance) }
-    for _ in 0..95 {
+    for _ in 0..102 {
       (lot, kind) = (chance.below(model.lots.size), chance.below(2))
-      match chance.below(13) {
+      match chance.below(14) {
         0..=2 => sell(edit model, yard, ann, edit chance)
         3..=5 => weigh(edit model, yard, lot, one_of(edit chance, [100, 100, 120]))
         6 => withdraw(edit model, yard, lot)
@@ -129,6 +143,7 @@ test "a sign-off comes and goes just when the rules say" (seed: u16) {
           model.earned[kind] = none
         }
         9 | 10 => recount(edit model, yard, lot, one_of(edit chance, heads))
+        11 => finish(edit model, yard)
         else => {
           model.margins[kind] = one_of(edit chance, [3, 5, 7])
           yard.set_margin(kind_names[kind], Percent.units(model.margins[kind] * 10))

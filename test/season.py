@@ -2,8 +2,8 @@
 """Runs a season of sales through the built server, and checks its standings against a plain model.
 
 The season is untidy: estimates are skipped, changed and taken back, lots are left open or waiting,
-and old lots are corrected, recounted, withdrawn and moved to other kinds. Some sign-offs are revoked.
-The model is written from NOTES.md.
+and old lots are corrected, recounted, withdrawn and moved to other kinds. Some sign-offs are revoked,
+and some sales are finished in one go. The model is written from NOTES.md.
 
 It also checks that the server starts with no settings and no data, and prints how long the heaviest
 query takes. Pass a number of sales to try a longer history.
@@ -217,6 +217,20 @@ class Season:
         if had_closed:
             self.give_sign_offs(lot, lot.kind_id)
 
+    def finish(self, sale_id):
+        left = [lot for lot in self.lots if lot.sale_id == sale_id and lot.stage in ("open", "closed")]
+        if not left:
+            return
+        shown = self.admin.call("leftovers/list", sale_id=sale_id)
+        waiting = [lot for lot in left if lot.stage == "closed"]
+        assert {it["id"]: it["is_waiting"] for it in shown} == {lot.id: lot in waiting for lot in left}
+        self.admin.call("leftovers/withdraw", sale_id=sale_id, seen=shown)
+        for lot in left:
+            self.happened[f"a lot that's {lot.stage} is left over"] += 1
+            lot.stage = "withdrawn"
+        for lot in waiting:
+            self.give_sign_offs(lot, lot.kind_id)
+
     def change_kind(self, lot):
         was = {"kind_id": lot.kind_id, "head": lot.head, "note": ""}
         lot.kind_id = self.chance.choice([other for other in self.kind_names if other != lot.kind_id])
@@ -265,6 +279,9 @@ class Season:
                 self.weigh(lot)
             elif lot.reading not in (None, lot.true_weight) and self.sometimes("a reading is corrected", 0.7):
                 self.correct(lot)
+        for sale_id in list(self.days)[-2:]:
+            if self.sometimes("a sale is finished", 0.3):
+                self.finish(sale_id)
         for kind_id in self.kind_names:
             if self.sometimes("a percentage changes", 0.3):
                 self.change_margin(kind_id)
@@ -308,8 +325,9 @@ def check_variety(season):
     """The comparison would show little if something never came up."""
     leans = [f"the lean is {side}" for side in ("heavy", "light", "neither")]
     withdrawals = [f"a lot that's {stage} is withdrawn" for stage in ("open", "closed", "weighed")]
+    leftovers = [f"a lot that's {stage} is left over" for stage in ("open", "closed")]
     repairs = ["a lot is weighed late", "a reading is corrected"]
-    for event in [*season.happened, *leans, *withdrawals, *repairs]:
+    for event in [*season.happened, *leans, *withdrawals, *leftovers, *repairs]:
         assert season.happened[event] > 0, f"It never happened that {event}."
     assert 0 < len(season.signed_off) < TRAINEES * len(season.kind_names), "some should be signed off, and some not"
 
