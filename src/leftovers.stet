@@ -3,6 +3,7 @@ import calls { Seen }
 import codec
 import sha256
 import server/backend { Staff, Tx }
+import server/store
 import ./access
 import ./sales
 import ./sign_off
@@ -13,8 +14,11 @@ import ./state { Lot, LotNumber, State }
 pub data Leftover { key id: Text, number: LotNumber, is_waiting: Bool, digest: Text }
 
 export query list(_: Staff, db: State, sale_id: Text) -> List<Leftover> {
+  claim if succeeds { are_the_leftovers(db, sale_id, result) }
+  claim fails == (db.sales.row(sale_id) is none or are_the_leftovers(db, sale_id, []))
+
   _ = sales.find(db, sale_id)
-  left = in_sale(db, sale_id)
+  left = in_sale(db.lots, sale_id)
   if left.is_empty() {
     fail calls.invalid("This sale has no lots left to withdraw.")
   }
@@ -29,19 +33,89 @@ export mutation withdraw(
   sale_id: Text,
   seen: Seen<List<Leftover>>,
 ) {
-  left = in_sale(db, sale_id)
+  // It withdraws exactly the lots that were confirmed, which are all of the leftovers, or none.
+  claim if fails { identical(db, old db) }
+  claim if succeeds { are_the_leftovers(old db, sale_id, seen.value) }
+  claim if succeeds { has_withdrawn(old db, db, seen.value.map(it => it.id)) }
+
+  // Whatever was sent, no weighed lot changes, and nor does any lot in another sale.
+  claim every id: Text {
+    if (old db).lots.row(id) is some(was) and (was.stage is :weighed(_) or was.sale_id != sale_id) {
+      db.lots.row(id) == was
+    }
+  }
+
+  // If they'd be asked the same again, only an estimate of their own can stop it.
+  claim if list(staff, old db, sale_id) succeeds {
+    succeeds
+      == (list(staff, old db, sale_id) == seen.value
+        and every it in seen.value { (old db).estimates.row(((old tx).user_id, it.id)) is none })
+  }
+
+  left = in_sale(db.lots, sale_id)
   current = left.map(((id, lot)) => leftover(id, lot))
   why = what_changed(db, seen.value, current)
   seen.check_unchanged(current, message: "{why} since you were asked, so nothing was changed.")
   access.check_may_finish(db, tx.user_id, left)
 
-  for (id, lot) in left { db.lots.put(id, Lot { ..lot, stage: :withdrawn }) }
+  for done, (id, lot) in left {
+    invariant identical(db, State { ..old db, lots: db.lots })
+    invariant has_withdrawn(old db, db, left[..done].map(it => it.0))
+
+    db.lots.put(id, Lot { ..lot, stage: :withdrawn })
+  }
+
   sign_off.review_withdrawn(edit db, staff, left.filter(((_, lot)) => lot.stage is :closed))
 }
 
-fn in_sale(db: State, sale_id: Str) -> List<(Text, Lot)> {
-  all = db.lots.all_with_key(it => it.sale, sale_id).to_list()
-  all.filter(((_, lot)) => lot.stage is :open | :closed)
+// Whether `shown` has each of the sale's open and waiting lots just once, and says which it is.
+spec fn are_the_leftovers(db: State, sale_id: Str, shown: [Leftover]) -> Bool {
+  has_only_those = every it in shown {
+    db.lots.row(it.id) is some(lot)
+      and (lot.sale_id, lot.number) == (sale_id, it.number)
+      and lot.stage == if it.is_waiting { :closed } else { :open }
+  }
+
+  has_them_all = every id: Text {
+    if db.lots.row(id) is some(lot) and lot.sale_id == sale_id and lot.stage is :open | :closed {
+      any it in shown { it.id == id }
+    }
+  }
+
+  has_only_those and has_them_all and shown.all_distinct(it => it.id)
+}
+
+// Whether these lots are now withdrawn, and nothing else about any lot has changed.
+spec fn has_withdrawn(before: State, after: State, ids: [Text]) -> Bool {
+  every id: Text {
+    if ids.has(id) {
+      before.lots.row(id) is some(was) and after.lots.row(id) == Lot { ..was, stage: :withdrawn }
+    } else {
+      after.lots.row(id) == before.lots.row(id)
+    }
+  }
+}
+
+// This isn't handed the estimates, so privacy.stet's proofs needn't look inside it.
+fn in_sale(
+  all: store.Table<Text, Lot, store.InMemory, state.LotIndexes>,
+  sale_id: Str,
+) -> List<(Text, Lot)> {
+  claim every (id, lot) in result {
+    all.row(id) == lot and lot.sale_id == sale_id and lot.stage is :open | :closed
+  }
+
+  claim every id: Text {
+    if all.row(id) is some(lot) and lot.sale_id == sale_id and lot.stage is :open | :closed {
+      any it in result { it.0 == id }
+    }
+  }
+
+  claim result.all_distinct(it => it.0)
+
+  var left = all.get_all(all.all_with_key(it => it.sale, sale_id).keys())
+  left.retain(((_, lot)) => lot.stage is :open | :closed)
+  left
 }
 
 fn leftover(id: Str, lot: Lot) -> Leftover {

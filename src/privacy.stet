@@ -10,6 +10,7 @@ import ./catalog
 import ./estimates
 import ./history
 import ./kinds
+import ./leftovers { Leftover }
 import ./lots { Listing }
 import ./progress
 import ./roster
@@ -117,6 +118,14 @@ pub fn check_preview(a: State, b: State, staff: Staff, sale_id: Text, text: Text
   answer_alike(a, b, db => catalog.preview(staff, db, sale_id, text))
 }
 
+pub fn check_leftovers(a: State, b: State, staff: Staff, sale_id: Text) -> ProofOnly<Bool>
+    fails nothing {
+  proved require look_alike(a, b, User.of_staff(staff))
+  claim result
+
+  answer_alike(a, b, db => leftovers.list(staff, db, sale_id))
+}
+
 // This is the only mutation of a trainee's that goes near an estimate.
 pub fn check_save(
   a: State,
@@ -155,6 +164,30 @@ pub fn check_update(
 
     // allow(lost-edit): Only the reply is compared.
     lots.update(staff, edit draft, edit own_tx, id, change)
+  })
+}
+
+// This is the mutation that finishes a sale.
+pub fn check_finish(
+  a: State,
+  b: State,
+  staff: Staff,
+  tx: Tx,
+  sale_id: Text,
+  seen: Seen<List<Leftover>>,
+) -> ProofOnly<Bool> fails nothing {
+  proved require look_alike(a, b, User.of_staff(staff)) and tx.user_id == User.of_staff(staff).id
+  claim result
+
+  prove every id: Text {
+    a.estimates.has((tx.user_id, id)) == b.estimates.has((tx.user_id, id))
+  }
+
+  answer_alike(a, b, db => {
+    var draft = copy db, own_tx = copy tx
+
+    // allow(lost-edit): Only the reply is compared.
+    leftovers.withdraw(staff, edit draft, edit own_tx, sale_id, seen)
   })
 }
 

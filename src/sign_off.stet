@@ -115,8 +115,33 @@ pub fn review(edit db: State, staff: Staff, lot_id: Str, was: Lot) {
 // The same for waiting lots that are withdrawn together. Call it once they've all been saved, or a
 // sign-off could remember one that's about to go.
 pub fn review_withdrawn(edit db: State, staff: Staff, withdrawn: [(Text, Lot)]) {
-  for kind_id, of_kind in withdrawn.group_by(((_, lot)) => lot.kind_id) {
+  claim identical(db, State { ..old db, sign_offs: db.sign_offs })
+  claim every key: (Text, Text) {
+    if has_estimated_any(db, key.0, key.1, withdrawn) {
+      is_outcome(db, key.0, key.1, (old db).sign_offs.row(key), db.sign_offs.row(key))
+    } else {
+      db.sign_offs.row(key) == (old db).sign_offs.row(key)
+    }
+  }
+
+  by_kind = withdrawn.group_by(((_, lot)) => lot.kind_id)
+  for kind_id, of_kind in by_kind {
+    invariant identical(db, State { ..old db, sign_offs: db.sign_offs })
+    invariant every key: (Text, Text) {
+      if not _rest.has(key.1) and has_estimated_any(db, key.0, key.1, withdrawn) {
+        is_outcome(db, key.0, key.1, (old db).sign_offs.row(key), db.sign_offs.row(key))
+      } else {
+        db.sign_offs.row(key) == (old db).sign_offs.row(key)
+      }
+    }
+
     review_kind(edit db, User.of_staff(staff), of_kind.map(((id, _)) => id), kind_id)
+  }
+}
+
+spec fn has_estimated_any(db: State, trainee_id: Str, kind_id: Str, lots: [(Text, Lot)]) -> Bool {
+  any (id, lot) in lots {
+    lot.kind_id == kind_id and db.estimates.row((trainee_id, id)) is not none
   }
 }
 
@@ -135,8 +160,7 @@ fn review_kind(edit db: State, user: User, lot_ids: [Text], kind_id: Str) {
   }
 
   sold = history.sold_of_kind(db.lots, kind_id)
-  var trainee_ids = lot_ids.flat_map(lot_id => access.estimators(db, user, lot_id)).sorted()
-  trainee_ids.dedup()
+  trainee_ids = estimators_of_any(db, user, lot_ids)
   for done, trainee_id in trainee_ids {
     invariant identical(db, State { ..old db, sign_offs: db.sign_offs })
     invariant every key: (Text, Text) {
@@ -151,6 +175,27 @@ fn review_kind(edit db: State, user: User, lot_ids: [Text], kind_id: Str) {
       db.sign_offs.put((trainee_id, kind_id), it)
     }
   }
+}
+
+// Gives each just once, since a trainee may have estimated thousands of them.
+fn estimators_of_any(db: State, user: User, lot_ids: [Text]) -> List<Text> {
+  require user.role >= 1
+  claim every trainee_id: Text {
+    result.has(trainee_id)
+      == any lot_id in lot_ids { db.estimates.row((trainee_id, lot_id)) is not none }
+  }
+
+  var found = Set<Text>()
+  for done, lot_id in lot_ids {
+    invariant every trainee_id: Text {
+      found.has(trainee_id)
+        == any id in lot_ids[..done] { db.estimates.row((trainee_id, id)) is not none }
+    }
+
+    found.extend(access.estimators(db, user, lot_id))
+  }
+
+  found.keys()
 }
 
 // Either the row has rightly been left alone, or it has a sign-off that was just earned.
