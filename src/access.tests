@@ -65,13 +65,16 @@ fn earn_twice(yard: Yard, trainee: TestClient, kind: Str) {
 test "only an auctioneer can tell what a trainee's email address is" with scenarios {
   set_time_limit(5m)
   two_worlds.run(play, worlds => {
-    (admin, (bo, _)) = (open_yard().ruth, invited("bo"))
+    (yard, (bo, _)) = (open_yard(), invited("bo"))
+    admin = copy yard.ruth
     _ = worlds.secretly_either(
       owner: admin,
       outsiders: [bo, anonymous()],
       () => admin.post_call(Server.people.invite("Ann", "ann@example.com", :trainee)),
       () => admin.post_call(Server.people.invite("Ann", "amy@example.com", :trainee)),
     )
+
+    show_how_to_write(yard, anonymous())
   })
 }
 
@@ -94,7 +97,13 @@ test "no other trainee can tell that there's an estimate, even once the lot is w
   })
 }
 
-type Fate = open | closed | withdrawn_while_open | withdrawn_once_closed | withdrawn_once_weighed
+type Fate =
+  | open
+  | closed
+  | left_over
+  | withdrawn_while_open
+  | withdrawn_once_closed
+  | withdrawn_once_weighed
 
 test "an auctioneer can't tell what an estimate is unless the lot is weighed" with scenarios {
   set_time_limit(5m)
@@ -113,7 +122,8 @@ test "an auctioneer can't tell what an estimate is unless the lot is weighed" wi
 
       if fate is not :open | :withdrawn_while_open { yard.close(lot) }
       if fate is :withdrawn_once_weighed { yard.weigh(lot, 70) }
-      if fate is not :open | :closed { yard.withdraw(lot) }
+      if fate is :left_over { yard.finish() }
+      if fate is not :open | :closed | :left_over { yard.withdraw(lot) }
       pry(yard, lot)
       show_how_to_write(yard, yard.ruth)
     },
@@ -203,6 +213,7 @@ fn show_how_to_write(yard: Yard, visitor: TestClient) {
   yard.weigh(spare[3], 600)
   yard.correct(spare[3], 600, 610)
   paste_twice(yard)
+  finish_a_spare_sale(yard)
   yard.ruth.send(Server.lots.remove(yard.seen(spare[0])))
 
   since = checkpoint()
@@ -217,6 +228,12 @@ fn show_how_to_write(yard: Yard, visitor: TestClient) {
 // The second paste adds nothing, so it still works when it's sent again.
 fn paste_twice(yard: Yard) {
   for _ in 0..2 { yard.paste("100, Lambs, 12") }
+}
+
+// It has no lots, so this too still works when it's sent again.
+fn finish_a_spare_sale(yard: Yard) {
+  spare = Yard { ..yard, sale_id: yard.ruth.send(Server.sales.add(on_day("Store sale"), :kg)) }
+  yard.ruth.send(spare.finishing([]))
 }
 
 // Aims an auctioneer's other writes at the lot that has the secret. They're refused, and the
