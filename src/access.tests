@@ -1,8 +1,8 @@
 import calls { Edit, Seen }
 import server/access_test { Customer, Exception }
 import server/request_search
-import server/scenarios { TestClient, anonymous, checkpoint }
-import server/two_worlds
+import server/scenarios { TestClient, anonymous, checkpoint, served_routes }
+import server/two_worlds { Worlds }
 import ./account { joined, mailed_code, signed_in }
 import ./board
 import ./lots { Listing }
@@ -74,14 +74,18 @@ test "only an auctioneer can tell what a trainee's email address is" with scenar
       () => admin.post_call(Server.people.invite("Ann", "amy@example.com", :trainee)),
     )
 
-    show_how_to_write(yard, anonymous())
+    // This is kept small, so that two_worlds tries every combination by itself.
+    yard.correct(yard.run(bo, "Ewes", [100])[0], 100, 101)
+    _ = yard.queue(bo, "Ewes", [100, 100])
+    yard.ruth.send(Server.lots.remove(yard.seen(yard.list("Cows", 2)[0])))
+    finish_a_spare_sale(yard)
   })
 }
 
 test "no other trainee can tell that there's an estimate, even once the lot is weighed"
     with scenarios {
   set_time_limit(5m)
-  two_worlds.run(play, worlds => {
+  check_secret(worlds => {
     (yard, ann, bo) = (open_yard(), joined("ann"), joined("bo"))
     listed = yard.list("Ewes", 4)
     _ = worlds.secretly(owner: ann, outsiders: [bo, anonymous()], () => {
@@ -93,7 +97,7 @@ test "no other trainee can tell that there's an estimate, even once the lot is w
     for lot in listed[1..] { yard.close(lot) }
     yard.weigh(listed[2], 70)
     yard.withdraw(listed[3])
-    show_how_to_write(yard, anonymous())
+    (yard, [bo, anonymous()])
   })
 }
 
@@ -108,8 +112,7 @@ type Fate =
 test "an auctioneer can't tell what an estimate is unless the lot is weighed" with scenarios {
   set_time_limit(5m)
   fate = each(Fate.all)
-  two_worlds.run(
-    play,
+  check_secret(
     worlds => {
       (yard, ann) = (open_yard(), joined("ann"))
       lot = copy yard.list("Ewes")[0]
@@ -125,7 +128,7 @@ test "an auctioneer can't tell what an estimate is unless the lot is weighed" wi
       if fate is :left_over { yard.finish() }
       if fate is not :open | :closed | :left_over { yard.withdraw(lot) }
       pry(yard, lot)
-      show_how_to_write(yard, yard.ruth)
+      (yard, [yard.ruth])
     },
     // Weighing a closed lot is meant to show its estimates. Weighing any other mustn't.
     except: if fate is :closed { ["POST /_calls/scale/weigh"] } else { [] },
@@ -135,8 +138,7 @@ test "an auctioneer can't tell what an estimate is unless the lot is weighed" wi
 test "a recount doesn't tell an auctioneer what an estimate is" with scenarios {
   set_time_limit(5m)
   is_closed = each(false, true)
-  two_worlds.run(
-    play,
+  check_secret(
     worlds => {
       (yard, ann) = (open_yard(), joined("ann"))
       pen = copy yard.list("Ewes", head: 12)[0]
@@ -149,7 +151,7 @@ test "a recount doesn't tell an auctioneer what an estimate is" with scenarios {
 
       if is_closed { yard.close(pen) }
       pry(yard, yard.recount(pen, 80))
-      show_how_to_write(yard, yard.ruth)
+      (yard, [yard.ruth])
     },
     // Weighing is meant to show it, and two_worlds closes this pen itself to have one to weigh.
     except: ["POST /_calls/scale/weigh"],
@@ -160,8 +162,7 @@ test "a sign-off doesn't tell an auctioneer whether a sealed estimate would be c
     with scenarios {
   set_time_limit(5m)
   is_withdrawn = each(false, true)
-  two_worlds.run(
-    play,
+  check_secret(
     worlds => {
       // The secret would be the eighth that's close.
       (yard, ann) = (open_yard(), joined("ann"))
@@ -177,7 +178,7 @@ test "a sign-off doesn't tell an auctioneer whether a sealed estimate would be c
       yard.close(lot)
       _ = yard.run(ann, "Ewes", [100])
       if is_withdrawn { yard.withdraw(lot) }
-      show_how_to_write(yard, yard.ruth)
+      (yard, [yard.ruth])
     },
     except: if is_withdrawn { [] } else { ["POST /_calls/scale/weigh"] },
   )
@@ -186,7 +187,7 @@ test "a sign-off doesn't tell an auctioneer whether a sealed estimate would be c
 test "a trainee's sign-off doesn't tell them whether another earned one at the same time"
     with scenarios {
   set_time_limit(5m)
-  two_worlds.run(play, worlds => {
+  check_secret(worlds => {
     (yard, ann, bo) = (open_yard(), joined("ann"), joined("bo"))
     listed = yard.list("Ewes", 10)
     _ = worlds.secretly(owner: ann, outsiders: [bo], () => {
@@ -201,13 +202,77 @@ test "a trainee's sign-off doesn't tell them whether another earned one at the s
     }
 
     expect standing_of(bo, "Ewes").sign_off is not none
-    show_how_to_write(yard, anonymous())
+    (yard, [bo, anonymous()])
   })
 }
 
+// Runs a scene in two worlds. The scene returns its yard and the outsiders, with any visitor last.
+//
+// These scenes have too many ids and words for two_worlds to try every pair as the inputs of
+// progress/record, so the outsiders do that here. The scene is played again for each write, so the
+// full sweep has a pass of its own, with no writes.
+fn check_secret(scene: concurrent fn(edit Worlds) -> (Yard, List<TestClient>), except: [Str] = []) {
+  is_sweep = each(false, true)
+  var all_exports = List<Text>()
+  if is_sweep {
+    play(() => {
+      exports =
+        served_routes().filter(((_, path)) => path.strip_prefix("/_calls/")?.has('/') == true)
+      all_exports = exports.map(((method, path)) => "{method} {path}")
+    })
+  }
+
+  two_worlds.run(
+    play,
+    worlds => {
+      (yard, outsiders) = scene(edit worlds)
+      deleted = show_how_to_write(yard, outsiders[outsiders.size - 1])
+      (trainee_ids, kind_ids): (List<Text>, List<Text>) = if is_sweep {
+        words = ids_and_words(yard, outsiders[0]) + deleted
+        (words, words)
+      } else {
+        (yard.ruth.send(Server.people.list()).map(it => it.id), [yard.kind("Ewes").id])
+      }
+
+      for outsider in outsiders {
+        for trainee_id in trainee_ids {
+          for kind_id in kind_ids {
+            _ = outsider.post_call(Server.progress.record(trainee_id, kind_id))
+          }
+        }
+      }
+    },
+    except: if is_sweep { all_exports.map(it => it[..]) } else { except },
+  )
+}
+
+// The secret weights, and every value in the yard's people, kinds, sales and lots.
+fn ids_and_words(yard: Yard, outsider: TestClient) -> List<Text> {
+  replies = [
+    yard.ruth.post_call(Server.people.list()),
+    yard.ruth.post_call(Server.kinds.list()),
+    outsider.post_call(Server.sales.list()),
+    outsider.post_call(Server.board.lines(yard.sale_id)),
+  ]
+
+  var words = Set<Text>.of(["71.0", "95.0", "100.0", "130.0"])
+  for reply in replies {
+    for field in reply.body.split(',') {
+      value = field.cut_last(':').1 else field
+      words.add(value.replace(`"`, "").replace(`}`, "").replace("]", ""))
+    }
+  }
+
+  expect words.has(yard.sale_id)
+    and words.has(yard.kind("Ewes").id)
+    and words.has(id_of(yard.ruth, "ann"))
+  words.keys()
+}
+
 // two_worlds can only try a write that it has seen work, or that has something to work on. So this
-// sends the ones that it can't make up, and leaves a spare lot at each stage.
-fn show_how_to_write(yard: Yard, visitor: TestClient) {
+// sends the ones that it can't make up, and leaves a spare lot at each stage. It returns the ids
+// and words of what it has deleted.
+fn show_how_to_write(yard: Yard, visitor: TestClient) -> List<Text> {
   spare = yard.list("Cows", 4)
   for lot in spare[2..] { yard.close(lot) }
   yard.weigh(spare[3], 600)
@@ -222,7 +287,9 @@ fn show_how_to_write(yard: Yard, visitor: TestClient) {
   }
 
   visitor.send(Server.reset.set_password(mailed_code("cy", since), "a-password"))
-  yard.ruth.send(Server.people.withdraw(id_of(yard.ruth, "di")))
+  di_id = id_of(yard.ruth, "di")
+  yard.ruth.send(Server.people.withdraw(di_id))
+  [spare[0].id, di_id, "di", "di@example.com"]
 }
 
 // The second paste adds nothing, so it still works when it's sent again.
