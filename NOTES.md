@@ -108,7 +108,7 @@ Finishing a sale:
   has another kind, count or description. The refusal names one such lot, and what happened to it.
 - Nothing else stops it: not an estimate, a change to another lot or to the sale, a kind's new name or
   percentage, or a change that has been undone, such as a lot that was listed and then removed.
-- An auctioneer who estimated any of the leftovers can't finish the sale, since they can't withdraw it.
+- An auctioneer who estimated a leftover can't withdraw it, so their confirmation is refused whole.
 - The leftovers go at one moment, so sign-offs are decided once they've all gone. As with a single
   lot, only one that was waiting can give a sign-off, and only to those who estimated it.
 - A finished sale isn't locked. Lots can still be added, and readings corrected.
