@@ -54,7 +54,7 @@ export mutation withdraw(
 
   left = in_sale(db.lots, sale_id)
   current = left.map(((id, lot)) => leftover(id, lot))
-  why = what_changed(db, seen.value, current)
+  why = what_changed(db.lots, seen.value, current)
   seen.check_unchanged(current, message: "{why} since you were asked, so nothing was changed.")
   access.check_may_finish(db, tx.user_id, left)
 
@@ -96,11 +96,10 @@ spec fn has_withdrawn(before: State, after: State, ids: [Text]) -> Bool {
   }
 }
 
-// This isn't handed the estimates, so privacy.stet's proofs needn't look inside it.
-fn in_sale(
-  all: store.Table<Text, Lot, store.InMemory, state.LotIndexes>,
-  sale_id: Str,
-) -> List<(Text, Lot)> {
+// The helpers below aren't handed the estimates, so privacy.stet's proofs needn't look inside them.
+type Lots = store.Table<Text, Lot, store.InMemory, state.LotIndexes>
+
+fn in_sale(all: Lots, sale_id: Str) -> List<(Text, Lot)> {
   claim every (id, lot) in result {
     all.row(id) == lot and lot.sale_id == sale_id and lot.stage is :open | :closed
   }
@@ -124,11 +123,9 @@ fn leftover(id: Str, lot: Lot) -> Leftover {
 }
 
 // Names one lot that isn't as it was shown. This only words the refusal, and doesn't decide it.
-fn what_changed(db: State, shown: [Leftover], current: [Leftover]) -> Text {
+fn what_changed(all: Lots, shown: [Leftover], current: [Leftover]) -> Text {
   for it in shown {
-    if what_befell(it, db.lots.get(it.id)) is some(fate) {
-      return "Lot {it.number} has been {fate}"
-    }
+    if what_befell(it, all.get(it.id)) is some(fate) { return "Lot {it.number} has been {fate}" }
   }
 
   shown_ids = Set.of(shown.map(it => it.id))

@@ -179,10 +179,7 @@ pub fn check_finish(
   proved require look_alike(a, b, User.of_staff(staff)) and tx.user_id == User.of_staff(staff).id
   claim result
 
-  prove every id: Text {
-    a.estimates.has((tx.user_id, id)) == b.estimates.has((tx.user_id, id))
-  }
-
+  proof same_right_to_finish(a, b, tx.user_id)
   answer_alike(a, b, db => {
     var draft = copy db, own_tx = copy tx
 
@@ -317,6 +314,20 @@ proof fn same_estimates(a: State, b: State, user: User) {
       access.estimators(b, user, lot_id),
       (x, y) => x < y,
     )
+  }
+}
+
+proof fn same_right_to_finish(a: State, b: State, id: Str) {
+  require every lot_id: Text {
+    a.estimates.has((id, lot_id)) == b.estimates.has((id, lot_id))
+  }
+
+  claim every left: List<(Text, Lot)> {
+    if access.check_may_finish(a, id, left) fails first {
+      access.check_may_finish(b, id, left) fails second and identical(first, second)
+    } else {
+      access.check_may_finish(b, id, left) succeeds
+    }
   }
 }
 
