@@ -31,3 +31,29 @@ These follow NOTES.md, so they aren't counted as bugs.
 - **Odd input.** Weights such as "1,240", "42,5" and "1.240" in English, German and French were read rightly or refused. So were catalogs with bare carriage returns, empty cells and odd numbers, and sales in the years 27 and 9999.
 - **A long day.** Two tabs followed 200 lots of a sale of 1,000 through the ring, and neither fell behind or grew.
 - **Screens.** A sale's screen doesn't scroll sideways from 320 to 1,920 px. "1,240.5 lb a head" takes one line from 900 px up, and two in a trainee's list at 810 px. Changing the filter clears an estimate or a reading that hasn't been saved, and a notice quotes it.
+
+## 9 January 2027, a second look, at 1a23570
+
+This looked where the review above didn't, with the built server and Chromium. It found one small bug, which loses nothing. The code hasn't changed since that review, so its crash is still open.
+
+### Small bug: a false conflict over a whole percentage, which then shows as "3.0"
+- **Input.** Ewes are at 5%. An auctioneer opens Edit Ewes and changes only the name. Another sets ewes to 3%. The first presses Save, and then Use theirs.
+- **Right answer.** They're told that the percentage has changed, and the next Save works, as it does when the other sets 7.5%. The percentage reads "3", since NOTES.md says that a whole weight or percentage is shown without ".0", in a field too.
+- **What it did.** Under a field that they never touched, and that already read "3", it said "This changed to “3.0” while you were editing", and refused every Save until they chose Keep mine or Use theirs. Both of those save 3%, and Use theirs puts "3.0" in the field. A real conflict in Correct the reading likewise quotes "621.0".
+
+### For the owner to decide
+NOTES.md allows these, so they aren't counted as bugs.
+1. **Should Make admin ask first?** It sits between Make auctioneer and Disable, and one press does it. Anyone may join, so a slip can make a stranger an admin, who can then disable the owner.
+2. **Should a card always blame a tighter percentage?** Ann is signed off at 5%, and is then 50% heavy ten times running. Once ewes are set to 4.5%, her card says "0 of 10 close. That's below today's tighter standard", though she'd have missed all ten at 5% too.
+3. **Should two trainees with one name be told apart everywhere?** Only the table of trainees and People give their addresses. A lot's sheet, a record and "Revoke ann's sign-off on Ewes?" read the same for both, and nobody can change their name after joining.
+4. **Should Save work before the page has finished loading?** With an empty cache and a 240 kbit/s connection, a sale's fields show about three seconds before its script comes. Save, Record or Sign in does nothing if it's pressed then, and no notice says so. The typing stays, the button still says Save, and a second press works. A trainee who doesn't look again has no estimate when the lot closes. With the script cached, it saved.
+
+### What else was tried, with no bug found
+- **Screens left open.** Nine tabs followed about 600 random estimates, readings, corrections, recounts, moves, withdrawals, revokes and changes of kind, in two runs that each had a restart. At all 44 checks, each tab matched a fresh one, charts included.
+- **A whole class.** Forty simulated trainees followed a sale of 1,000 lots and estimated together. With 400,000 earlier estimates, no save took over 40 ms, and a restart took 3 s and gave the same table of trainees. With 160,000, a reading reached them all within 0.4 s.
+- **A slow connection.** Closing one lot while typing another's reading didn't move the focus. Typing during a save or a preview is refused, and quoted in a notice. Unsaved weights go back to the right lot after Back or a reload, and not into a lot that has become a pen.
+- **Accounts.** Joining, a wrong code and a reset link all work from the page, and the link works once. A demoted auctioneer's open sheet isn't shown the estimates when its lot is weighed, and a disabled trainee's screen is hidden. Forty races between two admins demoting each other always left one. ADMIN_EMAIL doesn't promote a trainee or bring back a disabled admin.
+- **Mail.** Addresses that the relay refuses, defers or hangs on don't hold up other invitations. With no mail settings, inviting is refused with the reason.
+- **Saved data.** A second server on the same folder is refused, and so is a journal that's damaged, empty or missing. One that's cut short starts from the earlier state, and says so in the log. Backups weren't tried, since `stet deploy docker` doesn't run on this machine.
+- **Sorting, dates and names.** A record's five columns sort rightly, with mixed units and several pages. "Today" follows the reader's time zone. The filter keeps kinds such as "Cows & calves", "A+B 100%" and "All" through a reload.
+- **Looks.** On a phone 360 px wide, an admin's People screen scrolls sideways, with Disable cut off and Delete wholly off the screen. A sale's or a trainee's name that's one very long word makes some other screens scroll too.
