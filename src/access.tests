@@ -44,12 +44,15 @@ test "a trainee isn't told of another's sign-off at a sale, and can't revoke one
   access_test.run(play, set_up_signed_off_users, for_everyone + [left_to_last_test])
 }
 
+// The test can't try a request that only works once if it's sent before a revoke. So the work on
+// lots comes last, and only closing and weighing are left to the test above.
 fn set_up_signed_off_users(name: Str) -> Customer {
-  customer = set_up_users(name)
+  customer = set_up_accounts(name)
   (yard, kind) = (open_yard(), "Ewes of {name}")
   yard.ruth.send(Server.kinds.add(kind, 5))
   earn_twice(yard, customer.people[0], kind)
   expect customer.people[0].send(Server.progress.earned_at(yard.sale_id)) == [kind]
+  work_on_lots(customer.people[0])
   customer
 }
 
@@ -347,20 +350,29 @@ const only_for_admins = """
 // This is called for each of two users, on one server. If the test can't make an export work, it
 // prints a line to add here, and a release waits for that.
 fn set_up_users(name: Str) -> Customer {
-  (user, signed_out, admin) = (joined(name), joined("old-{name}"), signed_in("admin"))
-  expect signed_out.post("/_calls/sign_out", "").status() == 204
-  ((clerk, _), (leaver, leaver_id)) =
-    (invited("clerk-{name}", :auctioneer), invited("left-{name}", :auctioneer))
+  customer = set_up_accounts(name)
+  work_on_lots(customer.people[0])
+  customer
+}
+
+fn work_on_lots(user: TestClient) {
   yard = open_yard()
   listed = yard.list("Ewes", 4)
   for lot in listed[..3] { _ = user.send(guess(lot, 70)) }
   for lot in listed[..2] { yard.close(lot) }
   yard.weigh(listed[0], 72)
   yard.correct(listed[0], 72, 71)
-  details = admin.send(Server.board.sheet(listed[3].id)).details
+  details = yard.ruth.send(Server.board.sheet(listed[3].id)).details
   noted = lots.Details { ..details, note: "Suffolk" }
-  _ = admin.send(Server.lots.update(listed[3].id, Edit.of(details, noted)))
+  _ = yard.ruth.send(Server.lots.update(listed[3].id, Edit.of(details, noted)))
   paste_twice(yard)
+}
+
+fn set_up_accounts(name: Str) -> Customer {
+  (user, signed_out, admin) = (joined(name), joined("old-{name}"), signed_in("admin"))
+  expect signed_out.post("/_calls/sign_out", "").status() == 204
+  ((clerk, _), (leaver, leaver_id)) =
+    (invited("clerk-{name}", :auctioneer), invited("left-{name}", :auctioneer))
   Customer {
     people: [user],
     staff: [copy admin, copy clerk],  // They may see every user's data.
