@@ -26,6 +26,8 @@ Estimates:
 - Withdrawing a lot is final.
 - Nobody weighs, withdraws or changes the kind of a lot that they estimated, even after a promotion.
 - A lot that has an estimate is never deleted, and a lot never changes its number or its sale.
+- A trainee can estimate any open lot of any sale that the limits allow.
+- A lot closing never costs anyone what they're typing for another.
 
 Pens and the catalog:
 - My estimate for a pen is close exactly when it's within the percentage of the total divided by the
@@ -112,6 +114,13 @@ Finishing a sale:
 - The leftovers go at one moment, so sign-offs are decided once they've all gone. As with a single
   lot, only one that was waiting can give a sign-off, and only to those who estimated it.
 - A finished sale isn't locked. Lots can still be added, and readings corrected.
+
+A large sale:
+- If more than 200 lots pass the filter, a sale's screen shows 200 at a time, to auctioneers too. It
+  then has buttons for the earlier and later ones, and Go to lot, which starts them at that lot.
+- Go to lot refuses a number that the sale hasn't got, or that the filter hides.
+- The filter and the tally cover the whole sale. Choosing a kind goes back to its first lot.
+- Moving to other lots clears what's unsaved in those that leave the screen, and a notice quotes it.
 
 The rest:
 - A lot stays open until an auctioneer closes it, even after its sale's day. That sale stays at the

@@ -38,6 +38,14 @@ header > .ear-tag { margin-inline-end: 0.5rem }
 
 .tally { grid-template-columns: repeat(3, 1fr) }
 
+/* Moving about a large sale. */
+#lot-finder { align-items: start; scroll-margin-block: 6rem }
+#lot-finder > p { margin: 0; line-height: 2.6rem }
+#lot-finder form { display: grid; grid-template-columns: 7rem auto; gap: 0.5rem }
+#lot-finder :is(.field-error, .form-error) { order: 1; grid-column: 1 / -1; margin: 0 }
+#lot-finder :is(button, input), .more-lots { min-width: 2.6rem; min-height: 2.6rem }
+.more-lots { justify-self: center }
+
 /* Pasting a catalog. The box scrolls, so that a thousand lines don't push Preview out of reach. */
 .catalog { align-items: start }
 .catalog textarea { min-height: 14rem; max-height: 50vh }

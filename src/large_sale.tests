@@ -1,11 +1,11 @@
 // A sale's screen when it has more lots than it can draw at once. test/largest_screen.py times it.
 import test_tabs { BrowserTab, css }
-import server/scenarios { TestClient }
+import server/scenarios { TestClient, wait }
 import ../share/measures { Weight }
 import ./account { joined }
 import ./lots { Listing }
 import ./main { play }
-import ./yard { Yard, open_yard }
+import ./yard { Yard, guess, open_yard }
 import ./board
 
 with scenarios, test_tabs
@@ -61,5 +61,77 @@ test "however a sale is numbered, its screen stays small, and any lot can be est
     ruths.click("Close the lot")
     expect ruths.is_focused("Reading for lot {wanted.number}")
     expect row_count(anns) <= 200 and row_count(ruths) <= 200
+  })
+}
+
+fn tags(numbers: [Int]) -> List<Text> { numbers.map(it => "Lot {it}") }
+
+fn one_to(last: Int) -> List<Int> { List.filled_by(last, i => i + 1) }
+
+test "stepping through a large sale shows each lot once, in either direction" {
+  play(() => {
+    (yard, all) = (open_yard(), one_to(450))
+    _ = list_numbers(yard, all)
+    tab = joined("ann").open_tab(yard.sale_page())
+    expect tab.texts(css(".ear-tag")) == tags(all[..200]) and tab.is_disabled("Earlier lots")
+    tab.click("Go on to lot 201")
+    expect tab.texts(css(".ear-tag")) == tags(all[200..400]) and tab.is_visible("Lots 201 to 400")
+    tab.click("Later lots")
+    tab.reload()
+    expect tab.texts(css(".ear-tag")) == tags(all[400..]) and tab.is_disabled("Later lots")
+    tab.click("Earlier lots")
+    expect tab.texts(css(".ear-tag")) == tags(all[200..400])
+  })
+}
+
+test "the filter and the tally cover the lots that aren't on the screen" {
+  play(() => {
+    (yard, ann) = (open_yard(), joined("ann"))
+    listed = list_numbers(yard, one_to(450))
+    _ = ann.send(guess(listed[299], 104))
+    yard.close(listed[299])
+    yard.weigh(listed[299], 100)
+    tab = ann.open_tab("{yard.sale_page()}?from_lot=401")
+    expect tab.texts(css(".tally dd")) == ["449", "1 of 1", "4% heavy"]
+
+    tab.click("Cows")
+    expect tab.texts(css(".ear-tag")) == tags(one_to(150).map(it => it * 3))
+    expect not tab.is_visible("Go to lot")
+
+    // She isn't taken to a lot near the one that she asked for, which she might estimate instead.
+    tab.click("Ewes")
+    reach(tab, 420)
+    expect tab.is_visible("There's no lot 420 in this list.") and tab.is_visible("Lots 1 to 299")
+  })
+}
+
+test "what's being typed for lot 600 survives lot 599 closing, wherever the screen begins" {
+  set_time_limit(5m)
+  (from_lot, hides_finished) = (each(401, 599), each(false, true))
+  play(() => {
+    (yard, ann) = (open_yard(), joined("ann"))
+    listed = list_numbers(yard, one_to(1_000))
+    tab = ann.open_tab("{yard.sale_page()}?hide_finished={hides_finished}")
+    reach(tab, from_lot)
+    tab.type("Estimate for lot 600", "72")
+    yard.close(listed[598])
+    yard.weigh(listed[598], 70)
+    wait(5s)
+    expect tab.texts(css(".stage")).count(it => it != "Open") == if hides_finished { 0 } else { 1 }
+    expect tab.value("Estimate for lot 600") == "72" and tab.is_focused("Estimate for lot 600")
+    tab.click("Save lot 600")
+    expect estimated(yard, ann) == [(600, 72)]
+  })
+}
+
+test "what's typed far down a large sale comes back after a reload" {
+  play(() => {
+    yard = open_yard()
+    _ = list_numbers(yard, one_to(250))
+    tab = joined("ann").open_tab(yard.sale_page())
+    reach(tab, 240)
+    tab.type("Estimate for lot 241", "72")
+    tab.reload()
+    expect tab.value("Estimate for lot 241") == "72"
   })
 }

@@ -46,3 +46,29 @@ with server(ADMIN_EMAIL="admin@example.com", ADMIN_PASSWORD=PASSWORD, SMTP="log"
             tab.visit(ann, f"/sales/{sale_id}")
             tab.wait_for(".tally dd", "9999")
             estimate(tab, 1, "70", to_go="9998")
+        with within_ten_seconds("Going to the last lot and saving an estimate"):
+            tab.type("Go to lot", "9999")
+            tab.click("Go")
+            estimate(tab, 9_999, "80", to_go="9997")
+        with within_ten_seconds("Showing only the cows"):
+            tab.click("Cows")
+            tab.wait_for(".ear-tag", "Lot 5000")
+        assert tab.texts(".ear-tag") == ["Lot 5000"] and tab.texts(".tally dd") == ["9997", "0 of 0"]
+
+    lines = ann.call("board/lines", sale_id=sale_id)
+    assert [line.get("my_estimate") for line in lines] == [70] + [None] * 9_997 + [80]
+
+    with new_tab() as tab:
+        tab.visit(admin, "/")
+        with within_ten_seconds("Opening an auctioneer's screen"):
+            tab.visit(admin, f"/sales/{sale_id}")
+            tab.wait_for(".estimate-count", "1 estimate")
+        with within_ten_seconds("Asking about finishing"):
+            tab.click("Finish sale")
+            tab.wait_for("dialog", "9,999 lots are open and none are waiting for the scale.")
+        with within_ten_seconds("Finishing"):
+            tab.click("Withdraw and finish")
+            tab.wait_for(".stage", "Withdrawn")
+
+    lines = admin.call("board/lines", sale_id=sale_id)
+    assert [line["entry"]["stage"] for line in lines] == ["withdrawn"] * 9_999

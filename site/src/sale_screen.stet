@@ -7,6 +7,7 @@ import ../../src/progress
 import ../../src/sales
 import ./add_lots { AddLotsDialog }
 import ./layout { Shell }
+import ./lot_list { LotList }
 import ./ringside { RingsideRow, Tally }
 import ./rostrum { RostrumRow }
 import ./sale_forms { FinishButton, SaleMenu }
@@ -15,6 +16,7 @@ view SaleScreen(
   id: Text,
   edit kind: Text = "",
   edit hide_finished: Bool = false,
+  edit from_lot: Int = 1,
 ) at "/sales/{id}" in Shell {
   live sale = await Server.sales.one(id)
   live lines = await Server.board.lines(id)
@@ -54,22 +56,22 @@ view SaleScreen(
   } else {
     if not @is_auctioneer { <Tally lines={@lines} signed_off_on={@signed_off_on}/> }
     <div class="row">
-      <KindFilter lines={@lines} chosen={@chosen_kind} on.choose={@kind = value}/>
+      <KindFilter lines={@lines} chosen={@chosen_kind} on.choose={@kind = value; @from_lot = 1}/>
       <label class="end">
         <input type="checkbox" checked={edit @hide_finished}/>
         "Hide finished lots"
       </label>
     </div>
     if @shown.is_empty() { <p class="empty">"There are no more lots to show."</p> }
-    <ul class="list lots">
-      for line in @shown key line.entry.listing.id {
+    <LotList lines={@shown} from_lot={edit @from_lot}>
+      view row(line) {
         if @is_auctioneer {
           <RostrumRow line={line} unit={@sale.unit}/>
         } else {
           <RingsideRow line={line} unit={@sale.unit}/>
         }
       }
-    </ul>
+    </LotList>
   }
 }
 
