@@ -120,7 +120,7 @@ A large sale:
   then has buttons for the earlier and later ones, and Go to lot, which starts them at that lot.
 - Go to lot refuses a number that the sale hasn't got, or that the filter hides.
 - The filter and the tally cover the whole sale. Choosing a kind goes back to its first lot.
-- Moving to other lots clears what's unsaved in those that leave the screen, and a notice quotes it.
+- A lot with unsaved typing stays on the screen beside those 200, so long as it passes the filter.
 
 The rest:
 - A lot stays open until an auctioneer closes it, even after its sale's day. That sale stays at the

@@ -1,4 +1,5 @@
 // A sale's screen when it has more lots than it can draw at once. test/largest_screen.py times it.
+import calls { Edit }
 import test_tabs { BrowserTab, css }
 import server/scenarios { TestClient, wait }
 import ../share/measures { Weight }
@@ -7,6 +8,7 @@ import ./lots { Listing }
 import ./main { play }
 import ./yard { Yard, guess, open_yard }
 import ./board
+import ./kinds
 
 with scenarios, test_tabs
 
@@ -133,5 +135,51 @@ test "what's typed far down a large sale comes back after a reload" {
     tab.type("Estimate for lot 241", "72")
     tab.reload()
     expect tab.value("Estimate for lot 241") == "72"
+  })
+}
+
+type Upheaval = lot_listed | kind_renamed | finished_shown
+
+test "the lot that's being typed for stays, even if others crowd it off the screen" {
+  (upheaval, is_trainee) = (each(Upheaval.all), each(true, false))
+  play(() => {
+    (yard, ann) = (open_yard(), joined("ann"))
+    listed = list_numbers(yard, one_to(303)[1..])
+    yard.withdraw(listed[0])
+    if not is_trainee { yard.close(listed[300]) }
+    person = if is_trainee { ann } else { yard.ruth }
+    tab = person.open_tab("{yard.sale_page()}?kind=Ewes&hide_finished=true")
+    field = "{if is_trainee { "Estimate" } else { "Reading" }} for lot 302"
+    expect tab.texts(css(".ear-tag")).find("Lot 302") == 199
+    tab.type(field, "72")
+
+    match upheaval {
+      :lot_listed => yard.paste("1, Ewes")
+      :kind_renamed => {
+        ewes = yard.kind("Ewes")
+        renamed = kinds.Details { ..ewes.details, name: "Gimmers" }
+        _ = yard.ruth.send(Server.kinds.update(ewes.id, Edit.of(ewes.details, renamed)))
+      }
+      :finished_shown => tab.click("Hide finished lots")
+    }
+
+    wait(5s)
+    expect tab.value(field) == "72" and row_count(tab) == 201
+  })
+}
+
+test "an estimate that isn't saved goes along to other lots, until it's saved" {
+  play(() => {
+    (yard, ann) = (open_yard(), joined("ann"))
+    listed = list_numbers(yard, one_to(250))
+    _ = ann.send(guess(listed[4], 70))
+    tab = ann.open_tab(yard.sale_page())
+    tab.type("Estimate for lot 6", "71")
+    tab.click("Save lot 6")
+    tab.type("Estimate for lot 7", "72.5")
+    tab.click("Later lots")
+    expect tab.texts(css(".ear-tag")) == tags([7] + one_to(250)[200..])
+    tab.click("Save lot 7")
+    expect row_count(tab) == 50 and estimated(yard, ann) == [(5, 70), (6, 71), (7, 72.5)]
   })
 }

@@ -1,9 +1,13 @@
 // A sale's lots, a stretch at a time, since a browser can't hold a form for each of thousands.
 import calls
+import form_state
 import icons { Icon }
 import ../../src/board { Line }
 
 const most_drawn = 200
+
+// A row gives this id to its form.
+pub fn form_id(number: Int) -> HtmlName { "lot-form-{number}" }
 
 // The positions of the lots to draw, among `numbers`, which are in order. A stretch begins at a
 // lot's number and not at a position, so no other lot drops out of it when one leaves the list.
@@ -19,6 +23,12 @@ fn stretch(numbers: [Int], from_lot: Int, most: Size = most_drawn) -> (Size, Siz
 pub view LotList(lines: [Line], edit from_lot: Int, row: view(Line)) {
   live numbers: List<Int> = lines.map(line => line.entry.listing.number)
   live span = stretch(@numbers, @from_lot)
+
+  // A lot that has unsaved typing stays, even outside the stretch, or the typing would go with it.
+  live drawn = lines.filter(line => {
+    number = line.entry.listing.number
+    @numbers[@span.0] <= number <= @numbers[@span.1 - 1] or form_state.is_dirty(form_id(number))
+  })
 
   fn go_to(number: Int) {
     if not @numbers.has(number) {
@@ -64,7 +74,7 @@ pub view LotList(lines: [Line], edit from_lot: Int, row: view(Line)) {
     </div>
   }
   <ul class="list lots">
-    for line in lines[start..end] key line.entry.listing.id { row(line) }
+    for line in @drawn key line.entry.listing.id { row(line) }
   </ul>
   if end < lines.size {
     <button class="more-lots" on.click={go_to(@numbers[end])}>

@@ -6,6 +6,7 @@ import locale
 import ../../share/measures { Unit }
 import ../../src/board { Line }
 import ../../src/estimates
+import ./lot_list { form_id }
 import ./lot_parts { LotName, MarkBadge, PerHead, ReadingFigure, StageBadge, WeightBox }
 import ./wording
 
@@ -61,6 +62,7 @@ view EstimateForm(line: Line, unit: Unit) {
   live is_saved = line.my_estimate is not none and @draft.value() == line.my_estimate
 
   <form
+    id={form_id(@listing.number)}
     class="weight-form"
     edits={edit @draft}
     key={@listing.id}

@@ -5,6 +5,7 @@ import widgets/dialog
 import ../../share/measures { Unit, Weight }
 import ../../src/board { Line }
 import ../../src/scale
+import ./lot_list { form_id }
 import ./lot_parts { AverageSoFar, LotName, ReadingFigure, StageBadge, WeightBox }
 import ./wording
 
@@ -44,7 +45,7 @@ pub view RostrumRow(line: Line, unit: Unit) {
         }
         :closed => {
           wanted = if @head > 1 { "Total" } else { "Reading" }
-          <form class="weight-form" on.submit={await Server.scale.weigh(@decision.seen, form)}>
+          <form id={form_id(@number)} class="weight-form" on.submit={await Server.scale.weigh(@decision.seen, form)}>
             <WeightBox unit={wording.in_all(unit.name, @head)}>
               <input
                 id="reading-{@number}"
