@@ -1,9 +1,9 @@
-// Finishing a sale. Each scene begins with yesterday's sale, and its lots are ewes.
+// Finishing a sale. Most scenes begin with yesterday's sale, and its lots are ewes.
 import calls { Edit }
 import tasks
-import test_tabs { BrowserTab, css, role }
+import test_tabs { BrowserTab, css, open_blank_tab, role }
 import server/scenarios { TestClient, becomes_true, wait }
-import ./account { joined }
+import ./account { joined, sign_in_by_form }
 import ./board
 import ./kinds
 import ./lots { Listing }
@@ -393,5 +393,56 @@ test "finishing is for auctioneers, takes no notice of the filter, and doesn't l
 
     _ = yard.list("Ewes")
     expect becomes_true(5s, () => tab.is_visible("Finish sale"))
+  })
+}
+
+// It has two open lots.
+fn spring_ewes(day: Str = "2027-03-08") -> Yard {
+  ruth = open_yard().ruth
+  yard = Yard { ruth, sale_id: ruth.send(Server.sales.add(on_day("Spring ewes", day), :kg)) }
+  _ = yard.list("Ewes", 2)
+  yard
+}
+
+fn opened_in(zone: Str, yard: Yard) -> BrowserTab {
+  tab = open_blank_tab()
+  tab.set_time_zone(zone)
+  tab.visit(yard.sale_page())
+  sign_in_by_form(tab, "admin", "a-password")
+  expect tab.is_visible("Add lots")
+  tab
+}
+
+test "a sale that's still to come can't be finished, but one of its lots can be withdrawn"
+    with test_tabs {
+  play(() => {
+    yard = spring_ewes()
+    tab = yard.ruth.open_tab(yard.sale_page())
+    expect tab.is_visible("Add lots") and not tab.is_visible("Finish sale")
+
+    _ = joined("ann").send(guess(yard.lines()[0].entry.listing, 70))
+    tab.visit("/lots/{yard.lines()[0].entry.listing.id}")
+    tab.click("Withdraw lot")
+    tab.click("Withdraw")
+    expect stages(yard) == [:withdrawn, :open]
+  })
+}
+
+test "a sale's day comes to Auckland before London, and the question gives its name and day"
+    with test_tabs {
+  zone = each("Pacific/Auckland", "Europe/London")
+  play(() => {
+    yard = spring_ewes()
+    wait(6 * 24h + 14h)  // From 09:00 UTC on 1 March to 23:00 on the 7th.
+    tab = opened_in(zone, yard)
+    expect tab.is_visible("Finish sale") == (zone == "Pacific/Auckland")
+
+    wait(26h)
+    tab.click("Finish sale")
+    expect tab.texts(css("dialog :is(h2, p)")) == [
+      "Finish this sale?",
+      "Spring ewes, Monday, March 8, 2027. 2 lots are open and none are waiting for the scale. "
+        + "Finishing withdraws every leftover lot. This can't be undone.",
+    ]
   })
 }
