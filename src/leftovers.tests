@@ -446,3 +446,33 @@ test "a sale's day comes to Auckland before London, and the question gives its n
     ]
   })
 }
+
+// How far each is ahead of UTC in early March.
+table Zone | id: Str            | minutes_ahead: Int {
+  honolulu | "Pacific/Honolulu" | -600
+  london   | "Europe/London"    | 0
+  kolkata  | "Asia/Kolkata"     | 330
+  auckland | "Pacific/Auckland" | 780
+}
+
+type DayOfMarch = Int where 1 <= it <= 4
+type Hours = Int where 0 <= it <= 36
+
+test "a screen offers Finish sale from its sale's day onward, by the reader's calendar" (
+  zone: Zone,
+  day: DayOfMarch,
+  waits: [Hours; 2],
+) with test_tabs {
+  set_time_limit(5m)
+  play(() => {
+    tab = opened_in(zone.id, spring_ewes(day: "2027-03-0{day}"))
+    var minutes_into_march = 9 * 60 + zone.minutes_ahead
+
+    // The odd minutes give a screen that's left open time to notice midnight.
+    for pause in [0m] + waits.map(hours => hours * 1h + 5m) {
+      wait(pause)
+      minutes_into_march += pause.ms() / 60_000
+      expect tab.is_visible("Finish sale") == (minutes_into_march >= (day - 1) * 24 * 60)
+    }
+  })
+}
