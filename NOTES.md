@@ -104,8 +104,10 @@ Pasting a catalog:
 
 Finishing a sale:
 - A sale's **leftovers** are its lots that are open or waiting for the scale. While it has any, its
-  screen offers auctioneers Finish sale, whatever its day. That withdraws them all, whatever the filter.
-- It asks first, saying how many are open and how many are waiting, and that it can't be undone.
+  screen offers auctioneers Finish sale, from its day onward by the reader's own calendar. The server
+  doesn't check the day. Finishing withdraws them all, whatever the filter.
+- It asks first, giving the sale's name and day, how many are open and how many are waiting, and
+  saying that it can't be undone.
 - Confirming is refused if a leftover has since been listed, removed, closed, weighed or withdrawn, or
   has another kind, count or description. The refusal names one such lot, and what happened to it.
 - Nothing else stops it: not an estimate, a change to another lot or to the sale, a kind's new name or

@@ -295,7 +295,8 @@ fn asked(yard: Yard) -> BrowserTab {
 
 fn says(tab: BrowserTab, counts: Str) -> Bool {
   tab.is_visible(
-    "{counts} waiting for the scale. Finishing withdraws every leftover lot. This can't be undone."
+    "Store sale, Sunday, February 28, 2027. "
+      + "{counts} waiting for the scale. Finishing withdraws every leftover lot. This can't be undone."
   )
 }
 
@@ -455,24 +456,20 @@ table Zone | id: Str            | minutes_ahead: Int {
   auckland | "Pacific/Auckland" | 780
 }
 
-type DayOfMarch = Int where 1 <= it <= 4
-type Hours = Int where 0 <= it <= 36
+type DayOfMarch = Int where 2 <= it <= 4
 
 test "a screen offers Finish sale from its sale's day onward, by the reader's calendar" (
   zone: Zone,
-  day: DayOfMarch,
-  waits: [Hours; 2],
+  sale_day: DayOfMarch,
+  today: DayOfMarch,
 ) with test_tabs {
   set_time_limit(5m)
   play(() => {
-    tab = opened_in(zone.id, spring_ewes(day: "2027-03-0{day}"))
-    var minutes_into_march = 9 * 60 + zone.minutes_ahead
-
-    // The odd minutes give a screen that's left open time to notice midnight.
-    for pause in [0m] + waits.map(hours => hours * 1h + 5m) {
-      wait(pause)
-      minutes_into_march += pause.ms() / 60_000
-      expect tab.is_visible("Finish sale") == (minutes_into_march >= (day - 1) * 24 * 60)
-    }
+    yard = spring_ewes(day: "2027-03-0{sale_day}")
+    wait(today * 24h - 9h - zone.minutes_ahead * 1m - 5m)  // Until five to midnight there.
+    tab = opened_in(zone.id, yard)
+    expect tab.is_visible("Finish sale") == (today >= sale_day)
+    wait(10m)
+    expect tab.is_visible("Finish sale") == (today + 1 >= sale_day)
   })
 }

@@ -9,6 +9,7 @@ import widgets/menus
 import ../../share/measures { Unit }
 import ../../src/leftovers
 import ../../src/sales { Sale }
+import ./calendar { calendar }
 import ./layout { Field }
 import ./wording
 
@@ -40,26 +41,30 @@ pub view NewSaleDialog(usual_unit: Unit, on.close) {
   </dialog.Dialog>
 }
 
-pub view FinishButton(sale_id: Str, has_leftovers: Bool) {
+pub view FinishButton(sale: Sale, has_leftovers: Bool) {
+  live dates = calendar()
+  live has_day_come = @dates.today is some(today) and sale.details.day <= today
+
   action finish() {
     skip if running
 
-    left = await Server.leftovers.list(sale_id)
+    left = await Server.leftovers.list(sale.id)
     waiting = left.count(it => it.is_waiting)
+    which = "{sale.details.title}, {locale.date(sale.details.day, :full)}."
     counts = wording.leftovers(left.size - waiting, waiting)
     if await dialog.confirm(
       "Finish this sale?",
-      detail: "{counts} Finishing withdraws every leftover lot. This can't be undone.",
+      detail: "{which} {counts} Finishing withdraws every leftover lot. This can't be undone.",
       accept: "Withdraw and finish",
       is_destructive: true,
     ) {
       // allow(unchecked-edit): These are the lots that the question counted, which no refresh changes.
-      await Server.leftovers.withdraw(sale_id, Seen.of(left))
+      await Server.leftovers.withdraw(sale.id, Seen.of(left))
     }
   }
 
   // If it went while its question was showing, so would the question, with no word of why.
-  if has_leftovers or finish.running {
+  if (has_leftovers and @has_day_come) or finish.running {
     <button on.click={finish()}><Icon name={icons.flag}/>"Finish sale"</button>
   }
 }

@@ -42,7 +42,7 @@ view SaleScreen(
       <a class="button" href="/sales/{id}/paste">
         <Icon name={icons.clipboard_paste}/>"Paste catalog"
       </a>
-      <FinishButton sale_id={id} has_leftovers={@has_leftovers}/>
+      <FinishButton sale={@sale} has_leftovers={@has_leftovers}/>
       <SaleMenu sale={@sale}/>
     }
   </header>

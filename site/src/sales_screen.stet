@@ -1,29 +1,20 @@
 // The first screen, which lists the sale days.
 import icons { Icon }
 import locale
-import tab
 import time
 import extra/data_table
 import ../../src/account
 import ../../src/sales { Summary }
+import ./calendar { calendar }
 import ./layout { Shell }
 import ./sale_forms { NewSaleDialog }
 
 view SalesScreen() at "/" in Shell {
   live all = await Server.sales.list()
   live is_auctioneer = await Server.account.is_auctioneer()
-  var today = locale.local_date(Clock.now())
+  live dates = calendar()
+  live today = @dates.today
   var is_adding = false
-
-  // A phone or a screen at the ringside may be left on this list overnight.
-  task follow_the_date {
-    run while tab.visible
-
-    loop {
-      @today = locale.local_date(Clock.now())
-      await sleep(1m)
-    }
-  }
 
   // A sale whose day has passed stays in view until all of its lots have been dealt with.
   fn is_current(summary: Summary) -> Bool {
