@@ -1,6 +1,6 @@
-import test_tabs { open_tab }
+import test_tabs { BrowserTab, css, open_tab }
 import server/scenarios { TestClient, anonymous, checkpoint }
-import ./account { mailed_code, signed_in }
+import ./account { joined, mailed_code, signed_in }
 import ./main { play }
 import ./people
 import ./reset
@@ -56,5 +56,29 @@ test "an admin can disable another, even the first, but not themselves" with sce
     ann.send(Server.people.set_disabled(id_of(ann, "admin"), true))
     expect first.send(Server.people.list()) fails e and e.kind is :signed_out
     expect ann.send(Server.people.set_disabled(ann_id, true)) fails e and e.kind is :forbidden
+  })
+}
+
+fn role_of(name: Str) -> Role? {
+  everyone = signed_in("admin").send(Server.people.list())
+  everyone.first_where(it => it.email == "{name}@example.com")?.role
+}
+
+fn question(tab: BrowserTab) -> Text { tab.texts(css("dialog :is(h2, p)")).join(" ") }
+
+test "Make admin asks first, with a warning, and Cancel changes nothing" with scenarios, test_tabs {
+  play(() => {
+    _ = joined("ann")
+    tab = signed_in("admin").open_tab("/people")
+    tab.click("Make ann@example.com admin")
+    expect question(tab)
+      == "Make ann (ann@example.com) an admin? "
+        + "They could demote or disable any other admin, including you."
+    tab.click("Cancel")
+    expect role_of("ann") == :trainee
+
+    tab.click("Make ann@example.com admin")
+    tab.click("Make admin")
+    expect role_of("ann") == :admin
   })
 }

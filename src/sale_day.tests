@@ -248,3 +248,20 @@ test "on a phone, no screen cuts off the longest text that's allowed" with test_
     }
   })
 }
+
+test "on a phone, all of an invited person's buttons are in sight" with test_tabs {
+  browser_only()
+  play(() => {
+    admin = open_yard().ruth
+    admin.send(Server.people.invite("Ann", "ann@example.com", :trainee))
+    admin.send(Server.people.invite("W".repeat(40), "{"w".repeat(60)}@example.com", :trainee))
+    tab = admin.open_tab("/people")
+    tab.resize(360, 800)
+    buttons = tab.bounding_boxes(css("li button"))
+    expect buttons.size == 8 and buttons.all(box => 0.0 <= box.x and box.x + box.width <= 360.0)
+    expect not tab.overflows_horizontally(css("html, li, li > *"))
+
+    tab.click("Make {"w".repeat(60)}@example.com admin")
+    expect not tab.overflows_horizontally(css("dialog, dialog h2"))
+  })
+}

@@ -45,7 +45,11 @@ pub view RostrumRow(line: Line, unit: Unit) {
         }
         :closed => {
           wanted = if @head > 1 { "Total" } else { "Reading" }
-          <form id={form_id(@number)} class="weight-form" on.submit={await Server.scale.weigh(@decision.seen, form)}>
+          <form
+            id={form_id(@number)}
+            class="weight-form"
+            on.submit={await Server.scale.weigh(@decision.seen, form)}
+          >
             <WeightBox unit={wording.in_all(unit.name, @head)}>
               <input
                 id="reading-{@number}"

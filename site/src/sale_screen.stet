@@ -56,7 +56,14 @@ view SaleScreen(
   } else {
     if not @is_auctioneer { <Tally lines={@lines} signed_off_on={@signed_off_on}/> }
     <div class="row">
-      <KindFilter lines={@lines} chosen={@chosen_kind} on.choose={@kind = value; @from_lot = 1}/>
+      <KindFilter
+        lines={@lines}
+        chosen={@chosen_kind}
+        on.choose={
+          @kind = value
+          @from_lot = 1
+        }
+      />
       <label class="end">
         <input type="checkbox" checked={edit @hide_finished}/>
         "Hide finished lots"
