@@ -1,5 +1,5 @@
 import test_tabs { BrowserTab, css, open_tab }
-import server/scenarios { TestClient, anonymous, checkpoint }
+import server/scenarios { TestClient, anonymous, checkpoint, wait }
 import ./account { joined, mailed_code, signed_in }
 import ./main { play }
 import ./people
@@ -80,5 +80,63 @@ test "Make admin asks first, with a warning, and Cancel changes nothing" with sc
     tab.click("Make ann@example.com admin")
     tab.click("Make admin")
     expect role_of("ann") == :admin
+  })
+}
+
+// Someone who is yet to accept can also be given a role by inviting them again.
+type Way = button | button_while_invited | invitation(address: Address)
+
+table Address | text: Str {
+  as_listed   | "ann@example.com"
+  in_capitals | "Ann@Example.com"
+}
+
+fn ask_for_role(tab: BrowserTab, way: Way, role: Role) {
+  :invitation(address) = way else return tab.click("Make ann@example.com {role.name}")
+  tab.type("Their name", "ann")
+  tab.type("Their email", address.text)
+  tab.type("Their role", role.name)
+  tab.click("Invite")
+}
+
+test "however People changes a role, it first asks with the name, the address and the role"
+    with scenarios, test_tabs {
+  set_time_limit(5m)
+  way = each(Way.button, :button_while_invited, :invitation(:as_listed), :invitation(:in_capitals))
+  (was, role) = (each(Role.all), each(Role.all))
+  if role == was { return }
+  play(() => {
+    admin = signed_in("admin")
+    if way is :button {
+      _ = invited("ann", was)
+    } else {
+      admin.send(Server.people.invite("ann", "ann@example.com", was))
+    }
+
+    tab = admin.open_tab("/people")
+    ask_for_role(tab, way, role)
+    expect role_of("ann") == was
+    expect question(tab).starts_with("Make ann (ann@example.com) a")
+      and question(tab).contains(" {role.name}?")
+      and question(tab).contains("could demote or disable any other admin") == (role is :admin)
+    tab.click("Cancel")
+    expect role_of("ann") == was
+
+    wait(1s)
+    ask_for_role(tab, way, role)
+    tab.click("Make {role.name}")
+    expect role_of("ann") == role
+  })
+}
+
+test "an invitation from a screen that didn't know of an earlier one changes nobody's role"
+    with scenarios {
+  play(() => {
+    admin = signed_in("admin")
+    admin.send(Server.people.invite("ann", "ann@example.com", :trainee))
+    expect admin.send(Server.people.invite("ann", "ann@example.com", :admin)) fails e
+      and e.message == "They've already been invited as a trainee."
+    expect role_of("ann") == :trainee
+    admin.send(Server.people.invite("ann", "ann@example.com", :trainee))
   })
 }

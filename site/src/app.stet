@@ -2,6 +2,8 @@
 // import that file here.
 import calls { CallError }
 import site
+import widgets/dialog
+import ../../src/people
 import ./layout { Layout }
 import ./account_screen
 import ./catalog_screen
@@ -17,6 +19,9 @@ import ./sales_screen
 import ./sign_in { Welcome }
 
 const config = site.Config {}
+
+// No screen gives someone a role without asking. src/people.tests reads what the question says.
+claim before Server.people.set_role(_, _) { dialog.confirm returned true }
 
 // This takes a screen's place if there's no such address, or if a query that the screen awaits is
 // refused.
