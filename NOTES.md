@@ -16,6 +16,7 @@ Who may do what:
 - An **auctioneer** sets up kinds and sales, lists lots, closes them and types in readings. They see
   who has estimated a lot, and every trainee's errors and sign-offs. They don't estimate.
 - An **admin** is an auctioneer who can also give out roles.
+- Nobody's role is changed from People without a question that names them.
 
 Estimates:
 - No other trainee can see my estimate, and no auctioneer can until the lot has been weighed.
@@ -116,6 +117,12 @@ Finishing a sale:
 - The leftovers go at one moment, so sign-offs are decided once they've all gone. As with a single
   lot, only one that was waiting can give a sign-off, and only to those who estimated it.
 - A finished sale isn't locked. Lots can still be added, and readings corrected.
+
+Roles:
+- The question gives the person's name, their address and the new role. For an admin, it adds that
+  they could demote or disable any other admin. Cancelling changes nothing.
+- Inviting someone again with another role is a change of role, so it asks too. From a screen that
+  hasn't heard of the first invitation, it's refused. A first invitation doesn't ask, whatever its role.
 
 A large sale:
 - If more than 200 lots pass the filter, a sale's screen shows 200 at a time, to auctioneers too. It

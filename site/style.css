@@ -22,6 +22,12 @@ h2 { font-family: var(--font-heading); font-size: 1.3rem }
 /* The look would cut these to one line, and no other screen shows the rest. */
 :where(.list) :is(small, strong) { white-space: normal }
 
+/* A question may have a long name or address in it, and so may a person's row. */
+dialog.confirm, .people { overflow-wrap: anywhere }
+.people > li { flex-wrap: wrap }
+.people > li > div { flex: 1 1 14rem }
+.people > li > .row { flex: 0 1 auto; flex-wrap: wrap }
+
 .cards { display: grid; grid-template-columns: repeat(auto-fill, minmax(min(19rem, 100%), 1fr)); gap: 1rem }
 .card:has(.covers-card) { position: relative }
 .card:has(.covers-card):hover { outline: 1px solid var(--primary-text) }

@@ -33,6 +33,7 @@ test "an admin invites someone as an auctioneer, demotes them, and disables them
     ann = signed_in("ann")
     expect ann.send(Server.people.list()).size == 2
     office.click("Make ann@example.com trainee")
+    office.click("Make trainee")
     expect ann.send(Server.people.list()) fails e and e.kind is :forbidden
     office.click("Disable ann@example.com")
     expect ann.send(Server.people.list()) fails e and e.kind is :signed_out
@@ -87,7 +88,7 @@ test "Make admin asks first, with a warning, and Cancel changes nothing" with sc
 type Way = button | button_while_invited | invitation(address: Address)
 
 table Address | text: Str {
-  as_listed   | "ann@example.com"
+  plain       | "ann@example.com"
   in_capitals | "Ann@Example.com"
 }
 
@@ -102,7 +103,7 @@ fn ask_for_role(tab: BrowserTab, way: Way, role: Role) {
 test "however People changes a role, it first asks with the name, the address and the role"
     with scenarios, test_tabs {
   set_time_limit(5m)
-  way = each(Way.button, :button_while_invited, :invitation(:as_listed), :invitation(:in_capitals))
+  way = each(Way.button, :button_while_invited, :invitation(:plain), :invitation(:in_capitals))
   (was, role) = (each(Role.all), each(Role.all))
   if role == was { return }
   play(() => {
@@ -135,8 +136,24 @@ test "an invitation from a screen that didn't know of an earlier one changes nob
     admin = signed_in("admin")
     admin.send(Server.people.invite("ann", "ann@example.com", :trainee))
     expect admin.send(Server.people.invite("ann", "ann@example.com", :admin)) fails e
-      and e.message == "They've already been invited as a trainee."
+      and e.message == "They've already been invited, with another role."
     expect role_of("ann") == :trainee
     admin.send(Server.people.invite("ann", "ann@example.com", :trainee))
+  })
+}
+
+test "someone who was invited in capitals is asked about too, and gets a new link"
+    with scenarios, test_tabs {
+  play(() => {
+    admin = signed_in("admin")
+    admin.send(Server.people.invite("ann", "ANN@example.com", :trainee))
+    wait(1m)
+    (tab, since) = (admin.open_tab("/people"), checkpoint())
+    ask_for_role(tab, :invitation(:plain), :auctioneer)
+    expect question(tab) == "Make ann (ANN@example.com) an auctioneer?"
+    tab.click("Make auctioneer")
+    wait(20s)
+    expect since.outgoing_calls("MAIL ANN@example.com").size == 1
+    expect tab.texts(css("li small")) == ["admin", "auctioneer, invited"]
   })
 }

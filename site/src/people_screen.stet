@@ -1,5 +1,6 @@
 // The list of accounts. For a trainee the query is refused, and they get the error page.
-import ../../src/account
+import widgets/dialog
+import ../../src/account { UserName }
 import ../../src/people { Person }
 import ../../src/roles { Role }
 import ./layout { Field, Shell }
@@ -8,19 +9,25 @@ view PeopleScreen() at "/people" in Shell {
   live everyone = await Server.people.list()
   live is_admin = await Server.account.is_admin()
 
+  // Inviting someone again may give them another role. Returns false if they think better of it.
+  fn invite(name: UserName, email: Text, role: Role) -> Bool {
+    earlier =
+      copy @everyone.first_where(it => it.is_invited and it.email.equals_no_case_ascii(email))
+    if earlier is some(person) and @is_admin and not person.is_disabled and person.role != role {
+      if not await change_role(person, role) { return false }
+    }
+
+    await Server.people.invite(name, email, role)
+    true
+  }
+
   <title>"People"</title>
   <h1>"People"</h1>
-  <ul class="list">
+  <ul class="list people">
     for person in @everyone { <PersonRow person={person} is_admin={@is_admin}/> }
   </ul>
   <h2>"Invite someone"</h2>
-  <form
-    class="card short-form"
-    on.submit={
-      await Server.people.invite(form)
-      form.reset()
-    }
-  >
+  <form class="card short-form" on.submit={if await invite(form) { form.reset() }}>
     <Field label="Their name" name="name" required autocomplete="off"/>
     <Field label="Their email" name="email" type="email" required autocomplete="off"/>
     <label>
@@ -38,6 +45,20 @@ view PeopleScreen() at "/people" in Shell {
   </form>
 }
 
+// Asks first, and returns false if the answer is no.
+fn change_role(take person: Person, role: Role) -> Bool {
+  warning = "They could demote or disable any other admin, including you."
+  is_agreed = await dialog.confirm(
+    "Make {person.name} ({person.email}) {if role is :trainee { "a" } else { "an" }} {role.name}?",
+    detail: if role is :admin { warning } else { "" },
+    accept: "Make {role.name}",
+    is_destructive: role is :admin,
+  )
+
+  if is_agreed { await Server.people.set_role(person.id, role) }
+  is_agreed
+}
+
 view PersonRow(person: Person, is_admin: Bool) {
   <li tabindex="-1">
     <div>
@@ -52,7 +73,7 @@ view PersonRow(person: Person, is_admin: Bool) {
         for role in Role.all.filter(it => is_admin and it != person.role) key role {
           <button
             aria-label="Make {person.email} {role.name}"
-            on.click={await Server.people.set_role(person.id, role)}
+            on.click={_ = await change_role(person, role)}
           >
             "Make {role.name}"
           </button>
