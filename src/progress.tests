@@ -1,6 +1,6 @@
 import test_tabs { BrowserTab, css, role }
 import server/scenarios { TestClient, becomes_true }
-import ../share/measures { Unit, Weight }
+import ../share/measures { Margin, Unit, Weight }
 import ./account { joined }
 import ./carry_over { Outcome, mark_for, marks_of }
 import ./main { play }
@@ -363,5 +363,45 @@ test "a record's chart gives its first and last days together" with test_tabs {
     tab = ann.open_tab("/trainees/{ann_id}/{yard.kind("Ewes").id}")
     expect tab.is_visible("From Mar 1, 2027 to Mar 8, 2027")
       and tab.count(css(".trend-days *")) == 0
+  })
+}
+
+// Ann is signed off on ewes at 5%. The result is what her card and the table of trainees say once
+// she has made these estimates, for lots that each read `reading`, and ewes are set to `margin`.
+fn verdicts(estimates: [Weight], reading: Weight, margin: Margin) -> List<Text> {
+  (yard, (ann, ann_id)) = (open_yard(), invited("ann"))
+  _ = yard.run(ann, "Ewes", List.filled(10, 100))
+  for i, lot in yard.list("Ewes", estimates.size) {
+    _ = ann.send(guess(lot, estimates[i]))
+    yard.close(lot)
+    yard.weigh(lot, reading)
+  }
+
+  yard.set_margin("Ewes", margin)
+  ann.open_tab("/trainees/{ann_id}").texts(css(".is-signed-off .score"))
+    + yard.ruth.open_tab("/trainees").texts(css(".standing-cell .badge"))
+}
+
+test "a tighter percentage isn't blamed for ten misses of 50%" with test_tabs {
+  play(() => {
+    expect verdicts(List.filled(10, Weight(150)), 100, 4.5)
+      == ["0 of 10 close. Form has slipped since the sign-off.", "Signed off, slipping"]
+  })
+}
+
+test "it's blamed if the third miss was exactly 5%, and not if that was 5.04%" with test_tabs {
+  is_exact = each(true, false)
+  play(() => {
+    last_three: List<Weight> = [600, 600, if is_exact { 525 } else { 525.2 }]
+    expected: List<Text> = if is_exact {
+      [
+        "7 of 10 close. That's below today's tighter standard.",
+        "Signed off, below today's standard",
+      ]
+    } else {
+      ["7 of 10 close. Form has slipped since the sign-off.", "Signed off, slipping"]
+    }
+
+    expect verdicts(List.filled(7, Weight(500)) + last_three, 500, 4.5) == expected
   })
 }
