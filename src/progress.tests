@@ -405,3 +405,36 @@ test "it's blamed if the third miss was exactly 5%, and not if that was 5.04%" w
     expect verdicts(List.filled(7, Weight(500)) + last_three, 500, 4.5) == expected
   })
 }
+
+// How far off each is, for a lot that reads 1,000. Those near 5% all show as 5% or 5.1%.
+table Guess  | tenths_off: Int {
+  spot_on    | 0
+  four_light | -400
+  five_heavy | 500
+  five_light | -500
+  just_heavy | 504
+  just_light | -501
+  six_heavy  | 600
+  wild       | 5_000
+}
+
+test "the card and the table blame a percentage only for misses that the old one would have let by" (
+  drawn: [Guess; 5],
+) with test_tabs {
+  set_time_limit(5m)
+  margin = each(Margin(3), 4.5, 5, 5.5)
+  play(() => {
+    estimates = drawn.map(it => Weight.units(10_000 + it.tenths_off))
+    misses_today = drawn.count(it => it.tenths_off.abs() > margin.units * 10)
+    misses_at_five = drawn.count(it => it.tenths_off.abs() > 500)
+    (card, cell) = if misses_today < 3 {
+      ("Still up to the standard.", "Signed off")
+    } else if misses_at_five >= 3 {
+      ("Form has slipped since the sign-off.", "Signed off, slipping")
+    } else {
+      ("That's below today's tighter standard.", "Signed off, below today's standard")
+    }
+
+    expect verdicts(estimates, 1_000, margin) == ["{10 - misses_today} of 10 close. {card}", cell]
+  })
+}
