@@ -48,6 +48,7 @@ Sign-offs:
 - I lose it only if an auctioneer revokes it, or fewer than eight of its own ten still stand.
 - Nothing about a sign-off lets anyone learn an estimate that they couldn't see before.
 - Exactly on the percentage counts as within it.
+- A tighter percentage is never blamed if I'd have slipped at my sign-off's own percentage too.
 
 ## Other rules
 Sign-offs:
@@ -157,8 +158,10 @@ The rest:
   the errors as they're shown, so five of 1.95% each count as 2%. A median that falls between two
   tenths is rounded toward zero, so halfway from 1.9% to 2% isn't a lean.
 - With a sign-off, a trainee is "still up to the standard" if eight of their latest ten are close,
-  and has "slipped" if three are misses. Otherwise it's too soon to say, until more are weighed. If
-  the percentage is now tighter than their sign-off's, their card blames that and not their form.
+  and has "slipped" if three are misses. Otherwise it's too soon to say, until more are weighed.
+- A slip is blamed on their form if three of the ten are also misses at the sign-off's own percentage,
+  unrounded, and otherwise on today's tighter standard. Their card says which, and the table of
+  trainees has "Signed off, slipping" or "Signed off, below today's standard" to match.
 - Without one, they're told how many close estimates in a row are sure to earn it, even if every
   waiting lot is a miss. That's at least one, unless one of their lots is waiting for the scale.
 - The table of trainees leaves out anyone who is disabled, promoted or yet to accept an invitation.

@@ -117,15 +117,12 @@ test "a sign-off keeps its percentage through a tighter one, later misses and a 
     (yard, (ann, _)) = (open_yard(), invited("ann"))
     _ = yard.run(ann, "Calves", times(10, 104))
     yard.set_margin("Calves", 3)
-    expected: List<Text> = [
-      "Signed off Mar 1, 2027 at 5%",
-      "0 of 10 close. That's below today's tighter standard.",
-    ]
-    expect card(ann) == expected
+    badge = "Signed off Mar 1, 2027 at 5%"
+    expect card(ann) == [badge, "0 of 10 close. That's below today's tighter standard."]
     _ = yard.run(ann, "Calves", times(10, 130))
     kill()
     start([])
-    expect card(ann) == expected
+    expect card(ann) == [badge, "0 of 10 close. Form has slipped since the sign-off."]
   })
 }
 

@@ -187,7 +187,7 @@ pub spec fn may_precede(db: State, first_id: Str, second_id: Str) -> Bool {
   first_id != second_id and first.turn <= second.turn
 }
 
-spec fn is_true_to_lot(db: State, trainee_id: Str, shown: Trial) -> Bool {
+pub spec fn is_true_to_lot(db: State, trainee_id: Str, shown: Trial) -> Bool {
   lot = db.lots.row(shown.lot_id) else return false
   sale = db.sales.row(lot.sale_id) else return false
   estimate = access.saved_estimate(db, trainee_id, shown.lot_id)

@@ -21,9 +21,13 @@ pub data Standing {
   to_go: Int,
   lean: Lean?,  // Of `latest`.
   sign_off: SignOff?,
+  slip: Slip?,
 }
 
 pub Standing is fields.Fields
+
+// What's to blame if someone who is signed off has three misses among their latest ten.
+pub type Slip = form | tighter_standard
 
 pub data Report { name: Text, is_mine: Bool, standings: List<Standing> }
 
@@ -98,7 +102,25 @@ fn standing(kind_id: Str, kind: Kind, trials: [Trial], held: SignOff?) -> Standi
     to_go: close_ones_to_go(marks),
     lean: lean.of(trials[first_of_latest..].filter_map(it => it.mark?.error)),
     sign_off: held,
+    slip: slip(trials[first_of_latest..], held),
   }
+}
+
+fn slip(latest: [Trial], held: SignOff?) -> Slip? {
+  claim (result is not none)
+    == (held is not none and latest.count(it => it.mark?.is_close == false) >= 3)
+
+  margin = try held?.margin
+  most_misses = run_length - pass_mark
+  if latest.count(it => it.mark?.is_close == false) <= most_misses { return none }
+  if latest.count(it => is_miss(it, margin)) > most_misses { :form } else { :tighter_standard }
+}
+
+// This marks it afresh, since its error is rounded, and 5.04% may show as 5%.
+fn is_miss(trial: Trial, margin: Margin) -> Bool {
+  reading = trial.mark?.reading else return false
+  estimate = trial.estimate else return false
+  not marking.mark(estimate, reading, trial.head, margin).is_close
 }
 
 fn count_close(marks: [Mark?]) -> Size {
@@ -142,12 +164,13 @@ spec fn rests_on(db: State, trainee_id: Str, shown: Standing, trials: [Trial]) -
     and sign_off.is_true(db, trainee_id, shown.kind_id, shown.sign_off)
 }
 
-// The score and the lean go by the latest ten trials.
+// The score, the lean and the slip go by the latest ten trials.
 spec fn sums_up(shown: Standing, trials: [Trial]) -> Bool {
   latest = if trials.size > 10 { trials[trials.size - 10..] } else { trials }
   shown.latest == latest
     and shown.close_count == latest.count(it => it.mark?.is_close == true)
     and shown.lean == lean.of(latest.filter_map(it => it.mark?.error))
+    and shown.slip == slip(latest, shown.sign_off)
 }
 
 // No yard is told to trust someone who hasn't judged eight different lots of that kind well.
@@ -159,4 +182,47 @@ pub proof fn sign_offs_are_deserved(db: State, trainee_id: Str, shown: Standing,
         sign_off_rules.judged_well(db, trainee_id, shown.kind_id, held.margin, id)
       }) >= 8
   }
+}
+
+// A percentage is blamed only if it has been tightened, and never for a trainee who would have
+// slipped at their sign-off's own too. Their form is blamed only if they would have.
+pub proof fn blame_is_fair(db: State, trainee_id: Str, shown: Standing, trials: [Trial]) {
+  require rests_on(db, trainee_id, shown, trials)
+  claim if shown.slip is some(blamed) {
+    shown.sign_off is some(held)
+      and (blamed is :form or shown.margin < held.margin)
+      and (blamed is :form)
+        == (shown.latest.count(it => was_missed(db, trainee_id, shown.kind_id, held.margin, it))
+          >= 3)
+  }
+
+  held = shown.sign_off else return
+  prove every it in shown.latest {
+    is_miss(it, held.margin) == was_missed(db, trainee_id, shown.kind_id, held.margin, it)
+      and (shown.margin < held.margin or it.mark?.is_close != false or is_miss(it, held.margin))
+  } by {
+    prove trials.has(it)
+    misses_are_true(db, trainee_id, shown.kind_id, it, shown.margin, held.margin)
+  }
+}
+
+proof fn misses_are_true(
+  db: State,
+  trainee_id: Str,
+  kind_id: Str,
+  trial: Trial,
+  today: Margin,
+  margin: Margin,
+) {
+  require history.counts(db, trainee_id, kind_id, trial.lot_id)
+    and history.is_true_to_lot(db, trainee_id, trial)
+    and db.kinds.row(kind_id)?.margin == today
+  claim is_miss(trial, margin) == was_missed(db, trainee_id, kind_id, margin, trial)
+  claim if margin <= today and trial.mark?.is_close == false { is_miss(trial, margin) }
+}
+
+// A trial has a mark once it has been weighed. The rest goes by the saved lot and estimate.
+spec fn was_missed(db: State, trainee_id: Str, kind_id: Str, margin: Margin, trial: Trial) -> Bool {
+  trial.mark is not none
+    and not sign_off_rules.judged_well(db, trainee_id, kind_id, margin, trial.lot_id)
 }

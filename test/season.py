@@ -80,6 +80,15 @@ def expected_sign_off(season, name, kind_id):
     return {"lot_ids": [lot.id for lot in ten], "margin": margin, "sale_id": sale_id, "day": season.days[sale_id]}
 
 
+def expected_slip(name, latest, margin, sign_off):
+    def misses_at(percentage):
+        return [outcome(lot, name, percentage) for lot in latest].count(False)
+
+    if not sign_off or misses_at(margin) < 3:
+        return None
+    return "form" if misses_at(sign_off["margin"]) >= 3 else "tighter_standard"
+
+
 def side_of(errors):
     if not errors:
         return None
@@ -98,13 +107,15 @@ def expected_standing(season, name, kind_id):
     outcomes = [outcome(lot, name, margin) for lot in lots]
     errors = [lot.reading and shown_error(lot.estimates[name], lot.average(), margin) for lot in lots[-10:]]
     fewest = 0 if None in outcomes else 1  # It takes a reading to earn a sign-off.
+    sign_off = expected_sign_off(season, name, kind_id)
     return {
         "margin": margin,
         "latest": [(lot.id, error) for lot, error in zip(lots[-10:], errors)],
         "close_count": outcomes[-10:].count(True),
         "to_go": next(more for more in range(fewest, 11) if passes((outcomes + [True] * more)[-10:])),
         "side": side_of([error for error in errors if error is not None]),
-        "sign_off": expected_sign_off(season, name, kind_id),
+        "sign_off": sign_off,
+        "slip": expected_slip(name, lots[-10:], margin, sign_off),
     }
 
 
@@ -118,6 +129,7 @@ def shown_standing(standing):
         "to_go": standing["to_go"],
         "side": standing.get("lean", {}).get("side"),
         "sign_off": sign_off and {part: sign_off[part] for part in ("lot_ids", "margin", "sale_id", "day")},
+        "slip": standing.get("slip"),
     }
 
 
@@ -303,6 +315,7 @@ class Season:
                 shown, expected = shown_standing(standing), expected_standing(self, name, standing["kind_id"])
                 assert shown == expected, (name, standing["kind"], shown, expected)
                 self.happened[f"the lean is {expected['side']}"] += 1
+                self.happened[f"a slip is blamed on {expected['slip']}"] += 1
                 if expected["sign_off"]:
                     signed_off.add((name, standing["kind_id"]))
                     earned.append((expected["sign_off"]["sale_id"], standing["kind"]))
@@ -326,8 +339,9 @@ def check_variety(season):
     leans = [f"the lean is {side}" for side in ("heavy", "light", "neither")]
     withdrawals = [f"a lot that's {stage} is withdrawn" for stage in ("open", "closed", "weighed")]
     leftovers = [f"a lot that's {stage} is left over" for stage in ("open", "closed")]
+    slips = [f"a slip is blamed on {cause}" for cause in ("form", "tighter_standard")]
     repairs = ["a lot is weighed late", "a reading is corrected"]
-    for event in [*season.happened, *leans, *withdrawals, *leftovers, *repairs]:
+    for event in [*season.happened, *leans, *withdrawals, *leftovers, *slips, *repairs]:
         assert season.happened[event] > 0, f"It never happened that {event}."
     assert 0 < len(season.signed_off) < TRAINEES * len(season.kind_names), "some should be signed off, and some not"
 

@@ -1,10 +1,9 @@
 // Every trainee against every kind, so that an auctioneer can see who needs help with what.
 import icons { Icon }
 import extra/data_table { Column }
-import ../../src/progress { Standing }
+import ../../src/progress { Slip, Standing }
 import ../../src/roster { Trainee }
 import ./layout { Shell }
-import ./standing_parts
 import ./wording
 
 view RosterScreen() at "/trainees" in Shell {
@@ -57,6 +56,11 @@ view TraineeName(trainee: Trainee) {
   if trainee.email is some(email) { <small class="email muted">{email}</small> }
 }
 
+table in_brief(slip: Slip) -> Str {
+  :form             => "slipping"
+  :tighter_standard => "below today's standard"
+}
+
 view StandingCell(trainee_id: Str, standing: Standing) {
   if standing.latest.is_empty() {
     <span class="muted">"–"</span>
@@ -66,8 +70,8 @@ view StandingCell(trainee_id: Str, standing: Standing) {
   <a class="standing-cell" href="/trainees/{trainee_id}/{standing.kind_id}">
     if standing.sign_off is none {
       <span>{wording.score(standing)}</span>
-    } else if standing_parts.has_slipped(standing) {
-      <span class="badge warning"><Icon name={icons.award}/>"Signed off, slipping"</span>
+    } else if standing.slip is some(slip) {
+      <span class="badge warning"><Icon name={icons.award}/>"Signed off, {in_brief(slip)}"</span>
     } else {
       <span class="badge success"><Icon name={icons.award}/>"Signed off"</span>
     }

@@ -3,7 +3,7 @@ import icons { Icon }
 import locale
 import ../../share/standard { pass_mark, run_length }
 import ../../src/history { Trial }
-import ../../src/progress { Standing }
+import ../../src/progress { Slip, Standing }
 import ./wording
 
 // A box for each of the latest ten estimates, with the oldest first.
@@ -51,9 +51,9 @@ pub view Score(standing: Standing) {
   </p>
 }
 
-pub fn has_slipped(standing: Standing) -> Bool {
-  misses = standing.latest.count(trial => trial.mark?.is_close == false)
-  standing.sign_off is not none and misses > run_length - pass_mark
+table blamed_on(slip: Slip) -> Str {
+  :form             => "Form has slipped since the sign-off."
+  :tighter_standard => "That's below today's tighter standard."
 }
 
 const still_up = "Still up to the standard."
@@ -62,12 +62,7 @@ fn outlook(standing: Standing) -> Text {
   // Nobody is called up to the standard without a sign-off, and eight of their latest ten close.
   claim if result == still_up { standing.sign_off is not none and standing.close_count >= 8 }
 
-  if has_slipped(standing) {
-    // They may be guessing just as well as they did.
-    is_tighter = standing.sign_off is some(held) and standing.margin < held.margin
-    if is_tighter { return "That's below today's tighter standard." }
-    return "Form has slipped since the sign-off."
-  }
+  if standing.slip is some(blamed) { return blamed_on(blamed) }
 
   if standing.sign_off is not none {
     if standing.close_count >= pass_mark { return still_up }
