@@ -1,9 +1,12 @@
 // What a form for a weight or a percentage does when someone else changes what it's editing.
 import test_tabs { BrowserTab, css }
-import server/scenarios { wait }
+import server/scenarios { TestClient, wait }
+import ../share/measures { Margin, Weight }
+import ./account { joined }
+import ./lots { Listing }
 import ./kinds
 import ./main { play }
-import ./yard { open_yard }
+import ./yard { Yard, guess, open_yard }
 
 with scenarios, test_tabs
 
@@ -70,5 +73,111 @@ test "if both correct a reading, the other's is quoted and put in the field as 6
     expect tab.value(reading_field) == kept
     tab.click("Save")
     expect tab.texts(css(".reading strong")) == ["{kept} kg"]
+  })
+}
+
+type Editor = percentage | reading | estimate
+
+// An editor that's open on `first`, and the ways to change and read what it edits from elsewhere.
+data Scene { editor: Editor, yard: Yard, lot: Listing, ann: TestClient, tab: BrowserTab }
+
+fn Scene.new(editor: Editor, first: Tenths) -> Scene {
+  (yard, ann) = (open_yard(), joined("ann"))
+  lot = copy yard.list("Cows")[0]
+  tab = match editor {
+    :percentage => {
+      yard.set_margin("Ewes", Margin.units(first))
+      yard.ruth.open_tab("/kinds")
+    }
+    :reading => {
+      yard.close(lot)
+      yard.weigh(lot, Weight.units(first))
+      yard.ruth.open_tab("/lots/{lot.id}")
+    }
+    :estimate => {
+      _ = ann.send(guess(lot, Weight.units(first)))
+      ann.open_tab(yard.sale_page())
+    }
+  }
+
+  if editor is :percentage { tab.click("Edit Ewes") }
+  if editor is :reading { tab.click("Correct the reading") }
+  Scene { editor, yard, lot, ann, tab }
+}
+
+table Editor.field(self) -> Str {
+  :percentage => margin_field
+  :reading    => reading_field
+  :estimate   => "Estimate for lot 1"
+}
+
+fn Scene.change_elsewhere(self, was: Tenths, now: Tenths) {
+  match @editor {
+    :percentage => @yard.set_margin("Ewes", Margin.units(now))
+    :reading => @yard.correct(@lot, Weight.units(was), Weight.units(now))
+    :estimate => _ = @ann.send(guess(@lot, Weight.units(now), was: Weight.units(was)))
+  }
+}
+
+fn Scene.save(self) {
+  wait(1s)
+  @tab.click(if @editor is :estimate { "Save lot 1" } else { "Save" })
+}
+
+fn Scene.saved(self) -> Int? {
+  match @editor {
+    :percentage => @yard.ruth.send(Server.kinds.list()).last()?.details.margin.units
+    :reading => if @yard.lines()[0].entry.stage is :weighed(it) { it.weight.units } else { none }
+    :estimate => @yard.estimates_of(@ann)[0]?.units
+  }
+}
+
+type Tenths = Int where 10 <= it <= 250
+type Halves = Int where 2 <= it <= 15
+
+fn written(tenths: Tenths) -> Text { "{tenths / 10}.{tenths % 10}".replace(".0", "") }
+
+test "every editor asks only if both changed its figure, and never shows a .0" (
+  drawn: [Halves; 3],
+  keeps_mine: Bool,
+  has_heard: Bool,
+) {
+  set_time_limit(5m)
+  (editor, is_touched) = (each(Editor.all), each(true, false))
+
+  // No two are equal.
+  (first, mine, theirs) = (drawn[0] * 5, 80 + drawn[1] * 5, 160 + drawn[2] * 5)
+  play(() => {
+    scene = Scene(editor, first)
+    (tab, field) = (scene.tab, editor.field())
+    expect tab.value(field) == written(first)
+    if is_touched { tab.type(field, written(mine)) }
+    if editor is :percentage { tab.type("Name", "Old ewes") }
+
+    if has_heard {
+      scene.change_elsewhere(first, theirs)
+    } else {
+      tab.set_network(:late_request(2s))
+      scene.save()
+      scene.change_elsewhere(first, theirs)
+    }
+
+    wait(5s)
+    if has_heard and (is_touched or editor is :percentage) { scene.save() }
+    expect scene.saved() == theirs
+    expect if is_touched {
+      must_choose(tab, written(theirs))
+    } else {
+      not tab.is_visible("Keep mine")
+    }
+
+    kept = if is_touched and keeps_mine { mine } else { theirs }
+    if is_touched {
+      tab.click(if keeps_mine { "Keep mine" } else { "Use theirs" })
+    }
+
+    expect tab.value(field) == written(kept) and not tab.screen().contains(".0")
+    scene.save()
+    expect scene.saved() == kept and tab.count(css("dialog, .field-error, .form-error")) == 0
   })
 }
