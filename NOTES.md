@@ -139,7 +139,9 @@ The rest:
   that they skip doesn't count against them.
 - A sale is in kilograms or pounds, and that can't be changed. Weights run from 1 to 99,999, in tenths.
 - A record's Estimate and Scale columns sort by real weight per head, so 500 lb comes before 400 kg.
-- A whole weight or percentage is shown without ".0", in a field too.
+- A whole weight or percentage is shown without ".0", in a field or a notice too.
+- If someone else changes what I've begun to edit, my next Save is refused, and says so. I only have to
+  choose between mine and theirs for a field that we've both changed.
 - A score with nothing weighed yet reads like "1 waiting for the scale".
 - A chart runs to 10, 20, 30 or 40% each way: the least that fits its percentages and its errors of up
   to 40%. A larger error is drawn at the end as off the chart. A typical error's line stops there too.

@@ -322,7 +322,8 @@ test "no request gets past a mutation's own checks" (seed: request_search.Seed) 
 }
 
 // Shows the search how to remove an invitation, a sale and a lot, and leaves it one more of each.
-// It also gives a role, revokes a sign-off, and leaves a withdrawn lot to try to bring back.
+// It also gives a role, changes a percentage, revokes a sign-off, and leaves a withdrawn lot to try
+// to bring back.
 fn set_up_for_search(name: Str) -> Customer {
   (customer, yard) = (set_up_users(name), open_yard())
   ruth = copy yard.ruth
@@ -337,6 +338,7 @@ fn set_up_for_search(name: Str) -> Customer {
   spare = yard.list("Cows", 3)
   ruth.send(Server.lots.remove(yard.seen(spare[0])))
   yard.withdraw(spare[1])
+  yard.set_margin("Cows", 4)
   earn_twice(open_yard(), customer.people[0], "Lambs")
   customer
 }

@@ -1,8 +1,8 @@
 // What a form for a weight or a percentage does when someone else changes what it's editing.
-import test_tabs { BrowserTab, css }
+import test_tabs { BrowserTab, css, open_blank_tab }
 import server/scenarios { TestClient, wait }
 import ../share/measures { Margin, Weight }
-import ./account { joined }
+import ./account { joined, sign_in_by_form }
 import ./lots { Listing }
 import ./kinds
 import ./main { play }
@@ -179,5 +179,55 @@ test "every editor asks only if both changed its figure, and never shows a .0" (
     expect tab.value(field) == written(kept) and not tab.screen().contains(".0")
     scene.save()
     expect scene.saved() == kept and tab.count(css("dialog, .field-error, .form-error")) == 0
+  })
+}
+
+test "a figure that's typed again as it was, or just as the other person did, needs no choice" {
+  (editor, typed) = (each(Editor.all), each("5", "3"))
+  play(() => {
+    scene = Scene(editor, 50)
+    scene.tab.type(editor.field(), "4")
+    scene.tab.type(editor.field(), typed)
+    scene.change_elsewhere(50, 30)
+    wait(5s)
+    scene.save()
+    expect not scene.tab.is_visible("Keep mine") and scene.saved() == 30
+  })
+}
+
+// The field for a first reading is a plain Decimal's, which Stet reads in the person's language.
+test "a corrected reading is read just as a first one is, in English and in German" {
+  set_time_limit(5m)
+  language = each("en-US", "de")
+  entries: [Str] = ["42,5", "42.5", "1,240", "1.200", "1,240.5", " 70.0", "70.25", "٧١", "0.5", "x"]
+  play(() => {
+    yard = open_yard()
+    tab = open_blank_tab()
+    tab.set_language(language)
+    tab.visit("/")
+    sign_in_by_form(tab, "admin", "a-password")
+    for typed in entries {
+      listed = yard.list("Cows", 2)
+      for lot in listed { yard.close(lot) }
+      yard.weigh(listed[1], 100)
+
+      tab.visit(yard.sale_page())
+      tab.type("Reading for lot {listed[0].number}", typed)
+      tab.click("Record lot {listed[0].number}")
+      first_errors = tab.texts(css(".field-error"))
+      tab.visit("/lots/{listed[1].id}")
+      tab.click("Correct the reading")
+      tab.type(reading_field, typed)
+      tab.click("Save")
+
+      // Stet words that one message differently for a type that reads its own text.
+      errors = tab.texts(css(".field-error")).map(it => it.replace("This must be", "Enter"))
+      expect errors == first_errors
+      expect yard.seen(listed[1]).value.stage is :weighed(corrected)
+        and match yard.seen(listed[0]).value.stage {
+          :weighed(first) => corrected.weight == first.weight
+          else => corrected.weight == 100 and errors.size == 1
+        }
+    }
   })
 }

@@ -2,7 +2,7 @@
 import calls { Edit, Seen }
 import server/backend { Tx, User }
 import server/private_rows { Private }
-import ../share/measures { Weight }
+import ../share/figures { WeightFigure, of_weight, to_weight }
 import ./access
 import ./lots { Listing }
 import ./state { Estimate, State }
@@ -13,15 +13,15 @@ export mutation save(
   edit db: State,
   edit tx: Tx,
   seen: Seen<Listing>,
-  change: Edit<Weight?>,
-) -> Weight? {
+  change: Edit<WeightFigure?>,
+) -> WeightFigure? {
   spec key = ((old tx).user_id, seen.value.id)
-  spec was = access.saved_estimate(old db, user.id, key.1)
+  spec was = access.saved_estimate(old db, user.id, key.1).map(of_weight)
 
   // What the trainee typed is what's saved and sent back, and no other estimate changes.
   claim if succeeds { result == change.over(was) }
   claim if succeeds {
-    access.saved_estimate(db, key.0, key.1) == result
+    access.saved_estimate(db, key.0, key.1)?.units == result?.units
       and (db.estimates.row(key) is none) == (result is none)
       and db.estimates.differs_only_at(old db.estimates, key)
   }
@@ -42,8 +42,8 @@ export mutation save(
   }
 
   seen.check_unchanged(lots.listing(db, lot_id, lot))
-  wanted = change.over(access.estimate(db, user, user.id, lot_id))
-  match wanted {
+  wanted = change.over(access.estimate(db, user, user.id, lot_id).map(of_weight))
+  match wanted.map(to_weight) {
     some(weight) => db.estimates.put((tx.user_id, lot_id), Private(tx.user_id, Estimate { weight }))
     none => db.estimates.remove((tx.user_id, lot_id))
   }

@@ -1,11 +1,12 @@
 // The kinds of animal that the yard sells, and how close an estimate has to be for each.
 import calls { Edit, Seen }
 import server/backend { Staff, Tx }
+import ../share/figures { MarginFigure }
 import ../share/measures { Margin, usual_margin }
 import ./names { as_read }
 import ./state { KindName, State }
 
-pub data Details { name: KindName, margin: Margin }
+pub data Details { name: KindName, margin: MarginFigure }
 pub data Kind { key id: Text, details: Details }
 
 const usual_names: List<KindName> = ["Calves", "Heifers", "Steers", "Cows", "Lambs", "Ewes"]

@@ -3,7 +3,7 @@
 // calls this code, so a new query isn't covered until it has a proof here.
 import calls { Edit, Seen }
 import server/backend { Staff, Tx, User }
-import ../share/measures { Weight }
+import ../share/figures { WeightFigure }
 import ./access
 import ./board
 import ./catalog
@@ -133,7 +133,7 @@ pub fn check_save(
   user: User,
   tx: Tx,
   seen: Seen<Listing>,
-  change: Edit<Weight?>,
+  change: Edit<WeightFigure?>,
 ) -> ProofOnly<Bool> fails nothing {
   proved require look_alike(a, b, user)
   claim result

@@ -1,6 +1,7 @@
 // What an auctioneer does as a lot goes through the ring: closes it, and types in its reading.
 import calls { Edit, Seen }
 import server/backend { Staff, Tx }
+import ../share/figures { WeightFigure, of_weight, to_weight }
 import ../share/measures { Head, Weight }
 import ./access
 import ./lots { Entry }
@@ -57,20 +58,20 @@ export mutation correct(
   edit tx: Tx,
   id: Text,
   seen_head: Seen<Head>,
-  change: Edit<Weight>,
-) -> Weight {
+  change: Edit<WeightFigure>,
+) -> WeightFigure {
   claim succeeds
     == ((old db).lots.row(id) is some(saved)
       and saved.head == seen_head.value
       and saved.stage is :weighed(earlier)
-      and change.over(earlier.weight) succeeds
-      and change.over(earlier.weight).units >= saved.head * 10
+      and change.over(of_weight(earlier.weight)) succeeds
+      and change.over(of_weight(earlier.weight)).units >= saved.head * 10
       and (old db).estimates.row(((old tx).user_id, id)) is none)
   claim if succeeds {
     (old db).lots.row(id)?.stage is some(:weighed(earlier))
       and db.lots.row(id)?.stage is some(:weighed(later))
-      and later.weight == result
-      and result == change.over(earlier.weight)
+      and later.weight.units == result.units
+      and result == change.over(of_weight(earlier.weight))
       and has_moved(old db, db, id, :weighed(later))
   }
 
@@ -78,13 +79,14 @@ export mutation correct(
   access.check_not_own_work(db, tx.user_id, id, "weigh it")
   :weighed(was) = lot.stage else fail calls.invalid("Lot {lot.number} has no reading to correct.")
   seen_head.check_unchanged(lot.head)
-  weight = change.over(was.weight)
+  wanted = change.over(of_weight(was.weight))
+  weight = to_weight(wanted)
   lots.check_average(weight, lot.head)
   first = was.first_typed else was.weight
   reading = Reading { ..was, weight, first_typed: if first == weight { none } else { first } }
   db.lots.put(id, Lot { ..lot, stage: :weighed(reading) })
   sign_off.review(edit db, staff, id, lot)
-  weight
+  wanted
 }
 
 // For a lot that never reached the scale, or whose true weight can't be known.

@@ -1,6 +1,7 @@
 // What the scenes share: a yard with a sale under way.
 import calls { Edit, ExportCall, Seen }
 import server/scenarios { TestClient }
+import ../share/figures { WeightFigure, of_weight }
 import ../share/measures { Head, Margin, Weight }
 import ./account { signed_in }
 import ./board { Line }
@@ -70,8 +71,8 @@ pub fn Yard.weigh(self, lot: Listing, weight: Weight) {
 }
 
 // The call that a trainee's page makes, if it was showing the estimate `was`.
-pub fn guess(lot: Listing, weight: Weight?, was: Weight? = none) -> ExportCall<Weight?> {
-  Server.estimates.save(Seen.of(lot), Edit.of(was, weight))
+pub fn guess(lot: Listing, weight: Weight?, was: Weight? = none) -> ExportCall<WeightFigure?> {
+  Server.estimates.save(Seen.of(lot), Edit.of(was.map(of_weight), weight.map(of_weight)))
 }
 
 // What a trainee is shown as their own estimate for each lot.
@@ -91,7 +92,8 @@ pub fn Yard.finishing(self, shown: List<Leftover>) -> ExportCall<()> {
 pub fn Yard.finish(self) { @ruth.send(@finishing(@leftovers())) }
 
 pub fn Yard.correct(self, lot: Listing, was: Weight, weight: Weight) {
-  _ = @ruth.send(Server.scale.correct(lot.id, Seen.of(lot.head), Edit.of(was, weight)))
+  change = Edit.of(of_weight(was), of_weight(weight))
+  _ = @ruth.send(Server.scale.correct(lot.id, Seen.of(lot.head), change))
 }
 
 // Returns the lot as it's then listed.

@@ -2,8 +2,10 @@
 import calls
 import editing { Draft }
 import widgets/dialog
+import ../../share/figures { MarginFigure }
 import ../../share/measures { usual_margin }
 import ../../src/kinds { Kind }
+import ./figure_input { FigureInput }
 import ./layout { Field, Shell }
 import ./wording
 
@@ -67,7 +69,7 @@ view KindRow(kind: Kind) {
   </li>
 }
 
-const suggested_margin = wording.whole(usual_margin.units) else "{usual_margin}"
+const suggested_margin = "{MarginFigure(usual_margin)}"
 
 view NewKindForm() {
   <form
@@ -83,11 +85,7 @@ view NewKindForm() {
 }
 
 view KindEditor(kind: Kind, on.close) {
-  var draft = Draft.of(kind.details).preset((edit it) => {
-    if wording.whole(kind.details.margin.units) is some(text) {
-      editing.enter(edit it.margin, text)
-    }
-  })
+  var draft = Draft.of(kind.details)
 
   <dialog.Dialog aria-label="Edit a kind" on.close={on.close()}>
     <h2>"Edit {kind.details.name}"</h2>
@@ -95,17 +93,23 @@ view KindEditor(kind: Kind, on.close) {
       edits={edit @draft}
       key={kind.id}
       on.submit={
+        await next_draw()  // for FigureInput
         await Server.kinds.update(kind.id, form)
         on.close()
       }
     >
       <Field label="Name" value={edit @draft.name} required/>
-      <Field
-        label="Close means within (%)"
-        inputmode="decimal"
-        value={edit @draft.margin}
-        required
-      />
+      <div>
+        <label>
+          "Close means within (%)"
+          <FigureInput
+            text={@draft.margin.text()}
+            form-part={edit @draft.margin}
+            on.enter={editing.enter(edit @draft.margin, value.plain, shown: value.shown)}
+            required
+          />
+        </label>
+      </div>
       <p class="muted">
         "Past estimates are scored by this percentage too, but changing it doesn't give or take away a sign-off."
       </p>

@@ -3,15 +3,16 @@ import calls
 import editing { Draft }
 import router
 import widgets/dialog
+import ../../share/figures
 import ../../share/measures { Head, Unit }
 import ../../src/board { Sheet }
 import ../../src/kinds
 import ../../src/lots { Details }
 import ../../src/scale
 import ../../src/state { Reading }
+import ./figure_input { FigureInput }
 import ./layout { Field }
 import ./lot_parts { AverageSoFar }
-import ./wording
 
 type Mending = details | reading
 
@@ -102,9 +103,7 @@ view LotEditor(id: Str, details: Details, on.close) {
 
 view ReadingEditor(id: Str, reading: Reading, head: Head, unit: Unit, on.close) {
   live decision = calls.deciding_on(head)
-  var draft = Draft.of(reading.weight).preset((edit it) => {
-    if wording.whole(reading.weight.units) is some(text) { editing.enter(edit it, text) }
-  })
+  var draft = Draft.of(figures.of_weight(reading.weight))
 
   <dialog.Dialog aria-label="Correct the reading" on.close={on.close()}>
     <h2>"Correct the reading"</h2>
@@ -112,13 +111,24 @@ view ReadingEditor(id: Str, reading: Reading, head: Head, unit: Unit, on.close) 
       edits={edit @draft}
       key={id}
       on.submit={
+        await next_draw()  // for FigureInput
         await Server.scale.correct(id, @decision.seen, form)
         on.close()
       }
     >
       wanted = if head > 1 { "Total for all {head} head" } else { "True weight" }
-      <Field label="{wanted} ({unit.name})" inputmode="decimal" value={edit @draft} required/>
-      <AverageSoFar total={@draft.value()} head={head} unit={unit}/>
+      <div>
+        <label>
+          "{wanted} ({unit.name})"
+          <FigureInput
+            text={@draft.text()}
+            form-part={edit @draft}
+            on.enter={editing.enter(edit @draft, value.plain, shown: value.shown)}
+            required
+          />
+        </label>
+      </div>
+      <AverageSoFar total={@draft.value().map(figures.to_weight)} head={head} unit={unit}/>
       <p class="muted">
         "Its estimates will be marked again, and everyone will see that it was corrected."
       </p>

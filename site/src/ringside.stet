@@ -3,9 +3,11 @@ import calls
 import editing { Draft }
 import icons { Icon }
 import locale
+import ../../share/figures
 import ../../share/measures { Unit }
 import ../../src/board { Line }
 import ../../src/estimates
+import ./figure_input { FigureInput }
 import ./lot_list { form_id }
 import ./lot_parts { LotName, MarkBadge, PerHead, ReadingFigure, StageBadge, WeightBox }
 import ./wording
@@ -55,11 +57,9 @@ view EstimateForm(line: Line, unit: Unit) {
   live listing = line.entry.listing
   live is_pen = @listing.head > 1
   live decision = calls.deciding_on(@listing)
-  var draft = Draft.of(line.my_estimate).preset((edit it) => {
-    if wording.whole(line.my_estimate?.units) is some(text) { editing.enter(edit it, text) }
-  })
-
-  live is_saved = line.my_estimate is not none and @draft.value() == line.my_estimate
+  live saved = line.my_estimate.map(figures.of_weight)
+  var draft = Draft.of(@saved)
+  live is_saved = @saved is not none and @draft.value() == @saved
 
   <form
     id={form_id(@listing.number)}
@@ -67,17 +67,19 @@ view EstimateForm(line: Line, unit: Unit) {
     edits={edit @draft}
     key={@listing.id}
     on.submit={
+      await next_draw()  // for FigureInput
       await Server.estimates.save(@decision.seen, form)
-      form.reset()  // so that the preset applies to what was just saved
+      form.reset()  // so that "1,240" or "70.0" is then shown as it was saved
     }
   >
     <WeightBox unit={wording.per_head(unit.name, @listing.head)}>
-      <input
+      <FigureInput
+        text={@draft.text()}
+        form-part={edit @draft}
+        on.enter={editing.enter(edit @draft, value.plain, shown: value.shown)}
         aria-label="{if @is_pen { "Average per head" } else { "Estimate" }} for lot {@listing.number}"
         placeholder={if @is_pen { "Average" } else { "Estimate" }}
-        inputmode="decimal"
         autocomplete="off"
-        value={edit @draft}
       />
     </WeightBox>
     <button

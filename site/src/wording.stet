@@ -88,12 +88,6 @@ pub fn trial(shown: Trial) -> Text {
   "{lot}, {locale.date(shown.day, :month_and_day)}: {outcome}"
 }
 
-// What to put in a field for a whole number, since it would show a saved 385 as 385.0.
-pub fn whole(tenths: Int?) -> Text? {
-  given = try tenths
-  if given % 10 == 0 { "{given / 10}" } else { none }
-}
-
 fn from_tenths(tenths: Int) -> Text {
   whole = (tenths / 10).with_commas()
   if tenths % 10 == 0 { whole } else { "{whole}.{tenths % 10}" }
