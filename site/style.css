@@ -60,6 +60,7 @@ dialog.confirm, .people { overflow-wrap: anywhere }
 .roster .email { display: block; font-weight: normal; white-space: normal; overflow-wrap: anywhere }
 .standing-cell { display: inline-grid; justify-items: start; gap: 0.1rem; padding-block: 0.25rem; color: inherit; text-decoration: none }
 .standing-cell:hover { text-decoration: underline }
+.standing-cell .badge { width: max-content; max-width: 11rem; height: auto; white-space: normal }
 .standing-cell small { color: var(--side); font-weight: 600 }
 
 /* Signing in. */

@@ -265,3 +265,24 @@ test "on a phone, all of an invited person's buttons are in sight" with test_tab
     expect not tab.overflows_horizontally(css("dialog, dialog h2"))
   })
 }
+
+test "on a phone, a large sale's controls and the longest standing are all in sight"
+    with test_tabs {
+  browser_only()
+  play(() => {
+    (yard, ann) = (open_yard(), joined("ann"))
+    _ = yard.run(ann, "Lambs", List.filled(10, 104))
+    yard.set_margin("Lambs", 3)
+    yard.paste(List.filled_by(450, i => "{9_999 - i}, Ewes").join("\n"))
+    for (address, target) in [
+      ("{yard.sale_page()}?from_lot=9600", "#lot-finder :is(p, button, input), .more-lots"),
+      ("/trainees", ".standing-cell .badge"),
+    ] {
+      tab = yard.ruth.open_tab(address)
+      tab.resize(320, 800)
+      expect tab.bounding_boxes(css(target)).all(box => box.x + box.width <= 320.0)
+      expect not tab.overflows_horizontally(css("html"))
+      tab.close()
+    }
+  })
+}
