@@ -295,8 +295,7 @@ fn asked(yard: Yard) -> BrowserTab {
 
 fn says(tab: BrowserTab, counts: Str) -> Bool {
   tab.is_visible(
-    "Store sale, Sunday, February 28, 2027. "
-      + "{counts} waiting for the scale. Finishing withdraws every leftover lot. This can't be undone."
+    "{counts} waiting for the scale. Finishing withdraws every leftover lot. This can't be undone."
   )
 }
 
@@ -441,8 +440,8 @@ test "a sale's day comes to Auckland before London, and the question gives its n
     wait(26h)
     tab.click("Finish sale")
     expect tab.texts(css("dialog :is(h2, p)")) == [
-      "Finish this sale?",
-      "Spring ewes, Monday, March 8, 2027. 2 lots are open and none are waiting for the scale. "
+      "Finish this sale: Spring ewes, March 8, 2027?",
+      "2 lots are open and none are waiting for the scale. "
         + "Finishing withdraws every leftover lot. This can't be undone.",
     ]
   })

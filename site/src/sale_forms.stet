@@ -50,11 +50,10 @@ pub view FinishButton(sale: Sale, has_leftovers: Bool) {
 
     left = await Server.leftovers.list(sale.id)
     waiting = left.count(it => it.is_waiting)
-    which = "{sale.details.title}, {locale.date(sale.details.day, :full)}."
     counts = wording.leftovers(left.size - waiting, waiting)
     if await dialog.confirm(
-      "Finish this sale?",
-      detail: "{which} {counts} Finishing withdraws every leftover lot. This can't be undone.",
+      "Finish this sale: {sale.details.title}, {locale.date(sale.details.day, :long)}?",
+      detail: "{counts} Finishing withdraws every leftover lot. This can't be undone.",
       accept: "Withdraw and finish",
       is_destructive: true,
     ) {
