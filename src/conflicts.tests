@@ -139,11 +139,12 @@ fn written(tenths: Tenths) -> Text { "{tenths / 10}.{tenths % 10}".replace(".0",
 
 test "every editor asks only if both changed its figure, and never shows a .0" (
   drawn: [Halves; 3],
+  is_touched: Bool,
   keeps_mine: Bool,
   has_heard: Bool,
 ) {
   set_time_limit(5m)
-  (editor, is_touched) = (each(Editor.all), each(true, false))
+  editor = each(Editor.all)
 
   // No two are equal.
   (first, mine, theirs) = (drawn[0] * 5, 80 + drawn[1] * 5, 160 + drawn[2] * 5)
