@@ -8,8 +8,8 @@ import ./board
 import ./lots { Listing }
 import ./main { play }
 import ./people { id_of, invited }
-import ./sales { on_day }
 import ./yard { Yard, guess, open_yard }
+import ./sales
 import ./scale
 import ./reset
 import ./kinds
@@ -49,7 +49,7 @@ test "a trainee isn't told of another's sign-off at a sale, and can't revoke one
 fn set_up_signed_off_users(name: Str) -> Customer {
   customer = set_up_accounts(name)
   (yard, kind) = (open_yard(), "Ewes of {name}")
-  yard.ruth.send(Server.kinds.add(kind, 5))
+  yard.auctioneer.send(Server.kinds.add(kind, 5))
   earn_twice(yard, customer.people[0], kind)
   expect customer.people[0].send(Server.progress.earned_at(yard.sale_id)) == [kind]
   work_on_lots(customer.people[0])
@@ -69,7 +69,7 @@ test "only an auctioneer can tell what a trainee's email address is" with scenar
   set_time_limit(5m)
   two_worlds.run(play, worlds => {
     (yard, (bo, _)) = (open_yard(), invited("bo"))
-    admin = copy yard.ruth
+    admin = copy yard.auctioneer
     _ = worlds.secretly_either(
       owner: admin,
       outsiders: [bo, anonymous()],
@@ -80,8 +80,8 @@ test "only an auctioneer can tell what a trainee's email address is" with scenar
     // This is kept small, so that two_worlds tries every combination by itself.
     yard.correct(yard.run(bo, "Ewes", [100])[0], 100, 101)
     _ = yard.queue(bo, "Ewes", [100, 100])
-    yard.ruth.send(Server.lots.remove(yard.seen(yard.list("Cows", 2)[0])))
-    finish_a_spare_sale(yard)
+    yard.auctioneer.send(Server.lots.remove(yard.seen(yard.list("Cows", 2)[0])))
+    finish_an_empty_sale(yard)
   })
 }
 
@@ -121,7 +121,7 @@ test "an auctioneer can't tell what an estimate is unless the lot is weighed" wi
       lot = copy yard.list("Ewes")[0]
       _ = worlds.secretly_either(
         owner: ann,
-        outsiders: [yard.ruth],
+        outsiders: [yard.auctioneer],
         () => ann.post_call(guess(lot, 71)),
         () => ann.post_call(guess(lot, 95)),
       )
@@ -131,7 +131,7 @@ test "an auctioneer can't tell what an estimate is unless the lot is weighed" wi
       if fate is :left_over { yard.finish() }
       if fate is not :open | :closed | :left_over { yard.withdraw(lot) }
       pry(yard, lot)
-      (yard, [yard.ruth])
+      (yard, [yard.auctioneer])
     },
     // Weighing a closed lot is meant to show its estimates. Weighing any other mustn't.
     except: if fate is :closed { ["POST /_calls/scale/weigh"] } else { [] },
@@ -147,14 +147,14 @@ test "a recount doesn't tell an auctioneer what an estimate is" with scenarios {
       pen = copy yard.list("Ewes", head: 12)[0]
       _ = worlds.secretly_either(
         owner: ann,
-        outsiders: [yard.ruth],
+        outsiders: [yard.auctioneer],
         () => ann.post_call(guess(pen, 71)),
         () => ann.post_call(guess(pen, 95)),
       )
 
       if is_closed { yard.close(pen) }
       pry(yard, yard.recount(pen, 80))
-      (yard, [yard.ruth])
+      (yard, [yard.auctioneer])
     },
     // Weighing is meant to show it, and two_worlds closes this pen itself to have one to weigh.
     except: ["POST /_calls/scale/weigh"],
@@ -173,7 +173,7 @@ test "a sign-off doesn't tell an auctioneer whether a sealed estimate would be c
       lot = copy yard.list("Ewes")[0]
       _ = worlds.secretly_either(
         owner: ann,
-        outsiders: [yard.ruth],
+        outsiders: [yard.auctioneer],
         () => ann.post_call(guess(lot, 100)),
         () => ann.post_call(guess(lot, 130)),
       )
@@ -181,7 +181,7 @@ test "a sign-off doesn't tell an auctioneer whether a sealed estimate would be c
       yard.close(lot)
       _ = yard.run(ann, "Ewes", [100])
       if is_withdrawn { yard.withdraw(lot) }
-      (yard, [yard.ruth])
+      (yard, [yard.auctioneer])
     },
     except: if is_withdrawn { [] } else { ["POST /_calls/scale/weigh"] },
   )
@@ -234,7 +234,7 @@ fn check_secret(scene: concurrent fn(edit Worlds) -> (Yard, List<TestClient>), e
         words = ids_and_words(yard, outsiders[0]) + deleted
         (words, words)
       } else {
-        (yard.ruth.send(Server.people.list()).map(it => it.id), [yard.kind("Ewes").id])
+        (yard.auctioneer.send(Server.people.list()).map(it => it.id), [yard.kind("Ewes").id])
       }
 
       for outsider in outsiders {
@@ -252,8 +252,8 @@ fn check_secret(scene: concurrent fn(edit Worlds) -> (Yard, List<TestClient>), e
 // The secret weights, and every value in the yard's people, kinds, sales and lots.
 fn ids_and_words(yard: Yard, outsider: TestClient) -> List<Text> {
   replies = [
-    yard.ruth.post_call(Server.people.list()),
-    yard.ruth.post_call(Server.kinds.list()),
+    yard.auctioneer.post_call(Server.people.list()),
+    yard.auctioneer.post_call(Server.kinds.list()),
     outsider.post_call(Server.sales.list()),
     outsider.post_call(Server.board.lines(yard.sale_id)),
   ]
@@ -268,7 +268,7 @@ fn ids_and_words(yard: Yard, outsider: TestClient) -> List<Text> {
 
   expect words.has(yard.sale_id)
     and words.has(yard.kind("Ewes").id)
-    and words.has(id_of(yard.ruth, "ann"))
+    and words.has(id_of(yard.auctioneer, "ann"))
   words.keys()
 }
 
@@ -281,17 +281,17 @@ fn show_how_to_write(yard: Yard, visitor: TestClient) -> List<Text> {
   yard.weigh(spare[3], 600)
   yard.correct(spare[3], 600, 610)
   paste_twice(yard)
-  finish_a_spare_sale(yard)
-  yard.ruth.send(Server.lots.remove(yard.seen(spare[0])))
+  finish_an_empty_sale(yard)
+  yard.auctioneer.send(Server.lots.remove(yard.seen(spare[0])))
 
   since = checkpoint()
   for guest in ["cy", "di"] {
-    yard.ruth.send(Server.people.invite(guest, "{guest}@example.com", :trainee))
+    yard.auctioneer.send(Server.people.invite(guest, "{guest}@example.com", :trainee))
   }
 
   visitor.send(Server.reset.set_password(mailed_code("cy", since), "a-password"))
-  di_id = id_of(yard.ruth, "di")
-  yard.ruth.send(Server.people.withdraw(di_id))
+  di_id = id_of(yard.auctioneer, "di")
+  yard.auctioneer.send(Server.people.withdraw(di_id))
   [spare[0].id, di_id, "di", "di@example.com"]
 }
 
@@ -300,17 +300,19 @@ fn paste_twice(yard: Yard) {
   for _ in 0..2 { yard.paste("100, Lambs, 12") }
 }
 
-// It has no lots, so this too still works when it's sent again.
-fn finish_a_spare_sale(yard: Yard) {
-  spare = Yard { ..yard, sale_id: yard.ruth.send(Server.sales.add(on_day("Store sale"), :kg)) }
-  yard.ruth.send(spare.finishing([]))
+// It has no lots, so this too still works when it's sent again. It has the first sale's name, so
+// that two_worlds has no new words to try.
+fn finish_an_empty_sale(yard: Yard) {
+  yard.auctioneer.send(yard.another_sale("Store sale").finishing([]))
 }
 
 // Aims an auctioneer's other writes at the lot that has the secret. They're refused, and the
 // refusals are compared.
 fn pry(yard: Yard, lot: Listing) {
-  expect yard.ruth.send(Server.scale.correct(lot.id, Seen.of(lot.head), Edit.of(70, 71))) fails _
-  expect yard.ruth.send(Server.lots.remove(yard.seen(lot))) fails _
+  expect yard.auctioneer.send(
+    Server.scale.correct(lot.id, Seen.of(lot.head), Edit.of(70, 71))
+  ) fails _
+  expect yard.auctioneer.send(Server.lots.remove(yard.seen(lot))) fails _
 }
 
 // This sends generated requests as everyone, and fails if one panics or gets as far as a rule.
@@ -326,14 +328,14 @@ test "no request gets past a mutation's own checks" (seed: request_search.Seed) 
 // to bring back.
 fn set_up_for_search(name: Str) -> Customer {
   (customer, yard) = (set_up_users(name), open_yard())
-  ruth = copy yard.ruth
+  ruth = copy yard.auctioneer
   for guest in ["gone-{name}", "slow-{name}"] {
     ruth.send(Server.people.invite(guest, "{guest}@example.com", :trainee))
   }
 
   ruth.send(Server.people.withdraw(id_of(ruth, "gone-{name}")))
   ruth.send(Server.people.set_role(id_of(ruth, "slow-{name}"), :auctioneer))
-  sale_ids = ["Called off", "Empty"].map(title => ruth.send(Server.sales.add(on_day(title), :kg)))
+  sale_ids = ["Called off", "Empty"].map(title => yard.another_sale(title).sale_id)
   ruth.send(Server.sales.remove(Seen.of(ruth.send(Server.sales.one(sale_ids[0])))))
   spare = yard.list("Cows", 3)
   ruth.send(Server.lots.remove(yard.seen(spare[0])))
@@ -364,9 +366,9 @@ fn work_on_lots(user: TestClient) {
   for lot in listed[..2] { yard.close(lot) }
   yard.weigh(listed[0], 72)
   yard.correct(listed[0], 72, 71)
-  details = yard.ruth.send(Server.board.sheet(listed[3].id)).details
+  details = yard.auctioneer.send(Server.board.sheet(listed[3].id)).details
   noted = lots.Details { ..details, note: "Suffolk" }
-  _ = yard.ruth.send(Server.lots.update(listed[3].id, Edit.of(details, noted)))
+  _ = yard.auctioneer.send(Server.lots.update(listed[3].id, Edit.of(details, noted)))
   paste_twice(yard)
 }
 

@@ -2,7 +2,6 @@ import test_tabs { css }
 import server/scenarios { becomes_true }
 import ./account { joined }
 import ./main { play }
-import ./sales { on_day }
 import ./yard { Yard, guess, open_yard }
 
 with scenarios
@@ -43,7 +42,7 @@ test "an auctioneer sees who has estimated, and what they said only after the we
     )
     _ = ann.send(guess(listed[1], 50))
     yard.close(listed[0])
-    tab = yard.ruth.open_tab(yard.sale_page())
+    tab = yard.auctioneer.open_tab(yard.sale_page())
     tab.click("Lot 1, 3 estimates")
     expect tab.texts(css("td")).filter(it => it != "")
       == ["ann", "Sealed", "bo", "Sealed", "cy", "Sealed"]
@@ -76,8 +75,7 @@ test "a sign-off is announced at the sale where it's earned, and dated by that" 
   play(() => {
     (first, ann) = (open_yard(), joined("ann"))
     _ = first.run(ann, "Ewes", List.filled(9, 100))
-    sale_id = first.ruth.send(Server.sales.add(on_day("Next week", "2027-03-08"), :kg))
-    second = Yard { ..first, sale_id }
+    second = first.another_sale(day: "2027-03-08")
     tab = ann.open_tab(second.sale_page())
     _ = second.run(ann, "Ewes", [100])
     expect becomes_true(5s, () => tab.is_visible("Well judged! This sale signed you off on Ewes."))
@@ -97,6 +95,7 @@ test "the nearest estimate is first, even if another's error rounds to the same 
     _ = (ann.send(guess(lot, 1_243)), bo.send(guess(lot, 1_238)))
     yard.close(lot)
     yard.weigh(lot, 1_240)
-    expect yard.ruth.send(Server.board.sheet(lot.id)).attempts.map(it => it.name) == ["bo", "ann"]
+    expect yard.auctioneer.send(Server.board.sheet(lot.id)).attempts.map(it => it.name)
+      == ["bo", "ann"]
   })
 }

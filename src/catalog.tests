@@ -28,7 +28,7 @@ fn listed(yard: Yard) -> List<Text> {
 }
 
 fn mistakes(yard: Yard, text: Str) -> List<Text> {
-  :mistaken(all) = yard.ruth.send(Server.catalog.preview(yard.sale_id, text)) else return []
+  :mistaken(all) = yard.auctioneer.send(Server.catalog.preview(yard.sale_id, text)) else return []
   all.map(it => "{it.line_number}: {it.reason}")
 }
 
@@ -89,7 +89,7 @@ test "a lot is skipped only if this sale has the same one, even if it was withdr
     yard = open_yard()
     yard.withdraw(yard.list("Lambs", 3, note: "Texel ", head: 12)[0])
     expect yard.preview("1, Lambs, 12, Texel ") == Plan { skipped: 1 }
-    expect open_yard().preview("1, Lambs, 12, Texel").skipped == 0
+    expect yard.another_sale().preview("1, Lambs, 12, Texel").skipped == 0
     expect mistakes(yard, "1, Ewes, 12, Texel\n2, Lambs, , Texel\n3, Lambs, 12, texel") == [
       "1: This sale already has a lot 1, with a different kind.",
       "2: This sale already has a lot 2, with a different head count.",
@@ -118,10 +118,12 @@ const three_lambs = "1, Lambs\n2, Lambs\n3, Lambs"
 
 test "a trainee can neither preview nor confirm" {
   play(() => {
-    yard = open_yard()
-    as_ann = Yard { ..yard, ruth: joined("ann") }
-    expect as_ann.preview(three_lambs) fails e and e.kind is :forbidden
-    expect as_ann.confirm(three_lambs, yard.preview(three_lambs)) fails e and e.kind is :forbidden
+    (yard, ann) = (open_yard(), joined("ann"))
+    plan = Seen.of(yard.preview(three_lambs))
+    expect ann.send(Server.catalog.preview(yard.sale_id, three_lambs)) fails e
+      and e.kind is :forbidden
+    expect ann.send(Server.catalog.confirm(yard.sale_id, three_lambs, plan)) fails e
+      and e.kind is :forbidden
   })
 }
 
@@ -141,11 +143,11 @@ test "a preview that has become untrue is refused whole" {
       :other_lot_listed => _ = yard.list("Cows")
       :same_lot_listed => _ = yard.list("Lambs")
       :skipped_lot_recounted => _ = yard.recount(first, 2)
-      :skipped_lot_removed => yard.ruth.send(Server.lots.remove(yard.seen(first)))
+      :skipped_lot_removed => yard.auctioneer.send(Server.lots.remove(yard.seen(first)))
       :kind_renamed => {
         kinds.Kind { id, details } = yard.kind("Lambs")
         change = Edit.of(details, kinds.Details { ..details, name: "Hoggs" })
-        _ = yard.ruth.send(Server.kinds.update(id, change))
+        _ = yard.auctioneer.send(Server.kinds.update(id, change))
       }
     }
 
@@ -175,7 +177,7 @@ test "when two pastes that share a number race, one is added whole and the other
     sent = texts.map(it => Server.catalog.confirm(yard.sale_id, it, Seen.of(yard.preview(it))))
     simulate(only: [], () => {
       replies = tasks.map_index(2, i => {
-        if i == 0 { yard.ruth.post_call(sent[0]) } else { sam.post_call(sent[1]) }
+        if i == 0 { yard.auctioneer.post_call(sent[0]) } else { sam.post_call(sent[1]) }
       })
 
       expect replies.count(reply => reply.status() == 200) == 1
@@ -189,7 +191,7 @@ test "when two pastes that share a number race, one is added whole and the other
 }
 
 fn previewing(yard: Yard, text: Str) -> BrowserTab {
-  tab = yard.ruth.open_tab(yard.sale_page())
+  tab = yard.auctioneer.open_tab(yard.sale_page())
   tab.click("Paste catalog")
   tab.type("Lots to add", text)
   tab.click("Preview")
@@ -254,7 +256,7 @@ test "a confirmation that comes too late says so, and the text is kept" with tes
   play(() => {
     (yard, (sam, _)) = (open_yard(), invited("sam", :auctioneer))
     tab = previewing(yard, three_lambs)
-    Yard { ..yard, ruth: sam }.paste("2, Cows")
+    yard.worked_by(sam).paste("2, Cows")
     wait(5s)
     tab.click("Add 3 lots")
     expect tab.has_text(css("body"), out_of_date) and listed(yard) == ["2|Cows|1|"]
@@ -266,7 +268,7 @@ test "on a phone, a long preview's totals aren't scrolled under the top bar" wit
   browser_only()
   play(() => {
     yard = open_yard()
-    tab = yard.ruth.open_tab("{yard.sale_page()}/paste")
+    tab = yard.auctioneer.open_tab("{yard.sale_page()}/paste")
     tab.resize(360, 800)
     tab.paste("Lots to add", long_catalog(30))
     tab.click("Preview")

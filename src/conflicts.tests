@@ -20,7 +20,7 @@ fn must_choose(tab: BrowserTab, quoted: Str) -> Bool {
 test "renaming a kind while another auctioneer sets it to 3% needs no choice" {
   play(() => {
     yard = open_yard()
-    tab = yard.ruth.open_tab("/kinds")
+    tab = yard.auctioneer.open_tab("/kinds")
     tab.click("Edit Ewes")
     tab.type("Name", "Old ewes")
     yard.set_margin("Ewes", 3)
@@ -38,7 +38,7 @@ test "renaming a kind while another auctioneer sets it to 3% needs no choice" {
 test "if both change a percentage, the other's is quoted and put in the field as 3" {
   play(() => {
     yard = open_yard()
-    tab = yard.ruth.open_tab("/kinds")
+    tab = yard.auctioneer.open_tab("/kinds")
     tab.click("Edit Ewes")
     tab.type("Name", "Old ewes")
     tab.type(margin_field, "4")
@@ -60,7 +60,7 @@ test "if both correct a reading, the other's is quoted and put in the field as 6
     lot = copy yard.list("Cows")[0]
     yard.close(lot)
     yard.weigh(lot, 100)
-    tab = yard.ruth.open_tab("/lots/{lot.id}")
+    tab = yard.auctioneer.open_tab("/lots/{lot.id}")
     tab.click("Correct the reading")
     tab.type(reading_field, "620")
     yard.correct(lot, 100, 621)
@@ -87,12 +87,12 @@ fn Scene.new(editor: Editor, first: Tenths) -> Scene {
   tab = match editor {
     :percentage => {
       yard.set_margin("Ewes", Margin.units(first))
-      yard.ruth.open_tab("/kinds")
+      yard.auctioneer.open_tab("/kinds")
     }
     :reading => {
       yard.close(lot)
       yard.weigh(lot, Weight.units(first))
-      yard.ruth.open_tab("/lots/{lot.id}")
+      yard.auctioneer.open_tab("/lots/{lot.id}")
     }
     :estimate => {
       _ = ann.send(guess(lot, Weight.units(first)))
@@ -126,7 +126,7 @@ fn Scene.save(self) {
 
 fn Scene.saved(self) -> Int? {
   match @editor {
-    :percentage => @yard.ruth.send(Server.kinds.list()).last()?.details.margin.units
+    :percentage => @yard.auctioneer.send(Server.kinds.list()).last()?.details.margin.units
     :reading => if @yard.lines()[0].entry.stage is :weighed(it) { it.weight.units } else { none }
     :estimate => @yard.estimates_of(@ann)[0]?.units
   }

@@ -6,7 +6,6 @@ import server/scenarios { TestClient, kill, start, wait }
 import ./main { play }
 import ./people { invited }
 import ./progress { Standing, standing_of }
-import ./sales { on_day }
 import ./scale
 import ./sign_off
 import ./yard { Yard, guess, open_yard }
@@ -126,15 +125,11 @@ test "a sign-off keeps its percentage through a tighter one, later misses and a 
   })
 }
 
-fn next_week(yard: Yard) -> Yard {
-  Yard { ..yard, sale_id: yard.ruth.send(Server.sales.add(on_day("Next week", "2027-03-08"), :kg)) }
-}
-
 test "a sign-off counts only while eight of its own ten stand" with test_tabs {
   play(() => {
     (yard, (ann, _)) = (open_yard(), invited("ann"))
     listed = yard.run(ann, "Calves", times(8, 100) + times(2, 130))
-    _ = next_week(yard).run(ann, "Calves", times(10, 130))
+    _ = yard.another_sale(day: "2027-03-08").run(ann, "Calves", times(10, 130))
     signed_off: List<Text> = [
       "Signed off Mar 1, 2027 at 5%",
       "0 of 10 close. Form has slipped since the sign-off.",
@@ -157,7 +152,7 @@ test "a new sign-off replaces one that has stopped standing, which then doesn't 
   play(() => {
     (yard, (ann, _)) = (open_yard(), invited("ann"))
     listed = yard.run(ann, "Calves", times(8, 100) + times(2, 130))
-    later = next_week(yard)
+    later = yard.another_sale(day: "2027-03-08")
     _ = later.run(ann, "Calves", times(10, 100))
     expect calves(ann).sign_off?.sale_id == yard.sale_id
 
@@ -210,7 +205,7 @@ test "an auctioneer revokes a sign-off from a mistyped percentage, and another c
     expect not ann.open_tab(record).is_visible("Revoke sign-off")
     expect ann.send(Server.sign_off.revoke(Seen.of(mistaken.id))) fails e and e.kind is :forbidden
 
-    tab = yard.ruth.open_tab(record)
+    tab = yard.auctioneer.open_tab(record)
     tab.click("Revoke sign-off")
     expect tab.is_visible("Revoke ann's sign-off on Calves?")
     tab.click("Cancel")
@@ -234,7 +229,7 @@ test "an old screen can't revoke a newer sign-off, even one with the same lots a
     (yard, (ann, ann_id)) = (open_yard(), invited("ann"))
     listed = yard.run(ann, "Calves", times(10, 100))
     first = calves(ann).sign_off
-    tab = yard.ruth.open_tab("/trainees/{ann_id}/{yard.kind("Calves").id}")
+    tab = yard.auctioneer.open_tab("/trainees/{ann_id}/{yard.kind("Calves").id}")
     tab.click("Revoke sign-off")
 
     // The screen may hear of both changes, of just their outcome, or of neither.
@@ -275,7 +270,7 @@ test "when two revokes race a reading, just one works, and never on a newer sign
     calls = [Server.sign_off.revoke(Seen.of(first.id)), Server.scale.weigh(yard.seen(lot), 100)]
     simulate(only: [], () => {
       replies = tasks.map_index(3, i => {
-        if i == 2 { sam.post_call(calls[0]) } else { yard.ruth.post_call(calls[i]) }
+        if i == 2 { sam.post_call(calls[0]) } else { yard.auctioneer.post_call(calls[i]) }
       })
 
       expect replies[1].status() == 200 and replies.count(reply => reply.status() == 200) == 2

@@ -57,7 +57,7 @@ test "a saved 385 comes back as 385" with test_tabs {
 
     yard.close(lot)
     yard.weigh(lot, 385)
-    ruths = yard.ruth.open_tab("/lots/{lot.id}")
+    ruths = yard.auctioneer.open_tab("/lots/{lot.id}")
     ruths.click("Correct the reading")
     expect ruths.value("True weight (kg)") == "385"
     ruths.visit("/kinds")
@@ -77,7 +77,7 @@ test "an auctioneer sees how many estimates are in, and nobody sees another's" w
     yard.close(listed[0])
     yard.close(listed[1])
 
-    (ruths, anns) = (yard.ruth.open_tab(yard.sale_page()), ann.open_tab(yard.sale_page()))
+    (ruths, anns) = (yard.auctioneer.open_tab(yard.sale_page()), ann.open_tab(yard.sale_page()))
     expect ruths.texts(css(".estimate-count")) == ["2 estimates", "1 estimate", "0 estimates"]
     expect anns.texts(css(".estimate")) == ["You said 611 kg", "You said nothing"]
   })
@@ -140,10 +140,11 @@ test "an auctioneer can't estimate, or weigh a lot that they estimated as a trai
   play(() => {
     (yard, (ann, ann_id)) = (open_yard(), invited("ann"))
     lot = copy yard.list("Ewes")[0]
-    expect yard.ruth.send(guess(lot, 70)) fails e and e.message == "Only trainees enter estimates."
+    expect yard.auctioneer.send(guess(lot, 70)) fails e
+      and e.message == "Only trainees enter estimates."
 
     _ = ann.send(guess(lot, 70))
-    yard.ruth.send(Server.people.set_role(ann_id, :auctioneer))
+    yard.auctioneer.send(Server.people.set_role(ann_id, :auctioneer))
     yard.close(lot)
     expect ann.send(Server.scale.weigh(yard.seen(lot), 70)) fails e
       and e.message == "You estimated this lot, so another auctioneer has to weigh it."
@@ -154,8 +155,8 @@ test "a trainee who is promoted can't sign themselves off by getting rid of a mi
   play(() => {
     (yard, (ann, ann_id)) = (open_yard(), invited("ann"))
     miss = copy yard.run(ann, "Ewes", [100, 100, 100, 120, 120, 120] + List.filled(5, 100))[3]
-    yard.ruth.send(Server.people.set_role(ann_id, :auctioneer))
-    as_ewes = yard.ruth.send(Server.board.sheet(miss.id)).details
+    yard.auctioneer.send(Server.people.set_role(ann_id, :auctioneer))
+    as_ewes = yard.auctioneer.send(Server.board.sheet(miss.id)).details
     as_lambs = lots.Details { ..as_ewes, kind_id: yard.kind("Lambs").id }
 
     if each(false, true) {

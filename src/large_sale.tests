@@ -56,7 +56,7 @@ test "however a sale is numbered, its screen stays small, and any lot can be est
     expect estimated(yard, ann) == [(wanted.number, 72)]
     expect anns.texts(css(".tally dd")) == ["{listed.size - 1}", "0 of 0"]
 
-    ruths = yard.ruth.open_tab(yard.sale_page())
+    ruths = yard.auctioneer.open_tab(yard.sale_page())
     reach(ruths, wanted.number)
     ruths.click("Close lot {wanted.number}")
     ruths.click("Close the lot")
@@ -146,7 +146,7 @@ test "the lot that's being typed for stays, even if others crowd it off the scre
     listed = list_numbers(yard, one_to(303)[1..])
     yard.withdraw(listed[0])
     if not is_trainee { yard.close(listed[300]) }
-    person = if is_trainee { ann } else { yard.ruth }
+    person = if is_trainee { ann } else { yard.auctioneer }
     tab = person.open_tab("{yard.sale_page()}?kind=Ewes&hide_finished=true")
     field = "{if is_trainee { "Estimate" } else { "Reading" }} for lot 302"
     expect tab.texts(css(".ear-tag")).find("Lot 302") == 199
@@ -157,7 +157,7 @@ test "the lot that's being typed for stays, even if others crowd it off the scre
       :kind_renamed => {
         ewes = yard.kind("Ewes")
         renamed = kinds.Details { ..ewes.details, name: "Gimmers" }
-        _ = yard.ruth.send(Server.kinds.update(ewes.id, Edit.of(ewes.details, renamed)))
+        _ = yard.auctioneer.send(Server.kinds.update(ewes.id, Edit.of(ewes.details, renamed)))
       }
       :finished_shown => tab.click("Hide finished lots")
     }

@@ -10,7 +10,6 @@ import ./lots { Listing }
 import ./main { play }
 import ./people { invited }
 import ./progress { standing_of }
-import ./sales { on_day }
 import ./state { Reading, Stage }
 import ./yard { Yard, guess, open_yard }
 import ./scale
@@ -19,8 +18,7 @@ with scenarios
 
 fn yesterdays_sale() -> Yard {
   yard = open_yard()
-  yesterday = Edit.of(on_day("Store sale"), on_day("Store sale", "2027-02-28"))
-  _ = yard.ruth.send(Server.sales.update(yard.sale_id, yesterday))
+  yard.set_day("2027-02-28")
   yard
 }
 
@@ -41,12 +39,7 @@ fn all_gone_but_lot_one(count: Int = 5) -> List<Stage> {
   [Stage.weighed(Reading { weight: 100 })] + List.filled(count - 1, Stage.withdrawn)
 }
 
-// The same sale, as a second auctioneer works it.
-fn as_sam(yard: Yard) -> Yard { Yard { ..yard, ruth: invited("sam", :auctioneer).0 } }
-
-fn other_sale(yard: Yard) -> Yard {
-  Yard { ..yard, sale_id: yard.ruth.send(Server.sales.add(on_day("Other sale"), :kg)) }
-}
+fn sam() -> TestClient { invited("sam", :auctioneer).0 }
 
 test "the leftovers are withdrawn, and are then like any other withdrawn lots" {
   play(() => {
@@ -61,11 +54,12 @@ test "the leftovers are withdrawn, and are then like any other withdrawn lots" {
     ewes = standing_of(ann, "Ewes")
     expect ewes.close_count == 1 and ewes.latest.map(it => it.number) == [1]
     for lot in listed[1..3] {
-      expect yard.ruth.send(Server.board.sheet(lot.id)).attempts.map(it => it.estimate) == [none]
+      expect yard.auctioneer.send(Server.board.sheet(lot.id)).attempts.map(it => it.estimate)
+        == [none]
     }
 
     expect ann.send(guess(listed[3], 104)) fails e and e.message == "Lot 4 has been withdrawn."
-    expect yard.ruth.send(Server.scale.weigh(while_waiting, 100)) fails e
+    expect yard.auctioneer.send(Server.scale.weigh(while_waiting, 100)) fails e
       and e.message == "Lot 2 has been withdrawn."
     expect yard.leftovers() fails e and e.message == "This sale has no lots left to withdraw."
 
@@ -88,7 +82,10 @@ table Meddling | reason: Str {
 }
 
 fn meddle(yard: Yard, listed: [Listing], how: Meddling) {
-  if how is :remove | :swap | :relist { yard.ruth.send(Server.lots.remove(yard.seen(listed[3]))) }
+  if how is :remove | :swap | :relist {
+    yard.auctioneer.send(Server.lots.remove(yard.seen(listed[3])))
+  }
+
   match how {
     :weigh => yard.weigh(listed[1], 100)
     :list | :swap => _ = yard.list("Ewes")
@@ -103,8 +100,8 @@ fn meddle(yard: Yard, listed: [Listing], how: Meddling) {
 }
 
 fn describe(yard: Yard, lot: Listing, note: Str) {
-  was = yard.ruth.send(Server.board.sheet(lot.id)).details
-  _ = yard.ruth.send(Server.lots.update(lot.id, Edit.of(was, lots.Details { ..was, note })))
+  was = yard.auctioneer.send(Server.board.sheet(lot.id)).details
+  _ = yard.auctioneer.send(Server.lots.update(lot.id, Edit.of(was, lots.Details { ..was, note })))
 }
 
 test "a confirmation is refused, with the reason, once a leftover has changed" {
@@ -113,9 +110,9 @@ test "a confirmation is refused, with the reason, once a leftover has changed" {
     yard = yesterdays_sale()
     listed = day_ends(yard, joined("ann"))
     shown = yard.leftovers()
-    meddle(as_sam(yard), listed, how)
+    meddle(yard.worked_by(sam()), listed, how)
     before = yard.lines()
-    expect yard.ruth.send(yard.finishing(shown)) fails e
+    expect yard.auctioneer.send(yard.finishing(shown)) fails e
       and e.message == "{how.reason} since you were asked, so nothing was changed."
     expect yard.lines() == before
   })
@@ -130,12 +127,12 @@ test "estimates, kinds and other lots may change without stopping a confirmation
     _ = ann.send(guess(listed[3], 104))
     _ = ann.send(guess(listed[2], none, was: 104))
     for lot in [listed[0], listed[4]] { describe(yard, lot, "Suffolk") }
-    _ = other_sale(yard).list("Ewes")
+    _ = yard.another_sale().list("Ewes")
     ewes = yard.kind("Ewes")
     renamed = kinds.Details { name: "Gimmers", margin: 7 }
-    _ = yard.ruth.send(Server.kinds.update(ewes.id, Edit.of(ewes.details, renamed)))
+    _ = yard.auctioneer.send(Server.kinds.update(ewes.id, Edit.of(ewes.details, renamed)))
 
-    yard.ruth.send(yard.finishing(shown))
+    yard.auctioneer.send(yard.finishing(shown))
     expect stages(yard) == all_gone_but_lot_one()
   })
 }
@@ -143,7 +140,7 @@ test "estimates, kinds and other lots may change without stopping a confirmation
 test "a confirmation can't be bent to reach another sale, a weighed lot or just some leftovers" {
   play(() => {
     yard = yesterdays_sale()
-    (listed, other) = (day_ends(yard, joined("ann")), other_sale(yard))
+    (listed, other) = (day_ends(yard, joined("ann")), yard.another_sale())
     _ = other.list("Ewes")
     (ours, theirs, before) = (yard.leftovers(), other.leftovers(), yard.lines())
     weighed = Leftover { ..ours[0], id: listed[0].id, number: 1 }
@@ -156,7 +153,7 @@ test "a confirmation can't be bent to reach another sale, a weighed lot or just 
       [],
     ]
     for shown in bent {
-      expect yard.ruth.send(yard.finishing(shown)) fails e and e.code == "changed_elsewhere"
+      expect yard.auctioneer.send(yard.finishing(shown)) fails e and e.code == "changed_elsewhere"
     }
 
     expect yard.lines() == before and stages(other) == [:open]
@@ -167,8 +164,8 @@ test "someone who estimated a leftover can't finish the sale after a promotion" 
   play(() => {
     (yard, (ann, ann_id)) = (yesterdays_sale(), invited("ann"))
     listed = day_ends(yard, ann)
-    yard.ruth.send(Server.people.set_role(ann_id, :auctioneer))
-    as_ann = Yard { ..yard, ruth: account.signed_in("ann") }
+    yard.auctioneer.send(Server.people.set_role(ann_id, :auctioneer))
+    as_ann = yard.worked_by(account.signed_in("ann"))
     for lot in listed[1..3] {
       before = yard.lines()
       expect as_ann.finish() fails e
@@ -186,12 +183,12 @@ test "someone who estimated a leftover can't finish the sale after a promotion" 
 test "when a reading races a confirmation, just one of them is saved" {
   play(() => {
     yard = yesterdays_sale()
-    (listed, sam) = (day_ends(yard, joined("ann")), as_sam(yard).ruth)
+    (listed, weigher) = (day_ends(yard, joined("ann")), sam())
     (finishing, weighing) =
       (yard.finishing(yard.leftovers()), Server.scale.weigh(yard.seen(listed[1]), 90))
     simulate(only: [], () => {
       replies = tasks.map_index(2, i => {
-        if i == 0 { yard.ruth.post_call(finishing) } else { sam.post_call(weighing) }
+        if i == 0 { yard.auctioneer.post_call(finishing) } else { weigher.post_call(weighing) }
       })
 
       expect replies.count(reply => reply.status() == 200) == 1
@@ -209,7 +206,7 @@ test "a crash or a failing disk leaves a sale finished or untouched" {
     yard = yesterdays_sale()
     _ = day_ends(yard, joined("ann"))
     (before, finishing) = (stages(yard), yard.finishing(yard.leftovers()))
-    reply = simulate(() => yard.ruth.post_call(finishing))
+    reply = simulate(() => yard.auctioneer.post_call(finishing))
     expect stages(yard) == all_gone_but_lot_one()
       or (reply.end != :status(200) and stages(yard) == before)
   })
@@ -288,7 +285,7 @@ test "an open leftover gives no sign-off, and nor does a waiting one that she sk
 }
 
 fn asked(yard: Yard) -> BrowserTab {
-  tab = yard.ruth.open_tab(yard.sale_page())
+  tab = yard.auctioneer.open_tab(yard.sale_page())
   tab.click("Finish sale")
   tab
 }
@@ -331,7 +328,7 @@ test "a question that's out of date is refused with the reason, and can be asked
     yard = yesterdays_sale()
     listed = day_ends(yard, joined("ann"))
     tab = asked(yard)
-    as_sam(yard).weigh(listed[1], 100)
+    yard.worked_by(sam()).weigh(listed[1], 100)
     wait(each(0s, 5s))  // Her screen may or may not have heard of it.
     expect says(tab, "2 lots are open and 1 is")
     tab.click("Withdraw and finish")
@@ -350,7 +347,7 @@ test "she's told why even if another auctioneer has finished the sale meanwhile"
     yard = yesterdays_sale()
     _ = day_ends(yard, joined("ann"))
     tab = asked(yard)
-    as_sam(yard).finish()
+    yard.worked_by(sam()).finish()
     wait(5s)
     tab.click("Withdraw and finish")
     expect tab.is_visible("Lot 2 has been withdrawn since you were asked, so nothing was changed.")
@@ -364,7 +361,7 @@ test "a new estimate and a corrected reading don't stop the question that's show
     listed = day_ends(yard, ann)
     tab = asked(yard)
     _ = ann.send(guess(listed[3], 104))
-    as_sam(yard).correct(listed[0], 100, 104)
+    yard.worked_by(sam()).correct(listed[0], 100, 104)
     wait(5s)
     tab.click("Withdraw and finish")
     expect stages(yard)[1..] == List.filled(4, Stage.withdrawn)
@@ -376,13 +373,13 @@ test "finishing is for auctioneers, takes no notice of the filter, and doesn't l
     with test_tabs {
   play(() => {
     (yard, ann) = (yesterdays_sale(), joined("ann"))
-    (_, other) = (day_ends(yard, ann), other_sale(yard))
+    (_, other) = (day_ends(yard, ann), yard.another_sale())
     _ = (yard.list("Cows"), other.list("Ewes"))
     expect not ann.open_tab(yard.sale_page()).is_visible("Finish sale")
     expect ann.send(Server.leftovers.list(yard.sale_id)) fails e and e.kind is :forbidden
     expect ann.send(yard.finishing(yard.leftovers())) fails e and e.kind is :forbidden
 
-    tab = yard.ruth.open_tab(yard.sale_page())
+    tab = yard.auctioneer.open_tab(yard.sale_page())
     tab.click("Cows")
     expect tab.texts(css(".ear-tag")) == ["Lot 6"]
     tab.click("Finish sale")
@@ -394,14 +391,6 @@ test "finishing is for auctioneers, takes no notice of the filter, and doesn't l
     _ = yard.list("Ewes")
     expect becomes_true(5s, () => tab.is_visible("Finish sale"))
   })
-}
-
-// It has two open lots.
-fn spring_ewes(day: Str = "2027-03-08") -> Yard {
-  ruth = open_yard().ruth
-  yard = Yard { ruth, sale_id: ruth.send(Server.sales.add(on_day("Spring ewes", day), :kg)) }
-  _ = yard.list("Ewes", 2)
-  yard
 }
 
 fn opened_in(zone: Str, yard: Yard) -> BrowserTab {
@@ -416,8 +405,9 @@ fn opened_in(zone: Str, yard: Yard) -> BrowserTab {
 test "a sale that's still to come can't be finished, but one of its lots can be withdrawn"
     with test_tabs {
   play(() => {
-    yard = spring_ewes()
-    tab = yard.ruth.open_tab(yard.sale_page())
+    yard = open_yard().another_sale("Spring ewes", "2027-03-08")
+    _ = yard.list("Ewes", 2)
+    tab = yard.auctioneer.open_tab(yard.sale_page())
     expect tab.is_visible("Add lots") and not tab.is_visible("Finish sale")
 
     _ = joined("ann").send(guess(yard.lines()[0].entry.listing, 70))
@@ -432,7 +422,8 @@ test "a sale's day comes to Auckland before London, and the question gives its n
     with test_tabs {
   zone = each("Pacific/Auckland", "Europe/London")
   play(() => {
-    yard = spring_ewes()
+    yard = open_yard().another_sale("Spring ewes", "2027-03-08")
+    _ = yard.list("Ewes", 2)
     wait(6 * 24h + 14h)  // From 09:00 UTC on 1 March to 23:00 on the 7th.
     tab = opened_in(zone, yard)
     expect tab.is_visible("Finish sale") == (zone == "Pacific/Auckland")
@@ -464,7 +455,8 @@ test "a screen offers Finish sale from its sale's day onward, by the reader's ca
 ) with test_tabs {
   set_time_limit(5m)
   play(() => {
-    yard = spring_ewes(day: "2027-03-0{sale_day}")
+    yard = open_yard().another_sale(day: "2027-03-0{sale_day}")
+    _ = yard.list("Ewes", 2)
     wait(today * 24h - 9h - zone.minutes_ahead * 1m - 5m)  // Until five to midnight there.
     tab = opened_in(zone.id, yard)
     expect tab.is_visible("Finish sale") == (today >= sale_day)

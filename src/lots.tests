@@ -3,7 +3,6 @@ import test_tabs { css }
 import server/scenarios { becomes_true, wait }
 import ./account { joined }
 import ./main { play }
-import ./sales { on_day }
 import ./yard { Yard, guess, open_yard }
 import ./board
 
@@ -12,7 +11,8 @@ with scenarios
 test "an auctioneer lists runs of lots, and a trainee sees them arrive in order" with test_tabs {
   play(() => {
     yard = open_yard()
-    (tab, ann) = (yard.ruth.open_tab(yard.sale_page()), joined("ann").open_tab(yard.sale_page()))
+    (tab, ann) =
+      (yard.auctioneer.open_tab(yard.sale_page()), joined("ann").open_tab(yard.sale_page()))
     expect ann.is_visible("No lots have been listed yet.") and not ann.is_visible("Add lots")
 
     tab.click("Add lots")
@@ -57,11 +57,11 @@ test "one filter is always marked as chosen, and the lots shown are just the one
       :nothing_changes => {}
       :kind_renamed => rename(yard, "Cows", "Cull cows")
       :lot_moved => {
-        was = yard.ruth.send(Server.board.sheet(cow.id)).details
+        was = yard.auctioneer.send(Server.board.sheet(cow.id)).details
         moved = Details { ..was, kind_id: yard.kind("Heifers").id }
-        _ = yard.ruth.send(Server.lots.update(cow.id, Edit.of(was, moved)))
+        _ = yard.auctioneer.send(Server.lots.update(cow.id, Edit.of(was, moved)))
       }
-      :lot_removed => yard.ruth.send(Server.lots.remove(yard.seen(cow)))
+      :lot_removed => yard.auctioneer.send(Server.lots.remove(yard.seen(cow)))
       :link_mistyped => tab.visit("{yard.sale_page()}?kind=Cow")
     }
 
@@ -77,21 +77,21 @@ test "one filter is always marked as chosen, and the lots shown are just the one
 fn rename(yard: Yard, was: Str, name: Str) {
   kind = yard.kind(was)
   change = Edit.of(kind.details, kinds.Details { ..kind.details, name })
-  _ = yard.ruth.send(Server.kinds.update(kind.id, change))
+  _ = yard.auctioneer.send(Server.kinds.update(kind.id, change))
 }
 
 test "a run that reaches a number in use is refused whole, but another sale may use it" {
   play(() => {
     yard = open_yard()
     run = Run { kind_id: yard.kind("Ewes").id, first: 1, count: 5, note: "" }
-    yard.ruth.send(Server.lots.add(yard.sale_id, Run { ..run, first: 4, count: 1 }))
-    expect yard.ruth.send(Server.lots.add(yard.sale_id, run)) fails e
+    yard.auctioneer.send(Server.lots.add(yard.sale_id, Run { ..run, first: 4, count: 1 }))
+    expect yard.auctioneer.send(Server.lots.add(yard.sale_id, run)) fails e
       and e.message == "This sale already has a lot 4."
-    expect yard.ruth.send(Server.lots.add(yard.sale_id, Run { ..run, first: 9_998 })) fails e
+    expect yard.auctioneer.send(Server.lots.add(yard.sale_id, Run { ..run, first: 9_998 })) fails e
       and e.message == "Lot numbers only go up to 9999."
     expect yard.lines().size == 1
 
-    yard.ruth.send(Server.lots.add(yard.ruth.send(Server.sales.add(on_day("Other"), :kg)), run))
+    yard.auctioneer.send(Server.lots.add(yard.another_sale().sale_id, run))
     expect joined("ann").send(Server.lots.add(yard.sale_id, Run { ..run, first: 20 })) fails e
       and e.kind is :forbidden
   })
@@ -101,10 +101,10 @@ test "a sale or a kind can't be removed while it has lots" {
   play(() => {
     yard = open_yard()
     _ = yard.list("Ewes")
-    sale = yard.ruth.send(Server.sales.one(yard.sale_id))
-    expect yard.ruth.send(Server.sales.remove(Seen.of(sale))) fails e
+    sale = yard.auctioneer.send(Server.sales.one(yard.sale_id))
+    expect yard.auctioneer.send(Server.sales.remove(Seen.of(sale))) fails e
       and e.message == "This sale has lots, so it can't be removed."
-    expect yard.ruth.send(Server.kinds.remove(Seen.of(yard.kind("Ewes")))) fails e
+    expect yard.auctioneer.send(Server.kinds.remove(Seen.of(yard.kind("Ewes")))) fails e
       and e.message == "There are lots of that kind, so it can't be removed."
   })
 }
@@ -113,7 +113,7 @@ test "a lot's kind is changed, and an estimate for what it used to be is stopped
   play(() => {
     (yard, ann) = (open_yard(), joined("ann"))
     lot = copy yard.list("Ewes")[0]
-    tab = yard.ruth.open_tab("/lots/{lot.id}")
+    tab = yard.auctioneer.open_tab("/lots/{lot.id}")
     tab.click("Change kind, count or description")
     tab.type(css("select"), "Lambs")
     tab.type("Description", "Texel")
@@ -125,7 +125,7 @@ test "a lot's kind is changed, and an estimate for what it used to be is stopped
       Details { kind_id: yard.kind("Lambs").id, head: 1, note: "Texel" },
       Details { kind_id: "yaks", head: 1, note: "" },
     )
-    expect yard.ruth.send(Server.lots.update(lot.id, change)) fails e and e.kind is :not_found
+    expect yard.auctioneer.send(Server.lots.update(lot.id, change)) fails e and e.kind is :not_found
     expect ann.send(Server.lots.update(lot.id, change)) fails e and e.kind is :forbidden
   })
 }
@@ -136,12 +136,12 @@ test "a lot can be removed only while it's open and nobody has estimated it" wit
     listed = yard.list("Ewes", 3)
     _ = ann.send(guess(listed[0], 70))
     yard.close(listed[1])
-    expect yard.ruth.send(Server.lots.remove(yard.seen(listed[0]))) fails e
+    expect yard.auctioneer.send(Server.lots.remove(yard.seen(listed[0]))) fails e
       and e.message == "Someone has estimated lot 1, so withdraw it instead."
-    expect yard.ruth.send(Server.lots.remove(yard.seen(listed[1]))) fails e
+    expect yard.auctioneer.send(Server.lots.remove(yard.seen(listed[1]))) fails e
       and e.message == "Lot 2 has closed, so withdraw it instead."
 
-    tab = yard.ruth.open_tab("/lots/{listed[2].id}")
+    tab = yard.auctioneer.open_tab("/lots/{listed[2].id}")
     tab.click("Remove lot")
     tab.click("Remove")
     expect tab.texts(css(".ear-tag")) == ["Lot 1", "Lot 2"]
@@ -154,10 +154,10 @@ test "a withdrawn lot keeps its number, and leaves its sale with nothing to fini
     yard = open_yard()
     yard.withdraw(yard.list("Ewes")[0])
     run = Run { kind_id: yard.kind("Ewes").id, first: 1, count: 1, note: "" }
-    expect yard.ruth.send(Server.lots.add(yard.sale_id, run)) fails e
+    expect yard.auctioneer.send(Server.lots.add(yard.sale_id, run)) fails e
       and e.message == "This sale already has a lot 1."
 
-    summary = copy yard.ruth.send(Server.sales.list())[0]
+    summary = copy yard.auctioneer.send(Server.sales.list())[0]
     expect (summary.open, summary.closed, summary.weighed) == (0, 0, 0)
   })
 }

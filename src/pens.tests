@@ -5,7 +5,6 @@ import ./account { joined }
 import ./main { play }
 import ./progress { column_of, standing_of }
 import ./people { invited }
-import ./sales { on_day }
 import ./yard { Yard, open_yard }
 
 with scenarios
@@ -37,7 +36,7 @@ test "a pen goes from the list to the scale, and each field says which weight it
     with test_tabs {
   play(() => {
     yard = open_yard()
-    ruths = yard.ruth.open_tab(yard.sale_page())
+    ruths = yard.auctioneer.open_tab(yard.sale_page())
     ruths.click("Add lots")
     for head in ["12", ""] {
       ruths.type("Kind", "Lambs")
@@ -79,7 +78,7 @@ test "a pen goes from the list to the scale, and each field says which weight it
 test "a run's head count is a whole number from 1 to 500" with test_tabs {
   play(() => {
     yard = open_yard()
-    tab = yard.ruth.open_tab(yard.sale_page())
+    tab = yard.auctioneer.open_tab(yard.sale_page())
     tab.click("Add lots")
     tab.type("Kind", "Lambs")
     for head in ["0", "501", "2.5", "500"] {
@@ -97,7 +96,7 @@ test "a pen's sheet marks and ranks by the unrounded average" with test_tabs {
     yard = open_yard()
     (ann, bo, cy, di) = (joined("ann"), joined("bo"), joined("cy"), joined("di"))
     twelve = yard.sell_pen(12, 504, [(ann, 42), (bo, 44.1), (cy, 39.8)])
-    tab = yard.ruth.open_tab("/lots/{twelve.id}")
+    tab = yard.auctioneer.open_tab("/lots/{twelve.id}")
     expect tab.texts(css("h1, .reading")) == ["Lambs, 12 head", "Scale 42 kg a head 504 kg in all"]
     expect tab.texts(css("td")) == [
       "ann", "42 kg a head", "Close: Spot on",
@@ -123,7 +122,7 @@ test "a pen's sheet marks and ranks by the unrounded average" with test_tabs {
 test "a record shows each pen's count and total, and sorts by weight per head" with test_tabs {
   play(() => {
     (yard, (ann, ann_id)) = (open_yard(), invited("ann"))
-    away = Yard { ..yard, sale_id: yard.ruth.send(Server.sales.add(on_day("Away"), :lb)) }
+    away = yard.another_sale(unit: :lb)
     _ = yard.sell_pen(12, 504, [(ann, 42)])
     _ = yard.sell_pen(1, 45, [(ann, 45)])
     _ = away.sell_pen(10, 950, [(ann, 95)])

@@ -5,7 +5,6 @@ import ./account { joined }
 import ./carry_over { Outcome, mark_for, marks_of }
 import ./main { play }
 import ./people { invited }
-import ./sales { on_day }
 import ./yard { Yard, guess, open_yard }
 
 with scenarios
@@ -53,7 +52,7 @@ test "a sign-off stays through later misses, and the page says that form has sli
   play(() => {
     (yard, (ann, ann_id)) = (open_yard(), invited("ann"))
     _ = yard.run(ann, "Ewes", List.filled(10, 100) + [120, 120])
-    tab = yard.ruth.open_tab("/trainees/{ann_id}")
+    tab = yard.auctioneer.open_tab("/trainees/{ann_id}")
     expect tab.is_visible("8 of 10 close. Still up to the standard.")
     _ = yard.run(ann, "Ewes", [120])
     tab.reload()
@@ -71,7 +70,7 @@ test "lots that are waiting for the scale don't keep a trainee up to the standar
       yard.close(lot)
     }
 
-    expect yard.ruth.open_tab("/trainees/{ann_id}").texts(css(".is-signed-off .score"))
+    expect yard.auctioneer.open_tab("/trainees/{ann_id}").texts(css(".is-signed-off .score"))
       == ["0 of 2 close, 8 waiting. It's too soon to say whether form has held."]
   })
 }
@@ -195,7 +194,7 @@ test "a kind's record lists every estimate, and charts which ten earned the sign
     expect place_of(tab, css(".band")) == "top: 25%; bottom: 25%;"
     expect place_of(tab, css(".earning-run")) == "left: 5%; width: 50%;"  // Lots 2 to 11.
 
-    ruths = yard.ruth.open_tab(tab.address())
+    ruths = yard.auctioneer.open_tab(tab.address())
     expect ruths.texts(css("td"))[..4] == ["Mar 1, 2027", "Lot 20", "Sealed", "Waiting"]
   })
 }
@@ -233,7 +232,7 @@ test "each weight is shown in its own sale's unit, and both count toward one rec
     with test_tabs {
   play(() => {
     (metric, (ann, ann_id)) = (open_yard(), invited("ann"))
-    imperial = Yard { ..metric, sale_id: metric.ruth.send(Server.sales.add(on_day("Away"), :lb)) }
+    imperial = metric.another_sale(unit: :lb)
     _ = metric.run(ann, "Calves", [102])
     lot = copy imperial.run(ann, "Calves", [97])[0]
 
@@ -243,7 +242,7 @@ test "each weight is shown in its own sale's unit, and both count toward one rec
     cells = tab.texts(css("td"))
     expect cells[2..4] == ["97 lb", "100 lb"] and cells[7..9] == ["102 kg", "100 kg"]
 
-    ruths = metric.ruth.open_tab(imperial.sale_page())
+    ruths = metric.auctioneer.open_tab(imperial.sale_page())
     expect ruths.texts(css(".figure")) == ["Scale 100 lb"]
     ruths.visit("/lots/{lot.id}")
     expect ruths.is_visible("97 lb") and ruths.is_visible("100 lb")
@@ -254,7 +253,7 @@ test "each weight is shown in its own sale's unit, and both count toward one rec
 fn record_of(weights: [(Weight, Unit)]) -> BrowserTab {
   (first, (ann, ann_id)) = (open_yard(), invited("ann"))
   for (weight, unit) in weights {
-    yard = Yard { ..first, sale_id: first.ruth.send(Server.sales.add(on_day("Calf sale"), unit)) }
+    yard = first.another_sale(unit: unit)
     lot = copy yard.list("Calves")[0]
     _ = ann.send(guess(lot, weight))
     yard.close(lot)
@@ -308,7 +307,7 @@ test "a score with nothing weighed only says what's waiting" with test_tabs {
     _ = yard.queue(ann, "Calves", [100])
     expect ann.open_tab("/trainees/{ann_id}").texts(css(".score strong"))
       == ["1 waiting for the scale."]
-    expect yard.ruth.open_tab("/trainees").texts(css(".standing-cell"))
+    expect yard.auctioneer.open_tab("/trainees").texts(css(".standing-cell"))
       == ["1 waiting for the scale"]
   })
 }
@@ -358,8 +357,7 @@ test "the count to go allows for old estimates dropping out" {
 test "a record's chart gives its first and last days together" with test_tabs {
   play(() => {
     (yard, (ann, ann_id)) = (open_yard(), invited("ann"))
-    next_week = yard.ruth.send(Server.sales.add(on_day("Next week", "2027-03-08"), :kg))
-    for sale in [yard, Yard { ..yard, sale_id: next_week }] { _ = sale.run(ann, "Ewes", [104]) }
+    for sale in [yard, yard.another_sale(day: "2027-03-08")] { _ = sale.run(ann, "Ewes", [104]) }
     tab = ann.open_tab("/trainees/{ann_id}/{yard.kind("Ewes").id}")
     expect tab.is_visible("From Mar 1, 2027 to Mar 8, 2027")
       and tab.count(css(".trend-days *")) == 0
@@ -379,7 +377,7 @@ fn verdicts(estimates: [Weight], reading: Weight, margin: Margin) -> List<Text> 
 
   yard.set_margin("Ewes", margin)
   ann.open_tab("/trainees/{ann_id}").texts(css(".is-signed-off .score"))
-    + yard.ruth.open_tab("/trainees").texts(css(".standing-cell .badge"))
+    + yard.auctioneer.open_tab("/trainees").texts(css(".standing-cell .badge"))
 }
 
 test "a tighter percentage isn't blamed for ten misses of 50%" with test_tabs {

@@ -30,8 +30,8 @@ test "a recount suspends a sign-off and shows both counts, until it's put back" 
     tabs = [
       ann.open_tab(yard.sale_page()),
       ann.open_tab("/trainees/{ann_id}/{yard.kind("Lambs").id}"),
-      yard.ruth.open_tab(yard.sale_page()),
-      yard.ruth.open_tab("/lots/{pen.id}"),
+      yard.auctioneer.open_tab(yard.sale_page()),
+      yard.auctioneer.open_tab("/lots/{pen.id}"),
     ]
 
     for head in [1, 8] {
@@ -88,9 +88,10 @@ test "a recount leaves estimates sealed and as they were, and refuses old screen
     while_twelve = yard.seen(twelve)
     eleven = yard.recount(twelve, 11)
     expect yard.estimates_of(ann) == [some(42)]
-    expect yard.ruth.send(Server.board.sheet(eleven.id)).attempts.map(it => it.estimate) == [none]
+    expect yard.auctioneer.send(Server.board.sheet(eleven.id)).attempts.map(it => it.estimate)
+      == [none]
     expect bo.send(guess(twelve, 42)) fails e and e.code == "changed_elsewhere"
-    expect yard.ruth.send(Server.scale.close(while_twelve)) fails e
+    expect yard.auctioneer.send(Server.scale.close(while_twelve)) fails e
       and e.code == "changed_elsewhere"
 
     yard.close(eleven)
@@ -102,8 +103,8 @@ test "a recount leaves estimates sealed and as they were, and refuses old screen
     yard.correct(eleven, 11, 462)
     expect lambs(ann).latest[0].mark?.error == 0 and lambs(ann).latest[0].first_head is none
 
-    yard.ruth.send(Server.people.set_role(ann_id, :auctioneer))
-    expect Yard { ..yard, ruth: ann }.recount(eleven, 10) fails e
+    yard.auctioneer.send(Server.people.set_role(ann_id, :auctioneer))
+    expect yard.worked_by(ann).recount(eleven, 10) fails e
       and e.message == "You estimated this lot, so another auctioneer has to recount it."
   })
 }
@@ -118,7 +119,7 @@ test "when a recount races a reading, that's refused or else shows the count tha
     weighing = Server.scale.weigh(yard.seen(pen), 504)
     simulate(only: [], () => {
       replies = tasks.map_index(2, i => {
-        if i == 0 { sam.post_call(recount) } else { yard.ruth.post_call(weighing) }
+        if i == 0 { sam.post_call(recount) } else { yard.auctioneer.post_call(weighing) }
       })
 
       now = copy yard.lines()[0].entry
@@ -135,7 +136,7 @@ test "an auctioneer recounts a lot from its sheet, and a correction keeps the fi
     with test_tabs {
   play(() => {
     yard = open_yard()
-    tab = yard.ruth.open_tab("/lots/{yard.sell_pen(12, 504, []).id}")
+    tab = yard.auctioneer.open_tab("/lots/{yard.sell_pen(12, 504, []).id}")
     tab.click("Change kind, count or description")
     for head in ["0", "501", "2.5", "11"] {
       tab.type("Head count", head)

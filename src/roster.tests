@@ -14,7 +14,7 @@ test "an auctioneer sees each trainee's standing under the right kind" with test
     _ = yard.run(ann, "Ewes", List.filled(10, 97))
     _ = yard.run(ann, "Calves", [104, 108, 109, 110, 112])
     _ = yard.run(bo, "Cows", List.filled(10, 100) + [120, 80, 120])
-    tab = yard.ruth.open_tab("/")
+    tab = yard.auctioneer.open_tab("/")
     tab.click("Trainees")
     expect tab.texts(css("thead th"))
       == ["Trainee", "Sign-offs", "Calves", "Heifers", "Steers", "Cows", "Lambs", "Ewes"]
@@ -32,13 +32,13 @@ test "an auctioneer sees each trainee's standing under the right kind" with test
 test "the roster has just the current trainees, and follows as they come and go" with test_tabs {
   play(() => {
     yard = open_yard()
-    tab = yard.ruth.open_tab("/trainees")
+    tab = yard.auctioneer.open_tab("/trainees")
     expect tab.has_text(css("main"), "There are no trainees yet.")
 
     (_, _, (_, cy_id)) = (joined("ann"), invited("sam", :auctioneer), invited("cy"))
-    yard.ruth.send(Server.people.invite("di", "di@example.com", :trainee))
+    yard.auctioneer.send(Server.people.invite("di", "di@example.com", :trainee))
     expect becomes_true(5s, () => tab.texts(css("td a")) == ["ann", "cy"])
-    yard.ruth.send(Server.people.set_disabled(cy_id, true))
+    yard.auctioneer.send(Server.people.set_disabled(cy_id, true))
     expect becomes_true(5s, () => tab.texts(css("td a")) == ["ann"])
   })
 }
@@ -56,8 +56,10 @@ test "two trainees with one name are told apart by their addresses" with test_ta
     (yard, ann) = (open_yard(), joined_as("Ann", "ann"))
     (tom, _) = (joined_as("Tom Hill", "tom"), joined_as("tom  hill", "hill"))
     _ = yard.run(tom, "Calves", List.filled(10, 100))
-    rows =
-      yard.ruth.open_tab("/trainees").texts(css("td")).chunks(8).map(row => row[..2].join(": "))
+    rows = yard.auctioneer.open_tab("/trainees")
+      .texts(css("td"))
+      .chunks(8)
+      .map(row => row[..2].join(": "))
     expect rows
       == ["Ann: 0 of 6", "tom hill hill@example.com: 0 of 6", "Tom Hill tom@example.com: 1 of 6"]
 
@@ -77,7 +79,7 @@ test "a row has an address exactly when another row's name reads the same" (
 ) with test_tabs {
   set_time_limit(5m)
   play(() => {
-    ruth = open_yard().ruth
+    ruth = open_yard().auctioneer
     for i, (surname, spelling) in people {
       _ = joined_as(spelling.name("Tom", surname.name), "tom{i}")
     }

@@ -21,7 +21,11 @@ test "when trainees race the hammer, exactly those who were told yes have an est
     closing = Server.scale.close(yard.seen(lot))
     simulate(only: [], () => {
       replies = tasks.map_index(5, i => {
-        if i == 4 { yard.ruth.post_call(closing) } else { trainees[i].post_call(guess(lot, 600)) }
+        if i == 4 {
+          yard.auctioneer.post_call(closing)
+        } else {
+          trainees[i].post_call(guess(lot, 600))
+        }
       })
 
       expect replies[4].status() == 200
@@ -42,7 +46,7 @@ test "when two auctioneers weigh a lot at once, the one who was told yes is the 
     simulate(only: [], () => {
       replies = tasks.map_index(2, i => {
         if i == 0 {
-          yard.ruth.post_call(Server.scale.weigh(seen, 612))
+          yard.auctioneer.post_call(Server.scale.weigh(seen, 612))
         } else {
           sam.post_call(Server.scale.weigh(seen, 621))
         }
@@ -123,7 +127,7 @@ test "a screen that's open past midnight shows what a fresh one would" with test
 test "a run of lots is listed once, whatever the network does" with test_tabs {
   play(() => {
     yard = open_yard()
-    tab = yard.ruth.open_tab(yard.sale_page())
+    tab = yard.auctioneer.open_tab(yard.sale_page())
     tab.click("Add lots")
     tab.type("Kind", "Ewes")
     tab.type("How many lots", "3")
@@ -139,7 +143,7 @@ test "a lot is closed once, even if the server crashes or its disk fails" {
     (yard, ann) = (open_yard(), joined("ann"))
     lot = copy yard.list("Ewes")[0]
     closing = Server.scale.close(yard.seen(lot))
-    same_call = yard.ruth.with_header("idempotency-key", "the-hammer")
+    same_call = yard.auctioneer.with_header("idempotency-key", "the-hammer")
     _ = simulate(() => same_call.post_call(closing))
     same_call.send(closing)
     expect yard.lines()[0].turn == 1
@@ -181,7 +185,7 @@ test "on a wide screen, a pen's weight a head takes one line in a sale's list" w
     (yard, ann) = (open_yard(), joined("ann"))
     _ = yard.sell_pen(12, 504, [(ann, 42)])
     _ = yard.sell_pen(2, 99_998.5, [(ann, 99_998.5)])
-    for person in [ann, yard.ruth] {
+    for person in [ann, yard.auctioneer] {
       tab = person.open_tab(yard.sale_page())
       tab.resize(1024, 800)
       expect tab.texts(css(".reading strong")) == ["42 kg a head", "49,999.3 kg a head"]
@@ -220,7 +224,7 @@ test "on a phone, no screen cuts off the longest text that's allowed" with test_
   play(() => {
     (yard, (ann, ann_id)) = (open_yard(), invited("ann"))
     (kind, note) = ("Suckler ".repeat(5), "Hereford ox ".repeat(10))
-    yard.ruth.send(Server.kinds.add(kind, 5))
+    yard.auctioneer.send(Server.kinds.add(kind, 5))
     _ = yard.run(ann, kind, List.filled(10, 104))
     lot = copy yard.list(kind, note: note)[0]
     pen = yard.sell_pen(12, 99_998.5, [(ann, 8_333.5)])
@@ -231,13 +235,13 @@ test "on a phone, no screen cuts off the longest text that's allowed" with test_
       (ann, yard.sale_page()),
       (ann, progress_page),
       (ann, "{progress_page}/{yard.kind(kind).id}"),
-      (yard.ruth, yard.sale_page()),
-      (yard.ruth, "/lots/{lot.id}"),
+      (yard.auctioneer, yard.sale_page()),
+      (yard.auctioneer, "/lots/{lot.id}"),
       (ann, "{progress_page}/{yard.kind("Lambs").id}"),
-      (yard.ruth, "/lots/{pen.id}"),
-      (yard.ruth, "{yard.sale_page()}/paste"),
-      (yard.ruth, "/kinds"),
-      (yard.ruth, "/trainees"),
+      (yard.auctioneer, "/lots/{pen.id}"),
+      (yard.auctioneer, "{yard.sale_page()}/paste"),
+      (yard.auctioneer, "/kinds"),
+      (yard.auctioneer, "/trainees"),
     ]
 
     for (person, address) in visits {
@@ -252,7 +256,7 @@ test "on a phone, no screen cuts off the longest text that's allowed" with test_
 test "on a phone, all of an invited person's buttons are in sight" with test_tabs {
   browser_only()
   play(() => {
-    admin = open_yard().ruth
+    admin = open_yard().auctioneer
     admin.send(Server.people.invite("Ann", "ann@example.com", :trainee))
     admin.send(Server.people.invite("W".repeat(40), "{"w".repeat(60)}@example.com", :trainee))
     tab = admin.open_tab("/people")
@@ -278,7 +282,7 @@ test "on a phone, a large sale's controls and the longest standing are all in si
       ("{yard.sale_page()}?from_lot=9600", "#lot-finder :is(p, button, input), .more-lots"),
       ("/trainees", ".standing-cell .badge"),
     ] {
-      tab = yard.ruth.open_tab(address)
+      tab = yard.auctioneer.open_tab(address)
       tab.resize(320, 800)
       expect tab.bounding_boxes(css(target)).all(box => box.x + box.width <= 320.0)
       expect not tab.overflows_horizontally(css("html"))

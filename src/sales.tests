@@ -2,13 +2,9 @@ import test_tabs { css }
 import server/scenarios { wait }
 import ./account { joined, signed_in }
 import ./main { play }
+import ./yard { on_day }
 
 with scenarios
-
-// A scene starts on 1 March 2027.
-pub fn on_day(title: SaleTitle, day: Str = "2027-03-01") -> Details {
-  Details { title, day: time.Date.parse(day) else panic("that isn't a date") }
-}
 
 test "an auctioneer starts a sale for today, renames it and removes it" with test_tabs {
   play(() => {

@@ -4,7 +4,6 @@ import server/scenarios { becomes_true }
 import ./account { joined }
 import ./main { play }
 import ./people { invited }
-import ./sales { on_day }
 import ./yard { guess, open_yard }
 
 with scenarios
@@ -14,7 +13,8 @@ test "an auctioneer closes a lot and types in its reading, which a trainee then 
   play(() => {
     yard = open_yard()
     _ = yard.list("Ewes", 3)
-    (tab, ann) = (yard.ruth.open_tab(yard.sale_page()), joined("ann").open_tab(yard.sale_page()))
+    (tab, ann) =
+      (yard.auctioneer.open_tab(yard.sale_page()), joined("ann").open_tab(yard.sale_page()))
     for number in [1, 2] {
       tab.click("Close lot {number}")
       tab.click("Close the lot")
@@ -65,10 +65,9 @@ test "a past sale stays at the top until its lots are finished" with test_tabs {
     listed = yard.list("Ewes", 6)
     for lot in listed[..3] { yard.close(lot) }
     yard.weigh(listed[0], 70)
-    past = Edit.of(on_day("Store sale"), on_day("Store sale", "2027-02-22"))
-    _ = yard.ruth.send(Server.sales.update(yard.sale_id, past))
+    yard.set_day("2027-02-22")
 
-    tab = yard.ruth.open_tab("/")
+    tab = yard.auctioneer.open_tab("/")
     expect tab.texts(css(".sale-card .badge")) == ["3 open", "2 at the scale", "1 weighed"]
     expect tab.is_visible("The day has passed, but some lots aren't finished.")
     for lot in listed[3..] { yard.close(lot) }
@@ -87,7 +86,7 @@ test "a corrected reading marks the estimates again, and says what was first typ
     yard.close(lot)
     yard.weigh(lot, 60)
     yard.correct(lot, 60, 6000)
-    tab = yard.ruth.open_tab("/lots/{lot.id}")
+    tab = yard.auctioneer.open_tab("/lots/{lot.id}")
     tab.click("Correct the reading")
     tab.type("True weight (kg)", "600")
     tab.click("Save")
@@ -106,7 +105,7 @@ test "a withdrawn lot takes no estimate or reading, and its estimates stay seale
     (yard, ann) = (open_yard(), joined("ann"))
     lot = copy yard.list("Cows")[0]
     _ = ann.send(guess(lot, 612))
-    tab = yard.ruth.open_tab("/lots/{lot.id}")
+    tab = yard.auctioneer.open_tab("/lots/{lot.id}")
     tab.click("Withdraw lot")
     tab.click("Withdraw")
     expect tab.is_visible("Withdrawn") and tab.is_visible("Sealed")

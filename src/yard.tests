@@ -1,8 +1,9 @@
 // What the scenes share: a yard with a sale under way.
 import calls { Edit, ExportCall, Seen }
+import time
 import server/scenarios { TestClient }
 import ../share/figures { WeightFigure, of_weight }
-import ../share/measures { Head, Margin, Weight }
+import ../share/measures { Head, Margin, Unit, Weight }
 import ./account { signed_in }
 import ./board { Line }
 import ./catalog { Plan }
@@ -11,49 +12,83 @@ import ./kinds
 import ./leftovers { Leftover }
 import ./lots { Entry, Listing, Run }
 import ./scale
-import ./sales { on_day }
+import ./sales
 import ./sign_off { SignOff }
+import ./state { SaleTitle }
 
-// Ruth is the yard's first admin, and so an auctioneer.
-pub data Yard { ruth: TestClient, sale_id: Text }
+// One sale, and the auctioneer who is working it.
+pub data Yard { auctioneer: TestClient, sale_id: Text }
 
-// The yard has the usual kinds, each at 5%, and a sale in kilograms that has no lots yet.
+// A scene starts on this day.
+const today = "2027-03-01"
+
+pub fn on_day(title: SaleTitle, day: Str = today) -> sales.Details {
+  sales.Details { title, day: time.Date.parse(day) else panic("that isn't a date") }
+}
+
+// The yard has the usual kinds, each at 5%, and a sale in kilograms that has no lots yet. It's
+// worked by the first admin, whom the scenes call Ruth.
 pub fn open_yard() -> Yard {
   ruth = signed_in("admin")
   ruth.send(Server.kinds.add_usual())
-  sale_id = ruth.send(Server.sales.add(on_day("Store sale"), :kg))
-  Yard { ruth, sale_id }
+  Yard { auctioneer: ruth, sale_id: ruth.send(Server.sales.add(on_day("Store sale"), :kg)) }
+}
+
+// The same sale, as another auctioneer works it.
+pub fn Yard.worked_by(self, auctioneer: TestClient) -> Yard { Yard { ..self, auctioneer } }
+
+// A new sale at the same yard, with no lots yet.
+pub fn Yard.another_sale(
+  self,
+  title: SaleTitle = "Other sale",
+  day: Str = today,
+  unit: Unit = :kg,
+) -> Yard {
+  Yard { ..self, sale_id: @auctioneer.send(Server.sales.add(on_day(title, day), unit)) }
+}
+
+pub fn Yard.set_day(self, day: Str) {
+  was = @auctioneer.send(Server.sales.one(@sale_id)).details
+  _ = @auctioneer.send(Server.sales.update(@sale_id, Edit.of(was, on_day(was.title, day))))
 }
 
 pub fn Yard.sale_page(self) -> Text { "/sales/{@sale_id}" }
 
 pub fn Yard.kind(self, name: Str) -> kinds.Kind {
-  all = @ruth.send(Server.kinds.list())
+  all = @auctioneer.send(Server.kinds.list())
   copy all.first_where(kind => kind.details.name == name) else panic("there's no such kind")
 }
 
 pub fn Yard.set_margin(self, kind_name: Str, margin: Margin) {
   kind = @kind(kind_name)
   change = Edit.of(kind.details, kinds.Details { ..kind.details, margin })
-  _ = @ruth.send(Server.kinds.update(kind.id, change))
+  _ = @auctioneer.send(Server.kinds.update(kind.id, change))
 }
 
-pub fn Yard.lines(self) -> List<Line> { @ruth.send(Server.board.lines(@sale_id)) }
+pub fn Yard.lines(self) -> List<Line> { @auctioneer.send(Server.board.lines(@sale_id)) }
 
 // Lists more lots after the last, and returns them.
 pub fn Yard.list(self, kind: Str, count: Int = 1, note: Str = "", head: Head = 1) -> List<Listing> {
   first = (@lines().last()?.entry.listing.number else 0) + 1
-  @ruth.send(Server.lots.add(@sale_id, Run { kind_id: @kind(kind).id, first, count, head, note }))
+  @auctioneer.send(Server.lots.add(@sale_id, Run {
+    kind_id: @kind(kind).id,
+    first,
+    count,
+    head,
+    note,
+  }))
+
   @lines().map(line => line.entry.listing).filter(listing => listing.number >= first)
 }
 
 pub fn Yard.preview(self, text: Str) -> Plan {
-  :ready(plan) = @ruth.send(Server.catalog.preview(@sale_id, text)) else panic("it has mistakes")
+  :ready(plan) =
+    @auctioneer.send(Server.catalog.preview(@sale_id, text)) else panic("it has mistakes")
   plan
 }
 
 pub fn Yard.confirm(self, text: Str, shown: Plan) {
-  @ruth.send(Server.catalog.confirm(@sale_id, text, Seen.of(shown)))
+  @auctioneer.send(Server.catalog.confirm(@sale_id, text, Seen.of(shown)))
 }
 
 pub fn Yard.paste(self, text: Str) { @confirm(text, @preview(text)) }
@@ -64,10 +99,10 @@ pub fn Yard.seen(self, lot: Listing) -> Seen<Entry> {
   Seen.of(line.entry)
 }
 
-pub fn Yard.close(self, lot: Listing) { @ruth.send(Server.scale.close(@seen(lot))) }
+pub fn Yard.close(self, lot: Listing) { @auctioneer.send(Server.scale.close(@seen(lot))) }
 
 pub fn Yard.weigh(self, lot: Listing, weight: Weight) {
-  @ruth.send(Server.scale.weigh(@seen(lot), weight))
+  @auctioneer.send(Server.scale.weigh(@seen(lot), weight))
 }
 
 // The call that a trainee's page makes, if it was showing the estimate `was`.
@@ -80,37 +115,37 @@ pub fn Yard.estimates_of(self, trainee: TestClient) -> List<Weight?> {
   trainee.send(Server.board.lines(@sale_id)).map(line => line.my_estimate)
 }
 
-pub fn Yard.withdraw(self, lot: Listing) { @ruth.send(Server.scale.withdraw(@seen(lot))) }
+pub fn Yard.withdraw(self, lot: Listing) { @auctioneer.send(Server.scale.withdraw(@seen(lot))) }
 
-pub fn Yard.leftovers(self) -> List<Leftover> { @ruth.send(Server.leftovers.list(@sale_id)) }
+pub fn Yard.leftovers(self) -> List<Leftover> { @auctioneer.send(Server.leftovers.list(@sale_id)) }
 
 // The call that an auctioneer's page makes, if it asked them about these lots.
 pub fn Yard.finishing(self, shown: List<Leftover>) -> ExportCall<()> {
   Server.leftovers.withdraw(@sale_id, Seen.of(shown))
 }
 
-pub fn Yard.finish(self) { @ruth.send(@finishing(@leftovers())) }
+pub fn Yard.finish(self) { @auctioneer.send(@finishing(@leftovers())) }
 
 pub fn Yard.correct(self, lot: Listing, was: Weight, weight: Weight) {
   change = Edit.of(of_weight(was), of_weight(weight))
-  _ = @ruth.send(Server.scale.correct(lot.id, Seen.of(lot.head), change))
+  _ = @auctioneer.send(Server.scale.correct(lot.id, Seen.of(lot.head), change))
 }
 
 // Returns the lot as it's then listed.
 pub fn Yard.recount(self, lot: Listing, head: Head) -> Listing {
-  was = @ruth.send(Server.board.sheet(lot.id)).details
-  _ = @ruth.send(Server.lots.update(lot.id, Edit.of(was, lots.Details { ..was, head })))
+  was = @auctioneer.send(Server.board.sheet(lot.id)).details
+  _ = @auctioneer.send(Server.lots.update(lot.id, Edit.of(was, lots.Details { ..was, head })))
   Listing { ..lot, head }
 }
 
 pub fn Yard.move(self, lot: Listing, kind: Str) {
-  was = @ruth.send(Server.board.sheet(lot.id)).details
+  was = @auctioneer.send(Server.board.sheet(lot.id)).details
   change = Edit.of(was, lots.Details { ..was, kind_id: @kind(kind).id })
-  _ = @ruth.send(Server.lots.update(lot.id, change))
+  _ = @auctioneer.send(Server.lots.update(lot.id, change))
 }
 
 pub fn Yard.revoke(self, held: SignOff?) {
-  @ruth.send(Server.sign_off.revoke(Seen.of(held?.id else panic("there's no sign-off"))))
+  @auctioneer.send(Server.sign_off.revoke(Seen.of(held?.id else panic("there's no sign-off"))))
 }
 
 // Closes a lot for each of a trainee's estimates, and leaves them all waiting for the scale.
@@ -139,8 +174,8 @@ pub fn Yard.run(self, trainee: TestClient, kind: Str, estimates: [Int]) -> List<
   listed = @list(kind, estimates.size)
   for i, lot in listed {
     _ = trainee.send(guess(lot, Weight.units(estimates[i] * 10)))
-    @ruth.send(Server.scale.close(Seen.of(Entry { listing: lot, stage: :open })))
-    @ruth.send(Server.scale.weigh(Seen.of(Entry { listing: lot, stage: :closed }), 100))
+    @auctioneer.send(Server.scale.close(Seen.of(Entry { listing: lot, stage: :open })))
+    @auctioneer.send(Server.scale.weigh(Seen.of(Entry { listing: lot, stage: :closed }), 100))
   }
 
   listed
