@@ -80,7 +80,7 @@ test "only an auctioneer can tell what a trainee's email address is" with scenar
     // This is kept small, so that two_worlds tries every combination by itself.
     yard.correct(yard.run(bo, "Ewes", [100])[0], 100, 101)
     _ = yard.queue(bo, "Ewes", [100, 100])
-    yard.auctioneer.send(Server.lots.remove(yard.seen(yard.list("Cows", 2)[0])))
+    yard.remove(yard.list("Cows", 2)[0])
     finish_an_empty_sale(yard)
   })
 }
@@ -282,7 +282,7 @@ fn show_how_to_write(yard: Yard, visitor: TestClient) -> List<Text> {
   yard.correct(spare[3], 600, 610)
   paste_twice(yard)
   finish_an_empty_sale(yard)
-  yard.auctioneer.send(Server.lots.remove(yard.seen(spare[0])))
+  yard.remove(spare[0])
 
   since = checkpoint()
   for guest in ["cy", "di"] {
@@ -312,7 +312,7 @@ fn pry(yard: Yard, lot: Listing) {
   expect yard.auctioneer.send(
     Server.scale.correct(lot.id, Seen.of(lot.head), Edit.of(70, 71))
   ) fails _
-  expect yard.auctioneer.send(Server.lots.remove(yard.seen(lot))) fails _
+  expect yard.remove(lot) fails _
 }
 
 // This sends generated requests as everyone, and fails if one panics or gets as far as a rule.
@@ -338,7 +338,7 @@ fn set_up_for_search(name: Str) -> Customer {
   sale_ids = ["Called off", "Empty"].map(title => yard.another_sale(title).sale_id)
   ruth.send(Server.sales.remove(Seen.of(ruth.send(Server.sales.one(sale_ids[0])))))
   spare = yard.list("Cows", 3)
-  ruth.send(Server.lots.remove(yard.seen(spare[0])))
+  yard.remove(spare[0])
   yard.withdraw(spare[1])
   yard.set_margin("Cows", 4)
   earn_twice(open_yard(), customer.people[0], "Lambs")
@@ -366,9 +366,7 @@ fn work_on_lots(user: TestClient) {
   for lot in listed[..2] { yard.close(lot) }
   yard.weigh(listed[0], 72)
   yard.correct(listed[0], 72, 71)
-  details = yard.auctioneer.send(Server.board.sheet(listed[3].id)).details
-  noted = lots.Details { ..details, note: "Suffolk" }
-  _ = yard.auctioneer.send(Server.lots.update(listed[3].id, Edit.of(details, noted)))
+  yard.describe(listed[3], "Suffolk")
   paste_twice(yard)
 }
 

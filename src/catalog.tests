@@ -3,7 +3,6 @@ import tasks
 import test_tabs { BrowserTab, browser_only, css }
 import server/scenarios { wait }
 import ./account { joined }
-import ./lots
 import ./main { play }
 import ./people { invited }
 import ./yard { Yard, guess, open_yard }
@@ -143,12 +142,8 @@ test "a preview that has become untrue is refused whole" {
       :other_lot_listed => _ = yard.list("Cows")
       :same_lot_listed => _ = yard.list("Lambs")
       :skipped_lot_recounted => _ = yard.recount(first, 2)
-      :skipped_lot_removed => yard.auctioneer.send(Server.lots.remove(yard.seen(first)))
-      :kind_renamed => {
-        kinds.Kind { id, details } = yard.kind("Lambs")
-        change = Edit.of(details, kinds.Details { ..details, name: "Hoggs" })
-        _ = yard.auctioneer.send(Server.kinds.update(id, change))
-      }
+      :skipped_lot_removed => yard.remove(first)
+      :kind_renamed => yard.rename("Lambs", "Hoggs")
     }
 
     before = yard.lines()

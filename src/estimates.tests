@@ -2,7 +2,6 @@ import calls { Edit }
 import test_tabs { css }
 import server/scenarios { becomes_true, wait }
 import ./account { joined }
-import ./board
 import ./main { play }
 import ./people { invited }
 import ./yard { guess, open_yard }
@@ -156,19 +155,17 @@ test "a trainee who is promoted can't sign themselves off by getting rid of a mi
     (yard, (ann, ann_id)) = (open_yard(), invited("ann"))
     miss = copy yard.run(ann, "Ewes", [100, 100, 100, 120, 120, 120] + List.filled(5, 100))[3]
     yard.auctioneer.send(Server.people.set_role(ann_id, :auctioneer))
-    as_ewes = yard.auctioneer.send(Server.board.sheet(miss.id)).details
-    as_lambs = lots.Details { ..as_ewes, kind_id: yard.kind("Lambs").id }
 
     if each(false, true) {
       expect ann.send(Server.scale.withdraw(yard.seen(miss))) fails e
         and e.message == "You estimated this lot, so another auctioneer has to withdraw it."
     } else {
-      expect ann.send(Server.lots.update(miss.id, Edit.of(as_ewes, as_lambs))) fails e
+      expect ann.send(yard.editing(miss, kind: "Lambs")) fails e
         and e.message == "You estimated this lot, so another auctioneer has to change its kind."
     }
 
     expect ann.send(Server.progress.report(ann_id)).standings.all(it => it.sign_off is none)
-    reworded = lots.Details { ..as_ewes, note: "Suffolk" }
-    expect ann.send(Server.lots.update(miss.id, Edit.of(as_ewes, reworded))) == reworded
+    expect ann.send(yard.editing(miss, note: "Suffolk"))
+      == lots.Details { kind_id: yard.kind("Ewes").id, head: 1, note: "Suffolk" }
   })
 }

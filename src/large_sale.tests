@@ -8,7 +8,6 @@ import ./lots { Listing }
 import ./main { play }
 import ./yard { Yard, guess, open_yard }
 import ./board
-import ./kinds
 
 with scenarios, test_tabs
 
@@ -154,11 +153,7 @@ test "the lot that's being typed for stays, even if others crowd it off the scre
 
     match upheaval {
       :lot_listed => yard.paste("1, Ewes")
-      :kind_renamed => {
-        ewes = yard.kind("Ewes")
-        renamed = kinds.Details { ..ewes.details, name: "Gimmers" }
-        _ = yard.auctioneer.send(Server.kinds.update(ewes.id, Edit.of(ewes.details, renamed)))
-      }
+      :kind_renamed => yard.rename("Ewes", "Gimmers")
       :finished_shown => tab.click("Hide finished lots")
     }
 

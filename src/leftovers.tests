@@ -5,7 +5,6 @@ import test_tabs { BrowserTab, css, open_blank_tab, role }
 import server/scenarios { TestClient, becomes_true, wait }
 import ./account { joined, sign_in_by_form }
 import ./board
-import ./kinds
 import ./lots { Listing }
 import ./main { play }
 import ./people { invited }
@@ -82,9 +81,7 @@ table Meddling | reason: Str {
 }
 
 fn meddle(yard: Yard, listed: [Listing], how: Meddling) {
-  if how is :remove | :swap | :relist {
-    yard.auctioneer.send(Server.lots.remove(yard.seen(listed[3])))
-  }
+  if how is :remove | :swap | :relist { yard.remove(listed[3]) }
 
   match how {
     :weigh => yard.weigh(listed[1], 100)
@@ -92,16 +89,11 @@ fn meddle(yard: Yard, listed: [Listing], how: Meddling) {
     :close => yard.close(listed[2])
     :recount => _ = yard.recount(listed[3], 2)
     :move => yard.move(listed[1], "Cows")
-    :describe => describe(yard, listed[2], "Suffolk")
+    :describe => yard.describe(listed[2], "Suffolk")
     :withdraw => yard.withdraw(listed[2])
     :remove => {}
     :relist => yard.paste("4, Ewes")
   }
-}
-
-fn describe(yard: Yard, lot: Listing, note: Str) {
-  was = yard.auctioneer.send(Server.board.sheet(lot.id)).details
-  _ = yard.auctioneer.send(Server.lots.update(lot.id, Edit.of(was, lots.Details { ..was, note })))
 }
 
 test "a confirmation is refused, with the reason, once a leftover has changed" {
@@ -126,11 +118,9 @@ test "estimates, kinds and other lots may change without stopping a confirmation
 
     _ = ann.send(guess(listed[3], 104))
     _ = ann.send(guess(listed[2], none, was: 104))
-    for lot in [listed[0], listed[4]] { describe(yard, lot, "Suffolk") }
+    for lot in [listed[0], listed[4]] { yard.describe(lot, "Suffolk") }
     _ = yard.another_sale().list("Ewes")
-    ewes = yard.kind("Ewes")
-    renamed = kinds.Details { name: "Gimmers", margin: 7 }
-    _ = yard.auctioneer.send(Server.kinds.update(ewes.id, Edit.of(ewes.details, renamed)))
+    yard.edit_kind("Ewes", name: "Gimmers", margin: 7)
 
     yard.auctioneer.send(yard.finishing(shown))
     expect stages(yard) == all_gone_but_lot_one()

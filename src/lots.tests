@@ -4,7 +4,6 @@ import server/scenarios { becomes_true, wait }
 import ./account { joined }
 import ./main { play }
 import ./yard { Yard, guess, open_yard }
-import ./board
 
 with scenarios
 
@@ -39,7 +38,7 @@ test "a trainee who is watching one kind still sees its lots after it's renamed"
     _ = (yard.list("Ewes"), yard.list("Cows"))
     tab = joined("ann").open_tab(yard.sale_page())
     tab.click(css("button", text: "Cows"))
-    rename(yard, "Cows", "Cull cows")
+    yard.rename("Cows", "Cull cows")
     expect becomes_true(5s, () => tab.is_visible(css("button", text: "Cull cows")))
     expect tab.is_visible("Estimate for lot 2")
   })
@@ -55,13 +54,9 @@ test "one filter is always marked as chosen, and the lots shown are just the one
     tab = joined("ann").open_tab("{yard.sale_page()}?kind=Cows")
     match each(Upset.all) {
       :nothing_changes => {}
-      :kind_renamed => rename(yard, "Cows", "Cull cows")
-      :lot_moved => {
-        was = yard.auctioneer.send(Server.board.sheet(cow.id)).details
-        moved = Details { ..was, kind_id: yard.kind("Heifers").id }
-        _ = yard.auctioneer.send(Server.lots.update(cow.id, Edit.of(was, moved)))
-      }
-      :lot_removed => yard.auctioneer.send(Server.lots.remove(yard.seen(cow)))
+      :kind_renamed => yard.rename("Cows", "Cull cows")
+      :lot_moved => yard.move(cow, "Heifers")
+      :lot_removed => yard.remove(cow)
       :link_mistyped => tab.visit("{yard.sale_page()}?kind=Cow")
     }
 
@@ -72,12 +67,6 @@ test "one filter is always marked as chosen, and the lots shown are just the one
       .map(it => it.entry.listing.kind)
       .filter(it => chosen[0] == "All" or it == chosen[0])
   })
-}
-
-fn rename(yard: Yard, was: Str, name: Str) {
-  kind = yard.kind(was)
-  change = Edit.of(kind.details, kinds.Details { ..kind.details, name })
-  _ = yard.auctioneer.send(Server.kinds.update(kind.id, change))
 }
 
 test "a run that reaches a number in use is refused whole, but another sale may use it" {
@@ -136,9 +125,9 @@ test "a lot can be removed only while it's open and nobody has estimated it" wit
     listed = yard.list("Ewes", 3)
     _ = ann.send(guess(listed[0], 70))
     yard.close(listed[1])
-    expect yard.auctioneer.send(Server.lots.remove(yard.seen(listed[0]))) fails e
+    expect yard.remove(listed[0]) fails e
       and e.message == "Someone has estimated lot 1, so withdraw it instead."
-    expect yard.auctioneer.send(Server.lots.remove(yard.seen(listed[1]))) fails e
+    expect yard.remove(listed[1]) fails e
       and e.message == "Lot 2 has closed, so withdraw it instead."
 
     tab = yard.auctioneer.open_tab("/lots/{listed[2].id}")

@@ -114,8 +114,7 @@ test "when a recount races a reading, that's refused or else shows the count tha
     (yard, (sam, _)) = (open_yard(), invited("sam", :auctioneer))
     pen = copy yard.list("Lambs", head: 12)[0]
     yard.close(pen)
-    was = sam.send(Server.board.sheet(pen.id)).details
-    recount = Server.lots.update(pen.id, Edit.of(was, lots.Details { ..was, head: 11 }))
+    recount = yard.worked_by(sam).editing(pen, head: 11)
     weighing = Server.scale.weigh(yard.seen(pen), 504)
     simulate(only: [], () => {
       replies = tasks.map_index(2, i => {

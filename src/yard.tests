@@ -14,7 +14,7 @@ import ./lots { Entry, Listing, Run }
 import ./scale
 import ./sales
 import ./sign_off { SignOff }
-import ./state { SaleTitle }
+import ./state { KindName, Note, SaleTitle }
 
 // One sale, and the auctioneer who is working it.
 pub data Yard { auctioneer: TestClient, sale_id: Text }
@@ -59,11 +59,18 @@ pub fn Yard.kind(self, name: Str) -> kinds.Kind {
   copy all.first_where(kind => kind.details.name == name) else panic("there's no such kind")
 }
 
-pub fn Yard.set_margin(self, kind_name: Str, margin: Margin) {
-  kind = @kind(kind_name)
-  change = Edit.of(kind.details, kinds.Details { ..kind.details, margin })
-  _ = @auctioneer.send(Server.kinds.update(kind.id, change))
+// Whatever isn't given stays as it is.
+pub fn Yard.edit_kind(self, kind_name: Str, name: KindName? = none, margin: Margin? = none) {
+  kinds.Kind { id, details } = @kind(kind_name)
+  wanted = kinds.Details { name: name else details.name, margin: margin else details.margin }
+  _ = @auctioneer.send(Server.kinds.update(id, Edit.of(details, wanted)))
 }
+
+pub fn Yard.set_margin(self, kind_name: Str, margin: Margin) {
+  @edit_kind(kind_name, margin: margin)
+}
+
+pub fn Yard.rename(self, kind_name: Str, name: KindName) { @edit_kind(kind_name, name: name) }
 
 pub fn Yard.lines(self) -> List<Line> { @auctioneer.send(Server.board.lines(@sale_id)) }
 
@@ -131,18 +138,32 @@ pub fn Yard.correct(self, lot: Listing, was: Weight, weight: Weight) {
   _ = @auctioneer.send(Server.scale.correct(lot.id, Seen.of(lot.head), change))
 }
 
-// Returns the lot as it's then listed.
-pub fn Yard.recount(self, lot: Listing, head: Head) -> Listing {
+// The call that Edit this lot makes. Whatever isn't given stays as it is.
+pub fn Yard.editing(
+  self,
+  lot: Listing,
+  kind: Str? = none,
+  head: Head? = none,
+  note: Note? = none,
+) -> ExportCall<lots.Details> {
   was = @auctioneer.send(Server.board.sheet(lot.id)).details
-  _ = @auctioneer.send(Server.lots.update(lot.id, Edit.of(was, lots.Details { ..was, head })))
-  Listing { ..lot, head }
+  kind_id = if kind is some(name) { @kind(name).id } else { was.kind_id }
+  wanted = lots.Details { kind_id, head: head else was.head, note: note else was.note }
+  Server.lots.update(lot.id, Edit.of(was, wanted))
 }
 
-pub fn Yard.move(self, lot: Listing, kind: Str) {
-  was = @auctioneer.send(Server.board.sheet(lot.id)).details
-  change = Edit.of(was, lots.Details { ..was, kind_id: @kind(kind).id })
-  _ = @auctioneer.send(Server.lots.update(lot.id, change))
+// Returns the lot as it's then listed.
+pub fn Yard.recount(self, lot: Listing, head: Head) -> Listing {
+  Listing { ..lot, head: @auctioneer.send(@editing(lot, head: head)).head }
 }
+
+pub fn Yard.move(self, lot: Listing, kind: Str) { _ = @auctioneer.send(@editing(lot, kind: kind)) }
+
+pub fn Yard.describe(self, lot: Listing, note: Note) {
+  _ = @auctioneer.send(@editing(lot, note: note))
+}
+
+pub fn Yard.remove(self, lot: Listing) { @auctioneer.send(Server.lots.remove(@seen(lot))) }
 
 pub fn Yard.revoke(self, held: SignOff?) {
   @auctioneer.send(Server.sign_off.revoke(Seen.of(held?.id else panic("there's no sign-off"))))
