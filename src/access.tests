@@ -8,7 +8,7 @@ import ./board
 import ./lots { Listing }
 import ./main { play }
 import ./people { id_of, invited }
-import ./yard { Yard, guess, open_yard }
+import ./yard { Yard, guess, open_yard, times }
 import ./sales
 import ./scale
 import ./reset
@@ -58,7 +58,7 @@ fn set_up_signed_off_users(name: Str) -> Customer {
 
 // Shows how to revoke a sign-off, and leaves another to try it on.
 fn earn_twice(yard: Yard, trainee: TestClient, kind: Str) {
-  _ = yard.run(trainee, kind, List.filled(10, 100))
+  _ = yard.run(trainee, kind, times(10, 100))
   yard.revoke(standing_of(trainee, kind).sign_off)
   _ = yard.run(trainee, kind, [100])
 }
@@ -169,7 +169,7 @@ test "a sign-off doesn't tell an auctioneer whether a sealed estimate would be c
     worlds => {
       // The secret would be the eighth that's close.
       (yard, ann) = (open_yard(), joined("ann"))
-      _ = yard.run(ann, "Ewes", [130, 130] + List.filled(6, 100))
+      _ = yard.run(ann, "Ewes", [130, 130] + times(6, 100))
       lot = copy yard.list("Ewes")[0]
       _ = worlds.secretly_either(
         owner: ann,
@@ -198,12 +198,7 @@ test "a trainee's sign-off doesn't tell them whether another earned one at the s
       ann.post_call(guess(listed[0], 100))
     })
 
-    for lot in listed {
-      _ = bo.send(guess(lot, 100))
-      yard.close(lot)
-      yard.weigh(lot, 100)
-    }
-
+    for lot in listed { yard.sell(lot, [(bo, 100)], 100) }
     expect standing_of(bo, "Ewes").sign_off is not none
     (yard, [bo, anonymous()])
   })

@@ -2,7 +2,7 @@ import test_tabs { css }
 import server/scenarios { becomes_true }
 import ./account { joined }
 import ./main { play }
-import ./yard { Yard, guess, open_yard }
+import ./yard { Yard, guess, open_yard, times }
 
 with scenarios
 
@@ -74,7 +74,7 @@ test "a trainee's tally counts what's left to do, and shows the lot that closed 
 test "a sign-off is announced at the sale where it's earned, and dated by that" with test_tabs {
   play(() => {
     (first, ann) = (open_yard(), joined("ann"))
-    _ = first.run(ann, "Ewes", List.filled(9, 100))
+    _ = first.run(ann, "Ewes", times(9, 100))
     second = first.another_sale(day: "2027-03-08")
     tab = ann.open_tab(second.sale_page())
     _ = second.run(ann, "Ewes", [100])
@@ -92,9 +92,7 @@ test "the nearest estimate is first, even if another's error rounds to the same 
   play(() => {
     (yard, ann, bo) = (open_yard(), joined("ann"), joined("bo"))
     lot = copy yard.list("Cows")[0]
-    _ = (ann.send(guess(lot, 1_243)), bo.send(guess(lot, 1_238)))
-    yard.close(lot)
-    yard.weigh(lot, 1_240)
+    yard.sell(lot, [(ann, 1_243), (bo, 1_238)], 1_240)
     expect yard.auctioneer.send(Server.board.sheet(lot.id)).attempts.map(it => it.name)
       == ["bo", "ann"]
   })

@@ -42,9 +42,7 @@ test "a catalog is pasted with commas or tabs, and then again with a late entry"
       == ["3|Cows|1|", "7|Lambs|12|Texel cross, off grass", `9|Ewes|1|"Broken" mouth`]
 
     pen = copy yard.lines()[1].entry.listing
-    _ = ann.send(guess(pen, 42))
-    yard.close(pen)
-    yard.weigh(pen, 504)
+    yard.sell(pen, [(ann, 42)], 504)
     (before, longer) = (yard.lines(), "{text}\n10, Calves, 4")
     expect yard.preview(longer).skipped == 3
     yard.paste(longer)

@@ -8,12 +8,10 @@ import ./people { invited }
 import ./progress { Standing, standing_of }
 import ./scale
 import ./sign_off
-import ./yard { Yard, guess, open_yard }
+import ./yard { Yard, guess, open_yard, times }
 import ./account
 
 with scenarios
-
-fn times(count: Int, estimate: Int) -> List<Int> { List.filled(count, estimate) }
 
 fn calves(trainee: TestClient) -> Standing { standing_of(trainee, "Calves") }
 
@@ -263,9 +261,7 @@ test "when two revokes race a reading, just one works, and never on a newer sign
   play(() => {
     (yard, (sam, _), (ann, _)) = (open_yard(), invited("sam", :auctioneer), invited("ann"))
     _ = yard.run(ann, "Calves", times(10, 100))
-    lot = copy yard.list("Calves")[0]
-    _ = ann.send(guess(lot, 100))
-    yard.close(lot)
+    lot = copy yard.queue(ann, "Calves", [100])[0]
     first = calves(ann).sign_off else panic("she should have one")
     calls = [Server.sign_off.revoke(Seen.of(first.id)), Server.scale.weigh(yard.seen(lot), 100)]
     simulate(only: [], () => {

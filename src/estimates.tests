@@ -4,7 +4,7 @@ import server/scenarios { becomes_true, wait }
 import ./account { joined }
 import ./main { play }
 import ./people { invited }
-import ./yard { guess, open_yard }
+import ./yard { guess, open_yard, times }
 import ./progress
 import ./scale
 
@@ -153,7 +153,7 @@ test "an auctioneer can't estimate, or weigh a lot that they estimated as a trai
 test "a trainee who is promoted can't sign themselves off by getting rid of a miss" {
   play(() => {
     (yard, (ann, ann_id)) = (open_yard(), invited("ann"))
-    miss = copy yard.run(ann, "Ewes", [100, 100, 100, 120, 120, 120] + List.filled(5, 100))[3]
+    miss = copy yard.run(ann, "Ewes", [100, 100, 100, 120, 120, 120] + times(5, 100))[3]
     yard.auctioneer.send(Server.people.set_role(ann_id, :auctioneer))
 
     if each(false, true) {

@@ -88,9 +88,7 @@ test "the filter and the tally cover the lots that aren't on the screen" {
   play(() => {
     (yard, ann) = (open_yard(), joined("ann"))
     listed = list_numbers(yard, one_to(450))
-    _ = ann.send(guess(listed[299], 104))
-    yard.close(listed[299])
-    yard.weigh(listed[299], 100)
+    yard.sell(listed[299], [(ann, 104)], 100)
     tab = ann.open_tab("{yard.sale_page()}?from_lot=401")
     expect tab.texts(css(".tally dd")) == ["449", "1 of 1", "4% heavy"]
 

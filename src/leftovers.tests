@@ -3,6 +3,7 @@ import calls { Edit }
 import tasks
 import test_tabs { BrowserTab, css, open_blank_tab, role }
 import server/scenarios { TestClient, becomes_true, wait }
+import ../share/measures { Weight }
 import ./account { joined, sign_in_by_form }
 import ./board
 import ./lots { Listing }
@@ -10,7 +11,7 @@ import ./main { play }
 import ./people { invited }
 import ./progress { standing_of }
 import ./state { Reading, Stage }
-import ./yard { Yard, guess, open_yard }
+import ./yard { Yard, guess, open_yard, times }
 import ./scale
 
 with scenarios
@@ -202,34 +203,18 @@ test "a crash or a failing disk leaves a sale finished or untouched" {
   })
 }
 
-// Closes a lot for each estimate in turn. Those with these numbers wait, and the rest read 100.
-fn sell(
-  yard: Yard,
-  trainee: TestClient,
-  kind: Str,
-  estimates: [Int],
-  waiting: [Int],
-) -> List<Listing> {
-  listed = yard.queue(trainee, kind, estimates)
-  for lot in listed {
-    if not waiting.has(lot.number) { yard.weigh(lot, 100) }
-  }
-
-  listed
-}
-
 fn signed_off_lots(yard: Yard, trainee: TestClient, kind: Str) -> List<Int> {
   held = standing_of(trainee, kind).sign_off else return []
   listed = yard.lines().map(line => line.entry.listing)
   listed.filter(lot => held.lot_ids.has(lot.id)).map(lot => lot.number)
 }
 
-const two_misses: List<Int> = [100, 100, 120, 120, 100, 100, 100, 100, 100, 100, 100]
+const two_misses: List<Weight> = [100, 100, 120, 120, 100, 100, 100, 100, 100, 100, 100]
 
 test "finishing gives the sign-off that a waiting lot was holding up" {
   play(() => {
     (yard, ann) = (yesterdays_sale(), joined("ann"))
-    _ = sell(yard, ann, "Ewes", two_misses, [2])
+    _ = yard.run(ann, "Ewes", two_misses, waiting: [2])
     expect standing_of(ann, "Ewes").sign_off is none
     yard.finish()
     expect signed_off_lots(yard, ann, "Ewes") == [1, 3, 4, 5, 6, 7, 8, 9, 10, 11]
@@ -240,9 +225,9 @@ test "finishing gives the sign-off that a waiting lot was holding up" {
 test "finishing can sign off several trainees, and on several kinds" {
   play(() => {
     (yard, ann, bo) = (yesterdays_sale(), joined("ann"), joined("bo"))
-    _ = sell(yard, ann, "Ewes", two_misses, [2])
-    _ = sell(yard, ann, "Cows", two_misses, [13])
-    _ = sell(yard, bo, "Ewes", two_misses, [24])
+    _ = yard.run(ann, "Ewes", two_misses, waiting: [2])
+    _ = yard.run(ann, "Cows", two_misses, waiting: [13])
+    _ = yard.run(bo, "Ewes", two_misses, waiting: [24])
     yard.finish()
     signed_off = [(ann, "Ewes"), (ann, "Cows"), (bo, "Ewes")].map(
       ((who, kind)) => signed_off_lots(yard, who, kind)
@@ -255,7 +240,7 @@ test "a sign-off is decided once all the leftovers have gone, so it remembers no
   play(() => {
     // With just one of lots 4 and 5 gone, the ten from lot 2 would pass, and have the other.
     (yard, ann) = (yesterdays_sale(), joined("ann"))
-    _ = sell(yard, ann, "Ewes", [120, 100, 100, 100, 100, 120] + List.filled(6, 100), [4, 5])
+    _ = yard.run(ann, "Ewes", [120, 100, 100, 100, 100, 120] + times(6, 100), waiting: [4, 5])
     yard.finish()
     expect signed_off_lots(yard, ann, "Ewes") == [1, 2, 3, 6, 7, 8, 9, 10, 11, 12]
   })
@@ -264,7 +249,7 @@ test "a sign-off is decided once all the leftovers have gone, so it remembers no
 test "an open leftover gives no sign-off, and nor does a waiting one that she skipped" {
   play(() => {
     (yard, ann, bo) = (yesterdays_sale(), joined("ann"), joined("bo"))
-    _ = yard.run(ann, "Ewes", List.filled(10, 107))
+    _ = yard.run(ann, "Ewes", times(10, 107))
     yard.set_margin("Ewes", 7)
     _ = ann.send(guess(yard.list("Ewes")[0], 100))
     _ = yard.queue(bo, "Ewes", [100])

@@ -5,7 +5,7 @@ import ./account { joined }
 import ./carry_over { Outcome, mark_for, marks_of }
 import ./main { play }
 import ./people { invited }
-import ./yard { Yard, guess, open_yard }
+import ./yard { Yard, guess, open_yard, times }
 
 with scenarios
 
@@ -31,9 +31,7 @@ test "a trainee is signed off on a kind as its tenth lot is weighed, and on no o
       == "Close Missed Close Close Close Missed Close Missed Close Close Close"
     expect tab.count(css(".pips .close")) == 8 and tab.count(css(".pips .missed")) == 3
 
-    last = copy yard.list("Ewes")[0]
-    _ = ann.send(guess(last, 98))
-    yard.close(last)
+    last = copy yard.queue(ann, "Ewes", [98])[0]
     expect becomes_true(5s, () => tab.count(css(".pips .waiting")) == 1)
     expect tab.has_text(css("main"), "7 of 9 close, 1 waiting.")
       and tab.count(css(".sign-off")) == 0
@@ -51,7 +49,7 @@ test "a sign-off stays through later misses, and the page says that form has sli
     with test_tabs {
   play(() => {
     (yard, (ann, ann_id)) = (open_yard(), invited("ann"))
-    _ = yard.run(ann, "Ewes", List.filled(10, 100) + [120, 120])
+    _ = yard.run(ann, "Ewes", times(10, 100) + [120, 120])
     tab = yard.auctioneer.open_tab("/trainees/{ann_id}")
     expect tab.is_visible("8 of 10 close. Still up to the standard.")
     _ = yard.run(ann, "Ewes", [120])
@@ -64,12 +62,8 @@ test "a sign-off stays through later misses, and the page says that form has sli
 test "lots that are waiting for the scale don't keep a trainee up to the standard" with test_tabs {
   play(() => {
     (yard, (ann, ann_id)) = (open_yard(), invited("ann"))
-    _ = yard.run(ann, "Ewes", List.filled(10, 100) + [120, 120])
-    for lot in yard.list("Ewes", 8) {
-      _ = ann.send(guess(lot, 200))
-      yard.close(lot)
-    }
-
+    _ = yard.run(ann, "Ewes", times(10, 100) + [120, 120])
+    _ = yard.queue(ann, "Ewes", times(8, 200))
     expect yard.auctioneer.open_tab("/trainees/{ann_id}").texts(css(".is-signed-off .score"))
       == ["0 of 2 close, 8 waiting. It's too soon to say whether form has held."]
   })
@@ -113,7 +107,7 @@ test "a lot that's open, withdrawn or wasn't estimated isn't one of the ten" {
 test "a sign-off follows a corrected reading in both directions, but not a percentage" {
   play(() => {
     (yard, ann) = (open_yard(), joined("ann"))
-    listed = yard.run(ann, "Ewes", [120, 120, 104] + List.filled(7, 100))
+    listed = yard.run(ann, "Ewes", [120, 120, 104] + times(7, 100))
     expect standing_of(ann, "Ewes").sign_off is not none
     yard.correct(listed[2], 100, 90)
     expect standing_of(ann, "Ewes").sign_off is none
@@ -178,10 +172,8 @@ test "a kind's record lists every estimate, and charts which ten earned the sign
     with test_tabs {
   play(() => {
     (yard, (ann, ann_id)) = (open_yard(), invited("ann"))
-    _ = yard.run(ann, "Ewes", [110, 91, 108] + List.filled(15, 101) + [96])
-    last = copy yard.list("Ewes")[0]
-    _ = ann.send(guess(last, 77))
-    yard.close(last)
+    _ = yard.run(ann, "Ewes", [110, 91, 108] + times(15, 101) + [96])
+    _ = yard.queue(ann, "Ewes", [77])
 
     tab = ann.open_tab("/trainees/{ann_id}")
     tab.click("Ewes")
@@ -202,7 +194,7 @@ test "a kind's record lists every estimate, and charts which ten earned the sign
 test "a long record charts only its latest forty" with test_tabs {
   play(() => {
     (yard, (ann, ann_id)) = (open_yard(), invited("ann"))
-    _ = yard.run(ann, "Ewes", List.filled(44, 101))
+    _ = yard.run(ann, "Ewes", times(44, 101))
     tab = ann.open_tab("/trainees/{ann_id}/{yard.kind("Ewes").id}")
     expect tab.is_visible("The latest 40 errors") and tab.count(css(".dot")) == 40
     expect place_of(tab, role(:img, "Lot 5, Mar 1: 1% heavy")) == "left: 1.25%; top: 45%;"
@@ -213,15 +205,11 @@ test "a long record charts only its latest forty" with test_tabs {
 test "eight out of eight isn't a sign-off, and the page says what's missing" with test_tabs {
   play(() => {
     (yard, (ann, ann_id)) = (open_yard(), invited("ann"))
-    _ = yard.run(ann, "Ewes", List.filled(8, 100))
+    _ = yard.run(ann, "Ewes", times(8, 100))
     tab = ann.open_tab("/trainees/{ann_id}")
     expect tab.is_visible("8 of 8 close. 2 more to make up the ten.")
 
-    for lot in yard.list("Ewes", 2) {
-      _ = ann.send(guess(lot, 100))
-      yard.close(lot)
-    }
-
+    _ = yard.queue(ann, "Ewes", [100, 100])
     tab.reload()
     expect tab.is_visible("8 of 8 close, 2 waiting. The sign-off is only waiting for the scale.")
     expect tab.count(css(".sign-off")) == 0
@@ -253,11 +241,7 @@ test "each weight is shown in its own sale's unit, and both count toward one rec
 fn record_of(weights: [(Weight, Unit)]) -> BrowserTab {
   (first, (ann, ann_id)) = (open_yard(), invited("ann"))
   for (weight, unit) in weights {
-    yard = first.another_sale(unit: unit)
-    lot = copy yard.list("Calves")[0]
-    _ = ann.send(guess(lot, weight))
-    yard.close(lot)
-    yard.weigh(lot, weight)
+    _ = first.another_sale(unit: unit).run(ann, "Calves", [weight], reading: weight)
   }
 
   ann.open_tab("/trainees/{ann_id}/{first.kind("Calves").id}")
@@ -368,13 +352,8 @@ test "a record's chart gives its first and last days together" with test_tabs {
 // she has made these estimates, for lots that each read `reading`, and ewes are set to `margin`.
 fn verdicts(estimates: [Weight], reading: Weight, margin: Margin) -> List<Text> {
   (yard, (ann, ann_id)) = (open_yard(), invited("ann"))
-  _ = yard.run(ann, "Ewes", List.filled(10, 100))
-  for i, lot in yard.list("Ewes", estimates.size) {
-    _ = ann.send(guess(lot, estimates[i]))
-    yard.close(lot)
-    yard.weigh(lot, reading)
-  }
-
+  _ = yard.run(ann, "Ewes", times(10, 100))
+  _ = yard.run(ann, "Ewes", estimates, reading: reading)
   yard.set_margin("Ewes", margin)
   ann.open_tab("/trainees/{ann_id}").texts(css(".is-signed-off .score"))
     + yard.auctioneer.open_tab("/trainees").texts(css(".standing-cell .badge"))
@@ -382,7 +361,7 @@ fn verdicts(estimates: [Weight], reading: Weight, margin: Margin) -> List<Text> 
 
 test "a tighter percentage isn't blamed for ten misses of 50%" with test_tabs {
   play(() => {
-    expect verdicts(List.filled(10, Weight(150)), 100, 4.5)
+    expect verdicts(times(10, 150), 100, 4.5)
       == ["0 of 10 close. Form has slipped since the sign-off.", "Signed off, slipping"]
   })
 }
@@ -400,7 +379,7 @@ test "it's blamed if the third miss was exactly 5%, and not if that was 5.04%" w
       ["7 of 10 close. Form has slipped since the sign-off.", "Signed off, slipping"]
     }
 
-    expect verdicts(List.filled(7, Weight(500)) + last_three, 500, 4.5) == expected
+    expect verdicts(times(7, 500) + last_three, 500, 4.5) == expected
   })
 }
 

@@ -4,7 +4,7 @@ import ./account { joined, mailed_code }
 import ./kinds { Spelling }
 import ./main { play }
 import ./people { id_of, invited }
-import ./yard { open_yard }
+import ./yard { open_yard, times }
 
 with scenarios
 
@@ -13,7 +13,7 @@ test "an auctioneer sees each trainee's standing under the right kind" with test
     (yard, bo, ann) = (open_yard(), joined("bo"), joined("ann"))
     _ = yard.run(ann, "Ewes", List.filled(10, 97))
     _ = yard.run(ann, "Calves", [104, 108, 109, 110, 112])
-    _ = yard.run(bo, "Cows", List.filled(10, 100) + [120, 80, 120])
+    _ = yard.run(bo, "Cows", times(10, 100) + [120, 80, 120])
     tab = yard.auctioneer.open_tab("/")
     tab.click("Trainees")
     expect tab.texts(css("thead th"))
@@ -55,7 +55,7 @@ test "two trainees with one name are told apart by their addresses" with test_ta
   play(() => {
     (yard, ann) = (open_yard(), joined_as("Ann", "ann"))
     (tom, _) = (joined_as("Tom Hill", "tom"), joined_as("tom  hill", "hill"))
-    _ = yard.run(tom, "Calves", List.filled(10, 100))
+    _ = yard.run(tom, "Calves", times(10, 100))
     rows = yard.auctioneer.open_tab("/trainees")
       .texts(css("td"))
       .chunks(8)

@@ -8,7 +8,7 @@ import ./main { play }
 import ./people { invited }
 import ./progress
 import ./scale
-import ./yard { guess, open_yard }
+import ./yard { guess, open_yard, times }
 import ./kinds
 
 with scenarios
@@ -154,7 +154,7 @@ test "a lot is closed once, even if the server crashes or its disk fails" {
 test "a restart keeps the estimates, the order of closing and the sign-offs" {
   play(() => {
     (yard, (ann, ann_id)) = (open_yard(), invited("ann"))
-    _ = yard.run(ann, "Ewes", List.filled(10, 102))
+    _ = yard.run(ann, "Ewes", times(10, 102))
     before = ann.send(Server.progress.report(ann_id))
     kill()
     start([])
@@ -225,7 +225,7 @@ test "on a phone, no screen cuts off the longest text that's allowed" with test_
     (yard, (ann, ann_id)) = (open_yard(), invited("ann"))
     (kind, note) = ("Suckler ".repeat(5), "Hereford ox ".repeat(10))
     yard.auctioneer.send(Server.kinds.add(kind, 5))
-    _ = yard.run(ann, kind, List.filled(10, 104))
+    _ = yard.run(ann, kind, times(10, 104))
     lot = copy yard.list(kind, note: note)[0]
     pen = yard.sell_pen(12, 99_998.5, [(ann, 8_333.5)])
     yard.correct(pen, 99_998.5, 99_997.5)
@@ -275,7 +275,7 @@ test "on a phone, a large sale's controls and the longest standing are all in si
   browser_only()
   play(() => {
     (yard, ann) = (open_yard(), joined("ann"))
-    _ = yard.run(ann, "Lambs", List.filled(10, 104))
+    _ = yard.run(ann, "Lambs", times(10, 104))
     yard.set_margin("Lambs", 3)
     yard.paste(List.filled_by(450, i => "{9_999 - i}, Ewes").join("\n"))
     for (address, target) in [

@@ -81,10 +81,7 @@ test "a past sale stays at the top until its lots are finished" with test_tabs {
 test "a corrected reading marks the estimates again, and says what was first typed" with test_tabs {
   play(() => {
     (yard, ann) = (open_yard(), joined("ann"))
-    lot = copy yard.list("Cows")[0]
-    _ = ann.send(guess(lot, 612))
-    yard.close(lot)
-    yard.weigh(lot, 60)
+    lot = copy yard.run(ann, "Cows", [612], reading: 60)[0]
     yard.correct(lot, 60, 6000)
     tab = yard.auctioneer.open_tab("/lots/{lot.id}")
     tab.click("Correct the reading")

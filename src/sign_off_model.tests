@@ -67,8 +67,7 @@ fn sell(edit model: Model, yard: Yard, ann: TestClient, edit chance: Rng) {
   kind = one_of(edit chance, [0, 0, 0, 0, 0, 1])
   estimate = one_of(edit chance, [100, 100, 100, 100, 100, 100, 95, 104, 107, 130])
   listing = copy yard.list(kind_names[kind], head: one_of(edit chance, heads))[0]
-  _ = ann.send(guess(listing, kg(estimate)))
-  yard.close(listing)
+  yard.sell(listing, [(ann, kg(estimate))], none)
   model.lots.push(Sold { listing, kind, estimate, reading: none })
   if chance.chance(0.8) { weigh(edit model, yard, model.lots.size - 1, 100) }
 }

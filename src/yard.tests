@@ -169,35 +169,44 @@ pub fn Yard.revoke(self, held: SignOff?) {
   @auctioneer.send(Server.sign_off.revoke(Seen.of(held?.id else panic("there's no sign-off"))))
 }
 
-// Closes a lot for each of a trainee's estimates, and leaves them all waiting for the scale.
-pub fn Yard.queue(self, trainee: TestClient, kind: Str, estimates: [Int]) -> List<Listing> {
+// Takes an open lot through the ring, with each of these estimates. If there's no reading, it's
+// left waiting for the scale.
+pub fn Yard.sell(self, lot: Listing, said: [(TestClient, Weight)], reading: Weight?) {
+  for (trainee, estimate) in said { _ = trainee.send(guess(lot, estimate)) }
+  @auctioneer.send(Server.scale.close(Seen.of(Entry { listing: lot, stage: :open })))
+  if reading is some(weight) {
+    @auctioneer.send(Server.scale.weigh(Seen.of(Entry { listing: lot, stage: :closed }), weight))
+  }
+}
+
+// Lists and sells a lot for each of a trainee's estimates. At the usual reading, an estimate of 104
+// is 4% heavy. Lots whose numbers are in `waiting` aren't weighed.
+pub fn Yard.run(
+  self,
+  trainee: TestClient,
+  kind: Str,
+  estimates: [Weight],
+  reading: Weight? = 100,
+  waiting: [Int] = [],
+) -> List<Listing> {
   listed = @list(kind, estimates.size)
   for i, lot in listed {
-    _ = trainee.send(guess(lot, Weight.units(estimates[i] * 10)))
-    @close(lot)
+    @sell(lot, [(trainee, estimates[i])], if waiting.has(lot.number) { none } else { reading })
   }
 
   listed
 }
 
-// Takes a pen of lambs through the ring, with each of these estimates.
+// A run that's all left waiting for the scale.
+pub fn Yard.queue(self, trainee: TestClient, kind: Str, estimates: [Weight]) -> List<Listing> {
+  @run(trainee, kind, estimates, reading: none)
+}
+
+// Lists and sells a pen of lambs.
 pub fn Yard.sell_pen(self, head: Head, total: Weight, said: [(TestClient, Weight)]) -> Listing {
   pen = copy @list("Lambs", head: head)[0]
-  for (trainee, estimate) in said { _ = trainee.send(guess(pen, estimate)) }
-  @close(pen)
-  @weigh(pen, total)
+  @sell(pen, said, total)
   pen
 }
 
-// Takes a lot through the ring for each of a trainee's estimates. Every one weighs 100 kg, so an
-// estimate of 104 is 4% heavy.
-pub fn Yard.run(self, trainee: TestClient, kind: Str, estimates: [Int]) -> List<Listing> {
-  listed = @list(kind, estimates.size)
-  for i, lot in listed {
-    _ = trainee.send(guess(lot, Weight.units(estimates[i] * 10)))
-    @auctioneer.send(Server.scale.close(Seen.of(Entry { listing: lot, stage: :open })))
-    @auctioneer.send(Server.scale.weigh(Seen.of(Entry { listing: lot, stage: :closed }), 100))
-  }
-
-  listed
-}
+pub fn times(count: Int, estimate: Weight) -> List<Weight> { List.filled(count, estimate) }
