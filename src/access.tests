@@ -8,12 +8,12 @@ import ./board
 import ./lots { Listing }
 import ./main { play }
 import ./people { id_of, invited }
-import ./yard { Yard, guess, open_yard, times }
+import ./yard { Yard, guess, open_yard, standing_of, times }
 import ./sales
 import ./scale
 import ./reset
 import ./kinds
-import ./progress { standing_of }
+import ./progress
 
 // What's meant for every user.
 const for_everyone: List<Exception> = [

@@ -1,24 +1,8 @@
 // These go by the old rule, which now only decides what's carried over.
 import time
 import server/private_rows { Private }
+import ./samples { Outcome, mark_for, marks_of }
 import ./state { Estimate, Kind, Lot, Reading, Sale }
-
-pub type Outcome = close | missed | waiting
-
-pub fn mark_for(outcome: Outcome) -> Mark? {
-  match outcome {
-    :close => marking.mark(101, 100, 1, 5)
-    :missed => marking.mark(120, 100, 1, 5)
-    :waiting => none
-  }
-}
-
-// Reads a record such as "++-?", which is two close estimates, a miss and one that's waiting.
-pub fn marks_of(text: Str) -> List<Mark?> {
-  text.bytes.map(
-    c => mark_for(if c == '+' { :close } else if c == '-' { :missed } else { :waiting })
-  )
-}
 
 test "it takes eight of ten, and no fewer than ten" {
   expect earned_after(marks_of(each("", "++++++++", "+++++++++", "+++-++-+-+"))) is none

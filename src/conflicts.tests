@@ -6,7 +6,7 @@ import ./account { joined, sign_in_by_form }
 import ./lots { Listing }
 import ./kinds
 import ./main { play }
-import ./yard { Yard, guess, open_yard }
+import ./yard { Yard, guess, open_yard, tab_abroad }
 
 with scenarios, test_tabs
 
@@ -202,11 +202,7 @@ test "a corrected reading is read just as a first one is, in English and in Germ
   language = each("en-US", "de")
   entries: [Str] = ["42,5", "42.5", "1,240", "1.200", "1,240.5", " 70.0", "70.25", "٧١", "0.5", "x"]
   play(() => {
-    yard = open_yard()
-    tab = open_blank_tab()
-    tab.set_language(language)
-    tab.visit("/")
-    sign_in_by_form(tab, "admin", "a-password")
+    (yard, tab) = (open_yard(), tab_abroad("admin", "/", language: language))
     for typed in entries {
       listed = yard.list("Cows", 2)
       for lot in listed { yard.close(lot) }

@@ -5,10 +5,10 @@ import test_tabs { css, role }
 import server/scenarios { TestClient, kill, start, wait }
 import ./main { play }
 import ./people { invited }
-import ./progress { Standing, standing_of }
+import ./progress { Standing }
 import ./scale
 import ./sign_off
-import ./yard { Yard, guess, open_yard, times }
+import ./yard { Yard, guess, open_yard, standing_of, times }
 import ./account
 
 with scenarios

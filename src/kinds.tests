@@ -1,8 +1,8 @@
 import test_tabs { css }
-import unicode
 import server/scenarios
 import ./account { joined, signed_in }
 import ./main { play }
+import ./samples { Spelling }
 
 with scenarios
 
@@ -86,32 +86,14 @@ test "a doubled space doesn't make a second kind with the same name" {
   })
 }
 
-pub table Gap | text: Str {
-  space       | " "
-  tab         | "\t"
-  no_break    | "\u{a0}"
-  zero_width  | "\u{200b}"
-  direction   | "\u{200e}"
+fn spelled(spelling: Spelling, first: Str, second: Str) -> Details {
+  Details { name: spelling.name(first, second), margin: 5 }
 }
-
-// What a slip of the thumb, or a paste from a catalog, can do to a name.
-pub data Spelling { is_upper: Bool, before: [Gap; 2]?, between: [Gap; 2]?, after: [Gap; 2]? }
-
-pub fn Spelling.name(self, first: Str, second: Str) -> Text {
-  name = "{padding(@before)}{first} {padding(@between)}{second}{padding(@after)}"
-  if @is_upper { unicode.upper(name) } else { name }
-}
-
-fn Spelling.of(self, first: Str, second: Str) -> Details {
-  Details { name: @name(first, second), margin: 5 }
-}
-
-fn padding(gaps: [Gap; 2]?) -> Text { (gaps else return "").map(it => it.text).join("") }
 
 test "two kinds clash exactly when their names read the same" (one: Spelling, other: Spelling) {
   var db = State {}
-  save(edit db, "first", one.of("Store", "cattle"))
-  expect save(edit db, "second", other.of("Store", "cattle")) fails _
-  save(edit db, "second", other.of("Store", "lambs"))
+  save(edit db, "first", spelled(one, "Store", "cattle"))
+  expect save(edit db, "second", spelled(other, "Store", "cattle")) fails _
+  save(edit db, "second", spelled(other, "Store", "lambs"))
   expect db.kinds.size() == 2
 }

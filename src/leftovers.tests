@@ -9,9 +9,8 @@ import ./board
 import ./lots { Listing }
 import ./main { play }
 import ./people { invited }
-import ./progress { standing_of }
 import ./state { Reading, Stage }
-import ./yard { Yard, guess, open_yard, times }
+import ./yard { Yard, guess, open_yard, standing_of, tab_abroad, times }
 import ./scale
 
 with scenarios
@@ -369,10 +368,7 @@ test "finishing is for auctioneers, takes no notice of the filter, and doesn't l
 }
 
 fn opened_in(zone: Str, yard: Yard) -> BrowserTab {
-  tab = open_blank_tab()
-  tab.set_time_zone(zone)
-  tab.visit(yard.sale_page())
-  sign_in_by_form(tab, "admin", "a-password")
+  tab = tab_abroad("admin", yard.sale_page(), zone: zone)
   expect tab.is_visible("Add lots")
   tab
 }

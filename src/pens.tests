@@ -3,9 +3,8 @@ import test_tabs { css }
 import server/scenarios
 import ./account { joined }
 import ./main { play }
-import ./progress { column_of, standing_of }
 import ./people { invited }
-import ./yard { Yard, open_yard }
+import ./yard { Yard, column_of, open_yard, standing_of }
 
 with scenarios
 

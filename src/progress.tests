@@ -2,17 +2,12 @@ import test_tabs { BrowserTab, css, role }
 import server/scenarios { TestClient, becomes_true }
 import ../share/measures { Margin, Unit, Weight }
 import ./account { joined }
-import ./carry_over { Outcome, mark_for, marks_of }
 import ./main { play }
 import ./people { invited }
-import ./yard { Yard, guess, open_yard, times }
+import ./samples { Outcome, mark_for, marks_of }
+import ./yard { Yard, column_of, guess, open_yard, standing_of, times }
 
 with scenarios
-
-pub fn standing_of(trainee: TestClient, kind: Str) -> Standing {
-  all = trainee.send(Server.progress.report(trainee.send(Server.account.my_id()))).standings
-  copy all.first_where(it => it.kind == kind) else panic("there's no such kind")
-}
 
 test "a trainee is signed off on a kind as its tenth lot is weighed, and on no other"
     with test_tabs {
@@ -245,11 +240,6 @@ fn record_of(weights: [(Weight, Unit)]) -> BrowserTab {
   }
 
   ann.open_tab("/trainees/{ann_id}/{first.kind("Calves").id}")
-}
-
-pub fn column_of(tab: BrowserTab, heading: Str) -> List<Text> {
-  at = tab.texts(css("th")).find_where(it => it.starts_with(heading)) else panic("no such column")
-  tab.texts(css("td")).chunks(5).map(row => row[at])
 }
 
 test "a record sorts kilograms and pounds together, by real weight" with test_tabs {

@@ -9,9 +9,9 @@ import ./board
 import ./lots { Listing }
 import ./main { play }
 import ./people { invited }
-import ./progress { Standing, standing_of }
+import ./progress { Standing }
 import ./scale
-import ./yard { Yard, guess, open_yard }
+import ./yard { Yard, guess, open_yard, standing_of }
 
 with scenarios
 

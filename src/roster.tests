@@ -1,9 +1,9 @@
 import test_tabs { css }
 import server/scenarios { TestClient, anonymous, as_user, becomes_true, checkpoint }
 import ./account { joined, mailed_code }
-import ./kinds { Spelling }
 import ./main { play }
 import ./people { id_of, invited }
+import ./samples { Spelling }
 import ./yard { open_yard, times }
 
 with scenarios

@@ -6,8 +6,7 @@ import ../share/measures { Percent, Weight }
 import ./account { joined }
 import ./lots { Listing }
 import ./main { play }
-import ./progress { standing_of }
-import ./yard { Yard, guess, open_yard }
+import ./yard { Yard, guess, open_yard, standing_of }
 
 with scenarios
 

@@ -1,18 +1,21 @@
-// What the scenes share: a yard with a sale under way.
+// What the scenes share: a yard with a sale under way, and ways to work it and read it back. They
+// start the server with main.tests, and get their users from account.tests and people.tests.
 import calls { Edit, ExportCall, Seen }
+import test_tabs { BrowserTab, css, open_blank_tab }
 import time
 import server/scenarios { TestClient }
 import ../share/figures { WeightFigure, of_weight }
 import ../share/measures { Head, Margin, Unit, Weight }
-import ./account { signed_in }
+import ./account { sign_in_by_form, signed_in }
 import ./board { Line }
 import ./catalog { Plan }
 import ./estimates
 import ./kinds
 import ./leftovers { Leftover }
 import ./lots { Entry, Listing, Run }
-import ./scale
+import ./progress { Standing }
 import ./sales
+import ./scale
 import ./sign_off { SignOff }
 import ./state { KindName, Note, SaleTitle }
 
@@ -210,3 +213,25 @@ pub fn Yard.sell_pen(self, head: Head, total: Weight, said: [(TestClient, Weight
 }
 
 pub fn times(count: Int, estimate: Weight) -> List<Weight> { List.filled(count, estimate) }
+
+pub fn standing_of(trainee: TestClient, kind: Str) -> Standing {
+  all = trainee.send(Server.progress.report(trainee.send(Server.account.my_id()))).standings
+  copy all.first_where(it => it.kind == kind) else panic("there's no such kind")
+}
+
+// The cells under one heading of a trainee's record.
+pub fn column_of(tab: BrowserTab, heading: Str) -> List<Text> {
+  at = tab.texts(css("th")).find_where(it => it.starts_with(heading)) else panic("no such column")
+  tab.texts(css("td")).chunks(5).map(row => row[at])
+}
+
+// Signs in by the form, in a browser that's set to this language or time zone, and goes to
+// `address`.
+pub fn tab_abroad(name: Str, address: Str, language: Str? = none, zone: Str? = none) -> BrowserTab {
+  tab = open_blank_tab()
+  if language is some(tag) { tab.set_language(tag) }
+  if zone is some(id) { tab.set_time_zone(id) }
+  tab.visit(address)
+  sign_in_by_form(tab, name, "a-password")
+  tab
+}
