@@ -226,6 +226,18 @@ test "the preview counts the lots and head, and they're added once whatever the 
   })
 }
 
+test "a preview of 26 lots has two pages, and either adds them all" with test_tabs {
+  play(() => {
+    yard = open_yard()
+    tab = previewing(yard, List.filled_by(26, i => "{101 + i}, Cows").join("\n"))
+    expect tab.has_text(css("#preview"), "1–25 of 26")
+    tab.click("Next page")
+    expect tab.texts(css("td")) == ["126", "Cows", "1", ""]
+    tab.click("Add 26 lots")
+    expect listed(yard) == List.filled_by(26, i => "{101 + i}|Cows|1|")
+  })
+}
+
 test "every bad line is listed with its reason, and the text is kept" with test_tabs {
   text = "1, Lambs, 10\n\n2, Goats, 3\n1, Ewes, 5\n12A, Lambs, 6\n4, Lambs, 0\n7, Lambs, 11"
   play(() => {

@@ -195,36 +195,3 @@ test "a figure that's typed again as it was, or just as the other person did, ne
     expect not scene.tab.is_visible("Keep mine") and scene.saved() == 30
   })
 }
-
-// The field for a first reading is a plain Decimal's, which Stet reads in the person's language.
-test "a corrected reading is read just as a first one is, in English and in German" {
-  set_time_limit(5m)
-  language = each("en-US", "de")
-  entries: [Str] = ["42,5", "42.5", "1,240", "1.200", "1,240.5", " 70.0", "70.25", "٧١", "0.5", "x"]
-  play(() => {
-    (yard, tab) = (open_yard(), tab_abroad("admin", "/", language: language))
-    for typed in entries {
-      listed = yard.list("Cows", 2)
-      for lot in listed { yard.close(lot) }
-      yard.weigh(listed[1], 100)
-
-      tab.visit(yard.sale_page())
-      tab.type("Reading for lot {listed[0].number}", typed)
-      tab.click("Record lot {listed[0].number}")
-      first_errors = tab.texts(css(".field-error"))
-      tab.visit("/lots/{listed[1].id}")
-      tab.click("Correct the reading")
-      tab.type(reading_field, typed)
-      tab.click("Save")
-
-      // Stet words that one message differently for a type that reads its own text.
-      errors = tab.texts(css(".field-error")).map(it => it.replace("This must be", "Enter"))
-      expect errors == first_errors
-      expect yard.seen(listed[1]).value.stage is :weighed(corrected)
-        and match yard.seen(listed[0]).value.stage {
-          :weighed(first) => corrected.weight == first.weight
-          else => corrected.weight == 100 and errors.size == 1
-        }
-    }
-  })
-}

@@ -1,7 +1,7 @@
 // A sale's screen when it has more lots than it can draw at once. test/largest_screen.py times it.
 import calls { Edit }
 import test_tabs { BrowserTab, css }
-import server/scenarios { TestClient, wait }
+import server/scenarios { TestClient, becomes_true, wait }
 import ../share/measures { Weight }
 import ./account { joined }
 import ./lots { Listing }
@@ -81,6 +81,26 @@ test "stepping through a large sale shows each lot once, in either direction" {
     expect tab.texts(css(".ear-tag")) == tags(all[400..]) and tab.is_disabled("Later lots")
     tab.click("Earlier lots")
     expect tab.texts(css(".ear-tag")) == tags(all[200..400])
+  })
+}
+
+test "an open screen gains Go to lot with the 201st lot" {
+  play(() => {
+    yard = open_yard()
+    _ = list_numbers(yard, one_to(200))
+    tab = joined("ann").open_tab(yard.sale_page())
+    expect row_count(tab) == 200 and not tab.is_visible("Go to lot")
+
+    _ = yard.list("Ewes")
+    expect becomes_true(5s, () => tab.is_visible("Lots 1 to 200"))
+    expect tab.is_visible("Go on to lot 201")
+    reach(tab, 202)
+    expect tab.is_visible("There's no lot 202 in this list.")
+    expect tab.texts(css(".ear-tag")) == tags(one_to(200))
+    reach(tab, 201)
+    expect tab.texts(css(".ear-tag")) == tags([201])
+    tab.click("Earlier lots")
+    expect tab.is_visible("Lots 1 to 200")
   })
 }
 

@@ -343,6 +343,19 @@ test "a new estimate and a corrected reading don't stop the question that's show
   })
 }
 
+test "changes that have been undone don't stop the question that's showing" with test_tabs {
+  play(() => {
+    yard = open_yard()
+    listed = yard.list("Ewes", 2)
+    tab = asked(yard)
+    yard.remove(yard.list("Ewes")[0])
+    for head in [2, 1] { _ = yard.recount(listed[0], head) }
+    wait(each(0s, 5s))  // Her screen may or may not have heard of them.
+    tab.click("Withdraw and finish")
+    expect stages(yard) == [:withdrawn, :withdrawn]
+  })
+}
+
 test "finishing is for auctioneers, takes no notice of the filter, and doesn't lock the sale"
     with test_tabs {
   play(() => {

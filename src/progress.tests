@@ -197,6 +197,20 @@ test "a long record charts only its latest forty" with test_tabs {
   })
 }
 
+test "a record has page buttons only once it has more than 25 rows" with test_tabs {
+  play(() => {
+    (yard, (ann, ann_id)) = (open_yard(), invited("ann"))
+    _ = yard.run(ann, "Ewes", times(25, 101))
+    tab = ann.open_tab("/trainees/{ann_id}/{yard.kind("Ewes").id}")
+    expect column_of(tab, "Lot").size == 25 and not tab.is_visible("Next page")
+
+    _ = yard.run(ann, "Ewes", [101])
+    expect becomes_true(5s, () => tab.has_text(css("main"), "1–25 of 26"))
+    tab.click("Next page")
+    expect column_of(tab, "Lot") == ["Lot 1"]
+  })
+}
+
 test "eight out of eight isn't a sign-off, and the page says what's missing" with test_tabs {
   play(() => {
     (yard, (ann, ann_id)) = (open_yard(), invited("ann"))
@@ -370,6 +384,25 @@ test "it's blamed if the third miss was exactly 5%, and not if that was 5.04%" w
     }
 
     expect verdicts(times(7, 500) + last_three, 500, 4.5) == expected
+  })
+}
+
+test "a correction to a pen moves the blame, on a card and a table that are open" with test_tabs {
+  play(() => {
+    (yard, (ann, ann_id)) = (open_yard(), invited("ann"))
+    _ = yard.run(ann, "Lambs", times(10, 100))
+    pens = [Weight(50), 50, 35].map(estimate => yard.sell_pen(3, 100, [(ann, estimate)]))
+    yard.set_margin("Lambs", 4.5)
+    (card, table) = (ann.open_tab("/trainees/{ann_id}"), yard.auctioneer.open_tab("/trainees"))
+    expect card.is_visible("7 of 10 close. That's below today's tighter standard.")
+    expect table.is_visible("Signed off, below today's standard")
+
+    yard.correct(pens[2], 100, 99.9)
+    expect becomes_true(
+      5s,
+      () => card.is_visible("7 of 10 close. Form has slipped since the sign-off."),
+    )
+    expect becomes_true(5s, () => table.is_visible("Signed off, slipping"))
   })
 }
 

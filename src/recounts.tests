@@ -51,6 +51,23 @@ test "a recount suspends a sign-off and shows both counts, until it's put back" 
   })
 }
 
+test "withdrawing a recounted pen drops its reading, its first count and its mark" with test_tabs {
+  play(() => {
+    (yard, ann) = (open_yard(), joined("ann"))
+    pen = yard.recount(yard.sell_pen(12, 504, [(ann, 42)]), 11)
+    tab = ann.open_tab(yard.sale_page())
+    expect tab.texts(css(".reading strong, .recount, .mark"))
+      == ["45.8 kg a head", "Weighed as 12 head, now 11", "Missed: 8.3% light"]
+
+    yard.withdraw(pen)
+    wait(5s)
+    expect tab.texts(css(".lot-name, .figure, .recount, .mark"))
+      == ["Lambs, 11 head", "You said 42 kg a head"]
+    expect tab.texts(css(".tally dd")) == ["0", "0 of 0"]
+    expect yard.auctioneer.open_tab("/lots/{pen.id}").texts(css("td")) == ["ann", "Sealed", ""]
+  })
+}
+
 test "recounting a weighed lot can give a sign-off" {
   play(() => {
     (yard, ann) = (open_yard(), joined("ann"))

@@ -1,6 +1,6 @@
 import test_tabs { css }
-import server/scenarios { TestClient, anonymous, as_user, becomes_true, checkpoint }
-import ./account { joined, mailed_code }
+import server/scenarios { TestClient, anonymous, as_user, becomes_true, checkpoint, wait }
+import ./account { joined, mailed_code, signed_in }
 import ./main { play }
 import ./people { id_of, invited }
 import ./samples { Spelling }
@@ -40,6 +40,23 @@ test "the roster has just the current trainees, and follows as they come and go"
     expect becomes_true(5s, () => tab.texts(css("td a")) == ["ann", "cy"])
     yard.auctioneer.send(Server.people.set_disabled(cy_id, true))
     expect becomes_true(5s, () => tab.texts(css("td a")) == ["ann"])
+  })
+}
+
+test "a trainee who is disabled and then enabled comes back with her sign-off" with test_tabs {
+  play(() => {
+    yard = open_yard()
+    _ = yard.run(joined("ann"), "Ewes", times(10, 100))
+    (table, people_tab) =
+      (yard.auctioneer.open_tab("/trainees"), yard.auctioneer.open_tab("/people"))
+    people_tab.click("Disable ann@example.com")
+    expect becomes_true(5s, () => table.has_text(css("main"), "There are no trainees yet."))
+
+    wait(1s)
+    people_tab.click("Enable ann@example.com")
+    row: List<Text> = ["ann", "1 of 6", "–", "–", "–", "–", "–", "Signed off"]
+    expect becomes_true(5s, () => table.texts(css("td")) == row)
+    expect signed_in("ann").send(Server.account.my_name()) == "ann"
   })
 }
 
