@@ -103,6 +103,12 @@ pub fn Yard.confirm(self, text: Str, shown: Plan) {
 
 pub fn Yard.paste(self, text: Str) { @confirm(text, @preview(text)) }
 
+// For the tests that copy a request and send it again. The second paste adds nothing, so it still
+// works then.
+pub fn Yard.paste_twice(self) {
+  for _ in 0..2 { @paste("100, Lambs, 12") }
+}
+
 // The lot as an auctioneer's screen would have it now.
 pub fn Yard.seen(self, lot: Listing) -> Seen<Entry> {
   line = copy @lines().first_where(it => it.entry.listing.id == lot.id) else panic("it has gone")
