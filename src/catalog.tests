@@ -5,6 +5,7 @@ import server/scenarios { wait }
 import ./account { joined }
 import ./main { play }
 import ./people { invited }
+import ./samples { long_catalog }
 import ./yard { Yard, guess, open_yard }
 
 with scenarios
@@ -93,10 +94,6 @@ test "a lot is skipped only if this sale has the same one, even if it was withdr
       "3: This sale already has a lot 3, with a different description.",
     ]
   })
-}
-
-fn long_catalog(lot_count: Int) -> Text {
-  "Lot\n" + List.filled_by(lot_count, i => "{i + 1}, Lambs, 500, {"🐑".repeat(120)}").join("\n")
 }
 
 test "a paste has from 1 to 1,000 lots" {
@@ -266,19 +263,5 @@ test "a confirmation that comes too late says so, and the text is kept" with tes
     tab.click("Add 3 lots")
     expect tab.has_text(css("body"), out_of_date) and listed(yard) == ["2|Cows|1|"]
     expect tab.value("Lots to add") == three_lambs
-  })
-}
-
-test "on a phone, a long preview's totals aren't scrolled under the top bar" with test_tabs {
-  browser_only()
-  play(() => {
-    yard = open_yard()
-    tab = yard.auctioneer.open_tab("{yard.sale_page()}/paste")
-    tab.resize(360, 800)
-    tab.paste("Lots to add", long_catalog(30))
-    tab.click("Preview")
-    bar = tab.bounding_box(css(".shell > header"))
-    expect bar.height <= tab.bounding_box(css("#preview h2")).y < 700.0
-    expect not tab.overflows_horizontally(css("html"))
   })
 }

@@ -1,4 +1,4 @@
-// Made-up marks and names, for the tests of several features.
+// Made-up marks, names and catalogs, for the tests of several features.
 import unicode
 import ./marking { Mark }
 
@@ -36,3 +36,8 @@ pub fn Spelling.name(self, first: Str, second: Str) -> Text {
 }
 
 fn padding(gaps: [Gap; 2]?) -> Text { (gaps else return "").map(it => it.text).join("") }
+
+// Each lot has the largest count and the longest description.
+pub fn long_catalog(lot_count: Int) -> Text {
+  "Lot\n" + List.filled_by(lot_count, i => "{i + 1}, Lambs, 500, {"🐑".repeat(120)}").join("\n")
+}
