@@ -64,16 +64,40 @@ def server(**settings):
         process.wait()
 
 
-def signed_in(email):
+def signed_in(name):
     client = Client()
-    client.call("account/sign_in", email=email, password=PASSWORD)
+    client.call("account/sign_in", email=f"{name}@example.com", password=PASSWORD)
     return client
 
 
+@contextmanager
+def new_yard():
+    """Starts the server with its first admin, and gives that admin's client. Mail goes to the log."""
+    with server(ADMIN_EMAIL="admin@example.com", ADMIN_PASSWORD=PASSWORD, SMTP="log"):
+        yield signed_in("admin")
+
+
 def invite(admin, name):
-    """With SMTP=log, the server logs the link that it would have sent."""
+    """Takes their link from the log, where a new yard puts its mail."""
     already_logged = len(LOG.read_text())
     admin.call("people/invite", name=name, email=f"{name}@example.com", role="trainee")
     link = wait_for(lambda: re.search(r"/reset#([\w.-]+)", LOG.read_text()[already_logged:]))
     Client().call("reset/set_password", code=link[1], password=PASSWORD)
-    return signed_in(f"{name}@example.com")
+    return signed_in(name)
+
+
+def kind_ids(admin):
+    """By the kinds' names."""
+    return {kind["details"]["name"]: kind["id"] for kind in admin.call("kinds/list")}
+
+
+def add_sale(admin, day="2020-03-02", unit="kg"):
+    """Its usual day has passed, so its screen offers Finish sale."""
+    return admin.call("sales/add", details={"title": "Store sale", "day": day}, unit=unit)
+
+
+def list_lots(admin, sale_id, kind_id, numbers, head=None, note=""):
+    """Lists a lot for each number in a range, 50 at a time, which is the most that one call takes."""
+    for first in numbers[::50]:
+        run = {"kind_id": kind_id, "first": first, "count": min(50, numbers.stop - first), "head": head, "note": note}
+        admin.call("lots/add", sale_id=sale_id, run=run)

@@ -2,17 +2,16 @@
 """Pastes the largest catalog that the limits allow into the built server, and prints how long it takes."""
 import time
 
-from harness import PASSWORD, server, signed_in
+from harness import add_sale, new_yard, server, signed_in
 
 # JSON sends each of these as 6 bytes, which is the most that a browser uses for one character.
 KIND, NOTE = "é" * 40, "é" * 120
 TEXT = "\n".join(f"{number}\t{KIND}\t500\t{NOTE}" for number in range(9_000, 10_000))
 
-with server(ADMIN_EMAIL="admin@example.com", ADMIN_PASSWORD=PASSWORD, SMTP="log"):
-    admin = signed_in("admin@example.com")
+with new_yard() as admin:
     admin.call("kinds/add_usual")
     admin.call("kinds/add", name=KIND, margin=5)
-    sale_id = admin.call("sales/add", details={"title": "Store sale", "day": "2027-03-01"}, unit="kg")
+    sale_id = add_sale(admin)
 
     started = time.monotonic()
     plan = admin.call("catalog/preview", sale_id=sale_id, text=TEXT)["ready"]
@@ -21,7 +20,7 @@ with server(ADMIN_EMAIL="admin@example.com", ADMIN_PASSWORD=PASSWORD, SMTP="log"
 
 # That server was killed, so this one reads the lots back from the disk.
 with server():
-    admin = signed_in("admin@example.com")
+    admin = signed_in("admin")
     listed = [line["entry"]["listing"] for line in admin.call("board/lines", sale_id=sale_id)]
     assert [lot["number"] for lot in listed] == list(range(9_000, 10_000))
     assert all((lot["kind"], lot["head"], lot["note"]) == (KIND, 500, NOTE) for lot in listed)

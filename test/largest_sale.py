@@ -7,7 +7,7 @@ Pass another number to have more waiting, which takes a while to set up.
 import sys
 import time
 
-from harness import PASSWORD, invite, server, signed_in
+from harness import add_sale, invite, kind_ids, list_lots, new_yard, server, signed_in
 
 # Each of these takes 4 bytes to save, which is the most for one character.
 KIND, NOTE = "🐑" * 40, "🐑" * 120
@@ -17,15 +17,6 @@ WAITING = int(sys.argv[1]) if len(sys.argv) > 1 else 1_000
 
 def entries(admin, sale_id):
     return [line["entry"] for line in admin.call("board/lines", sale_id=sale_id)]
-
-
-def list_sale(admin):
-    sale_id = admin.call("sales/add", details={"title": "Store sale", "day": "2027-02-28"}, unit="kg")
-    kind_id = admin.call("kinds/list")[0]["id"]
-    for first in range(1, LOTS + 1, 50):
-        run = {"kind_id": kind_id, "first": first, "count": min(50, LOTS + 1 - first), "head": 500, "note": NOTE}
-        admin.call("lots/add", sale_id=sale_id, run=run)
-    return sale_id
 
 
 def finish(admin, sale_id, waiting):
@@ -41,11 +32,12 @@ def finish(admin, sale_id, waiting):
     assert seconds < 10
 
 
-with server(ADMIN_EMAIL="admin@example.com", ADMIN_PASSWORD=PASSWORD, SMTP="log"):
-    admin = signed_in("admin@example.com")
+with new_yard() as admin:
     ann = invite(admin, "ann")
     admin.call("kinds/add", name=KIND, margin=5)
-    open_id, waiting_id = list_sale(admin), list_sale(admin)
+    open_id, waiting_id = add_sale(admin), add_sale(admin)
+    for sale_id in open_id, waiting_id:
+        list_lots(admin, sale_id, kind_ids(admin)[KIND], range(1, LOTS + 1), head=500, note=NOTE)
     for entry in entries(admin, waiting_id)[:WAITING]:
         ann.call("estimates/save", seen=entry["listing"], change={"was": None, "now": 104})
         admin.call("scale/close", seen=entry)
@@ -54,7 +46,7 @@ with server(ADMIN_EMAIL="admin@example.com", ADMIN_PASSWORD=PASSWORD, SMTP="log"
 
 # That server was killed, so this one reads the lots back from the disk.
 with server():
-    admin = signed_in("admin@example.com")
+    admin = signed_in("admin")
     for sale_id in open_id, waiting_id:
         saved = [(it["listing"]["number"], it["listing"]["note"], it["stage"]) for it in entries(admin, sale_id)]
         assert saved == [(number, NOTE, "withdrawn") for number in range(1, LOTS + 1)]

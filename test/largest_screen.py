@@ -4,21 +4,9 @@ import time
 from contextlib import contextmanager
 
 from chromium import new_tab
-from harness import PASSWORD, invite, server, signed_in
+from harness import add_sale, invite, kind_ids, list_lots, new_yard
 
 NOTE = "Suffolk ewe " * 10
-
-
-def list_sale(admin):
-    """They're all ewes, apart from lot 5000."""
-    admin.call("kinds/add_usual")
-    kind_ids = {kind["details"]["name"]: kind["id"] for kind in admin.call("kinds/list")}
-    sale_id = admin.call("sales/add", details={"title": "Store sale", "day": "2020-03-02"}, unit="kg")
-    for kind, start, end in ("Ewes", 1, 5_000), ("Cows", 5_000, 5_001), ("Ewes", 5_001, 10_000):
-        for first in range(start, end, 50):
-            run = {"kind_id": kind_ids[kind], "first": first, "count": min(50, end - first), "note": NOTE}
-            admin.call("lots/add", sale_id=sale_id, run=run)
-    return sale_id
 
 
 @contextmanager
@@ -36,9 +24,11 @@ def estimate(tab, number, weight, to_go):
     tab.wait_for(".tally dd", to_go)
 
 
-with server(ADMIN_EMAIL="admin@example.com", ADMIN_PASSWORD=PASSWORD, SMTP="log"):
-    admin = signed_in("admin@example.com")
-    ann, sale_id = invite(admin, "ann"), list_sale(admin)
+with new_yard() as admin:
+    admin.call("kinds/add_usual")
+    ann, sale_id = invite(admin, "ann"), add_sale(admin)
+    for kind, numbers in ("Ewes", range(1, 5_000)), ("Cows", range(5_000, 5_001)), ("Ewes", range(5_001, 10_000)):
+        list_lots(admin, sale_id, kind_ids(admin)[kind], numbers, note=NOTE)
 
     with new_tab() as tab:
         tab.visit(ann, "/")

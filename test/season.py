@@ -19,7 +19,7 @@ from concurrent.futures import ThreadPoolExecutor
 from dataclasses import dataclass, field
 from fractions import Fraction
 
-from harness import PASSWORD, invite, server, signed_in
+from harness import add_sale, invite, list_lots, new_yard, server, signed_in
 
 SALES = int(sys.argv[1]) if len(sys.argv) > 1 else 6
 TRAINEES = 8
@@ -157,17 +157,17 @@ class Season:
     def seen(self, lot):
         return self.admin.call("board/sheet", lot_id=lot.id)["entry"]
 
-    def list_sale(self):
+    def start_sale(self):
         # The days are in no order, since it's the order of closing that counts.
         day = str(datetime.date(2027, 3, 1) + datetime.timedelta(self.chance.randrange(300)))
         unit = self.chance.choice(["kg", "lb"])
-        sale_id = self.admin.call("sales/add", details={"title": "Store sale", "day": day}, unit=unit)
+        sale_id = add_sale(self.admin, day, unit)
         self.days[sale_id] = day
         kind_ids = list(self.kind_names)
         heads = [self.chance.choice([1, 7, 30]) for _ in kind_ids]
         for i, kind_id in enumerate(kind_ids):
-            run = {"kind_id": kind_id, "first": 1 + i * LOTS_OF_EACH_KIND, "count": LOTS_OF_EACH_KIND, "note": ""}
-            self.admin.call("lots/add", sale_id=sale_id, run=run | {"head": heads[i]})
+            first = 1 + i * LOTS_OF_EACH_KIND
+            list_lots(self.admin, sale_id, kind_id, range(first, first + LOTS_OF_EACH_KIND), head=heads[i])
         for i, line in enumerate(self.admin.call("board/lines", sale_id=sale_id)):
             kind_id, head = kind_ids[i // LOTS_OF_EACH_KIND], heads[i // LOTS_OF_EACH_KIND]
             weight = Fraction(self.chance.randint(400 * head, 7000 * head), 10)
@@ -265,7 +265,7 @@ class Season:
 
     def run_sale(self, pool):
         """Sells the day's lots, and any that an earlier sale left open, in no order."""
-        self.list_sale()
+        self.start_sale()
         open_lots = [lot for lot in self.lots if lot.stage == "open"]
         for lot in self.chance.sample(open_lots, len(open_lots)):
             self.take_estimates(lot, pool)
@@ -356,8 +356,7 @@ def time_roster(season):
 with server():
     pass
 
-with server(ADMIN_EMAIL="admin@example.com", ADMIN_PASSWORD=PASSWORD, SMTP="log"), ThreadPoolExecutor(TRAINEES) as pool:
-    admin = signed_in("admin@example.com")
+with new_yard() as admin, ThreadPoolExecutor(TRAINEES) as pool:
     season = Season(admin, {f"trainee{i}": invite(admin, f"trainee{i}") for i in range(TRAINEES)})
     for _ in range(SALES):
         season.run_sale(pool)
@@ -367,8 +366,8 @@ with server(ADMIN_EMAIL="admin@example.com", ADMIN_PASSWORD=PASSWORD, SMTP="log"
 
 # That server was killed, so this one reads everything back from the disk.
 with server():
-    season.admin = signed_in("admin@example.com")
-    season.trainees = {name: signed_in(f"{name}@example.com") for name in season.trainees}
+    season.admin = signed_in("admin")
+    season.trainees = {name: signed_in(name) for name in season.trainees}
     season.check()
     time_roster(season)
 

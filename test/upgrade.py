@@ -41,16 +41,16 @@ Path("data").mkdir(mode=0o700)
 zipfile.ZipFile(Path(__file__).with_name("old_data.zip")).extractall("data")
 
 with server():
-    admin = signed_in("admin@example.com")
+    admin = signed_in("admin")
     assert summary(admin) == ANNS | BOS, summary(admin)
     set_every_margin(admin, 25)
 
 # If they were carried over again, they'd now be at 25%.
 with server():
-    admin = signed_in("admin@example.com")
+    admin = signed_in("admin")
     assert summary(admin) == ANNS | BOS, summary(admin)
     admin.call("sign_off/revoke", seen=sign_offs(admin)["ann", "Calves"]["id"])
 
 with server():
-    admin = signed_in("admin@example.com")
+    admin = signed_in("admin")
     assert summary(admin) == BOS, summary(admin)

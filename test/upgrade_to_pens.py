@@ -28,7 +28,7 @@ zipfile.ZipFile(Path(__file__).with_name("data_before_pens.zip")).extractall()
 expected = with_one_head(json.loads(Path("shown.json").read_text(), parse_float=Fraction))
 
 with server():
-    roster = signed_in("admin@example.com").call("roster/list")
+    roster = signed_in("admin").call("roster/list")
     assert roster == expected["roster"], roster
-    lines = signed_in("ann@example.com").call("board/lines", sale_id=expected["sale_id"])
+    lines = signed_in("ann").call("board/lines", sale_id=expected["sale_id"])
     assert lines == expected["lines"], lines
