@@ -1,5 +1,5 @@
 // The numbers that both the server and the page work with. A form shows the message that follows
-// each `where`.
+// each `where`, and figures.stet repeats those for Weight and Margin.
 
 pub table Unit | label: Str {
   kg           | "Kilograms"

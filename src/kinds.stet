@@ -1,7 +1,7 @@
 // The kinds of animal that the yard sells, and how close an estimate has to be for each.
 import calls { Edit, Seen }
 import server/backend { Staff, Tx }
-import ../share/figures { MarginFigure }
+import ../share/figures { MarginFigure, of_margin, to_margin }
 import ../share/measures { Margin, usual_margin }
 import ./names { as_read }
 import ./state { KindName, State }
@@ -11,7 +11,9 @@ pub data Kind { key id: Text, details: Details }
 
 const usual_names: List<KindName> = ["Calves", "Heifers", "Steers", "Cows", "Lambs", "Ewes"]
 
-fn Details.new(saved: state.Kind) -> Details { Details { name: saved.name, margin: saved.margin } }
+fn Details.new(saved: state.Kind) -> Details {
+  Details { name: saved.name, margin: of_margin(saved.margin) }
+}
 
 pub fn find(db: State, id: Str) -> state.Kind {
   db.kinds.get(id) else fail calls.not_found("That kind has been removed.")
@@ -23,7 +25,7 @@ export query list(_: Staff, db: State) -> List<Kind> {
 }
 
 export mutation add(_: Staff, edit db: State, edit tx: Tx, name: KindName, margin: Margin) {
-  save(edit db, tx.new_id(), Details { name, margin })
+  save(edit db, tx.new_id(), Details { name, margin: of_margin(margin) })
 }
 
 // Gives a new yard something to start from. It leaves alone any that the yard already has.
@@ -40,8 +42,9 @@ export mutation update(_: Staff, edit db: State, id: Text, change: Edit<Details>
   // kind alone.
   claim if succeeds {
     (old db).kinds.row(id) is some(was)
-      and result == change.over(Details { name: was.name, margin: was.margin })
-      and db.kinds.row(id) == state.Kind { name: result.name, margin: result.margin }
+      and result == change.over(Details { name: was.name, margin: of_margin(was.margin) })
+      and db.kinds.row(id) is some(now)
+      and (now.name, now.margin.units) == (result.name, result.margin.units)
       and db.kinds.differs_only_at(old db.kinds, id)
   }
 
@@ -65,7 +68,7 @@ fn save(edit db: State, id: Str, details: Details) {
     fail calls.invalid("There's already a kind with that name.", field: "name")
   }
 
-  db.kinds.put(id, state.Kind { name: details.name, margin: details.margin })
+  db.kinds.put(id, state.Kind { name: details.name, margin: to_margin(details.margin) })
 }
 
 pub fn id_named(db: State, name: Str) -> Text? {

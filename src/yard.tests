@@ -4,7 +4,7 @@ import calls { Edit, ExportCall, Seen }
 import test_tabs { BrowserTab, css, open_blank_tab }
 import time
 import server/scenarios { TestClient }
-import ../share/figures { WeightFigure, of_weight }
+import ../share/figures { WeightFigure, of_margin, of_weight }
 import ../share/measures { Head, Margin, Unit, Weight }
 import ./account { sign_in_by_form, signed_in }
 import ./board { Line }
@@ -65,7 +65,11 @@ pub fn Yard.kind(self, name: Str) -> kinds.Kind {
 // Whatever isn't given stays as it is.
 pub fn Yard.edit_kind(self, kind_name: Str, name: KindName? = none, margin: Margin? = none) {
   kinds.Kind { id, details } = @kind(kind_name)
-  wanted = kinds.Details { name: name else details.name, margin: margin else details.margin }
+  wanted = kinds.Details {
+    name: name else details.name,
+    margin: margin.map(of_margin) else details.margin,
+  }
+
   _ = @auctioneer.send(Server.kinds.update(id, Edit.of(details, wanted)))
 }
 

@@ -1,6 +1,6 @@
 // The field for a draft of one of share/figures.stet's types.
 import editing { Draft }
-import ../../share/figures { Amount, AmountFigure }
+import ../../share/figures { Figure, PlainNumber }
 
 // `shown` is what the person typed, and `plain` is the same as a program would write it.
 pub data Entry { shown: Text, plain: Text }
@@ -9,7 +9,7 @@ pub data Entry { shown: Text, plain: Text }
 // is tied to one of those, which is kept in step with `text`, the text of the form's own draft.
 // An entry reaches that draft just after its event, so await `next_draw()` before sending the form.
 pub view FigureInput(text: Str, on.enter: Entry, ...input) {
-  var typed = Draft<Amount>.blank().preset((edit it) => editing.enter(edit it, text))
+  var typed = Draft<PlainNumber>.blank().preset((edit it) => editing.enter(edit it, text))
 
   task follow_the_form {
     restart on text
@@ -24,7 +24,10 @@ pub view FigureInput(text: Str, on.enter: Entry, ...input) {
     if text == @typed.text() { return }
     shown = Text(@typed.text())
     unread = if shown.is_blank() { "" } else { "not a number" }
-    on.enter(Entry { shown, plain: @typed.value().map(it => "{AmountFigure(it)}") else unread })
+    on.enter(Entry {
+      shown,
+      plain: @typed.value().map(it => "{Figure.units(it.units)}") else unread,
+    })
   }
 
   <input inputmode="decimal" value={edit @typed} .../>

@@ -2,7 +2,7 @@
 import calls
 import editing { Draft }
 import widgets/dialog
-import ../../share/figures { MarginFigure }
+import ../../share/figures
 import ../../share/measures { usual_margin }
 import ../../src/kinds { Kind }
 import ./figure_input { FigureInput }
@@ -51,7 +51,7 @@ view KindRow(kind: Kind) {
   <li>
     <div>
       <strong>{@name}</strong>
-      <small>"Close means within {wording.percent(kind.details.margin)}"</small>
+      <small>"Close means within {wording.percent(figures.to_margin(kind.details.margin))}"</small>
     </div>
     <button aria-label="Edit {@name}" on.click={@is_editing = true}>"Edit"</button>
     <button
@@ -69,7 +69,7 @@ view KindRow(kind: Kind) {
   </li>
 }
 
-const suggested_margin = "{MarginFigure(usual_margin)}"
+const suggested_margin = "{figures.of_margin(usual_margin)}"
 
 view NewKindForm() {
   <form
