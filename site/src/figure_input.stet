@@ -1,15 +1,51 @@
-// The field for a draft of one of share/figures.stet's types.
+// The fields for drafts of share/figures.stet's types. A view can't be generic in a draft, so
+// there's one for each type of draft.
+import browser
 import editing { Draft }
-import ../../share/figures { Figure, PlainNumber }
+import ../../share/figures { Figure, MarginFigure, PlainNumber, WeightFigure }
+
+pub view EstimateInput(edit figure: Draft<WeightFigure?>, ...FigureInput) {
+  <FigureInput
+    text={@figure.text()}
+    form-part={edit @figure}
+    on.type={editing.enter(edit @figure, value.plain, shown: value.shown)}
+    ...
+  />
+}
+
+pub view ReadingInput(edit figure: Draft<WeightFigure>, ...FigureInput) {
+  <FigureInput
+    text={@figure.text()}
+    form-part={edit @figure}
+    on.type={editing.enter(edit @figure, value.plain, shown: value.shown)}
+    ...
+  />
+}
+
+pub view MarginInput(edit figure: Draft<MarginFigure>, ...FigureInput) {
+  <FigureInput
+    text={@figure.text()}
+    form-part={edit @figure}
+    on.type={editing.enter(edit @figure, value.plain, shown: value.shown)}
+    ...
+  />
+}
 
 // `shown` is what the person typed, and `plain` is the same as a program would write it.
-pub data Entry { shown: Text, plain: Text }
+data Typing { shown: Text, plain: Text }
 
 // Stet reads "1,240" or "42,5" in the person's own language only for a plain Decimal. So the input
 // is tied to one of those, which is kept in step with `text`, the text of the form's own draft.
-// An entry reaches that draft just after its event, so await `next_draw()` before sending the form.
-pub view FigureInput(text: Str, on.enter: Entry, ...input) {
+view FigureInput(text: Str, on.type: Typing, ...input) {
   var typed = Draft<PlainNumber>.blank().preset((edit it) => editing.enter(edit it, text))
+
+  fn pass_on() {
+    if text == @typed.text() { return }
+    shown = Text(@typed.text())
+    unread = if shown.is_blank() { "" } else { "not a number" }
+    plain = @typed.value().map(it => "{Figure.units(it.units)}") else unread
+    on.type(Typing { shown, plain })
+  }
 
   task follow_the_form {
     restart on text
@@ -18,17 +54,17 @@ pub view FigureInput(text: Str, on.enter: Entry, ...input) {
   }
 
   // If on.input did this, Stet would only quote the typing after a reload, and not put it back.
-  task pass_on {
+  task follow_the_typing {
     restart on @typed
 
-    if text == @typed.text() { return }
-    shown = Text(@typed.text())
-    unread = if shown.is_blank() { "" } else { "not a number" }
-    on.enter(Entry {
-      shown,
-      plain: @typed.value().map(it => "{Figure.units(it.units)}") else unread,
-    })
+    pass_on()
   }
 
-  <input inputmode="decimal" value={edit @typed} .../>
+  // A form can be sent before that task has had its turn. Capturing puts this ahead of the form's
+  // own handler, which then has the latest typing.
+  fn pass_on_before_sending(field: HTMLInputElement) {
+    field.form?.on_submit(_ => pass_on(), capture: true)
+  }
+
+  <input inputmode="decimal" value={edit @typed} on.mount={pass_on_before_sending(element)} .../>
 }

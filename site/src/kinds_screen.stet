@@ -5,7 +5,7 @@ import widgets/dialog
 import ../../share/figures
 import ../../share/measures { usual_margin }
 import ../../src/kinds { Kind }
-import ./figure_input { FigureInput }
+import ./figure_input { MarginInput }
 import ./layout { Field, Shell }
 import ./wording
 
@@ -93,7 +93,6 @@ view KindEditor(kind: Kind, on.close) {
       edits={edit @draft}
       key={kind.id}
       on.submit={
-        await next_draw()  // for FigureInput
         await Server.kinds.update(kind.id, form)
         on.close()
       }
@@ -102,12 +101,7 @@ view KindEditor(kind: Kind, on.close) {
       <div>
         <label>
           "Close means within (%)"
-          <FigureInput
-            text={@draft.margin.text()}
-            form-part={edit @draft.margin}
-            on.enter={editing.enter(edit @draft.margin, value.plain, shown: value.shown)}
-            required
-          />
+          <MarginInput figure={edit @draft.margin} required/>
         </label>
       </div>
       <p class="muted">

@@ -10,7 +10,7 @@ import ../../src/kinds
 import ../../src/lots { Details }
 import ../../src/scale
 import ../../src/state { Reading }
-import ./figure_input { FigureInput }
+import ./figure_input { ReadingInput }
 import ./layout { Field }
 import ./lot_parts { AverageSoFar }
 
@@ -111,7 +111,6 @@ view ReadingEditor(id: Str, reading: Reading, head: Head, unit: Unit, on.close) 
       edits={edit @draft}
       key={id}
       on.submit={
-        await next_draw()  // for FigureInput
         await Server.scale.correct(id, @decision.seen, form)
         on.close()
       }
@@ -120,12 +119,7 @@ view ReadingEditor(id: Str, reading: Reading, head: Head, unit: Unit, on.close) 
       <div>
         <label>
           "{wanted} ({unit.name})"
-          <FigureInput
-            text={@draft.text()}
-            form-part={edit @draft}
-            on.enter={editing.enter(edit @draft, value.plain, shown: value.shown)}
-            required
-          />
+          <ReadingInput figure={edit @draft} required/>
         </label>
       </div>
       <AverageSoFar total={@draft.value().map(figures.to_weight)} head={head} unit={unit}/>

@@ -7,7 +7,7 @@ import ../../share/figures
 import ../../share/measures { Unit }
 import ../../src/board { Line }
 import ../../src/estimates
-import ./figure_input { FigureInput }
+import ./figure_input { EstimateInput }
 import ./lot_list { form_id }
 import ./lot_parts { LotName, MarkBadge, PerHead, ReadingFigure, StageBadge, WeightBox }
 import ./wording
@@ -67,16 +67,13 @@ view EstimateForm(line: Line, unit: Unit) {
     edits={edit @draft}
     key={@listing.id}
     on.submit={
-      await next_draw()  // for FigureInput
       await Server.estimates.save(@decision.seen, form)
       form.reset()  // so that "1,240" or "70.0" is then shown as it was saved
     }
   >
     <WeightBox unit={wording.per_head(unit.name, @listing.head)}>
-      <FigureInput
-        text={@draft.text()}
-        form-part={edit @draft}
-        on.enter={editing.enter(edit @draft, value.plain, shown: value.shown)}
+      <EstimateInput
+        figure={edit @draft}
         aria-label="{if @is_pen { "Average per head" } else { "Estimate" }} for lot {@listing.number}"
         placeholder={if @is_pen { "Average" } else { "Estimate" }}
         autocomplete="off"
