@@ -1,10 +1,10 @@
 // A sale's lots, as the person who is asking may see them.
 import fields
 import server/backend { Staff, User }
-import server/store
 import ../share/measures { Head, Margin, Weight }
 import ./access
 import ./account
+import ./find_lots
 import ./kinds
 import ./lots { Entry }
 import ./marking { Mark }
@@ -35,17 +35,7 @@ pub data Sheet {
 
 // Gives them in the order of their numbers.
 export query lines(user: User, db: State, sale_id: Text) -> List<Line> {
-  in_sale(db.lots, sale_id).map(((id, lot)) => line(db, user, id, lot))
-}
-
-// This isn't handed the estimates, so privacy.stet's proof needn't look inside it.
-fn in_sale(
-  all: store.Table<Text, Lot, store.InMemory, state.LotIndexes>,
-  sale_id: Str,
-) -> List<(Text, Lot)> {
-  claim every i in 1..result.size { result[i - 1].1.number <= result[i].1.number }
-
-  all.all_with_key(it => it.sale, sale_id).to_list().sorted_by(((_, lot)) => lot.number)
+  find_lots.in_sale(db.lots, sale_id).map(((id, lot)) => line(db, user, id, lot))
 }
 
 pub fn line(db: State, user: User, id: Str, lot: Lot) -> Line {

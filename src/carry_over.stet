@@ -3,7 +3,7 @@
 import server/rules
 import ../share/standard { pass_mark, run_length }
 import ./access
-import ./history
+import ./find_lots
 import ./lots
 import ./marking { Mark }
 import ./state { database, SignOff, State }
@@ -17,9 +17,9 @@ fn save_all(edit db: State) {
   if db.has_carried_over { return }
   db.has_carried_over = true
   for (kind_id, kind) in db.kinds.all().to_list() {
-    sold = history.sold_of_kind(db.lots, kind_id)
+    kind_lots = find_lots.waiting_or_weighed_of_kind(db.lots, kind_id)
     for trainee_id in db.names.all().keys() {
-      record = sold.filter(((id, _)) => db.estimates.has((trainee_id, id)))
+      record = kind_lots.filter(((id, _)) => db.estimates.has((trainee_id, id)))
       marks =
         record.map(((id, lot)) => lots.mark(db, lot, access.weighed_estimate(db, trainee_id, id)))
       made = earned_after(marks) else continue

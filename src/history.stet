@@ -2,9 +2,9 @@
 import fields
 import time
 import server/backend { User }
-import server/store
 import ../share/measures { Head, Unit, Weight }
 import ./access
+import ./find_lots
 import ./lots
 import ./marking { Mark }
 import ./sales
@@ -62,12 +62,12 @@ fn with_kinds(db: State, user: User, trainee_id: Str) -> List<(Text, Trial)> {
     }
   }
 
-  counted_lots(db.lots, access.estimated_lots(db, user, trainee_id)).map(((id, lot)) => {
+  estimated = access.estimated_lots(db, user, trainee_id)
+  find_lots.waiting_or_weighed(db.lots, estimated).map(((id, lot)) => {
     (lot.kind_id, trial(db, id, lot, access.estimate(db, user, trainee_id, id)))
   })
 }
 
-// This and counted_lots aren't handed the estimates, so privacy.stet's proofs needn't look inside.
 fn grouped(take all: List<(Text, Trial)>) -> Map<Text, List<Trial>> {
   spec given = old all
   claim every kind_id: Text {
@@ -84,62 +84,6 @@ fn grouped(take all: List<(Text, Trial)>) -> Map<Text, List<Trial>> {
   }
 
   trials
-}
-
-// Gives a kind's lots that are closed or weighed, in the order that they closed.
-pub fn sold_of_kind(
-  all: store.Table<Text, Lot, store.InMemory, state.LotIndexes>,
-  kind_id: Str,
-) -> List<(Text, Lot)> {
-  claim are_sold_of_kind(all, kind_id, result)
-
-  counted_lots(all, all.all_with_key(it => it.kind, kind_id).keys())
-}
-
-pub spec fn are_sold_of_kind(
-  all: store.Table<Text, Lot, store.InMemory, state.LotIndexes>,
-  kind_id: Str,
-  sold: [(Text, Lot)],
-) -> Bool {
-  has_only_those = every (id, lot) in sold {
-    all.row(id) == lot and lot.kind_id == kind_id and lot.stage is :closed | :weighed(_)
-  }
-
-  has_them_all = every id: Text {
-    if all.row(id) is some(lot) and lot.kind_id == kind_id and lot.stage is :closed | :weighed(_) {
-      any it in sold { it.0 == id }
-    }
-  }
-
-  has_only_those and has_them_all and every i in 0..sold.size {
-    every j in 0..i { sold[j].0 != sold[i].0 and sold[j].1.turn <= sold[i].1.turn }
-  }
-}
-
-// Gives those of the lots that are closed or weighed, in the order that they closed.
-fn counted_lots(
-  all: store.Table<Text, Lot, store.InMemory, state.LotIndexes>,
-  ids: [Text],
-) -> List<(Text, Lot)> {
-  claim every (id, lot) in result {
-    all.row(id) == lot and ids.has(id) and lot.stage is :closed | :weighed(_)
-  }
-
-  claim every id in ids {
-    if all.row(id)?.stage is some(:closed | :weighed(_)) {
-      any it in result { it.0 == id }
-    }
-  }
-
-  claim if ids.all_distinct(it => it) { result.all_distinct(it => it.0) }
-  claim every i in 0..result.size {
-    every j in 0..i { result[j].1.turn <= result[i].1.turn }
-  }
-
-  var counted = all.get_all(ids)
-  counted.retain(((_, lot)) => lot.stage is :closed | :weighed(_))
-  counted.sort_by(((_, lot)) => lot.turn)
-  counted
 }
 
 // Every lot's sale and kind exist, which rules.stet keeps true.

@@ -3,8 +3,8 @@ import calls { Seen }
 import codec
 import sha256
 import server/backend { Staff, Tx }
-import server/store
 import ./access
+import ./find_lots { Lots }
 import ./sales
 import ./sign_off
 import ./state { Lot, LotNumber, State }
@@ -18,7 +18,7 @@ export query list(_: Staff, db: State, sale_id: Text) -> List<Leftover> {
   claim fails == (db.sales.row(sale_id) is none or are_the_leftovers(db, sale_id, []))
 
   _ = sales.find(db, sale_id)
-  left = in_sale(db.lots, sale_id)
+  left = find_lots.left_over(db.lots, sale_id)
   if left.is_empty() {
     fail calls.invalid("This sale has no lots left to withdraw.")
   }
@@ -52,7 +52,7 @@ export mutation withdraw(
         and every it in seen.value { (old db).estimates.row(((old tx).user_id, it.id)) is none })
   }
 
-  left = in_sale(db.lots, sale_id)
+  left = find_lots.left_over(db.lots, sale_id)
   current = left.map(((id, lot)) => leftover(id, lot))
   why = what_changed(db.lots, seen.value, current)
   seen.check_unchanged(current, message: "{why} since you were asked, so nothing was changed.")
@@ -94,27 +94,6 @@ spec fn has_withdrawn(before: State, after: State, ids: [Text]) -> Bool {
       after.lots.row(id) == before.lots.row(id)
     }
   }
-}
-
-// The helpers below aren't handed the estimates, so privacy.stet's proofs needn't look inside them.
-type Lots = store.Table<Text, Lot, store.InMemory, state.LotIndexes>
-
-fn in_sale(all: Lots, sale_id: Str) -> List<(Text, Lot)> {
-  claim every (id, lot) in result {
-    all.row(id) == lot and lot.sale_id == sale_id and lot.stage is :open | :closed
-  }
-
-  claim every id: Text {
-    if all.row(id) is some(lot) and lot.sale_id == sale_id and lot.stage is :open | :closed {
-      any it in result { it.0 == id }
-    }
-  }
-
-  claim result.all_distinct(it => it.0)
-
-  var left = all.get_all(all.all_with_key(it => it.sale, sale_id).keys())
-  left.retain(((_, lot)) => lot.stage is :open | :closed)
-  left
 }
 
 fn leftover(id: Str, lot: Lot) -> Leftover {

@@ -196,15 +196,15 @@ pub proof fn check_earning(
   user: User,
   trainee_id: Str,
   kind_id: Str,
-  sold: [(Text, Lot)],
+  kind_lots: [(Text, Lot)],
 ) {
   require user.role >= 1
     and identical(b, State { ..a, estimates: b.estimates, sign_offs: b.sign_offs })
   require identical(a.sign_offs.row((trainee_id, kind_id)), b.sign_offs.row((trainee_id, kind_id)))
   require every lot_id: Text { agree_on(a, b, user, trainee_id, lot_id) }
   claim identical(
-    sign_off.earned(a, user, trainee_id, kind_id, sold),
-    sign_off.earned(b, user, trainee_id, kind_id, sold),
+    sign_off.earned(a, user, trainee_id, kind_id, kind_lots),
+    sign_off.earned(b, user, trainee_id, kind_id, kind_lots),
   )
 
   prove every lot_id: Text {
@@ -215,8 +215,8 @@ pub proof fn check_earning(
   }
 
   prove identical(
-    sold.filter(((id, _)) => a.estimates.has((trainee_id, id))),
-    sold.filter(((id, _)) => b.estimates.has((trainee_id, id))),
+    kind_lots.filter(((id, _)) => a.estimates.has((trainee_id, id))),
+    kind_lots.filter(((id, _)) => b.estimates.has((trainee_id, id))),
   )
 
   prove every it: state.SignOff {

@@ -6,7 +6,7 @@ import server/backend { Staff, User }
 import ../share/measures { Margin }
 import ../share/standard { pass_mark, run_length }
 import ./access
-import ./history
+import ./find_lots
 import ./marking
 import ./sign_off_rules as rules
 import ./state { Lot, State }
@@ -159,7 +159,7 @@ fn review_kind(edit db: State, user: User, lot_ids: [Text], kind_id: Str) {
     }
   }
 
-  sold = history.sold_of_kind(db.lots, kind_id)
+  kind_lots = find_lots.waiting_or_weighed_of_kind(db.lots, kind_id)
   trainee_ids = estimators_of_any(db, user, lot_ids)
   for done, trainee_id in trainee_ids {
     invariant identical(db, State { ..old db, sign_offs: db.sign_offs })
@@ -171,7 +171,7 @@ fn review_kind(edit db: State, user: User, lot_ids: [Text], kind_id: Str) {
       }
     }
 
-    if earned(db, user, trainee_id, kind_id, sold) is some(it) {
+    if earned(db, user, trainee_id, kind_id, kind_lots) is some(it) {
       db.sign_offs.put((trainee_id, kind_id), it)
     }
   }
@@ -219,10 +219,11 @@ pub fn earned(
   user: User,
   trainee_id: Str,
   kind_id: Str,
-  sold: [(Text, Lot)],
+  kind_lots: [(Text, Lot)],
 ) -> state.SignOff? {
   spec was = db.sign_offs.row((trainee_id, kind_id))
-  claim if user.role >= 1 and history.are_sold_of_kind(db.lots, kind_id, sold) {
+  claim if user.role >= 1
+      and find_lots.are_waiting_or_weighed_of_kind(db.lots, kind_id, kind_lots) {
     match result {
       some(it) => rules.is_earned(db, trainee_id, kind_id, was, it)
       none =>
@@ -233,7 +234,7 @@ pub fn earned(
   saved = db.sign_offs.get((trainee_id, kind_id))
   if saved is some(it) and stands(db, user, trainee_id, kind_id, it) { return none }
 
-  lot_ids = deciding_ten(db, trainee_id, kind_id, sold)
+  lot_ids = deciding_ten(db, trainee_id, kind_id, kind_lots)
   if lot_ids.size < run_length { return none }
   kind = db.kinds.get(kind_id) else panic("a lot's kind exists")
   proposed = state.SignOff { serial: (saved?.serial else 0) + 1, lot_ids, margin: kind.margin }
@@ -241,12 +242,12 @@ pub fn earned(
 }
 
 // They end at the newest lot that has been weighed. A short record has fewer than ten.
-fn deciding_ten(db: State, trainee_id: Str, kind_id: Str, sold: [(Text, Lot)]) -> List<Text> {
-  claim if history.are_sold_of_kind(db.lots, kind_id, sold) {
+fn deciding_ten(db: State, trainee_id: Str, kind_id: Str, kind_lots: [(Text, Lot)]) -> List<Text> {
+  claim if find_lots.are_waiting_or_weighed_of_kind(db.lots, kind_id, kind_lots) {
     rules.are_deciding(db, trainee_id, kind_id, result)
   }
 
-  record = sold.filter(((id, _)) => db.estimates.has((trainee_id, id)))
+  record = kind_lots.filter(((id, _)) => db.estimates.has((trainee_id, id)))
   newest = record.find_last_where(((_, lot)) => lot.stage is :weighed(_)) else return []
   record[max(0, newest + 1 - run_length)..newest + 1].map(((id, _)) => id)
 }
