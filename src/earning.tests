@@ -5,11 +5,12 @@ import test_tabs { css, role }
 import server/scenarios { TestClient, kill, start, wait }
 import ./main { play }
 import ./people { invited }
-import ./progress { Standing }
+import ./standings { Standing }
 import ./scale
 import ./sign_off
 import ./yard { Yard, guess, open_yard, standing_of, times }
 import ./account
+import ./progress
 
 with scenarios
 

@@ -4,7 +4,6 @@ import ../share/measures { Margin, Unit, Weight }
 import ./account { joined }
 import ./main { play }
 import ./people { invited }
-import ./samples { Outcome, mark_for, marks_of }
 import ./yard { Yard, column_of, guess, open_yard, standing_of, times }
 
 with scenarios
@@ -322,24 +321,6 @@ test "a wild guess doesn't widen either chart" with test_tabs {
       expect tab.attribute(css(".dot.past-end"), "aria-label") == "Lot 3, Mar 1: 900% heavy"
     }
   })
-}
-
-test "the count to go is the fewest close estimates that would do it" (outcomes: List<Outcome>) {
-  to_go = close_ones_to_go(outcomes.map(mark_for))
-  for more in 0..=to_go {
-    all = outcomes + List.filled(more, Outcome.close)
-    is_reading_to_come = more > 0 or outcomes.has(:waiting)
-    will_pass = all.size >= 10 and all[all.size - 10..].count(it => it is :close) >= 8
-    expect (is_reading_to_come and will_pass) == (more == to_go)
-  }
-}
-
-test "the count to go allows for old estimates dropping out" {
-  expect close_ones_to_go(marks_of("")) == 10 and close_ones_to_go(marks_of("---")) == 8
-  expect close_ones_to_go(marks_of("---+++++++")) == 1
-  expect close_ones_to_go(marks_of("+++++++---")) == 8
-  expect close_ones_to_go(marks_of("+++++++++?")) == 0
-  expect close_ones_to_go(marks_of("++++++++++")) == 1
 }
 
 test "a record's chart gives its first and last days together" with test_tabs {

@@ -9,7 +9,7 @@ import ./board
 import ./lots { Listing }
 import ./main { play }
 import ./people { invited }
-import ./progress { Standing }
+import ./standings { Standing }
 import ./scale
 import ./yard { Yard, guess, open_yard, standing_of }
 

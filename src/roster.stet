@@ -4,8 +4,8 @@ import server/backend { Staff, User }
 import server/http
 import ./account
 import ./names
-import ./progress { Standing }
 import ./roles
+import ./standings { Standing }
 import ./state { database, State }
 
 // `standings` has one for each of the yard's kinds, in the same order for everyone.
@@ -40,11 +40,11 @@ export query list(staff: Staff, request: http.Request) -> List<Trainee> {
 pub fn trainee(db: State, user: User, id: Str) -> Trainee {
   claim if succeeds {
     result.id == id
-      and progress.are_true_standings(db, id, result.standings)
+      and standings.are_true(db, id, result.standings)
       and result.sign_off_count == result.standings.count(it => it.sign_off is not none)
   }
 
-  standings = progress.standings(db, user, id)
-  sign_off_count = standings.count(standing => standing.sign_off is not none)
-  Trainee { id, name: account.name_of(db, id), sign_off_count, standings }
+  all = standings.of_trainee(db, user, id)
+  sign_off_count = all.count(standing => standing.sign_off is not none)
+  Trainee { id, name: account.name_of(db, id), sign_off_count, standings: all }
 }

@@ -5,6 +5,7 @@ import ./main { play }
 import ./people { id_of, invited }
 import ./samples { Spelling }
 import ./yard { open_yard, times }
+import ./progress
 
 with scenarios
 

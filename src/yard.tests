@@ -13,10 +13,11 @@ import ./estimates
 import ./kinds
 import ./leftovers { Leftover }
 import ./lots { Entry, Listing, Run }
-import ./progress { Standing }
+import ./progress
 import ./sales
 import ./scale
 import ./sign_off { SignOff }
+import ./standings { Standing }
 import ./state { KindName, Note, SaleTitle }
 
 // One sale, and the auctioneer who is working it.

@@ -1,6 +1,6 @@
 // A trainee's latest errors, with a row for each kind. Dots to the left were light, and dots to the
 // right were heavy.
-import ../../src/progress { Standing }
+import ../../src/standings { Standing }
 import ./axis { Axis }
 import ./chart_parts { Dot, Legend }
 import ./wording

@@ -2,7 +2,8 @@
 import locale
 import ../../share/standard { pass_mark, run_length }
 import ../../src/lean { Side }
-import ../../src/progress { Standing }
+import ../../src/progress
+import ../../src/standings { Standing }
 import ./layout { Shell }
 import ./lean_chart { LeanChart }
 import ./standing_parts { Pips, Score, SignOffBadge }

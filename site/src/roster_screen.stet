@@ -1,7 +1,7 @@
 // Every trainee against every kind, so that an auctioneer can see who needs help with what.
 import icons { Icon }
 import extra/data_table { Column }
-import ../../src/progress { Slip, Standing }
+import ../../src/standings { Slip, Standing }
 import ../../src/roster { Trainee }
 import ./layout { Shell }
 import ./wording

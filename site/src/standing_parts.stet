@@ -3,7 +3,7 @@ import icons { Icon }
 import locale
 import ../../share/standard { pass_mark, run_length }
 import ../../src/history { Trial }
-import ../../src/progress { Slip, Standing }
+import ../../src/standings { Slip, Standing }
 import ./wording
 
 // A box for each of the latest ten estimates, with the oldest first.

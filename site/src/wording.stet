@@ -3,7 +3,7 @@ import locale
 import ../../share/measures { Head, Percent, Unit, Weight }
 import ../../src/history { Trial }
 import ../../src/lean { Side }
-import ../../src/progress { Standing }
+import ../../src/standings { Standing }
 
 pub fn weight(amount: Weight, unit: Unit) -> Text { "{from_tenths(amount.units)} {unit.name}" }
 
