@@ -65,7 +65,7 @@ export mutation withdraw(
     db.lots.put(id, Lot { ..lot, stage: :withdrawn })
   }
 
-  sign_off.review_withdrawn(edit db, staff, left.filter(((_, lot)) => lot.stage is :closed))
+  sign_off.review_withdrawn(edit db, staff, left)
 }
 
 // Whether `shown` has each of the sale's open and waiting lots just once, and says which it is.

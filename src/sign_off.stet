@@ -8,36 +8,37 @@ import ../share/standard { pass_mark, run_length }
 import ./access
 import ./find_lots
 import ./marking
-import ./sign_off_rules as rules
-import ./state { Lot, State }
+import ./sign_off_rules
+import ./state { Lot, SignOff, State }
 
 // No two sign-offs ever have the same one.
 pub data Id { trainee_id: Text, kind_id: Text, serial: Int }
 
-// It's dated by the sale of the last of its lots.
-pub data SignOff { id: Id, lot_ids: List<Text>, margin: Margin, sale_id: Text, day: time.Date }
+// A saved SignOff that still stands, as it's sent to the page. It's dated by the sale of the last
+// of its lots.
+pub data Held { id: Id, lot_ids: List<Text>, margin: Margin, sale_id: Text, day: time.Date }
 
 pub Id is fields.Fields
-pub SignOff is fields.Fields
+pub Held is fields.Fields
 
 // Returns the trainee's sign-off on a kind, for as long as eight of its ten still stand.
-pub fn held(db: State, user: User, trainee_id: Str, kind_id: Str) -> SignOff? {
+pub fn held(db: State, user: User, trainee_id: Str, kind_id: Str) -> Held? {
   claim if trainee_id == user.id or user.role >= 1 { is_true(db, trainee_id, kind_id, result) }
 
   saved = try db.sign_offs.get((trainee_id, kind_id))
   if not stands(db, user, trainee_id, kind_id, saved) { return none }
-  state.SignOff { serial, lot_ids, margin, .. } = saved
+  SignOff { serial, lot_ids, margin, .. } = saved
   last = db.lots.get(lot_ids[run_length - 1]) else panic("a lot that has closed is kept")
   sale = db.sales.get(last.sale_id) else panic("a lot's sale exists")
   id = Id { trainee_id, kind_id, serial }
-  SignOff { id, lot_ids, margin, sale_id: last.sale_id, day: sale.day }
+  Held { id, lot_ids, margin, sale_id: last.sale_id, day: sale.day }
 }
 
 // Whether this is what to show: the saved sign-off if it stands, and otherwise nothing.
-pub spec fn is_true(db: State, trainee_id: Str, kind_id: Str, shown: SignOff?) -> Bool {
-  it = shown else return not rules.is_signed_off(db, trainee_id, kind_id)
+pub spec fn is_true(db: State, trainee_id: Str, kind_id: Str, shown: Held?) -> Bool {
+  it = shown else return not sign_off_rules.is_signed_off(db, trainee_id, kind_id)
   saved = db.sign_offs.row((trainee_id, kind_id)) else return false
-  rules.is_signed_off(db, trainee_id, kind_id)
+  sign_off_rules.is_signed_off(db, trainee_id, kind_id)
     and (it.id.trainee_id, it.id.kind_id, it.id.serial) == (trainee_id, kind_id, saved.serial)
     and (it.lot_ids, it.margin) == (saved.lot_ids, saved.margin)
     and db.lots.row(saved.lot_ids[9])?.sale_id == it.sale_id
@@ -64,13 +65,13 @@ export mutation revoke(_: Staff, edit db: State, seen: Seen<Id>) {
     fail calls.invalid("That sign-off has already been revoked.")
   }
 
-  db.sign_offs.put((trainee_id, kind_id), state.SignOff { ..saved, is_revoked: true })
+  db.sign_offs.put((trainee_id, kind_id), SignOff { ..saved, is_revoked: true })
 }
 
 // Whether it counts: it hasn't been revoked, and eight of its lots are close by its own percentage.
-pub fn stands(db: State, user: User, trainee_id: Str, kind_id: Str, it: state.SignOff) -> Bool {
+pub fn stands(db: State, user: User, trainee_id: Str, kind_id: Str, it: SignOff) -> Bool {
   claim if trainee_id == user.id or user.role >= 1 {
-    result == rules.stands(db, trainee_id, kind_id, it)
+    result == sign_off_rules.stands(db, trainee_id, kind_id, it)
   }
 
   not it.is_revoked
@@ -93,16 +94,17 @@ fn is_close(
   lot.kind_id == kind_id and marking.mark(estimate, reading.weight, lot.head, margin).is_close
 }
 
-// Gives the sign-offs that a change to a lot has earned. Call it once the lot has been saved.
+// Gives any sign-offs that a change to a lot has earned. Call it once the lot has been saved,
+// whatever the change was.
 pub fn review(edit db: State, staff: Staff, lot_id: Str, was: Lot) {
   claim every key: (Text, Text) {
     if db.sign_offs.row(key) is some(it) and (old db).sign_offs.row(key) != it {
-      rules.is_earned(db, key.0, key.1, (old db).sign_offs.row(key), it)
+      sign_off_rules.is_earned(db, key.0, key.1, (old db).sign_offs.row(key), it)
     }
   }
 
   now = db.lots.get(lot_id) else panic("the lot has just been saved")
-  if was.stage is :open | :withdrawn { return }
+  if not was_in_records(was) { return }
   is_marked_afresh = was.stage is :weighed(_) and now.head != was.head
   if now.stage == was.stage and now.kind_id == was.kind_id and not is_marked_afresh { return }
 
@@ -112,30 +114,42 @@ pub fn review(edit db: State, staff: Staff, lot_id: Str, was: Lot) {
   }
 }
 
-// The same for waiting lots that are withdrawn together. Call it once they've all been saved, or a
-// sign-off could remember one that's about to go.
+// The same for any lots that are withdrawn together, which `withdrawn` has as they were before.
+// Call it once they've all been saved, or a sign-off could remember one that's about to go.
 pub fn review_withdrawn(edit db: State, staff: Staff, withdrawn: [(Text, Lot)]) {
+  review_each_kind(
+    edit db,
+    User.of_staff(staff),
+    withdrawn.filter(((_, was)) => was_in_records(was)),
+  )
+}
+
+// No change to a lot that's open or withdrawn can earn a sign-off.
+fn was_in_records(was: Lot) -> Bool { was.stage is :closed | :weighed(_) }
+
+fn review_each_kind(edit db: State, user: User, lots: [(Text, Lot)]) {
+  require user.role >= 1
   claim identical(db, State { ..old db, sign_offs: db.sign_offs })
   claim every key: (Text, Text) {
-    if has_estimated_any(db, key.0, key.1, withdrawn) {
+    if has_estimated_any(db, key.0, key.1, lots) {
       is_outcome(db, key.0, key.1, (old db).sign_offs.row(key), db.sign_offs.row(key))
     } else {
       db.sign_offs.row(key) == (old db).sign_offs.row(key)
     }
   }
 
-  by_kind = withdrawn.group_by(((_, lot)) => lot.kind_id)
+  by_kind = lots.group_by(((_, lot)) => lot.kind_id)
   for kind_id, of_kind in by_kind {
     invariant identical(db, State { ..old db, sign_offs: db.sign_offs })
     invariant every key: (Text, Text) {
-      if not _rest.has(key.1) and has_estimated_any(db, key.0, key.1, withdrawn) {
+      if not _rest.has(key.1) and has_estimated_any(db, key.0, key.1, lots) {
         is_outcome(db, key.0, key.1, (old db).sign_offs.row(key), db.sign_offs.row(key))
       } else {
         db.sign_offs.row(key) == (old db).sign_offs.row(key)
       }
     }
 
-    review_kind(edit db, User.of_staff(staff), of_kind.map(((id, _)) => id), kind_id)
+    review_kind(edit db, user, of_kind.map(((id, _)) => id), kind_id)
   }
 }
 
@@ -199,18 +213,13 @@ fn estimators_of_any(db: State, user: User, lot_ids: [Text]) -> List<Text> {
 }
 
 // Either the row has rightly been left alone, or it has a sign-off that was just earned.
-spec fn is_outcome(
-  db: State,
-  trainee_id: Str,
-  kind_id: Str,
-  was: state.SignOff?,
-  now: state.SignOff?,
-) -> Bool {
+spec fn is_outcome(db: State, trainee_id: Str, kind_id: Str, was: SignOff?, now: SignOff?) -> Bool {
   if now == was {
-    return rules.stands(db, trainee_id, kind_id, was) or rules.falls_short(db, trainee_id, kind_id)
+    return sign_off_rules.stands(db, trainee_id, kind_id, was)
+      or sign_off_rules.falls_short(db, trainee_id, kind_id)
   }
 
-  now is some(it) and rules.is_earned(db, trainee_id, kind_id, was, it)
+  now is some(it) and sign_off_rules.is_earned(db, trainee_id, kind_id, was, it)
 }
 
 // Returns a new sign-off if the trainee has none that stands, and their deciding ten pass.
@@ -220,14 +229,14 @@ pub fn earned(
   trainee_id: Str,
   kind_id: Str,
   kind_lots: [(Text, Lot)],
-) -> state.SignOff? {
+) -> SignOff? {
   spec was = db.sign_offs.row((trainee_id, kind_id))
   claim if user.role >= 1
       and find_lots.are_waiting_or_weighed_of_kind(db.lots, kind_id, kind_lots) {
     match result {
-      some(it) => rules.is_earned(db, trainee_id, kind_id, was, it)
-      none =>
-        rules.stands(db, trainee_id, kind_id, was) or rules.falls_short(db, trainee_id, kind_id)
+      some(it) => sign_off_rules.is_earned(db, trainee_id, kind_id, was, it)
+      none => sign_off_rules.stands(db, trainee_id, kind_id, was)
+        or sign_off_rules.falls_short(db, trainee_id, kind_id)
     }
   }
 
@@ -237,14 +246,14 @@ pub fn earned(
   lot_ids = deciding_ten(db, trainee_id, kind_id, kind_lots)
   if lot_ids.size < run_length { return none }
   kind = db.kinds.get(kind_id) else panic("a lot's kind exists")
-  proposed = state.SignOff { serial: (saved?.serial else 0) + 1, lot_ids, margin: kind.margin }
+  proposed = SignOff { serial: (saved?.serial else 0) + 1, lot_ids, margin: kind.margin }
   if stands(db, user, trainee_id, kind_id, proposed) { proposed } else { none }
 }
 
 // They end at the newest lot that has been weighed. A short record has fewer than ten.
 fn deciding_ten(db: State, trainee_id: Str, kind_id: Str, kind_lots: [(Text, Lot)]) -> List<Text> {
   claim if find_lots.are_waiting_or_weighed_of_kind(db.lots, kind_id, kind_lots) {
-    rules.are_deciding(db, trainee_id, kind_id, result)
+    sign_off_rules.are_deciding(db, trainee_id, kind_id, result)
   }
 
   record = kind_lots.filter(((id, _)) => db.estimates.has((trainee_id, id)))

@@ -9,7 +9,7 @@ import ../share/standard { pass_mark, run_length }
 import ./history { Trial }
 import ./lean { Lean }
 import ./marking { Mark }
-import ./sign_off { SignOff }
+import ./sign_off { Held }
 import ./sign_off_rules
 import ./state { Kind, State }
 
@@ -21,7 +21,7 @@ pub data Standing {
   close_count: Size,    // How many of `latest` are close.
   to_go: Int,
   lean: Lean?,  // Of `latest`.
-  sign_off: SignOff?,
+  sign_off: Held?,
   slip: Slip?,
 }
 
@@ -44,7 +44,7 @@ pub fn of_trainee(db: State, user: User, trainee_id: Str) -> List<Standing> {
 }
 
 // `trials` is their whole record on the kind, with the oldest first.
-pub fn on_kind(kind_id: Str, kind: Kind, trials: [Trial], held: SignOff?) -> Standing {
+pub fn on_kind(kind_id: Str, kind: Kind, trials: [Trial], held: Held?) -> Standing {
   claim (result.kind_id, result.kind, result.margin) == (kind_id, kind.name, kind.margin)
   claim sums_up(result, trials) and result.sign_off == held
 
@@ -62,7 +62,7 @@ pub fn on_kind(kind_id: Str, kind: Kind, trials: [Trial], held: SignOff?) -> Sta
   }
 }
 
-fn slip(latest: [Trial], held: SignOff?) -> Slip? {
+fn slip(latest: [Trial], held: Held?) -> Slip? {
   claim (result is not none)
     == (held is not none and latest.count(it => it.mark?.is_close == false) >= 3)
 

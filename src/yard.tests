@@ -16,7 +16,7 @@ import ./lots { Entry, Listing, Run }
 import ./progress
 import ./sales
 import ./scale
-import ./sign_off { SignOff }
+import ./sign_off { Held }
 import ./standings { Standing }
 import ./state { KindName, Note, SaleTitle }
 
@@ -179,7 +179,7 @@ pub fn Yard.describe(self, lot: Listing, note: Note) {
 
 pub fn Yard.remove(self, lot: Listing) { @auctioneer.send(Server.lots.remove(@seen(lot))) }
 
-pub fn Yard.revoke(self, held: SignOff?) {
+pub fn Yard.revoke(self, held: Held?) {
   @auctioneer.send(Server.sign_off.revoke(Seen.of(held?.id else panic("there's no sign-off"))))
 }
 
