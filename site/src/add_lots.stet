@@ -1,15 +1,14 @@
 // The form that lists a run of lots. It stays open, since a catalog is typed in one sitting.
-import widgets/dialog
 import ../../src/kinds
 import ../../src/lots { Run }
+import ./form_dialog { FormButtons, FormDialog }
 import ./kinds_screen { NoKinds }
 import ./layout { Field }
 
 pub view AddLotsDialog(sale_id: Str, next_number: Int, on.close) {
   live all_kinds = Server.kinds.list()
 
-  <dialog.Dialog aria-label="Add lots" on.close={on.close()}>
-    <h2>"Add lots"</h2>
+  <FormDialog title="Add lots" on.close={on.close()}>
     if @all_kinds is some(choices) {
       if choices.is_empty() {
         <NoKinds/>
@@ -22,7 +21,7 @@ pub view AddLotsDialog(sale_id: Str, next_number: Int, on.close) {
         />
       }
     }
-  </dialog.Dialog>
+  </FormDialog>
 }
 
 view RunForm(sale_id: Str, next_number: Int, choices: [kinds.Kind], on.close) {
@@ -62,9 +61,6 @@ view RunForm(sale_id: Str, next_number: Int, choices: [kinds.Kind], on.close) {
     <Field label="Head in each lot" name="head" inputmode="numeric" value="1"/>
     <Field label="Description (optional)" name="note" placeholder="Such as Angus cross, pen 4"/>
     <p role="status" class="added success">{@added}</p>
-    <footer>
-      <button type="button" on.click={on.close()}>"Done"</button>
-      <button class="primary">"Add to the sale"</button>
-    </footer>
+    <FormButtons accept="Add to the sale" decline="Done" on.close={on.close()}/>
   </form>
 }

@@ -6,6 +6,7 @@ import ../../share/figures
 import ../../share/measures { usual_margin }
 import ../../src/kinds { Kind }
 import ./figure_input { MarginInput }
+import ./form_dialog { FormButtons, FormDialog }
 import ./layout { Field, Shell }
 import ./wording
 
@@ -87,8 +88,7 @@ view NewKindForm() {
 view KindEditor(kind: Kind, on.close) {
   var draft = Draft.of(kind.details)
 
-  <dialog.Dialog aria-label="Edit a kind" on.close={on.close()}>
-    <h2>"Edit {kind.details.name}"</h2>
+  <FormDialog title="Edit {kind.details.name}" label="Edit a kind" on.close={on.close()}>
     <form
       edits={edit @draft}
       key={kind.id}
@@ -107,10 +107,7 @@ view KindEditor(kind: Kind, on.close) {
       <p class="muted">
         "Past estimates are scored by this percentage too, but changing it doesn't give or take away a sign-off."
       </p>
-      <footer>
-        <button type="button" on.click={on.close()}>"Cancel"</button>
-        <button class="primary">"Save"</button>
-      </footer>
+      <FormButtons on.close={on.close()}/>
     </form>
-  </dialog.Dialog>
+  </FormDialog>
 }

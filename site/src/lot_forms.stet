@@ -11,6 +11,7 @@ import ../../src/lots { Details }
 import ../../src/scale
 import ../../src/state { Reading }
 import ./figure_input { ReadingInput }
+import ./form_dialog { FormButtons, FormDialog }
 import ./layout { Field }
 import ./lot_parts { AverageSoFar }
 
@@ -72,8 +73,7 @@ view LotEditor(id: Str, details: Details, on.close) {
   live all_kinds = Server.kinds.list()
   var draft = Draft.of(details)
 
-  <dialog.Dialog aria-label="Edit this lot" on.close={on.close()}>
-    <h2>"Edit this lot"</h2>
+  <FormDialog title="Edit this lot" on.close={on.close()}>
     <form
       edits={edit @draft}
       key={id}
@@ -93,20 +93,16 @@ view LotEditor(id: Str, details: Details, on.close) {
       }
       <Field label="Head count" inputmode="numeric" value={edit @draft.head} required/>
       <Field label="Description" value={edit @draft.note}/>
-      <footer>
-        <button type="button" on.click={on.close()}>"Cancel"</button>
-        <button class="primary">"Save"</button>
-      </footer>
+      <FormButtons on.close={on.close()}/>
     </form>
-  </dialog.Dialog>
+  </FormDialog>
 }
 
 view ReadingEditor(id: Str, reading: Reading, head: Head, unit: Unit, on.close) {
   live decision = calls.deciding_on(head)
   var draft = Draft.of(figures.of_weight(reading.weight))
 
-  <dialog.Dialog aria-label="Correct the reading" on.close={on.close()}>
-    <h2>"Correct the reading"</h2>
+  <FormDialog title="Correct the reading" on.close={on.close()}>
     <form
       edits={edit @draft}
       key={id}
@@ -126,10 +122,7 @@ view ReadingEditor(id: Str, reading: Reading, head: Head, unit: Unit, on.close) 
       <p class="muted">
         "Its estimates will be marked again, and everyone will see that it was corrected."
       </p>
-      <footer>
-        <button type="button" on.click={on.close()}>"Cancel"</button>
-        <button class="primary">"Save"</button>
-      </footer>
+      <FormButtons on.close={on.close()}/>
     </form>
-  </dialog.Dialog>
+  </FormDialog>
 }

@@ -10,14 +10,14 @@ import ../../share/measures { Unit }
 import ../../src/leftovers
 import ../../src/sales { Sale }
 import ./calendar { calendar }
+import ./form_dialog { FormButtons, FormDialog }
 import ./layout { Field }
 import ./wording
 
 pub view NewSaleDialog(usual_unit: Unit, on.close) {
   var today = locale.local_date(Clock.now())
 
-  <dialog.Dialog aria-label="New sale" on.close={on.close()}>
-    <h2>"New sale"</h2>
+  <FormDialog title="New sale" on.close={on.close()}>
     // allow(unchecked-edit): The form only adds a sale, and suggests today and the last unit used.
     <form
       on.submit={
@@ -33,12 +33,9 @@ pub view NewSaleDialog(usual_unit: Unit, on.close) {
           for unit in Unit.all key unit { <option value={unit}>{unit.label}</option> }
         </select>
       </label>
-      <footer>
-        <button type="button" on.click={on.close()}>"Cancel"</button>
-        <button class="primary">"Start the sale"</button>
-      </footer>
+      <FormButtons accept="Start the sale" on.close={on.close()}/>
     </form>
-  </dialog.Dialog>
+  </FormDialog>
 }
 
 pub view FinishButton(sale: Sale, has_leftovers: Bool) {
@@ -92,8 +89,7 @@ pub view SaleMenu(sale: Sale) {
 view SaleEditor(sale: Sale, on.close) {
   var draft = Draft.of(sale.details)
 
-  <dialog.Dialog aria-label="Edit this sale" on.close={on.close()}>
-    <h2>"Edit this sale"</h2>
+  <FormDialog title="Edit this sale" on.close={on.close()}>
     <form
       edits={edit @draft}
       key={sale.id}
@@ -104,10 +100,7 @@ view SaleEditor(sale: Sale, on.close) {
     >
       <Field label="Name" value={edit @draft.title} required/>
       <Field label="Day" type="date" value={edit @draft.day} required/>
-      <footer>
-        <button type="button" on.click={on.close()}>"Cancel"</button>
-        <button class="primary">"Save"</button>
-      </footer>
+      <FormButtons on.close={on.close()}/>
     </form>
-  </dialog.Dialog>
+  </FormDialog>
 }
