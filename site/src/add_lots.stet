@@ -2,8 +2,8 @@
 import ../../src/kinds
 import ../../src/lots { Run }
 import ./form_dialog { FormButtons, FormDialog }
-import ./kinds_screen { NoKinds }
 import ./layout { Field }
+import ./no_kinds { NoKinds }
 
 pub view AddLotsDialog(sale_id: Str, next_number: Int, on.close) {
   live all_kinds = Server.kinds.list()

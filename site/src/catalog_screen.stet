@@ -6,8 +6,9 @@ import extra/data_table
 import ../../src/catalog { Mistake, NewLot, Plan, Preview }
 import ../../src/kinds
 import ../../src/sales
-import ./kinds_screen { NoKinds }
 import ./layout { BackLink, Shell }
+import ./no_kinds { NoKinds }
+import ./page_buttons { PageButtons }
 
 view CatalogScreen(id: Text) at "/sales/{id}/paste" in Shell {
   live sale = await Server.sales.one(id)
@@ -128,5 +129,5 @@ view NewLotTable(lots: List<NewLot>) {
       if field == "number" { "{lot.number}" } else { "{@table.cell_text(lot, field)}" }
     }
   </data_table.Table>
-  if @table.page_count > 1 { <data_table.Footer table={@table}/> }
+  <PageButtons table={@table}/>
 }

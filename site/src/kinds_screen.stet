@@ -8,6 +8,7 @@ import ../../src/kinds { Kind }
 import ./figure_input { MarginInput }
 import ./form_dialog { FormButtons, FormDialog }
 import ./layout { Field, Shell }
+import ./no_kinds { NoKinds }
 import ./wording
 
 view KindsScreen() at "/kinds" in Shell {
@@ -30,17 +31,6 @@ view KindsScreen() at "/kinds" in Shell {
       <h2>"Add a kind"</h2>
       <NewKindForm/>
     </section>
-  </div>
-}
-
-pub view NoKinds() {
-  <div class="empty">
-    <p>
-      "There are no kinds of animal yet. Start with the usual ones, and change them as you like."
-    </p>
-    <button class="primary" on.click={await Server.kinds.add_usual()}>
-      "Start with cattle and sheep"
-    </button>
   </div>
 }
 

@@ -5,6 +5,7 @@ import ../../src/board { Attempt }
 import ./layout { BackLink, Shell }
 import ./lot_forms { LotTools }
 import ./lot_parts { LotTag, MarkBadge, ReadingFigure, StageBadge }
+import ./page_buttons { PageButtons }
 import ./wording
 
 view LotScreen(id: Text) at "/lots/{id}" in Shell {
@@ -61,5 +62,5 @@ view AttemptTable(attempts: List<Attempt>, head: Head, unit: Unit) {
       }
     }
   </data_table.Table>
-  if @table.page_count > 1 { <data_table.Footer table={@table}/> }
+  <PageButtons table={@table}/>
 }

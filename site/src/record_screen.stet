@@ -11,6 +11,7 @@ import ../../src/progress
 import ../../src/sign_off
 import ./layout { BackLink, Shell }
 import ./lot_parts { MarkBadge }
+import ./page_buttons { PageButtons }
 import ./standing_parts { Pips, Score, SignOffBadge }
 import ./trend_chart { TrendChart, most_charted }
 import ./wording
@@ -114,7 +115,7 @@ view TrialTable(newest_first: List<Trial>) {
       }
     }
   </data_table.Table>
-  if @table.page_count > 1 { <data_table.Footer table={@table}/> }
+  <PageButtons table={@table}/>
 }
 
 view ScaleCell(trial: Trial) {

@@ -4,6 +4,7 @@ import extra/data_table { Column }
 import ../../src/standings { Slip, Standing }
 import ../../src/roster { Trainee }
 import ./layout { Shell }
+import ./page_buttons { PageButtons }
 import ./wording
 
 view RosterScreen() at "/trainees" in Shell {
@@ -33,7 +34,7 @@ view RosterScreen() at "/trainees" in Shell {
         }
       }
     </data_table.Table>
-    if @table.page_count > 1 { <data_table.Footer table={@table}/> }
+    <PageButtons table={@table}/>
   }
 }
 

@@ -7,6 +7,7 @@ import ../../src/account
 import ../../src/sales { Summary }
 import ./calendar { calendar }
 import ./layout { Shell }
+import ./page_buttons { PageButtons }
 import ./sale_forms { NewSaleDialog }
 
 view SalesScreen() at "/" in Shell {
@@ -101,6 +102,6 @@ view EarlierSales(earlier: List<Summary>) {
         }
       }
     </data_table.Table>
-    if @table.page_count > 1 { <data_table.Footer table={@table}/> }
+    <PageButtons table={@table}/>
   </section>
 }
