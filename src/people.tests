@@ -157,3 +157,17 @@ test "someone who was invited in capitals is asked about too, and gets a new lin
     expect tab.texts(css("li small")) == ["admin", "auctioneer, invited"]
   })
 }
+
+test "inviting someone again while they're disabled is refused, with no question and no new role"
+    with scenarios, test_tabs {
+  play(() => {
+    admin = signed_in("admin")
+    admin.send(Server.people.invite("ann", "ann@example.com", :trainee))
+    admin.send(Server.people.set_disabled(id_of(admin, "ann"), true))
+    tab = admin.open_tab("/people")
+    ask_for_role(tab, :invitation(:plain), :admin)
+    expect question(tab) == "" and role_of("ann") == :trainee
+    expect tab.texts(css(".field-error, .form-error"))
+      == ["That name or email address already has an account."]
+  })
+}

@@ -9,11 +9,10 @@ view PeopleScreen() at "/people" in Shell {
   live everyone = await Server.people.list()
   live is_admin = await Server.account.is_admin()
 
-  // Inviting someone again may give them another role. Returns false if they think better of it.
+  // An admin who invites someone again may give them another role. Returns false if the admin
+  // thinks better of it.
   fn invite(name: UserName, email: Text, role: Role) -> Bool {
-    earlier =
-      copy @everyone.first_where(it => it.is_invited and it.email.equals_no_case_ascii(email))
-    if earlier is some(person) and @is_admin and not person.is_disabled and person.role != role {
+    if @is_admin and open_invitation(@everyone, email) is some(person) and person.role != role {
       if not await change_role(person, role) { return false }
     }
 
@@ -43,6 +42,13 @@ view PeopleScreen() at "/people" in Shell {
     }
     <button class="primary">"Invite"</button>
   </form>
+}
+
+// Finds someone who can be invited again. The server refuses that for a disabled person, so asking
+// about them would change their role and then fail to invite them.
+fn open_invitation(everyone: [Person], email: Str) -> Person? {
+  person = try everyone.first_where(it => it.email.equals_no_case_ascii(email))
+  if person.is_invited and not person.is_disabled { person } else { none }
 }
 
 // Asks first, and returns false if the answer is no.
