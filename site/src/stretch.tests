@@ -1,6 +1,6 @@
 fn drawn(numbers: [Int], from_lot: Int) -> List<Int> {
-  (start, end) = stretch(numbers, from_lot, most: 3)
-  numbers[start..end]
+  shown = Stretch.among(numbers, from_lot, most: 3) else return []
+  numbers.filter(number => shown.has(number))
 }
 
 // Every list of up to eight lots, with every place to begin and every lot that could leave it.
@@ -16,4 +16,14 @@ test "a lot that leaves the list takes no other off the screen, which is never l
       }
     }
   }
+}
+
+test "a stretch names those on either side of it" {
+  numbers = [2, 4, 6, 8, 10, 12]
+  expect Stretch.among(numbers, 1, most: 3)
+    == Stretch { first: 2, last: 6, earlier: none, later: 8 }
+  expect Stretch.among(numbers, 3, most: 3) == Stretch { first: 4, last: 8, earlier: 2, later: 10 }
+  expect Stretch.among(numbers, 12, most: 3)
+    == Stretch { first: 12, last: 12, earlier: 6, later: none }
+  expect Stretch.among(numbers, 12, most: 6)?.is_whole_list() == true
 }
