@@ -3,8 +3,8 @@ import test_tabs { BrowserTab, css, open_blank_tab }
 import server/scenarios { TestClient, wait }
 import ../share/measures { Margin, Weight }
 import ./account { joined, sign_in_by_form }
-import ./lots { Listing }
 import ./kinds
+import ./lots { Listing }
 import ./main { play }
 import ./yard { Yard, guess, open_yard, tab_abroad }
 

@@ -3,14 +3,14 @@ import calls { Seen }
 import tasks
 import test_tabs { css, role }
 import server/scenarios { TestClient, kill, start, wait }
+import ./account
 import ./main { play }
 import ./people { invited }
-import ./standings { Standing }
+import ./progress
 import ./scale
 import ./sign_off
+import ./standings { Standing }
 import ./yard { Yard, guess, open_yard, standing_of, times }
-import ./account
-import ./progress
 
 with scenarios
 

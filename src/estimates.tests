@@ -4,9 +4,9 @@ import server/scenarios { becomes_true, wait }
 import ./account { joined }
 import ./main { play }
 import ./people { invited }
-import ./yard { guess, open_yard, times }
 import ./progress
 import ./scale
+import ./yard { guess, open_yard, times }
 
 with scenarios
 

@@ -4,10 +4,10 @@ import test_tabs { BrowserTab, css }
 import server/scenarios { TestClient, becomes_true, wait }
 import ../share/measures { Weight }
 import ./account { joined }
+import ./board
 import ./lots { Listing }
 import ./main { play }
 import ./yard { Yard, guess, open_yard }
-import ./board
 
 with scenarios, test_tabs
 

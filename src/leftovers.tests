@@ -9,9 +9,9 @@ import ./board
 import ./lots { Listing }
 import ./main { play }
 import ./people { invited }
+import ./scale
 import ./state { Reading, Stage }
 import ./yard { Yard, guess, open_yard, standing_of, tab_abroad, times }
-import ./scale
 
 with scenarios
 

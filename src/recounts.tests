@@ -9,8 +9,8 @@ import ./board
 import ./lots { Listing }
 import ./main { play }
 import ./people { invited }
-import ./standings { Standing }
 import ./scale
+import ./standings { Standing }
 import ./yard { Yard, guess, open_yard, standing_of }
 
 with scenarios

@@ -3,9 +3,9 @@ import server/scenarios { TestClient, anonymous, as_user, becomes_true, checkpoi
 import ./account { joined, mailed_code, signed_in }
 import ./main { play }
 import ./people { id_of, invited }
+import ./progress
 import ./samples { Spelling }
 import ./yard { open_yard, times }
-import ./progress
 
 with scenarios
 
