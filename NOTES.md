@@ -43,7 +43,8 @@ Sign-offs:
 - I lose it only if an auctioneer revokes it, or fewer than eight of its own ten still stand.
 - Once I'm signed off, I've "slipped" if three of my latest ten are misses. That's blamed on my form
   if three are also misses at my sign-off's own percentage, unrounded, and only otherwise on today's
-  tighter standard. My card and the table of trainees both say which.
+  tighter standard. My card says which, and the table of trainees has "Signed off, slipping" or
+  "Signed off, below today's standard" to match.
 
 ## Other rules
 Sign-offs:
@@ -153,7 +154,8 @@ Roles:
 - The question about a role gives the person's name, their address and the new role. For an admin, it
   adds that they could demote or disable any other admin. Cancelling changes nothing.
 - Inviting someone again with another role is a change of role, so it asks too. From a screen that
-  hasn't heard of the first invitation, it's refused. A first invitation doesn't ask, whatever its role.
+  hasn't heard of the first invitation, it's refused, as it is while they're disabled. A first
+  invitation doesn't ask, whatever its role.
 
 Forms:
 - A whole weight or percentage is shown without ".0", in a field or a notice too.
