@@ -85,8 +85,8 @@ fn set_up_with_sign_offs(name: Str) -> Customer {
 }
 
 // Shows the search how to remove an invitation, a sale and a lot, and leaves it one more of each.
-// It also gives a role, changes a percentage, revokes a sign-off, and leaves a withdrawn lot to try
-// to bring back.
+// It also gives a role, changes a percentage, finishes a sale, revokes a sign-off, and leaves a
+// withdrawn lot to try to bring back.
 fn set_up_for_search(name: Str) -> Customer {
   (customer, yard) = (set_up_with_lots(name), open_yard())
   ruth = copy yard.auctioneer
@@ -102,6 +102,9 @@ fn set_up_for_search(name: Str) -> Customer {
   yard.remove(spare[0])
   yard.withdraw(spare[1])
   yard.set_margin("Cows", 4)
+  finished = yard.another_sale("Finished")
+  _ = finished.list("Ewes")
+  finished.finish()
   earn_twice(open_yard(), customer.people[0], "Lambs")
   customer
 }
