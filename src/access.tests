@@ -84,9 +84,9 @@ fn set_up_with_sign_offs(name: Str) -> Customer {
   customer
 }
 
-// Shows the search how to remove an invitation, a sale and a lot, and leaves it one more of each.
-// It also gives a role, changes a percentage, finishes a sale, revokes a sign-off, and leaves a
-// withdrawn lot to try to bring back.
+// Shows the search how to remove an invitation, a sale, a kind and a lot, and leaves it one more of
+// each. It also gives a role, changes a percentage, finishes a sale, revokes a sign-off, and leaves
+// a withdrawn lot to try to bring back.
 fn set_up_for_search(name: Str) -> Customer {
   (customer, yard) = (set_up_with_lots(name), open_yard())
   ruth = copy yard.auctioneer
@@ -98,6 +98,8 @@ fn set_up_for_search(name: Str) -> Customer {
   ruth.send(Server.people.set_role(id_of(ruth, "slow-{name}"), :auctioneer))
   sale_ids = ["Called off", "Empty"].map(title => yard.another_sale(title).sale_id)
   ruth.send(Server.sales.remove(Seen.of(ruth.send(Server.sales.one(sale_ids[0])))))
+  for kind in ["Goats of {name}", "Pigs of {name}"] { ruth.send(Server.kinds.add(kind, 5)) }
+  ruth.send(Server.kinds.remove(Seen.of(yard.kind("Goats of {name}"))))
   spare = yard.list("Cows", 3)
   yard.remove(spare[0])
   yard.withdraw(spare[1])
